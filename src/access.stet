@@ -1,24 +1,71 @@
 // Who is calling, and which rows they may reach. A statement takes each table from one of these
 // functions, and the library adds the gathering's condition, so a handler can't forget it.
 
+import error
+import json { Json }
 import keys
+import sql { Row }
 import server/auth
 import server/db { Tx }
-import server/http { Staff }
+import server/http { SignedIn, Staff }
 import server/owned
 import server/tables
+import server/verbs
 
 // ## Callers
 
 // The library's role for whoever runs the service. They start gatherings, and belong to none.
 pub const admin_role = 1
 
+data TokenOwner is Row { id: Int }
+
+// The admin's token is a setting. Every other is stored, as its hash.
 pub fn sign_in(request: http.SignInRequest, admin_token: keys.Key) -> auth.SignIn<Text> {
   proof = auth.verify_key("ADMIN_TOKEN", request.bearer(), admin_token) catch e {
     return auth.key_unavailable(e)
   }
 
-  auth.by_proof_lookup(proof, _ => :found("admin", admin_role))
+  if proof is not none {
+    return auth.by_proof_lookup(proof, _ => :found("admin", admin_role))
+  }
+
+  auth.by_hash(request.bearer(), hash => {
+    owner = Relatives.whole().find_by_token<TokenOwner>("token_hash", hash) else return :unknown
+    :found("relative/{owner.id}", 0)
+  })
+}
+
+pub type Role = host | relative
+pub Role is Json
+pub Role is Row
+
+// Someone who belongs to the gathering in the path, which its host does too.
+pub check Relative { gathering: owned.TenantOf<Gathering>, pub readonly id: Int, role: Role }
+pub check Host { pub readonly relative: Relative }
+
+data InGathering { gathering: Int }
+data Membership is Row { id: Int, role: Role }
+
+// Anyone else gets 404. In a change this locks the gathering, so that its changes take turns.
+fn let_in(edit tx: Tx, by: SignedIn<Text>, gathering_id: Int) -> Relative {
+  (gathering, found) = Relatives.admit_in(edit tx, by.owner(), "{gathering_id}", lock: true)
+  Relative { gathering, id: found.id, role: found.role }
+}
+
+pub Relative is verbs.Caller<Text> {
+  checks = ["relative"]
+  fn admit(take by: SignedIn<Text>, given: InGathering, edit tx: Tx) -> Relative {
+    let_in(edit tx, by, given.gathering)
+  }
+}
+
+pub Host is verbs.Caller<Text> {
+  checks = ["relative", "host"]
+  fn admit(take by: SignedIn<Text>, given: InGathering, edit tx: Tx) -> Host {
+    relative = let_in(edit tx, by, given.gathering)
+    if relative.role is not :host { fail error.forbidden("Only the host can do that.") }
+    Host { relative }
+  }
 }
 
 // ## Tables
@@ -34,6 +81,33 @@ Gatherings is tables.OfTenant {
   tenant_column = "id"
 }
 
-pub fn add_gathering(_: Staff<Text>, edit tx: Tx, name: Str) -> owned.TenantOf<Gathering> {
-  Gatherings.add_tenant(edit tx, "name = {name}")
+pub fn gathering(me: Relative) -> sql.Rows<Gatherings> { Gatherings.readable(me.gathering) }
+
+// Returns the new gathering's relatives, so that the caller can add its host.
+pub fn add_gathering(_: Staff<Text>, edit tx: Tx, name: Str) -> sql.Writable<Relatives> {
+  Relatives.writable(Gatherings.add_tenant(edit tx, "name = {name}"))
+}
+
+pub type Relatives {}
+
+Relatives is tables.OfTenant {
+  Tenant = Gathering
+  name = "relative"
+  tenant_column = "gathering_id"
+}
+
+Relatives is tables.Admits {
+  Row = Membership
+  member_column = "id"
+  id_prefix = "relative/"
+}
+
+pub fn relatives(me: Relative) -> sql.Rows<Relatives> { Relatives.readable(me.gathering) }
+
+pub fn relatives_for_host(host: Host) -> sql.Writable<Relatives> {
+  Relatives.writable(host.relative.gathering)
+}
+
+pub fn hosts_for_admin(admin: Staff<Text>) -> sql.Writable<Relatives, sql.Everyone> {
+  Relatives.whole().for_staff(admin).where("role = 'host'")
 }

@@ -15,5 +15,18 @@ pub Migrations is db.Schema {
       "create_gathering",
       "create table gathering (id bigserial primary key, name text not null)",
     ),
+    db.step(
+      "create_relative",
+      """
+        create table relative (
+          id bigserial primary key,
+          gathering_id bigint not null references gathering,
+          name text not null,
+          role text not null check (role in ('host', 'relative')),
+          token_hash bytea not null unique,
+          unique (gathering_id, id),
+          unique (gathering_id, name))
+        """,
+    ),
   ]
 }

@@ -1,17 +1,82 @@
-// The admin starts a gathering.
+// The admin starts a gathering for its host, who adds the other relatives. Each gets a token.
+import error
 import json { Json }
+import sql { Row }
+import server/auth
 import server/db { Tx }
-import server/http { Created, Staff }
+import server/http { Staff }
+import server/row
 import server/verbs { Verbs }
-import ./access
+import ./access { Host, Relative, Role }
 import ./names { Name }
+import ./quotas { Quota }
 
-pub fn add_routes(edit router: http.Router<Text>) { router.change("POST /gatherings", start) }
+pub fn add_routes(edit router: http.Router<Text>) {
+  router.change("POST /gatherings", start)
+  router.query("GET /gatherings/:gathering", show)
+  router.change("POST /gatherings/:gathering/relatives", add_relative)
 
-data NewGathering is Json { name: Name }
-data Started is Json { id: Int }
+  // A token is never stored, so a retry can't be sent the same one. It gets a new one.
+  router.change("POST /gatherings/:gathering/host-token", replace_host_token, key: :ignored)
+  router.change("POST /gatherings/:gathering/relatives/:id/token", replace_token, key: :ignored)
+}
 
-fn start(admin: Staff<Text>, edit tx: Tx, new: NewGathering) -> Created<Started> {
-  gathering = access.add_gathering(admin, edit tx, new.name)
-  Created(Started { id: gathering.id.to_int() else panic("a gathering's id is a number") })
+data NewGathering is Json { name: Name, host: Name }
+data Started is Json, Row { id: Int, host_id: Int }
+
+fn start(admin: Staff<Text>, edit tx: Tx, new: NewGathering) -> http.Response {
+  relatives = access.add_gathering(admin, edit tx, new.name)
+  token = auth.new_token()
+  started = row.required(tx.execute_one<Started>("""
+    insert into {relatives} (name, role, token_hash) values ({new.host}, 'host', {token.hash})
+    returning gathering_id as id, id as host_id
+    """))
+
+  http.json(201, json.encode(started)).with_token("token", token)
+}
+
+data Person is Json, Row { id: Int, name: Text, role: Role }
+data Overview is Json { name: Text, your_id: Int, relatives: List<Person> }
+
+fn show(me: Relative, edit tx: Tx) -> Overview {
+  Overview {
+    name: row.required(tx.one<Text>("select name from {access.gathering(me)}")),
+    your_id: me.id,
+    relatives: tx.all<Person>("select id, name, role from {access.relatives(me)} order by id"),
+  }
+}
+
+data NewRelative is Json { name: Name }
+
+fn add_relative(host: Host, edit tx: Tx, new: NewRelative) -> http.Response {
+  relatives = access.relatives_for_host(host)
+  Quota.relatives.check_room(row.required(tx.one<Int>("select count(*) from {relatives}")))
+
+  token = auth.new_token()
+  id = tx.execute_one<Int>("""
+    insert into {relatives} (name, role, token_hash) values ({new.name}, 'relative', {token.hash})
+    on conflict (gathering_id, name) do nothing returning id
+    """)
+    else fail error.conflict("A relative already has that name.", code: "name_taken")
+
+  http.json(201, json.object().put("id", id).finish()).with_token("token", token)
+}
+
+// The relative's last token stops working.
+fn replace_token(host: Host, edit tx: Tx, id: Int) -> http.Response {
+  token = auth.new_token()
+  tx.must_change(
+    "update {access.relatives_for_host(host)} set token_hash = {token.hash} where id = {id}"
+  )
+  http.json_with_token(201, "token", token)
+}
+
+// This is for a host who has lost their token.
+fn replace_host_token(admin: Staff<Text>, edit tx: Tx, gathering: Int) -> http.Response {
+  token = auth.new_token()
+  tx.must_change("""
+    update {access.hosts_for_admin(admin)} set token_hash = {token.hash}
+    where gathering_id = {gathering}
+    """)
+  http.json_with_token(201, "token", token)
 }

@@ -18,7 +18,7 @@ fn add_routes(edit router: http.Router<Text>) {
 }
 
 // HOSTS lists the names that the server answers to, and DATABASE_URL names the database.
-fn main() {
+pub fn main() {
   system.private_file_modes()  // so that this machine's other users can't read what it saves
   host = settings.host("HOST") else "127.0.0.1"
   port = settings.port("PORT") else 8080
@@ -32,9 +32,9 @@ fn main() {
   // Check the settings first, since a migration can't be undone.
   http_config.validate(host)
 
-  // Transactions behave as if they ran one at a time, across all copies of the server. So what a
-  // handler has checked is still true when it commits.
-  var opened = db.open_from_settings(db.all_serializable())
+  // Letting a relative in locks their gathering (access.stet), across all copies of the server. So
+  // what a handler has read is still true when it commits.
+  var opened = db.open_from_settings(db.all_read_committed())
   opened.migrate<database.Migrations>()
 
   cores.each(config.core_count(port), _ => {

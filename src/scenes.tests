@@ -1,0 +1,53 @@
+// Helpers for tests that run the real server beside an empty database, on a simulated network and
+// clock.
+import json
+import keys { FakeKeys }
+import server/db { Schema }
+import server/scenarios { Reply, TestClient, as_user }
+import server/test_db
+import ./database
+import ./main as server
+
+const admin_token: Str = "the admin's token for tests"
+
+// The test database accepts any client, so its password is empty.
+pub fn fake_keys() -> FakeKeys {
+  FakeKeys.with_keys([("DATABASE_URL", "".bytes), ("ADMIN_TOKEN", admin_token.bytes)])
+}
+
+pub fn with_server(scene: fn()) { test_db.run(server.main, database.Migrations.steps, scene) }
+
+pub fn with_token(name: Str, token: Str) -> TestClient {
+  as_user(name).with_header("authorization", "Bearer {token}")
+}
+
+pub fn admin() -> TestClient { with_token("admin", admin_token) }
+
+// A relative who is signed in. The paths that their methods take are inside their gathering.
+pub data Person { id: Int, client: TestClient, gathering: Text }
+
+pub fn Person.get(self, path: Str) -> Reply { @client.get("{@gathering}{path}") }
+
+pub fn Person.post(self, path: Str, body: Str = "") -> Reply {
+  @client.post("{@gathering}{path}", body)
+}
+
+// Returns the host.
+pub fn start_gathering(name: Str = "Abuela") -> Person {
+  body = json.object().put("name", "{name}'s party").put("host", name).finish()
+  reply = admin().post("/gatherings", body)
+  Person {
+    id: reply.int_at("host_id"),
+    client: with_token(name, reply.text_at("token")),
+    gathering: "/gatherings/{reply.int_at("id")}",
+  }
+}
+
+pub fn Person.invite(self, name: Str) -> Person {
+  reply = @post("/relatives", json.object().put("name", name).finish())
+  Person {
+    id: reply.int_at("id"),
+    client: with_token(name, reply.text_at("token")),
+    gathering: @gathering,
+  }
+}
