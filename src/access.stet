@@ -111,3 +111,35 @@ pub fn relatives_for_host(host: Host) -> sql.Writable<Relatives> {
 pub fn hosts_for_admin(admin: Staff<Text>) -> sql.Writable<Relatives, sql.Everyone> {
   Relatives.whole().for_staff(admin).where("role = 'host'")
 }
+
+pub type Ingredients {}
+
+Ingredients is tables.OfTenant {
+  Tenant = Gathering
+  name = "ingredient"
+  tenant_column = "gathering_id"
+}
+
+pub fn ingredients(me: Relative) -> sql.Writable<Ingredients> { Ingredients.writable(me.gathering) }
+
+pub type Batches {}
+
+Batches is tables.OfTenant {
+  Tenant = Gathering
+  name = "batch"
+  tenant_column = "gathering_id"
+}
+
+pub fn batches(me: Relative) -> sql.Writable<Batches> { Batches.writable(me.gathering) }
+
+pub type RecipeEntries {}
+
+RecipeEntries is tables.OfTenant {
+  Tenant = Gathering
+  name = "recipe_entry"
+  tenant_column = "gathering_id"
+}
+
+pub fn recipe_entries(me: Relative) -> sql.Writable<RecipeEntries> {
+  RecipeEntries.writable(me.gathering)
+}

@@ -28,5 +28,36 @@ pub Migrations is db.Schema {
           unique (gathering_id, name))
         """,
     ),
+    db.step(
+      "create_batch",
+      """
+        create table ingredient (
+          id bigserial primary key,
+          gathering_id bigint not null references gathering,
+          key text not null,
+          name text not null,
+          unique (gathering_id, id),
+          unique (gathering_id, key));
+        create table batch (
+          id bigserial primary key,
+          gathering_id bigint not null references gathering,
+          household text not null,
+          filling text not null,
+          status text not null check (status in ('live', 'canceled', 'combined')),
+          tamales bigint not null check (tamales > 0),
+          recipe_tamales bigint not null check (recipe_tamales > 0),
+          unique (gathering_id, id));
+        create table recipe_entry (
+          id bigserial primary key,
+          gathering_id bigint not null,
+          batch_id bigint not null,
+          ingredient_id bigint not null,
+          kind text not null,
+          thousandths bigint not null check (thousandths > 0),
+          foreign key (gathering_id, batch_id) references batch (gathering_id, id),
+          foreign key (gathering_id, ingredient_id) references ingredient (gathering_id, id));
+        create index recipe_entry_by_batch on recipe_entry (gathering_id, batch_id)
+        """,
+    ),
   ]
 }

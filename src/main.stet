@@ -9,11 +9,13 @@ import server/config
 import server/db { Db }
 import server/http
 import ./access
+import ./batches
 import ./database
 import ./gatherings
 
 fn add_routes(edit router: http.Router<Text>) {
   gatherings.add_routes(edit router)
+  batches.add_routes(edit router)
   router.health("/healthz", () => true)
 }
 

@@ -3,6 +3,7 @@ import error
 
 pub table Quota | most: Int {
   relatives     | 500
+  batches       | 200
 }
 
 // Refuses one more row if there are `count` already.

@@ -51,3 +51,26 @@ pub fn Person.invite(self, name: Str) -> Person {
     gathering: @gathering,
   }
 }
+
+// Turns "1.5 lb lard" into the JSON that a request has for it.
+pub fn amount_json(words: Str) -> Text {
+  (quantity, rest) = words.cut(' ')
+  (unit, ingredient) = (rest else panic("there's no unit")).cut(' ')
+  name = json.quote(ingredient else panic("there's no ingredient"))
+  "\{\"ingredient\":{name},\"quantity\":{quantity},\"unit\":\"{unit}\"}"
+}
+
+pub fn Person.try_plan(self, filling: Str, tamales: Int, recipe: [Str]) -> Reply {
+  @post(
+    "/batches",
+    """
+      \{"household": "{@client.name}'s", "filling": "{filling}", "tamales": {tamales},
+       "recipe": [{recipe.map(entry => amount_json(entry)).join(",")}]}
+      """,
+  )
+}
+
+// Returns the batch's id.
+pub fn Person.plan(self, filling: Str, tamales: Int, recipe: [Str]) -> Int {
+  @try_plan(filling, tamales, recipe).int_at("id")
+}

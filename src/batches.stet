@@ -1,0 +1,88 @@
+// The menu. Any relative may plan a batch.
+import json { Json }
+import sql { Row }
+import server/db { Tx }
+import server/http { Created }
+import server/row
+import server/verbs { Verbs }
+import ./access { Relative }
+import ./ingredients
+import ./names { Name }
+import ./quotas { Quota }
+import ./recipes { Status, Tamales, Use }
+import ./units { Kind, Quantity, Thousandths, Unit }
+
+pub fn add_routes(edit router: http.Router<Text>) {
+  router.change("POST /gatherings/:gathering/batches", plan)
+  router.query("GET /gatherings/:gathering/batches", list)
+}
+
+data Wanted is Json { ingredient: Name, quantity: Quantity, unit: Unit }
+type Recipe = List<Wanted> where 1 <= it.size <= 50
+data NewBatch is Json { household: Name, filling: Name, tamales: Tamales, recipe: Recipe }
+data NewEntry is Row { batch_id: Int, ingredient_id: Int, kind: Kind, thousandths: Thousandths }
+data Planned is Json { id: Int }
+
+fn plan(me: Relative, edit tx: Tx, new: NewBatch) -> Created<Planned> {
+  batches = access.batches(me)
+  Quota.batches.check_room(row.required(tx.one<Int>("select count(*) from {batches}")))
+
+  batch_id = row.required(tx.execute_one<Int>("""
+    insert into {batches} (household, filling, status, tamales, recipe_tamales)
+    values ({new.household}, {new.filling}, 'live', {new.tamales}, {new.tamales}) returning id
+    """))
+  entries = new.recipe.map(wanted => NewEntry {
+    batch_id,
+    ingredient_id: ingredients.find_or_add(edit tx, me, wanted.ingredient),
+    kind: wanted.unit.kind,
+    thousandths: wanted.unit.thousandths(wanted.quantity),
+  })
+
+  _ = tx.insert_all(access.recipe_entries(me), entries)
+
+  Created(Planned { id: batch_id })
+}
+
+data Batch is Row { id: Int, household: Text, filling: Text, status: Status, tamales: Tamales }
+data NamedUse is Row { ingredient: Text, use: Use }
+
+data EntryView is Json { ingredient: Text, amount: Int, unit: Unit }
+
+data BatchView is Json {
+  id: Int,
+  household: Text,
+  filling: Text,
+  status: Status,
+  tamales: Int,
+  recipe: List<EntryView> = [],
+}
+
+data Menu is Json { batches: List<BatchView> }
+
+// Each recipe is shown at its batch's present size.
+fn list(me: Relative, edit tx: Tx) -> Menu {
+  batches = tx.all<Batch>("select * from {access.batches(me)} order by id")
+  var views = Map.of(batches, batch => {
+    Batch { id, household, filling, status, tamales } = batch
+    (id, BatchView { id, household, filling, status, tamales })
+  })
+
+  for named in tx.all<NamedUse>("""
+    select ingredient.name as ingredient, batch_id, status, tamales, recipe_tamales,
+      ingredient_id, kind, thousandths
+    from {access.recipe_entries(me)}
+    join {access.batches(me)} on batch.id = batch_id
+    join {access.ingredients(me)} on ingredient.id = ingredient_id
+    order by recipe_entry.id
+    """) {
+    edit view = views.get(named.use.batch_id) else panic("an entry has a batch")
+    measure = named.use.measure()
+    view.recipe.push(EntryView {
+      ingredient: named.ingredient,
+      amount: measure.amount,
+      unit: measure.kind.base_unit,
+    })
+  }
+
+  Menu { batches: views.values() }
+}
