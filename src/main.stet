@@ -12,10 +12,12 @@ import ./access
 import ./batches
 import ./database
 import ./gatherings
+import ./views
 
 fn add_routes(edit router: http.Router<Text>) {
   gatherings.add_routes(edit router)
   batches.add_routes(edit router)
+  views.add_routes(edit router)
   router.health("/healthz", () => true)
 }
 

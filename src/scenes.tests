@@ -74,3 +74,12 @@ pub fn Person.try_plan(self, filling: Str, tamales: Int, recipe: [Str]) -> Reply
 pub fn Person.plan(self, filling: Str, tamales: Int, recipe: [Str]) -> Int {
   @try_plan(filling, tamales, recipe).int_at("id")
 }
+
+// Returns one field of each line of the list, as in "lard 453600 mg".
+pub fn Person.column(self, field: Str) -> List<Text> {
+  list = @get("/list")
+  List.filled_by(list.int_at("lines.size"), at => {
+    line = "lines.{at}"
+    "{list.text_at("{line}.ingredient")} {list.int_at("{line}.{field}")} {list.text_at("{line}.unit")}"
+  })
+}

@@ -1,0 +1,33 @@
+// What everyone in a gathering can see of its shopping list.
+import json { Json }
+import server/db { Tx }
+import server/http
+import server/verbs { Verbs }
+import ./access { Relative }
+import ./lines { Share }
+import ./loading
+import ./units { Unit }
+
+pub fn add_routes(edit router: http.Router<Text>) {
+  router.query("GET /gatherings/:gathering/list", whole_list)
+}
+
+// Each amount is a whole number of `unit`.
+data LineView is Json { ingredient: Text, unit: Unit, need: Int, shares: List<Share> }
+data WholeList is Json { lines: List<LineView> }
+
+fn whole_list(me: Relative, edit tx: Tx) -> WholeList {
+  var views = List<LineView>()
+  for _, ingredient in loading.ingredients(edit tx, me) {
+    for line in ingredient.lines() {
+      views.push(LineView {
+        ingredient: ingredient.name,
+        unit: line.kind.base_unit,
+        need: line.need(),
+        shares: line.shares,
+      })
+    }
+  }
+
+  WholeList { lines: views }
+}
