@@ -43,6 +43,8 @@ pub Role is Row
 pub check Relative { gathering: owned.TenantOf<Gathering>, pub readonly id: Int, role: Role }
 pub check Host { pub readonly relative: Relative }
 
+pub fn Relative.may_act_for(self, relative_id: Int) -> Bool { @id == relative_id or @role is :host }
+
 data InGathering { gathering: Int }
 data Membership is Row { id: Int, role: Role }
 
@@ -143,3 +145,13 @@ RecipeEntries is tables.OfTenant {
 pub fn recipe_entries(me: Relative) -> sql.Writable<RecipeEntries> {
   RecipeEntries.writable(me.gathering)
 }
+
+pub type Promises {}
+
+Promises is tables.OfTenant {
+  Tenant = Gathering
+  name = "promise"
+  tenant_column = "gathering_id"
+}
+
+pub fn promises(me: Relative) -> sql.Writable<Promises> { Promises.writable(me.gathering) }

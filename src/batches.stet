@@ -6,19 +6,18 @@ import server/http { Created }
 import server/row
 import server/verbs { Verbs }
 import ./access { Relative }
-import ./ingredients
+import ./ingredients { Stated }
 import ./names { Name }
 import ./quotas { Quota }
 import ./recipes { Status, Tamales, Use }
-import ./units { Kind, Quantity, Thousandths, Unit }
+import ./units { Kind, Thousandths, Unit }
 
 pub fn add_routes(edit router: http.Router<Text>) {
   router.change("POST /gatherings/:gathering/batches", plan)
   router.query("GET /gatherings/:gathering/batches", list)
 }
 
-data Wanted is Json { ingredient: Name, quantity: Quantity, unit: Unit }
-type Recipe = List<Wanted> where 1 <= it.size <= 50
+type Recipe = List<Stated> where 1 <= it.size <= 50
 data NewBatch is Json { household: Name, filling: Name, tamales: Tamales, recipe: Recipe }
 data NewEntry is Row { batch_id: Int, ingredient_id: Int, kind: Kind, thousandths: Thousandths }
 data Planned is Json { id: Int }
@@ -31,11 +30,11 @@ fn plan(me: Relative, edit tx: Tx, new: NewBatch) -> Created<Planned> {
     insert into {batches} (household, filling, status, tamales, recipe_tamales)
     values ({new.household}, {new.filling}, 'live', {new.tamales}, {new.tamales}) returning id
     """))
-  entries = new.recipe.map(wanted => NewEntry {
+  entries = new.recipe.map(stated => NewEntry {
     batch_id,
-    ingredient_id: ingredients.find_or_add(edit tx, me, wanted.ingredient),
-    kind: wanted.unit.kind,
-    thousandths: wanted.unit.thousandths(wanted.quantity),
+    ingredient_id: ingredients.find_or_add(edit tx, me, stated.ingredient),
+    kind: stated.unit.kind,
+    thousandths: stated.unit.thousandths(stated.quantity),
   })
 
   _ = tx.insert_all(access.recipe_entries(me), entries)

@@ -59,5 +59,23 @@ pub Migrations is db.Schema {
         create index recipe_entry_by_batch on recipe_entry (gathering_id, batch_id)
         """,
     ),
+    db.step(
+      "create_promise",
+      """
+        create table promise (
+          id bigserial primary key,
+          gathering_id bigint not null,
+          relative_id bigint not null,
+          ingredient_id bigint not null,
+          asked_kind text not null,
+          asked_amount bigint not null check (asked_amount > 0),
+          kind text not null,
+          amount bigint not null check (amount >= 0),
+          is_trimmed boolean not null,
+          foreign key (gathering_id, relative_id) references relative (gathering_id, id),
+          foreign key (gathering_id, ingredient_id) references ingredient (gathering_id, id));
+        create index promise_by_ingredient on promise (gathering_id, ingredient_id)
+        """,
+    ),
   ]
 }

@@ -3,22 +3,36 @@ import sql { Row }
 import server/db { Tx }
 import ./access { Relative }
 import ./recipes { Use }
-import ./shopping { Ingredient }
+import ./shopping { Ingredient, Promise }
+
+// Returns every ingredient by its id, in order of name.
+pub fn ingredients(edit tx: Tx, me: Relative) -> Map<Int, Ingredient> { load(edit tx, me, none) }
+
+pub fn ingredient(edit tx: Tx, me: Relative, id: Int) -> Ingredient {
+  load(edit tx, me, id).get(id) else panic("the caller has found this ingredient")
+}
 
 data NameRow is Row { id: Int, name: Text }
 
-// Returns every ingredient by its id, in order of name.
-pub fn ingredients(edit tx: Tx, me: Relative) -> Map<Int, Ingredient> {
-  names = tx.all<NameRow>("select id, name from {access.ingredients(me)} order by key")
+fn load(edit tx: Tx, me: Relative, only: Int?) -> Map<Int, Ingredient> {
+  names = tx.all<NameRow>("""
+    select id, name from {access.ingredients(me)} where id = coalesce({only}, id) order by key
+    """)
+  ids = names.map(row => row.id)
   var found = Map.of(names, row => (row.id, Ingredient { id: row.id, name: row.name }))
 
   for use in tx.all<Use>("""
     select batch_id, status, tamales, recipe_tamales, ingredient_id, kind, thousandths
     from {access.recipe_entries(me)} join {access.batches(me)} on batch.id = batch_id
-    order by batch_id, recipe_entry.id
+    where ingredient_id = any({ids}) order by batch_id, recipe_entry.id
     """) {
-    edit ingredient = found.get(use.ingredient_id) else panic("an entry has an ingredient")
-    ingredient.uses.push(use)
+    found[use.ingredient_id].uses.push(use)
+  }
+
+  for promise in tx.all<Promise>("""
+    select * from {access.promises(me)} where ingredient_id = any({ids}) order by id
+    """) {
+    found[promise.ingredient_id].promises.push(promise)
   }
 
   found

@@ -12,12 +12,14 @@ import ./access
 import ./batches
 import ./database
 import ./gatherings
+import ./promises
 import ./views
 
 fn add_routes(edit router: http.Router<Text>) {
   gatherings.add_routes(edit router)
   batches.add_routes(edit router)
   views.add_routes(edit router)
+  promises.add_routes(edit router)
   router.health("/healthz", () => true)
 }
 

@@ -28,6 +28,8 @@ pub data Person { id: Int, client: TestClient, gathering: Text }
 
 pub fn Person.get(self, path: Str) -> Reply { @client.get("{@gathering}{path}") }
 
+pub fn Person.delete(self, path: Str) -> Reply { @client.delete("{@gathering}{path}") }
+
 pub fn Person.post(self, path: Str, body: Str = "") -> Reply {
   @client.post("{@gathering}{path}", body)
 }
@@ -83,3 +85,5 @@ pub fn Person.column(self, field: Str) -> List<Text> {
     "{list.text_at("{line}.ingredient")} {list.int_at("{line}.{field}")} {list.text_at("{line}.unit")}"
   })
 }
+
+pub fn Person.promise(self, amount: Str) -> Reply { @post("/claims", amount_json(amount)) }

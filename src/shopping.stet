@@ -1,10 +1,23 @@
 // All that's known about one ingredient, and the lines that follow from it. No need is ever stored,
 // so none can be stale.
-import ./lines { Line, Share }
+import sql { Row }
+import ./lines { Line, Part, Share }
 import ./recipes { Use }
-import ./units { Kind }
+import ./units { Amount, Kind }
 
-pub data Ingredient { id: Int, name: Text, uses: List<Use> = [] }
+// `kind` and `amount` are what's still to be bought, which may be less than was asked for.
+pub data Promise is Row {
+  id: Int,
+  relative_id: Int,
+  ingredient_id: Int,
+  asked_kind: Kind,
+  asked_amount: Amount,
+  kind: Kind,
+  amount: Amount,
+  is_trimmed: Bool,
+}
+
+pub data Ingredient { id: Int, name: Text, uses: List<Use> = [], promises: List<Promise> = [] }
 
 spec fn exact_share(use: Use, kind: Kind) -> Int {
   if use.status is :live and use.kind == kind { recipes.exact_amount(use, use.tamales) } else { 0 }
@@ -23,7 +36,11 @@ pub fn Ingredient.line(self, kind: Kind) -> Line {
     }
   }
 
-  Line { kind, shares }
+  promises = @promises.filter(promise => promise.kind == kind).map(promise => {
+    Part { id: promise.id, relative_id: promise.relative_id, amount: promise.amount }
+  })
+
+  Line { kind, shares, promises }
 }
 
 pub fn Ingredient.lines(self) -> List<Line> {

@@ -4,7 +4,7 @@ import server/db { Tx }
 import server/http
 import server/verbs { Verbs }
 import ./access { Relative }
-import ./lines { Share }
+import ./lines { Part, Share }
 import ./loading
 import ./units { Unit }
 
@@ -13,7 +13,16 @@ pub fn add_routes(edit router: http.Router<Text>) {
 }
 
 // Each amount is a whole number of `unit`.
-data LineView is Json { ingredient: Text, unit: Unit, need: Int, shares: List<Share> }
+data LineView is Json {
+  ingredient: Text,
+  unit: Unit,
+  need: Int,
+  claimed: Int,
+  unclaimed: Int,
+  shares: List<Share>,
+  claims: List<Part>,
+}
+
 data WholeList is Json { lines: List<LineView> }
 
 fn whole_list(me: Relative, edit tx: Tx) -> WholeList {
@@ -24,7 +33,10 @@ fn whole_list(me: Relative, edit tx: Tx) -> WholeList {
         ingredient: ingredient.name,
         unit: line.kind.base_unit,
         need: line.need(),
+        claimed: line.claimed(),
+        unclaimed: line.unclaimed(),
         shares: line.shares,
+        claims: line.promises.filter(part => part.amount > 0),
       })
     }
   }
