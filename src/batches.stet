@@ -1,20 +1,24 @@
-// The menu. Any relative may plan a batch.
+// The menu. Any relative may plan a batch, and the host changes those that are planned.
+import error
 import json { Json }
 import sql { Row }
 import server/db { Tx }
 import server/http { Created }
 import server/row
 import server/verbs { Verbs }
-import ./access { Relative }
+import ./access { Host, Relative }
 import ./ingredients { Stated }
 import ./names { Name }
 import ./quotas { Quota }
 import ./recipes { Status, Tamales, Use }
+import ./repair { Repaired }
 import ./units { Kind, Thousandths, Unit }
 
 pub fn add_routes(edit router: http.Router<Text>) {
   router.change("POST /gatherings/:gathering/batches", plan)
   router.query("GET /gatherings/:gathering/batches", list)
+  router.change("POST /gatherings/:gathering/batches/:id/cancel", cancel)
+  router.change("POST /gatherings/:gathering/batches/:id/resize", resize)
 }
 
 type Recipe = List<Stated> where 1 <= it.size <= 50
@@ -84,4 +88,30 @@ fn list(me: Relative, edit tx: Tx) -> Menu {
   }
 
   Menu { batches: views.values() }
+}
+
+// Fails unless the batch can still be changed.
+fn find_live(edit tx: Tx, me: Relative, id: Int) -> Batch {
+  batch = error.found(tx.find<Batch>(access.batches(me), id))
+  if batch.status is not :live {
+    fail error.conflict("That batch has been canceled or combined.", code: "not_live")
+  }
+
+  batch
+}
+
+fn cancel(host: Host, edit tx: Tx, id: Int) -> Repaired {
+  me = host.relative
+  batch = find_live(edit tx, me, id)
+  tx.save(access.batches(me), batch, Batch { ..copy batch, status: :canceled })
+  repair.run(edit tx, me)
+}
+
+data NewSize is Json { tamales: Tamales }
+
+fn resize(host: Host, edit tx: Tx, id: Int, new: NewSize) -> Repaired {
+  me = host.relative
+  batch = find_live(edit tx, me, id)
+  tx.save(access.batches(me), batch, Batch { ..copy batch, tamales: new.tamales })
+  repair.run(edit tx, me)
 }

@@ -1,6 +1,7 @@
 import keys
+import tasks
 import server/scenarios
-import ./scenes { start_gathering, with_server }
+import ./scenes { start_gathering, trims, with_server }
 
 with scenarios, Keys, keys.KeyChecks = scenes.fake_keys()
 
@@ -29,5 +30,63 @@ test "a batch with a bad recipe isn't saved" {
     expect host.try_plan("pork", 0, ["1 kg masa"]).status() == 400
     expect host.try_plan("pork", 12, ["1 kg masa", "2000000 kg salt"]).status() == 422
     expect host.get("/batches").int_at("batches.size") == 0
+  })
+}
+
+test "canceling a batch trims the newest claims first" {
+  with_server(() => {
+    host = start_gathering()
+    (ana, beto) = (host.invite("Ana"), host.invite("Beto"))
+    _ = host.plan("pork", 12, ["5 piece onion"])
+    rajas = ana.plan("rajas", 12, ["5 piece onion"])
+    ids = [beto, ana, beto].map(person => person.promise("3 piece onion").int_at("id"))
+
+    expect ana.post("/batches/{rajas}/cancel").status() == 403
+    expect trims(host.post("/batches/{rajas}/cancel")) == [(ids[1], 2), (ids[2], 0)]
+    expect host.column("need") == ["onion 5 piece"] and host.column("claimed") == ["onion 5 piece"]
+
+    expect host.post("/batches/{rajas}/cancel").text_at("code") == "not_live"
+    expect host.resize(rajas, 24).text_at("code") == "not_live"
+    expect host.post("/batches/999/cancel").status() == 404
+  })
+}
+
+test "resizing back restores the need, but not the claims" {
+  with_server(() => {
+    host = start_gathering()
+    ana = host.invite("Ana")
+    pork = host.plan("pork", 36, ["10 piece onion"])
+    id = ana.promise("10 piece onion").int_at("id")
+
+    expect ana.resize(pork, 12).status() == 403
+    expect trims(host.resize(pork, 12)) == [(id, 4)]
+    expect trims(host.resize(pork, 36)) == []
+    expect host.column("need") == ["onion 10 piece"]
+      and host.column("unclaimed") == ["onion 6 piece"]
+  })
+}
+
+test "a size that makes an amount too large is refused" {
+  with_server(() => {
+    host = start_gathering()
+    pork = host.plan("pork", 1, ["11 kg masa"])
+    expect host.resize(pork, 100_000).text_at("code") == "too_large"
+    expect host.column("need") == ["masa 11000000 mg"]
+  })
+}
+
+test "a claim that races with a cancellation doesn't outlive it" {
+  with_server(() => {
+    host = start_gathering()
+    ana = host.invite("Ana")
+    pork = host.plan("pork", 12, ["5 piece onion"])
+    _ = simulate(only: [:slow], () => tasks.map_index(2, at => {
+      if at == 0 { ana.promise("5 piece onion") } else { host.post("/batches/{pork}/cancel") }
+    }))
+
+    // A slow database can roll the cancellation back. If it didn't, this is refused and trims
+    // nothing.
+    _ = host.post("/batches/{pork}/cancel")
+    expect host.column("claimed") == []
   })
 }

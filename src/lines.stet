@@ -25,3 +25,66 @@ pub fn Line.grant(self, asked: Amount) -> Amount {
 
   min(asked, @unclaimed())
 }
+
+// Trims the newest promises until they fit the need.
+pub fn Line.repair(edit self) {
+  require @promises.map(part => part.id).is_sorted()
+
+  claim identical(self, Line { ..old self, promises: @promises })
+  claim only_shrank(old @promises, @promises)
+
+  // Nobody is left promising what isn't needed, and no more is trimmed than that takes.
+  claim @promises.sum(part => part.amount)
+    == min((old @promises).sum(part => part.amount), @shares.sum(share => share.amount))
+
+  // A promise loses nothing while a newer one has anything left.
+  claim every at in 0..@promises.size {
+    every other in @promises {
+      if @promises[at].amount < (old @promises)[at].amount and other.id > @promises[at].id {
+        other.amount == 0
+      }
+    }
+  }
+
+  @promises = fit(@promises, @need())
+}
+
+// Each part keeps what it can of the room that those before it have left.
+fn fit(parts: [Part], room: Int) -> List<Part> {
+  require room >= 0
+  claim only_shrank(parts, result)
+  claim result.sum(part => part.amount) == min(parts.sum(part => part.amount), room)
+  claim every at in 0..parts.size {
+    every later in at + 1..parts.size {
+      result[at].amount == parts[at].amount or result[later].amount == 0
+    }
+  }
+
+  var kept = List<Part>(), left = room
+  for at, part in parts {
+    invariant only_shrank(parts[..at], kept)
+    invariant left == max(room - parts[..at].sum(each => each.amount), 0)
+    invariant kept.sum(each => each.amount) == room - left
+    invariant every done in 0..at { kept[done].amount == parts[done].amount or left == 0 }
+    invariant every done in 0..at {
+      every later in done + 1..at {
+        kept[done].amount == parts[done].amount or kept[later].amount == 0
+      }
+    }
+
+    amount = min(part.amount, left)
+    kept.push(Part { ..part, amount })
+    left -= amount
+  }
+
+  kept
+}
+
+// They're the same people's promises, and none has grown.
+spec fn only_shrank(before: [Part], after: [Part]) -> Bool {
+  after.size == before.size and every at in 0..before.size {
+    after[at].id == before[at].id
+      and after[at].relative_id == before[at].relative_id
+      and after[at].amount <= before[at].amount
+  }
+}

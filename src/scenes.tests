@@ -87,3 +87,14 @@ pub fn Person.column(self, field: Str) -> List<Text> {
 }
 
 pub fn Person.promise(self, amount: Str) -> Reply { @post("/claims", amount_json(amount)) }
+
+pub fn Person.resize(self, batch_id: Int, tamales: Int) -> Reply {
+  @post("/batches/{batch_id}/resize", json.object().put("tamales", tamales).finish())
+}
+
+// Returns what a change left of each claim that it trimmed.
+pub fn trims(reply: Reply) -> List<(Int, Int)> {
+  List.filled_by(reply.int_at("trimmed.size"), at => {
+    (reply.int_at("trimmed.{at}.claim_id"), reply.int_at("trimmed.{at}.amount"))
+  })
+}
