@@ -155,3 +155,13 @@ Promises is tables.OfTenant {
 }
 
 pub fn promises(me: Relative) -> sql.Writable<Promises> { Promises.writable(me.gathering) }
+
+pub type Purchases {}
+
+Purchases is tables.OfTenant {
+  Tenant = Gathering
+  name = "purchase"
+  tenant_column = "gathering_id"
+}
+
+pub fn purchases(me: Relative) -> sql.Writable<Purchases> { Purchases.writable(me.gathering) }

@@ -1,5 +1,6 @@
 // The tables. `stet test` checks every statement in the program against them.
 import server/db
+import server/db_rules
 import server/idempotency_sql
 
 pub type Migrations {}
@@ -77,5 +78,22 @@ pub Migrations is db.Schema {
         create index promise_by_ingredient on promise (gathering_id, ingredient_id)
         """,
     ),
+    db.step(
+      "create_purchase",
+      """
+        create table purchase (
+          id bigserial primary key,
+          gathering_id bigint not null,
+          relative_id bigint not null,
+          ingredient_id bigint not null,
+          kind text not null,
+          amount bigint not null check (amount > 0),
+          foreign key (gathering_id, relative_id) references relative (gathering_id, id),
+          foreign key (gathering_id, ingredient_id) references ingredient (gathering_id, id));
+        create index purchase_by_ingredient on purchase (gathering_id, ingredient_id)
+        """,
+    ),
+    db_rules.on_update("purchase_is_never_changed", "purchase", "false"),
+    db_rules.on_delete("purchase_is_never_erased", "purchase", "false"),
   ]
 }

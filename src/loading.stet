@@ -3,7 +3,7 @@ import sql { Row }
 import server/db { Tx }
 import ./access { Relative }
 import ./recipes { Use }
-import ./shopping { Ingredient, Promise }
+import ./shopping { Ingredient, Promise, Purchase }
 
 // Returns every ingredient by its id, in order of name.
 pub fn ingredients(edit tx: Tx, me: Relative) -> Map<Int, Ingredient> { load(edit tx, me, none) }
@@ -33,6 +33,12 @@ fn load(edit tx: Tx, me: Relative, only: Int?) -> Map<Int, Ingredient> {
     select * from {access.promises(me)} where ingredient_id = any({ids}) order by id
     """) {
     found[promise.ingredient_id].promises.push(promise)
+  }
+
+  for purchase in tx.all<Purchase>("""
+    select * from {access.purchases(me)} where ingredient_id = any({ids}) order by id
+    """) {
+    found[purchase.ingredient_id].purchases.push(purchase)
   }
 
   found

@@ -13,6 +13,7 @@ import ./batches
 import ./database
 import ./gatherings
 import ./promises
+import ./purchases
 import ./views
 
 fn add_routes(edit router: http.Router<Text>) {
@@ -20,6 +21,7 @@ fn add_routes(edit router: http.Router<Text>) {
   batches.add_routes(edit router)
   views.add_routes(edit router)
   promises.add_routes(edit router)
+  purchases.add_routes(edit router)
   router.health("/healthz", () => true)
 }
 

@@ -5,6 +5,7 @@ pub table Quota | most: Int {
   relatives     | 500
   batches       | 200
   promises      | 5_000
+  purchases     | 5_000
 }
 
 // Refuses one more row if there are `count` already.

@@ -2,11 +2,13 @@
 import json { Json }
 import server/db { Tx }
 import ./access { Relative }
+import ./lines
 import ./loading
 import ./units { Unit }
 
-data Trim is Json { claim_id: Int, relative_id: Int, was: Int, amount: Int, unit: Unit }
-pub type Repaired { trimmed: List<Trim> }
+// `amount` is what's left of the claim.
+pub data Trim is Json { claim_id: Int, relative_id: Int, amount: Int, unit: Unit }
+pub type Repaired { pub readonly trimmed: List<Trim> }
 pub Repaired is Json
 
 // Recalculates the whole list, and trims the promises that no longer fit. It fails if the change
@@ -18,10 +20,7 @@ pub fn run(edit tx: Tx, me: Relative) -> Repaired {
       var after = copy before
       after.repair()
 
-      for at, part in after.promises {
-        was = before.promises[at].amount
-        if part.amount == was { continue }
-
+      for part in lines.changed(before.promises, after.promises) {
         tx.must_change("""
           update {access.promises(me)} set amount = {part.amount}, is_trimmed = true
           where id = {part.id}
@@ -29,7 +28,6 @@ pub fn run(edit tx: Tx, me: Relative) -> Repaired {
         trimmed.push(Trim {
           claim_id: part.id,
           relative_id: part.relative_id,
-          was,
           amount: part.amount,
           unit: after.kind.base_unit,
         })

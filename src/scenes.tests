@@ -98,3 +98,9 @@ pub fn trims(reply: Reply) -> List<(Int, Int)> {
     (reply.int_at("trimmed.{at}.claim_id"), reply.int_at("trimmed.{at}.amount"))
   })
 }
+
+pub fn Person.buy(self, amount: Str, key: Str? = none) -> Reply {
+  fresh_key = "{Random.below(1 << 50)}"
+  @client.with_header("idempotency-key", key else fresh_key)
+    .post("{@gathering}/purchases", amount_json(amount))
+}

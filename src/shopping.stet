@@ -17,7 +17,21 @@ pub data Promise is Row {
   is_trimmed: Bool,
 }
 
-pub data Ingredient { id: Int, name: Text, uses: List<Use> = [], promises: List<Promise> = [] }
+pub data Purchase is Row {
+  id: Int,
+  relative_id: Int,
+  ingredient_id: Int,
+  kind: Kind,
+  amount: Amount,
+}
+
+pub data Ingredient {
+  id: Int,
+  name: Text,
+  uses: List<Use> = [],
+  promises: List<Promise> = [],
+  purchases: List<Purchase> = [],
+}
 
 spec fn exact_share(use: Use, kind: Kind) -> Int {
   if use.status is :live and use.kind == kind { recipes.exact_amount(use, use.tamales) } else { 0 }
@@ -40,7 +54,11 @@ pub fn Ingredient.line(self, kind: Kind) -> Line {
     Part { id: promise.id, relative_id: promise.relative_id, amount: promise.amount }
   })
 
-  Line { kind, shares, promises }
+  purchases = @purchases.filter(purchase => purchase.kind == kind).map(purchase => {
+    Part { id: purchase.id, relative_id: purchase.relative_id, amount: purchase.amount }
+  })
+
+  Line { kind, shares, promises, purchases }
 }
 
 pub fn Ingredient.lines(self) -> List<Line> {

@@ -17,10 +17,13 @@ data LineView is Json {
   ingredient: Text,
   unit: Unit,
   need: Int,
+  bought: Int,
   claimed: Int,
   unclaimed: Int,
+  surplus: Int,
   shares: List<Share>,
   claims: List<Part>,
+  purchases: List<Part>,
 }
 
 data WholeList is Json { lines: List<LineView> }
@@ -33,10 +36,13 @@ fn whole_list(me: Relative, edit tx: Tx) -> WholeList {
         ingredient: ingredient.name,
         unit: line.kind.base_unit,
         need: line.need(),
+        bought: line.bought(),
         claimed: line.claimed(),
         unclaimed: line.unclaimed(),
+        surplus: line.surplus(),
         shares: line.shares,
         claims: line.promises.filter(part => part.amount > 0),
+        purchases: line.purchases,
       })
     }
   }

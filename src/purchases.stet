@@ -1,0 +1,51 @@
+// Relatives record what they've bought. The database refuses to change or delete a purchase.
+import json { Json }
+import server/db { Tx }
+import server/http { Created }
+import server/row
+import server/verbs { Verbs }
+import ./access { Relative }
+import ./ingredients { Stated }
+import ./lines
+import ./loading
+import ./quotas { Quota }
+import ./repair { Trim }
+import ./units { Unit }
+
+// A purchase that was recorded twice couldn't be taken back, so each needs an idempotency key.
+pub fn add_routes(edit router: http.Router<Text>) {
+  router.change("POST /gatherings/:gathering/purchases", record, key: :required)
+}
+
+data Recorded is Json { id: Int, amount: Int, unit: Unit, trimmed: List<Trim> }
+
+// It needs no claim and no need, since the menu may have changed while the buyer was in the store.
+fn record(me: Relative, edit tx: Tx, stated: Stated) -> Created<Recorded> {
+  (purchases, promises) = (access.purchases(me), access.promises(me))
+  Quota.purchases.check_room(row.required(tx.one<Int>("select count(*) from {purchases}")))
+
+  id = ingredients.find(edit tx, me, stated.ingredient)
+  bought = stated.measure()
+  purchase_id = row.required(tx.execute_one<Int>("""
+    insert into {purchases} (relative_id, ingredient_id, kind, amount)
+    values ({me.id}, {id}, {bought.kind}, {bought.amount}) returning id
+    """))
+
+  // The buyer's own promises are kept first, so that they cost nobody else theirs.
+  line = loading.ingredient(edit tx, me, id).line(bought.kind)
+  own = line.promises.filter(part => part.relative_id == me.id)
+  for part in lines.changed(own, lines.left_after_buying(own, bought.amount)) {
+    if part.amount == 0 {
+      tx.must_change("delete from {promises} where id = {part.id}")
+    } else {
+      tx.must_change("update {promises} set amount = {part.amount} where id = {part.id}")
+    }
+  }
+
+  Created(Recorded {
+    id: purchase_id,
+    amount: bought.amount,
+    unit: line.kind.base_unit,
+    trimmed: repair.run(edit tx, me).trimmed,
+  })
+}

@@ -1,0 +1,82 @@
+import error
+import keys
+import server/db
+import server/scenarios
+import server/test_db
+import ./scenes { amount_json, start_gathering, trims, with_server }
+
+with scenarios, Keys, keys.KeyChecks = scenes.fake_keys()
+
+test "a purchase counts toward the buyer's own claim, and any more trims the others" {
+  with_server(() => {
+    host = start_gathering()
+    (ana, beto) = (host.invite("Ana"), host.invite("Beto"))
+    _ = host.plan("pork", 12, ["10 piece onion"])
+    _ = ana.promise("5 piece onion")
+    betos = beto.promise("5 piece onion").int_at("id")
+
+    expect trims(ana.buy("2 piece onion")) == []
+    expect host.column("claimed") == ["onion 8 piece"]
+    expect trims(ana.buy("6 piece onion")) == [(betos, 2)]
+    expect host.column("bought") == ["onion 8 piece"]
+      and host.column("claimed") == ["onion 2 piece"]
+  })
+}
+
+test "what was bought stays, however new it is, when the need goes" {
+  with_server(() => {
+    host = start_gathering()
+    (ana, beto) = (host.invite("Ana"), host.invite("Beto"))
+    pork = host.plan("pork", 12, ["12 piece onion"])
+    anas = ana.promise("6 piece onion").int_at("id")
+    _ = beto.promise("6 piece onion")
+    _ = beto.buy("6 piece onion")
+
+    expect trims(host.resize(pork, 8)) == [(anas, 2)]
+    expect trims(host.post("/batches/{pork}/cancel")) == [(anas, 0)]
+    expect host.column("bought") == ["onion 6 piece"]
+
+    // Ana was already at the till.
+    expect ana.buy("6 piece onion").status() == 201
+    expect host.column("surplus") == ["onion 12 piece"]
+  })
+}
+
+test "three pounds bought one at a time meet a need of three pounds" {
+  with_server(() => {
+    host = start_gathering()
+    _ = host.plan("pork", 12, ["3 lb lard"])
+    for _ in 0..3 { _ = host.buy("1 lb lard") }
+    expect host.column("unclaimed") == ["lard 0 mg"] and host.column("surplus") == ["lard 0 mg"]
+  })
+}
+
+test "a retry records a purchase once, whatever fails" {
+  set_time_limit(5m)
+  with_server(() => {
+    host = start_gathering()
+    _ = host.plan("pork", 12, ["10 piece onion"])
+    _ = host.promise("10 piece onion")
+    expect host.post("/purchases", amount_json("4 piece onion")).status() == 400
+
+    _ = simulate(only: [:lost_reply, :crash], () => host.buy("4 piece onion", key: "receipt"))
+    expect host.buy("4 piece onion", key: "receipt").status() == 201
+    expect host.column("bought") == ["onion 4 piece"]
+      and host.column("claimed") == ["onion 6 piece"]
+  })
+}
+
+test "the database refuses to change or delete a purchase" {
+  with_server(() => {
+    host = start_gathering()
+    _ = host.plan("pork", 12, ["10 piece onion"])
+    _ = host.buy("4 piece onion")
+
+    with db.Pool = db.new_pool(), db.Db = test_db.of_scene() {
+      expect db.execute("update purchase set amount = 1") fails error.Error { status: 500, .. }
+      expect db.execute("delete from purchase") fails error.Error { status: 500, .. }
+    }
+
+    expect host.column("bought") == ["onion 4 piece"]
+  })
+}
