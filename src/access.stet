@@ -165,3 +165,17 @@ Purchases is tables.OfTenant {
 }
 
 pub fn purchases(me: Relative) -> sql.Writable<Purchases> { Purchases.writable(me.gathering) }
+
+pub type Conversions {}
+
+Conversions is tables.OfTenant {
+  Tenant = Gathering
+  name = "conversion"
+  tenant_column = "gathering_id"
+}
+
+pub fn conversions(me: Relative) -> sql.Rows<Conversions> { Conversions.readable(me.gathering) }
+
+pub fn conversions_for_host(host: Host) -> sql.Writable<Conversions> {
+  Conversions.writable(host.relative.gathering)
+}

@@ -95,5 +95,18 @@ pub Migrations is db.Schema {
     ),
     db_rules.on_update("purchase_is_never_changed", "purchase", "false"),
     db_rules.on_delete("purchase_is_never_erased", "purchase", "false"),
+    db.step(
+      "create_conversion",
+      """
+        create table conversion (
+          gathering_id bigint not null,
+          ingredient_id bigint not null,
+          kind text not null check (kind in ('volume', 'count')),
+          measured bigint not null check (measured > 0),
+          weight bigint not null check (weight > 0),
+          primary key (gathering_id, ingredient_id, kind),
+          foreign key (gathering_id, ingredient_id) references ingredient (gathering_id, id))
+        """,
+    ),
   ]
 }

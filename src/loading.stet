@@ -2,8 +2,10 @@
 import sql { Row }
 import server/db { Tx }
 import ./access { Relative }
+import ./conversions { Ratio }
 import ./recipes { Use }
 import ./shopping { Ingredient, Promise, Purchase }
+import ./units { Kind }
 
 // Returns every ingredient by its id, in order of name.
 pub fn ingredients(edit tx: Tx, me: Relative) -> Map<Int, Ingredient> { load(edit tx, me, none) }
@@ -13,6 +15,7 @@ pub fn ingredient(edit tx: Tx, me: Relative, id: Int) -> Ingredient {
 }
 
 data NameRow is Row { id: Int, name: Text }
+data ConversionRow is Row { ingredient_id: Int, kind: Kind, ratio: Ratio }
 
 fn load(edit tx: Tx, me: Relative, only: Int?) -> Map<Int, Ingredient> {
   names = tx.all<NameRow>("""
@@ -20,6 +23,12 @@ fn load(edit tx: Tx, me: Relative, only: Int?) -> Map<Int, Ingredient> {
     """)
   ids = names.map(row => row.id)
   var found = Map.of(names, row => (row.id, Ingredient { id: row.id, name: row.name }))
+
+  for row in tx.all<ConversionRow>("""
+    select * from {access.conversions(me)} where ingredient_id = any({ids})
+    """) {
+    found[row.ingredient_id].conversions.set(row.kind, row.ratio)
+  }
 
   for use in tx.all<Use>("""
     select batch_id, status, tamales, recipe_tamales, ingredient_id, kind, thousandths

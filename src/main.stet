@@ -12,6 +12,7 @@ import ./access
 import ./batches
 import ./database
 import ./gatherings
+import ./ingredients
 import ./promises
 import ./purchases
 import ./views
@@ -22,6 +23,7 @@ fn add_routes(edit router: http.Router<Text>) {
   views.add_routes(edit router)
   promises.add_routes(edit router)
   purchases.add_routes(edit router)
+  ingredients.add_routes(edit router)
   router.health("/healthz", () => true)
 }
 

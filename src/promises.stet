@@ -9,7 +9,7 @@ import ./access { Relative }
 import ./ingredients { Stated }
 import ./loading
 import ./quotas { Quota }
-import ./units { Unit }
+import ./units { Measure, Unit }
 
 pub fn add_routes(edit router: http.Router<Text>) {
   router.change("POST /gatherings/:gathering/claims", promise)
@@ -25,8 +25,9 @@ fn promise(me: Relative, edit tx: Tx, stated: Stated) -> Created<Promised> {
 
   id = ingredients.find(edit tx, me, stated.ingredient)
   asked = stated.measure()
-  line = loading.ingredient(edit tx, me, id).line(asked.kind)
-  amount = line.grant(asked.amount)
+  ingredient = loading.ingredient(edit tx, me, id)
+  (line, wanted) = ingredient.place(asked)
+  amount = line.grant(wanted)
   if amount == 0 {
     fail error.conflict(
       "None of that is unclaimed in this kind of unit.",
@@ -34,13 +35,22 @@ fn promise(me: Relative, edit tx: Tx, stated: Stated) -> Created<Promised> {
     )
   }
 
+  is_trimmed = amount < wanted
+  granted = if is_trimmed {
+    ingredient.conversions.restate(Measure { kind: line.kind, amount }, asked.kind)
+  } else {
+    asked
+  }
+
   promise_id = row.required(tx.execute_one<Int>("""
-    insert into {promises} (relative_id, ingredient_id, asked_kind, asked_amount, kind, amount, is_trimmed)
-    values ({me.id}, {id}, {asked.kind}, {asked.amount}, {line.kind}, {amount}, {amount < asked.amount})
+    insert into {promises}
+      (relative_id, ingredient_id, asked_kind, asked_amount, kind, amount, is_trimmed)
+    values ({me.id}, {id}, {asked.kind}, {asked.amount},
+      {granted.kind}, {granted.amount}, {is_trimmed})
     returning id
     """))
 
-  Created(Promised { id: promise_id, asked: asked.amount, amount, unit: line.kind.base_unit })
+  Created(Promised { id: promise_id, asked: wanted, amount, unit: line.kind.base_unit })
 }
 
 fn release(me: Relative, edit tx: Tx, id: Int) {

@@ -32,19 +32,23 @@ fn record(me: Relative, edit tx: Tx, stated: Stated) -> Created<Recorded> {
     """))
 
   // The buyer's own promises are kept first, so that they cost nobody else theirs.
-  line = loading.ingredient(edit tx, me, id).line(bought.kind)
+  ingredient = loading.ingredient(edit tx, me, id)
+  (line, amount) = ingredient.place(bought)
   own = line.promises.filter(part => part.relative_id == me.id)
-  for part in lines.changed(own, lines.left_after_buying(own, bought.amount)) {
+  for part in lines.changed(own, lines.left_after_buying(own, amount)) {
     if part.amount == 0 {
       tx.must_change("delete from {promises} where id = {part.id}")
     } else {
-      tx.must_change("update {promises} set amount = {part.amount} where id = {part.id}")
+      left = ingredient.restate(line.kind, part)
+      tx.must_change(
+        "update {promises} set kind = {left.kind}, amount = {left.amount} where id = {part.id}"
+      )
     }
   }
 
   Created(Recorded {
     id: purchase_id,
-    amount: bought.amount,
+    amount,
     unit: line.kind.base_unit,
     trimmed: repair.run(edit tx, me).trimmed,
   })

@@ -21,8 +21,9 @@ pub fn run(edit tx: Tx, me: Relative) -> Repaired {
       after.repair()
 
       for part in lines.changed(before.promises, after.promises) {
+        left = ingredient.restate(after.kind, part)
         tx.must_change("""
-          update {access.promises(me)} set amount = {part.amount}, is_trimmed = true
+          update {access.promises(me)} set kind = {left.kind}, amount = {left.amount}, is_trimmed = true
           where id = {part.id}
           """)
         trimmed.push(Trim {

@@ -104,3 +104,9 @@ pub fn Person.buy(self, amount: Str, key: Str? = none) -> Reply {
   @client.with_header("idempotency-key", key else fresh_key)
     .post("{@gathering}/purchases", amount_json(amount))
 }
+
+// Says that an amount, such as "1 piece onion", weighs so many grams.
+pub fn Person.convert(self, amount: Str, grams: Int) -> Reply {
+  weighs = json.object().put("quantity", grams).put("unit", "g").finish()
+  @post("/conversions", "{amount_json(amount).trim_suffix("}")},\"weighs\":{weighs}}")
+}

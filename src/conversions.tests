@@ -1,0 +1,11 @@
+const onion = Conversions { count: Ratio { measured: 1_000, weight: 150_000_000 } }
+
+fn grams(count: Int) -> Measure { Measure { kind: :weight, amount: count * 1000 } }
+
+expect onion.line_kind(:count) == :weight and onion.convert(:count, 3) == 450_000
+expect onion.line_kind(:volume) == :volume and onion.convert(:volume, 3) == 3
+expect onion.try_convert(:count, units.max_amount) is none
+
+expect onion.restate(grams(300), :count) == Measure { kind: :count, amount: 2 }
+expect onion.restate(grams(350), :count) == grams(350)
+expect onion.restate(grams(300), each(Kind.weight, :volume)) == grams(300)

@@ -1,0 +1,54 @@
+import keys
+import server/scenarios
+import ./scenes { start_gathering, trims, with_server }
+
+with scenarios, Keys, keys.KeyChecks = scenes.fake_keys()
+
+test "a conversion joins that ingredient's lines, and no other's" {
+  with_server(() => {
+    host = start_gathering()
+    _ = host.plan("pork", 12, [
+      "2 piece onion", "300 g onion", "1 cup onion", "2 piece tomato", "9 g tomato",
+    ])
+
+    expect host.invite("Ana").convert("1 piece onion", 150).status() == 403
+    expect trims(host.convert("0.5 piece onion", 75)) == []
+    expect host.column("need")
+      == ["onion 600000 mg", "onion 240000 ul", "tomato 9000 mg", "tomato 2 piece"]
+
+    _ = host.convert("2 cup onion", 320)
+    expect host.column("need") == ["onion 760000 mg", "tomato 9000 mg", "tomato 2 piece"]
+    expect host.promise("1 piece onion").int_at("amount") == 150_000
+    expect host.get("/ingredients").json_at("ingredients.0.conversions.1")
+      == `{"quantity":0.500,"unit":"piece","weighs":{"quantity":75000.000,"unit":"mg"}}`
+  })
+}
+
+test "a conversion counts what was already bought, and can be corrected" {
+  with_server(() => {
+    host = start_gathering()
+    ana = host.invite("Ana")
+    _ = host.plan("pork", 12, ["600 g onion"])
+    id = host.promise("600 g onion").int_at("id")
+    expect trims(ana.buy("2 piece onion")) == []
+    expect host.column("surplus") == ["onion 0 mg", "onion 2 piece"]
+
+    expect trims(host.convert("1 piece onion", 100)) == [(id, 400_000)]
+    expect trims(host.convert("1 piece onion", 150)) == [(id, 300_000)]
+    expect host.column("bought") == ["onion 300000 mg"]
+  })
+}
+
+test "a conversion has to be from a count or a volume to a weight that fits" {
+  with_server(() => {
+    host = start_gathering()
+    _ = host.plan("pork", 12, ["2000 piece onion"])
+    expect host.convert("1 lb onion", 150).status() == 400
+    expect host.convert("1 piece leek", 150).text_at("code") == "unknown_ingredient"
+    expect host.convert("1 piece onion", 1_000_000).text_at("code") == "too_large"
+
+    body = `{"ingredient":"onion","quantity":1,"unit":"piece","weighs":{"quantity":1,"unit":"cup"}}`
+    expect host.post("/conversions", body).status() == 400
+    expect host.column("need") == ["onion 2000 piece"]
+  })
+}
