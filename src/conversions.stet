@@ -6,6 +6,10 @@ import ./units { Amount, Kind, Measure, Thousandths }
 // So many thousandths of a piece or a microliter weigh so many thousandths of a milligram.
 pub data Ratio is Row { measured: Thousandths, weight: Thousandths }
 
+pub fn Ratio.agrees_with(self, other: Ratio) -> Bool {
+  i128(@weight) * i128(other.measured) == i128(other.weight) * i128(@measured)
+}
+
 pub data Conversions { volume: Ratio? = none, count: Ratio? = none }
 
 pub fn Conversions.of(self, kind: Kind) -> Ratio? {

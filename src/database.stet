@@ -108,5 +108,13 @@ pub Migrations is db.Schema {
           foreign key (gathering_id, ingredient_id) references ingredient (gathering_id, id))
         """,
     ),
+    db.step(
+      "add_synonyms",
+      """
+        alter table ingredient
+          add column same_as bigint check (same_as <> id),
+          add foreign key (gathering_id, same_as) references ingredient (gathering_id, id)
+        """,
+    ),
   ]
 }

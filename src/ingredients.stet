@@ -1,4 +1,5 @@
-// A gathering's ingredients. A recipe brings in each one, and the host says what they weigh.
+// A gathering's ingredients. A recipe brings in each one, and the host says what they weigh and
+// which names mean the same.
 import error
 import json { Json }
 import unicode
@@ -16,6 +17,7 @@ import ./units { Kind, Measure, Quantity, Unit }
 pub fn add_routes(edit router: http.Router<Text>) {
   router.query("GET /gatherings/:gathering/ingredients", list)
   router.change("POST /gatherings/:gathering/conversions", supply_conversion)
+  router.change("POST /gatherings/:gathering/synonyms", declare_same)
 }
 
 // An amount of an ingredient, as a request states it.
@@ -23,8 +25,11 @@ pub data Stated is Json { ingredient: Name, quantity: Quantity, unit: Unit }
 
 pub fn Stated.measure(self) -> Measure { @unit.measure(@quantity) }
 
+// Returns the id of the ingredient's main name.
 fn look_up(edit tx: Tx, me: Relative, name: Str) -> Int? {
-  tx.one<Int>("select id from {access.ingredients(me)} where key = {unicode.name_key(name)}")
+  tx.one<Int>("""
+    select coalesce(same_as, id) from {access.ingredients(me)} where key = {unicode.name_key(name)}
+    """)
 }
 
 pub fn find(edit tx: Tx, me: Relative, name: Str) -> Int {
@@ -32,7 +37,6 @@ pub fn find(edit tx: Tx, me: Relative, name: Str) -> Int {
     else fail error.new(422, "No recipe has that ingredient.", code: "unknown_ingredient")
 }
 
-// Returns the id of this name, which is added if it's new.
 pub fn find_or_add(edit tx: Tx, me: Relative, name: Str) -> Int {
   if look_up(edit tx, me, name) is some(id) { return id }
 
@@ -69,8 +73,38 @@ fn save_conversion(edit tx: Tx, host: Host, id: Int, kind: Kind, ratio: Ratio) {
     """)
 }
 
+data Synonym is Json { name: Name, same_as: Name }
+
+// Only names and conversions move, so no purchase is touched. Each synonym points straight at the
+// main name, which has all of the conversions.
+fn declare_same(host: Host, edit tx: Tx, synonym: Synonym) -> Repaired {
+  me = host.relative
+  joining = loading.ingredient(edit tx, me, find(edit tx, me, synonym.name))
+  kept = loading.ingredient(edit tx, me, find(edit tx, me, synonym.same_as))
+  if joining.id == kept.id { return repair.run(edit tx, me) }
+
+  for kind in Kind.all {
+    theirs = joining.conversions.of(kind) else continue
+    match kept.conversions.of(kind) {
+      none => save_conversion(edit tx, host, kept.id, kind, theirs)
+      some(ours) => if not ours.agrees_with(theirs) {
+        fail error.conflict(
+          "Their conversions differ. Correct one first.",
+          code: "conversions_disagree",
+        )
+      }
+    }
+  }
+
+  tx.execute("delete from {access.conversions_for_host(host)} where ingredient_id = {joining.id}")
+  tx.must_change("""
+    update {access.ingredients(me)} set same_as = {kept.id} where coalesce(same_as, id) = {joining.id}
+    """)
+  repair.run(edit tx, me)
+}
+
 data ConversionView is Json { quantity: Quantity, unit: Unit, weighs: Weight }
-data IngredientView is Json { name: Text, conversions: List<ConversionView> }
+data IngredientView is Json { name: Text, synonyms: List<Text>, conversions: List<ConversionView> }
 data Pantry is Json { ingredients: List<IngredientView> }
 
 fn conversion_view(kind: Kind, ratio: Ratio) -> ConversionView {
@@ -85,6 +119,7 @@ fn list(me: Relative, edit tx: Tx) -> Pantry {
   Pantry {
     ingredients: loading.ingredients(edit tx, me).map((_, ingredient) => IngredientView {
       name: ingredient.name,
+      synonyms: ingredient.synonyms,
       conversions: Kind.all.filter_map(
         kind => conversion_view(kind, try ingredient.conversions.of(kind))
       ),

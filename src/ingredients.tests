@@ -52,3 +52,52 @@ test "a conversion has to be from a count or a volume to a weight that fits" {
     expect host.column("need") == ["onion 2000 piece"]
   })
 }
+
+test "two names become one line, on which one's surplus trims the other's claims" {
+  with_server(() => {
+    host = start_gathering()
+    ana = host.invite("Ana")
+    _ = host.plan("pork", 12, ["1 kg lard"])
+    _ = ana.plan("sweet", 12, ["1 kg manteca"])
+    id = host.promise("1 kg lard").int_at("id")
+    _ = ana.buy("1.5 kg manteca")
+
+    expect ana.declare_same("manteca", "lard").status() == 403
+    expect host.declare_same("mantecca", "lard").text_at("code") == "unknown_ingredient"
+    expect trims(host.declare_same("manteca", "lard")) == [(id, 500_000)]
+    expect host.column("need") == ["lard 2000000 mg"]
+    expect host.column("bought") == ["lard 1500000 mg"]
+
+    // Either name still works.
+    _ = ana.plan("bean", 12, ["1 kg Manteca"])
+    expect ana.promise("2 kg manteca").int_at("amount") == 1_000_000
+  })
+}
+
+test "names can be joined in a chain, or twice, without making a loop" {
+  with_server(() => {
+    host = start_gathering()
+    _ = host.plan("pork", 12, ["1 piece husk", "2 piece hoja", "4 piece totomoxtle", "5 g hoja"])
+    _ = host.declare_same("husk", "hoja")
+    _ = host.declare_same("husk", "totomoxtle")
+    expect trims(host.declare_same("totomoxtle", "husk")) == []
+
+    expect host.column("need") == ["totomoxtle 5000 mg", "totomoxtle 7 piece"]
+    expect host.get("/ingredients").json_at("ingredients.0.synonyms") == `["hoja","husk"]`
+  })
+}
+
+test "joined names share their conversions, which have to agree" {
+  with_server(() => {
+    host = start_gathering()
+    _ = host.plan("pork", 12, ["1 piece onion", "1 cup onion", "1 piece cebolla"])
+    _ = host.convert("1 piece onion", 150)
+    _ = host.convert("1 piece cebolla", 200)
+    _ = host.convert("1 cup cebolla", 160)
+    expect host.declare_same("cebolla", "onion").text_at("code") == "conversions_disagree"
+
+    _ = host.convert("2 piece cebolla", 300)
+    expect host.declare_same("cebolla", "onion").status() == 200
+    expect host.column("need") == ["onion 460000 mg"]
+  })
+}

@@ -14,15 +14,28 @@ pub fn ingredient(edit tx: Tx, me: Relative, id: Int) -> Ingredient {
   load(edit tx, me, id).get(id) else panic("the caller has found this ingredient")
 }
 
-data NameRow is Row { id: Int, name: Text }
+data NameRow is Row { id: Int, name: Text, main_id: Int }
 data ConversionRow is Row { ingredient_id: Int, kind: Kind, ratio: Ratio }
 
 fn load(edit tx: Tx, me: Relative, only: Int?) -> Map<Int, Ingredient> {
   names = tx.all<NameRow>("""
-    select id, name from {access.ingredients(me)} where id = coalesce({only}, id) order by key
+    select id, name, coalesce(same_as, id) as main_id from {access.ingredients(me)}
+    where {only}::bigint is null or coalesce(same_as, id) = {only}
+    order by same_as is not null, key
     """)
-  ids = names.map(row => row.id)
-  var found = Map.of(names, row => (row.id, Ingredient { id: row.id, name: row.name }))
+
+  var found = Map<Int, Ingredient>()
+  for row in names {
+    if row.id == row.main_id {
+      found[row.id] = Ingredient { id: row.id, name: row.name }
+    } else {
+      found[row.main_id].synonyms.push(row.name)
+    }
+  }
+
+  // A recipe, a promise or a purchase may refer to any of an ingredient's names.
+  main_ids = Map.of(names, row => (row.id, row.main_id))
+  ids = main_ids.keys()
 
   for row in tx.all<ConversionRow>("""
     select * from {access.conversions(me)} where ingredient_id = any({ids})
@@ -35,19 +48,19 @@ fn load(edit tx: Tx, me: Relative, only: Int?) -> Map<Int, Ingredient> {
     from {access.recipe_entries(me)} join {access.batches(me)} on batch.id = batch_id
     where ingredient_id = any({ids}) order by batch_id, recipe_entry.id
     """) {
-    found[use.ingredient_id].uses.push(use)
+    found[main_ids[use.ingredient_id]].uses.push(use)
   }
 
   for promise in tx.all<Promise>("""
     select * from {access.promises(me)} where ingredient_id = any({ids}) order by id
     """) {
-    found[promise.ingredient_id].promises.push(promise)
+    found[main_ids[promise.ingredient_id]].promises.push(promise)
   }
 
   for purchase in tx.all<Purchase>("""
     select * from {access.purchases(me)} where ingredient_id = any({ids}) order by id
     """) {
-    found[purchase.ingredient_id].purchases.push(purchase)
+    found[main_ids[purchase.ingredient_id]].purchases.push(purchase)
   }
 
   found

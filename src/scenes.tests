@@ -110,3 +110,7 @@ pub fn Person.convert(self, amount: Str, grams: Int) -> Reply {
   weighs = json.object().put("quantity", grams).put("unit", "g").finish()
   @post("/conversions", "{amount_json(amount).trim_suffix("}")},\"weighs\":{weighs}}")
 }
+
+pub fn Person.declare_same(self, name: Str, same_as: Str) -> Reply {
+  @post("/synonyms", json.object().put("name", name).put("same_as", same_as).finish())
+}

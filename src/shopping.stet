@@ -30,6 +30,7 @@ pub data Purchase is Row {
 pub data Ingredient {
   id: Int,
   name: Text,
+  synonyms: List<Text> = [],
   conversions: Conversions = Conversions {},
   uses: List<Use> = [],
   promises: List<Promise> = [],
