@@ -10,20 +10,21 @@ import ./access { Host, Relative }
 import ./ingredients { Stated }
 import ./names { Name }
 import ./quotas { Quota }
-import ./recipes { Status, Tamales, Use }
+import ./recipes { Entry, Status, Tamales, Use }
 import ./repair { Repaired }
-import ./units { Kind, Thousandths, Unit }
+import ./units { Unit }
 
 pub fn add_routes(edit router: http.Router<Text>) {
   router.change("POST /gatherings/:gathering/batches", plan)
   router.query("GET /gatherings/:gathering/batches", list)
   router.change("POST /gatherings/:gathering/batches/:id/cancel", cancel)
   router.change("POST /gatherings/:gathering/batches/:id/resize", resize)
+  router.change("POST /gatherings/:gathering/batches/:id/combine", combine)
 }
 
 type Recipe = List<Stated> where 1 <= it.size <= 50
 data NewBatch is Json { household: Name, filling: Name, tamales: Tamales, recipe: Recipe }
-data NewEntry is Row { batch_id: Int, ingredient_id: Int, kind: Kind, thousandths: Thousandths }
+data NewEntry is Row { batch_id: Int, entry: Entry }
 data Planned is Json { id: Int }
 
 fn plan(me: Relative, edit tx: Tx, new: NewBatch) -> Created<Planned> {
@@ -36,9 +37,11 @@ fn plan(me: Relative, edit tx: Tx, new: NewBatch) -> Created<Planned> {
     """))
   entries = new.recipe.map(stated => NewEntry {
     batch_id,
-    ingredient_id: ingredients.find_or_add(edit tx, me, stated.ingredient),
-    kind: stated.unit.kind,
-    thousandths: stated.unit.thousandths(stated.quantity),
+    entry: Entry {
+      ingredient_id: ingredients.find_or_add(edit tx, me, stated.ingredient),
+      kind: stated.unit.kind,
+      thousandths: stated.unit.thousandths(stated.quantity),
+    },
   })
 
   _ = tx.insert_all(access.recipe_entries(me), entries)
@@ -113,5 +116,40 @@ fn resize(host: Host, edit tx: Tx, id: Int, new: NewSize) -> Repaired {
   me = host.relative
   batch = find_live(edit tx, me, id)
   tx.save(access.batches(me), batch, Batch { ..copy batch, tamales: new.tamales })
+  repair.run(edit tx, me)
+}
+
+// The combined batch makes as many as both did, unless `tamales` says otherwise.
+data Combining is Json { batch_id: Int, filling: Name? = none, tamales: Tamales? = none }
+
+// The batch in the path takes in the one in the body.
+fn combine(host: Host, edit tx: Tx, id: Int, wanted: Combining) -> Repaired {
+  me = host.relative
+  if wanted.batch_id == id {
+    fail error.bad_request("A batch can't be combined with itself.")
+  }
+
+  (kept, other) = (find_live(edit tx, me, id), find_live(edit tx, me, wanted.batch_id))
+  both = Tamales.of(kept.tamales + other.tamales) else fail units.too_large()
+
+  (batches, entries) = (access.batches(me), access.recipe_entries(me))
+  uses = tx.all<Use>("""
+    select batch_id, status, tamales, recipe_tamales, kind, thousandths,
+      coalesce(ingredient.same_as, ingredient.id) as ingredient_id
+    from {entries}
+    join {batches} on batch.id = batch_id
+    join {access.ingredients(me)} on ingredient.id = ingredient_id
+    where batch_id in ({kept.id}, {other.id}) order by recipe_entry.id
+    """)
+  tx.execute("delete from {entries} where batch_id in ({kept.id}, {other.id})")
+  _ = tx.insert_all(entries, recipes.combine(uses).map(entry => NewEntry { batch_id: id, entry }))
+
+  tx.must_change("""
+    update {batches}
+    set recipe_tamales = {both}, tamales = {wanted.tamales else both},
+      filling = coalesce({wanted.filling}, filling)
+    where id = {id}
+    """)
+  tx.save(batches, other, Batch { ..copy other, status: :combined })
   repair.run(edit tx, me)
 }

@@ -90,3 +90,40 @@ test "a claim that races with a cancellation doesn't outlive it" {
     expect host.column("claimed") == []
   })
 }
+
+test "combined batches share their half onions, and are then resized as one" {
+  with_server(() => {
+    host = start_gathering()
+    ana = host.invite("Ana")
+    pork = host.plan("pork", 12, ["0.5 piece onion", "1 kg masa"])
+    rajas = ana.plan("rajas", 24, ["1 piece cebolla", "2 piece poblano"])
+    _ = host.resize(rajas, 12)
+    _ = host.declare_same("cebolla", "onion")
+    id = ana.promise("2 piece onion").int_at("id")
+
+    expect ana.combine(pork, rajas).status() == 403
+    expect trims(host.combine(pork, rajas)) == [(id, 1)]
+    expect host.column("need") == ["masa 1000000 mg", "onion 1 piece", "poblano 1 piece"]
+    expect host.get("/batches").int_at("batches.0.tamales") == 24
+    expect host.get("/batches").text_at("batches.1.status") == "combined"
+
+    _ = host.resize(pork, 48)
+    expect host.column("need") == ["masa 2000000 mg", "onion 2 piece", "poblano 2 piece"]
+  })
+}
+
+test "only two live batches combine, and they can take a new size and name" {
+  with_server(() => {
+    host = start_gathering()
+    (red, green) = (host.plan("red", 10, ["1 kg masa"]), host.plan("green", 30, ["3 kg masa"]))
+    expect host.combine(red, red).status() == 400
+    expect host.combine(red, 999).status() == 404
+
+    body = "\{\"batch_id\":{green},\"filling\":\"Christmas\",\"tamales\":20}"
+    expect host.post("/batches/{red}/combine", body).status() == 200
+    expect host.column("need") == ["masa 2000000 mg"]
+    expect host.get("/batches").text_at("batches.0.filling") == "Christmas"
+    expect host.combine(red, green).text_at("code") == "not_live"
+    expect host.combine(green, red).text_at("code") == "not_live"
+  })
+}

@@ -44,3 +44,20 @@ pub fn Use.amount_for(self, tamales: Tamales) -> Amount? {
 pub fn Use.measure(self) -> Measure {
   Measure { kind: @kind, amount: @amount_for(@tamales) else fail units.too_large() }
 }
+
+pub data Entry is Row { ingredient_id: Int, kind: Kind, thousandths: Thousandths }
+
+// Returns one recipe that makes all of these batches at their present sizes. Like entries are added
+// before they're rounded to base units, so two half onions become one.
+pub fn combine(uses: [Use]) -> List<Entry> {
+  var totals = Map<(Int, Kind), Thousandths>()
+  for use in uses {
+    scaled =
+      use.thousandths.mul_div(use.tamales, use.recipe_tamales, :ceiling) else fail units.too_large()
+    key = (use.ingredient_id, use.kind)
+    total = scaled.checked_add(totals.get(key) else 0) else fail units.too_large()
+    totals[key] = Thousandths.of(total) else fail units.too_large()
+  }
+
+  totals.map((key, thousandths) => Entry { ingredient_id: key.0, kind: key.1, thousandths })
+}

@@ -17,3 +17,18 @@ test "a recipe is scaled before it's rounded" {
   expect half_an_onion.amount_for(24) == 1
   expect half_an_onion.amount_for(25) == 2
 }
+
+type Small = Int where 1 <= it <= 5_000
+
+test "a combined recipe is never short, and never takes more than its parts did" (
+  parts: List<(Small, Small, Small)>,
+) {
+  uses = parts.map(((thousandths, tamales, recipe_tamales)) => {
+    Use { ..use(1, :count, thousandths), tamales, recipe_tamales }
+  })
+
+  together = combine(uses).sum(entry => entry.thousandths)
+
+  expect together >= uses.sum(each => each.thousandths * each.tamales / each.recipe_tamales)
+  expect together.ceil_div(1000) <= uses.sum(each => each.measure().amount)
+}

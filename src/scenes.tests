@@ -114,3 +114,7 @@ pub fn Person.convert(self, amount: Str, grams: Int) -> Reply {
 pub fn Person.declare_same(self, name: Str, same_as: Str) -> Reply {
   @post("/synonyms", json.object().put("name", name).put("same_as", same_as).finish())
 }
+
+pub fn Person.combine(self, kept_id: Int, other_id: Int) -> Reply {
+  @post("/batches/{kept_id}/combine", json.object().put("batch_id", other_id).finish())
+}
