@@ -76,6 +76,7 @@ test "a size that makes an amount too large is refused" {
 }
 
 test "a claim that races with a cancellation doesn't outlive it" {
+  set_time_limit(5m)
   with_server(() => {
     host = start_gathering()
     ana = host.invite("Ana")

@@ -1,15 +1,19 @@
 // What everyone in a gathering can see of its shopping list.
 import json { Json }
+import sql { Row }
 import server/db { Tx }
 import server/http
 import server/verbs { Verbs }
 import ./access { Relative }
 import ./lines { Part, Share }
 import ./loading
-import ./units { Unit }
+import ./units { Kind, Unit }
+import ./wording
 
 pub fn add_routes(edit router: http.Router<Text>) {
   router.query("GET /gatherings/:gathering/list", whole_list)
+  router.query("GET /gatherings/:gathering/bring", what_to_bring)
+  router.query("GET /gatherings/:gathering/unclaimed", unclaimed)
 }
 
 // Each amount is a whole number of `unit`.
@@ -48,4 +52,63 @@ fn whole_list(me: Relative, edit tx: Tx) -> WholeList {
   }
 
   WholeList { lines: views }
+}
+
+// An amount for programs, and the same in words for people.
+data Sized is Json { amount: Int, unit: Unit, text: Text }
+
+fn sized(kind: Kind, amount: Int) -> Sized {
+  Sized { amount, unit: kind.base_unit, text: wording.describe(kind, amount) }
+}
+
+data ToBuy is Json { claim_id: Int, ingredient: Text, left: Sized, asked: Sized, is_trimmed: Bool }
+data Bought is Json { purchase_id: Int, ingredient: Text, bought: Sized }
+data Bringer is Json { id: Int, name: Text, to_buy: List<ToBuy> = [], bought: List<Bought> = [] }
+data Bringers is Json { relatives: List<Bringer> }
+data RelativeRow is Row { id: Int, name: Text }
+
+// A claim that was trimmed to nothing is still shown, so that its maker finds out.
+fn what_to_bring(me: Relative, edit tx: Tx) -> Bringers {
+  relatives = tx.all<RelativeRow>("select id, name from {access.relatives(me)} order by id")
+  var bringers = Map.of(relatives, row => (row.id, Bringer { id: row.id, name: row.name }))
+
+  for _, ingredient in loading.ingredients(edit tx, me) {
+    for promise in ingredient.promises {
+      bringers[promise.relative_id].to_buy.push(ToBuy {
+        claim_id: promise.id,
+        ingredient: ingredient.name,
+        left: sized(promise.kind, promise.amount),
+        asked: sized(promise.asked_kind, promise.asked_amount),
+        is_trimmed: promise.is_trimmed,
+      })
+    }
+
+    for purchase in ingredient.purchases {
+      bringers[purchase.relative_id].bought.push(Bought {
+        purchase_id: purchase.id,
+        ingredient: ingredient.name,
+        bought: sized(purchase.kind, purchase.amount),
+      })
+    }
+  }
+
+  Bringers { relatives: bringers.values() }
+}
+
+data UnclaimedLine is Json { ingredient: Text, unclaimed: Sized }
+data Unclaimed is Json { lines: List<UnclaimedLine> }
+
+fn unclaimed(me: Relative, edit tx: Tx) -> Unclaimed {
+  var views = List<UnclaimedLine>()
+  for _, ingredient in loading.ingredients(edit tx, me) {
+    for line in ingredient.lines() {
+      if line.unclaimed() == 0 { continue }
+      views.push(UnclaimedLine {
+        ingredient: ingredient.name,
+        unclaimed: sized(line.kind, line.unclaimed()),
+      })
+    }
+  }
+
+  Unclaimed { lines: views }
 }

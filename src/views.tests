@@ -22,3 +22,38 @@ test "a weight, a volume and a count of one ingredient are separate lines" {
     expect host.column("need") == ["onion 300000 mg", "onion 240000 ul", "onion 2 piece"]
   })
 }
+
+test "everyone sees what each relative brings, and which claims were trimmed" {
+  with_server(() => {
+    host = start_gathering()
+    (ana, beto) = (host.invite("Ana"), host.invite("Beto"))
+    pork = host.plan("pork", 12, ["900 g onion", "3 lb lard"])
+    _ = host.convert("1 piece onion", 150)
+    _ = ana.promise("3 lb lard")
+    _ = ana.promise("5 piece onion")
+    _ = beto.promise("1 piece onion")
+    _ = ana.buy("3 lb lard")
+    _ = host.resize(pork, 6)
+
+    bring = beto.get("/bring")
+    expect bring.text_at("relatives.1.bought.0.bought.text") == "1.361 kg (3 lb)"
+    expect bring.int_at("relatives.1.to_buy.size") == 1
+    expect bring.text_at("relatives.1.to_buy.0.asked.text") == "5 pieces"
+    expect bring.text_at("relatives.1.to_buy.0.left.text") == "3 pieces"
+    expect bring.text_at("relatives.2.to_buy.0.left.text") == "none"
+    expect bring.json_at("relatives.2.to_buy.0.is_trimmed") == "true"
+  })
+}
+
+test "what's unclaimed leaves out what's been claimed or bought" {
+  with_server(() => {
+    host = start_gathering()
+    _ = host.plan("pork", 12, ["10 piece onion", "1 kg masa"])
+    _ = host.buy("3 piece onion")
+    _ = host.promise("5 piece onion")
+    _ = host.promise("1 kg masa")
+
+    expect host.get("/unclaimed").json_at("lines")
+      == `[{"ingredient":"onion","unclaimed":{"amount":2,"unit":"piece","text":"2 pieces"}}]`
+  })
+}
