@@ -7,6 +7,7 @@ import server/verbs { Verbs }
 import ./access { Relative }
 import ./lines { Part, Share }
 import ./loading
+import ./surplus
 import ./units { Kind, Unit }
 import ./wording
 
@@ -14,6 +15,7 @@ pub fn add_routes(edit router: http.Router<Text>) {
   router.query("GET /gatherings/:gathering/list", whole_list)
   router.query("GET /gatherings/:gathering/bring", what_to_bring)
   router.query("GET /gatherings/:gathering/unclaimed", unclaimed)
+  router.query("GET /gatherings/:gathering/surplus", surpluses)
 }
 
 // Each amount is a whole number of `unit`.
@@ -111,4 +113,44 @@ fn unclaimed(me: Relative, edit tx: Tx) -> Unclaimed {
   }
 
   Unclaimed { lines: views }
+}
+
+data TakerView is Json {
+  batch_id: Int,
+  household: Text,
+  filling: Text,
+  extra_tamales: Int?,
+  needs_conversion: Bool,
+}
+
+data SurplusLine is Json { ingredient: Text, surplus: Sized, could_use: List<TakerView> }
+data Surpluses is Json { lines: List<SurplusLine> }
+data BatchRow is Row { id: Int, household: Text, filling: Text }
+
+fn surpluses(me: Relative, edit tx: Tx) -> Surpluses {
+  rows = tx.all<BatchRow>("select id, household, filling from {access.batches(me)}")
+  batches = Map.of(rows, row => (row.id, row))
+
+  var views = List<SurplusLine>()
+  for _, ingredient in loading.ingredients(edit tx, me) {
+    for line in ingredient.lines() {
+      if line.surplus() == 0 { continue }
+
+      could_use = surplus.takers(ingredient, line).map(taker => TakerView {
+        batch_id: taker.batch_id,
+        household: batches[taker.batch_id].household,
+        filling: batches[taker.batch_id].filling,
+        extra_tamales: taker.extra_tamales,
+        needs_conversion: taker.extra_tamales is none,
+      })
+
+      views.push(SurplusLine {
+        ingredient: ingredient.name,
+        surplus: sized(line.kind, line.surplus()),
+        could_use,
+      })
+    }
+  }
+
+  Surpluses { lines: views }
 }

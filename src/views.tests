@@ -57,3 +57,24 @@ test "what's unclaimed leaves out what's been claimed or bought" {
       == `[{"ingredient":"onion","unclaimed":{"amount":2,"unit":"piece","text":"2 pieces"}}]`
   })
 }
+
+test "a surplus lists the live batches that could use it" {
+  with_server(() => {
+    host = start_gathering()
+    pork = host.plan("pork", 12, ["4 piece onion", "1 kg masa"])
+    _ = host.plan("rajas", 12, ["300 g onion"])
+    _ = host.plan("sweet", 12, ["1 kg masa"])
+    bean = host.plan("bean", 12, ["2 piece onion"])
+    _ = host.buy("6 piece onion")
+    expect host.get("/surplus").int_at("lines.size") == 0
+
+    _ = host.post("/batches/{bean}/cancel")
+    reply = host.get("/surplus")
+    expect reply.text_at("lines.0.surplus.text") == "2 pieces"
+    expect reply.int_at("lines.0.could_use.size") == 2
+    expect reply.int_at("lines.0.could_use.0.batch_id") == pork
+    expect reply.int_at("lines.0.could_use.0.extra_tamales") == 6
+    expect reply.text_at("lines.0.could_use.1.filling") == "rajas"
+    expect reply.json_at("lines.0.could_use.1.needs_conversion") == "true"
+  })
+}

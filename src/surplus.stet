@@ -1,0 +1,69 @@
+// Which batches could use what was bought beyond the need.
+import ./conversions { Conversions, exact_on_line }
+import ./lines { Line }
+import ./recipes { Tamales, Use, max_tamales }
+import ./shopping { Ingredient }
+import ./units { Kind }
+
+// `extra_tamales` is none if the batch measures the ingredient in a way that has no conversion yet.
+pub data Taker { batch_id: Int, extra_tamales: Int? }
+
+// Returns each live batch that has the ingredient, and how far the line's surplus would stretch if
+// that batch got all of it.
+pub fn takers(ingredient: Ingredient, line: Line) -> List<Taker> {
+  known = ingredient.conversions
+  surplus = line.surplus()
+  live = ingredient.uses.filter(use => use.status is :live)
+
+  live.group_by(use => use.batch_id).map((batch_id, uses) => {
+    if not uses.any(use => known.line_kind(use.kind) == line.kind) {
+      return Taker { batch_id, extra_tamales: none }
+    }
+
+    size = uses[0].tamales
+    now = taken(known, uses, line.kind, size) else panic("the line was worked out at this size")
+    largest = largest_size(known, uses, line.kind, size, now + surplus)
+    Taker { batch_id, extra_tamales: largest - size }
+  })
+}
+
+spec fn exact_taken(known: Conversions, uses: [Use], kind: Kind, tamales: Int) -> Int {
+  uses.sum(use => exact_on_line(known, use.kind, recipes.exact_amount(use, tamales), kind))
+}
+
+// Returns what one batch would take from a line at some size, or none if that's too large.
+fn taken(known: Conversions, uses: [Use], kind: Kind, tamales: Tamales) -> Int? {
+  claim if result is some(total) { total == exact_taken(known, uses, kind, tamales) }
+
+  var total = 0
+  for use in uses {
+    if known.line_kind(use.kind) != kind { continue }
+    total += try known.try_convert(use.kind, try use.amount_for(tamales))
+  }
+
+  total
+}
+
+// Each entry is rounded up by itself, so there's no formula for this, and it's a binary search.
+fn largest_size(
+  known: Conversions,
+  uses: [Use],
+  kind: Kind,
+  size: Tamales,
+  available: Int,
+) -> Tamales {
+  claim result >= size
+  claim result == size or exact_taken(known, uses, kind, result) <= available
+
+  var fits: Tamales = size, too_many = max_tamales + 1
+  while too_many - fits > 1 {
+    middle = (fits + too_many) / 2
+    if taken(known, uses, kind, middle) is some(total) and total <= available {
+      fits = middle
+    } else {
+      too_many = middle
+    }
+  }
+
+  fits
+}
