@@ -1,0 +1,143 @@
+// Tests of the whole service.
+import keys
+import server/scenarios { Reply }
+import ./model { Model, Pledge, Pot, Stuff, Way, Word }
+import ./scenes { Person, start_gathering, with_server }
+
+with scenarios, Keys, keys.KeyChecks = scenes.fake_keys()
+
+// Small numbers make the steps meet on the same rows.
+type Few = Int where 1 <= it <= 6
+type Pick = Int where 0 <= it <= 2
+data Some { word: Word, way: Way, count: Few }
+
+type Action =
+  | plan(Few, Some)
+  | cancel(Pick)
+  | resize(Pick, Few)
+  | combine(Pick, Pick)
+  | promise(Pick, Some)
+  | release(Pick)
+  | buy(Pick, Some)
+  | convert(Word, Few)
+  | declare_same(Word, Word)
+
+type Actions = List<Action> where it.size <= 16
+
+fn Some.words(self) -> Text { "{@count} {@way.unit} {@word.name}" }
+fn Some.stuff(self) -> Stuff { Stuff { word: @word, way: @way, amount: @count * @way.size } }
+
+fn plan(edit model: Model, planner: Person, size: Int, recipe: [Some]) {
+  words = recipe.map(entry => entry.words())
+  model.pots.push(Pot {
+    id: planner.plan("pork", size, words.map(text => text[..])),
+    size,
+    recipe_size: size,
+    recipe: recipe.map(entry => Stuff { ..entry.stuff(), amount: entry.stuff().amount * 1000 }),
+  })
+}
+
+fn expect_status(reply: Reply, is_allowed: Bool, success: Int = 200) {
+  expect reply.status() == if is_allowed { success } else { 409 }
+}
+
+// Takes one step on both the server and the model.
+fn act(edit model: Model, family: [Person], action: Action) {
+  host = family[0]
+  match action {
+    :plan(size, entry) => plan(edit model, family[1], size, [entry])
+    :cancel(at) => {
+      expect_status(host.post("/batches/{model.pots[at].id}/cancel"), model.pots[at].is_live)
+      model.pots[at].is_live = false
+    }
+    :resize(at, size) => {
+      expect_status(host.resize(model.pots[at].id, size), model.pots[at].is_live)
+      model.pots[at].size = size
+    }
+    :combine(kept, other) => if kept != other {
+      are_live = model.pots[kept].is_live and model.pots[other].is_live
+      expect_status(host.combine(model.pots[kept].id, model.pots[other].id), are_live)
+      if are_live { model.combine(kept, other) }
+    }
+    :promise(who, asked) => {
+      reply = family[who].promise(asked.words())
+      has_room = model.spare(model.on_list(asked.stuff())) > 0
+      expect_status(reply, has_room, 201)
+      if has_room {
+        model.pledges.push(Pledge {
+          id: reply.int_at("id"),
+          who: family[who].id,
+          asked_way: asked.way,
+          left: asked.stuff(),
+        })
+      }
+    }
+    :release(at) => if model.pledges.get(at) is some(pledge) and pledge.left.amount > 0 {
+      expect host.delete("/claims/{pledge.id}").status() == 204
+      _ = model.pledges.remove(at)
+    }
+    :buy(who, bought) => {
+      expect family[who].buy(bought.words()).status() == 201
+      model.buy(family[who].id, bought.stuff())
+    }
+    :convert(word, grams) => {
+      expect host.convert("1 piece {word.name}", grams).status() == 200
+      model.piece_weights[model.main_word(word)] = grams * 1000
+    }
+    :declare_same(name, same_as) => {
+      expect_status(host.declare_same(name.name, same_as.name), model.declare_same(name, same_as))
+    }
+  }
+
+  model.trim()
+}
+
+fn expect_same_list(model: Model, list: Reply) {
+  var at = 0
+  for word in Word.all.sorted_by(word => word.name) {
+    for way in Way.all {
+      line = Stuff { word, way, amount: 0 }
+      (need, bought) = (model.need(line), model.total(model.bought, line))
+      if need == 0 and bought == 0 { continue }
+
+      path = "lines.{at}"
+      at += 1
+      expect list.text_at("{path}.ingredient") == word.name
+        and list.text_at("{path}.unit") == way.base_unit
+      expect list.int_at("{path}.need") == need and list.int_at("{path}.bought") == bought
+      expect list.int_at("{path}.unclaimed") - list.int_at("{path}.surplus") == model.spare(line)
+
+      claims = List.filled_by(list.int_at("{path}.claims.size"), index => {
+        (list.int_at("{path}.claims.{index}.id"), list.int_at("{path}.claims.{index}.amount"))
+      })
+
+      pledges = model.pledges.map(pledge => (pledge.id, model.total([pledge.left], line)))
+      expect claims == pledges.filter(((_, amount)) => amount > 0)
+    }
+  }
+
+  expect list.int_at("lines.size") == at
+}
+
+test "the server agrees with a plain model" (actions: Actions) {
+  set_time_limit(10m)
+  with_server(() => {
+    host = start_gathering()
+    family = [host, host.invite("Ana"), host.invite("Beto")]
+
+    // It starts with every line fully claimed, so that most steps have something to trim.
+    var model = Model {}
+    everything = Word.all.flat_map(word => Way.all.map(way => Some { word, way, count: 3 }))
+    for size in 3..=5 { plan(edit model, host, size, everything) }
+    for who in 1..=2 {
+      for entry in everything {
+        act(edit model, family, :promise(who, Some { ..entry, count: 5 }))
+      }
+    }
+
+    for action in actions {
+      act(edit model, family, action)
+      expect_same_list(model, host.get("/list"))
+    }
+  })
+}
