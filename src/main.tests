@@ -1,6 +1,8 @@
 // Tests of the whole service.
 import keys
+import server/access_test { Customer }
 import server/scenarios { Reply }
+import server/test_db
 import ./model { Model, Pledge, Pot, Stuff, Way, Word }
 import ./scenes { Person, start_gathering, with_server }
 
@@ -140,4 +142,47 @@ test "the server agrees with a plain model" (actions: Actions) {
       expect_same_list(model, host.get("/list"))
     }
   })
+}
+
+fn set_up_family(name: Str) -> Customer {
+  host = start_gathering(name)
+  cousin = host.invite("{name}'s cousin")
+  _ = host.post("/relatives/{host.invite("{name}'s uncle").id}/token")
+
+  (onion, cebolla) = ("{name}'s onion", "{name}'s cebolla")
+  recipe = ["4 piece {onion}", "900 g {cebolla}", "1 kg {name}'s masa"]
+  batches = List.filled_by(5, _ => cousin.plan("{name}'s pork", 12, recipe.map(text => text[..])))
+  _ = host.convert("1 piece {onion}", 150)
+  _ = host.declare_same(cebolla, onion)
+  _ = host.combine(batches[0], batches[1])
+  _ = host.resize(batches[0], 12)
+  _ = host.post("/batches/{batches[2]}/cancel")
+  for person in [host, cousin] { _ = person.promise("1 piece {onion}") }
+  _ = cousin.buy("9 kg {name}'s masa")
+
+  Customer {
+    people: [host.client, cousin.client],
+    refused: [
+      (cousin.client, "POST /gatherings/:gathering/batches/:id/*"),
+      (cousin.client, "POST /gatherings/:gathering/conversions"),
+      (cousin.client, "POST /gatherings/:gathering/synonyms"),
+      (cousin.client, "POST /gatherings/:gathering/relatives"),
+    ],
+    never_changes: [
+      ([cousin.client], "select id, name, role, token_hash::text from relative"),
+      ([cousin.client], "select * from conversion"),
+    ],
+  }
+}
+
+// This finds each route by itself, and fails if one family can see or change another's data.
+test "each route keeps families apart" {
+  set_time_limit(10m)
+  access_test.run(
+    with_server,
+    set_up_family,
+    // Only the admin can call these, which gatherings.tests tries.
+    [:untested("POST /gatherings"), :untested("POST /gatherings/:gathering/host-token")],
+    read_rows: test_db.rows,
+  )
 }
