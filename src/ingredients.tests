@@ -101,3 +101,20 @@ test "joined names share their conversions, which have to agree" {
     expect host.column("need") == ["onion 460000 mg"]
   })
 }
+
+test "a claim stays in pieces until what's left of it isn't a whole number of them" {
+  with_server(() => {
+    host = start_gathering()
+    (ana, beto) = (host.invite("Ana"), host.invite("Beto"))
+    _ = host.plan("pork", 12, ["1 kg onion"])
+    _ = host.convert("1 piece onion", 100)
+    for person in [ana, beto] { _ = person.promise("3 piece onion") }
+    _ = host.convert("1 piece onion", 150)
+    expect host.get("/bring").text_at("relatives.2.to_buy.0.left.text") == "3 pieces"
+
+    _ = host.buy("200 g onion")
+    _ = ana.buy("50 g onion")
+    expect host.get("/bring").text_at("relatives.1.to_buy.0.left.text") == "400 g (14.11 oz)"
+    expect host.get("/bring").text_at("relatives.2.to_buy.0.left.text") == "350 g (12.346 oz)"
+  })
+}
