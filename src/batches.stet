@@ -46,6 +46,8 @@ fn plan(me: Relative, edit tx: Tx, new: NewBatch) -> Created<Planned> {
 
   _ = tx.insert_all(access.recipe_entries(me), entries)
 
+  // A new batch trims nothing, but a conversion can make one of its amounts too large for the list.
+  _ = repair.run(edit tx, me)
   Created(Planned { id: batch_id })
 }
 

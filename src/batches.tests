@@ -128,3 +128,13 @@ test "only two live batches combine, and they can take a new size and name" {
     expect host.combine(green, red).text_at("code") == "not_live"
   })
 }
+
+test "a batch whose amount is too large once it's converted is refused" {
+  with_server(() => {
+    host = start_gathering()
+    _ = host.plan("pork", 12, ["1 piece onion"])
+    _ = host.convert("1 piece onion", 150)
+    expect host.try_plan("rajas", 12, ["9000000 piece onion"]).status() == 422
+    expect host.column("need") == ["onion 150000 mg"]
+  })
+}
