@@ -1,0 +1,136 @@
+#!/usr/bin/env python3
+"""Fills a gathering to every quota on two copies of the built server, and calls each route.
+
+It does so twice: with every row on one line, and with every recipe entry on a line of its own.
+"""
+import http.client
+import json
+import os
+import subprocess
+import time
+import uuid
+from concurrent.futures import ThreadPoolExecutor
+
+ADMIN_TOKEN = "the-admin-token-for-this-test"
+PORTS = [int(os.environ["PORT"]), int(os.environ["PORT"]) + 1]
+RELATIVES, BATCHES, ENTRIES, CLAIMS, PURCHASES = 500, 200, 50, 5000, 5000
+
+
+def call(token, method, path, body=None, status=200, copy=0):
+    connection = http.client.HTTPConnection("127.0.0.1", PORTS[copy % 2], timeout=60)
+    headers = {
+        "authorization": f"Bearer {token}",
+        "content-type": "application/json",
+        "idempotency-key": str(uuid.uuid4()),
+    }
+    connection.request(method, path, body and json.dumps(body), headers)
+    response = connection.getresponse()
+    text = response.read()
+    connection.close()
+    assert response.status == status, (method, path, response.status, text[:300])
+    return json.loads(text) if text else None
+
+
+def wait_until_up(copy):
+    for _ in range(600):
+        try:
+            connection = http.client.HTTPConnection("127.0.0.1", PORTS[copy], timeout=5)
+            connection.request("GET", "/healthz")
+            if connection.getresponse().status == 200:
+                return
+        except OSError:
+            pass
+        time.sleep(0.1)
+    raise SystemExit("the server didn't start")
+
+
+def run_sql(statement):
+    subprocess.run(["psql", os.environ["DATABASE_URL"], "-qc", statement], check=True)
+
+
+def pieces(name, quantity):
+    return {"ingredient": name, "quantity": quantity, "unit": "piece"}
+
+
+def fill_and_call(ingredient_count):
+    started = call(ADMIN_TOKEN, "POST", "/gatherings", {"name": "Big", "host": "Abuela"}, 201)
+    root = f"/gatherings/{started['id']}"
+
+    def name(index):
+        return f"{index % ingredient_count:05}".ljust(100, "x")
+
+    def fill(path, count, body):
+        def post(index, status=201):
+            return call(started["token"], "POST", root + path, body(index), status, copy=index)
+
+        with ThreadPoolExecutor(4) as pool:
+            replies = list(pool.map(post, range(count)))
+        return replies, lambda: post(count, 409)["code"] == "over_quota"
+
+    def timed(method, path, body=None, status=200):
+        began = time.monotonic()
+        reply = call(started["token"], method, root + path, body, status)
+        print(f"{ingredient_count} ingredients: {method} {path} {time.monotonic() - began:.2f} s")
+        return reply
+
+    def total(field):
+        return sum(line[field] for line in timed("GET", "/list")["lines"])
+
+    def batch(index):
+        recipe = [pieces(name(index * ENTRIES + entry), 10) for entry in range(ENTRIES)]
+        return {"household": "h" * 100, "filling": "f" * 100, "tamales": 10, "recipe": recipe}
+
+    _, is_full = fill("/relatives", RELATIVES - 1, lambda index: {"name": f"Cousin {index}"})
+    assert is_full()
+    batches, is_full = fill("/batches", BATCHES, batch)
+    assert is_full()
+    ids = [planned["id"] for planned in batches]
+
+    # Sending each of these would be slow, so all but the last few are added directly.
+    def seed(table, columns, values, count):
+        statement = f"""
+            insert into {table} (gathering_id, relative_id, ingredient_id, {columns})
+            select {started['id']}, {started['host_id']}, ids[1 + n % cardinality(ids)], {values}
+            from generate_series(1, {count}) n, (select array_agg(id order by key) as ids
+              from ingredient where gathering_id = {started['id']}) names"""
+        run_sql(statement)
+
+    columns = "asked_kind, asked_amount, kind, amount, is_trimmed"
+    seed("promise", columns, "'count', 5, 'count', 5, false", CLAIMS - 9)
+    seed("purchase", "kind, amount", "'count', 3", PURCHASES - 9)
+    claims, is_full = fill("/claims", 9, lambda _: pieces(name(0), 1))
+    assert is_full()
+    fill("/purchases", 8, lambda _: pieces(name(0), 1))
+    timed("POST", "/purchases", pieces(name(1), 1), 201)
+    assert timed("POST", "/purchases", pieces(name(1), 1), 409)["code"] == "over_quota"
+
+    bought = (PURCHASES - 9) * 3 + 9
+    assert total("need") == BATCHES * ENTRIES * 10 and total("bought") == bought
+    for path in ["", "/batches", "/ingredients", "/bring", "/unclaimed"]:
+        timed("GET", path)
+    timed("POST", "/synonyms", {"name": name(1), "same_as": name(0)})
+    timed("POST", f"/batches/{ids[0]}/cancel")
+
+    # One batch comes to hold every entry, and shrinking it then trims every claim at once.
+    rest = ",".join(map(str, ids[3:]))
+    run_sql(f"update recipe_entry set batch_id = {ids[1]} where batch_id in ({rest})")
+    timed("POST", f"/batches/{ids[1]}/combine", {"batch_id": ids[2]})
+    assert len(timed("POST", f"/batches/{ids[1]}/resize", {"tamales": 1})["trimmed"]) > CLAIMS * 0.9
+    assert total("claimed") == 0 and total("bought") == bought
+    assert timed("GET", "/surplus")["lines"]
+    timed("POST", "/conversions", {**pieces(name(0), 1), "weighs": {"quantity": 1, "unit": "g"}})
+
+
+servers = []
+try:
+    for copy, port in enumerate(PORTS):
+        settings = {**os.environ, "PORT": str(port), "ADMIN_TOKEN": ADMIN_TOKEN}
+        with open(f"log{copy}", "w") as log:
+            servers.append(subprocess.Popen([os.environ["PROGRAM"]], env=settings, stderr=log))
+        wait_until_up(copy)
+    fill_and_call(1)
+    fill_and_call(BATCHES * ENTRIES)
+finally:
+    for server in servers:
+        server.terminate()
+        server.wait()
