@@ -157,7 +157,9 @@ fn set_up_family(name: Str) -> Customer {
   _ = host.combine(batches[0], batches[1])
   _ = host.resize(batches[0], 12)
   _ = host.post("/batches/{batches[2]}/cancel")
-  for person in [host, cousin] { _ = person.promise("1 piece {onion}") }
+  _ = host.convert("1 cup {onion}", 160)
+  _ = host.promise("1 tsp {onion}")
+  _ = cousin.promise("1 piece {onion}")
   _ = cousin.buy("9 kg {name}'s masa")
 
   Customer {

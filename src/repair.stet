@@ -18,6 +18,8 @@ pub fn run(edit tx: Tx, me: Relative) -> Repaired {
   for _, ingredient in loading.ingredients(edit tx, me) {
     for before in ingredient.lines() {
       var after = copy before
+
+      // allow(slow-guard): The order comes from SQL, and checking it costs no more than the repair.
       after.repair()
 
       for part in lines.changed(before.promises, after.promises) {
