@@ -73,7 +73,6 @@ pub fn left_after_buying(promises: [Part], bought: Amount) -> List<Part> {
 
   var left = List<Part>(), unspent: Amount = bought
   for at, part in promises {
-    invariant only_shrank(promises[..at], left)
     invariant unspent == max(bought - total(promises[..at]), 0)
     invariant total(left) == max(total(promises[..at]) - bought, 0)
 
@@ -111,14 +110,10 @@ fn fit(parts: [Part], room: Int) -> List<Part> {
   var kept = List<Part>(), left = room
   for at, part in parts {
     invariant only_shrank(parts[..at], kept)
-    invariant left == max(room - total(parts[..at]), 0)
     invariant total(kept) == room - left
+
+    // Once a part has been cut, there's no room for any after it.
     invariant every done in 0..at { kept[done].amount == parts[done].amount or left == 0 }
-    invariant every done in 0..at {
-      every later in done + 1..at {
-        kept[done].amount == parts[done].amount or kept[later].amount == 0
-      }
-    }
 
     amount = min(part.amount, left)
     kept.push(Part { ..part, amount })
