@@ -1,5 +1,6 @@
 // Who is calling, and which rows they may reach. A statement takes each table from one of these
-// functions, and the library adds the gathering's condition, so a handler can't forget it.
+// functions, and the library adds the gathering's condition, so a handler can't forget it. Only a
+// Host gets rows of the menu to write. Other relatives add to it through the functions here.
 
 import error
 import json { Json }
@@ -9,8 +10,10 @@ import server/auth
 import server/db { Tx }
 import server/http { SignedIn, Staff }
 import server/owned
+import server/row
 import server/tables
 import server/verbs
+import ./recipes { Entry, Tamales }
 
 // ## Callers
 
@@ -64,6 +67,8 @@ pub Relative is verbs.Caller<Text> {
 pub Host is verbs.Caller<Text> {
   checks = ["relative", "host"]
   fn admit(take by: SignedIn<Text>, given: InGathering, edit tx: Tx) -> Host {
+    claim if succeeds { result.relative.role is :host }
+
     relative = let_in(edit tx, by, given.gathering)
     if relative.role is not :host { fail error.forbidden("Only the host can do that.") }
     Host { relative }
@@ -122,7 +127,18 @@ Ingredients is tables.OfTenant {
   tenant_column = "gathering_id"
 }
 
-pub fn ingredients(me: Relative) -> sql.Writable<Ingredients> { Ingredients.writable(me.gathering) }
+pub fn ingredients(me: Relative) -> sql.Rows<Ingredients> { Ingredients.readable(me.gathering) }
+
+pub fn ingredients_for_host(host: Host) -> sql.Writable<Ingredients> {
+  Ingredients.writable(host.relative.gathering)
+}
+
+// Returns its id. It starts with no synonyms.
+pub fn add_ingredient(me: Relative, edit tx: Tx, key: Str, name: Str) -> Int {
+  row.required(tx.execute_one<Int>("""
+    insert into {Ingredients.writable(me.gathering)} (key, name) values ({key}, {name}) returning id
+    """))
+}
 
 pub type Batches {}
 
@@ -132,7 +148,31 @@ Batches is tables.OfTenant {
   tenant_column = "gathering_id"
 }
 
-pub fn batches(me: Relative) -> sql.Writable<Batches> { Batches.writable(me.gathering) }
+pub fn batches(me: Relative) -> sql.Rows<Batches> { Batches.readable(me.gathering) }
+
+pub fn batches_for_host(host: Host) -> sql.Writable<Batches> {
+  Batches.writable(host.relative.gathering)
+}
+
+pub data NewEntry is Row { batch_id: Int, entry: Entry }
+
+// Returns its id. The recipe is saved here too, so that a relative can't add to another batch's.
+pub fn add_batch(
+  me: Relative,
+  edit tx: Tx,
+  household: Str,
+  filling: Str,
+  tamales: Tamales,
+  recipe: [Entry],
+) -> Int {
+  batch_id = row.required(tx.execute_one<Int>("""
+    insert into {Batches.writable(me.gathering)} (household, filling, status, tamales, recipe_tamales)
+    values ({household}, {filling}, 'live', {tamales}, {tamales}) returning id
+    """))
+  entries = recipe.map(entry => NewEntry { batch_id, entry })
+  _ = tx.insert_all(RecipeEntries.writable(me.gathering), entries)
+  batch_id
+}
 
 pub type RecipeEntries {}
 
@@ -142,8 +182,12 @@ RecipeEntries is tables.OfTenant {
   tenant_column = "gathering_id"
 }
 
-pub fn recipe_entries(me: Relative) -> sql.Writable<RecipeEntries> {
-  RecipeEntries.writable(me.gathering)
+pub fn recipe_entries(me: Relative) -> sql.Rows<RecipeEntries> {
+  RecipeEntries.readable(me.gathering)
+}
+
+pub fn recipe_entries_for_host(host: Host) -> sql.Writable<RecipeEntries> {
+  RecipeEntries.writable(host.relative.gathering)
 }
 
 pub type Promises {}

@@ -6,7 +6,7 @@ import server/db { Tx }
 import server/http { Created }
 import server/row
 import server/verbs { Verbs }
-import ./access { Host, Relative }
+import ./access { Host, NewEntry, Relative }
 import ./ingredients { Stated }
 import ./names { Name }
 import ./quotas { Quota }
@@ -24,27 +24,18 @@ pub fn add_routes(edit router: http.Router<Text>) {
 
 type Recipe = List<Stated> where 1 <= it.size <= 50
 data NewBatch is Json { household: Name, filling: Name, tamales: Tamales, recipe: Recipe }
-data NewEntry is Row { batch_id: Int, entry: Entry }
 data Planned is Json { id: Int }
 
 fn plan(me: Relative, edit tx: Tx, new: NewBatch) -> Created<Planned> {
-  batches = access.batches(me)
-  Quota.batches.check_room(row.required(tx.one<Int>("select count(*) from {batches}")))
+  Quota.batches.check_room(row.required(tx.one<Int>("select count(*) from {access.batches(me)}")))
 
-  batch_id = row.required(tx.execute_one<Int>("""
-    insert into {batches} (household, filling, status, tamales, recipe_tamales)
-    values ({new.household}, {new.filling}, 'live', {new.tamales}, {new.tamales}) returning id
-    """))
-  entries = new.recipe.map(stated => NewEntry {
-    batch_id,
-    entry: Entry {
-      ingredient_id: ingredients.find_or_add(edit tx, me, stated.ingredient),
-      kind: stated.unit.kind,
-      thousandths: stated.unit.thousandths(stated.quantity),
-    },
+  recipe = new.recipe.map(stated => Entry {
+    ingredient_id: ingredients.find_or_add(edit tx, me, stated.ingredient),
+    kind: stated.unit.kind,
+    thousandths: stated.unit.thousandths(stated.quantity),
   })
 
-  _ = tx.insert_all(access.recipe_entries(me), entries)
+  batch_id = access.add_batch(me, edit tx, new.household, new.filling, new.tamales, recipe)
 
   // A new batch trims nothing, but a conversion can make one of its amounts too large for the list.
   _ = repair.run(edit tx, me)
@@ -108,7 +99,7 @@ fn find_live(edit tx: Tx, me: Relative, id: Int) -> Batch {
 fn cancel(host: Host, edit tx: Tx, id: Int) -> Repaired {
   me = host.relative
   batch = find_live(edit tx, me, id)
-  tx.save(access.batches(me), batch, Batch { ..copy batch, status: :canceled })
+  tx.save(access.batches_for_host(host), batch, Batch { ..copy batch, status: :canceled })
   repair.run(edit tx, me)
 }
 
@@ -117,7 +108,7 @@ data NewSize is Json { tamales: Tamales }
 fn resize(host: Host, edit tx: Tx, id: Int, new: NewSize) -> Repaired {
   me = host.relative
   batch = find_live(edit tx, me, id)
-  tx.save(access.batches(me), batch, Batch { ..copy batch, tamales: new.tamales })
+  tx.save(access.batches_for_host(host), batch, Batch { ..copy batch, tamales: new.tamales })
   repair.run(edit tx, me)
 }
 
@@ -134,7 +125,7 @@ fn combine(host: Host, edit tx: Tx, id: Int, wanted: Combining) -> Repaired {
   (kept, other) = (find_live(edit tx, me, id), find_live(edit tx, me, wanted.batch_id))
   both = Tamales.of(kept.tamales + other.tamales) else fail units.too_large()
 
-  (batches, entries) = (access.batches(me), access.recipe_entries(me))
+  (batches, entries) = (access.batches_for_host(host), access.recipe_entries_for_host(host))
   uses = tx.all<Use>("""
     select batch_id, status, tamales, recipe_tamales, kind, thousandths,
       coalesce(ingredient.same_as, ingredient.id) as ingredient_id

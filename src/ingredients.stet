@@ -5,7 +5,6 @@ import json { Json }
 import unicode
 import server/db { Tx }
 import server/http
-import server/row
 import server/verbs { Verbs }
 import ./access { Host, Relative }
 import ./conversions { Ratio }
@@ -38,12 +37,8 @@ pub fn find(edit tx: Tx, me: Relative, name: Str) -> Int {
 }
 
 pub fn find_or_add(edit tx: Tx, me: Relative, name: Str) -> Int {
-  if look_up(edit tx, me, name) is some(id) { return id }
-
-  row.required(tx.execute_one<Int>("""
-    insert into {access.ingredients(me)} (key, name)
-    values ({unicode.name_key(name)}, {unicode.trim(name)}) returning id
-    """))
+  look_up(edit tx, me, name)
+    else access.add_ingredient(me, edit tx, unicode.name_key(name), unicode.trim(name))
 }
 
 data Weight is Json { quantity: Quantity, unit: Unit }
@@ -98,7 +93,8 @@ fn declare_same(host: Host, edit tx: Tx, synonym: Synonym) -> Repaired {
 
   tx.execute("delete from {access.conversions_for_host(host)} where ingredient_id = {joining.id}")
   tx.must_change("""
-    update {access.ingredients(me)} set same_as = {kept.id} where coalesce(same_as, id) = {joining.id}
+    update {access.ingredients_for_host(host)} set same_as = {kept.id}
+    where coalesce(same_as, id) = {joining.id}
     """)
   repair.run(edit tx, me)
 }

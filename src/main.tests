@@ -173,6 +173,9 @@ fn set_up_family(name: Str) -> Customer {
     never_changes: [
       ([cousin.client], "select id, name, role, token_hash::text from relative"),
       ([cousin.client], "select * from conversion"),
+      ([cousin.client], "select * from batch where id = any({batches})"),
+      ([cousin.client], "select * from recipe_entry where batch_id = any({batches})"),
+      ([cousin.client], "select * from ingredient where same_as is not null"),
     ],
   }
 }
