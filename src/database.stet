@@ -116,5 +116,47 @@ pub Migrations is db.Schema {
           add foreign key (gathering_id, same_as) references ingredient (gathering_id, id)
         """,
     ),
+    db_rules.always("promises_fit", "gathering", promises_fit).ignorable(),
   ]
 }
+
+// On each line, no more is promised than is still to be bought. This works the lines out again from
+// the saved rows, so it also catches a slip in loading or saving them. It's part of a migration, so
+// to change it, drop the rule and add another.
+//
+// The joins are full because Postgres never runs those as nested loops. It would choose such loops
+// after seeing many small gatherings, and a large one then couldn't commit in time. A row that has
+// no match gets a null amount, which the sums skip.
+const promises_fit: Literal = """
+  not exists (
+    select 1
+    from (
+      select entry.ingredient_id, entry.kind, 'needed' as side,
+        div(entry.thousandths::numeric * live.tamales - 1, live.recipe_tamales * 1000) + 1 as amount
+      from (
+        select batch_id, ingredient_id, kind, thousandths
+        from recipe_entry where gathering_id = gathering.id
+      ) entry
+      full join (
+        select id, tamales, recipe_tamales
+        from batch where gathering_id = gathering.id and status = 'live'
+      ) live on live.id = entry.batch_id
+      union all
+      select ingredient_id, kind, 'bought', amount from purchase where gathering_id = gathering.id
+      union all
+      select ingredient_id, kind, 'promised', amount from promise where gathering_id = gathering.id
+    ) part
+    full join (
+      select id, coalesce(same_as, id) as main_id from ingredient where gathering_id = gathering.id
+    ) name on name.id = part.ingredient_id
+    full join (
+      select ingredient_id, kind, measured, weight from conversion where gathering_id = gathering.id
+    ) ratio on ratio.ingredient_id = name.main_id and ratio.kind = part.kind
+    cross join lateral (
+      select coalesce(
+        div(part.amount * ratio.weight + ratio.measured - 1, ratio.measured), part.amount) as amount
+    ) on_line
+    group by name.main_id, case when ratio.kind is null then part.kind else 'weight' end
+    having sum(on_line.amount) filter (where part.side = 'promised') > greatest(
+      sum(case part.side when 'needed' then on_line.amount when 'bought' then -on_line.amount end), 0))
+  """

@@ -98,8 +98,9 @@ def fill_and_call(ingredient_count):
     columns = "asked_kind, asked_amount, kind, amount, is_trimmed"
     seed("promise", columns, "'count', 5, 'count', 5, false", CLAIMS - 9)
     seed("purchase", "kind, amount", "'count', 3", PURCHASES - 9)
-    claims, is_full = fill("/claims", 9, lambda _: pieces(name(0), 1))
-    assert is_full()
+    fill("/claims", 8, lambda _: pieces(name(0), 1))
+    timed("POST", "/claims", pieces(name(1), 1), 201)
+    assert timed("POST", "/claims", pieces(name(1), 1), 409)["code"] == "over_quota"
     fill("/purchases", 8, lambda _: pieces(name(0), 1))
     timed("POST", "/purchases", pieces(name(1), 1), 201)
     assert timed("POST", "/purchases", pieces(name(1), 1), 409)["code"] == "over_quota"

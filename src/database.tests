@@ -1,0 +1,88 @@
+// These write as a route with a bug would, to see that the database refuses it.
+import error
+import keys
+import sql
+import server/scenarios
+import server/test_db
+import ./scenes { start_gathering, with_server }
+
+with scenarios, Keys, keys.KeyChecks = scenes.fake_keys()
+
+fn send(statement: sql.Statement) {
+  with db.Pool = db.new_pool(), db.Db = test_db.of_scene() { _ = db.execute(statement) }
+}
+
+// A mistyped statement would fail too, so this looks for the rule's name.
+fn expect_refused(statement: sql.Statement, rule: Str = "promises_fit") {
+  send(statement) catch e {
+    expect "{e}".contains(rule)
+    return
+  }
+
+  panic("the database accepted it")
+}
+
+// The ingredients' ids are 1 to 4, in the order of the recipe. Every line is fully claimed, apart
+// from manteca, which has a surplus.
+fn claim_everything() {
+  host = start_gathering()
+  pork = host.plan("pork", 36, ["10 piece onion", "1 kg lard", "1 kg manteca", "1 piece cebolla"])
+  _ = host.resize(pork, 18)
+  _ = host.declare_same("cebolla", "onion")
+  _ = host.buy("1 kg manteca")
+  _ = host.buy("1 piece cebolla")
+  expect host.promise("5 piece onion").int_at("amount") == 5
+  expect host.promise("500 g lard").int_at("amount") == 500_000
+}
+
+test "the database refuses any change that leaves too much claimed" {
+  with_server(() => {
+    claim_everything()
+    expect_refused("update batch set status = 'canceled'")
+    expect_refused("update batch set tamales = 17")
+    expect_refused("delete from recipe_entry where ingredient_id = 4")
+    expect_refused("update ingredient set same_as = 2 where id = 3")
+    expect_refused("""
+      insert into purchase (gathering_id, relative_id, ingredient_id, kind, amount)
+      values (1, 1, 4, 'count', 1)
+      """)
+  })
+}
+
+fn add_promise(ingredient_id: Int, kind: Str, amount: Int) -> sql.Statement {
+  """
+    insert into promise (gathering_id, relative_id, ingredient_id,
+      asked_kind, asked_amount, kind, amount, is_trimmed)
+    values (1, 1, {ingredient_id}, {kind}, {amount}, {kind}, {amount}, false)
+    """
+}
+
+test "the database lets a claim take the last base unit, and no more" {
+  with_server(() => {
+    host = start_gathering()
+    _ = host.plan("pork", 12, ["1 piece onion", "1 g onion", "1 g lard"])
+    _ = start_gathering("Neighbor").plan("pork", 12, ["9 kg onion"])
+    expect_refused(add_promise(1, "weight", 1_001))
+    expect_refused(add_promise(1, "volume", 1))
+    expect_refused(add_promise(1, "count", 2))
+
+    // The onion weighs 33,333.3 mg, which is rounded up.
+    _ = host.convert("3 piece onion", 100)
+    expect_refused(add_promise(1, "weight", 34_335))
+    send(add_promise(1, "weight", 1_000))
+    send(add_promise(1, "count", 1))
+    expect_refused(add_promise(1, "weight", 1))
+  })
+}
+
+test "the database refuses a conversion that leaves too much claimed" {
+  with_server(() => {
+    host = start_gathering()
+    _ = host.plan("pork", 12, ["300 g onion"])
+    _ = host.convert("1 piece onion", 150)
+    _ = host.promise("2 piece onion")
+    expect_refused("update conversion set weight = weight + 1")
+    expect_refused("delete from conversion")
+    send("update conversion set weight = weight - 1")
+  })
+}
