@@ -117,6 +117,37 @@ pub Migrations is db.Schema {
         """,
     ),
     db_rules.always("promises_fit", "gathering", promises_fit).ignorable(),
+    db_rules.on_update(
+      "promise_never_grows",
+      "promise",
+      "new.kind <> old.kind or new.amount <= old.amount",
+    ).ignorable(),
+    db_rules.on_update("only_live_batch_changes", "batch", "old.status = 'live'").ignorable(),
+
+    db.step(
+      "index_synonyms",
+      "create index concurrently if not exists ingredient_by_same_as on ingredient (same_as)",
+    ),
+
+    // Loading follows `same_as` just once, and finds conversions under the main name.
+    db_rules.always(
+      "synonym_is_of_main_name",
+      "ingredient",
+      """
+        same_as is null or exists (
+          select 1 from ingredient main where main.id = ingredient.same_as and main.same_as is null)
+        """,
+    ).ignorable(),
+    db_rules.always(
+      "conversion_is_of_main_name",
+      "conversion",
+      """
+        exists (
+          select 1 from ingredient
+          where ingredient.gathering_id = conversion.gathering_id
+            and ingredient.id = conversion.ingredient_id and ingredient.same_as is null)
+        """,
+    ).ignorable(),
   ]
 }
 

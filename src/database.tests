@@ -1,5 +1,4 @@
 // These write as a route with a bug would, to see that the database refuses it.
-import error
 import keys
 import sql
 import server/scenarios
@@ -84,5 +83,34 @@ test "the database refuses a conversion that leaves too much claimed" {
     expect_refused("update conversion set weight = weight + 1")
     expect_refused("delete from conversion")
     send("update conversion set weight = weight - 1")
+  })
+}
+
+test "the database doesn't let a claim grow" {
+  with_server(() => {
+    host = start_gathering()
+    _ = host.plan("pork", 12, ["9 piece onion"])
+    _ = host.promise("5 piece onion")
+    send("update promise set amount = 3")
+    expect_refused("update promise set amount = 4", "promise_never_grows")
+  })
+}
+
+test "the database doesn't let a canceled batch come back" {
+  with_server(() => {
+    host = start_gathering()
+    _ = host.post("/batches/{host.plan("pork", 12, ["9 piece onion"])}/cancel")
+    expect_refused("update batch set status = 'live'", "only_live_batch_changes")
+  })
+}
+
+test "the database refuses a chain of synonyms, or a conversion that's left on one" {
+  with_server(() => {
+    host = start_gathering()
+    _ = host.plan("pork", 12, ["1 piece husk", "1 piece hoja", "1 piece totomoxtle"])
+    _ = host.declare_same("husk", "hoja")
+    _ = host.convert("1 piece totomoxtle", 2)
+    expect_refused("update ingredient set same_as = 3 where id = 2", "synonym_is_of_main_name")
+    expect_refused("update ingredient set same_as = 2 where id = 3", "conversion_is_of_main_name")
   })
 }
