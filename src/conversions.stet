@@ -41,8 +41,17 @@ pub spec fn exact_on_line(known: Conversions, kind: Kind, amount: Int, line_kind
   }
 }
 
+// Whether amounts of `kind` are listed on the line of `line_kind`, even if they come to nothing.
+pub spec fn goes_on(known: Conversions, kind: Kind, line_kind: Kind) -> Bool {
+  is_converted =
+    (kind is :count and known.count is not none) or (kind is :volume and known.volume is not none)
+  if is_converted { line_kind is :weight } else { line_kind == kind }
+}
+
 // Returns the line that amounts of this kind go on.
 pub fn Conversions.line_kind(self, kind: Kind) -> Kind {
+  claim every line_kind: Kind { goes_on(self, kind, line_kind) == (line_kind == result) }
+
   if @of(kind) is none { kind } else { :weight }
 }
 
@@ -61,6 +70,11 @@ pub fn Conversions.try_convert(self, kind: Kind, amount: Amount) -> Amount? {
 }
 
 pub fn Conversions.convert(self, kind: Kind, amount: Amount) -> Amount {
+  claim fails == (exact_on_line(self, kind, amount, @line_kind(kind)) > units.max_amount)
+  claim if succeeds {
+    result == exact_on_line(self, kind, amount, @line_kind(kind))
+  }
+
   @try_convert(kind, amount) else fail units.too_large()
 }
 

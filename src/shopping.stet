@@ -1,7 +1,7 @@
 // All that's known about one ingredient, and the lines that follow from it. No need is ever stored,
 // so none can be stale.
 import sql { Row }
-import ./conversions { Conversions, exact_on_line }
+import ./conversions { Conversions, exact_on_line, goes_on }
 import ./lines { Line, Part, Share }
 import ./recipes { Use }
 import ./units { Amount, Kind, Measure }
@@ -42,23 +42,75 @@ spec fn exact_share(known: Conversions, use: Use, kind: Kind) -> Int {
   exact_on_line(known, use.kind, recipes.exact_amount(use, use.tamales), kind)
 }
 
+// The line has a share for each entry of a live batch that belongs on it, and they add up to the
+// need.
+spec fn has_shares(line: Line, known: Conversions, uses: [Use]) -> Bool {
+  line.shares.sum(share => share.amount) == uses.sum(use => exact_share(known, use, line.kind))
+    and line.shares.map(share => (share.batch_id, Int(share.amount)))
+      == uses
+        .filter(use => use.status is :live and goes_on(known, use.kind, line.kind))
+        .map(use => (use.batch_id, exact_share(known, use, line.kind)))
+}
+
+spec fn listed(parts: [Part]) -> [(Int, Int, Int)] {
+  parts.map(part => (part.id, part.relative_id, Int(part.amount)))
+}
+
+// The line has just the promises that belong on it, in their order, each with its id and its maker.
+spec fn has_promises(line: Line, known: Conversions, promises: [Promise]) -> Bool {
+  line.promises.sum(part => part.amount)
+      == promises.sum(each => exact_on_line(known, each.kind, each.amount, line.kind))
+    and listed(line.promises) == promises
+      .filter(each => goes_on(known, each.kind, line.kind))
+      .map(
+        each => (each.id, each.relative_id, exact_on_line(known, each.kind, each.amount, line.kind))
+      )
+}
+
+// The same goes for purchases, whatever has become of the batches.
+spec fn has_purchases(line: Line, known: Conversions, purchases: [Purchase]) -> Bool {
+  line.purchases.sum(part => part.amount)
+      == purchases.sum(each => exact_on_line(known, each.kind, each.amount, line.kind))
+    and listed(line.purchases)
+      == purchases
+        .filter(each => goes_on(known, each.kind, line.kind))
+        .map(
+          each => (
+            each.id,
+            each.relative_id,
+            exact_on_line(known, each.kind, each.amount, line.kind),
+          )
+        )
+}
+
+spec fn is_line_of(ingredient: Ingredient, line: Line) -> Bool {
+  has_shares(line, ingredient.conversions, ingredient.uses)
+    and has_promises(line, ingredient.conversions, ingredient.promises)
+    and has_purchases(line, ingredient.conversions, ingredient.purchases)
+}
+
+spec fn has_too_much(ingredient: Ingredient, kind: Kind) -> Bool {
+  known = ingredient.conversions
+  ingredient.uses.any(
+    use => use.status is :live and recipes.exact_amount(use, use.tamales) > units.max_amount
+  )
+    or ingredient.uses.any(use => exact_share(known, use, kind) > units.max_amount)
+    or ingredient.promises.any(
+      each => exact_on_line(known, each.kind, each.amount, kind) > units.max_amount
+    )
+    or ingredient.purchases.any(
+      each => exact_on_line(known, each.kind, each.amount, kind) > units.max_amount
+    )
+}
+
 pub fn Ingredient.line(self, kind: Kind) -> Line {
   claim if succeeds { result.kind == kind }
-  claim if succeeds {
-    result.shares.sum(share => share.amount)
-      == @uses.sum(use => exact_share(@conversions, use, kind))
-  }
+  claim if succeeds { has_shares(result, @conversions, @uses) }
+  claim if succeeds { has_promises(result, @conversions, @promises) }
+  claim if succeeds { has_purchases(result, @conversions, @purchases) }
 
-  // Every promise and purchase is counted, whatever has become of the batches.
-  claim if succeeds {
-    result.promises.sum(part => part.amount)
-      == @promises.sum(each => exact_on_line(@conversions, each.kind, each.amount, kind))
-  }
-
-  claim if succeeds {
-    result.purchases.sum(part => part.amount)
-      == @purchases.sum(each => exact_on_line(@conversions, each.kind, each.amount, kind))
-  }
+  // It refuses only an amount that's past the limit.
+  claim if fails { has_too_much(self, kind) }
 
   var line = Line { kind }
   for use in @uses {
@@ -84,6 +136,12 @@ pub fn Ingredient.line(self, kind: Kind) -> Line {
 
 // Returns the line that a measure belongs on, and what it comes to there.
 pub fn Ingredient.place(self, measure: Measure) -> (Line, Amount) {
+  claim if succeeds {
+    is_line_of(self, result.0)
+      and goes_on(@conversions, measure.kind, result.0.kind)
+      and result.1 == exact_on_line(@conversions, measure.kind, measure.amount, result.0.kind)
+  }
+
   (@line(@conversions.line_kind(measure.kind)), @conversions.convert(measure.kind, measure.amount))
 }
 
@@ -94,5 +152,54 @@ pub fn Ingredient.restate(self, line_kind: Kind, part: Part) -> Measure {
 }
 
 pub fn Ingredient.lines(self) -> List<Line> {
+  claim if succeeds {
+    every line in result { is_line_of(self, line) }
+  }
+
+  claim if fails {
+    any kind in Kind.all { has_too_much(self, kind) }
+  }
+
+  // Nothing is listed twice.
+  claim if succeeds {
+    every kind: Kind { result.count(line => line.kind == kind) <= 1 }
+  }
+
+  // No line is left out that has something needed, bought or promised.
+  claim if succeeds {
+    every use in @uses {
+      use.status is not :live or any line in result { goes_on(@conversions, use.kind, line.kind) }
+    }
+  }
+
+  claim if succeeds {
+    every purchase in @purchases {
+      any line in result { goes_on(@conversions, purchase.kind, line.kind) }
+    }
+  }
+
+  claim if succeeds {
+    every promise in @promises {
+      promise.amount == 0 or any line in result { goes_on(@conversions, promise.kind, line.kind) }
+    }
+  }
+
+  prove every promise in @promises {
+    promise.amount == 0 or promised(self, @conversions.line_kind(promise.kind)) > 0
+  } by {
+    promise_adds_to_line(self, promise, @conversions.line_kind(promise.kind))
+  }
+
   Kind.all.map(kind => @line(kind)).filter(line => not line.is_empty())
+}
+
+spec fn promised(ingredient: Ingredient, kind: Kind) -> Int {
+  ingredient.promises.sum(
+    each => exact_on_line(ingredient.conversions, each.kind, each.amount, kind)
+  )
+}
+
+proof fn promise_adds_to_line(ingredient: Ingredient, promise: Promise, kind: Kind) {
+  require ingredient.promises.has(promise), goes_on(ingredient.conversions, promise.kind, kind)
+  claim promise.amount == 0 or promised(ingredient, kind) > 0
 }
