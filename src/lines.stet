@@ -25,8 +25,18 @@ pub fn Line.bought(self) -> Int { @purchases.sum(part => part.amount) }
 pub fn Line.claimed(self) -> Int { @promises.sum(part => part.amount) }
 
 fn Line.unbought(self) -> Int { max(@need() - @bought(), 0) }
-pub fn Line.unclaimed(self) -> Int { max(@unbought() - @claimed(), 0) }
-pub fn Line.surplus(self) -> Int { max(@bought() - @need(), 0) }
+
+pub fn Line.unclaimed(self) -> Int {
+  claim result == max(shortfall(self) - total(@promises), 0)
+
+  max(@unbought() - @claimed(), 0)
+}
+
+pub fn Line.surplus(self) -> Int {
+  claim result == max(-shortfall(self), 0)
+
+  max(@bought() - @need(), 0)
+}
 
 spec fn total(parts: [Part]) -> Int { parts.sum(part => part.amount) }
 
@@ -71,10 +81,18 @@ pub fn left_after_buying(promises: [Part], bought: Amount) -> List<Part> {
   claim only_shrank(promises, result)
   claim total(result) == max(total(promises) - bought, 0)
 
+  // A promise loses nothing while an earlier one has anything left.
+  claim every at in 0..promises.size {
+    every earlier in 0..at {
+      result[at].amount == promises[at].amount or result[earlier].amount == 0
+    }
+  }
+
   var left = List<Part>(), unspent: Amount = bought
   for at, part in promises {
     invariant unspent == max(bought - total(promises[..at]), 0)
     invariant total(left) == max(total(promises[..at]) - bought, 0)
+    invariant left.size == at and every done in 0..at { left[done].amount == 0 or unspent == 0 }
 
     spent = min(part.amount, unspent)
     left.push(Part { ..part, amount: part.amount - spent })
@@ -87,6 +105,8 @@ pub fn left_after_buying(promises: [Part], bought: Amount) -> List<Part> {
 // Returns the parts of `after` that differ from those of `before`, and so have to be saved.
 pub fn changed(before: [Part], after: [Part]) -> List<Part> {
   require before.size == after.size
+  claim result
+    == range_list(0, after.size).filter(at => after[at] != before[at]).map(at => after[at])
 
   var parts = List<Part>()
   for at, part in after {

@@ -31,9 +31,17 @@ spec fn exact_taken(known: Conversions, uses: [Use], kind: Kind, tamales: Int) -
   uses.sum(use => exact_on_line(known, use.kind, recipes.exact_amount(use, tamales), kind))
 }
 
+spec fn is_too_large(known: Conversions, uses: [Use], kind: Kind, tamales: Int) -> Bool {
+  any use in uses {
+    amount = recipes.exact_amount(use, tamales)
+    max(amount, exact_on_line(known, use.kind, amount, kind)) > units.max_amount
+  }
+}
+
 // Returns what one batch would take from a line at some size, or none if that's too large.
 fn taken(known: Conversions, uses: [Use], kind: Kind, tamales: Tamales) -> Int? {
   claim if result is some(total) { total == exact_taken(known, uses, kind, tamales) }
+  claim if result is none { is_too_large(known, uses, kind, tamales) }
 
   var total = 0
   for use in uses {
@@ -54,6 +62,11 @@ fn largest_size(
 ) -> Tamales {
   claim result >= size
   claim result == size or exact_taken(known, uses, kind, result) <= available
+
+  // One more tamal would take more than there is, or pass a limit.
+  claim result == max_tamales
+    or exact_taken(known, uses, kind, result + 1) > available
+    or is_too_large(known, uses, kind, result + 1)
 
   var fits: Tamales = size, too_many = max_tamales + 1
   while too_many - fits > 1 {
