@@ -22,7 +22,7 @@
 - Ingredient names match whatever their case and the spaces around them. The first spelling is shown. A claim or a purchase has to name an ingredient that some recipe has had.
 - A purchase goes toward the buyer's own claims on that line, oldest first. Any more trims others' claims, and beyond the need it's surplus.
 - A purchase in a kind of unit that has no conversion is kept on a line of its own, as surplus, until there is one.
-- A claim stays in the pieces or the volume that it was made in, so it follows a corrected conversion. If what's left of it isn't a whole number of those base units, it becomes a weight.
+- A claim stays in the pieces or the volume that it was made in, so it follows a corrected conversion. If what's left of it isn't a whole number of those base units, it becomes a weight. A later trim puts it back if it can, but never as more than was asked for.
 - A claim that's trimmed to nothing is shown in `/bring` until it's released. One that's fully bought is replaced there by its purchase.
 - A conversion can be replaced but not removed. Canceling, combining and joining names can't be undone.
 - Joined names share their conversions. If those disagree, joining is refused until the host corrects one.

@@ -78,16 +78,32 @@ pub fn Conversions.convert(self, kind: Kind, amount: Amount) -> Amount {
   @try_convert(kind, amount) else fail units.too_large()
 }
 
+// `saved` comes to just `on_line`, and adds to no other line. It's in the kind that was asked for
+// if some whole amount of that would do, and that's no more than was asked for.
+pub spec fn restates(known: Conversions, saved: Measure, on_line: Measure, asked: Measure) -> Bool {
+  is_as_asked = saved.kind == asked.kind and saved.amount <= asked.amount
+  goes_on(known, saved.kind, on_line.kind)
+    and exact_on_line(known, saved.kind, saved.amount, on_line.kind) == on_line.amount
+    and (saved == on_line or is_as_asked)
+    and every amount in 0..=asked.amount {
+      is_as_asked
+        or not goes_on(known, asked.kind, on_line.kind)
+        or exact_on_line(known, asked.kind, amount, on_line.kind) != on_line.amount
+    }
+}
+
 // Puts an amount from a line back in the kind that a relative used, if that loses nothing. So three
-// onions are trimmed to two, and not to 300 g.
-pub fn Conversions.restate(self, on_line: Measure, preferred: Kind) -> Measure {
+// onions are trimmed to two, and not to 300 g. They never become more than three, as they could
+// once a conversion has been corrected.
+pub fn Conversions.restate(self, on_line: Measure, asked: Measure) -> Measure {
+  claim if goes_on(self, on_line.kind, on_line.kind) { restates(self, result, on_line, asked) }
   claim exact_on_line(self, result.kind, result.amount, on_line.kind)
     == exact_on_line(self, on_line.kind, on_line.amount, on_line.kind)
 
   if on_line.kind is not :weight { return on_line }
-  ratio = @of(preferred) else return on_line
-  rounded = on_line.amount.mul_div(ratio.measured, ratio.weight, :floor) else return on_line
-  amount = Amount.of(rounded) else return on_line
-  if @try_convert(preferred, amount) != some(on_line.amount) { return on_line }
-  Measure { kind: preferred, amount }
+  ratio = @of(asked.kind) else return on_line
+  most = i128(on_line.amount) * i128(ratio.measured) / i128(ratio.weight)
+  amount: Amount = Int(min(most, i128(asked.amount)))
+  if @try_convert(asked.kind, amount) != some(on_line.amount) { return on_line }
+  Measure { kind: asked.kind, amount }
 }

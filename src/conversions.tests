@@ -6,6 +6,11 @@ expect onion.line_kind(:count) == :weight and onion.convert(:count, 3) == 450_00
 expect onion.line_kind(:volume) == :volume and onion.convert(:volume, 3) == 3
 expect onion.try_convert(:count, units.max_amount) is none
 
-expect onion.restate(grams(300), :count) == Measure { kind: :count, amount: 2 }
-expect onion.restate(grams(350), :count) == grams(350)
-expect onion.restate(grams(300), each(Kind.weight, :volume)) == grams(300)
+fn pieces(amount: Amount) -> Measure { Measure { kind: :count, amount } }
+
+expect onion.restate(grams(300), pieces(3)) == pieces(2)
+expect onion.restate(grams(350), pieces(3)) == grams(350)
+expect onion.restate(grams(300), pieces(1)) == grams(300)
+
+expect onion.restate(grams(300), Measure { kind: each(Kind.weight, :volume), amount: 900_000 })
+  == grams(300)

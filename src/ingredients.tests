@@ -118,3 +118,22 @@ test "a claim stays in pieces until what's left of it isn't a whole number of th
     expect host.get("/bring").text_at("relatives.2.to_buy.0.left.text") == "350 g (12.346 oz)"
   })
 }
+
+test "a trim never leaves more pieces to buy than were claimed" {
+  with_server(() => {
+    host = start_gathering()
+    ana = host.invite("Ana")
+    _ = host.plan("pork", 12, ["450 g onion"])
+    _ = host.convert("1 piece onion", 150)
+    _ = ana.promise("3 piece onion")
+    _ = host.buy("50 g onion")
+
+    // The 350 g that are left would be 7 of these.
+    _ = host.convert("1 piece onion", 50)
+    _ = host.buy("50 g onion")
+    expect host.get("/bring").text_at("relatives.1.to_buy.0.left.text") == "350 g (12.346 oz)"
+
+    _ = host.buy("200 g onion")
+    expect host.get("/bring").text_at("relatives.1.to_buy.0.left.text") == "3 pieces"
+  })
+}

@@ -69,7 +69,7 @@ fn act(edit model: Model, family: [Person], action: Action) {
         model.pledges.push(Pledge {
           id: reply.int_at("id"),
           who: family[who].id,
-          asked_way: asked.way,
+          asked: asked.stuff(),
           left: asked.stuff(),
         })
       }

@@ -12,7 +12,7 @@ pub data Stuff { word: Word, way: Way, amount: Int }
 
 // The recipe's amounts are in thousandths.
 pub data Pot { id: Int, is_live: Bool = true, size: Int, recipe_size: Int, recipe: List<Stuff> }
-pub data Pledge { id: Int, who: Int, asked_way: Way, left: Stuff }
+pub data Pledge { id: Int, who: Int, asked: Stuff, left: Stuff }
 
 pub data Model {
   pots: List<Pot> = [],
@@ -62,9 +62,10 @@ fn Model.shrink(edit self, at: Int, most: Int) -> Int {
   if cut <= 0 { return 0 }
 
   var left = Stuff { ..had, amount: had.amount - cut }
-  if @pledges[at].asked_way is :counted
+  if @pledges[at].asked.way is :counted
       and @piece_weights.get(had.word) is some(weight)
-      and left.amount % weight == 0 {
+      and left.amount % weight == 0
+      and left.amount / weight <= @pledges[at].asked.amount {
     left = Stuff { word: had.word, way: :counted, amount: left.amount / weight }
   }
 

@@ -37,7 +37,7 @@ fn promise(me: Relative, edit tx: Tx, stated: Stated) -> Created<Promised> {
 
   is_trimmed = amount < wanted
   granted = if is_trimmed {
-    ingredient.conversions.restate(Measure { kind: line.kind, amount }, asked.kind)
+    ingredient.conversions.restate(Measure { kind: line.kind, amount }, asked)
   } else {
     asked
   }

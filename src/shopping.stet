@@ -1,7 +1,7 @@
 // All that's known about one ingredient, and the lines that follow from it. No need is ever stored,
 // so none can be stale.
 import sql { Row }
-import ./conversions { Conversions, exact_on_line, goes_on }
+import ./conversions { Conversions, exact_on_line, goes_on, restates }
 import ./lines { Line, Part, Share }
 import ./recipes { Use }
 import ./units { Amount, Kind, Measure }
@@ -17,6 +17,8 @@ pub data Promise is Row {
   amount: Amount,
   is_trimmed: Bool,
 }
+
+pub fn Promise.asked(self) -> Measure { Measure { kind: @asked_kind, amount: @asked_amount } }
 
 pub data Purchase is Row {
   id: Int,
@@ -145,10 +147,28 @@ pub fn Ingredient.place(self, measure: Measure) -> (Line, Amount) {
   (@line(@conversions.line_kind(measure.kind)), @conversions.convert(measure.kind, measure.amount))
 }
 
+spec fn is_oldest_first(promises: [Promise]) -> Bool {
+  every at in 0..promises.size {
+    every earlier in 0..at { promises[earlier].id < promises[at].id }
+  }
+}
+
 // Returns what to store for a promise whose part of a line has changed.
 pub fn Ingredient.restate(self, line_kind: Kind, part: Part) -> Measure {
+  claim if is_oldest_first(@promises) and goes_on(@conversions, line_kind, line_kind) {
+    every promise in @promises {
+      promise.id != part.id
+        or restates(
+          @conversions,
+          result,
+          Measure { kind: line_kind, amount: part.amount },
+          promise.asked(),
+        )
+    }
+  }
+
   at = @promises.partition_point(promise => promise.id < part.id)
-  @conversions.restate(Measure { kind: line_kind, amount: part.amount }, @promises[at].asked_kind)
+  @conversions.restate(Measure { kind: line_kind, amount: part.amount }, @promises[at].asked())
 }
 
 pub fn Ingredient.lines(self) -> List<Line> {
