@@ -10,7 +10,7 @@ import ./access { Host, NewEntry, Relative }
 import ./ingredients { Stated }
 import ./names { Name }
 import ./quotas { Quota }
-import ./recipes { Entry, Status, Tamales, Use }
+import ./recipes { Entry, Recipe, Status, Tamales, Use }
 import ./repair { Repaired }
 import ./units { Unit }
 
@@ -22,8 +22,8 @@ pub fn add_routes(edit router: http.Router<Text>) {
   router.change("POST /gatherings/:gathering/batches/:id/combine", combine)
 }
 
-type Recipe = List<Stated> where 1 <= it.size <= 50
-data NewBatch is Json { household: Name, filling: Name, tamales: Tamales, recipe: Recipe }
+type NewRecipe = List<Stated> where 1 <= it.size <= 50
+data NewBatch is Json { household: Name, filling: Name, tamales: Tamales, recipe: NewRecipe }
 data Planned is Json { id: Int }
 
 fn plan(me: Relative, edit tx: Tx, new: NewBatch) -> Created<Planned> {
@@ -42,7 +42,15 @@ fn plan(me: Relative, edit tx: Tx, new: NewBatch) -> Created<Planned> {
   Created(Planned { id: batch_id })
 }
 
-data Batch is Row { id: Int, household: Text, filling: Text, status: Status, tamales: Tamales }
+data Batch is Row {
+  id: Int,
+  household: Text,
+  filling: Text,
+  status: Status,
+  tamales: Tamales,
+  recipe_tamales: Tamales,
+}
+
 data NamedUse is Row { ingredient: Text, use: Use }
 
 data EntryView is Json { ingredient: Text, amount: Int, unit: Unit }
@@ -62,7 +70,7 @@ data Menu is Json { batches: List<BatchView> }
 fn list(me: Relative, edit tx: Tx) -> Menu {
   batches = tx.all<Batch>("select * from {access.batches(me)} order by id")
   var views = Map.of(batches, batch => {
-    Batch { id, household, filling, status, tamales } = batch
+    Batch { id, household, filling, status, tamales, .. } = batch
     (id, BatchView { id, household, filling, status, tamales })
   })
 
@@ -112,6 +120,16 @@ fn resize(host: Host, edit tx: Tx, id: Int, new: NewSize) -> Repaired {
   repair.run(edit tx, me)
 }
 
+// Its entries go by their ingredients' main names, so that synonyms are added together.
+fn load_recipe(edit tx: Tx, me: Relative, batch: Batch) -> Recipe {
+  entries = tx.all<Entry>("""
+    select coalesce(ingredient.same_as, ingredient.id) as ingredient_id, kind, thousandths
+    from {access.recipe_entries(me)} join {access.ingredients(me)} on ingredient.id = ingredient_id
+    where batch_id = {batch.id} order by recipe_entry.id
+    """)
+  Recipe { tamales: batch.tamales, recipe_tamales: batch.recipe_tamales, entries }
+}
+
 // The combined batch makes as many as both did, unless `tamales` says otherwise.
 data Combining is Json { batch_id: Int, filling: Name? = none, tamales: Tamales? = none }
 
@@ -123,23 +141,15 @@ fn combine(host: Host, edit tx: Tx, id: Int, wanted: Combining) -> Repaired {
   }
 
   (kept, other) = (find_live(edit tx, me, id), find_live(edit tx, me, wanted.batch_id))
-  both = Tamales.of(kept.tamales + other.tamales) else fail units.too_large()
+  both = recipes.combine(load_recipe(edit tx, me, kept), load_recipe(edit tx, me, other))
 
   (batches, entries) = (access.batches_for_host(host), access.recipe_entries_for_host(host))
-  uses = tx.all<Use>("""
-    select batch_id, status, tamales, recipe_tamales, kind, thousandths,
-      coalesce(ingredient.same_as, ingredient.id) as ingredient_id
-    from {entries}
-    join {batches} on batch.id = batch_id
-    join {access.ingredients(me)} on ingredient.id = ingredient_id
-    where batch_id in ({kept.id}, {other.id}) order by recipe_entry.id
-    """)
   tx.execute("delete from {entries} where batch_id in ({kept.id}, {other.id})")
-  _ = tx.insert_all(entries, recipes.combine(uses).map(entry => NewEntry { batch_id: id, entry }))
+  _ = tx.insert_all(entries, both.entries.map(entry => NewEntry { batch_id: id, entry }))
 
   tx.must_change("""
     update {batches}
-    set recipe_tamales = {both}, tamales = {wanted.tamales else both},
+    set recipe_tamales = {both.recipe_tamales}, tamales = {wanted.tamales else both.tamales},
       filling = coalesce({wanted.filling}, filling)
     where id = {id}
     """)

@@ -113,6 +113,17 @@ test "combined batches share their half onions, and are then resized as one" {
   })
 }
 
+test "a third of an onion and two thirds combine into one" {
+  with_server(() => {
+    host = start_gathering()
+    (red, green) =
+      (host.plan("red", 36, ["1 piece onion"]), host.plan("green", 36, ["2 piece onion"]))
+    for id in [red, green] { _ = host.resize(id, 12) }
+    _ = host.combine(red, green)
+    expect host.column("need") == ["onion 1 piece"]
+  })
+}
+
 test "only two live batches combine, and they can take a new size and name" {
   with_server(() => {
     host = start_gathering()

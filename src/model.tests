@@ -88,15 +88,21 @@ pub fn Model.buy(edit self, who: Int, stuff: Stuff) {
 }
 
 pub fn Model.combine(edit self, kept: Int, other: Int) {
+  (first, second) = (@pots[kept], @pots[other])
   var recipe = List<Stuff>()
-  for pot in [@pots[kept], @pots[other]] {
-    for stuff in pot.recipe {
-      word = @main_word(stuff.word)
-      amount = (stuff.amount * pot.size).ceil_div(pot.recipe_size)
-      match recipe.find_where(like => like.word == word and like.way == stuff.way) {
-        some(at) => recipe[at].amount += amount
-        none => recipe.push(Stuff { word, way: stuff.way, amount })
-      }
+  for word in Word.all {
+    for way in Way.all {
+      [a, b] = [first, second].map(pot => {
+        pot.recipe
+            .filter(stuff => @main_word(stuff.word) == word and stuff.way == way)
+            .sum(stuff => stuff.amount)
+          * pot.size
+      }) else panic("there are two")
+
+      amount = (a * second.recipe_size + b * first.recipe_size).ceil_div(
+        first.recipe_size * second.recipe_size
+      )
+      if amount > 0 { recipe.push(Stuff { word, way, amount }) }
     }
   }
 

@@ -47,17 +47,132 @@ pub fn Use.measure(self) -> Measure {
 
 pub data Entry is Row { ingredient_id: Int, kind: Kind, thousandths: Thousandths }
 
-// Returns one recipe that makes all of these batches at their present sizes. Like entries are added
-// before they're rounded to base units, so two half onions become one.
-pub fn combine(uses: [Use]) -> List<Entry> {
-  var totals = Map<(Int, Kind), Thousandths>()
-  for use in uses {
-    scaled =
-      use.thousandths.mul_div(use.tamales, use.recipe_tamales, :ceiling) else fail units.too_large()
-    key = (use.ingredient_id, use.kind)
-    total = scaled.checked_add(totals.get(key) else 0) else fail units.too_large()
-    totals[key] = Thousandths.of(total) else fail units.too_large()
+// The entries are what it takes to make `recipe_tamales`, and the batch makes `tamales`.
+pub data Recipe { tamales: Tamales, recipe_tamales: Tamales, entries: List<Entry> }
+
+spec fn held(entries: [Entry], ingredient_id: Int, kind: Kind) -> Int {
+  entries.sum(entry => {
+    if entry.ingredient_id == ingredient_id and entry.kind == kind { entry.thousandths } else { 0 }
+  })
+}
+
+// What two batches take of an ingredient at their present sizes, in thousandths, is exactly this
+// over the product of their `recipe_tamales`.
+spec fn together(first: Recipe, second: Recipe, ingredient_id: Int, kind: Kind) -> Int {
+  held(first.entries, ingredient_id, kind) * (first.tamales * second.recipe_tamales)
+    + held(second.entries, ingredient_id, kind) * (second.tamales * first.recipe_tamales)
+}
+
+spec fn has_no_like_entries(entries: [Entry]) -> Bool {
+  every at in 0..entries.size {
+    every earlier in 0..at {
+      entries[earlier].ingredient_id != entries[at].ingredient_id
+        or entries[earlier].kind != entries[at].kind
+    }
+  }
+}
+
+// Returns one recipe that makes both batches at their present sizes. Like entries are added before
+// anything is rounded, so a third of an onion and two thirds become one.
+pub fn combine(first: Recipe, second: Recipe) -> Recipe {
+  claim if succeeds {
+    result.tamales == result.recipe_tamales == first.tamales + second.tamales
   }
 
-  totals.map((key, thousandths) => Entry { ingredient_id: key.0, kind: key.1, thousandths })
+  // Nothing is lost or added, and no amount moves to another ingredient or kind.
+  claim if succeeds {
+    every ingredient_id: Int {
+      every kind: Kind {
+        held(result.entries, ingredient_id, kind)
+          == together(first, second, ingredient_id, kind)
+            .ceil_div(first.recipe_tamales * second.recipe_tamales)
+      }
+    }
+  }
+
+  // Like entries become one, so they're rounded to base units just once.
+  claim if succeeds { has_no_like_entries(result.entries) }
+
+  // The cook is never short, and never has a whole base unit too many.
+  claim if succeeds {
+    every ingredient_id: Int {
+      every kind: Kind {
+        amount = held(result.entries, ingredient_id, kind).ceil_div(1000)
+        unit = 1000 * first.recipe_tamales * second.recipe_tamales
+        (amount - 1) * unit < together(first, second, ingredient_id, kind) <= amount * unit
+      }
+    }
+  }
+
+  // It refuses only what would pass a limit.
+  claim if fails {
+    first.tamales + second.tamales > max_tamales or any ingredient_id: Int {
+      any kind: Kind {
+        together(first, second, ingredient_id, kind)
+          > units.max_amount * 1000 * first.recipe_tamales * second.recipe_tamales
+      }
+    }
+  }
+
+  tamales = Tamales.of(first.tamales + second.tamales) else fail units.too_large()
+
+  var totals = Totals()
+  add_entries(edit totals, first.entries, first.tamales * second.recipe_tamales)
+  add_entries(edit totals, second.entries, second.tamales * first.recipe_tamales)
+
+  entries = rounded_entries(totals, first.recipe_tamales * second.recipe_tamales)
+  Recipe { tamales, recipe_tamales: tamales, entries }
+}
+
+// By ingredient and kind. They're exact, so they can be far larger than any amount.
+type Totals = Map<(Int, Kind), i128>
+
+fn add_entries(edit totals: Totals, entries: [Entry], times: Size) {
+  proved require times > 0 and every _, total in totals { total > 0 }
+  claim every _, total in totals { total > 0 }
+  claim every key: (Int, Kind) {
+    (totals.get(key) else 0) == ((old totals).get(key) else 0) + held(entries, key.0, key.1) * times
+  }
+
+  for at, entry in entries {
+    invariant every key: (Int, Kind) {
+      (totals.get(key) else 0)
+        == ((old totals).get(key) else 0) + held(entries[..at], key.0, key.1) * times
+    }
+
+    totals.get_or_insert((entry.ingredient_id, entry.kind), 0) += i128(entry.thousandths)
+      * i128(times)
+  }
+}
+
+fn rounded_entries(totals: Totals, over: Size) -> List<Entry> {
+  require over > 0
+  proved require every _, total in totals { total > 0 }
+  claim if succeeds {
+    every key: (Int, Kind) {
+      held(result, key.0, key.1) == Int(totals.get(key) else 0).ceil_div(over)
+    }
+  }
+
+  claim if succeeds { has_no_like_entries(result) }
+  claim if fails {
+    any _, total in totals { total > units.max_amount * 1000 * over }
+  }
+
+  var entries = List<Entry>()
+  for key, total in totals {
+    invariant every done: (Int, Kind) {
+      held(entries, done.0, done.1)
+        == if _rest.has(done) { 0 } else { Int(totals.get(done) else 0).ceil_div(over) }
+    }
+
+    invariant has_no_like_entries(entries)
+    invariant every entry in entries { not _rest.has((entry.ingredient_id, entry.kind)) }
+
+    rounded = (total + i128(over) - 1) / i128(over)
+    if rounded > units.max_amount * 1000 { fail units.too_large() }
+    entries.push(Entry { ingredient_id: key.0, kind: key.1, thousandths: Int(rounded) })
+  }
+
+  entries
 }

@@ -20,15 +20,28 @@ test "a recipe is scaled before it's rounded" {
 
 type Small = Int where 1 <= it <= 5_000
 
-test "a combined recipe is never short, and never takes more than its parts did" (
-  parts: List<(Small, Small, Small)>,
-) {
-  uses = parts.map(((thousandths, tamales, recipe_tamales)) => {
-    Use { ..use(1, :count, thousandths), tamales, recipe_tamales }
+data Onions { tamales: Small, recipe_tamales: Small, amounts: List<Small> }
+
+fn Onions.uses(self) -> List<Use> {
+  @amounts.map(amount => Use {
+    ..use(1, :count, amount),
+    tamales: @tamales,
+    recipe_tamales: @recipe_tamales,
   })
+}
 
-  together = combine(uses).sum(entry => entry.thousandths)
+fn Onions.recipe(self) -> Recipe {
+  entries = @amounts.map(thousandths => Entry { ingredient_id: 1, kind: :count, thousandths })
+  Recipe { tamales: @tamales, recipe_tamales: @recipe_tamales, entries }
+}
 
-  expect together >= uses.sum(each => each.thousandths * each.tamales / each.recipe_tamales)
-  expect together.ceil_div(1000) <= uses.sum(each => each.measure().amount)
+test "a combined recipe is never short, and never takes more than its parts did" (
+  first: Onions,
+  second: Onions,
+) {
+  uses = first.uses() + second.uses()
+  both = combine(first.recipe(), second.recipe()).entries.sum(entry => entry.thousandths)
+
+  expect both >= uses.sum(each => each.thousandths * each.tamales / each.recipe_tamales)
+  expect both.ceil_div(1000) <= uses.sum(each => each.measure().amount)
 }
