@@ -6,7 +6,7 @@ import ./units { Amount, Kind, Measure, Thousandths }
 // So many thousandths of a piece or a microliter weigh so many thousandths of a milligram.
 pub data Ratio is Row { measured: Thousandths, weight: Thousandths }
 
-pub fn Ratio.agrees_with(self, other: Ratio) -> Bool {
+fn Ratio.agrees_with(self, other: Ratio) -> Bool {
   i128(@weight) * i128(other.measured) == i128(other.weight) * i128(@measured)
 }
 
@@ -39,6 +39,75 @@ pub spec fn exact_on_line(known: Conversions, kind: Kind, amount: Int, line_kind
   } else {
     0
   }
+}
+
+spec fn differ(ours: Ratio?, theirs: Ratio?) -> Bool {
+  ours is some(a) and theirs is some(b) and a.weight * b.measured != b.weight * a.measured
+}
+
+// Whatever `before` could weigh, `after` gives the same weight.
+spec fn keeps_weights(before: Conversions, after: Conversions) -> Bool {
+  every kind: Kind {
+    every amount: Amount {
+      not goes_on(before, kind, :weight)
+        or exact_on_line(after, kind, amount, :weight)
+          == exact_on_line(before, kind, amount, :weight)
+    }
+  }
+}
+
+// Returns the conversions that two names have once they're the same ingredient, or none if theirs
+// disagree.
+pub fn Conversions.join(self, other: Conversions) -> Conversions? {
+  claim (result is none) == (differ(@count, other.count) or differ(@volume, other.volume))
+
+  // No conversion is lost, and none is made up.
+  claim if result is some(both) {
+    every kind: Kind {
+      goes_on(both, kind, :weight)
+        == (goes_on(self, kind, :weight) or goes_on(other, kind, :weight))
+    }
+  }
+
+  // Nothing that was needed, promised or bought under either name changes its weight.
+  claim if result is some(both) { keeps_weights(self, both) and keeps_weights(other, both) }
+
+  for kind in Kind.all {
+    if @of(kind) is some(ours) and other.of(kind) is some(theirs) and not ours.agrees_with(theirs) {
+      return none
+    }
+  }
+
+  proof agreeing_ratios(@volume, other.volume)
+  proof agreeing_ratios(@count, other.count)
+  Conversions { volume: @volume else other.volume, count: @count else other.count }
+}
+
+proof fn agreeing_ratios(ours: Ratio?, theirs: Ratio?) {
+  require not differ(ours, theirs)
+  claim if ours is some(a) and theirs is some(b) {
+    every amount: Amount {
+      (amount * a.weight).ceil_div(a.measured) == (amount * b.weight).ceil_div(b.measured)
+    }
+  }
+
+  if ours is some(a) and theirs is some(b) {
+    prove every amount: Amount {
+      (amount * a.weight).ceil_div(a.measured) == (amount * b.weight).ceil_div(b.measured)
+    } by {
+      equal_fractions(amount * a.weight, a.measured, amount * b.weight, b.measured)
+    }
+  }
+}
+
+proof fn equal_fractions(a: Int, b: Int, c: Int, d: Int) {
+  require b > 0, d > 0, a * d == c * b
+  claim a.ceil_div(b) == c.ceil_div(d)
+
+  rounded = a.ceil_div(b)
+  prove (rounded - 1) * b < a <= rounded * b
+  prove (rounded - 1) * b * d < c * b <= rounded * b * d
+  prove (rounded - 1) * d < c <= rounded * d
 }
 
 // Whether amounts of `kind` are listed on the line of `line_kind`, even if they come to nothing.

@@ -78,17 +78,13 @@ fn declare_same(host: Host, edit tx: Tx, synonym: Synonym) -> Repaired {
   kept = loading.ingredient(edit tx, me, find(edit tx, me, synonym.same_as))
   if joining.id == kept.id { return repair.run(edit tx, me) }
 
+  both = kept.conversions.join(joining.conversions) else fail error.conflict(
+    "Their conversions differ. Correct one first.",
+    code: "conversions_disagree",
+  )
+
   for kind in Kind.all {
-    theirs = joining.conversions.of(kind) else continue
-    match kept.conversions.of(kind) {
-      none => save_conversion(edit tx, host, kept.id, kind, theirs)
-      some(ours) => if not ours.agrees_with(theirs) {
-        fail error.conflict(
-          "Their conversions differ. Correct one first.",
-          code: "conversions_disagree",
-        )
-      }
-    }
+    if both.of(kind) is some(ratio) { save_conversion(edit tx, host, kept.id, kind, ratio) }
   }
 
   tx.execute("delete from {access.conversions_for_host(host)} where ingredient_id = {joining.id}")
