@@ -3,31 +3,63 @@ import keys
 import server/access_test { Customer }
 import server/scenarios { Reply }
 import server/test_db
-import ./model { Model, Pledge, Pot, Stuff, Way, Word }
+import ./model { Model, Pledge, Pot, Rate, Receipt, Stuff, Way, Word }
 import ./scenes { Person, start_gathering, with_server }
 
 with scenarios, Keys, keys.KeyChecks = scenes.fake_keys()
 
 // Small numbers make the steps meet on the same rows.
 type Few = Int where 1 <= it <= 6
-type Pick = Int where 0 <= it <= 2
-data Some { word: Word, way: Way, count: Few }
+type Member = Int where 0 <= it <= 2
+
+// A position in a list, which wraps around.
+type Pick = Int where 0 <= it <= 23
+
+// The sizes are from NOTES.md.
+table Scoop | way: Way | size: Int {
+  g         | :weighed | 1_000
+  oz        | :weighed | 28_350
+  tsp       | :poured  | 5_000
+  cup       | :poured  | 240_000
+  piece     | :counted | 1
+  dozen     | :counted | 12
+}
+
+table Portion | digits: Str | thousandths: Int {
+  one         | "1"         | 1_000
+  two         | "2"         | 2_000
+  three       | "3"         | 3_000
+  five        | "5"         | 5_000
+  half        | "0.5"       | 500
+  third       | "0.333"     | 333
+  generous    | "1.25"      | 1_250
+}
+
+type Heft = Scoop where it.way is :weighed
+
+data Some { portion: Portion, scoop: Scoop, word: Word }
 
 type Action =
   | plan(Few, Some)
   | cancel(Pick)
   | resize(Pick, Few)
-  | combine(Pick, Pick)
-  | promise(Pick, Some)
-  | release(Pick)
-  | buy(Pick, Some)
-  | convert(Word, Few)
+  | combine(Pick, Pick, Few?)
+  | promise(Member, Some)
+  | release(Member, Pick)
+  | buy(Member, Some)
+  | convert(Some, Portion, Heft)
   | declare_same(Word, Word)
 
 type Actions = List<Action> where it.size <= 16
 
-fn Some.words(self) -> Text { "{@count} {@way.unit} {@word.name}" }
-fn Some.stuff(self) -> Stuff { Stuff { word: @word, way: @way, amount: @count * @way.size } }
+fn some_of(portion: Portion, scoop: Scoop, word: Word) -> Some { Some { portion, scoop, word } }
+fn Some.words(self) -> Text { "{@portion.digits} {@scoop.name} {@word.name}" }
+
+fn Some.thousandths(self) -> Stuff {
+  Stuff { word: @word, way: @scoop.way, amount: @portion.thousandths * @scoop.size }
+}
+
+fn Some.stuff(self) -> Stuff { @thousandths().whole() }
 
 fn plan(edit model: Model, planner: Person, size: Int, recipe: [Some]) {
   words = recipe.map(entry => entry.words())
@@ -35,12 +67,12 @@ fn plan(edit model: Model, planner: Person, size: Int, recipe: [Some]) {
     id: planner.plan("pork", size, words.map(text => text[..])),
     size,
     recipe_size: size,
-    recipe: recipe.map(entry => Stuff { ..entry.stuff(), amount: entry.stuff().amount * 1000 }),
+    recipe: recipe.map(entry => entry.thousandths()),
   })
 }
 
-fn expect_status(reply: Reply, is_allowed: Bool, success: Int = 200) {
-  expect reply.status() == if is_allowed { success } else { 409 }
+fn expect_status(reply: Reply, is_allowed: Bool, success: Int = 200, refusal: Int = 409) {
+  expect reply.status() == if is_allowed { success } else { refusal }
 }
 
 // Takes one step on both the server and the model.
@@ -48,50 +80,69 @@ fn act(edit model: Model, family: [Person], action: Action) {
   host = family[0]
   match action {
     :plan(size, entry) => plan(edit model, family[1], size, [entry])
-    :cancel(at) => {
-      expect_status(host.post("/batches/{model.pots[at].id}/cancel"), model.pots[at].is_live)
-      model.pots[at].is_live = false
+    :cancel(pick) => {
+      edit pot = model.pots[pick % model.pots.size]
+      expect_status(host.post("/batches/{pot.id}/cancel"), pot.is_live)
+      pot.is_live = false
     }
-    :resize(at, size) => {
-      expect_status(host.resize(model.pots[at].id, size), model.pots[at].is_live)
-      model.pots[at].size = size
+    :resize(pick, size) => {
+      edit pot = model.pots[pick % model.pots.size]
+      expect_status(host.resize(pot.id, size), pot.is_live)
+      pot.size = size
     }
-    :combine(kept, other) => if kept != other {
-      are_live = model.pots[kept].is_live and model.pots[other].is_live
-      expect_status(host.combine(model.pots[kept].id, model.pots[other].id), are_live)
-      if are_live { model.combine(kept, other) }
+    :combine(first, second, size) => {
+      (kept, other) = (first % model.pots.size, second % model.pots.size)
+      reply = host.combine(model.pots[kept].id, model.pots[other].id, size)
+      is_allowed = kept != other and model.pots[kept].is_live and model.pots[other].is_live
+      expect_status(reply, is_allowed, refusal: if kept == other { 400 } else { 409 })
+      if is_allowed {
+        model.combine(kept, other)
+        if size is some(tamales) { model.pots[kept].size = tamales }
+      }
     }
-    :promise(who, asked) => {
-      reply = family[who].promise(asked.words())
-      has_room = model.spare(model.on_list(asked.stuff())) > 0
+    :promise(who, wanted) => {
+      reply = family[who].promise(wanted.words())
+      asked = wanted.stuff()
+      has_room = model.spare(model.on_list(asked)) > 0
       expect_status(reply, has_room, 201)
       if has_room {
         model.pledges.push(Pledge {
           id: reply.int_at("id"),
           who: family[who].id,
-          asked: asked.stuff(),
-          left: asked.stuff(),
+          asked,
+          left: asked,
         })
       }
     }
-    :release(at) => if model.pledges.get(at) is some(pledge) and pledge.left.amount > 0 {
-      expect host.delete("/claims/{pledge.id}").status() == 204
-      _ = model.pledges.remove(at)
+    :release(who, pick) => if not model.pledges.is_empty() {
+      at = pick % model.pledges.size
+      is_allowed = who == 0 or family[who].id == model.pledges[at].who
+      expect_status(family[who].delete("/claims/{model.pledges[at].id}"), is_allowed, 204, 403)
+      if is_allowed { _ = model.pledges.remove(at) }
     }
     :buy(who, bought) => {
-      expect family[who].buy(bought.words()).status() == 201
-      model.buy(family[who].id, bought.stuff())
+      reply = family[who].buy(bought.words())
+      expect reply.status() == 201
+      model.buy(Receipt { id: reply.int_at("id"), who: family[who].id, stuff: bought.stuff() })
     }
-    :convert(word, grams) => {
-      expect host.convert("1 piece {word.name}", grams).status() == 200
-      model.piece_weights[model.main_word(word)] = grams * 1000
+    :convert(measured, portion, heft) => {
+      weight = some_of(portion, heft, measured.word)
+      is_allowed = measured.scoop.way is not :weighed
+      reply = host.weigh(measured.words(), portion.digits, heft.name)
+      expect_status(reply, is_allowed, refusal: 400)
+      if is_allowed {
+        model.rates[(model.main_word(measured.word), measured.scoop.way)] = Rate {
+          measured: measured.thousandths().amount,
+          weight: weight.thousandths().amount,
+        }
+      }
     }
     :declare_same(name, same_as) => {
       expect_status(host.declare_same(name.name, same_as.name), model.declare_same(name, same_as))
     }
   }
 
-  model.trim()
+  _ = model.trim()
 }
 
 fn expect_same_list(model: Model, list: Reply) {
@@ -99,7 +150,7 @@ fn expect_same_list(model: Model, list: Reply) {
   for word in Word.all.sorted_by(word => word.name) {
     for way in Way.all {
       line = Stuff { word, way, amount: 0 }
-      (need, bought) = (model.need(line), model.total(model.bought, line))
+      (need, bought) = (model.need(line), model.bought(line))
       if need == 0 and bought == 0 { continue }
 
       path = "lines.{at}"
@@ -113,7 +164,9 @@ fn expect_same_list(model: Model, list: Reply) {
         (list.int_at("{path}.claims.{index}.id"), list.int_at("{path}.claims.{index}.amount"))
       })
 
-      pledges = model.pledges.map(pledge => (pledge.id, model.total([pledge.left], line)))
+      pledges = model.pledges
+        .filter(pledge => model.is_on(pledge.left, line))
+        .map(pledge => (pledge.id, model.on_list(pledge.left).amount))
       expect claims == pledges.filter(((_, amount)) => amount > 0)
     }
   }
@@ -121,20 +174,21 @@ fn expect_same_list(model: Model, list: Reply) {
   expect list.int_at("lines.size") == at
 }
 
-test "the server agrees with a plain model" (actions: Actions) {
-  set_time_limit(10m)
+fn compare_with_model(actions: [Action]) {
   with_server(() => {
     host = start_gathering()
     family = [host, host.invite("Ana"), host.invite("Beto")]
 
     // It starts with every line fully claimed, so that most steps have something to trim.
     var model = Model {}
-    everything = Word.all.flat_map(word => Way.all.map(way => Some { word, way, count: 3 }))
-    for size in 3..=5 { plan(edit model, host, size, everything) }
+    everything =
+      Word.all.flat_map(word => [Scoop.oz, :cup, :piece].map(scoop => some_of(:five, scoop, word)))
+    for size, portion in [Portion.three, :two, :generous] {
+      plan(edit model, host, size + 3, everything.map(entry => Some { ..entry, portion }))
+    }
+
     for who in 1..=2 {
-      for entry in everything {
-        act(edit model, family, :promise(who, Some { ..entry, count: 5 }))
-      }
+      for entry in everything { act(edit model, family, :promise(who, entry)) }
     }
 
     for action in actions {
@@ -142,6 +196,11 @@ test "the server agrees with a plain model" (actions: Actions) {
       expect_same_list(model, host.get("/list"))
     }
   })
+}
+
+test "the server agrees with a plain model" (actions: Actions) {
+  set_time_limit(10m)
+  compare_with_model(actions)
 }
 
 fn set_up_family(name: Str) -> Customer {

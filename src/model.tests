@@ -1,59 +1,80 @@
 // A plain version of the service, written from SPEC.md and NOTES.md. It calls none of the server's
-// code. Amounts are in pieces or milligrams.
+// code. Where the server has a formula for rounding, this searches for the number that's described.
 
 pub type Word = onion | cebolla | lard
 
-pub table Way | unit: Str | base_unit: Str | size: Int {
-  weighed     | "g"       | "mg"           | 1_000
-  counted     | "piece"   | "piece"        | 1
+pub table Way | base_unit: Str {
+  weighed     | "mg"
+  poured      | "ul"
+  counted     | "piece"
 }
 
 pub data Stuff { word: Word, way: Way, amount: Int }
 
 // The recipe's amounts are in thousandths.
 pub data Pot { id: Int, is_live: Bool = true, size: Int, recipe_size: Int, recipe: List<Stuff> }
-pub data Pledge { id: Int, who: Int, asked: Stuff, left: Stuff }
+pub data Pledge { id: Int, who: Int, asked: Stuff, left: Stuff, is_trimmed: Bool = false }
+pub data Receipt { id: Int, who: Int, stuff: Stuff }
+
+// So many thousandths of a piece or a microliter weigh so many thousandths of a milligram.
+pub data Rate { measured: Int, weight: Int }
 
 pub data Model {
   pots: List<Pot> = [],
   pledges: List<Pledge> = [],
-  bought: List<Stuff> = [],
+  receipts: List<Receipt> = [],
   main_words: List<Word> = [:onion, :cebolla, :lard],
-  piece_weights: Map<Word, Int> = Map(),
+  rates: Map<(Word, Way), Rate> = Map(),
 }
+
+// Returns the first number from 0 on that passes. All after it have to pass too.
+pub fn least(passes: fn(Int) -> Bool) -> Int {
+  var low = 0, high = 1
+  while not passes(high) { high *= 2 }
+  while low < high {
+    middle = (low + high) / 2
+    if passes(middle) { high = middle } else { low = middle + 1 }
+  }
+
+  low
+}
+
+// Returns an amount in thousandths as enough whole base units.
+pub fn Stuff.whole(self) -> Stuff { Stuff { ..self, amount: least(n => n * 1000 >= @amount) } }
 
 pub fn Model.main_word(self, word: Word) -> Word { @main_words[Int(word)] }
 
 pub fn Model.on_list(self, stuff: Stuff) -> Stuff {
   word = @main_word(stuff.word)
-  if stuff.way is :counted and @piece_weights.get(word) is some(weight) {
-    return Stuff { word, way: :weighed, amount: stuff.amount * weight }
+  rate = @rates.get((word, stuff.way)) else return Stuff { ..stuff, word }
+  Stuff {
+    word,
+    way: :weighed,
+    amount: least(mg => mg * rate.measured >= stuff.amount * rate.weight),
   }
-
-  Stuff { ..stuff, word }
 }
 
-pub fn Model.total(self, stuffs: [Stuff], line: Stuff) -> Int {
-  stuffs
-    .map(stuff => @on_list(stuff))
-    .filter(stuff => (stuff.word, stuff.way) == (line.word, line.way))
-    .sum(stuff => stuff.amount)
+// A line is named by any Stuff that's on it.
+pub fn Model.is_on(self, stuff: Stuff, line: Stuff) -> Bool {
+  @on_list(Stuff { ..stuff, amount: 0 }) == Stuff { ..line, amount: 0 }
 }
 
-pub fn Model.need(self, line: Stuff) -> Int {
-  @pots.filter(pot => pot.is_live).sum(pot => {
-    @total(
-      pot.recipe.map(stuff => {
-        Stuff { ..stuff, amount: (stuff.amount * pot.size).ceil_div(pot.recipe_size * 1000) }
-      }),
-      line,
-    )
+fn Model.total(self, stuffs: [Stuff], line: Stuff) -> Int {
+  stuffs.filter(stuff => @is_on(stuff, line)).sum(stuff => @on_list(stuff).amount)
+}
+
+// Returns what each of a pot's entries adds to a line.
+pub fn Model.shares(self, pot: Pot, line: Stuff) -> List<Int> {
+  pot.recipe.filter(stuff => pot.is_live and @is_on(stuff, line)).map(stuff => {
+    amount = least(n => n * 1000 * pot.recipe_size >= stuff.amount * pot.size)
+    @on_list(Stuff { ..stuff, amount }).amount
   })
 }
 
-pub fn Model.spare(self, line: Stuff) -> Int {
-  @need(line) - @total(@bought, line) - @total(@pledges.map(pledge => pledge.left), line)
-}
+pub fn Model.need(self, line: Stuff) -> Int { @pots.sum(pot => @shares(pot, line).sum()) }
+pub fn Model.bought(self, line: Stuff) -> Int { @total(@receipts.map(each => each.stuff), line) }
+pub fn Model.claimed(self, line: Stuff) -> Int { @total(@pledges.map(each => each.left), line) }
+pub fn Model.spare(self, line: Stuff) -> Int { @need(line) - @bought(line) - @claimed(line) }
 
 // Takes up to `most` off a pledge, and returns how much it took.
 fn Model.shrink(edit self, at: Int, most: Int) -> Int {
@@ -61,48 +82,59 @@ fn Model.shrink(edit self, at: Int, most: Int) -> Int {
   cut = min(had.amount, most)
   if cut <= 0 { return 0 }
 
-  var left = Stuff { ..had, amount: had.amount - cut }
-  if @pledges[at].asked.way is :counted
-      and @piece_weights.get(had.word) is some(weight)
-      and left.amount % weight == 0
-      and left.amount / weight <= @pledges[at].asked.amount {
-    left = Stuff { word: had.word, way: :counted, amount: left.amount / weight }
-  }
-
-  @pledges[at].left = left
+  left = Stuff { ..had, amount: had.amount - cut }
+  asked = @pledges[at].asked
+  too_many =
+    least(n => n > asked.amount or @on_list(Stuff { ..asked, amount: n }).amount > left.amount)
+  as_asked = Stuff { ..asked, amount: too_many - 1 }
+  @pledges[at].left = if @on_list(as_asked) == left { as_asked } else { left }
   cut
 }
 
-pub fn Model.trim(edit self) {
-  for at in reverse 0..@pledges.size { _ = @shrink(at, -@spare(@on_list(@pledges[at].left))) }
-}
-
-pub fn Model.buy(edit self, who: Int, stuff: Stuff) {
-  @bought.push(stuff)
-  var rest = @on_list(stuff)
-  for at in 0..@pledges.size {
-    if @pledges[at].who == who and @total([@pledges[at].left], rest) > 0 {
-      rest.amount -= @shrink(at, rest.amount)
+// Returns the pledges that it trimmed, oldest first.
+pub fn Model.trim(edit self) -> List<Pledge> {
+  var trimmed = List<Pledge>()
+  for at in reverse 0..@pledges.size {
+    if @shrink(at, -@spare(@on_list(@pledges[at].left))) > 0 {
+      @pledges[at].is_trimmed = true
+      trimmed.push(@pledges[at])
     }
   }
+
+  trimmed.reversed()
 }
 
+pub fn Model.buy(edit self, receipt: Receipt) {
+  @receipts.push(receipt)
+  var rest = @on_list(receipt.stuff), fully_bought = List<Int>()
+  for at in 0..@pledges.size {
+    if @pledges[at].who != receipt.who or not @is_on(@pledges[at].left, rest) { continue }
+    cut = @shrink(at, rest.amount)
+    rest.amount -= cut
+    if cut > 0 and @pledges[at].left.amount == 0 { fully_bought.push(@pledges[at].id) }
+  }
+
+  @pledges.retain(pledge => not fully_bought.has(pledge.id))
+}
+
+// The new recipe has the least that's enough for both pots.
 pub fn Model.combine(edit self, kept: Int, other: Int) {
-  (first, second) = (@pots[kept], @pots[other])
+  // Each thousandth is cut into slices, so that what either pot takes is a whole number of them.
+  slices = @pots[kept].recipe_size * @pots[other].recipe_size
+
   var recipe = List<Stuff>()
   for word in Word.all {
     for way in Way.all {
-      [a, b] = [first, second].map(pot => {
-        pot.recipe
-            .filter(stuff => @main_word(stuff.word) == word and stuff.way == way)
-            .sum(stuff => stuff.amount)
-          * pot.size
-      }) else panic("there are two")
+      var taken = 0
+      for pot in [@pots[kept], @pots[other]] {
+        for stuff in pot.recipe.filter(each => @main_word(each.word) == word and each.way == way) {
+          taken += stuff.amount * slices / pot.recipe_size * pot.size
+        }
+      }
 
-      amount = (a * second.recipe_size + b * first.recipe_size).ceil_div(
-        first.recipe_size * second.recipe_size
-      )
-      if amount > 0 { recipe.push(Stuff { word, way, amount }) }
+      if taken > 0 {
+        recipe.push(Stuff { word, way, amount: least(n => n * slices >= taken) })
+      }
     }
   }
 
@@ -114,11 +146,14 @@ pub fn Model.combine(edit self, kept: Int, other: Int) {
 // Returns false if their conversions disagree.
 pub fn Model.declare_same(edit self, name: Word, same_as: Word) -> Bool {
   (joining, kept) = (@main_word(name), @main_word(same_as))
-  if @piece_weights.get(joining) is some(theirs) {
-    if @piece_weights.get(kept) is some(ours) and ours != theirs { return false }
-    @piece_weights[kept] = theirs
+  var rates = copy @rates
+  for way in Way.all {
+    theirs = @rates.get((joining, way)) else continue
+    ours = rates.get_or_insert((kept, way), theirs)
+    if ours.weight * theirs.measured != theirs.weight * ours.measured { return false }
   }
 
+  @rates = rates
   @main_words = @main_words.map(word => if word == joining { kept } else { word })
   true
 }

@@ -106,8 +106,10 @@ pub fn Person.buy(self, amount: Str, key: Str? = none) -> Reply {
 }
 
 // Says that an amount, such as "1 piece onion", weighs so many grams.
-pub fn Person.convert(self, amount: Str, grams: Int) -> Reply {
-  weighs = json.object().put("quantity", grams).put("unit", "g").finish()
+pub fn Person.convert(self, amount: Str, grams: Int) -> Reply { @weigh(amount, "{grams}", "g") }
+
+pub fn Person.weigh(self, amount: Str, quantity: Str, unit: Str) -> Reply {
+  weighs = "\{\"quantity\":{quantity},\"unit\":\"{unit}\"}"
   @post("/conversions", "{amount_json(amount).trim_suffix("}")},\"weighs\":{weighs}}")
 }
 
@@ -115,6 +117,7 @@ pub fn Person.declare_same(self, name: Str, same_as: Str) -> Reply {
   @post("/synonyms", json.object().put("name", name).put("same_as", same_as).finish())
 }
 
-pub fn Person.combine(self, kept_id: Int, other_id: Int) -> Reply {
-  @post("/batches/{kept_id}/combine", json.object().put("batch_id", other_id).finish())
+pub fn Person.combine(self, kept_id: Int, other_id: Int, tamales: Int? = none) -> Reply {
+  body = json.object().put("batch_id", other_id).put("tamales", tamales).finish()
+  @post("/batches/{kept_id}/combine", body)
 }
