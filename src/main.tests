@@ -4,6 +4,7 @@ import server/access_test { Customer }
 import server/scenarios { Reply }
 import server/test_db
 import ./model { Model, Pledge, Pot, Rate, Receipt, Stuff, Way, Word }
+import ./model_views { expect_same_amount, expect_same_trims, expect_same_views }
 import ./scenes { Person, start_gathering, with_server }
 
 with scenarios, Keys, keys.KeyChecks = scenes.fake_keys()
@@ -75,6 +76,12 @@ fn expect_status(reply: Reply, is_allowed: Bool, success: Int = 200, refusal: In
   expect reply.status() == if is_allowed { success } else { refusal }
 }
 
+// Trims the model, as the server should have if it made the change.
+fn expect_trims(edit model: Model, reply: Reply) {
+  trimmed = model.trim()
+  if reply.status() < 300 { expect_same_trims(model, trimmed, reply) } else { expect trimmed == [] }
+}
+
 // Takes one step on both the server and the model.
 fn act(edit model: Model, family: [Person], action: Action) {
   host = family[0]
@@ -82,13 +89,17 @@ fn act(edit model: Model, family: [Person], action: Action) {
     :plan(size, entry) => plan(edit model, family[1], size, [entry])
     :cancel(pick) => {
       edit pot = model.pots[pick % model.pots.size]
-      expect_status(host.post("/batches/{pot.id}/cancel"), pot.is_live)
+      reply = host.post("/batches/{pot.id}/cancel")
+      expect_status(reply, pot.is_live)
       pot.is_live = false
+      expect_trims(edit model, reply)
     }
     :resize(pick, size) => {
       edit pot = model.pots[pick % model.pots.size]
-      expect_status(host.resize(pot.id, size), pot.is_live)
+      reply = host.resize(pot.id, size)
+      expect_status(reply, pot.is_live)
       pot.size = size
+      expect_trims(edit model, reply)
     }
     :combine(first, second, size) => {
       (kept, other) = (first % model.pots.size, second % model.pots.size)
@@ -99,6 +110,8 @@ fn act(edit model: Model, family: [Person], action: Action) {
         model.combine(kept, other)
         if size is some(tamales) { model.pots[kept].size = tamales }
       }
+
+      expect_trims(edit model, reply)
     }
     :promise(who, wanted) => {
       reply = family[who].promise(wanted.words())
@@ -106,12 +119,11 @@ fn act(edit model: Model, family: [Person], action: Action) {
       has_room = model.spare(model.on_list(asked)) > 0
       expect_status(reply, has_room, 201)
       if has_room {
-        model.pledges.push(Pledge {
-          id: reply.int_at("id"),
-          who: family[who].id,
-          asked,
-          left: asked,
-        })
+        id = reply.int_at("id")
+        model.pledges.push(Pledge { id, who: family[who].id, asked, left: asked })
+        expect model.trim().all(pledge => pledge.id == id)
+        expect_same_amount(model, model.pledges[model.pledges.size - 1].left, reply)
+        expect reply.int_at("asked") == model.on_list(asked).amount
       }
     }
     :release(who, pick) => if not model.pledges.is_empty() {
@@ -124,6 +136,8 @@ fn act(edit model: Model, family: [Person], action: Action) {
       reply = family[who].buy(bought.words())
       expect reply.status() == 201
       model.buy(Receipt { id: reply.int_at("id"), who: family[who].id, stuff: bought.stuff() })
+      expect_same_amount(model, bought.stuff(), reply)
+      expect_trims(edit model, reply)
     }
     :convert(measured, portion, heft) => {
       weight = some_of(portion, heft, measured.word)
@@ -136,42 +150,15 @@ fn act(edit model: Model, family: [Person], action: Action) {
           weight: weight.thousandths().amount,
         }
       }
+
+      expect_trims(edit model, reply)
     }
     :declare_same(name, same_as) => {
-      expect_status(host.declare_same(name.name, same_as.name), model.declare_same(name, same_as))
+      reply = host.declare_same(name.name, same_as.name)
+      expect_status(reply, model.declare_same(name, same_as))
+      expect_trims(edit model, reply)
     }
   }
-
-  _ = model.trim()
-}
-
-fn expect_same_list(model: Model, list: Reply) {
-  var at = 0
-  for word in Word.all.sorted_by(word => word.name) {
-    for way in Way.all {
-      line = Stuff { word, way, amount: 0 }
-      (need, bought) = (model.need(line), model.bought(line))
-      if need == 0 and bought == 0 { continue }
-
-      path = "lines.{at}"
-      at += 1
-      expect list.text_at("{path}.ingredient") == word.name
-        and list.text_at("{path}.unit") == way.base_unit
-      expect list.int_at("{path}.need") == need and list.int_at("{path}.bought") == bought
-      expect list.int_at("{path}.unclaimed") - list.int_at("{path}.surplus") == model.spare(line)
-
-      claims = List.filled_by(list.int_at("{path}.claims.size"), index => {
-        (list.int_at("{path}.claims.{index}.id"), list.int_at("{path}.claims.{index}.amount"))
-      })
-
-      pledges = model.pledges
-        .filter(pledge => model.is_on(pledge.left, line))
-        .map(pledge => (pledge.id, model.on_list(pledge.left).amount))
-      expect claims == pledges.filter(((_, amount)) => amount > 0)
-    }
-  }
-
-  expect list.int_at("lines.size") == at
 }
 
 fn compare_with_model(actions: [Action]) {
@@ -191,9 +178,9 @@ fn compare_with_model(actions: [Action]) {
       for entry in everything { act(edit model, family, :promise(who, entry)) }
     }
 
-    for action in actions {
+    for at, action in actions {
       act(edit model, family, action)
-      expect_same_list(model, host.get("/list"))
+      expect_same_views(model, family, family[at % 3])
     }
   })
 }
@@ -201,6 +188,36 @@ fn compare_with_model(actions: [Action]) {
 test "the server agrees with a plain model" (actions: Actions) {
   set_time_limit(10m)
   compare_with_model(actions)
+}
+
+// A quick run draws few lists, so this one takes every kind of step each time.
+test "the server agrees with the model through a busy day" {
+  set_time_limit(5m)
+  compare_with_model([
+    :buy(1, some_of(:half, :piece, :onion)),
+    :convert(some_of(:three, :piece, :onion), :generous, :oz),
+    :convert(some_of(:third, :cup, :cebolla), :two, :oz),
+    :buy(2, some_of(:third, :oz, :onion)),
+    :convert(some_of(:half, :piece, :onion), :one, :g),
+    :buy(0, some_of(:five, :g, :onion)),
+    :convert(some_of(:one, :dozen, :cebolla), :five, :oz),
+    :declare_same(:cebolla, :onion),
+    :convert(some_of(:two, :dozen, :onion), :third, :oz),
+    :convert(some_of(:two, :dozen, :cebolla), :third, :oz),
+    :declare_same(:cebolla, :onion),
+    :resize(0, 1),
+    :resize(1, 3),
+    :combine(1, 0, none),
+    :plan(3, some_of(:third, :tsp, :lard)),
+    :release(1, 12),
+    :release(0, 1),
+    :promise(0, some_of(:five, :dozen, :cebolla)),
+    :buy(1, some_of(:five, :cup, :lard)),
+    :combine(2, 1, 5),
+    :buy(2, some_of(:one, :dozen, :lard)),
+    :cancel(2),
+    :resize(2, 1),
+  ])
 }
 
 fn set_up_family(name: Str) -> Customer {

@@ -1,0 +1,166 @@
+// Compares what the server shows with what the model says that it should. Each record here has the
+// fields of a reply that are compared.
+import json { Json }
+import server/scenarios { Reply }
+import ./model { Model, Pledge, Pot, Stuff, Way, Word, least }
+import ./scenes { Person }
+
+data Lines<T> { lines: List<T> }
+Lines<T: Json> is Json
+
+data Sized is Json { amount: Int, unit: Text }
+
+fn sized(stuff: Stuff) -> Sized { Sized { amount: stuff.amount, unit: stuff.way.base_unit } }
+
+fn words_by_name() -> List<Word> { Word.all.sorted_by(word => word.name) }
+
+fn shown_lines(model: Model) -> List<Stuff> {
+  words_by_name()
+    .flat_map(word => Way.all.map(way => Stuff { word, way, amount: 0 }))
+    .filter(line => model.need(line) > 0 or model.bought(line) > 0)
+}
+
+pub fn expect_same_views(model: Model, family: [Person], viewer: Person) {
+  expect_same_list(model, viewer.get("/list"))
+  expect_same_bring(model, family, viewer.get("/bring"))
+  expect_same_unclaimed(model, viewer.get("/unclaimed"))
+  expect_same_surplus(model, viewer.get("/surplus"))
+}
+
+data Share is Json { batch_id: Int, amount: Int }
+data Part is Json { id: Int, relative_id: Int, amount: Int }
+
+data Listed is Json {
+  ingredient: Text,
+  unit: Text,
+  need: Int,
+  bought: Int,
+  claimed: Int,
+  unclaimed: Int,
+  surplus: Int,
+  shares: List<Share>,
+  claims: List<Part>,
+  purchases: List<Part>,
+}
+
+fn expect_same_list(model: Model, reply: Reply) {
+  // Nothing says what order one batch's shares come in.
+  var lines = json.decode<Lines<Listed>>(reply.body).lines
+  for edit line in lines { line.shares.sort_by(share => (share.batch_id, share.amount)) }
+
+  expect lines == shown_lines(model).map(line => Listed {
+    ingredient: line.word.name,
+    unit: line.way.base_unit,
+    need: model.need(line),
+    bought: model.bought(line),
+    claimed: model.claimed(line),
+    unclaimed: max(model.spare(line), 0),
+    surplus: max(-model.spare(line), 0),
+    shares: model.pots.flat_map(pot => model.shares(pot, line)
+      .sorted()
+      .map(amount => Share { batch_id: pot.id, amount })),
+    claims: model.pledges
+      .filter(each => model.is_on(each.left, line) and each.left.amount > 0)
+      .map(each => Part {
+        id: each.id,
+        relative_id: each.who,
+        amount: model.on_list(each.left).amount,
+      }),
+    purchases: model.receipts.filter(each => model.is_on(each.stuff, line)).map(each => Part {
+      id: each.id,
+      relative_id: each.who,
+      amount: model.on_list(each.stuff).amount,
+    }),
+  })
+}
+
+data ToBuy is Json { claim_id: Int, ingredient: Text, left: Sized, asked: Sized, is_trimmed: Bool }
+data Bought is Json { purchase_id: Int, ingredient: Text, bought: Sized }
+data Bringer is Json { id: Int, to_buy: List<ToBuy>, bought: List<Bought> }
+data Bringers is Json { relatives: List<Bringer> }
+
+fn expect_same_bring(model: Model, family: [Person], reply: Reply) {
+  expect json.decode<Bringers>(reply.body).relatives == family.map(person => Bringer {
+    id: person.id,
+    to_buy: model.pledges
+      .filter(each => each.who == person.id)
+      .map(each => ToBuy {
+        claim_id: each.id,
+        ingredient: model.main_word(each.asked.word).name,
+        left: sized(each.left),
+        asked: sized(each.asked),
+        is_trimmed: each.is_trimmed,
+      })
+      .sorted_by(each => each.ingredient[..]),
+    bought: model.receipts
+      .filter(each => each.who == person.id)
+      .map(each => Bought {
+        purchase_id: each.id,
+        ingredient: model.main_word(each.stuff.word).name,
+        bought: sized(each.stuff),
+      })
+      .sorted_by(each => each.ingredient[..]),
+  })
+}
+
+data Unclaimed is Json { ingredient: Text, unclaimed: Sized }
+
+fn expect_same_unclaimed(model: Model, reply: Reply) {
+  expected = shown_lines(model).filter(line => model.spare(line) > 0).map(line => Unclaimed {
+    ingredient: line.word.name,
+    unclaimed: sized(Stuff { ..line, amount: model.spare(line) }),
+  })
+
+  expect json.decode<Lines<Unclaimed>>(reply.body).lines == expected
+}
+
+data Taker is Json { batch_id: Int, extra_tamales: Int?, needs_conversion: Bool }
+data Surplus is Json { ingredient: Text, surplus: Sized, could_use: List<Taker> }
+
+fn expect_same_surplus(model: Model, reply: Reply) {
+  expected = shown_lines(model).filter(line => model.spare(line) < 0).map(line => Surplus {
+    ingredient: line.word.name,
+    surplus: sized(Stuff { ..line, amount: -model.spare(line) }),
+    could_use: model.pots
+      .filter(
+        pot => pot.is_live and pot.recipe.any(stuff => model.main_word(stuff.word) == line.word)
+      )
+      .map(pot => taker(model, pot, line)),
+  })
+
+  expect json.decode<Lines<Surplus>>(reply.body).lines == expected
+}
+
+// The pot can grow until there would be something to buy, or it would pass the largest size.
+fn taker(model: Model, pot: Pot, line: Stuff) -> Taker {
+  shares = model.shares(pot, line)
+  if shares.is_empty() {
+    return Taker { batch_id: pot.id, extra_tamales: none, needs_conversion: true }
+  }
+
+  available = shares.sum() - model.spare(line)
+  too_many =
+    least(size => size > 100_000 or model.shares(Pot { ..pot, size }, line).sum() > available)
+  Taker { batch_id: pot.id, extra_tamales: too_many - 1 - pot.size, needs_conversion: false }
+}
+
+data Trim is Json { claim_id: Int, relative_id: Int, amount: Int, unit: Text }
+data Trims is Json { trimmed: List<Trim> }
+
+pub fn expect_same_trims(model: Model, trimmed: [Pledge], reply: Reply) {
+  expect json.decode<Trims>(reply.body).trimmed.sorted_by(trim => trim.claim_id)
+    == trimmed.map(pledge => {
+      left = model.on_list(pledge.left)
+      Trim {
+        claim_id: pledge.id,
+        relative_id: pledge.who,
+        amount: left.amount,
+        unit: left.way.base_unit,
+      }
+    })
+}
+
+// For the reply to a claim or a purchase.
+pub fn expect_same_amount(model: Model, stuff: Stuff, reply: Reply) {
+  expect json.decode<Sized>(reply.body) == sized(model.on_list(stuff))
+}
