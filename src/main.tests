@@ -1,8 +1,10 @@
 // Tests of the whole service.
 import keys
 import server/access_test { Customer }
-import server/scenarios { Reply }
+import server/request_search
+import server/scenarios { Reply, anonymous }
 import server/test_db
+import server/two_worlds
 import ./model { Model, Pledge, Pot, Rate, Receipt, Stuff, Way, Word }
 import ./model_views { expect_same_amount, expect_same_trims, expect_same_views }
 import ./scenes { Person, start_gathering, with_server }
@@ -266,4 +268,47 @@ test "each route keeps families apart" {
     [:untested("POST /gatherings"), :untested("POST /gatherings/:gathering/host-token")],
     read_rows: test_db.rows,
   )
+}
+
+// Both worlds add as many rows, since ids come from counters that all gatherings share (NOTES.md).
+test "no reply to another family depends on what's on our list" {
+  set_time_limit(5m)
+  two_worlds.run(with_server, worlds => {
+    (ours, theirs) = (start_gathering(), start_gathering("Neighbor"))
+    for host in [ours, theirs] { _ = host.plan("pork", 12, ["4 piece onion", "1 kg masa"]) }
+
+    _ = worlds.secretly_either(
+      owner: ours.client,
+      outsiders: [theirs.client, anonymous()],
+      () => shop(ours, "saffron", "Ana", 2),
+      () => shop(ours, "achiote", "Beto", 3),
+    )
+
+    for spice in ["saffron", "achiote"] {
+      _ = theirs.promise("1 g {spice}")
+      _ = theirs.buy("1 g {spice}")
+      _ = theirs.declare_same(spice, "onion")
+    }
+
+    _ = theirs.invite("Ana")
+    _ = theirs.promise("9 piece onion")
+    _ = theirs.buy("1 piece onion")
+    _ = theirs.resize(1, 6)
+    _ = theirs.resize(2, 6)
+    _ = theirs.try_plan("rajas", 12, ["1 g saffron", "1 g achiote"])
+    _ = theirs.declare_same("saffron", "achiote")
+  })
+}
+
+fn shop(host: Person, spice: Str, cousin: Str, count: Int) -> Reply {
+  _ = host.plan(spice, count, ["{count} g {spice}", "{count} piece onion"])
+  _ = host.convert("1 piece onion", count)
+  _ = host.invite(cousin).promise("{count} piece onion")
+  host.buy("{count} kg masa")
+}
+
+// Each seed takes seconds, so this keeps to one. The model test draws new steps.
+test "no run of requests breaks one of the database's rules" {
+  set_time_limit(10m)
+  request_search.run(with_server, 1, set_up_family)
 }

@@ -1,5 +1,6 @@
 import error
 import keys
+import tasks
 import server/db
 import server/scenarios
 import server/test_db
@@ -63,6 +64,31 @@ test "a retry records a purchase once, whatever fails" {
     expect host.buy("4 piece onion", key: "receipt").status() == 201
     expect host.column("bought") == ["onion 4 piece"]
       and host.column("claimed") == ["onion 6 piece"]
+  })
+}
+
+test "purchases, a claim and a resize at once all count, and leave just enough claimed" {
+  set_time_limit(5m)
+  with_server(() => {
+    host = start_gathering()
+    (ana, beto, cruz) = (host.invite("Ana"), host.invite("Beto"), host.invite("Cruz"))
+    pork = host.plan("pork", 12, ["12 piece onion"])
+    oldest = ana.promise("5 piece onion").int_at("id")
+    _ = beto.promise("5 piece onion")
+
+    replies = simulate(only: [], () => tasks.map_index(4, at => match at {
+      0 => ana.buy("1 piece onion")
+      1 => cruz.buy("2 piece onion")
+      2 => cruz.promise("2 piece onion")
+      else => host.resize(pork, 7)
+    }))
+
+    // Cruz's claim is refused if it comes too late. In any order, only Ana's is left.
+    expect [0, 1, 3].map(at => replies[at].status()) == [201, 201, 200]
+    expect replies[2].status() == 201 or replies[2].text_at("code") == "nothing_unclaimed"
+    expect host.column("bought") == ["onion 3 piece"]
+    expect host.get("/list").json_at("lines.0.claims")
+      == "[\{\"id\":{oldest},\"relative_id\":{ana.id},\"amount\":4}]"
   })
 }
 
