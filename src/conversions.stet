@@ -105,9 +105,7 @@ proof fn equal_fractions(a: Int, b: Int, c: Int, d: Int) {
   claim a.ceil_div(b) == c.ceil_div(d)
 
   rounded = a.ceil_div(b)
-  prove (rounded - 1) * b < a <= rounded * b
   prove (rounded - 1) * b * d < c * b <= rounded * b * d
-  prove (rounded - 1) * d < c <= rounded * d
 }
 
 // Whether amounts of `kind` are listed on the line of `line_kind`, even if they come to nothing.

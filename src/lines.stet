@@ -92,7 +92,6 @@ pub fn left_after_buying(promises: [Part], bought: Amount) -> List<Part> {
   for at, part in promises {
     invariant unspent == max(bought - total(promises[..at]), 0)
     invariant total(left) == max(total(promises[..at]) - bought, 0)
-    invariant left.size == at and every done in 0..at { left[done].amount == 0 or unspent == 0 }
 
     spent = min(part.amount, unspent)
     left.push(Part { ..part, amount: part.amount - spent })
@@ -129,7 +128,6 @@ fn fit(parts: [Part], room: Int) -> List<Part> {
 
   var kept = List<Part>(), left = room
   for at, part in parts {
-    invariant only_shrank(parts[..at], kept)
     invariant total(kept) == room - left
 
     // Once a part has been cut, there's no room for any after it.

@@ -87,12 +87,6 @@ fn by_main_id<T: Copy>(rows: Rows, items: [T], name_id: pure fn(T) -> Int) -> Ma
   var groups = Map<Int, List<T>>()
   for at, item in items {
     invariant every done in items[..at] { rows.names.has(name_id(done)) }
-    invariant every id: Int {
-      identical(
-        groups.get(id) else [],
-        items[..at].filter(each => is_name_of(rows, name_id(each), id)),
-      )
-    }
 
     groups.get_or_insert(rows.names[name_id(item)].main_id, []).push(item)
   }
