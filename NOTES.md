@@ -6,6 +6,7 @@
 - **What happens to a claim for more than is left?** It's the newest claim, so it's trimmed at once, and the reply says what it got. If nothing is left, it's refused.
 - **Does a trimmed claim grow back when the need does?** No. Nobody is signed up for more without asking, so the new need is unclaimed.
 - **Which batches "could use" a surplus?** The live ones whose recipes have that ingredient.
+- **May one family learn how busy the others are?** Ids come from counters that all gatherings share, so the gaps between them show how many batches, claims or purchases others have added. They show nothing of what those were, or whose.
 
 ## Rules that must always hold
 1. A line's need is the sum from its live batches, in whole base units.

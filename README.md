@@ -59,14 +59,39 @@ An amount is an `ingredient`, a `quantity` with up to three decimal places, and 
 
 ## What's proved, and what isn't
 
-These are proved of the calculations, for every input that they accept:
-- A line's need is the sum from its live batches. Each recipe entry is scaled and rounded up to a whole base unit, so it's never short.
-- A count or a volume adds to a line of weights only by that ingredient's conversion, and otherwise stays on its own line.
-- Every purchase counts on its line, whatever has become of the batches, and trimming leaves purchases alone.
-- After trimming, a line's claims add up to what they did before or to what's still to be bought, whichever is less. None grows or changes hands, and none shrinks while a newer one has anything left.
-- A new claim gets what it asks for, or all that's unclaimed if that's less.
-- A purchase takes its own amount off the claims that it goes toward, or all of them if they're less.
+### Proved
 
-The database refuses to update or delete a purchase. That claims are in order of age is checked on every trim.
+These are proved of the calculations, for every input that they answer. They start from the rows that were read, and end before anything is saved or sent.
 
-The rest is only tested: loading and saving rows, that each change ends with a trim, the table of units, joining names, combining batches, the unclaimed and surplus amounts and their suggestions, who may do what, and that only amounts past the limits are refused as too large. The tests compare the server with a plain model over generated steps, race relatives against each other, retry a purchase through crashes, and try each route as another family. A script fills a gathering to every quota on the built program.
+- **Needs.** A line's need is the sum from its live batches. Each recipe entry is scaled and rounded up to a whole base unit, so it's never short.
+- **Kinds.** A count or a volume adds to a line of weights only by that ingredient's conversion, and otherwise stays on its own line.
+- **Lines.** No line is listed twice, and none is left out that has something needed, bought or claimed. Each purchase and claim is on its line with its id, its owner and its place in the order, whatever has become of the batches. What's unclaimed or surplus is just what those leave.
+- **Trimming.** Afterward, a line's claims add up to what they did before or to what's still to be bought, whichever is less. None grows or changes hands, none shrinks while a newer one has anything left, and purchases are left alone.
+- **What a trim saves.** The claims that are picked to be saved are just those that changed. Each comes to exactly its trimmed amount, and is in the pieces or the volume that it was made in whenever it can be, but never as more than was asked for. This relies on claims being read in order of age.
+- **Claiming.** A new claim gets what it asks for, or all that's unclaimed if that's less.
+- **Buying.** A purchase takes its own amount off the claims that it goes toward, oldest first, or all of them if they're less.
+- **Combining.** The new recipe makes as many tamales as both batches did. Of each ingredient and kind it takes just what they took together, rounded up to a thousandth of a base unit, so at that size it's never short or a whole base unit over.
+- **Joining names.** An ingredient has every recipe entry, claim and purchase that's under any of its names, in order, and no others. Joining is refused just when the two names' conversions differ. Otherwise the joined ingredient has the conversions of both and no others, and nothing that had a weight changes it.
+- **Limits.** Working out the lines or a combined recipe is refused only for an amount or a size that's past its limit.
+- **The host.** A route that asks for the host lets in only a relative whose saved role is host.
+
+### Checked by the compiler
+
+A handler gets a table's rows only from src/access.stet, and only for the caller's gathering. Those functions give batches, recipes, ingredients and conversions to write only to the host, and let other relatives add a new batch or ingredient. No statement can change a claim's id, maker or ingredient.
+
+### Checked at run time
+
+The database refuses any commit, from any route or program, that would:
+- leave a line with more claimed than is still to be bought. So a route that forgot to trim would fail with 500, and save nothing. It isn't proved that every route trims.
+- update or delete a purchase
+- make a claim larger in the same kind of unit
+- update a batch that's been canceled or combined
+- make a synonym of a synonym, or leave a conversion on one
+
+That a line's claims are in order of age is checked on every trim.
+
+### Only tested
+
+The statements that read and write rows, and the handlers that pass those to the calculations and build the replies, are only tested. That includes which of a line's claims are the buyer's own, and that what's saved is trimmed newest first and no more than it has to be. So are the table of units, matching names, the wording of amounts, the suggestions for a surplus, signing in, who may release a claim, and keeping families apart.
+
+The tests compare `/list`, `/bring`, `/unclaimed`, `/surplus` and each reply's trims with a plain model, over generated steps that use weights, volumes, counts, fractions and conversions. They race relatives against each other and the host, retry a purchase through crashes, and try to break each of the database's rules. They try each route as another family, and check that no reply to that family depends on what's on our list, apart from how many rows it has (see NOTES.md). A script fills a gathering to every quota on the built program.

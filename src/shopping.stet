@@ -18,7 +18,7 @@ pub data Promise is Row {
   is_trimmed: Bool,
 }
 
-pub fn Promise.asked(self) -> Measure { Measure { kind: @asked_kind, amount: @asked_amount } }
+fn Promise.asked(self) -> Measure { Measure { kind: @asked_kind, amount: @asked_amount } }
 
 pub data Purchase is Row {
   id: Int,
@@ -162,7 +162,7 @@ pub fn Ingredient.restate(self, line_kind: Kind, part: Part) -> Measure {
           @conversions,
           result,
           Measure { kind: line_kind, amount: part.amount },
-          promise.asked(),
+          Measure { kind: promise.asked_kind, amount: promise.asked_amount },
         )
     }
   }
