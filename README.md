@@ -67,7 +67,7 @@ These are proved of the calculations, for every input that they answer. They sta
 - **Kinds.** A count or a volume adds to a line of weights only by that ingredient's conversion, and otherwise stays on its own line.
 - **Lines.** No line is listed twice, and none is left out that has something needed, bought or claimed. Each purchase and claim is on its line with its id, its owner and its place in the order, whatever has become of the batches. What's unclaimed or surplus is just what those leave.
 - **Trimming.** Afterward, a line's claims add up to what they did before or to what's still to be bought, whichever is less. None grows or changes hands, none shrinks while a newer one has anything left, and purchases are left alone.
-- **What a trim saves.** The claims that are picked to be saved are just those that changed. Each comes to exactly its trimmed amount, and is in the pieces or the volume that it was made in whenever it can be, but never as more than was asked for. This relies on claims being read in order of age.
+- **What a trim saves.** The claims that are picked to be saved are just those that changed. Each comes to exactly its trimmed amount, and a weight is put back in the pieces or the volume that was claimed whenever it can be, but never as more of those than were asked for. This relies on claims being read in order of age.
 - **Claiming.** A new claim gets what it asks for, or all that's unclaimed if that's less.
 - **Buying.** A purchase takes its own amount off the claims that it goes toward, oldest first, or all of them if they're less.
 - **Combining.** The new recipe makes as many tamales as both batches did. Of each ingredient and kind it takes just what they took together, rounded up to a thousandth of a base unit, so at that size it's never short or a whole base unit over.
@@ -77,7 +77,7 @@ These are proved of the calculations, for every input that they answer. They sta
 
 ### Checked by the compiler
 
-A handler gets a table's rows only from src/access.stet, and only for the caller's gathering. Those functions give batches, recipes, ingredients and conversions to write only to the host, and let other relatives add a new batch or ingredient. No statement can change a claim's id, maker or ingredient.
+A relative's handler gets a table's rows only from src/access.stet, and only for the caller's gathering. Those functions give batches, recipes, ingredients and conversions to write only to the host, and let other relatives add a new batch or ingredient. No statement can change a claim's id, maker or ingredient.
 
 ### Checked at run time
 
