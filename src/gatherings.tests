@@ -1,5 +1,6 @@
 import keys
-import server/scenarios { anonymous }
+import tasks
+import server/scenarios { anonymous, wait }
 import ./scenes { admin, start_gathering, with_server, with_token }
 
 with scenarios, Keys, keys.KeyChecks = scenes.fake_keys()
@@ -41,5 +42,24 @@ test "a new token ends the last one" {
     expect host.get("").status() == 401
     expect host_again.get(host.gathering).int_at("your_id") == host.id
     expect ana_again.get(host.gathering).int_at("your_id") == ana.id
+  })
+}
+
+test "a stolen token can't undo its own replacement" {
+  with_server(() => {
+    host = start_gathering()
+
+    // The thief signs in, and holds the request open until the admin has replaced the token.
+    thief = host.slowly(1s)
+    (stolen, replaced) = tasks.all(
+      () => thief.post("/relatives/{host.id}/token", "\{    }"),
+      () => {
+        wait(500ms)
+        admin().post("{host.gathering}/host-token", "")
+      },
+    )
+
+    expect stolen.status() == 401
+    expect with_token("Abuela", replaced.text_at("token")).get(host.gathering).status() == 200
   })
 }

@@ -34,6 +34,11 @@ pub fn Person.post(self, path: Str, body: Str = "") -> Reply {
   @client.post("{@gathering}{path}", body)
 }
 
+// The same person, whose requests are signed in at once but take this long to finish arriving.
+pub fn Person.slowly(self, over: Duration) -> Person {
+  Person { ..self, client: @client.with_slow_body(over) }
+}
+
 // Returns the host.
 pub fn start_gathering(name: Str = "Abuela") -> Person {
   body = json.object().put("name", "{name}'s party").put("host", name).finish()
