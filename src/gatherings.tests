@@ -1,6 +1,6 @@
 import keys
 import tasks
-import server/scenarios { anonymous, wait }
+import server/scenarios { Reply, anonymous, wait }
 import ./scenes { admin, start_gathering, with_server, with_token }
 
 with scenarios, Keys, keys.KeyChecks = scenes.fake_keys()
@@ -61,5 +61,74 @@ test "a stolen token can't undo its own replacement" {
 
     expect stolen.status() == 401
     expect with_token("Abuela", replaced.text_at("token")).get(host.gathering).status() == 200
+  })
+}
+
+// One request that works for each route that a host can write with. The spaces are there to be
+// slow.
+table Write    | method: Str | path: Str            | body: Str {
+  invite       | "POST"      | "/relatives"         | `{"name":"Beto"}`
+  new_token    | "POST"      | "/relatives/2/token" | "    "
+  plan         | "POST"      | "/batches"           | `{"household":"a","filling":"b","tamales":1,"recipe":[{"ingredient":"c","quantity":1,"unit":"g"}]}`
+  cancel       | "POST"      | "/batches/1/cancel"  | "    "
+  resize       | "POST"      | "/batches/1/resize"  | `{"tamales":1}`
+  combine      | "POST"      | "/batches/1/combine" | `{"batch_id":2}`
+  declare_same | "POST"      | "/synonyms"          | `{"name":"cebolla","same_as":"onion"}`
+  convert      | "POST"      | "/conversions"       | `{"ingredient":"onion","quantity":1,"unit":"piece","weighs":{"quantity":1,"unit":"g"}}`
+  promise      | "POST"      | "/claims"            | `{"ingredient":"onion","quantity":1,"unit":"piece"}`
+  release      | "DELETE"    | "/claims/1"          | "    "
+  buy          | "POST"      | "/purchases"         | `{"ingredient":"onion","quantity":1,"unit":"piece"}`
+}
+
+fn Write.send(self, sender: scenes.Person) -> Reply {
+  sender.client.with_header("idempotency-key", @name)
+    .call(@method, "{sender.gathering}{@path}", @body)
+}
+
+test "a write that's under way is saved just if its own token hasn't been replaced" {
+  set_time_limit(5m)
+  (write, is_replaced) = (each(Write.all), each(true, false))
+  with_server(() => {
+    host = start_gathering()
+    ana = host.invite("Ana")
+    for name in ["onion", "cebolla"] { _ = host.plan("pork", 12, ["4 piece {name}"]) }
+    _ = ana.promise("1 piece onion")
+
+    (reply, _) = tasks.all(
+      () => write.send(host.slowly(1s)),
+      () => {
+        wait(500ms)
+        if is_replaced {
+          admin().post("{host.gathering}/host-token", "")
+        } else {
+          host.post("/relatives/{ana.id}/token")
+        }
+      },
+    )
+
+    expect if is_replaced { reply.status() == 401 } else { reply.status() < 300 }
+  })
+}
+
+test "nothing is bought with a token once its replacement has been answered" {
+  set_time_limit(5m)
+  with_server(() => {
+    host = start_gathering()
+    ana = host.invite("Ana")
+    _ = host.plan("pork", 12, ["4 piece onion"])
+
+    // Some of the purchases wait for the gathering's lock behind the replacement.
+    (_, bought_by_then) = simulate(
+      only: [],
+      () => tasks.all(
+        () => tasks.map_index(3, _ => ana.buy("1 piece onion")),
+        () => {
+          expect host.post("/relatives/{ana.id}/token").status() == 201
+          host.column("bought")
+        },
+      ),
+    )
+
+    expect host.column("bought") == bought_by_then
   })
 }
