@@ -20,22 +20,28 @@ import ./recipes { Entry, Tamales }
 // The library's role for whoever runs the service. They start gatherings, and belong to none.
 pub const admin_role = 1
 
+// Who signed in, and with which token. The admin's has no hash.
+pub type Bearer { account: Text, token_hash: [u8; 32]? = none }
+
 data TokenOwner is Row { id: Int }
 
 // The admin's token is a setting. Every other is stored, as its hash.
-pub fn sign_in(request: http.SignInRequest, admin_token: keys.Key) -> auth.SignIn<Text> {
+pub fn sign_in(request: http.SignInRequest, admin_token: keys.Key) -> auth.SignIn<Bearer> {
   proof = auth.verify_key("ADMIN_TOKEN", request.bearer(), admin_token) catch e {
     return auth.key_unavailable(e)
   }
 
   if proof is not none {
-    return auth.by_proof_lookup(proof, _ => :found("admin", admin_role))
+    admin = Bearer { account: "admin" }
+    return auth.by_proof_lookup_with_id(proof, _ => :found(admin, admin_role), who => who.account)
   }
 
-  auth.by_hash(request.bearer(), hash => {
-    owner = Relatives.whole().find_by_token<TokenOwner>("token_hash", hash) else return :unknown
-    :found("relative/{owner.id}", 0)
-  })
+  auth.by_hash_with_id(request.bearer(), hash => find_bearer(hash), who => who.account)
+}
+
+fn find_bearer(hash: [u8; 32]) -> auth.LookupResult<Bearer> {
+  owner = Relatives.whole().find_by_token<TokenOwner>("token_hash", hash) else return :unknown
+  :found(Bearer { account: "relative/{owner.id}", token_hash: hash }, 0)
 }
 
 pub type Role = host | relative
@@ -52,21 +58,30 @@ data InGathering { gathering: Int }
 data Membership is Row { id: Int, role: Role }
 
 // Anyone else gets 404. In a change this locks the gathering, so that its changes take turns.
-fn let_in(edit tx: Tx, by: SignedIn<Text>, gathering_id: Int) -> Relative {
+fn let_in(edit tx: Tx, by: SignedIn<Bearer>, gathering_id: Int) -> Relative {
   (gathering, found) = Relatives.admit_in(edit tx, by.owner(), "{gathering_id}", lock: true)
+
+  // The token may have been replaced since they signed in. Their row is locked now, so it can't be
+  // again before the change commits.
+  _ = tx.one<Int>("""
+    select id from {Relatives.readable(gathering)}
+    where id = {found.id} and token_hash = {by.id.token_hash}
+    """)
+    else fail error.new(401, "That token has been replaced.", code: "token_replaced")
+
   Relative { gathering, id: found.id, role: found.role }
 }
 
-pub Relative is verbs.Caller<Text> {
+pub Relative is verbs.Caller<Bearer> {
   checks = ["relative"]
-  fn admit(take by: SignedIn<Text>, given: InGathering, edit tx: Tx) -> Relative {
+  fn admit(take by: SignedIn<Bearer>, given: InGathering, edit tx: Tx) -> Relative {
     let_in(edit tx, by, given.gathering)
   }
 }
 
-pub Host is verbs.Caller<Text> {
+pub Host is verbs.Caller<Bearer> {
   checks = ["relative", "host"]
-  fn admit(take by: SignedIn<Text>, given: InGathering, edit tx: Tx) -> Host {
+  fn admit(take by: SignedIn<Bearer>, given: InGathering, edit tx: Tx) -> Host {
     claim if succeeds { result.relative.role is :host }
 
     relative = let_in(edit tx, by, given.gathering)
@@ -91,7 +106,7 @@ Gatherings is tables.OfTenant {
 pub fn gathering(me: Relative) -> sql.Rows<Gatherings> { Gatherings.readable(me.gathering) }
 
 // Returns the new gathering's relatives, so that the caller can add its host.
-pub fn add_gathering(_: Staff<Text>, edit tx: Tx, name: Str) -> sql.Writable<Relatives> {
+pub fn add_gathering(_: Staff<Bearer>, edit tx: Tx, name: Str) -> sql.Writable<Relatives> {
   Relatives.writable(Gatherings.add_tenant(edit tx, "name = {name}"))
 }
 
@@ -115,7 +130,7 @@ pub fn relatives_for_host(host: Host) -> sql.Writable<Relatives> {
   Relatives.writable(host.relative.gathering)
 }
 
-pub fn hosts_for_admin(admin: Staff<Text>) -> sql.Writable<Relatives, sql.Everyone> {
+pub fn hosts_for_admin(admin: Staff<Bearer>) -> sql.Writable<Relatives, sql.Everyone> {
   Relatives.whole().for_staff(admin).where("role = 'host'")
 }
 

@@ -6,7 +6,7 @@ import server/db { Tx }
 import server/http { Created }
 import server/row
 import server/verbs { Verbs }
-import ./access { Host, NewEntry, Relative }
+import ./access { Bearer, Host, NewEntry, Relative }
 import ./ingredients { Stated }
 import ./names { Name }
 import ./quotas { Quota }
@@ -14,7 +14,7 @@ import ./recipes { Entry, Recipe, Status, Tamales, Use }
 import ./repair { Repaired }
 import ./units { Unit }
 
-pub fn add_routes(edit router: http.Router<Text>) {
+pub fn add_routes(edit router: http.Router<Bearer>) {
   router.change("POST /gatherings/:gathering/batches", plan)
   router.query("GET /gatherings/:gathering/batches", list)
   router.change("POST /gatherings/:gathering/batches/:id/cancel", cancel)

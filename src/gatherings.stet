@@ -7,11 +7,11 @@ import server/db { Tx }
 import server/http { Staff }
 import server/row
 import server/verbs { Verbs }
-import ./access { Host, Relative, Role }
+import ./access { Bearer, Host, Relative, Role }
 import ./names { Name }
 import ./quotas { Quota }
 
-pub fn add_routes(edit router: http.Router<Text>) {
+pub fn add_routes(edit router: http.Router<Bearer>) {
   router.change("POST /gatherings", start)
   router.query("GET /gatherings/:gathering", show)
   router.change("POST /gatherings/:gathering/relatives", add_relative)
@@ -24,7 +24,7 @@ pub fn add_routes(edit router: http.Router<Text>) {
 data NewGathering is Json { name: Name, host: Name }
 data Started is Json, Row { id: Int, host_id: Int }
 
-fn start(admin: Staff<Text>, edit tx: Tx, new: NewGathering) -> http.Response {
+fn start(admin: Staff<Bearer>, edit tx: Tx, new: NewGathering) -> http.Response {
   relatives = access.add_gathering(admin, edit tx, new.name)
   token = auth.new_token()
   started = row.required(tx.execute_one<Started>("""
@@ -72,7 +72,7 @@ fn replace_token(host: Host, edit tx: Tx, id: Int) -> http.Response {
 }
 
 // This is for a host who has lost their token.
-fn replace_host_token(admin: Staff<Text>, edit tx: Tx, gathering: Int) -> http.Response {
+fn replace_host_token(admin: Staff<Bearer>, edit tx: Tx, gathering: Int) -> http.Response {
   token = auth.new_token()
   tx.must_change("""
     update {access.hosts_for_admin(admin)} set token_hash = {token.hash}

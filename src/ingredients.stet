@@ -6,14 +6,14 @@ import unicode
 import server/db { Tx }
 import server/http
 import server/verbs { Verbs }
-import ./access { Host, Relative }
+import ./access { Bearer, Host, Relative }
 import ./conversions { Ratio }
 import ./loading
 import ./names { Name }
 import ./repair { Repaired }
 import ./units { Kind, Measure, Quantity, Unit }
 
-pub fn add_routes(edit router: http.Router<Text>) {
+pub fn add_routes(edit router: http.Router<Bearer>) {
   router.query("GET /gatherings/:gathering/ingredients", list)
   router.change("POST /gatherings/:gathering/conversions", supply_conversion)
   router.change("POST /gatherings/:gathering/synonyms", declare_same)

@@ -8,7 +8,7 @@ import system
 import server/config
 import server/db { Db }
 import server/http
-import ./access
+import ./access { Bearer }
 import ./batches
 import ./database
 import ./gatherings
@@ -17,7 +17,7 @@ import ./promises
 import ./purchases
 import ./views
 
-fn add_routes(edit router: http.Router<Text>) {
+fn add_routes(edit router: http.Router<Bearer>) {
   gatherings.add_routes(edit router)
   batches.add_routes(edit router)
   views.add_routes(edit router)

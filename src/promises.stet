@@ -5,13 +5,13 @@ import server/db { Tx }
 import server/http { Created }
 import server/row
 import server/verbs { Verbs }
-import ./access { Relative }
+import ./access { Bearer, Relative }
 import ./ingredients { Stated }
 import ./loading
 import ./quotas { Quota }
 import ./units { Measure, Unit }
 
-pub fn add_routes(edit router: http.Router<Text>) {
+pub fn add_routes(edit router: http.Router<Bearer>) {
   router.change("POST /gatherings/:gathering/claims", promise)
   router.change("DELETE /gatherings/:gathering/claims/:id", release)
 }

@@ -4,7 +4,7 @@ import server/db { Tx }
 import server/http { Created }
 import server/row
 import server/verbs { Verbs }
-import ./access { Relative }
+import ./access { Bearer, Relative }
 import ./ingredients { Stated }
 import ./lines
 import ./loading
@@ -13,7 +13,7 @@ import ./repair { Trim }
 import ./units { Unit }
 
 // A purchase that was recorded twice couldn't be taken back, so each needs an idempotency key.
-pub fn add_routes(edit router: http.Router<Text>) {
+pub fn add_routes(edit router: http.Router<Bearer>) {
   router.change("POST /gatherings/:gathering/purchases", record, key: :required)
 }
 

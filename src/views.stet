@@ -4,14 +4,14 @@ import sql { Row }
 import server/db { Tx }
 import server/http
 import server/verbs { Verbs }
-import ./access { Relative }
+import ./access { Bearer, Relative }
 import ./lines { Part, Share }
 import ./loading
 import ./surplus
 import ./units { Kind, Unit }
 import ./wording
 
-pub fn add_routes(edit router: http.Router<Text>) {
+pub fn add_routes(edit router: http.Router<Bearer>) {
   router.query("GET /gatherings/:gathering/list", whole_list)
   router.query("GET /gatherings/:gathering/bring", what_to_bring)
   router.query("GET /gatherings/:gathering/unclaimed", unclaimed)
