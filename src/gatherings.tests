@@ -1,6 +1,6 @@
 import keys
 import tasks
-import server/scenarios { Reply, anonymous, wait }
+import server/scenarios { Reply, anonymous, set_peer, wait }
 import ./scenes { admin, start_gathering, with_server, with_token }
 
 with scenarios, Keys, keys.KeyChecks = scenes.fake_keys()
@@ -130,5 +130,29 @@ test "nothing is bought with a token once its replacement has been answered" {
     )
 
     expect host.column("bought") == bought_by_then
+  })
+}
+
+test "a crowd in one gathering doesn't keep another family waiting" {
+  set_time_limit(5m)
+  with_server(() => {
+    (host, neighbor) = (start_gathering(), start_gathering("Neighbor"))
+    _ = host.plan("pork", 12, ["100 piece onion"])
+    crowd = List.filled_by(60, at => host.invite("Cousin {at}"))
+
+    // The claims take turns, so they last for several seconds.
+    set_peer("sql", :slow(10ms))
+    (replies, waited) = tasks.all(
+      () => tasks.map(crowd, cousin => cousin.promise("1 piece onion")),
+      () => {
+        wait(1s)
+        began = Clock.monotonic()
+        expect neighbor.try_plan("pork", 12, ["1 kg masa"]).status() == 201
+        Clock.monotonic() - began
+      },
+    )
+
+    expect waited < 1s
+    expect replies.all(reply => reply.status() == 201)
   })
 }
