@@ -20,10 +20,10 @@ import ./recipes { Entry, Tamales }
 // The library's role for whoever runs the service. They start gatherings, and belong to none.
 pub const admin_role = 1
 
-// Who signed in, and with which token. The admin's has no hash.
-pub type Bearer { account: Text, token_hash: [u8; 32]? = none }
+// Who signed in, and with which token. The admin has only an account.
+pub type Bearer { account: Text, tenant: Text = "", token_hash: [u8; 32]? = none }
 
-data TokenOwner is Row { id: Int }
+data TokenOwner is Row { id: Int, gathering_id: Int }
 
 // The admin's token is a setting. Every other is stored, as its hash.
 pub fn sign_in(request: http.SignInRequest, admin_token: keys.Key) -> auth.SignIn<Bearer> {
@@ -36,12 +36,17 @@ pub fn sign_in(request: http.SignInRequest, admin_token: keys.Key) -> auth.SignI
     return auth.by_proof_lookup_with_id(proof, _ => :found(admin, admin_role), who => who.account)
   }
 
-  auth.by_hash_with_id(request.bearer(), hash => find_bearer(hash), who => who.account)
+  // A gathering's writes hold connections while they wait their turns, so a busy server shares
+  // those out by gathering.
+  auth
+    .by_hash_with_id(request.bearer(), hash => find_bearer(hash), who => who.account)
+    .limit_by_tenant(who => who.tenant)
 }
 
 fn find_bearer(hash: [u8; 32]) -> auth.LookupResult<Bearer> {
   owner = Relatives.whole().find_by_token<TokenOwner>("token_hash", hash) else return :unknown
-  :found(Bearer { account: "relative/{owner.id}", token_hash: hash }, 0)
+  (account, tenant) = ("relative/{owner.id}", "gathering/{owner.gathering_id}")
+  :found(Bearer { account, tenant, token_hash: hash }, 0)
 }
 
 pub type Role = host | relative

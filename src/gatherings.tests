@@ -138,9 +138,9 @@ test "a crowd in one gathering doesn't keep another family waiting" {
   with_server(() => {
     (host, neighbor) = (start_gathering(), start_gathering("Neighbor"))
     _ = host.plan("pork", 12, ["100 piece onion"])
-    crowd = List.filled_by(60, at => host.invite("Cousin {at}"))
+    crowd = List.filled_by(100, at => host.invite("Cousin {at}"))
 
-    // The claims take turns, so they last for several seconds.
+    // The claims take turns, so they last for some 20 s.
     set_peer("sql", :slow(10ms))
     (replies, waited) = tasks.all(
       () => tasks.map(crowd, cousin => cousin.promise("1 piece onion")),
@@ -152,7 +152,8 @@ test "a crowd in one gathering doesn't keep another family waiting" {
       },
     )
 
-    expect waited < 1s
+    // The neighbor still waits for one claim to finish whenever it needs a connection.
+    expect waited < 3s
     expect replies.all(reply => reply.status() == 201)
   })
 }
