@@ -149,3 +149,23 @@ test "a batch whose amount is too large once it's converted is refused" {
     expect host.column("need") == ["onion 150000 mg"]
   })
 }
+
+test "three thirds of an onion combine into one" {
+  with_server(() => {
+    host = start_gathering()
+    ids = ["red", "green", "bean"].map(filling => host.plan(filling, 36, ["1 piece onion"]))
+    for id in ids { _ = host.resize(id, 12) }
+    for other in ids[1..] { _ = host.combine(ids[0], other) }
+    expect host.column("need") == ["onion 1 piece"]
+  })
+}
+
+test "a combined batch that's enlarged needs no more than its recipes did" {
+  with_server(() => {
+    host = start_gathering()
+    ids = ["red", "green"].map(filling => host.plan(filling, 36, ["1 piece onion"]))
+    _ = host.resize(ids[0], 12)
+    _ = host.combine(ids[0], ids[1], 72)
+    expect host.column("need") == ["onion 2 piece"]
+  })
+}
