@@ -117,7 +117,7 @@ pub fn Model.buy(edit self, receipt: Receipt) {
   @pledges.retain(pledge => not fully_bought.has(pledge.id))
 }
 
-// The new recipe has the least that's enough for both pots.
+// The new recipe is just what both pots take, with nothing rounded.
 pub fn Model.combine(edit self, kept: Int, other: Int) {
   // Each thousandth is cut into slices, so that what either pot takes is a whole number of them.
   slices = @pots[kept].recipe_size * @pots[other].recipe_size
@@ -128,18 +128,21 @@ pub fn Model.combine(edit self, kept: Int, other: Int) {
       var taken = 0
       for pot in [@pots[kept], @pots[other]] {
         for stuff in pot.recipe.filter(each => @main_word(each.word) == word and each.way == way) {
-          taken += stuff.amount * slices / pot.recipe_size * pot.size
+          taken += stuff.amount * (slices / pot.recipe_size) * pot.size
         }
       }
 
-      if taken > 0 {
-        recipe.push(Stuff { word, way, amount: least(n => n * slices >= taken) })
-      }
+      if taken > 0 { recipe.push(Stuff { word, way, amount: taken }) }
     }
   }
 
+  // As thousandths, those slices make so many times both pots. Lowest terms keep the numbers small.
   size = @pots[kept].size + @pots[other].size
-  @pots[kept] = Pot { id: @pots[kept].id, size, recipe_size: size, recipe }
+  var common = size * slices
+  for stuff in recipe { common = common.gcd(stuff.amount) }
+  for edit stuff in recipe { stuff.amount /= common }
+
+  @pots[kept] = Pot { id: @pots[kept].id, size, recipe_size: size * slices / common, recipe }
   @pots[other].is_live = false
 }
 

@@ -7,6 +7,10 @@ import ./units { Amount, Kind, Measure, Thousandths }
 pub const max_tamales = 100_000
 pub type Tamales = Int where 1 <= it <= max_tamales
 
+// A combined recipe is written for a multiple of its batch, so it may be for more than a batch
+// makes.
+const max_recipe_tamales = 100_000_000
+
 pub type Status = live | canceled | combined
 pub Status is Json
 pub Status is Row
@@ -63,6 +67,17 @@ spec fn together(first: Recipe, second: Recipe, ingredient_id: Int, kind: Kind) 
     + held(second.entries, ingredient_id, kind) * (second.tamales * first.recipe_tamales)
 }
 
+// The combined recipe could be written for the product of the three sizes, within the limits.
+spec fn has_room_to_be_exact(first: Recipe, second: Recipe) -> Bool {
+  first.recipe_tamales * second.recipe_tamales * (first.tamales + second.tamales)
+      <= max_recipe_tamales
+    and every ingredient_id: Int {
+      every kind: Kind {
+        together(first, second, ingredient_id, kind) <= units.max_amount * 1000
+      }
+    }
+}
+
 spec fn has_no_like_entries(entries: [Entry]) -> Bool {
   every at in 0..entries.size {
     every earlier in 0..at {
@@ -86,6 +101,17 @@ pub fn combine(first: Recipe, second: Recipe) -> Recipe {
         held(result.entries, ingredient_id, kind)
           == together(first, second, ingredient_id, kind)
             .ceil_div(first.recipe_tamales * second.recipe_tamales)
+      }
+    }
+  }
+
+  // A tamal takes just what it did, so there's no error for a resize or another combine to enlarge.
+  claim if succeeds and has_room_to_be_exact(first, second) {
+    every ingredient_id: Int {
+      every kind: Kind {
+        held(result.entries, ingredient_id, kind)
+            * (first.recipe_tamales * second.recipe_tamales * (first.tamales + second.tamales))
+          == together(first, second, ingredient_id, kind) * result.recipe_tamales
       }
     }
   }

@@ -45,3 +45,34 @@ test "a combined recipe is never short, and never takes more than its parts did"
   expect both >= uses.sum(each => each.thousandths * each.tamales / each.recipe_tamales)
   expect both.ceil_div(1000) <= uses.sum(each => each.measure().amount)
 }
+
+type Size48 = Int where 1 <= it <= 48
+type Halves = Int where 1 <= it <= 8
+
+// A recipe of so many half onions, in a batch that may have been resized.
+data Potful { halves: Halves, recipe_tamales: Size48, tamales: Size48 }
+
+fn Potful.recipe(self) -> Recipe {
+  entry = Entry { ingredient_id: 1, kind: :count, thousandths: @halves * 500 }
+  Recipe { tamales: @tamales, recipe_tamales: @recipe_tamales, entries: [entry] }
+}
+
+test "three combined batches need just what their recipes call for, at every size" (
+  a: Potful,
+  b: Potful,
+  c: Potful,
+) {
+  all = combine(combine(a.recipe(), b.recipe()), c.recipe())
+  combined = Use {
+    ..use(1, :count, all.entries[0].thousandths),
+    recipe_tamales: all.recipe_tamales,
+  }
+
+  // In slices this fine, each batch takes a whole number.
+  per_onion = 2 * a.recipe_tamales * b.recipe_tamales * c.recipe_tamales
+  slices = [a, b, c].sum(pot => pot.halves * pot.tamales * per_onion / (2 * pot.recipe_tamales))
+  for size in 1..=1_000 {
+    expect combined.amount_for(size)
+      == (slices * size).ceil_div(per_onion * (a.tamales + b.tamales + c.tamales))
+  }
+}
