@@ -19,7 +19,7 @@
 ## Other rules
 - US units have their kitchen values: a pound is 453.6 g, an ounce 28.35 g, a teaspoon 5 ml and a cup 240 ml.
 - Each recipe entry is scaled to its batch's size, rounded up to a whole base unit, and then converted. So half an onion in each of two batches is two onions, and one once they're combined.
-- Combining adds like entries exactly, and keeps the total to a thousandth of a base unit, rounded up. So two thirds of an onion become 0.667, and if that batch is later tripled it needs three onions.
+- Combining adds like entries exactly, and keeps the fraction, so three thirds of an onion are one onion at any later size. It's kept by writing the recipe for a multiple of the batch. If that would pass 10^8 tamales or the largest amount, as after combining many batches that were resized to odd sizes, the recipe is written for as many as fit, and rounded up to a thousandth of a base unit there.
 - A claim or a purchase of part of a piece is rounded up too.
 - Ingredient names match whatever their case and the spaces around them. The first spelling is shown. A claim or a purchase has to name an ingredient that some recipe has had.
 - A purchase goes toward the buyer's own claims on that line, oldest first. Any more trims others' claims, and beyond the need it's surplus.

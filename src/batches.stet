@@ -10,7 +10,7 @@ import ./access { Bearer, Host, NewEntry, Relative }
 import ./ingredients { Stated }
 import ./names { Name }
 import ./quotas { Quota }
-import ./recipes { Entry, Recipe, Status, Tamales, Use }
+import ./recipes { Entry, Recipe, RecipeTamales, Status, Tamales, Use }
 import ./repair { Repaired }
 import ./units { Unit }
 
@@ -48,7 +48,7 @@ data Batch is Row {
   filling: Text,
   status: Status,
   tamales: Tamales,
-  recipe_tamales: Tamales,
+  recipe_tamales: RecipeTamales,
 }
 
 data NamedUse is Row { ingredient: Text, use: Use }

@@ -169,3 +169,16 @@ test "a combined batch that's enlarged needs no more than its recipes did" {
     expect host.column("need") == ["onion 2 piece"]
   })
 }
+
+test "a combined recipe that's written for millions of tamales is saved, claimed and shown" {
+  with_server(() => {
+    host = start_gathering()
+    ids = [997, 991].map(size => host.plan("pork", size, ["1 piece onion"]))
+    for id in ids { _ = host.resize(id, 1) }
+    _ = host.combine(ids[0], ids[1], 100_000)
+
+    // That's 50,000 of each recipe, which take 100.6 onions.
+    expect host.promise("200 piece onion").int_at("amount") == 101
+    expect host.get("/batches").int_at("batches.0.recipe.0.amount") == 101
+  })
+}

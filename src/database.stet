@@ -148,6 +148,9 @@ pub Migrations is db.Schema {
             and ingredient.id = conversion.ingredient_id and ingredient.same_as is null)
         """,
     ).ignorable(),
+
+    // An older build can't read a recipe that's written for over 100,000 tamales.
+    db.step("larger_combined_recipes", "select 1 as larger_combined_recipes"),
   ]
 }
 

@@ -10,6 +10,7 @@ pub type Tamales = Int where 1 <= it <= max_tamales
 // A combined recipe is written for a multiple of its batch, so it may be for more than a batch
 // makes.
 const max_recipe_tamales = 100_000_000
+pub type RecipeTamales = Int where 1 <= it <= max_recipe_tamales
 
 pub type Status = live | canceled | combined
 pub Status is Json
@@ -20,7 +21,7 @@ pub data Use is Row {
   batch_id: Int,
   status: Status,
   tamales: Tamales,
-  recipe_tamales: Tamales,
+  recipe_tamales: RecipeTamales,
   ingredient_id: Int,
   kind: Kind,
   thousandths: Thousandths,
@@ -52,7 +53,7 @@ pub fn Use.measure(self) -> Measure {
 pub data Entry is Row { ingredient_id: Int, kind: Kind, thousandths: Thousandths }
 
 // The entries are what it takes to make `recipe_tamales`, and the batch makes `tamales`.
-pub data Recipe { tamales: Tamales, recipe_tamales: Tamales, entries: List<Entry> }
+pub data Recipe { tamales: Tamales, recipe_tamales: RecipeTamales, entries: List<Entry> }
 
 spec fn held(entries: [Entry], ingredient_id: Int, kind: Kind) -> Int {
   entries.sum(entry => {
@@ -78,6 +79,8 @@ spec fn has_room_to_be_exact(first: Recipe, second: Recipe) -> Bool {
     }
 }
 
+spec fn copies_in(recipe: Recipe) -> Int { recipe.recipe_tamales / recipe.tamales }
+
 spec fn has_no_like_entries(entries: [Entry]) -> Bool {
   every at in 0..entries.size {
     every earlier in 0..at {
@@ -87,11 +90,12 @@ spec fn has_no_like_entries(entries: [Entry]) -> Bool {
   }
 }
 
-// Returns one recipe that makes both batches at their present sizes. Like entries are added before
-// anything is rounded, so a third of an onion and two thirds become one.
+// Returns one recipe that makes both batches at their present sizes. A third of an onion isn't a
+// whole number of thousandths, so a batch that takes one is written as three that take an onion.
 pub fn combine(first: Recipe, second: Recipe) -> Recipe {
   claim if succeeds {
-    result.tamales == result.recipe_tamales == first.tamales + second.tamales
+    result.tamales == first.tamales + second.tamales
+      and result.recipe_tamales == copies_in(result) * result.tamales
   }
 
   // Nothing is lost or added, and no amount moves to another ingredient or kind.
@@ -99,8 +103,9 @@ pub fn combine(first: Recipe, second: Recipe) -> Recipe {
     every ingredient_id: Int {
       every kind: Kind {
         held(result.entries, ingredient_id, kind)
-          == together(first, second, ingredient_id, kind)
-            .ceil_div(first.recipe_tamales * second.recipe_tamales)
+          == (together(first, second, ingredient_id, kind) * copies_in(result)).ceil_div(
+            first.recipe_tamales * second.recipe_tamales
+          )
       }
     }
   }
@@ -123,7 +128,9 @@ pub fn combine(first: Recipe, second: Recipe) -> Recipe {
   claim if succeeds {
     every ingredient_id: Int {
       every kind: Kind {
-        amount = held(result.entries, ingredient_id, kind).ceil_div(1000)
+        amount = (held(result.entries, ingredient_id, kind) * result.tamales).ceil_div(
+          result.recipe_tamales * 1000
+        )
         unit = 1000 * first.recipe_tamales * second.recipe_tamales
         (amount - 1) * unit < together(first, second, ingredient_id, kind) <= amount * unit
       }
@@ -146,8 +153,41 @@ pub fn combine(first: Recipe, second: Recipe) -> Recipe {
   add_entries(edit totals, first.entries, first.tamales * second.recipe_tamales)
   add_entries(edit totals, second.entries, second.tamales * first.recipe_tamales)
 
-  entries = rounded_entries(totals, first.recipe_tamales * second.recipe_tamales)
-  Recipe { tamales, recipe_tamales: tamales, entries }
+  prove every key, total in totals { total == together(first, second, key.0, key.1) }
+
+  over = first.recipe_tamales * second.recipe_tamales
+  copies = copies_to_write(totals, over, max_recipe_tamales / tamales)
+  entries = rounded_entries(totals, copies, over)
+
+  prove every ingredient_id: Int {
+    every kind: Kind {
+      (held(entries, ingredient_id, kind) * tamales).ceil_div(copies * tamales * 1000)
+        == together(first, second, ingredient_id, kind).ceil_div(1000 * over)
+    }
+  } by {
+    rounds_once(together(first, second, ingredient_id, kind), over, copies, tamales)
+  }
+
+  prove if has_room_to_be_exact(first, second) { over <= max_recipe_tamales / tamales }
+  prove if has_room_to_be_exact(first, second) {
+    every _, total in totals { total <= units.max_amount * 1000 }
+  }
+
+  prove if has_room_to_be_exact(first, second) {
+    every key: (Int, Kind) { Int(totals.get(key) else 0) * copies % over == 0 }
+  }
+
+  prove every ingredient_id: Int {
+    every kind: Kind {
+      exact = together(first, second, ingredient_id, kind)
+      exact * copies % over != 0
+        or held(entries, ingredient_id, kind) * (over * tamales) == exact * (copies * tamales)
+    }
+  } by {
+    rounds_nothing(together(first, second, ingredient_id, kind), over, copies, tamales)
+  }
+
+  Recipe { tamales, recipe_tamales: copies * tamales, entries }
 }
 
 // By ingredient and kind. They're exact, so they can be far larger than any amount.
@@ -171,12 +211,99 @@ fn add_entries(edit totals: Totals, entries: [Entry], times: Size) {
   }
 }
 
-fn rounded_entries(totals: Totals, over: Size) -> List<Entry> {
+// Returns the fewest copies of the batch that make each `total / over` whole. If those would pass a
+// limit, it's as many as fit, which leaves the least to round.
+fn copies_to_write(totals: Totals, over: Size, most: Size) -> Size {
+  require over > 0, most > 0
+  proved require every _, total in totals { total > 0 }
+  claim 1 <= result <= most
+  claim result == 1 or every _, total in totals { total * result <= units.max_amount * 1000 * over }
+  claim if over <= most and every _, total in totals { total <= units.max_amount * 1000 } {
+    every _, total in totals { total * result % over == 0 }
+  }
+
+  var common = over, room = most
+  for _, total in totals {
+    invariant common > 0 and over % common == 0 and 0 <= room <= most
+    invariant every key, done in totals { _rest.has(key) or done % common == 0 }
+    invariant every key, done in totals {
+      _rest.has(key) or done * room <= units.max_amount * 1000 * over
+    }
+
+    invariant if over <= most and every _, each in totals { each <= units.max_amount * 1000 } {
+      room >= over
+    }
+
+    smaller = common.gcd(Int(total % i128(common)))
+    proof divides_multiple(over, common, smaller)
+    proof divides_by_remainder(total, common, smaller)
+    prove every _, done in totals { done % common != 0 or done % smaller == 0 } by {
+      divides_multiple(done, common, smaller)
+    }
+
+    common = smaller
+    room = Int(min(i128(room), i128(units.max_amount * 1000) * i128(over) / total))
+  }
+
+  prove every _, total in totals { total * (over / common) % over == 0 } by {
+    makes_whole(total, over, common)
+  }
+
+  max(min(over / common, room), 1)
+}
+
+proof fn divides_multiple(n: Int, factor: Int, smaller: Int) {
+  require factor > 0, smaller > 0, factor % smaller == 0
+  claim n % factor != 0 or n % smaller == 0
+
+  if n % factor == 0 { prove n == (n / factor) * (factor / smaller) * smaller }
+}
+
+proof fn divides_by_remainder(n: Int, factor: Int, smaller: Int) {
+  require n > 0, factor > 0, smaller > 0, factor % smaller == 0, n % factor % smaller == 0
+  claim n % smaller == 0
+
+  prove n == ((n / factor) * (factor / smaller) + n % factor / smaller) * smaller
+}
+
+proof fn makes_whole(total: Int, over: Int, common: Int) {
+  require over > 0, common > 0, total % common == 0, over % common == 0
+  claim total * (over / common) % over == 0
+
+  prove total * (over / common) == (total / common) * over
+}
+
+proof fn rounds_nothing(exact: Int, over: Int, copies: Int, tamales: Int) {
   require over > 0
+  claim exact * copies % over != 0
+    or (exact * copies).ceil_div(over) * (over * tamales) == exact * (copies * tamales)
+
+  prove exact * copies % over != 0 or (exact * copies).ceil_div(over) * over == exact * copies
+}
+
+// Rounding to a thousandth of `copies` batches first doesn't change what one batch rounds to.
+proof fn rounds_once(exact: Int, over: Int, copies: Int, tamales: Int) {
+  require over > 0, copies > 0, tamales > 0
+  claim ((exact * copies).ceil_div(over) * tamales).ceil_div(copies * tamales * 1000)
+    == exact.ceil_div(1000 * over)
+
+  amount = exact.ceil_div(1000 * over)
+  written = (exact * copies).ceil_div(over)
+  prove (amount - 1) * 1000 * copies * over < exact * copies <= amount * 1000 * copies * over
+  prove (amount - 1) * 1000 * copies < written <= amount * 1000 * copies
+  prove (amount - 1) * (copies * tamales * 1000)
+    < written * tamales
+    <= amount * (copies * tamales * 1000)
+}
+
+fn rounded_entries(totals: Totals, copies: Size, over: Size) -> List<Entry> {
+  require copies > 0, over > 0
+  proved require copies == 1
+    or every _, total in totals { total * copies <= units.max_amount * 1000 * over }
   proved require every _, total in totals { total > 0 }
   claim if succeeds {
     every key: (Int, Kind) {
-      held(result, key.0, key.1) == Int(totals.get(key) else 0).ceil_div(over)
+      held(result, key.0, key.1) == (Int(totals.get(key) else 0) * copies).ceil_div(over)
     }
   }
 
@@ -189,13 +316,13 @@ fn rounded_entries(totals: Totals, over: Size) -> List<Entry> {
   for key, total in totals {
     invariant every done: (Int, Kind) {
       held(entries, done.0, done.1)
-        == if _rest.has(done) { 0 } else { Int(totals.get(done) else 0).ceil_div(over) }
+        == if _rest.has(done) { 0 } else { (Int(totals.get(done) else 0) * copies).ceil_div(over) }
     }
 
     invariant has_no_like_entries(entries)
     invariant every entry in entries { not _rest.has((entry.ingredient_id, entry.kind)) }
 
-    rounded = (total + i128(over) - 1) / i128(over)
+    rounded = (total * i128(copies) + i128(over) - 1) / i128(over)
     if rounded > units.max_amount * 1000 { fail units.too_large() }
     entries.push(Entry { ingredient_id: key.0, kind: key.1, thousandths: Int(rounded) })
   }

@@ -40,10 +40,12 @@ test "a combined recipe is never short, and never takes more than its parts did"
   second: Onions,
 ) {
   uses = first.uses() + second.uses()
-  both = combine(first.recipe(), second.recipe()).entries.sum(entry => entry.thousandths)
+  both = combine(first.recipe(), second.recipe())
+  written = both.entries.sum(entry => entry.thousandths)
+  copies = both.recipe_tamales / both.tamales
 
-  expect both >= uses.sum(each => each.thousandths * each.tamales / each.recipe_tamales)
-  expect both.ceil_div(1000) <= uses.sum(each => each.measure().amount)
+  expect written >= copies * uses.sum(each => each.thousandths * each.tamales / each.recipe_tamales)
+  expect written.ceil_div(copies * 1000) <= uses.sum(each => each.measure().amount)
 }
 
 type Size48 = Int where 1 <= it <= 48
@@ -75,4 +77,18 @@ test "three combined batches need just what their recipes call for, at every siz
     expect combined.amount_for(size)
       == (slices * size).ceil_div(per_onion * (a.tamales + b.tamales + c.tamales))
   }
+}
+
+test "a recipe that has no room to be exact is written for as many copies as fit" {
+  awkward = Onions { tamales: 1, recipe_tamales: 4_999, amounts: [1_000] }
+  both =
+    combine(awkward.recipe(), Onions { ..awkward, tamales: 99, recipe_tamales: 4_993 }.recipe())
+  expect both.recipe_tamales == max_recipe_tamales and both.entries[0].thousandths == 20_027_799
+
+  // Three copies would be exact, but they'd have too much of the second ingredient.
+  third = Onions { tamales: 1, recipe_tamales: 3, amounts: [1_000] }
+  half_the_limit = Entry { ingredient_id: 2, kind: :weight, thousandths: units.max_amount * 500 }
+  heavy =
+    combine(third.recipe(), Recipe { tamales: 1, recipe_tamales: 1, entries: [half_the_limit] })
+  expect heavy.recipe_tamales == 4 and heavy.entries[0].thousandths == 667
 }
