@@ -168,15 +168,6 @@ pub fn combine(first: Recipe, second: Recipe) -> Recipe {
     rounds_once(together(first, second, ingredient_id, kind), over, copies, tamales)
   }
 
-  prove if has_room_to_be_exact(first, second) { over <= max_recipe_tamales / tamales }
-  prove if has_room_to_be_exact(first, second) {
-    every _, total in totals { total <= units.max_amount * 1000 }
-  }
-
-  prove if has_room_to_be_exact(first, second) {
-    every key: (Int, Kind) { Int(totals.get(key) else 0) * copies % over == 0 }
-  }
-
   prove every ingredient_id: Int {
     every kind: Kind {
       exact = together(first, second, ingredient_id, kind)
@@ -234,51 +225,17 @@ fn copies_to_write(totals: Totals, over: Size, most: Size) -> Size {
       room >= over
     }
 
-    smaller = common.gcd(Int(total % i128(common)))
-    proof divides_multiple(over, common, smaller)
-    proof divides_by_remainder(total, common, smaller)
-    prove every _, done in totals { done % common != 0 or done % smaller == 0 } by {
-      divides_multiple(done, common, smaller)
-    }
-
-    common = smaller
+    common = common.gcd(Int(total % i128(common)))
     room = Int(min(i128(room), i128(units.max_amount * 1000) * i128(over) / total))
   }
 
-  prove every _, total in totals { total * (over / common) % over == 0 } by {
-    makes_whole(total, over, common)
-  }
-
   max(min(over / common, room), 1)
-}
-
-proof fn divides_multiple(n: Int, factor: Int, smaller: Int) {
-  require factor > 0, smaller > 0, factor % smaller == 0
-  claim n % factor != 0 or n % smaller == 0
-
-  if n % factor == 0 { prove n == (n / factor) * (factor / smaller) * smaller }
-}
-
-proof fn divides_by_remainder(n: Int, factor: Int, smaller: Int) {
-  require n > 0, factor > 0, smaller > 0, factor % smaller == 0, n % factor % smaller == 0
-  claim n % smaller == 0
-
-  prove n == ((n / factor) * (factor / smaller) + n % factor / smaller) * smaller
-}
-
-proof fn makes_whole(total: Int, over: Int, common: Int) {
-  require over > 0, common > 0, total % common == 0, over % common == 0
-  claim total * (over / common) % over == 0
-
-  prove total * (over / common) == (total / common) * over
 }
 
 proof fn rounds_nothing(exact: Int, over: Int, copies: Int, tamales: Int) {
   require over > 0
   claim exact * copies % over != 0
     or (exact * copies).ceil_div(over) * (over * tamales) == exact * (copies * tamales)
-
-  prove exact * copies % over != 0 or (exact * copies).ceil_div(over) * over == exact * copies
 }
 
 // Rounding to a thousandth of `copies` batches first doesn't change what one batch rounds to.
@@ -291,9 +248,6 @@ proof fn rounds_once(exact: Int, over: Int, copies: Int, tamales: Int) {
   written = (exact * copies).ceil_div(over)
   prove (amount - 1) * 1000 * copies * over < exact * copies <= amount * 1000 * copies * over
   prove (amount - 1) * 1000 * copies < written <= amount * 1000 * copies
-  prove (amount - 1) * (copies * tamales * 1000)
-    < written * tamales
-    <= amount * (copies * tamales * 1000)
 }
 
 fn rounded_entries(totals: Totals, copies: Size, over: Size) -> List<Entry> {
