@@ -182,3 +182,12 @@ test "a combined recipe that's written for millions of tamales is saved, claimed
     expect host.get("/batches").int_at("batches.0.recipe.0.amount") == 101
   })
 }
+
+test "two large batches can be combined into one that's within the limit" {
+  with_server(() => {
+    host = start_gathering()
+    ids = ["red", "green"].map(filling => host.plan(filling, 60_000, ["600 kg masa"]))
+    expect host.combine(ids[0], ids[1], 100_000).status() == 200
+    expect host.column("need") == ["masa 1000000000 mg"]
+  })
+}
