@@ -191,3 +191,18 @@ test "two large batches can be combined into one that's within the limit" {
     expect host.column("need") == ["masa 1000000000 mg"]
   })
 }
+
+test "combining is refused just if the batch that it would leave is too large" {
+  set_time_limit(5m)
+  wanted = each(none, some(1), some(100_000))
+  (first, second) = (each(1, 50_000, 100_000), each(50_000, 100_000))
+  with_server(() => {
+    host = start_gathering()
+    ids = [first, second].map(size => host.plan("pork", size, ["{size} piece husk"]))
+    reply = host.combine(ids[0], ids[1], wanted)
+
+    size = wanted else (first + second)
+    expect reply.status() == if size <= 100_000 { 200 } else { 422 }
+    expect host.column("need") == ["husk {size} piece"]
+  })
+}
