@@ -141,7 +141,8 @@ fn combine(host: Host, edit tx: Tx, id: Int, wanted: Combining) -> Repaired {
   }
 
   (kept, other) = (find_live(edit tx, me, id), find_live(edit tx, me, wanted.batch_id))
-  both = recipes.combine(load_recipe(edit tx, me, kept), load_recipe(edit tx, me, other))
+  both =
+    recipes.combine(load_recipe(edit tx, me, kept), load_recipe(edit tx, me, other), wanted.tamales)
 
   (batches, entries) = (access.batches_for_host(host), access.recipe_entries_for_host(host))
   tx.execute("delete from {entries} where batch_id in ({kept.id}, {other.id})")
@@ -149,7 +150,7 @@ fn combine(host: Host, edit tx: Tx, id: Int, wanted: Combining) -> Repaired {
 
   tx.must_change("""
     update {batches}
-    set recipe_tamales = {both.recipe_tamales}, tamales = {wanted.tamales else both.tamales},
+    set recipe_tamales = {both.recipe_tamales}, tamales = {both.tamales},
       filling = coalesce({wanted.filling}, filling)
     where id = {id}
     """)

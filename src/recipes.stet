@@ -79,8 +79,6 @@ spec fn has_room_to_be_exact(first: Recipe, second: Recipe) -> Bool {
     }
 }
 
-spec fn copies_in(recipe: Recipe) -> Int { recipe.recipe_tamales / recipe.tamales }
-
 spec fn has_no_like_entries(entries: [Entry]) -> Bool {
   every at in 0..entries.size {
     every earlier in 0..at {
@@ -92,10 +90,10 @@ spec fn has_no_like_entries(entries: [Entry]) -> Bool {
 
 // Returns one recipe that makes both batches at their present sizes. A third of an onion isn't a
 // whole number of thousandths, so a batch that takes one is written as three that take an onion.
-pub fn combine(first: Recipe, second: Recipe) -> Recipe {
+pub fn combine(first: Recipe, second: Recipe, new_size: Tamales? = none) -> Recipe {
   claim if succeeds {
-    result.tamales == first.tamales + second.tamales
-      and result.recipe_tamales == copies_in(result) * result.tamales
+    result.tamales == (new_size else (first.tamales + second.tamales))
+      and result.recipe_tamales % (first.tamales + second.tamales) == 0
   }
 
   // Nothing is lost or added, and no amount moves to another ingredient or kind.
@@ -103,9 +101,10 @@ pub fn combine(first: Recipe, second: Recipe) -> Recipe {
     every ingredient_id: Int {
       every kind: Kind {
         held(result.entries, ingredient_id, kind)
-          == (together(first, second, ingredient_id, kind) * copies_in(result)).ceil_div(
-            first.recipe_tamales * second.recipe_tamales
-          )
+          == (
+            together(first, second, ingredient_id, kind)
+              * (result.recipe_tamales / (first.tamales + second.tamales))
+          ).ceil_div(first.recipe_tamales * second.recipe_tamales)
       }
     }
   }
@@ -124,13 +123,13 @@ pub fn combine(first: Recipe, second: Recipe) -> Recipe {
   // Like entries become one, so they're rounded to base units just once.
   claim if succeeds { has_no_like_entries(result.entries) }
 
-  // The cook is never short, and never has a whole base unit too many.
+  // At the size of both, the cook is never short, and never has a whole base unit too many.
   claim if succeeds {
     every ingredient_id: Int {
       every kind: Kind {
-        amount = (held(result.entries, ingredient_id, kind) * result.tamales).ceil_div(
-          result.recipe_tamales * 1000
-        )
+        amount = (
+          held(result.entries, ingredient_id, kind) * (first.tamales + second.tamales)
+        ).ceil_div(result.recipe_tamales * 1000)
         unit = 1000 * first.recipe_tamales * second.recipe_tamales
         (amount - 1) * unit < together(first, second, ingredient_id, kind) <= amount * unit
       }
@@ -139,7 +138,7 @@ pub fn combine(first: Recipe, second: Recipe) -> Recipe {
 
   // It refuses only what would pass a limit.
   claim if fails {
-    first.tamales + second.tamales > max_tamales or any ingredient_id: Int {
+    (new_size is none and first.tamales + second.tamales > max_tamales) or any ingredient_id: Int {
       any kind: Kind {
         together(first, second, ingredient_id, kind)
           > units.max_amount * 1000 * first.recipe_tamales * second.recipe_tamales
@@ -147,7 +146,8 @@ pub fn combine(first: Recipe, second: Recipe) -> Recipe {
     }
   }
 
-  tamales = Tamales.of(first.tamales + second.tamales) else fail units.too_large()
+  both = first.tamales + second.tamales
+  tamales = Tamales.of(new_size else both) else fail units.too_large()
 
   var totals = Totals()
   add_entries(edit totals, first.entries, first.tamales * second.recipe_tamales)
@@ -156,29 +156,29 @@ pub fn combine(first: Recipe, second: Recipe) -> Recipe {
   prove every key, total in totals { total == together(first, second, key.0, key.1) }
 
   over = first.recipe_tamales * second.recipe_tamales
-  copies = copies_to_write(totals, over, max_recipe_tamales / tamales)
+  copies = copies_to_write(totals, over, max_recipe_tamales / both)
   entries = rounded_entries(totals, copies, over)
 
   prove every ingredient_id: Int {
     every kind: Kind {
-      (held(entries, ingredient_id, kind) * tamales).ceil_div(copies * tamales * 1000)
+      (held(entries, ingredient_id, kind) * both).ceil_div(copies * both * 1000)
         == together(first, second, ingredient_id, kind).ceil_div(1000 * over)
     }
   } by {
-    rounds_once(together(first, second, ingredient_id, kind), over, copies, tamales)
+    rounds_once(together(first, second, ingredient_id, kind), over, copies, both)
   }
 
   prove every ingredient_id: Int {
     every kind: Kind {
       exact = together(first, second, ingredient_id, kind)
       exact * copies % over != 0
-        or held(entries, ingredient_id, kind) * (over * tamales) == exact * (copies * tamales)
+        or held(entries, ingredient_id, kind) * (over * both) == exact * (copies * both)
     }
   } by {
-    rounds_nothing(together(first, second, ingredient_id, kind), over, copies, tamales)
+    rounds_nothing(together(first, second, ingredient_id, kind), over, copies, both)
   }
 
-  Recipe { tamales, recipe_tamales: copies * tamales, entries }
+  Recipe { tamales, recipe_tamales: copies * both, entries }
 }
 
 // By ingredient and kind. They're exact, so they can be far larger than any amount.
