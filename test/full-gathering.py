@@ -2,10 +2,12 @@
 """Fills a gathering to every quota on two copies of the built server, and calls each route.
 
 It does so twice: with every row on one line, and with every recipe entry on a line of its own.
+Postgres plans its statements as if every gathering were small, as it would on a real server.
 """
 import http.client
 import json
 import os
+import statistics
 import subprocess
 import time
 import uuid
@@ -52,6 +54,25 @@ def pieces(name, quantity):
     return {"ingredient": name, "quantity": quantity, "unit": "piece"}
 
 
+def learn_small_gatherings():
+    def add(_):
+        started = call(ADMIN_TOKEN, "POST", "/gatherings", {"name": "Small", "host": "Tía"}, 201)
+        recipe = [pieces(name, 2) for name in ["onion", "husk", "chile"]]
+        for path, body in [
+            ("/batches", {"household": "h", "filling": "f", "tamales": 12, "recipe": recipe}),
+            ("/claims", recipe[0]),
+            ("/purchases", recipe[1]),
+        ]:
+            call(started["token"], "POST", f"/gatherings/{started['id']}{path}", body, 201)
+
+    tables = ["gathering", "relative", "ingredient", "batch", "recipe_entry", "promise", "purchase"]
+    for table in tables:
+        run_sql(f"alter table {table} set (autovacuum_enabled = false)")
+    with ThreadPoolExecutor(4) as pool:
+        list(pool.map(add, range(600)))
+    run_sql(f"analyze {', '.join(tables)}")
+
+
 def fill_and_call(ingredient_count):
     started = call(ADMIN_TOKEN, "POST", "/gatherings", {"name": "Big", "host": "Abuela"}, 201)
     root = f"/gatherings/{started['id']}"
@@ -67,10 +88,17 @@ def fill_and_call(ingredient_count):
             replies = list(pool.map(post, range(count)))
         return replies, lambda: post(count, 409)["code"] == "over_quota"
 
+    times = []
+
+    # A read is sent three times, and its best counts.
     def timed(method, path, body=None, status=200):
-        began = time.monotonic()
-        reply = call(started["token"], method, root + path, body, status)
-        print(f"{ingredient_count} ingredients: {method} {path} {time.monotonic() - began:.2f} s")
+        tries = []
+        for _ in range(3 if method == "GET" else 1):
+            began = time.monotonic()
+            reply = call(started["token"], method, root + path, body, status)
+            tries.append(time.monotonic() - began)
+        print(f"{ingredient_count} ingredients: {method} {path} {min(tries):.2f} s")
+        times.append((method, path, min(tries)))
         return reply
 
     def total(field):
@@ -121,6 +149,12 @@ def fill_and_call(ingredient_count):
     assert timed("GET", "/surplus")["lines"]
     timed("POST", "/conversions", {**pieces(name(0), 1), "weighs": {"quantity": 1, "unit": "g"}})
 
+    # /list reads every row once, so it's the measure of this machine. Work that grows with the
+    # square of the rows takes far longer.
+    once = statistics.median(took for _, path, took in times if path == "/list")
+    limits = {"GET": 0.25 + 5 * once, "POST": 1 + 10 * once}
+    return [(ingredient_count, *each) for each in times if each[2] > limits[each[0]]]
+
 
 servers = []
 try:
@@ -129,8 +163,9 @@ try:
         with open(f"log{copy}", "w") as log:
             servers.append(subprocess.Popen([os.environ["PROGRAM"]], env=settings, stderr=log))
         wait_until_up(copy)
-    fill_and_call(1)
-    fill_and_call(BATCHES * ENTRIES)
+    learn_small_gatherings()
+    too_slow = fill_and_call(1) + fill_and_call(BATCHES * ENTRIES)
+    assert not too_slow, too_slow
 finally:
     for server in servers:
         server.terminate()
