@@ -8,6 +8,7 @@ import server/row
 import server/verbs { Verbs }
 import ./access { Bearer, Host, NewEntry, Relative }
 import ./ingredients { Stated }
+import ./loading
 import ./names { Name }
 import ./quotas { Quota }
 import ./recipes { Entry, Recipe, RecipeTamales, Status, Tamales, Use }
@@ -51,8 +52,6 @@ data Batch is Row {
   recipe_tamales: RecipeTamales,
 }
 
-data NamedUse is Row { ingredient: Text, use: Use }
-
 data EntryView is Json { ingredient: Text, amount: Int, unit: Unit }
 
 data BatchView is Json {
@@ -74,18 +73,16 @@ fn list(me: Relative, edit tx: Tx) -> Menu {
     (id, BatchView { id, household, filling, status, tamales })
   })
 
-  for named in tx.all<NamedUse>("""
-    select ingredient.name as ingredient, batch_id, status, tamales, recipe_tamales,
-      ingredient_id, kind, thousandths
-    from {access.recipe_entries(me)}
-    join {access.batches(me)} on batch.id = batch_id
-    join {access.ingredients(me)} on ingredient.id = ingredient_id
+  known = loading.names(edit tx, me)
+  for use in tx.all<Use>("""
+    select batch_id, status, tamales, recipe_tamales, ingredient_id, kind, thousandths
+    from {access.recipe_entries(me)} join {access.batches(me)} on batch.id = batch_id
     order by recipe_entry.id
     """) {
-    edit view = views.get(named.use.batch_id) else panic("an entry has a batch")
-    measure = named.use.measure()
+    edit view = views.get(use.batch_id) else panic("an entry has a batch")
+    measure = use.measure()
     view.recipe.push(EntryView {
-      ingredient: named.ingredient,
+      ingredient: known[use.ingredient_id].name,
       amount: measure.amount,
       unit: measure.kind.base_unit,
     })
@@ -122,11 +119,12 @@ fn resize(host: Host, edit tx: Tx, id: Int, new: NewSize) -> Repaired {
 
 // Its entries go by their ingredients' main names, so that synonyms are added together.
 fn load_recipe(edit tx: Tx, me: Relative, batch: Batch) -> Recipe {
-  entries = tx.all<Entry>("""
-    select coalesce(ingredient.same_as, ingredient.id) as ingredient_id, kind, thousandths
-    from {access.recipe_entries(me)} join {access.ingredients(me)} on ingredient.id = ingredient_id
-    where batch_id = {batch.id} order by recipe_entry.id
+  known = loading.names(edit tx, me)
+  saved = tx.all<Entry>("""
+    select ingredient_id, kind, thousandths from {access.recipe_entries(me)}
+    where batch_id = {batch.id} order by id
     """)
+  entries = saved.map(entry => Entry { ..entry, ingredient_id: known[entry.ingredient_id].main_id })
   Recipe { tamales: batch.tamales, recipe_tamales: batch.recipe_tamales, entries }
 }
 

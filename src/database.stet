@@ -151,6 +151,14 @@ pub Migrations is db.Schema {
 
     // An older build can't read a recipe that's written for over 100,000 tamales.
     db.step("larger_combined_recipes", "select 1 as larger_combined_recipes"),
+
+    // Postgres may find a promise by any index that starts with its gathering, so that has its id.
+    db.step(
+      "index_promises_by_id",
+      "create index concurrently if not exists promise_by_id on promise (gathering_id, id)",
+    ),
+    db.step("drop_promise_by_ingredient", "drop index concurrently if exists promise_by_ingredient")
+      .ignorable(),
   ]
 }
 

@@ -12,16 +12,23 @@ pub fn ingredient(edit tx: Tx, me: Relative, id: Int) -> Ingredient {
   load(edit tx, me, id).get(id) else panic("the caller has found this ingredient")
 }
 
-fn load(edit tx: Tx, me: Relative, only: Int?) -> Map<Int, Ingredient> {
-  names = tx.all<NameRow>("""
+// Returns every name by its id, or just those of one ingredient. Look names up in this, and don't
+// join them to entries in SQL, where Postgres may compare every pair (test/full-gathering.py).
+pub fn names(edit tx: Tx, me: Relative, only: Int? = none) -> Map<Int, NameRow> {
+  rows = tx.all<NameRow>("""
     select id, name, coalesce(same_as, id) as main_id from {access.ingredients(me)}
     where {only}::bigint is null or coalesce(same_as, id) = {only}
     order by same_as is not null, key
     """)
-  ids = names.map(row => row.id)
+  Map.of(rows, row => (row.id, row))
+}
+
+fn load(edit tx: Tx, me: Relative, only: Int?) -> Map<Int, Ingredient> {
+  found = names(edit tx, me, only)
+  ids = found.keys()
 
   synonyms.join(Rows {
-    names: Map.of(names, row => (row.id, row)),
+    names: found,
     conversions: tx.all<ConversionRow>("""
       select * from {access.conversions(me)} where ingredient_id = any({ids})
       """),
