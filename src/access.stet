@@ -63,8 +63,16 @@ data InGathering { gathering: Int }
 data Membership is Row { id: Int, role: Role }
 
 // Anyone else gets 404. In a change this locks the gathering, so that its changes take turns.
+fn read_membership(
+  edit tx: Tx,
+  by: SignedIn<Bearer>,
+  gathering_id: Int,
+) -> (owned.TenantOf<Gathering>, Membership) {
+  Relatives.admit_in(edit tx, by.owner(), "{gathering_id}", lock: true)
+}
+
 fn let_in(edit tx: Tx, by: SignedIn<Bearer>, gathering_id: Int) -> Relative {
-  (gathering, found) = Relatives.admit_in(edit tx, by.owner(), "{gathering_id}", lock: true)
+  (gathering, found) = read_membership(edit tx, by, gathering_id)
 
   // The token may have been replaced since they signed in. Their row is locked now, so it can't be
   // again before the change commits.
@@ -88,6 +96,11 @@ pub Host is verbs.Caller<Bearer> {
   checks = ["relative", "host"]
   fn admit(take by: SignedIn<Bearer>, given: InGathering, edit tx: Tx) -> Host {
     claim if succeeds { result.relative.role is :host }
+
+    // That role is the one that was read from the database.
+    claim if succeeds {
+      any read_membership(_, _, _) returned saved { saved.1.role is :host }
+    }
 
     relative = let_in(edit tx, by, given.gathering)
     if relative.role is not :host { fail error.forbidden("Only the host can do that.") }
