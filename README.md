@@ -92,6 +92,6 @@ That a line's claims are in order of age is checked on every trim.
 
 ### Only tested
 
-The statements that read and write rows, and the handlers that pass those to the calculations and build the replies, are only tested. That includes which of a line's claims are the buyer's own, and that what's saved is trimmed newest first and no more than it has to be. So are the table of units, matching names, the wording of amounts, the suggestions for a surplus, signing in, who may release a claim, and keeping families apart.
+The statements that read and write rows, and the handlers that pass those to the calculations and build the replies, are only tested. That includes which of a line's claims are the buyer's own, and that what's saved is trimmed newest first and no more than it has to be. So are the table of units, matching names, the wording of amounts, the suggestions for a surplus, signing in, ending a replaced token, who may release a claim, and keeping families apart.
 
-The tests compare `/list`, `/bring`, `/unclaimed`, `/surplus` and each reply's trims with a plain model, over generated steps that use weights, volumes, counts, fractions and conversions. They race relatives against each other and the host, retry a purchase through crashes, and try to break each of the database's rules. They try each route as another family, and check that no reply to that family depends on what's on our list, apart from how many rows it has (see NOTES.md). A script fills a gathering to every quota on the built program.
+The tests compare `/list`, `/bring`, `/unclaimed`, `/surplus` and each reply's trims with a plain model, over generated steps that use weights, volumes, counts, fractions and conversions. They race relatives against each other and the host, replace a token in the middle of each kind of write, time one family's request while another's crowd the server, retry a purchase through crashes, and try to break each of the database's rules. They try each route as another family, and check that no reply to that family depends on what's on our list, apart from how many rows it has (see NOTES.md). A script fills a gathering to every quota on the built program, and checks that its requests take no more than several times as long as reading the list.

@@ -2,7 +2,7 @@ import error
 import keys
 import tasks
 import server/db
-import server/scenarios
+import server/scenarios { move_clock }
 import server/test_db
 import ./scenes { amount_json, start_gathering, trims, with_server }
 
@@ -104,5 +104,24 @@ test "the database refuses to change or delete a purchase" {
     }
 
     expect host.column("bought") == ["onion 4 piece"]
+  })
+}
+
+test "a purchase's key is remembered for a day, and across a new token" {
+  with_server(() => {
+    host = start_gathering()
+    ana = host.invite("Ana")
+    _ = host.plan("pork", 12, ["10 piece onion"])
+    _ = ana.buy("4 piece onion", key: "receipt")
+
+    token = host.post("/relatives/{ana.id}/token").text_at("token")
+    ana_again = scenes.Person { ..ana, client: scenes.with_token("Ana", token) }
+    move_clock(23h)
+    expect ana_again.buy("4 piece onion", key: "receipt").status() == 201
+    expect host.column("bought") == ["onion 4 piece"]
+
+    move_clock(2h)
+    expect ana_again.buy("4 piece onion", key: "receipt").status() == 201
+    expect host.column("bought") == ["onion 8 piece"]
   })
 }
