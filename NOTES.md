@@ -4,13 +4,7 @@
 - **Can a purchase that was typed wrongly be corrected?** The spec says that something bought is never erased, so today it can't be, even by the host. A wild one does lasting harm: once 9,999,999 onions are recorded, saying that an onion weighs 150 g is refused as too large. The alternative is an entry that reverses a purchase, with both kept.
 - **Should a converted line be exact, or in whole milligrams?** The spec says whole base units, so each converted amount is rounded up by itself, and a few milligrams can be left over. If 6 onions weigh 1 kg, buying 6 for three batches of 2 leaves 0.002 g unclaimed. If three relatives have each claimed 2 of one batch's 6, the last is trimmed to 333.332 g, and as a weight that claim no longer follows a corrected conversion. Giving the weight of one piece, in whole milligrams, avoids this for counts. The alternative is to keep fractions of a milligram, and round only what's shown.
 - **Should a purchase go toward the buyer's claim when their lines are only joined later?** Today it doesn't. If Ana and then Beto each claim 300 g of onion, Ana buys 2 pieces, and the host then says that those weigh 300 g, it's Beto's claim that goes, as the newest. Had the conversion come first, it would have been Ana's. Joining names does the same. The alternative is to credit such purchases when the lines join.
-- **Should one relative be limited in what they add?** Today only the gathering is. One relative can use up its 200 batches or 5,000 purchases for good, since canceling frees no place. Nothing limits how often they write, either, and each write with an `Idempotency-Key` stores about 400 bytes for a day. The alternatives are a quota for each relative, and a rate limit.
 - **Is half an onion that's bought a whole one?** Today it is, even with a conversion, so buying a quarter of a 2 kg squash counts as 2 kg. The alternative is to convert before rounding, in recipes too.
-- **May a household change its own batch?** The spec names only the host. So any relative may plan a batch, and only the host cancels, resizes or combines one.
-- **What happens to a claim for more than is left?** It's the newest claim, so it's trimmed at once, and the reply says what it got. If nothing is left, it's refused.
-- **Does a trimmed claim grow back when the need does?** No. Nobody is signed up for more without asking, so the new need is unclaimed.
-- **Which batches "could use" a surplus?** The live ones whose recipes have that ingredient.
-- **May one family learn how busy the others are?** Ids come from counters that all gatherings share, so the gaps between them show how many batches, claims or purchases others have added. They show nothing of what those were, or whose.
 
 ## Rules that must always hold
 1. A line's need is the sum from its live batches, in whole base units.
@@ -24,6 +18,9 @@
 - US units have their kitchen values: a pound is 453.6 g, an ounce 28.35 g, a teaspoon 5 ml and a cup 240 ml.
 - Each recipe entry is scaled to its batch's size, rounded up to a whole base unit, and then converted, which rounds up to a whole milligram. So half an onion in each of two batches is two onions, and one once they're combined.
 - Combining adds like entries exactly, and keeps the fraction, so three thirds of an onion are one onion at any later size. It's kept by writing the recipe for a multiple of the batch. If that would pass 10^8 tamales or the largest amount, as after combining many batches that were resized to odd sizes, the recipe is written for as many as fit, and rounded up to a thousandth of a base unit there.
+- Any relative may plan a batch, and only the host cancels, resizes or combines one, even for its own household.
+- A claim for more than is left is the newest claim, so it's trimmed at once, and the reply says what it got. If nothing is left, it's refused.
+- A trimmed claim doesn't grow back when the need does. Nobody is signed up for more without asking, so the new need is unclaimed.
 - A claim or a purchase of part of a piece is rounded up too.
 - Ingredient names match whatever their case and the spaces around them. The first spelling is shown. A claim or a purchase has to name an ingredient that some recipe has had.
 - A purchase's `Idempotency-Key` is remembered for a day. Sending it again after that records a second purchase.
@@ -34,7 +31,9 @@
 - A conversion can be replaced but not removed. Canceling, combining and joining names can't be undone.
 - Joined names share their conversions. If those disagree, joining is refused until the host corrects one.
 - A recipe can't be edited. Plan the new batch and then cancel the old, and the claims that still fit are kept.
-- `extra_tamales` supposes that the one batch gets all of that surplus, and doesn't look at its other ingredients.
+- The batches that could use a surplus are the live ones whose recipes have that ingredient. `extra_tamales` supposes that the one batch gets all of that surplus, and doesn't look at its other ingredients.
 - Once a token has been replaced, a write that was already under way with it is refused, and saves nothing.
 - Relatives' names have to differ, but only as they're typed, so "Ana" and "ana" can be two people.
 - A gathering has one host, and holds up to 500 relatives, 200 batches (counting canceled and combined ones), 5,000 claims and 5,000 purchases. A new recipe has up to 50 entries, a batch makes up to 100,000 tamales, and no single amount can pass 10^12 base units. A change that would pass one of these is refused whole. For a combine, that includes what the two batches take together before any new size.
+- Those quotas are shared, so one relative can use them up, and canceling frees no place. Nothing limits how often a relative writes.
+- Ids come from counters that all gatherings share, so the gaps between them show how many batches, claims or purchases other families have added. They show nothing of what those were, or whose.

@@ -82,7 +82,7 @@ A relative's handler gets a table's rows only from src/access.stet, and only for
 ### Checked at run time
 
 The database refuses any commit, from any route or program, that would:
-- leave a line with more claimed than is still to be bought. So a route that forgot to trim would fail with 500, and save nothing. It isn't proved that every route trims.
+- leave a line with more claimed than is still to be bought. So a route that forgot to trim would fail with 500, and save nothing.
 - update or delete a purchase
 - make a claim larger in the same kind of unit
 - update a batch that's been canceled or combined
