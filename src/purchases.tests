@@ -125,3 +125,21 @@ test "a purchase's key is remembered for a day, and across a new token" {
     expect host.column("bought") == ["onion 8 piece"]
   })
 }
+
+test "a quarter of a squash is refused, and half a dozen are six" {
+  with_server(() => {
+    host = start_gathering()
+    (ana, beto) = (host.invite("Ana"), host.invite("Beto"))
+    _ = host.plan("squash", 12, ["2 kg squash"])
+    _ = host.convert("1 piece squash", 2_000)
+    _ = beto.promise("1.5 kg squash")
+    before = ["/list", "/bring"].map(path => host.get(path).body)
+
+    refused = ana.buy("0.25 piece squash")
+    expect refused.status() == 400 and refused.text_at("error").contains("weight")
+    expect ["/list", "/bring"].map(path => host.get(path).body) == before
+
+    expect ana.buy("0.5 dozen squash").status() == 201
+    expect host.get("/bring").text_at("relatives.1.bought.0.bought.text") == "6 pieces"
+  })
+}
