@@ -25,7 +25,7 @@ fn record(me: Relative, edit tx: Tx, stated: Stated) -> Created<Recorded> {
   Quota.purchases.check_room(row.required(tx.one<Int>("select count(*) from {purchases}")))
 
   id = ingredients.find(edit tx, me, stated.ingredient)
-  bought = stated.measure()
+  bought = stated.unit.measure_bought(stated.quantity)
   purchase_id = row.required(tx.execute_one<Int>("""
     insert into {purchases} (relative_id, ingredient_id, kind, amount)
     values ({me.id}, {id}, {bought.kind}, {bought.amount}) returning id

@@ -68,6 +68,22 @@ pub fn Unit.measure(self, quantity: Quantity) -> Measure {
   Measure { kind: @kind, amount: @thousandths(quantity).ceil_div(1000) }
 }
 
+pub fn Unit.measure_bought(self, quantity: Quantity) -> Measure {
+  spec stated = quantity.units * @size
+
+  // A purchase counts for just the pieces that the buyer has, and never a whole base unit more.
+  claim if succeeds and @kind is :count { result.amount * 1000 == stated }
+  claim if succeeds {
+    result.kind == @kind and result.amount == stated.ceil_div(1000)
+  }
+
+  claim if fails {
+    stated > max_amount * 1000 or (@kind is :count and stated % 1000 != 0)
+  }
+
+  @measure(quantity)
+}
+
 // Returns `amount * times / over`, rounded up so that nobody comes up short, or none if that's too
 // large.
 pub fn scale(amount: Size, times: Size, over: Size) -> Amount? {
