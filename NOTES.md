@@ -4,7 +4,6 @@
 - **Can a purchase that was typed wrongly be corrected?** The spec says that something bought is never erased, so today it can't be, even by the host. A wild one does lasting harm: once 9,999,999 onions are recorded, saying that an onion weighs 150 g is refused as too large. The alternative is an entry that reverses a purchase, with both kept.
 - **Should a converted line be exact, or in whole milligrams?** The spec says whole base units, so each converted amount is rounded up by itself, and a few milligrams can be left over. If 6 onions weigh 1 kg, buying 6 for three batches of 2 leaves 0.002 g unclaimed. If three relatives have each claimed 2 of one batch's 6, the last is trimmed to 333.332 g, and as a weight that claim no longer follows a corrected conversion. Giving the weight of one piece, in whole milligrams, avoids this for counts. The alternative is to keep fractions of a milligram, and round only what's shown.
 - **Should a purchase go toward the buyer's claim when their lines are only joined later?** Today it doesn't. If Ana and then Beto each claim 300 g of onion, Ana buys 2 pieces, and the host then says that those weigh 300 g, it's Beto's claim that goes, as the newest. Had the conversion come first, it would have been Ana's. Joining names does the same. The alternative is to credit such purchases when the lines join.
-- **Is half an onion that's bought a whole one?** Today it is, even with a conversion, so buying a quarter of a 2 kg squash counts as 2 kg. The alternative is to convert before rounding, in recipes too.
 
 ## Rules that must always hold
 1. A line's need is the sum from its live batches, in whole base units.
@@ -21,7 +20,7 @@
 - Any relative may plan a batch, and only the host cancels, resizes or combines one, even for its own household.
 - A claim for more than is left is the newest claim, so it's trimmed at once, and the reply says what it got. If nothing is left, it's refused.
 - A trimmed claim doesn't grow back when the need does. Nobody is signed up for more without asking, so the new need is unclaimed.
-- A claim or a purchase of part of a piece is rounded up too.
+- A claim for part of a piece is rounded up too. A purchase by count has to be a whole number of pieces, as half a dozen is, or it's refused with 400, and the buyer is told to give its weight.
 - Ingredient names match whatever their case and the spaces around them. The first spelling is shown. A claim or a purchase has to name an ingredient that some recipe has had.
 - A purchase's `Idempotency-Key` is remembered for a day. Sending it again after that records a second purchase.
 - A purchase goes toward the buyer's own claims on that line, oldest first. Any more trims others' claims, and beyond the need it's surplus.

@@ -49,7 +49,7 @@ The admin calls `POST /gatherings` with `name` and `host`, and gets the gatherin
 | `GET /ingredients` | relative | | Their synonyms and conversions |
 | `POST /claims` | relative | an amount | Claims it, or as much of it as is unclaimed |
 | `DELETE /claims/:id` | its maker or the host | | Releases a claim |
-| `POST /purchases` | relative | an amount | Records it for good. It needs an `Idempotency-Key` header |
+| `POST /purchases` | relative | an amount | Records it for good. A count has to be whole pieces. It needs an `Idempotency-Key` header |
 | `GET /list` | relative | | Each line's need, and how much is bought, claimed, unclaimed or surplus |
 | `GET /bring` | relative | | What each relative has bought, and still has to buy |
 | `GET /unclaimed` | relative | | What nobody has claimed |
@@ -69,7 +69,7 @@ These are proved of the calculations, for every input that they answer. They sta
 - **Trimming.** Afterward, a line's claims add up to what they did before or to what's still to be bought, whichever is less. None grows or changes hands, none shrinks while a newer one has anything left, and purchases are left alone.
 - **What a trim saves.** The claims that are picked to be saved are just those that changed. Each comes to exactly its trimmed amount, and a weight is put back in the pieces or the volume that was claimed whenever it can be, but never as more of those than were asked for. This relies on claims being read in order of age.
 - **Claiming.** A new claim gets what it asks for, or all that's unclaimed if that's less.
-- **Buying.** A purchase takes its own amount off the claims that it goes toward, oldest first, or all of them if they're less.
+- **Buying.** A purchase by count is read as just the pieces that were stated, and refused if those aren't whole. A purchase takes its own amount off the claims that it goes toward, oldest first, or all of them if they're less.
 - **Combining.** The new batch has the size that the host gave, or else makes as many tamales as both did. To make that total, its recipe takes what they took together of each ingredient and kind, and is never short or a whole base unit over. Nothing is rounded at all if the sizes that the two recipes were written for, multiplied by each other and by that total, come to 10^8 or less, and a recipe for that many would pass no limit. That it's exact beyond that, as when a third batch is taken in, is only tested.
 - **Joining names.** An ingredient has every recipe entry, claim and purchase that's under any of its names, in order, and no others. Joining is refused just when the two names' conversions differ. Otherwise the joined ingredient has the conversions of both and no others, and nothing that had a weight changes it.
 - **Limits.** Working out the lines or a combined recipe is refused only for an amount or a size that's past its limit.

@@ -136,7 +136,10 @@ fn act(edit model: Model, family: [Person], action: Action) {
     }
     :buy(who, bought) => {
       reply = family[who].buy(bought.words())
-      expect reply.status() == 201
+      is_allowed = bought.scoop.way is not :counted or bought.thousandths().amount % 1000 == 0
+      expect_status(reply, is_allowed, 201, 400)
+      if not is_allowed { return }
+
       model.buy(Receipt { id: reply.int_at("id"), who: family[who].id, stuff: bought.stuff() })
       expect_same_amount(model, bought.stuff(), reply)
       expect_trims(edit model, reply)
@@ -197,6 +200,7 @@ test "the server agrees with the model through a busy day" {
   set_time_limit(5m)
   compare_with_model([
     :buy(1, some_of(:half, :piece, :onion)),
+    :buy(1, some_of(:one, :piece, :onion)),
     :convert(some_of(:three, :piece, :onion), :generous, :oz),
     :convert(some_of(:third, :cup, :cebolla), :two, :oz),
     :buy(2, some_of(:third, :oz, :onion)),

@@ -21,11 +21,11 @@ data Recorded is Json { id: Int, amount: Int, unit: Unit, trimmed: List<Trim> }
 
 // It needs no claim and no need, since the menu may have changed while the buyer was in the store.
 fn record(me: Relative, edit tx: Tx, stated: Stated) -> Created<Recorded> {
+  bought = stated.unit.measure_bought(stated.quantity)
   (purchases, promises) = (access.purchases(me), access.promises(me))
   Quota.purchases.check_room(row.required(tx.one<Int>("select count(*) from {purchases}")))
 
   id = ingredients.find(edit tx, me, stated.ingredient)
-  bought = stated.unit.measure_bought(stated.quantity)
   purchase_id = row.required(tx.execute_one<Int>("""
     insert into {purchases} (relative_id, ingredient_id, kind, amount)
     values ({me.id}, {id}, {bought.kind}, {bought.amount}) returning id

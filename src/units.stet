@@ -81,6 +81,13 @@ pub fn Unit.measure_bought(self, quantity: Quantity) -> Measure {
     stated > max_amount * 1000 or (@kind is :count and stated % 1000 != 0)
   }
 
+  if @kind is :count and @thousandths(quantity) % 1000 != 0 {
+    fail error.bad_request(
+      "That isn't a whole number of pieces. Give its weight instead.",
+      code: "part_of_a_piece",
+    )
+  }
+
   @measure(quantity)
 }
 
