@@ -143,3 +143,50 @@ test "a quarter of a squash is refused, and half a dozen are six" {
     expect host.get("/bring").text_at("relatives.1.bought.0.bought.text") == "6 pieces"
   })
 }
+
+test "a mistyped purchase is voided, and what it had covered is unclaimed" {
+  with_server(() => {
+    host = start_gathering()
+    (ana, beto) = (host.invite("Ana"), host.invite("Beto"))
+    _ = host.plan("pork", 12, ["10 lb masa"])
+    anas = ana.promise("5 lb masa").int_at("id")
+    _ = beto.promise("5 lb masa")
+    typo = beto.buy("50 lb masa")
+    id = typo.int_at("id")
+    expect trims(typo) == [(anas, 0)]
+
+    expect ana.void(id).status() == 403
+    voided = beto.void(id)
+    expect voided.status() == 200 and trims(voided) == []
+    expect ["bought", "claimed", "unclaimed"].flat_map(field => host.column(field))
+      == ["masa 0 mg", "masa 0 mg", "masa 4536000 mg"]
+    expect host.get("/surplus").int_at("lines.size") == 0
+
+    bring = ana.get("/bring")
+    expect bring.text_at("relatives.2.bought.0.bought.text") == "22.68 kg (50 lb)"
+    expect bring.int_at("relatives.2.bought.0.voided_by") == beto.id
+
+    expect [beto, host, ana].map(person => person.void(id).status()) == [409, 409, 403]
+    expect host.void(id + 1).status() == 404
+      and start_gathering("Neighbor").void(id).status() == 404
+    _ = beto.buy("5 lb masa")
+    expect host.column("unclaimed") == ["masa 2268000 mg"]
+  })
+}
+
+test "a wild purchase that the host has voided doesn't stand in a conversion's way" {
+  with_server(() => {
+    host = start_gathering()
+    _ = host.plan("pork", 12, ["2 piece onion"])
+    id = host.invite("Ana").buy("9999999 piece onion").int_at("id")
+    expect host.convert("1 piece onion", 150).text_at("code") == "too_large"
+
+    expect host.void(id).status() == 200
+    expect host.convert("1 piece onion", 150).status() == 200
+    expect host.column("need") == ["onion 300000 mg"] and host.column("bought") == ["onion 0 mg"]
+
+    bring = host.get("/bring")
+    expect bring.int_at("relatives.1.bought.0.bought.amount") == 9_999_999
+    expect bring.int_at("relatives.1.bought.0.voided_by") == host.id
+  })
+}

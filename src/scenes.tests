@@ -110,6 +110,8 @@ pub fn Person.buy(self, amount: Str, key: Str? = none) -> Reply {
     .post("{@gathering}/purchases", amount_json(amount))
 }
 
+pub fn Person.void(self, purchase_id: Int) -> Reply { @post("/purchases/{purchase_id}/void") }
+
 // Says that an amount, such as "1 piece onion", weighs so many grams.
 pub fn Person.convert(self, amount: Str, grams: Int) -> Reply { @weigh(amount, "{grams}", "g") }
 
