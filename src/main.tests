@@ -50,6 +50,7 @@ type Action =
   | promise(Member, Some)
   | release(Member, Pick)
   | buy(Member, Some)
+  | void(Member, Pick)
   | convert(Some, Portion, Heft)
   | declare_same(Word, Word)
 
@@ -144,6 +145,15 @@ fn act(edit model: Model, family: [Person], action: Action) {
       expect_same_amount(model, bought.stuff(), reply)
       expect_trims(edit model, reply)
     }
+    :void(who, pick) => if not model.receipts.is_empty() {
+      edit receipt = model.receipts[pick % model.receipts.size]
+      may_void = who == 0 or family[who].id == receipt.who
+      is_allowed = may_void and receipt.voided_by is none
+      reply = family[who].void(receipt.id)
+      expect_status(reply, is_allowed, refusal: if may_void { 409 } else { 403 })
+      if is_allowed { receipt.voided_by = family[who].id }
+      expect_trims(edit model, reply)
+    }
     :convert(measured, portion, heft) => {
       weight = some_of(portion, heft, measured.word)
       is_allowed = measured.scoop.way is not :weighed
@@ -219,6 +229,11 @@ test "the server agrees with the model through a busy day" {
     :release(0, 1),
     :promise(0, some_of(:five, :dozen, :cebolla)),
     :buy(1, some_of(:five, :cup, :lard)),
+    :void(2, 3),
+    :void(1, 3),
+    :void(0, 3),
+    :promise(2, some_of(:five, :cup, :lard)),
+    :void(0, 0),
     :combine(2, 1, 5),
     :buy(2, some_of(:one, :dozen, :lard)),
     :cancel(2),

@@ -14,7 +14,7 @@ pub data Stuff { word: Word, way: Way, amount: Int }
 // The recipe's amounts are in thousandths.
 pub data Pot { id: Int, is_live: Bool = true, size: Int, recipe_size: Int, recipe: List<Stuff> }
 pub data Pledge { id: Int, who: Int, asked: Stuff, left: Stuff, is_trimmed: Bool = false }
-pub data Receipt { id: Int, who: Int, stuff: Stuff }
+pub data Receipt { id: Int, who: Int, stuff: Stuff, voided_by: Int? = none }
 
 // So many thousandths of a piece or a microliter weigh so many thousandths of a milligram.
 pub data Rate { measured: Int, weight: Int }
@@ -72,7 +72,8 @@ pub fn Model.shares(self, pot: Pot, line: Stuff) -> List<Int> {
 }
 
 pub fn Model.need(self, line: Stuff) -> Int { @pots.sum(pot => @shares(pot, line).sum()) }
-pub fn Model.bought(self, line: Stuff) -> Int { @total(@receipts.map(each => each.stuff), line) }
+pub fn Model.standing(self) -> List<Receipt> { @receipts.filter(each => each.voided_by is none) }
+pub fn Model.bought(self, line: Stuff) -> Int { @total(@standing().map(each => each.stuff), line) }
 pub fn Model.claimed(self, line: Stuff) -> Int { @total(@pledges.map(each => each.left), line) }
 pub fn Model.spare(self, line: Stuff) -> Int { @need(line) - @bought(line) - @claimed(line) }
 

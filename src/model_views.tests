@@ -66,7 +66,7 @@ fn expect_same_list(model: Model, reply: Reply) {
         relative_id: each.who,
         amount: model.on_list(each.left).amount,
       }),
-    purchases: model.receipts.filter(each => model.is_on(each.stuff, line)).map(each => Part {
+    purchases: model.standing().filter(each => model.is_on(each.stuff, line)).map(each => Part {
       id: each.id,
       relative_id: each.who,
       amount: model.on_list(each.stuff).amount,
@@ -75,7 +75,7 @@ fn expect_same_list(model: Model, reply: Reply) {
 }
 
 data ToBuy is Json { claim_id: Int, ingredient: Text, left: Sized, asked: Sized, is_trimmed: Bool }
-data Bought is Json { purchase_id: Int, ingredient: Text, bought: Sized }
+data Bought is Json { purchase_id: Int, ingredient: Text, bought: Sized, voided_by: Int? }
 data Bringer is Json { id: Int, to_buy: List<ToBuy>, bought: List<Bought> }
 data Bringers is Json { relatives: List<Bringer> }
 
@@ -98,6 +98,7 @@ fn expect_same_bring(model: Model, family: [Person], reply: Reply) {
         purchase_id: each.id,
         ingredient: model.main_word(each.stuff.word).name,
         bought: sized(each.stuff),
+        voided_by: each.voided_by,
       })
       .sorted_by(each => each.ingredient[..]),
   })
