@@ -1,13 +1,12 @@
 # Notes
 
 ## Open questions about the spec
-- **Can a purchase that was typed wrongly be corrected?** The spec says that something bought is never erased, so today it can't be, even by the host. A wild one does lasting harm: once 9,999,999 onions are recorded, saying that an onion weighs 150 g is refused as too large. The alternative is an entry that reverses a purchase, with both kept.
 - **Should a converted line be exact, or in whole milligrams?** The spec says whole base units, so each converted amount is rounded up by itself, and a few milligrams can be left over. If 6 onions weigh 1 kg, buying 6 for three batches of 2 leaves 0.002 g unclaimed. If three relatives have each claimed 2 of one batch's 6, the last is trimmed to 333.332 g, and as a weight that claim no longer follows a corrected conversion. Giving the weight of one piece, in whole milligrams, avoids this for counts. The alternative is to keep fractions of a milligram, and round only what's shown.
 - **Should a purchase go toward the buyer's claim when their lines are only joined later?** Today it doesn't. If Ana and then Beto each claim 300 g of onion, Ana buys 2 pieces, and the host then says that those weigh 300 g, it's Beto's claim that goes, as the newest. Had the conversion come first, it would have been Ana's. Joining names does the same. The alternative is to credit such purchases when the lines join.
 
 ## Rules that must always hold
 1. A line's need is the sum from its live batches, in whole base units.
-2. Something that I've bought is never erased.
+2. Something that I've bought is never erased, even when it's voided.
 3. I'm never left promising to buy something that isn't needed, and my claim is never trimmed by more than it has to be.
 4. The newest unbought claims shrink first.
 5. Weights, volumes and counts are never combined without a conversion that was supplied for that ingredient.
@@ -24,10 +23,11 @@
 - Ingredient names match whatever their case and the spaces around them. The first spelling is shown. A claim or a purchase has to name an ingredient that some recipe has had.
 - A purchase's `Idempotency-Key` is remembered for a day. Sending it again after that records a second purchase.
 - A purchase goes toward the buyer's own claims on that line, oldest first. Any more trims others' claims, and beyond the need it's surplus.
+- A voided purchase stays in `/bring` under its buyer, with its amount and `voided_by`, and keeps its place in the quota. It counts nowhere else: not on a line, toward a claim, or against a conversion's limit. No claim grows back, so what's needed again is unclaimed.
 - A purchase in a kind of unit that has no conversion is kept on a line of its own, as surplus, until there is one.
 - A claim stays in the pieces or the volume that it was made in, so it follows a corrected conversion. If what's left of it isn't a whole number of those base units, it becomes a weight. A later trim puts it back if it can, but never as more than was asked for.
 - A claim that's trimmed to nothing is shown in `/bring` until it's released. One that's fully bought is replaced there by its purchase.
-- A conversion can be replaced but not removed. Canceling, combining and joining names can't be undone.
+- A conversion can be replaced but not removed. Canceling, combining, joining names and voiding can't be undone.
 - Joined names share their conversions. If those disagree, joining is refused until the host corrects one.
 - A recipe can't be edited. Plan the new batch and then cancel the old, and the claims that still fit are kept.
 - The batches that could use a surplus are the live ones whose recipes have that ingredient. `extra_tamales` supposes that the one batch gets all of that surplus, and doesn't look at its other ingredients.

@@ -49,13 +49,14 @@ The admin calls `POST /gatherings` with `name` and `host`, and gets the gatherin
 | `GET /ingredients` | relative | | Their synonyms and conversions |
 | `POST /claims` | relative | an amount | Claims it, or as much of it as is unclaimed |
 | `DELETE /claims/:id` | its maker or the host | | Releases a claim |
-| `POST /purchases` | relative | an amount | Records it for good. A count has to be whole pieces. It needs an `Idempotency-Key` header |
+| `POST /purchases` | relative | an amount | Records it. A count has to be whole pieces. It needs an `Idempotency-Key` header |
+| `POST /purchases/:id/void` | its buyer or the host | | Voids it for good, or answers 409 if it's void already. It stays in `/bring`, with `voided_by` |
 | `GET /list` | relative | | Each line's need, and how much is bought, claimed, unclaimed or surplus |
 | `GET /bring` | relative | | What each relative has bought, and still has to buy |
 | `GET /unclaimed` | relative | | What nobody has claimed |
 | `GET /surplus` | relative | | What's spare, and which batches could use it |
 
-An amount is an `ingredient`, a `quantity` with up to three decimal places, and a `unit`: `mg`, `g`, `kg`, `oz`, `lb`, `ul`, `ml`, `l`, `tsp`, `tbsp`, `fl_oz`, `cup`, `pint`, `quart`, `gallon`, `piece` or `dozen`. Replies give amounts in whole base units, which are `mg`, `ul` (microliters) and `piece`. A purchase, and each of the host's changes to batches or ingredients, replies with the claims that it `trimmed`. An error is JSON, with an `error` and often a `code`.
+An amount is an `ingredient`, a `quantity` with up to three decimal places, and a `unit`: `mg`, `g`, `kg`, `oz`, `lb`, `ul`, `ml`, `l`, `tsp`, `tbsp`, `fl_oz`, `cup`, `pint`, `quart`, `gallon`, `piece` or `dozen`. Replies give amounts in whole base units, which are `mg`, `ul` (microliters) and `piece`. Recording or voiding a purchase, and each of the host's changes to batches or ingredients, replies with the claims that it `trimmed`. An error is JSON, with an `error` and often a `code`.
 
 ## What's proved, and what isn't
 
@@ -65,7 +66,7 @@ These are proved of the calculations, for every input that they answer. They sta
 
 - **Needs.** A line's need is the sum from its live batches. Each recipe entry is scaled and rounded up to a whole base unit, so it's never short.
 - **Kinds.** A count or a volume adds to a line of weights only by that ingredient's conversion, and otherwise stays on its own line.
-- **Lines.** No line is listed twice, and none is left out that has something needed, bought or claimed. Each purchase and claim is on its line with its id, its owner and its place in the order, whatever has become of the batches. What's unclaimed or surplus is just what those leave.
+- **Lines.** No line is listed twice, and none is left out that has something needed, bought or claimed. Each purchase and claim is on its line with its id, its owner and its place in the order, whatever has become of the batches. A voided purchase is on no line, and can't make one too large. What's unclaimed or surplus is just what those leave.
 - **Trimming.** Afterward, a line's claims add up to what they did before or to what's still to be bought, whichever is less. None grows or changes hands, none shrinks while a newer one has anything left, and purchases are left alone.
 - **What a trim saves.** The claims that are picked to be saved are just those that changed. Each comes to exactly its trimmed amount, and a weight is put back in the pieces or the volume that was claimed whenever it can be, but never as more of those than were asked for. This relies on claims being read in order of age.
 - **Claiming.** A new claim gets what it asks for, or all that's unclaimed if that's less.
@@ -83,7 +84,8 @@ A relative's handler gets a table's rows only from src/access.stet, and only for
 
 The database refuses any commit, from any route or program, that would:
 - leave a line with more claimed than is still to be bought. So a route that forgot to trim would fail with 500, and save nothing.
-- update or delete a purchase
+- delete a purchase, or change who bought how much of what
+- change a purchase that's void
 - make a claim larger in the same kind of unit
 - update a batch that's been canceled or combined
 - make a synonym of a synonym, or leave a conversion on one
@@ -92,6 +94,6 @@ That a line's claims are in order of age is checked on every trim.
 
 ### Only tested
 
-The statements that read and write rows, and the handlers that pass those to the calculations and build the replies, are only tested. That includes which of a line's claims are the buyer's own, and that what's saved is trimmed newest first and no more than it has to be. So are the table of units, matching names, the wording of amounts, the suggestions for a surplus, signing in, ending a replaced token, who may release a claim, and keeping families apart.
+The statements that read and write rows, and the handlers that pass those to the calculations and build the replies, are only tested. That includes which of a line's claims are the buyer's own, and that what's saved is trimmed newest first and no more than it has to be. So are the table of units, matching names, the wording of amounts, the suggestions for a surplus, signing in, ending a replaced token, who may release a claim or void a purchase, and keeping families apart.
 
 The tests compare `/list`, `/bring`, `/unclaimed`, `/surplus` and each reply's trims with a plain model, over generated steps that use weights, volumes, counts, fractions and conversions. They race relatives against each other and the host, replace a token in the middle of each kind of write, time one family's request while another's crowd the server, retry a purchase through crashes, and try to break each of the database's rules. They try each route as another family, and check that no reply to that family depends on what's on our list, apart from how many rows it has (see NOTES.md). A script fills a gathering to every quota on the built program, and checks that its requests take no more than several times as long as reading the list.

@@ -159,6 +159,28 @@ pub Migrations is db.Schema {
     ),
     db.step("drop_promise_by_ingredient", "drop index concurrently if exists promise_by_ingredient")
       .ignorable(),
+
+    // An older build would count voided purchases, so it must not start.
+    db.step(
+      "add_voided_by",
+      """
+        alter table purchase
+          add column voided_by bigint,
+          add foreign key (gathering_id, voided_by) references relative (gathering_id, id)
+        """,
+    ).block_rollback(),
+    db_rules.on_update(
+      "purchase_stays_as_recorded",
+      "purchase",
+      """
+        (new.id, new.gathering_id, new.relative_id, new.ingredient_id, new.kind, new.amount)
+          = (old.id, old.gathering_id, old.relative_id, old.ingredient_id, old.kind, old.amount)
+        """,
+    ),
+    db_rules.on_update("voiding_is_final", "purchase", "old.voided_by is null"),
+    db_rules.drop("purchase_is_never_changed"),
+    db_rules.always("promises_fit_the_need", "gathering", promises_fit_the_need),
+    db_rules.drop("promises_fit"),
   ]
 }
 
@@ -169,6 +191,42 @@ pub Migrations is db.Schema {
 // The joins are full because Postgres never runs those as nested loops. It would choose such loops
 // after seeing many small gatherings, and a large one then couldn't commit in time. A row that has
 // no match gets a null amount, which the sums skip.
+const promises_fit_the_need: Literal = """
+  not exists (
+    select 1
+    from (
+      select entry.ingredient_id, entry.kind, 'needed' as side,
+        div(entry.thousandths::numeric * live.tamales - 1, live.recipe_tamales * 1000) + 1 as amount
+      from (
+        select batch_id, ingredient_id, kind, thousandths
+        from recipe_entry where gathering_id = gathering.id
+      ) entry
+      full join (
+        select id, tamales, recipe_tamales
+        from batch where gathering_id = gathering.id and status = 'live'
+      ) live on live.id = entry.batch_id
+      union all
+      select ingredient_id, kind, 'bought', amount
+      from purchase where gathering_id = gathering.id and voided_by is null
+      union all
+      select ingredient_id, kind, 'promised', amount from promise where gathering_id = gathering.id
+    ) part
+    full join (
+      select id, coalesce(same_as, id) as main_id from ingredient where gathering_id = gathering.id
+    ) name on name.id = part.ingredient_id
+    full join (
+      select ingredient_id, kind, measured, weight from conversion where gathering_id = gathering.id
+    ) ratio on ratio.ingredient_id = name.main_id and ratio.kind = part.kind
+    cross join lateral (
+      select coalesce(
+        div(part.amount * ratio.weight + ratio.measured - 1, ratio.measured), part.amount) as amount
+    ) on_line
+    group by name.main_id, case when ratio.kind is null then part.kind else 'weight' end
+    having sum(on_line.amount) filter (where part.side = 'promised') > greatest(
+      sum(case part.side when 'needed' then on_line.amount when 'bought' then -on_line.amount end), 0))
+  """
+
+// The rule that `promises_fit_the_need` replaced. Its migration has run, so it can't be edited.
 const promises_fit: Literal = """
   not exists (
     select 1

@@ -114,3 +114,17 @@ test "the database refuses a chain of synonyms, or a conversion that's left on o
     expect_refused("update ingredient set same_as = 2 where id = 3", "conversion_is_of_main_name")
   })
 }
+
+test "the database doesn't count a voided purchase, or let it come back or go" {
+  with_server(() => {
+    host = start_gathering()
+    _ = host.plan("pork", 12, ["9 piece onion"])
+    id = host.buy("9 piece onion").int_at("id")
+    expect_refused("update purchase set voided_by = 1, amount = 1", "purchase_stays_as_recorded")
+
+    _ = host.void(id)
+    expect_refused("update purchase set voided_by = null", "voiding_is_final")
+    expect_refused("delete from purchase", "purchase_is_never_erased")
+    send(add_promise(1, "count", 9))
+  })
+}

@@ -78,6 +78,7 @@ table Write    | method: Str | path: Str            | body: Str {
   promise      | "POST"      | "/claims"            | `{"ingredient":"onion","quantity":1,"unit":"piece"}`
   release      | "DELETE"    | "/claims/1"          | "    "
   buy          | "POST"      | "/purchases"         | `{"ingredient":"onion","quantity":1,"unit":"piece"}`
+  void         | "POST"      | "/purchases/1/void"  | "    "
 }
 
 fn Write.send(self, sender: scenes.Person) -> Reply {
@@ -93,6 +94,7 @@ test "a write that's under way is saved just if its own token hasn't been replac
     ana = host.invite("Ana")
     for name in ["onion", "cebolla"] { _ = host.plan("pork", 12, ["4 piece {name}"]) }
     _ = ana.promise("1 piece onion")
+    _ = ana.buy("1 piece cebolla")
 
     (reply, _) = tasks.all(
       () => write.send(host.slowly(1s)),

@@ -258,6 +258,7 @@ fn set_up_family(name: Str) -> Customer {
   _ = host.promise("1 tsp {onion}")
   _ = cousin.promise("1 piece {onion}")
   _ = cousin.buy("9 kg {name}'s masa")
+  _ = cousin.void(cousin.buy("90 kg {name}'s masa").int_at("id"))
 
   Customer {
     people: [host.client, cousin.client],
@@ -312,6 +313,7 @@ test "no reply to another family depends on what's on our list" {
     _ = theirs.invite("Ana")
     _ = theirs.promise("9 piece onion")
     _ = theirs.buy("1 piece onion")
+    for id in 1..=2 { _ = theirs.void(id) }
     _ = theirs.resize(1, 6)
     _ = theirs.resize(2, 6)
     _ = theirs.try_plan("rajas", 12, ["1 g saffron", "1 g achiote"])

@@ -1,4 +1,6 @@
-// Relatives record what they've bought. The database refuses to change or delete a purchase.
+// Relatives record what they've bought. A mistaken purchase can be voided, but the database refuses
+// to rewrite or delete one.
+import error
 import json { Json }
 import server/db { Tx }
 import server/http { Created }
@@ -9,12 +11,15 @@ import ./ingredients { Stated }
 import ./lines
 import ./loading
 import ./quotas { Quota }
-import ./repair { Trim }
+import ./repair { Repaired, Trim }
+import ./shopping { Purchase }
 import ./units { Unit }
 
-// A purchase that was recorded twice couldn't be taken back, so each needs an idempotency key.
+// Voiding a purchase that was recorded twice wouldn't restore the claims that it had trimmed, so
+// each needs an idempotency key.
 pub fn add_routes(edit router: http.Router<Bearer>) {
   router.change("POST /gatherings/:gathering/purchases", record, key: :required)
+  router.change("POST /gatherings/:gathering/purchases/:id/void", void)
 }
 
 data Recorded is Json { id: Int, amount: Int, unit: Unit, trimmed: List<Trim> }
@@ -52,4 +57,19 @@ fn record(me: Relative, edit tx: Tx, stated: Stated) -> Created<Recorded> {
     unit: line.kind.base_unit,
     trimmed: repair.run(edit tx, me).trimmed,
   })
+}
+
+fn void(me: Relative, edit tx: Tx, id: Int) -> Repaired {
+  purchases = access.purchases(me)
+  purchase = error.found(tx.find<Purchase>(purchases, id))
+  if not me.may_act_for(purchase.relative_id) {
+    fail error.forbidden("That's someone else's purchase.")
+  }
+
+  if purchase.voided_by is not none {
+    fail error.conflict("That purchase is already void.", code: "already_void")
+  }
+
+  tx.must_change("update {purchases} set voided_by = {me.id} where id = {id}")
+  repair.run(edit tx, me)
 }

@@ -190,3 +190,18 @@ test "a wild purchase that the host has voided doesn't stand in a conversion's w
     expect bring.int_at("relatives.1.bought.0.voided_by") == host.id
   })
 }
+
+test "a purchase that the buyer and the host void at once is voided by one of them" {
+  set_time_limit(5m)
+  with_server(() => {
+    host = start_gathering()
+    family = [host, host.invite("Ana")]
+    _ = host.plan("pork", 12, ["10 piece onion"])
+    id = family[1].buy("4 piece onion").int_at("id")
+
+    statuses = simulate(only: [], () => tasks.map(family, person => person.void(id).status()))
+    expect statuses.sorted() == [200, 409]
+    expect host.get("/bring").int_at("relatives.1.bought.0.voided_by")
+      == family[if statuses[0] == 200 { 0 } else { 1 }].id
+  })
+}

@@ -20,12 +20,14 @@ pub data Promise is Row {
 
 fn Promise.asked(self) -> Measure { Measure { kind: @asked_kind, amount: @asked_amount } }
 
+// One that's voided is kept, but is on no line.
 pub data Purchase is Row {
   id: Int,
   relative_id: Int,
   ingredient_id: Int,
   kind: Kind,
   amount: Amount,
+  voided_by: Int? = none,
 }
 
 // Its promises are in the order of their ids.
@@ -69,20 +71,19 @@ spec fn has_promises(line: Line, known: Conversions, promises: [Promise]) -> Boo
       )
 }
 
-// The same goes for purchases, whatever has become of the batches.
+spec fn exact_bought(known: Conversions, purchase: Purchase, kind: Kind) -> Int {
+  if purchase.voided_by is not none { return 0 }
+  exact_on_line(known, purchase.kind, purchase.amount, kind)
+}
+
+// The same goes for the purchases that aren't void, whatever has become of the batches.
 spec fn has_purchases(line: Line, known: Conversions, purchases: [Purchase]) -> Bool {
   line.purchases.sum(part => part.amount)
-      == purchases.sum(each => exact_on_line(known, each.kind, each.amount, line.kind))
+      == purchases.sum(each => exact_bought(known, each, line.kind))
     and listed(line.purchases)
       == purchases
-        .filter(each => goes_on(known, each.kind, line.kind))
-        .map(
-          each => (
-            each.id,
-            each.relative_id,
-            exact_on_line(known, each.kind, each.amount, line.kind),
-          )
-        )
+        .filter(each => each.voided_by is none and goes_on(known, each.kind, line.kind))
+        .map(each => (each.id, each.relative_id, exact_bought(known, each, line.kind)))
 }
 
 spec fn is_line_of(ingredient: Ingredient, line: Line) -> Bool {
@@ -100,9 +101,7 @@ spec fn has_too_much(ingredient: Ingredient, kind: Kind) -> Bool {
     or ingredient.promises.any(
       each => exact_on_line(known, each.kind, each.amount, kind) > units.max_amount
     )
-    or ingredient.purchases.any(
-      each => exact_on_line(known, each.kind, each.amount, kind) > units.max_amount
-    )
+    or ingredient.purchases.any(each => exact_bought(known, each, kind) > units.max_amount)
 }
 
 pub fn Ingredient.line(self, kind: Kind) -> Line {
@@ -128,7 +127,7 @@ pub fn Ingredient.line(self, kind: Kind) -> Line {
   }
 
   for purchase in @purchases {
-    if @conversions.line_kind(purchase.kind) != kind { continue }
+    if purchase.voided_by is not none or @conversions.line_kind(purchase.kind) != kind { continue }
     amount = @conversions.convert(purchase.kind, purchase.amount)
     line.purchases.push(Part { id: purchase.id, relative_id: purchase.relative_id, amount })
   }
@@ -194,7 +193,8 @@ pub fn Ingredient.lines(self) -> List<Line> {
 
   claim if succeeds {
     every purchase in @purchases {
-      any line in result { goes_on(@conversions, purchase.kind, line.kind) }
+      purchase.voided_by is not none
+        or any line in result { goes_on(@conversions, purchase.kind, line.kind) }
     }
   }
 

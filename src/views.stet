@@ -64,7 +64,7 @@ fn sized(kind: Kind, amount: Int) -> Sized {
 }
 
 data ToBuy is Json { claim_id: Int, ingredient: Text, left: Sized, asked: Sized, is_trimmed: Bool }
-data Bought is Json { purchase_id: Int, ingredient: Text, bought: Sized }
+data Bought is Json { purchase_id: Int, ingredient: Text, bought: Sized, voided_by: Int? }
 data Bringer is Json { id: Int, name: Text, to_buy: List<ToBuy> = [], bought: List<Bought> = [] }
 data Bringers is Json { relatives: List<Bringer> }
 data RelativeRow is Row { id: Int, name: Text }
@@ -90,6 +90,7 @@ fn what_to_bring(me: Relative, edit tx: Tx) -> Bringers {
         purchase_id: purchase.id,
         ingredient: ingredient.name,
         bought: sized(purchase.kind, purchase.amount),
+        voided_by: purchase.voided_by,
       })
     }
   }

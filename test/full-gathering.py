@@ -130,10 +130,13 @@ def fill_and_call(ingredient_count):
     timed("POST", "/claims", pieces(name(1), 1), 201)
     assert timed("POST", "/claims", pieces(name(1), 1), 409)["code"] == "over_quota"
     fill("/purchases", 8, lambda _: pieces(name(0), 1))
-    timed("POST", "/purchases", pieces(name(1), 1), 201)
+    last = timed("POST", "/purchases", pieces(name(1), 1), 201)
+
+    # A voided purchase keeps its place in the quota.
+    timed("POST", f"/purchases/{last['id']}/void")
     assert timed("POST", "/purchases", pieces(name(1), 1), 409)["code"] == "over_quota"
 
-    bought = (PURCHASES - 9) * 3 + 9
+    bought = (PURCHASES - 9) * 3 + 8
     assert total("need") == BATCHES * ENTRIES * 10 and total("bought") == bought
     for path in ["", "/batches", "/ingredients", "/bring", "/unclaimed"]:
         timed("GET", path)
