@@ -91,6 +91,20 @@ pub fn Person.column(self, field: Str) -> List<Text> {
   })
 }
 
+// Returns what's left of each claim in /bring, as in "Ana: 2 piece onion".
+pub fn Person.to_buy(self) -> List<Text> {
+  var found = List<Text>()
+  bring = json.parse(@get("/bring").body)
+  for relative in bring.at("relatives").items() {
+    for entry in relative.at("to_buy").items() {
+      left = "{entry.at("left").at("amount").int()} {entry.at("left").at("unit").text()}"
+      found.push("{relative.at("name").text()}: {left} {entry.at("ingredient").text()}")
+    }
+  }
+
+  found
+}
+
 pub fn Person.promise(self, amount: Str) -> Reply { @post("/claims", amount_json(amount)) }
 
 pub fn Person.resize(self, batch_id: Int, tamales: Int) -> Reply {
