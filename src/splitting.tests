@@ -53,3 +53,90 @@ test "four tablespoons meet three batches of a tablespoon and a teaspoon" {
     expect_no_crumbs(host)
   })
 }
+
+table Base | unit: Str {
+  weight   | "mg"
+  volume   | "ul"
+  count    | "piece"
+}
+
+type Third = Int where 0 <= it <= 2
+type Little = Int where 1 <= it <= 100
+
+// Some onion, the batch that takes it, and the relative who claims and buys it.
+data Lot { base: Base, amount: Little, batch: Third, relative: Third }
+type Lots = List<Lot> where 1 <= it.size <= 8
+
+// At the heaviest, all of the lots together are within the limit on an amount.
+type Measured = Int where 1 <= it <= 1_000_000_000_000
+type Milligrams = Int where 1 <= it <= 1_000_000_000
+data Weighing { measured: Measured, milligrams: Milligrams }
+
+// Returns the total of each kind that the lots have, as a request would state it.
+fn totals(lots: [Lot]) -> List<Text> {
+  lots
+    .group_by(lot => lot.base.unit)
+    .map((unit, same) => "{same.sum(lot => lot.amount)} {unit} onion")
+}
+
+// The batches and the claims each group the lots in their own way, and each lot is bought by
+// itself.
+fn shop_for(lots: Lots, count: Weighing, volume: Weighing, claims_first: Bool) {
+  with_server(() => {
+    host = start_gathering()
+    family = [host, host.invite("Ana"), host.invite("Beto")]
+    for _, taken in lots.group_by(lot => lot.batch) {
+      _ = host.plan("pork", 12, totals(taken).map(text => text[..]))
+    }
+
+    for is_claiming in [claims_first, not claims_first] {
+      if is_claiming {
+        for who, own in lots.group_by(lot => lot.relative) {
+          for amount in totals(own) {
+            reply = family[who].promise(amount)
+            expect reply.int_at("amount") == reply.int_at("asked")
+          }
+        }
+      } else {
+        for (unit, given) in [("piece", count), ("ul", volume)] {
+          expect trims(host.weigh("{given.measured} {unit} onion", "{given.milligrams}", "mg"))
+            == []
+        }
+      }
+    }
+
+    expect_no_crumbs(host)
+    for lot in lots {
+      expect trims(family[lot.relative].buy("{lot.amount} {lot.base.unit} onion")) == []
+      expect_no_crumbs(host)
+    }
+
+    expect host.to_buy() == [] and host.column("bought") == host.column("need")
+  })
+}
+
+test "claiming and buying just what's needed trims nobody and leaves nothing, however it's split" (
+  lots: Lots,
+  count: Weighing,
+  volume: Weighing,
+  claims_first: Bool,
+) {
+  set_time_limit(5m)
+  shop_for(lots, count, volume, claims_first)
+}
+
+test "the same goes for the largest conversions, which have no factor in common" {
+  lots = List.filled_by(8, at => Lot {
+    base: Base.all[at % 3],
+    amount: 100 - at,
+    batch: at / 3,
+    relative: at % 2,
+  })
+
+  shop_for(
+    lots,
+    Weighing { measured: 999_999_999_989, milligrams: 999_999_937 },
+    Weighing { measured: 999_999_999_959, milligrams: 999_999_929 },
+    each(true, false),
+  )
+}
