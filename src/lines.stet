@@ -38,7 +38,7 @@ pub fn Line.surplus(self) -> Int {
   max(@bought() - @need(), 0)
 }
 
-spec fn total(parts: [Part]) -> Int { parts.sum(part => part.amount) }
+pub spec fn total(parts: [Part]) -> Int { parts.sum(part => part.amount) }
 
 // It's negative if there's a surplus.
 spec fn shortfall(line: Line) -> Int {

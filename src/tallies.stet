@@ -1,0 +1,240 @@
+// A line of the list before it's rounded. What's granted, trimmed or bought is worked out here, so
+// that it doesn't depend on how an amount was split.
+import ./grains { Grains, UnitSize, is_near }
+import ./lines { Line, Part, Share }
+import ./units { Amount, Kind }
+
+pub data ExactShare { batch_id: Int, grains: Grains }
+
+// What one relative has promised or bought. Later ones have higher ids.
+pub data ExactPart { id: Int, relative_id: Int, grains: Grains }
+
+pub data Tally {
+  kind: Kind,
+  unit_size: UnitSize,
+  shares: List<ExactShare> = [],
+  promises: List<ExactPart> = [],
+  purchases: List<ExactPart> = [],
+}
+
+pub spec fn needed(shares: [ExactShare]) -> Int { shares.sum(share => share.grains.value()) }
+pub spec fn total(parts: [ExactPart]) -> Int { parts.sum(part => part.grains.value()) }
+
+// It's negative if there's a surplus.
+spec fn shortfall(tally: Tally) -> Int { needed(tally.shares) - total(tally.purchases) }
+
+// What's bought and these promises come to, as the list shows it.
+spec fn shown_with(tally: Tally, promised: Int) -> Int {
+  (total(tally.purchases) + promised).ceil_div(tally.unit_size)
+}
+
+spec fn shown_need(tally: Tally) -> Int { needed(tally.shares).ceil_div(tally.unit_size) }
+
+fn sum(parts: [ExactPart]) -> Grains {
+  claim result.value() == total(parts)
+
+  var so_far: Grains = grains.zero()
+  for at, part in parts {
+    invariant so_far.value() == total(parts[..at])
+
+    so_far = so_far.add(part.grains)
+  }
+
+  so_far
+}
+
+pub fn Tally.need(self) -> Grains {
+  claim result.value() == needed(@shares)
+
+  var so_far: Grains = grains.zero()
+  for at, share in @shares {
+    invariant so_far.value() == needed(@shares[..at])
+
+    so_far = so_far.add(share.grains)
+  }
+
+  so_far
+}
+
+pub fn Tally.bought(self) -> Grains { sum(@purchases) }
+pub fn Tally.covered(self) -> Grains { @bought().add(sum(@promises)) }
+
+pub fn Tally.is_empty(self) -> Bool {
+  claim result == (@shares.is_empty() and @purchases.is_empty() and total(@promises) == 0)
+
+  @shares.is_empty() and @purchases.is_empty() and sum(@promises).is_zero()
+}
+
+// Returns the line in whole base units. Promises are rounded on top of the purchases, so that
+// buying what was promised leaves the rest of the line as it was.
+pub fn Tally.line(self) -> Line {
+  claim result.kind == @kind
+
+  // Each total is rounded up once, however it's split.
+  claim result.shares.sum(share => share.amount) == shown_need(self)
+  claim lines.total(result.purchases) == shown_with(self, 0)
+  claim lines.total(result.purchases) + lines.total(result.promises)
+    == shown_with(self, total(@promises))
+
+  claim shows_shares(result.shares, @shares, @unit_size)
+  claim shows_parts(result.promises, @promises, @unit_size)
+  claim shows_parts(result.purchases, @purchases, @unit_size)
+
+  Line {
+    kind: @kind,
+    shares: round_shares(@shares, @unit_size),
+    promises: round_parts(@promises, @bought(), @unit_size),
+    purchases: round_parts(@purchases, grains.zero(), @unit_size),
+  }
+}
+
+spec fn shows_shares(shown: [Share], exact: [ExactShare], size: Int) -> Bool {
+  shown.size == exact.size and every at in 0..exact.size {
+    shown[at].batch_id == exact[at].batch_id
+      and is_near(shown[at].amount, exact[at].grains.value(), size)
+  }
+}
+
+spec fn shows_parts(shown: [Part], exact: [ExactPart], size: Int) -> Bool {
+  shown.size == exact.size and every at in 0..exact.size {
+    shown[at].id == exact[at].id
+      and shown[at].relative_id == exact[at].relative_id
+      and is_near(shown[at].amount, exact[at].grains.value(), size)
+  }
+}
+
+fn round_shares(shares: [ExactShare], size: UnitSize) -> List<Share> {
+  claim shows_shares(result, shares, size)
+  claim result.sum(share => share.amount) == needed(shares).ceil_div(size)
+
+  var shown = List<Share>(), so_far: Grains = grains.zero()
+  for at, share in shares {
+    invariant so_far.value() == needed(shares[..at]) and shows_shares(shown, shares[..at], size)
+    invariant shown.sum(each => each.amount) == so_far.value().ceil_div(size)
+
+    amount = grains.added_to(so_far, share.grains, size)
+    shown.push(Share { batch_id: share.batch_id, amount })
+    so_far = so_far.add(share.grains)
+  }
+
+  shown
+}
+
+fn round_parts(parts: [ExactPart], start: Grains, size: UnitSize) -> List<Part> {
+  claim shows_parts(result, parts, size)
+  claim lines.total(result)
+    == (start.value() + total(parts)).ceil_div(size) - start.value().ceil_div(size)
+
+  var shown = List<Part>(), so_far: Grains = copy start
+  for at, part in parts {
+    invariant so_far.value() == start.value() + total(parts[..at])
+    invariant shows_parts(shown, parts[..at], size)
+    invariant lines.total(shown) == so_far.value().ceil_div(size) - start.value().ceil_div(size)
+
+    amount = grains.added_to(so_far, part.grains, size)
+    shown.push(Part { id: part.id, relative_id: part.relative_id, amount })
+    so_far = so_far.add(part.grains)
+  }
+
+  shown
+}
+
+// How much more the list shows as needed than is needed exactly. A promise may take that too, so
+// that nobody is trimmed for claiming or buying what's shown.
+fn Tally.slack(self) -> Grains {
+  claim result.value() == shown_need(self) * @unit_size - needed(@shares)
+
+  need = @need()
+  grains.of(grains.round_up(need, @unit_size), @unit_size).sub(need)
+}
+
+// Returns what a promise keeps, if `room` is still needed after the older ones.
+fn keep(promised: Grains, room: Grains, slack: Grains) -> Grains {
+  claim result.value()
+    == if room.value() > 0 and promised.value() <= room.value() + slack.value() {
+      promised.value()
+    } else {
+      room.value()
+    }
+
+  if not room.is_zero() and promised.compare(room.add(slack)) <= 0 { promised } else { room }
+}
+
+// Returns how much a new promise gets of what it asks for.
+pub fn Tally.grant(self, asked: Grains) -> Grains {
+  spec unclaimed = shortfall(self) - total(@promises)
+  spec fits =
+    unclaimed > 0 and shown_with(self, total(@promises) + asked.value()) <= shown_need(self)
+
+  claim result.value() <= asked.value()
+  claim result.value() == if fits { asked.value() } else { max(unclaimed, 0) }
+
+  keep(asked, grains.excess(@need(), @covered()), @slack())
+}
+
+// Trims the newest promises until they fit what's still to be bought.
+pub fn Tally.repair(edit self) {
+  require @promises.map(part => part.id).is_sorted()
+
+  claim identical(self, Tally { ..old self, promises: @promises })
+  claim only_shrank(old @promises, @promises)
+
+  // Nobody is left promising what isn't needed.
+  claim total(@promises) == 0
+    or (shortfall(self) > 0 and shown_with(self, total(@promises)) <= shown_need(self))
+
+  // No more is trimmed than that takes, so what's needed stays promised, to the last grain.
+  claim total(@promises) >= min(total(old @promises), shortfall(self))
+
+  // A promise loses nothing while a newer one has anything left.
+  claim every at in 0..@promises.size {
+    every other in @promises {
+      if @promises[at].grains.value() < (old @promises)[at].grains.value()
+          and other.id > @promises[at].id {
+        other.grains.value() == 0
+      }
+    }
+  }
+
+  @promises = fit(@promises, grains.excess(@need(), @bought()), @slack())
+}
+
+// Each part keeps what it can of the room that those before it have left.
+fn fit(parts: [ExactPart], room: Grains, slack: Grains) -> List<ExactPart> {
+  claim only_shrank(parts, result)
+  claim min(total(parts), room.value()) <= total(result) <= room.value() + slack.value()
+  claim room.value() > 0 or total(result) == 0
+  claim every at in 0..parts.size {
+    every later in at + 1..parts.size {
+      result[at].grains.value() == parts[at].grains.value() or result[later].grains.value() == 0
+    }
+  }
+
+  var kept = List<ExactPart>(), left: Grains = copy room
+  for at, part in parts {
+    invariant only_shrank(parts[..at], kept)
+    invariant left.value() == max(room.value() - total(kept), 0)
+    invariant min(total(parts[..at]), room.value()) <= total(kept) <= room.value() + slack.value()
+    invariant room.value() > 0 or total(kept) == 0
+
+    // Once a part has been cut, there's no room for any after it.
+    invariant every done in 0..at {
+      kept[done].grains.value() == parts[done].grains.value() or left.value() == 0
+    }
+
+    amount = keep(part.grains, left, slack)
+    left = grains.excess(left, amount)
+    kept.push(ExactPart { id: part.id, relative_id: part.relative_id, grains: amount })
+  }
+
+  kept
+}
+
+// They're the same people's promises, and none has grown.
+pub spec fn only_shrank(before: [ExactPart], after: [ExactPart]) -> Bool {
+  after.size == before.size and every at in 0..before.size {
+    after[at].id == before[at].id
+      and after[at].relative_id == before[at].relative_id
+      and after[at].grains.value() <= before[at].grains.value()
+  }
+}
