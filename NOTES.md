@@ -1,7 +1,7 @@
 # Notes
 
 ## Open questions about the spec
-- **Should a converted line be exact, or in whole milligrams?** The spec says whole base units, so each converted amount is rounded up by itself, and a few milligrams can be left over. If 6 onions weigh 1 kg, buying 6 for three batches of 2 leaves 0.002 g unclaimed. If three relatives have each claimed 2 of one batch's 6, the last is trimmed to 333.332 g, and as a weight that claim no longer follows a corrected conversion. Giving the weight of one piece, in whole milligrams, avoids this for counts. The alternative is to keep fractions of a milligram, and round only what's shown.
+- **Should a weight that isn't whole milligrams be exact too?** A quarter of an ounce is 7,087.5 mg, and a recipe entry, a claim or a purchase of it is rounded up by itself, as it always was. So buying an ounce as four quarters leaves 2 mg spare, which strains rule 7. The ticket made only pieces and volumes exact. The alternative is to keep fractions of a milligram in recipes, claims and purchases alike.
 - **Should a purchase go toward the buyer's claim when their lines are only joined later?** Today it doesn't. If Ana and then Beto each claim 300 g of onion, Ana buys 2 pieces, and the host then says that those weigh 300 g, it's Beto's claim that goes, as the newest. Had the conversion come first, it would have been Ana's. Joining names does the same. The alternative is to credit such purchases when the lines join.
 
 ## Rules that must always hold
@@ -11,10 +11,13 @@
 4. The newest unbought claims shrink first.
 5. Weights, volumes and counts are never combined without a conversion that was supplied for that ingredient.
 6. Only the host changes the menu that's been planned, and another family can't see or change our list.
+7. Buying or claiming just what the batches need leaves nothing short and nothing spare, however it's split up.
 
 ## Other rules
 - US units have their kitchen values: a pound is 453.6 g, an ounce 28.35 g, a teaspoon 5 ml and a cup 240 ml.
-- Each recipe entry is scaled to its batch's size, rounded up to a whole base unit, and then converted, which rounds up to a whole milligram. So half an onion in each of two batches is two onions, and one once they're combined.
+- Each recipe entry is scaled to its batch's size, rounded up to a whole base unit, and then converted exactly. So half an onion in each of two batches is two onions, and one once they're combined.
+- Pieces, or a volume, come to the same weight however they're split among batches, claims and purchases. Only a line's totals are rounded up to a whole milligram: its need, what's bought, and what's bought or claimed. Its shares, purchases and claims are shown so that they add up to those, and each is within a milligram of its exact weight.
+- A claim may run up to the need that's shown, so claiming or buying just what's shown as unclaimed trims nobody. One that runs past that is trimmed to the exact need.
 - Combining adds like entries exactly, and keeps the fraction, so three thirds of an onion are one onion at any later size. It's kept by writing the recipe for a multiple of the batch. If that would pass 10^8 tamales or the largest amount, as after combining many batches that were resized to odd sizes, the recipe is written for as many as fit, and rounded up to a thousandth of a base unit there.
 - Any relative may plan a batch, and only the host cancels, resizes or combines one, even for its own household.
 - A claim for more than is left is the newest claim, so it's trimmed at once, and the reply says what it got. If nothing is left, it's refused.
@@ -25,7 +28,9 @@
 - A purchase goes toward the buyer's own claims on that line, oldest first. Any more trims others' claims, and beyond the need it's surplus.
 - A voided purchase stays in `/bring` under its buyer, with its amount and `voided_by`, and keeps its place in the quota. It counts nowhere else: not on a line, toward a claim, or against a conversion's limit. No claim grows back, so what's needed again is unclaimed.
 - A purchase in a kind of unit that has no conversion is kept on a line of its own, as surplus, until there is one.
-- A claim stays in the pieces or the volume that it was made in, so it follows a corrected conversion. If what's left of it isn't a whole number of those base units, it becomes a weight. A later trim puts it back if it can, but never as more than was asked for.
+- A claim stays in the pieces or the volume that it was made in, so it follows a corrected conversion. If what's left of it isn't a whole number of those base units, it becomes a weight, with its fraction of a milligram. A later trim puts it back if it can, but never as more than was asked for.
+- `/bring` rounds such a weight so that buying what's shown trims nobody, and may differ from `/list` by a milligram. If what's left of a claim is under a milligram, and the line's totals are the same without it, nothing is left.
+- A fraction that's left from a conversion that has since been corrected counts rounded down to a grain. That's a milligram divided by 720,720, and by each of the ingredient's conversions' quantities in thousandths of a base unit.
 - A claim that's trimmed to nothing is shown in `/bring` until it's released. One that's fully bought is replaced there by its purchase.
 - A conversion can be replaced but not removed. Canceling, combining, joining names and voiding can't be undone.
 - Joined names share their conversions. If those disagree, joining is refused until the host corrects one.

@@ -1,6 +1,7 @@
 // What an ingredient weighs by the piece or by volume. Once that's known, those amounts join its
 // line of weights.
 import sql { Row }
+import ./grains { Fraction, Grains, UnitSize }
 import ./units { Amount, Kind, Measure, Thousandths }
 
 // So many thousandths of a piece or a microliter weigh so many thousandths of a milligram.
@@ -28,17 +29,47 @@ pub fn Conversions.set(edit self, kind: Kind, ratio: Ratio) {
   }
 }
 
-// What an amount of `kind` adds to the line of `line_kind`.
-pub spec fn exact_on_line(known: Conversions, kind: Kind, amount: Int, line_kind: Kind) -> Int {
-  if kind is :count and known.count is some(ratio) {
-    if line_kind is :weight { (amount * ratio.weight).ceil_div(ratio.measured) } else { 0 }
-  } else if kind is :volume and known.volume is some(ratio) {
-    if line_kind is :weight { (amount * ratio.weight).ceil_div(ratio.measured) } else { 0 }
-  } else if kind == line_kind {
-    amount
+// A fraction that's left from a conversion that has been corrected is rounded down to a grain. With
+// this many, a gathering's claims can't lose a milligram between them, and halves to sixteenths
+// lose nothing.
+const fineness = 720_720
+
+const one_to_one = Ratio { measured: 1, weight: 1 }
+
+pub spec fn exact_size(known: Conversions, kind: Kind) -> Int {
+  (volume, count) = (known.volume else one_to_one, known.count else one_to_one)
+  fineness
+    * (if kind is :volume and known.volume is not none { volume.weight } else { volume.measured })
+    * (if kind is :count and known.count is not none { count.weight } else { count.measured })
+}
+
+// Returns how many grains one base unit of this kind adds to its line.
+pub fn Conversions.size(self, kind: Kind) -> UnitSize {
+  claim result == exact_size(self, kind)
+
+  // Pieces or microliters weigh just what their conversion says, with nothing rounded.
+  claim if @of(kind) is some(ratio) {
+    result * ratio.measured == exact_size(self, :weight) * ratio.weight
   } else {
-    0
+    result == exact_size(self, :weight)
   }
+
+  var product = i128(fineness)
+  for each in [Kind.volume, :count] {
+    ratio = @of(each) else continue
+    product *= if each == kind { ratio.weight } else { ratio.measured }
+  }
+
+  product
+}
+
+// How many grains an amount of `kind` adds to the line of `line_kind`.
+pub spec fn exact_on_line(known: Conversions, kind: Kind, amount: Int, line_kind: Kind) -> Int {
+  if goes_on(known, kind, line_kind) { amount * exact_size(known, kind) } else { 0 }
+}
+
+pub spec fn is_too_large(known: Conversions, exact: Int) -> Bool {
+  exact > units.max_amount * exact_size(known, :weight)
 }
 
 spec fn differ(ours: Ratio?, theirs: Ratio?) -> Bool {
@@ -48,11 +79,8 @@ spec fn differ(ours: Ratio?, theirs: Ratio?) -> Bool {
 // Whatever `before` could weigh, `after` gives the same weight.
 spec fn keeps_weights(before: Conversions, after: Conversions) -> Bool {
   every kind: Kind {
-    every amount: Amount {
-      not goes_on(before, kind, :weight)
-        or exact_on_line(after, kind, amount, :weight)
-          == exact_on_line(before, kind, amount, :weight)
-    }
+    before.of(kind) is none
+      or (after.of(kind) is not none and not differ(before.of(kind), after.of(kind)))
   }
 }
 
@@ -78,34 +106,7 @@ pub fn Conversions.join(self, other: Conversions) -> Conversions? {
     }
   }
 
-  proof agreeing_ratios(@volume, other.volume)
-  proof agreeing_ratios(@count, other.count)
   Conversions { volume: @volume else other.volume, count: @count else other.count }
-}
-
-proof fn agreeing_ratios(ours: Ratio?, theirs: Ratio?) {
-  require not differ(ours, theirs)
-  claim if ours is some(a) and theirs is some(b) {
-    every amount: Amount {
-      (amount * a.weight).ceil_div(a.measured) == (amount * b.weight).ceil_div(b.measured)
-    }
-  }
-
-  if ours is some(a) and theirs is some(b) {
-    prove every amount: Amount {
-      (amount * a.weight).ceil_div(a.measured) == (amount * b.weight).ceil_div(b.measured)
-    } by {
-      equal_fractions(amount * a.weight, a.measured, amount * b.weight, b.measured)
-    }
-  }
-}
-
-proof fn equal_fractions(a: Int, b: Int, c: Int, d: Int) {
-  require b > 0, d > 0, a * d == c * b
-  claim a.ceil_div(b) == c.ceil_div(d)
-
-  rounded = a.ceil_div(b)
-  prove (rounded - 1) * b * d < c * b <= rounded * b * d
 }
 
 // Whether amounts of `kind` are listed on the line of `line_kind`, even if they come to nothing.
@@ -122,55 +123,80 @@ pub fn Conversions.line_kind(self, kind: Kind) -> Kind {
   if @of(kind) is none { kind } else { :weight }
 }
 
-// Returns what a measure comes to in its line's base unit, or none if that's too large.
-pub fn Conversions.try_convert(self, kind: Kind, amount: Amount) -> Amount? {
-  claim (result is none) == (exact_on_line(self, kind, amount, @line_kind(kind)) > units.max_amount)
+// Returns what a measure comes to on its line, or none if that's too large.
+pub fn Conversions.try_convert(self, kind: Kind, amount: Amount) -> Grains? {
+  claim (result is none) == is_too_large(self, exact_on_line(self, kind, amount, @line_kind(kind)))
   claim if result is some(converted) {
-    converted == exact_on_line(self, kind, amount, @line_kind(kind))
+    converted.value() == exact_on_line(self, kind, amount, @line_kind(kind))
   }
 
-  // Rounding never makes something into nothing.
-  claim if amount > 0 { result != some(0) }
+  // Converting never makes something into nothing.
+  claim if amount > 0 and result is some(converted) { converted.value() > 0 }
 
-  ratio = @of(kind) else return amount
-  units.scale(amount, ratio.weight, ratio.measured)
+  converted = grains.of(amount, @size(kind))
+  if converted.compare(grains.of(units.max_amount, @size(:weight))) > 0 { return none }
+  converted
 }
 
-pub fn Conversions.convert(self, kind: Kind, amount: Amount) -> Amount {
-  claim fails == (exact_on_line(self, kind, amount, @line_kind(kind)) > units.max_amount)
+pub fn Conversions.convert(self, kind: Kind, amount: Amount) -> Grains {
+  claim fails == is_too_large(self, exact_on_line(self, kind, amount, @line_kind(kind)))
   claim if succeeds {
-    result == exact_on_line(self, kind, amount, @line_kind(kind))
+    result.value() == exact_on_line(self, kind, amount, @line_kind(kind))
   }
 
   @try_convert(kind, amount) else fail units.too_large()
 }
 
-// `saved` comes to just `on_line`, and adds to no other line. It's in the kind that was asked for
-// if some whole amount of that would do, and that's no more than was asked for.
-pub spec fn restates(known: Conversions, saved: Measure, on_line: Measure, asked: Measure) -> Bool {
-  is_as_asked = saved.kind == asked.kind and saved.amount <= asked.amount
-  goes_on(known, saved.kind, on_line.kind)
-    and exact_on_line(known, saved.kind, saved.amount, on_line.kind) == on_line.amount
-    and (saved == on_line or is_as_asked)
+// What's left of a promise. `amount` is what its maker is told, and adding `rounding`, which may be
+// negative, makes it exact.
+pub data Left is Row { kind: Kind, amount: Amount, rounding: Fraction = Fraction {} }
+
+pub spec fn exact_left(known: Conversions, left: Left, line_kind: Kind) -> Int {
+  if not goes_on(known, left.kind, line_kind) { return 0 }
+  size = exact_size(known, left.kind)
+  left.amount * size + left.rounding.exact_grains(size)
+}
+
+// An amount on a line, exactly and in whole base units.
+pub data OnLine { kind: Kind, exact: Grains, shown: Amount }
+
+// `saved` comes to just `on_line`, unless that's a fraction which shows as nothing. It's in the
+// kind that was asked for if some whole amount of that would do, and that's no more than was asked
+// for.
+pub spec fn restates(known: Conversions, saved: Left, on_line: OnLine, asked: Measure) -> Bool {
+  is_as_asked = saved.kind == asked.kind
+    and saved.amount <= asked.amount
+    and saved.rounding.numerator.value() == 0
+  is_exact = exact_left(known, saved, on_line.kind) == on_line.exact.value()
+
+  (is_exact or (on_line.shown == 0 and is_as_asked and saved.amount == 0))
+    and (is_as_asked or (saved.kind == on_line.kind and saved.amount == on_line.shown))
     and every amount in 0..=asked.amount {
-      is_as_asked
+      (is_as_asked and is_exact)
         or not goes_on(known, asked.kind, on_line.kind)
-        or exact_on_line(known, asked.kind, amount, on_line.kind) != on_line.amount
+        or exact_on_line(known, asked.kind, amount, on_line.kind) != on_line.exact.value()
     }
 }
 
 // Puts an amount from a line back in the kind that a relative used, if that loses nothing. So three
 // onions are trimmed to two, and not to 300 g. They never become more than three, as they could
 // once a conversion has been corrected.
-pub fn Conversions.restate(self, on_line: Measure, asked: Measure) -> Measure {
+pub fn Conversions.restate(self, on_line: OnLine, asked: Measure) -> Left {
   claim if goes_on(self, on_line.kind, on_line.kind) { restates(self, result, on_line, asked) }
-  claim exact_on_line(self, result.kind, result.amount, on_line.kind)
-    == exact_on_line(self, on_line.kind, on_line.amount, on_line.kind)
 
-  if on_line.kind is not :weight { return on_line }
-  ratio = @of(asked.kind) else return on_line
-  most = i128(on_line.amount) * i128(ratio.measured) / i128(ratio.weight)
-  amount: Amount = Int(min(most, i128(asked.amount)))
-  if @try_convert(asked.kind, amount) != some(on_line.amount) { return on_line }
-  Measure { kind: asked.kind, amount }
+  if @line_kind(asked.kind) == on_line.kind
+      and grains.whole(on_line.exact, @size(asked.kind)) is some(amount)
+      and amount <= asked.amount {
+    return Left { kind: asked.kind, amount }
+  }
+
+  if on_line.shown == 0 { return Left { kind: asked.kind, amount: 0 } }
+
+  size = @size(on_line.kind)
+  numerator = on_line.exact.sub(grains.of(on_line.shown, size))
+  Left {
+    kind: on_line.kind,
+    amount: on_line.shown,
+    rounding: Fraction { numerator, denominator: size },
+  }
 }

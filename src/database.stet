@@ -179,14 +179,35 @@ pub Migrations is db.Schema {
     ),
     db_rules.on_update("voiding_is_final", "purchase", "old.voided_by is null"),
     db_rules.drop("purchase_is_never_changed"),
+
+    // An older build would leave these as they were when it changed an amount.
+    db.step(
+      "add_promise_rounding",
+      """
+        alter table promise
+          add column numerator numeric not null default 0,
+          add column denominator numeric not null default 1,
+          add check (abs(numerator) < denominator and (amount > 0 or numerator = 0))
+        """,
+    ).block_rollback(),
+    db_rules.on_update(
+      "exact_promise_never_grows",
+      "promise",
+      """
+        new.kind <> old.kind
+          or (new.amount * new.denominator + new.numerator) * old.denominator
+            <= (old.amount * old.denominator + old.numerator) * new.denominator
+        """,
+    ),
     db_rules.always("promises_fit_the_need", "gathering", promises_fit_the_need),
     db_rules.drop("promises_fit"),
   ]
 }
 
-// On each line, no more is promised than is still to be bought. This works the lines out again from
-// the saved rows, so it also catches a slip in loading or saving them. It's part of a migration, so
-// to change it, drop the rule and add another.
+// On each line, no more is promised than is still to be bought, once the need is rounded up to a
+// whole base unit. Amounts are in grains, as in conversions.stet. This works the lines out again
+// from the saved rows, so it also catches a slip in loading or saving them. It's part of a
+// migration, so to change it, drop the rule and add another.
 //
 // The joins are full because Postgres never runs those as nested loops. It would choose such loops
 // after seeing many small gatherings, and a large one then couldn't commit in time. A row that has
@@ -196,7 +217,8 @@ const promises_fit_the_need: Literal = """
     select 1
     from (
       select entry.ingredient_id, entry.kind, 'needed' as side,
-        div(entry.thousandths::numeric * live.tamales - 1, live.recipe_tamales * 1000) + 1 as amount
+        div(entry.thousandths::numeric * live.tamales - 1, live.recipe_tamales * 1000) + 1 as amount,
+        0 as numerator, 1 as denominator
       from (
         select batch_id, ingredient_id, kind, thousandths
         from recipe_entry where gathering_id = gathering.id
@@ -206,10 +228,11 @@ const promises_fit_the_need: Literal = """
         from batch where gathering_id = gathering.id and status = 'live'
       ) live on live.id = entry.batch_id
       union all
-      select ingredient_id, kind, 'bought', amount
+      select ingredient_id, kind, 'bought', amount, 0, 1
       from purchase where gathering_id = gathering.id and voided_by is null
       union all
-      select ingredient_id, kind, 'promised', amount from promise where gathering_id = gathering.id
+      select ingredient_id, kind, 'promised', amount, numerator, denominator
+      from promise where gathering_id = gathering.id
     ) part
     full join (
       select id, coalesce(same_as, id) as main_id from ingredient where gathering_id = gathering.id
@@ -217,13 +240,22 @@ const promises_fit_the_need: Literal = """
     full join (
       select ingredient_id, kind, measured, weight from conversion where gathering_id = gathering.id
     ) ratio on ratio.ingredient_id = name.main_id and ratio.kind = part.kind
+    full join (
+      select ingredient_id,
+        720720::numeric * min(measured) * case count(*) when 2 then max(measured) else 1 end as size
+      from conversion where gathering_id = gathering.id group by ingredient_id
+    ) converted on converted.ingredient_id = name.main_id
+    cross join lateral (select coalesce(converted.size, 1) as size) unit
     cross join lateral (
-      select coalesce(
-        div(part.amount * ratio.weight + ratio.measured - 1, ratio.measured), part.amount) as amount
+      select div(
+        (part.amount * part.denominator + part.numerator) * unit.size * coalesce(ratio.weight, 1),
+        part.denominator * coalesce(ratio.measured, 1)) as grains
     ) on_line
-    group by name.main_id, case when ratio.kind is null then part.kind else 'weight' end
-    having sum(on_line.amount) filter (where part.side = 'promised') > greatest(
-      sum(case part.side when 'needed' then on_line.amount when 'bought' then -on_line.amount end), 0))
+    group by name.main_id, case when ratio.kind is null then part.kind else 'weight' end, unit.size
+    having sum(on_line.grains) filter (where part.side = 'promised') > 0
+      and sum(on_line.grains) filter (where part.side <> 'needed') > unit.size * div(
+        coalesce(sum(on_line.grains) filter (where part.side = 'needed'), 0) + unit.size - 1,
+        unit.size))
   """
 
 // The rule that `promises_fit_the_need` replaced. Its migration has run, so it can't be edited.

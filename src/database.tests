@@ -93,6 +93,7 @@ test "the database doesn't let a claim grow" {
     _ = host.promise("5 piece onion")
     send("update promise set amount = 3")
     expect_refused("update promise set amount = 4", "promise_never_grows")
+    expect_refused("update promise set numerator = 1, denominator = 2", "exact_promise_never_grows")
   })
 }
 

@@ -21,12 +21,6 @@ pub fn zero() -> Grains {
   Integer.from_int(0)
 }
 
-pub fn smaller(a: Grains, b: Grains) -> Grains {
-  claim result.value() == min(a.value(), b.value())
-
-  if a.compare(b) <= 0 { a } else { b }
-}
-
 // Returns how much more `a` is than `b`, if it's more.
 pub fn excess(a: Grains, b: Grains) -> Grains {
   claim result.value() == max(a.value() - b.value(), 0)
@@ -57,6 +51,13 @@ pub fn added_to(total: Grains, part: Grains, size: UnitSize) -> Amount {
   claim is_near(result, part.value(), size)
 
   round_up(total.add(part), size) - round_up(total, size)
+}
+
+// The same, for a total that already has the part in it.
+pub fn part_of(total: Grains, part: Grains, size: UnitSize) -> Amount {
+  claim is_near(result, part.value(), size)
+
+  added_to(excess(total, part), part, size)
 }
 
 // They're less than one base unit apart, so a whole amount is only near itself.

@@ -119,14 +119,20 @@ fn act(edit model: Model, family: [Person], action: Action) {
     :promise(who, wanted) => {
       reply = family[who].promise(wanted.words())
       asked = wanted.stuff()
-      has_room = model.spare(model.on_list(asked)) > 0
-      expect_status(reply, has_room, 201)
-      if has_room {
-        id = reply.int_at("id")
-        model.pledges.push(Pledge { id, who: family[who].id, asked, left: asked })
-        expect model.trim().all(pledge => pledge.id == id)
-        expect_same_amount(model, model.pledges[model.pledges.size - 1].left, reply)
-        expect reply.int_at("asked") == model.on_list(asked).amount
+      line = model.line_of(asked)
+
+      // It's the newest claim, so it's trimmed at once, and refused if that leaves nothing.
+      id = if reply.status() == 201 { reply.int_at("id") } else { -1 }
+      model.pledges.push(Pledge { id, who: family[who].id, asked, left: asked })
+      expect model.trim().all(pledge => pledge.id == id)
+      made = model.pledges[model.pledges.size - 1]
+      expect_status(reply, made.left.amount > 0, 201)
+      if made.left.amount == 0 {
+        _ = model.pledges.pop()
+      } else {
+        expect_same_amount(model, model.left_of(made), line, reply)
+        expect model.is_near(reply.int_at("asked"), model.exact(asked), line)
+        expect (reply.int_at("amount") < reply.int_at("asked")) == made.is_trimmed
       }
     }
     :release(who, pick) => if not model.pledges.is_empty() {
@@ -142,7 +148,7 @@ fn act(edit model: Model, family: [Person], action: Action) {
       if not is_allowed { return }
 
       model.buy(Receipt { id: reply.int_at("id"), who: family[who].id, stuff: bought.stuff() })
-      expect_same_amount(model, bought.stuff(), reply)
+      expect_same_amount(model, model.exact(bought.stuff()), model.line_of(bought.stuff()), reply)
       expect_trims(edit model, reply)
     }
     :void(who, pick) => if not model.receipts.is_empty() {

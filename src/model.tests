@@ -13,7 +13,20 @@ pub data Stuff { word: Word, way: Way, amount: Int }
 
 // The recipe's amounts are in thousandths.
 pub data Pot { id: Int, is_live: Bool = true, size: Int, recipe_size: Int, recipe: List<Stuff> }
-pub data Pledge { id: Int, who: Int, asked: Stuff, left: Stuff, is_trimmed: Bool = false }
+
+// So many of a base unit's `per_unit` equal slices.
+pub data Sliced { slices: i128, per_unit: i128 }
+
+// `left` is what its maker is shown. If that's rounded, `exactly` has what it really is.
+pub data Pledge {
+  id: Int,
+  who: Int,
+  asked: Stuff,
+  left: Stuff,
+  exactly: Sliced? = none,
+  is_trimmed: Bool = false,
+}
+
 pub data Receipt { id: Int, who: Int, stuff: Stuff, voided_by: Int? = none }
 
 // So many thousandths of a piece or a microliter weigh so many thousandths of a milligram.
@@ -44,78 +57,146 @@ pub fn Stuff.whole(self) -> Stuff { Stuff { ..self, amount: least(n => n * 1000 
 
 pub fn Model.main_word(self, word: Word) -> Word { @main_words[Int(word)] }
 
-pub fn Model.on_list(self, stuff: Stuff) -> Stuff {
+// A line is named by a Stuff that has no amount.
+pub fn Model.line_of(self, stuff: Stuff) -> Stuff {
   word = @main_word(stuff.word)
-  rate = @rates.get((word, stuff.way)) else return Stuff { ..stuff, word }
-  Stuff {
-    word,
-    way: :weighed,
-    amount: least(mg => mg * rate.measured >= stuff.amount * rate.weight),
-  }
+  Stuff { word, way: if @rates.has((word, stuff.way)) { :weighed } else { stuff.way }, amount: 0 }
 }
 
-// A line is named by any Stuff that's on it.
-pub fn Model.is_on(self, stuff: Stuff, line: Stuff) -> Bool {
-  @on_list(Stuff { ..stuff, amount: 0 }) == Stuff { ..line, amount: 0 }
+pub fn Model.is_on(self, stuff: Stuff, line: Stuff) -> Bool { @line_of(stuff) == line }
+
+// Amounts on a line are in slices, as fine as NOTES.md says.
+pub fn Model.per_unit(self, line: Stuff) -> i128 {
+  var slices = i128(720_720)
+  for way in Way.all { slices *= @rates.get((line.word, way))?.measured else 1 }
+  slices
 }
 
-fn Model.total(self, stuffs: [Stuff], line: Stuff) -> Int {
-  stuffs.filter(stuff => @is_on(stuff, line)).sum(stuff => @on_list(stuff).amount)
+pub fn Model.exact(self, stuff: Stuff) -> i128 {
+  line = @line_of(stuff)
+  rate = @rates.get((line.word, stuff.way)) else Rate { measured: 1, weight: 1 }
+  @per_unit(line) / rate.measured * rate.weight * stuff.amount
+}
+
+fn Model.reslice(self, sliced: Sliced, per_unit: i128) -> i128 {
+  sliced.slices.mul_div(per_unit, sliced.per_unit, :floor)
+    else panic("the tests' amounts are small")
+}
+
+pub fn Model.left_of(self, pledge: Pledge) -> i128 {
+  exactly = pledge.exactly else return @exact(pledge.left)
+  @reslice(exactly, @per_unit(@line_of(pledge.left)))
+}
+
+pub fn Model.shown(self, slices: i128, line: Stuff) -> Int {
+  per_unit = @per_unit(line)
+  least(n => per_unit * n >= slices)
+}
+
+// Whether a reply may show an exact amount in this way. A whole one can only be shown as itself.
+pub fn Model.is_near(self, shown: Int, slices: i128, line: Stuff) -> Bool {
+  (@per_unit(line) * shown - slices).abs() < @per_unit(line)
 }
 
 // Returns what each of a pot's entries adds to a line.
-pub fn Model.shares(self, pot: Pot, line: Stuff) -> List<Int> {
+pub fn Model.shares(self, pot: Pot, line: Stuff) -> List<i128> {
   pot.recipe.filter(stuff => pot.is_live and @is_on(stuff, line)).map(stuff => {
-    amount = least(n => n * 1000 * pot.recipe_size >= stuff.amount * pot.size)
-    @on_list(Stuff { ..stuff, amount }).amount
+    @exact(Stuff {
+      ..stuff,
+      amount: least(n => n * 1000 * pot.recipe_size >= stuff.amount * pot.size),
+    })
   })
 }
 
-pub fn Model.need(self, line: Stuff) -> Int { @pots.sum(pot => @shares(pot, line).sum()) }
+pub fn Model.need(self, line: Stuff) -> i128 { @pots.sum(pot => @shares(pot, line).sum()) }
 pub fn Model.standing(self) -> List<Receipt> { @receipts.filter(each => each.voided_by is none) }
-pub fn Model.bought(self, line: Stuff) -> Int { @total(@standing().map(each => each.stuff), line) }
-pub fn Model.claimed(self, line: Stuff) -> Int { @total(@pledges.map(each => each.left), line) }
-pub fn Model.spare(self, line: Stuff) -> Int { @need(line) - @bought(line) - @claimed(line) }
 
-// Takes up to `most` off a pledge, and returns how much it took.
-fn Model.shrink(edit self, at: Int, most: Int) -> Int {
-  had = @on_list(@pledges[at].left)
-  cut = min(had.amount, most)
-  if cut <= 0 { return 0 }
+pub fn Model.bought(self, line: Stuff) -> i128 {
+  @standing().filter(each => @is_on(each.stuff, line)).sum(each => @exact(each.stuff))
+}
 
-  left = Stuff { ..had, amount: had.amount - cut }
-  asked = @pledges[at].asked
-  too_many =
-    least(n => n > asked.amount or @on_list(Stuff { ..asked, amount: n }).amount > left.amount)
-  as_asked = Stuff { ..asked, amount: too_many - 1 }
-  @pledges[at].left = if @on_list(as_asked) == left { as_asked } else { left }
-  cut
+// What's bought, and what the first pledges would add if they had `lefts` left.
+fn Model.covered_by(self, lefts: [i128], line: Stuff) -> i128 {
+  var total = @bought(line)
+  for at, left in lefts {
+    if @is_on(@pledges[at].left, line) { total += left }
+  }
+
+  total
+}
+
+fn Model.lefts(self) -> List<i128> { @pledges.map(pledge => @left_of(pledge)) }
+pub fn Model.covered(self, line: Stuff) -> i128 { @covered_by(@lefts(), line) }
+
+// It's in whole base units, and negative if there's a surplus.
+pub fn Model.spare(self, line: Stuff) -> Int {
+  @shown(@need(line), line) - @shown(@covered(line), line)
+}
+
+// Leaves each pledge with what `lefts` has for it, and returns the positions of those that shrank.
+fn Model.shrink(edit self, lefts: [i128]) -> List<Int> {
+  var shrunk = List<Int>()
+  for at, left in lefts {
+    Pledge { asked, left: had, .. } = @pledges[at]
+    if left == @left_of(@pledges[at]) { continue }
+
+    line = @line_of(had)
+    covered = @covered_by(lefts, line)
+    var shown = @shown(covered, line) - @shown(covered - left, line)
+    if had.way == line.way { shown = min(shown, had.amount) }
+
+    too_many = least(n => n > asked.amount or @exact(Stuff { ..asked, amount: n }) > left)
+    as_asked = Stuff { ..asked, amount: too_many - 1 }
+    (is_whole, per_unit) = (@exact(as_asked) == left, @per_unit(line))
+
+    edit pledge = @pledges[at]
+    pledge.exactly = none
+    if is_whole {
+      pledge.left = as_asked
+    } else if shown == 0 {
+      pledge.left = Stuff { ..asked, amount: 0 }
+    } else {
+      pledge.left = Stuff { ..line, amount: shown }
+      pledge.exactly = Sliced { slices: left, per_unit }
+    }
+
+    shrunk.push(at)
+  }
+
+  shrunk
 }
 
 // Returns the pledges that it trimmed, oldest first.
 pub fn Model.trim(edit self) -> List<Pledge> {
-  var trimmed = List<Pledge>()
-  for at in reverse 0..@pledges.size {
-    if @shrink(at, -@spare(@on_list(@pledges[at].left))) > 0 {
-      @pledges[at].is_trimmed = true
-      trimmed.push(@pledges[at])
+  var lefts = @lefts()
+  for at in reverse 0..lefts.size {
+    line = @line_of(@pledges[at].left)
+    (need, older) = (@need(line), @covered_by(lefts[..at], line))
+    if older >= need {
+      lefts[at] = 0
+    } else if @shown(older + lefts[at], line) > @shown(need, line) {
+      lefts[at] = need - older
     }
   }
 
-  trimmed.reversed()
+  trimmed = @shrink(lefts)
+  for at in trimmed { @pledges[at].is_trimmed = true }
+  trimmed.map(at => @pledges[at])
 }
 
 pub fn Model.buy(edit self, receipt: Receipt) {
   @receipts.push(receipt)
-  var rest = @on_list(receipt.stuff), fully_bought = List<Int>()
-  for at in 0..@pledges.size {
-    if @pledges[at].who != receipt.who or not @is_on(@pledges[at].left, rest) { continue }
-    cut = @shrink(at, rest.amount)
-    rest.amount -= cut
-    if cut > 0 and @pledges[at].left.amount == 0 { fully_bought.push(@pledges[at].id) }
+  var lefts = @lefts(), rest = @exact(receipt.stuff)
+  for at, pledge in @pledges {
+    if pledge.who != receipt.who or not @is_on(pledge.left, @line_of(receipt.stuff)) { continue }
+    cut = min(lefts[at], rest)
+    lefts[at] -= cut
+    rest -= cut
   }
 
-  @pledges.retain(pledge => not fully_bought.has(pledge.id))
+  for at in reverse @shrink(lefts) {
+    if @pledges[at].left.amount == 0 { _ = @pledges.remove(at) }
+  }
 }
 
 // The new recipe is just what both pots take, with nothing rounded.

@@ -44,34 +44,62 @@ data Listed is Json {
 }
 
 fn expect_same_list(model: Model, reply: Reply) {
-  // Nothing says what order one batch's shares come in.
-  var lines = json.decode<Lines<Listed>>(reply.body).lines
-  for edit line in lines { line.shares.sort_by(share => (share.batch_id, share.amount)) }
+  (all_listed, lines) = (json.decode<Lines<Listed>>(reply.body).lines, shown_lines(model))
+  expect all_listed.map(each => (each.ingredient[..], each.unit[..]))
+    == lines.map(line => (line.word.name, line.way.base_unit))
 
-  expect lines == shown_lines(model).map(line => Listed {
-    ingredient: line.word.name,
-    unit: line.way.base_unit,
-    need: model.need(line),
-    bought: model.bought(line),
-    claimed: model.claimed(line),
-    unclaimed: max(model.spare(line), 0),
-    surplus: max(-model.spare(line), 0),
-    shares: model.pots.flat_map(pot => model.shares(pot, line)
-      .sorted()
-      .map(amount => Share { batch_id: pot.id, amount })),
-    claims: model.pledges
-      .filter(each => model.is_on(each.left, line) and each.left.amount > 0)
-      .map(each => Part {
-        id: each.id,
-        relative_id: each.who,
-        amount: model.on_list(each.left).amount,
-      }),
-    purchases: model.standing().filter(each => model.is_on(each.stuff, line)).map(each => Part {
-      id: each.id,
-      relative_id: each.who,
-      amount: model.on_list(each.stuff).amount,
-    }),
-  })
+  for at, line in lines {
+    listed = all_listed[at]
+    expect listed.need == model.shown(model.need(line), line)
+    expect listed.bought == model.shown(model.bought(line), line)
+    expect listed.bought + listed.claimed == model.shown(model.covered(line), line)
+    expect listed.unclaimed == max(model.spare(line), 0)
+    expect listed.surplus == max(-model.spare(line), 0)
+
+    expect_shares(model, line, listed)
+    expect_parts(
+      model,
+      line,
+      listed.claimed,
+      listed.claims,
+      model.pledges
+        .filter(each => model.is_on(each.left, line))
+        .map(each => (each.id, each.who, model.left_of(each))),
+    )
+    expect_parts(
+      model,
+      line,
+      listed.bought,
+      listed.purchases,
+      model.standing()
+        .filter(each => model.is_on(each.stuff, line))
+        .map(each => (each.id, each.who, model.exact(each.stuff))),
+    )
+
+    // A claim that comes to nothing isn't listed, but every purchase is.
+    expect listed.claims.all(part => part.amount > 0)
+    expect listed.purchases.size == model.standing().count(each => model.is_on(each.stuff, line))
+  }
+}
+
+// Nothing says what order one batch's shares come in.
+fn expect_shares(model: Model, line: Stuff, listed: Listed) {
+  shares = listed.shares.sorted_by(share => (share.batch_id, share.amount))
+  exact = model.pots.flat_map(pot => model.shares(pot, line).sorted().map(each => (pot.id, each)))
+  expect shares.map(share => share.batch_id) == exact.map(each => each.0)
+  expect shares.sum(share => share.amount) == listed.need
+  for at, share in shares { expect model.is_near(share.amount, exact[at].1, line) }
+}
+
+// `exact` has the id, the owner and the amount of each part. One that's left out counts as nothing.
+fn expect_parts(model: Model, line: Stuff, total: Int, parts: [Part], exact: [(Int, Int, i128)]) {
+  expect parts.sum(part => part.amount) == total
+  expect parts.map(part => (part.id, part.relative_id))
+    == exact.filter(each => parts.any(part => part.id == each.0)).map(each => (each.0, each.1))
+
+  for (id, _, slices) in exact {
+    expect model.is_near(parts.first_where(part => part.id == id)?.amount else 0, slices, line)
+  }
 }
 
 data ToBuy is Json { claim_id: Int, ingredient: Text, left: Sized, asked: Sized, is_trimmed: Bool }
@@ -139,9 +167,11 @@ fn taker(model: Model, pot: Pot, line: Stuff) -> Taker {
     return Taker { batch_id: pot.id, extra_tamales: none, needs_conversion: true }
   }
 
-  available = shares.sum() - model.spare(line)
-  too_many =
-    least(size => size > 100_000 or model.shares(Pot { ..pot, size }, line).sum() > available)
+  (others, bought) = (model.need(line) - shares.sum(), model.shown(model.bought(line), line))
+  too_many = least(
+    size => size > 100_000
+      or model.shown(others + model.shares(Pot { ..pot, size }, line).sum(), line) > bought
+  )
   Taker { batch_id: pot.id, extra_tamales: too_many - 1 - pot.size, needs_conversion: false }
 }
 
@@ -149,19 +179,19 @@ data Trim is Json { claim_id: Int, relative_id: Int, amount: Int, unit: Text }
 data Trims is Json { trimmed: List<Trim> }
 
 pub fn expect_same_trims(model: Model, trimmed: [Pledge], reply: Reply) {
-  expect json.decode<Trims>(reply.body).trimmed.sorted_by(trim => trim.claim_id)
-    == trimmed.map(pledge => {
-      left = model.on_list(pledge.left)
-      Trim {
-        claim_id: pledge.id,
-        relative_id: pledge.who,
-        amount: left.amount,
-        unit: left.way.base_unit,
-      }
-    })
+  trims = json.decode<Trims>(reply.body).trimmed.sorted_by(trim => trim.claim_id)
+  expect trims.map(trim => (trim.claim_id, trim.relative_id))
+    == trimmed.map(pledge => (pledge.id, pledge.who))
+
+  for at, pledge in trimmed {
+    line = model.line_of(pledge.left)
+    expect trims[at].unit == line.way.base_unit
+    expect model.is_near(trims[at].amount, model.left_of(pledge), line)
+  }
 }
 
 // For the reply to a claim or a purchase.
-pub fn expect_same_amount(model: Model, stuff: Stuff, reply: Reply) {
-  expect json.decode<Sized>(reply.body) == sized(model.on_list(stuff))
+pub fn expect_same_amount(model: Model, slices: i128, line: Stuff, reply: Reply) {
+  shown = json.decode<Sized>(reply.body)
+  expect shown.unit == line.way.base_unit and model.is_near(shown.amount, slices, line)
 }

@@ -9,7 +9,9 @@ import ./access { Bearer, Relative }
 import ./ingredients { Stated }
 import ./loading
 import ./quotas { Quota }
-import ./units { Measure, Unit }
+import ./conversions { OnLine }
+import ./grains
+import ./units { Unit }
 
 pub fn add_routes(edit router: http.Router<Bearer>) {
   router.change("POST /gatherings/:gathering/claims", promise)
@@ -26,31 +28,31 @@ fn promise(me: Relative, edit tx: Tx, stated: Stated) -> Created<Promised> {
   id = ingredients.find(edit tx, me, stated.ingredient)
   asked = stated.measure()
   ingredient = loading.ingredient(edit tx, me, id)
-  (line, wanted) = ingredient.place(asked)
-  amount = line.grant(wanted)
-  if amount == 0 {
+  (tally, wanted) = ingredient.place(asked)
+  (covered, granted) = (tally.covered(), tally.grant(wanted))
+  shown = grains.added_to(covered, granted, tally.unit_size)
+  left = ingredient.conversions.restate(OnLine { kind: tally.kind, exact: granted, shown }, asked)
+  if left.amount == 0 {
     fail error.conflict(
       "None of that is unclaimed in this kind of unit.",
       code: "nothing_unclaimed",
     )
   }
 
-  is_trimmed = amount < wanted
-  granted = if is_trimmed {
-    ingredient.conversions.restate(Measure { kind: line.kind, amount }, asked)
-  } else {
-    asked
-  }
-
   promise_id = row.required(tx.execute_one<Int>("""
-    insert into {promises}
-      (relative_id, ingredient_id, asked_kind, asked_amount, kind, amount, is_trimmed)
-    values ({me.id}, {id}, {asked.kind}, {asked.amount},
-      {granted.kind}, {granted.amount}, {is_trimmed})
+    insert into {promises} (relative_id, ingredient_id, asked_kind, asked_amount,
+      kind, amount, numerator, denominator, is_trimmed)
+    values ({me.id}, {id}, {asked.kind}, {asked.amount}, {left.kind}, {left.amount},
+      {left.rounding.numerator}, {left.rounding.denominator}, {granted != wanted})
     returning id
     """))
 
-  Created(Promised { id: promise_id, asked: wanted, amount, unit: line.kind.base_unit })
+  Created(Promised {
+    id: promise_id,
+    asked: grains.added_to(covered, wanted, tally.unit_size),
+    amount: shown,
+    unit: tally.kind.base_unit,
+  })
 }
 
 fn release(me: Relative, edit tx: Tx, id: Int) {

@@ -8,7 +8,8 @@ import server/row
 import server/verbs { Verbs }
 import ./access { Bearer, Relative }
 import ./ingredients { Stated }
-import ./lines
+import ./grains
+import ./tallies
 import ./loading
 import ./quotas { Quota }
 import ./repair { Repaired, Trim }
@@ -38,23 +39,26 @@ fn record(me: Relative, edit tx: Tx, stated: Stated) -> Created<Recorded> {
 
   // The buyer's own promises are kept first, so that they cost nobody else theirs.
   ingredient = loading.ingredient(edit tx, me, id)
-  (line, amount) = ingredient.place(bought)
-  own = line.promises.filter(part => part.relative_id == me.id)
-  for part in lines.changed(own, lines.left_after_buying(own, amount)) {
-    if part.amount == 0 {
-      tx.must_change("delete from {promises} where id = {part.id}")
+  (before, exact) = ingredient.place(bought)
+  own = before.promises.filter(part => part.relative_id == me.id)
+  still_own = Map.of(tallies.left_after_buying(own, exact), part => (part.id, part))
+  var after = copy before
+  for edit part in after.promises {
+    if still_own.get(part.id) is some(left) { part = left }
+  }
+
+  for each in repair.shrunk(ingredient, before, after) {
+    if each.left.amount == 0 {
+      tx.must_change("delete from {promises} where id = {each.id}")
     } else {
-      left = ingredient.restate(line.kind, part)
-      tx.must_change(
-        "update {promises} set kind = {left.kind}, amount = {left.amount} where id = {part.id}"
-      )
+      repair.save(edit tx, me, each, is_trim: false)
     }
   }
 
   Created(Recorded {
     id: purchase_id,
-    amount,
-    unit: line.kind.base_unit,
+    amount: grains.part_of(before.bought(), exact, before.unit_size),
+    unit: before.kind.base_unit,
     trimmed: repair.run(edit tx, me).trimmed,
   })
 }

@@ -2,8 +2,11 @@
 import json { Json }
 import server/db { Tx }
 import ./access { Relative }
-import ./lines
+import ./conversions { Left, OnLine }
+import ./grains
 import ./loading
+import ./shopping { Ingredient }
+import ./tallies { Tally }
 import ./units { Unit }
 
 // `amount` is what's left of the claim.
@@ -16,22 +19,18 @@ pub Repaired is Json
 pub fn run(edit tx: Tx, me: Relative) -> Repaired {
   var trimmed = List<Trim>()
   for _, ingredient in loading.ingredients(edit tx, me) {
-    for before in ingredient.lines() {
+    for before in ingredient.tallies() {
       var after = copy before
 
       // allow(slow-guard): The order comes from SQL, and checking it costs no more than the repair.
       after.repair()
 
-      for part in lines.changed(before.promises, after.promises) {
-        left = ingredient.restate(after.kind, part)
-        tx.must_change("""
-          update {access.promises(me)} set kind = {left.kind}, amount = {left.amount}, is_trimmed = true
-          where id = {part.id}
-          """)
+      for each in shrunk(ingredient, before, after) {
+        save(edit tx, me, each, is_trim: true)
         trimmed.push(Trim {
-          claim_id: part.id,
-          relative_id: part.relative_id,
-          amount: part.amount,
+          claim_id: each.id,
+          relative_id: each.relative_id,
+          amount: each.shown,
           unit: after.kind.base_unit,
         })
       }
@@ -39,4 +38,28 @@ pub fn run(edit tx: Tx, me: Relative) -> Repaired {
   }
 
   Repaired { trimmed }
+}
+
+// `shown` is in the line's base unit.
+pub data Shrunk { id: Int, relative_id: Int, shown: Int, left: Left }
+
+// Returns the promises that have less left in `after`. Each is rounded as the last part of its
+// line, so that buying what its maker is told leaves the line's total as it was.
+pub fn shrunk(ingredient: Ingredient, before: Tally, after: Tally) -> List<Shrunk> {
+  covered = after.covered()
+  tallies.changed(before.promises, after.promises).map(part => {
+    shown = grains.part_of(covered, part.grains, after.unit_size)
+    left = ingredient.restate(part.id, OnLine { kind: after.kind, exact: part.grains, shown })
+    Shrunk { id: part.id, relative_id: part.relative_id, shown, left }
+  })
+}
+
+pub fn save(edit tx: Tx, me: Relative, promise: Shrunk, is_trim: Bool) {
+  Left { kind, amount, rounding } = promise.left
+  tx.must_change("""
+    update {access.promises(me)}
+    set kind = {kind}, amount = {amount}, is_trimmed = is_trimmed or {is_trim},
+      numerator = {rounding.numerator}, denominator = {rounding.denominator}
+    where id = {promise.id}
+    """)
 }

@@ -1,24 +1,36 @@
 // All that's known about one ingredient, and the lines that follow from it. No need is ever stored,
 // so none can be stale.
 import sql { Row }
-import ./conversions { Conversions, exact_on_line, goes_on, restates }
-import ./lines { Line, Part, Share }
+import ./conversions {
+  Conversions, Left, OnLine, exact_left, exact_on_line, goes_on, is_too_large, restates,
+}
+import ./grains { Grains }
+import ./lines { Line }
 import ./recipes { Use }
+import ./tallies { ExactPart, ExactShare, Tally }
 import ./units { Amount, Kind, Measure }
 
-// `kind` and `amount` are what's still to be bought, which may be less than was asked for.
+// `left` is what's still to be bought, which may be less than was asked for.
 pub data Promise is Row {
   id: Int,
   relative_id: Int,
   ingredient_id: Int,
   asked_kind: Kind,
   asked_amount: Amount,
-  kind: Kind,
-  amount: Amount,
+  left: Left,
   is_trimmed: Bool,
 }
 
 fn Promise.asked(self) -> Measure { Measure { kind: @asked_kind, amount: @asked_amount } }
+
+// A promise that loses less than a base unit may now round up where it rounded down. Its maker
+// mustn't be told that it has grown.
+fn Promise.at_most(self, on_line: OnLine) -> OnLine {
+  claim result.kind == on_line.kind and result.exact == on_line.exact
+
+  if @left.kind != on_line.kind { return on_line }
+  OnLine { ..on_line, shown: min(on_line.shown, @left.amount) }
+}
 
 // One that's voided is kept, but is on no line.
 pub data Purchase is Row {
@@ -46,29 +58,27 @@ spec fn exact_share(known: Conversions, use: Use, kind: Kind) -> Int {
   exact_on_line(known, use.kind, recipes.exact_amount(use, use.tamales), kind)
 }
 
-// The line has a share for each entry of a live batch that belongs on it, and they add up to the
+// The tally has a share for each entry of a live batch that belongs on it, and they add up to the
 // need.
-spec fn has_shares(line: Line, known: Conversions, uses: [Use]) -> Bool {
-  line.shares.sum(share => share.amount) == uses.sum(use => exact_share(known, use, line.kind))
-    and line.shares.map(share => (share.batch_id, Int(share.amount)))
+spec fn has_shares(tally: Tally, known: Conversions, uses: [Use]) -> Bool {
+  tallies.needed(tally.shares) == uses.sum(use => exact_share(known, use, tally.kind))
+    and tally.shares.map(share => (share.batch_id, share.grains.value()))
       == uses
-        .filter(use => use.status is :live and goes_on(known, use.kind, line.kind))
-        .map(use => (use.batch_id, exact_share(known, use, line.kind)))
+        .filter(use => use.status is :live and goes_on(known, use.kind, tally.kind))
+        .map(use => (use.batch_id, exact_share(known, use, tally.kind)))
 }
 
-spec fn listed(parts: [Part]) -> [(Int, Int, Int)] {
-  parts.map(part => (part.id, part.relative_id, Int(part.amount)))
+spec fn listed(parts: [ExactPart]) -> [(Int, Int, Int)] {
+  parts.map(part => (part.id, part.relative_id, part.grains.value()))
 }
 
-// The line has just the promises that belong on it, in their order, each with its id and its maker.
-spec fn has_promises(line: Line, known: Conversions, promises: [Promise]) -> Bool {
-  line.promises.sum(part => part.amount)
-      == promises.sum(each => exact_on_line(known, each.kind, each.amount, line.kind))
-    and listed(line.promises) == promises
-      .filter(each => goes_on(known, each.kind, line.kind))
-      .map(
-        each => (each.id, each.relative_id, exact_on_line(known, each.kind, each.amount, line.kind))
-      )
+// It has just the promises that belong on it, in their order, each with its id and its maker.
+spec fn has_promises(tally: Tally, known: Conversions, promises: [Promise]) -> Bool {
+  tallies.total(tally.promises) == promises.sum(each => exact_left(known, each.left, tally.kind))
+    and listed(tally.promises)
+      == promises
+        .filter(each => goes_on(known, each.left.kind, tally.kind))
+        .map(each => (each.id, each.relative_id, exact_left(known, each.left, tally.kind)))
 }
 
 spec fn exact_bought(known: Conversions, purchase: Purchase, kind: Kind) -> Int {
@@ -77,19 +87,19 @@ spec fn exact_bought(known: Conversions, purchase: Purchase, kind: Kind) -> Int 
 }
 
 // The same goes for the purchases that aren't void, whatever has become of the batches.
-spec fn has_purchases(line: Line, known: Conversions, purchases: [Purchase]) -> Bool {
-  line.purchases.sum(part => part.amount)
-      == purchases.sum(each => exact_bought(known, each, line.kind))
-    and listed(line.purchases)
+spec fn has_purchases(tally: Tally, known: Conversions, purchases: [Purchase]) -> Bool {
+  tallies.total(tally.purchases) == purchases.sum(each => exact_bought(known, each, tally.kind))
+    and listed(tally.purchases)
       == purchases
-        .filter(each => each.voided_by is none and goes_on(known, each.kind, line.kind))
-        .map(each => (each.id, each.relative_id, exact_bought(known, each, line.kind)))
+        .filter(each => each.voided_by is none and goes_on(known, each.kind, tally.kind))
+        .map(each => (each.id, each.relative_id, exact_bought(known, each, tally.kind)))
 }
 
-spec fn is_line_of(ingredient: Ingredient, line: Line) -> Bool {
-  has_shares(line, ingredient.conversions, ingredient.uses)
-    and has_promises(line, ingredient.conversions, ingredient.promises)
-    and has_purchases(line, ingredient.conversions, ingredient.purchases)
+spec fn is_tally_of(ingredient: Ingredient, tally: Tally) -> Bool {
+  tally.unit_size == conversions.exact_size(ingredient.conversions, :weight)
+    and has_shares(tally, ingredient.conversions, ingredient.uses)
+    and has_promises(tally, ingredient.conversions, ingredient.promises)
+    and has_purchases(tally, ingredient.conversions, ingredient.purchases)
 }
 
 spec fn has_too_much(ingredient: Ingredient, kind: Kind) -> Bool {
@@ -97,15 +107,18 @@ spec fn has_too_much(ingredient: Ingredient, kind: Kind) -> Bool {
   ingredient.uses.any(
     use => use.status is :live and recipes.exact_amount(use, use.tamales) > units.max_amount
   )
-    or ingredient.uses.any(use => exact_share(known, use, kind) > units.max_amount)
+    or ingredient.uses.any(use => is_too_large(known, exact_share(known, use, kind)))
     or ingredient.promises.any(
-      each => exact_on_line(known, each.kind, each.amount, kind) > units.max_amount
+      each => is_too_large(known, exact_on_line(known, each.left.kind, each.left.amount, kind))
     )
-    or ingredient.purchases.any(each => exact_bought(known, each, kind) > units.max_amount)
+    or ingredient.purchases.any(each => is_too_large(known, exact_bought(known, each, kind)))
 }
 
-pub fn Ingredient.line(self, kind: Kind) -> Line {
-  claim if succeeds { result.kind == kind }
+pub fn Ingredient.tally(self, kind: Kind) -> Tally {
+  claim if succeeds {
+    result.kind == kind and result.unit_size == @conversions.size(:weight)
+  }
+
   claim if succeeds { has_shares(result, @conversions, @uses) }
   claim if succeeds { has_promises(result, @conversions, @promises) }
   claim if succeeds { has_purchases(result, @conversions, @purchases) }
@@ -113,37 +126,48 @@ pub fn Ingredient.line(self, kind: Kind) -> Line {
   // It refuses only an amount that's past the limit.
   claim if fails { has_too_much(self, kind) }
 
-  var line = Line { kind }
+  var tally = Tally { kind, unit_size: @conversions.size(:weight) }
   for use in @uses {
     if use.status is not :live or @conversions.line_kind(use.kind) != kind { continue }
-    amount = @conversions.convert(use.kind, use.measure().amount)
-    line.shares.push(Share { batch_id: use.batch_id, amount })
+    exact = @conversions.convert(use.kind, use.measure().amount)
+    tally.shares.push(ExactShare { batch_id: use.batch_id, grains: exact })
   }
 
   for promise in @promises {
-    if @conversions.line_kind(promise.kind) != kind { continue }
-    amount = @conversions.convert(promise.kind, promise.amount)
-    line.promises.push(Part { id: promise.id, relative_id: promise.relative_id, amount })
+    left = promise.left
+    if @conversions.line_kind(left.kind) != kind { continue }
+    rounding = left.rounding.grains(@conversions.size(left.kind))
+    exact = @conversions.convert(left.kind, left.amount).add(rounding)
+    tally.promises.push(ExactPart {
+      id: promise.id,
+      relative_id: promise.relative_id,
+      grains: exact,
+    })
   }
 
   for purchase in @purchases {
     if purchase.voided_by is not none or @conversions.line_kind(purchase.kind) != kind { continue }
-    amount = @conversions.convert(purchase.kind, purchase.amount)
-    line.purchases.push(Part { id: purchase.id, relative_id: purchase.relative_id, amount })
+    exact = @conversions.convert(purchase.kind, purchase.amount)
+    tally.purchases.push(ExactPart {
+      id: purchase.id,
+      relative_id: purchase.relative_id,
+      grains: exact,
+    })
   }
 
-  line
+  tally
 }
 
 // Returns the line that a measure belongs on, and what it comes to there.
-pub fn Ingredient.place(self, measure: Measure) -> (Line, Amount) {
+pub fn Ingredient.place(self, measure: Measure) -> (Tally, Grains) {
   claim if succeeds {
-    is_line_of(self, result.0)
+    is_tally_of(self, result.0)
       and goes_on(@conversions, measure.kind, result.0.kind)
-      and result.1 == exact_on_line(@conversions, measure.kind, measure.amount, result.0.kind)
+      and result.1.value()
+        == exact_on_line(@conversions, measure.kind, measure.amount, result.0.kind)
   }
 
-  (@line(@conversions.line_kind(measure.kind)), @conversions.convert(measure.kind, measure.amount))
+  (@tally(@conversions.line_kind(measure.kind)), @conversions.convert(measure.kind, measure.amount))
 }
 
 spec fn is_oldest_first(promises: [Promise]) -> Bool {
@@ -152,27 +176,22 @@ spec fn is_oldest_first(promises: [Promise]) -> Bool {
   }
 }
 
-// Returns what to store for a promise whose part of a line has changed.
-pub fn Ingredient.restate(self, line_kind: Kind, part: Part) -> Measure {
-  claim if is_oldest_first(@promises) and goes_on(@conversions, line_kind, line_kind) {
+// Returns what to store for a promise that has shrunk.
+pub fn Ingredient.restate(self, promise_id: Int, take on_line: OnLine) -> Left {
+  claim if is_oldest_first(@promises) and goes_on(@conversions, on_line.kind, on_line.kind) {
     every promise in @promises {
-      promise.id != part.id
-        or restates(
-          @conversions,
-          result,
-          Measure { kind: line_kind, amount: part.amount },
-          Measure { kind: promise.asked_kind, amount: promise.asked_amount },
-        )
+      promise.id != promise_id
+        or restates(@conversions, result, promise.at_most(old on_line), promise.asked())
     }
   }
 
-  at = @promises.partition_point(promise => promise.id < part.id)
-  @conversions.restate(Measure { kind: line_kind, amount: part.amount }, @promises[at].asked())
+  promise = @promises[@promises.partition_point(each => each.id < promise_id)]
+  @conversions.restate(promise.at_most(on_line), promise.asked())
 }
 
-pub fn Ingredient.lines(self) -> List<Line> {
+pub fn Ingredient.tallies(self) -> List<Tally> {
   claim if succeeds {
-    every line in result { is_line_of(self, line) }
+    every tally in result { is_tally_of(self, tally) }
   }
 
   claim if fails {
@@ -181,45 +200,31 @@ pub fn Ingredient.lines(self) -> List<Line> {
 
   // Nothing is listed twice.
   claim if succeeds {
-    every kind: Kind { result.count(line => line.kind == kind) <= 1 }
+    every kind: Kind { result.count(tally => tally.kind == kind) <= 1 }
   }
 
   // No line is left out that has something needed, bought or promised.
   claim if succeeds {
     every use in @uses {
-      use.status is not :live or any line in result { goes_on(@conversions, use.kind, line.kind) }
+      use.status is not :live or any tally in result { goes_on(@conversions, use.kind, tally.kind) }
     }
   }
 
   claim if succeeds {
     every purchase in @purchases {
       purchase.voided_by is not none
-        or any line in result { goes_on(@conversions, purchase.kind, line.kind) }
+        or any tally in result { goes_on(@conversions, purchase.kind, tally.kind) }
     }
   }
 
   claim if succeeds {
-    every promise in @promises {
-      promise.amount == 0 or any line in result { goes_on(@conversions, promise.kind, line.kind) }
+    every kind: Kind {
+      @promises.sum(each => exact_left(@conversions, each.left, kind)) == 0
+        or any tally in result { tally.kind == kind }
     }
   }
 
-  prove every promise in @promises {
-    promise.amount == 0 or promised(self, @conversions.line_kind(promise.kind)) > 0
-  } by {
-    promise_adds_to_line(self, promise, @conversions.line_kind(promise.kind))
-  }
-
-  Kind.all.map(kind => @line(kind)).filter(line => not line.is_empty())
+  Kind.all.map(kind => @tally(kind)).filter(tally => not tally.is_empty())
 }
 
-spec fn promised(ingredient: Ingredient, kind: Kind) -> Int {
-  ingredient.promises.sum(
-    each => exact_on_line(ingredient.conversions, each.kind, each.amount, kind)
-  )
-}
-
-proof fn promise_adds_to_line(ingredient: Ingredient, promise: Promise, kind: Kind) {
-  require ingredient.promises.has(promise), goes_on(ingredient.conversions, promise.kind, kind)
-  claim promise.amount == 0 or promised(ingredient, kind) > 0
-}
+pub fn Ingredient.lines(self) -> List<Line> { @tallies().map(tally => tally.line()) }

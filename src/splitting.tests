@@ -140,3 +140,59 @@ test "the same goes for the largest conversions, which have no factor in common"
     each(true, false),
   )
 }
+
+test "a claim by weight that's bought by the piece is met exactly, whoever buys in between" {
+  with_server(() => {
+    host = start_gathering()
+    family = ["Ana", "Beto", "Cruz"].map(name => host.invite(name))
+    _ = host.plan("pork", 12, ["3 kg onion", "1 cup onion"])
+    _ = host.convert("6 piece onion", 1_000)
+    _ = host.convert("1 cup onion", 1)
+    for person in family { _ = person.promise("1 kg onion") }
+
+    // Correcting the other conversion changes the size of a grain, and loses nothing.
+    for round in 0..3 {
+      for person in family { expect trims(person.buy("2 piece onion")) == [] }
+      expect trims(host.convert("{7 + round} cup onion", 7 + round)) == []
+      expect host.column("unclaimed") == ["onion 1000 mg"]
+    }
+
+    expect host.to_buy() == []
+  })
+}
+
+test "buying the weight that's shown meets a claim, and costs nobody else theirs" {
+  (need, claimed, bought) = each(
+    ("1 kg onion", "1 kg onion", "2 piece onion"),
+    ("2 piece onion", "2 piece onion", "100 g onion"),
+  )
+
+  with_server(() => {
+    host = start_gathering()
+    ana = host.invite("Ana")
+    _ = host.plan("pork", 12, [need, "3 piece onion"])
+    _ = host.convert("6 piece onion", 1_000)
+    _ = ana.promise(claimed)
+    _ = host.promise("3 piece onion")
+    _ = ana.buy(bought)
+
+    left = host.get("/bring").int_at("relatives.1.to_buy.0.left.amount")
+    expect trims(ana.buy("{left} mg onion")) == []
+    expect host.to_buy() == ["Abuela: 3 piece onion"]
+    expect_no_crumbs(host)
+  })
+}
+
+test "a claim for the weight that's shown is granted whole, and met by the piece" {
+  with_server(() => {
+    host = start_gathering()
+    _ = host.plan("pork", 12, ["2 piece onion"])
+    _ = host.convert("6 piece onion", 1_000)
+    expect host.column("unclaimed") == ["onion 333334 mg"]
+
+    expect host.promise("333334 mg onion").int_at("amount") == 333_334
+    expect host.get("/bring").json_at("relatives.0.to_buy.0.is_trimmed") == "false"
+    expect trims(host.buy("2 piece onion")) == [] and host.to_buy() == []
+    expect_no_crumbs(host)
+  })
+}

@@ -1,6 +1,7 @@
 // Which batches could use what was bought beyond the need.
 import ./conversions { Conversions, exact_on_line }
-import ./lines { Line }
+import ./grains { Grains }
+import ./tallies { Tally }
 import ./recipes { Tamales, Use, max_tamales }
 import ./shopping { Ingredient }
 import ./units { Kind }
@@ -10,19 +11,22 @@ pub data Taker { batch_id: Int, extra_tamales: Int? }
 
 // Returns each live batch that has the ingredient, and how far the line's surplus would stretch if
 // that batch got all of it.
-pub fn takers(ingredient: Ingredient, line: Line) -> List<Taker> {
+pub fn takers(ingredient: Ingredient, tally: Tally) -> List<Taker> {
   known = ingredient.conversions
-  surplus = line.surplus()
+
+  // The need can grow to what's shown as bought, before anything is shown as short.
+  bought = grains.of(grains.round_up(tally.bought(), tally.unit_size), tally.unit_size)
+  surplus = grains.excess(bought, tally.need())
   live = ingredient.uses.filter(use => use.status is :live)
 
   live.group_by(use => use.batch_id).map((batch_id, uses) => {
-    if not uses.any(use => known.line_kind(use.kind) == line.kind) {
+    if not uses.any(use => known.line_kind(use.kind) == tally.kind) {
       return Taker { batch_id, extra_tamales: none }
     }
 
     size = uses[0].tamales
-    now = taken(known, uses, line.kind, size) else panic("the line was worked out at this size")
-    largest = largest_size(known, uses, line.kind, size, now + surplus)
+    now = taken(known, uses, tally.kind, size) else panic("the line was worked out at this size")
+    largest = largest_size(known, uses, tally.kind, size, now.add(surplus))
     Taker { batch_id, extra_tamales: largest - size }
   })
 }
@@ -34,19 +38,22 @@ spec fn exact_taken(known: Conversions, uses: [Use], kind: Kind, tamales: Int) -
 spec fn is_too_large(known: Conversions, uses: [Use], kind: Kind, tamales: Int) -> Bool {
   any use in uses {
     amount = recipes.exact_amount(use, tamales)
-    max(amount, exact_on_line(known, use.kind, amount, kind)) > units.max_amount
+    amount > units.max_amount
+      or conversions.is_too_large(known, exact_on_line(known, use.kind, amount, kind))
   }
 }
 
 // Returns what one batch would take from a line at some size, or none if that's too large.
-fn taken(known: Conversions, uses: [Use], kind: Kind, tamales: Tamales) -> Int? {
-  claim if result is some(total) { total == exact_taken(known, uses, kind, tamales) }
+fn taken(known: Conversions, uses: [Use], kind: Kind, tamales: Tamales) -> Grains? {
+  claim if result is some(total) { total.value() == exact_taken(known, uses, kind, tamales) }
   claim if result is none { is_too_large(known, uses, kind, tamales) }
 
-  var total = 0
-  for use in uses {
+  var total: Grains = grains.zero()
+  for at, use in uses {
+    invariant total.value() == exact_taken(known, uses[..at], kind, tamales)
+
     if known.line_kind(use.kind) != kind { continue }
-    total += try known.try_convert(use.kind, try use.amount_for(tamales))
+    total = total.add(try known.try_convert(use.kind, try use.amount_for(tamales)))
   }
 
   total
@@ -58,20 +65,20 @@ fn largest_size(
   uses: [Use],
   kind: Kind,
   size: Tamales,
-  available: Int,
+  available: Grains,
 ) -> Tamales {
   claim result >= size
-  claim result == size or exact_taken(known, uses, kind, result) <= available
+  claim result == size or exact_taken(known, uses, kind, result) <= available.value()
 
   // One more tamal would take more than there is, or pass a limit.
   claim result == max_tamales
-    or exact_taken(known, uses, kind, result + 1) > available
+    or exact_taken(known, uses, kind, result + 1) > available.value()
     or is_too_large(known, uses, kind, result + 1)
 
   var fits: Tamales = size, too_many = max_tamales + 1
   while too_many - fits > 1 {
     middle = (fits + too_many) / 2
-    if taken(known, uses, kind, middle) is some(total) and total <= available {
+    if taken(known, uses, kind, middle) is some(total) and total.compare(available) <= 0 {
       fits = middle
     } else {
       too_many = middle

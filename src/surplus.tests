@@ -21,13 +21,13 @@ test "the extra tamales are the most that leave nothing to buy" (
   }
 
   largest =
-    12 + (takers(onion, onion.line(:count))[0].extra_tamales else panic("they're all counts"))
+    12 + (takers(onion, onion.tally(:count))[0].extra_tamales else panic("they're all counts"))
 
   for at in 0..2 { onion.uses[at].tamales = largest }
-  expect onion.line(:count).unclaimed() == 0
+  expect onion.tally(:count).line().unclaimed() == 0
 
   if largest < max_tamales {
     for at in 0..2 { onion.uses[at].tamales = largest + 1 }
-    expect onion.line(:count).unclaimed() > 0
+    expect onion.tally(:count).line().unclaimed() > 0
   }
 }

@@ -79,7 +79,7 @@ fn what_to_bring(me: Relative, edit tx: Tx) -> Bringers {
       bringers[promise.relative_id].to_buy.push(ToBuy {
         claim_id: promise.id,
         ingredient: ingredient.name,
-        left: sized(promise.kind, promise.amount),
+        left: sized(promise.left.kind, promise.left.amount),
         asked: sized(promise.asked_kind, promise.asked_amount),
         is_trimmed: promise.is_trimmed,
       })
@@ -134,10 +134,11 @@ fn surpluses(me: Relative, edit tx: Tx) -> Surpluses {
 
   var views = List<SurplusLine>()
   for _, ingredient in loading.ingredients(edit tx, me) {
-    for line in ingredient.lines() {
+    for tally in ingredient.tallies() {
+      line = tally.line()
       if line.surplus() == 0 { continue }
 
-      could_use = surplus.takers(ingredient, line).map(taker => TakerView {
+      could_use = surplus.takers(ingredient, tally).map(taker => TakerView {
         batch_id: taker.batch_id,
         household: batches[taker.batch_id].household,
         filling: batches[taker.batch_id].filling,
