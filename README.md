@@ -29,6 +29,8 @@ It listens on 127.0.0.1:8080, unless `HOST` and `PORT` say otherwise. `HOSTS` li
     api $ANA /1/unclaimed   # Nobody has claimed 2 onions.
     api $ANA /1/surplus     # The spare 8 oz of lard would make 24 more pork tamales.
 
+To upgrade from a build that can't void purchases, stop it first. The migrations trim any milligrams that its rounding let relatives claim beyond the need, and it can't start again afterward.
+
 ## Routes
 
 The admin calls `POST /gatherings` with `name` and `host`, and gets the gathering's `id` and the host's `token`. The other routes are under `/gatherings/:id`.

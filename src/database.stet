@@ -1,4 +1,5 @@
 // The tables. `stet test` checks every statement in the program against them.
+import sql
 import server/db
 import server/db_rules
 import server/idempotency_sql
@@ -199,6 +200,7 @@ pub Migrations is db.Schema {
             <= (old.amount * old.denominator + old.numerator) * new.denominator
         """,
     ),
+    db.step("trim_rounded_promises", trim_rounded_promises),
     db_rules.always("promises_fit_the_need", "gathering", promises_fit_the_need),
     db_rules.drop("promises_fit"),
   ]
@@ -256,6 +258,59 @@ const promises_fit_the_need: Literal = """
       and sum(on_line.grains) filter (where part.side <> 'needed') > unit.size * div(
         coalesce(sum(on_line.grains) filter (where part.side = 'needed'), 0) + unit.size - 1,
         unit.size))
+  """
+
+// Older builds rounded each converted share up, so what they let relatives promise can be a few
+// milligrams more than is needed. This trims it as `Tally.repair` and `Conversions.restate` would.
+const trim_rounded_promises: Sql = """
+  with converted as (
+    select ingredient_id as main_id,
+      min(measured)::numeric * case count(*) when 2 then max(measured) else 1 end as unit
+    from conversion group by ingredient_id
+  ), sized as (
+    select name.id as ingredient_id, ratio.kind, main_id, unit, div(unit * weight, measured) as size
+    from converted
+    join ingredient name on coalesce(name.same_as, name.id) = main_id
+    join (
+      select ingredient_id, kind, measured, weight from conversion
+      union select ingredient_id, 'weight', 1, 1 from conversion
+    ) ratio on ratio.ingredient_id = main_id
+  ), needed as (
+    select main_id,
+      sum((div(thousandths::numeric * tamales - 1, recipe_tamales * 1000) + 1) * size) as grains
+    from recipe_entry join batch on batch.id = batch_id join sized using (ingredient_id, kind)
+    where status = 'live' group by main_id
+  ), bought as (
+    select main_id, sum(amount * size) as grains
+    from purchase join sized using (ingredient_id, kind) group by main_id
+  ), promised as (
+    select id, ingredient_id, asked_kind, asked_amount, unit, amount * size as grains,
+      coalesce(needed.grains, 0) as need,
+      coalesce(bought.grains, 0) - amount * size
+        + sum(amount * size) over (partition by main_id order by id) as older
+    from promise join sized using (ingredient_id, kind)
+    left join needed using (main_id) left join bought using (main_id)
+  ), cut as (
+    select id, promised.unit, kept, shown, case
+      when mod(kept, asked.size) = 0 and kept <= asked_amount * asked.size then div(kept, asked.size)
+      when shown <= 0 then 0 end as as_asked
+    from promised
+    join sized asked on asked.ingredient_id = promised.ingredient_id and asked.kind = asked_kind
+    cross join lateral (
+      select greatest(need - older, 0) as kept,
+        div(need + promised.unit - 1, promised.unit)
+          - div(older + promised.unit - 1, promised.unit) as shown,
+        div(need + promised.unit - 1, promised.unit) * promised.unit as most
+    ) room
+    where grains > 0 and (older >= need or older + grains > most)
+  )
+  update promise set
+    is_trimmed = true,
+    kind = case when as_asked is null then 'weight' else asked_kind end,
+    amount = coalesce(as_asked, shown),
+    numerator = case when as_asked is null then kept - shown * unit else 0 end,
+    denominator = unit
+  from cut where cut.id = promise.id
   """
 
 // The rule that `promises_fit_the_need` replaced. Its migration has run, so it can't be edited.

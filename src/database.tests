@@ -3,6 +3,7 @@ import keys
 import sql
 import server/scenarios
 import server/test_db
+import ./main
 import ./scenes { start_gathering, with_server }
 
 with scenarios, Keys, keys.KeyChecks = scenes.fake_keys()
@@ -127,5 +128,60 @@ test "the database doesn't count a voided purchase, or let it come back or go" {
     expect_refused("update purchase set voided_by = null", "voiding_is_final")
     expect_refused("delete from purchase", "purchase_is_never_erased")
     send(add_promise(1, "count", 9))
+  })
+}
+
+// Three batches each take 2 onions, 2 leeks and a tablespoon and a teaspoon of lard. The last
+// release showed those as 1,000,002 mg of onion and of leek and 51,252 mg of lard, and they were
+// all claimed.
+const older_rows: Sql = """
+  insert into gathering (name) values ('Nochebuena');
+  insert into relative (gathering_id, name, role, token_hash) values (1, 'Abuela', 'host', '');
+  insert into ingredient (gathering_id, key, name, same_as) values
+    (1, 'onion', 'onion', null), (1, 'lard', 'lard', null), (1, 'leek', 'leek', null),
+    (1, 'cebolla', 'cebolla', 1);
+  insert into conversion values
+    (1, 1, 'count', 6000, 1000000000), (1, 2, 'volume', 240000000, 205000000),
+    (1, 3, 'count', 6000, 1000000000);
+  insert into batch (gathering_id, household, filling, status, tamales, recipe_tamales)
+    select 1, 'García', 'pork', 'live', 12, 12 from generate_series(1, 3);
+  insert into recipe_entry (gathering_id, batch_id, ingredient_id, kind, thousandths)
+    select 1, batch.id, entry.* from batch, (values
+      (1, 'count', 2000), (2, 'volume', 15000000), (2, 'volume', 5000000), (3, 'count', 2000)) entry;
+  insert into purchase (gathering_id, relative_id, ingredient_id, kind, amount)
+    values (1, 1, 3, 'count', 2);
+  insert into promise (gathering_id, relative_id, ingredient_id,
+      asked_kind, asked_amount, kind, amount, is_trimmed)
+    values
+      (1, 1, 1, 'count', 3, 'count', 3, false), (1, 1, 4, 'count', 3, 'count', 3, false),
+      (1, 1, 1, 'weight', 2, 'weight', 2, false),
+      (1, 1, 2, 'volume', 240000, 'volume', 60002, true),
+      (1, 1, 3, 'weight', 666668, 'weight', 666668, false)
+  """
+
+// That release had the first 20 migrations, and the server runs the rest as it starts.
+fn with_older_rows(scene: fn()) {
+  test_db.run(main.main, Migrations.steps[..20], inserts: [older_rows], scene)
+}
+
+test "the crumbs that an older build let relatives claim are trimmed, newest first" {
+  with_older_rows(() => {
+    token = scenes.admin().post("/gatherings/1/host-token", "").text_at("token")
+    host = scenes.Person {
+      id: 1,
+      client: scenes.with_token("Abuela", token),
+      gathering: "/gatherings/1",
+    }
+
+    expect host.to_buy() == [
+      "Abuela: 60000 ul lard",
+      "Abuela: 666666 mg leek",
+      "Abuela: 3 piece onion",
+      "Abuela: 3 piece onion",
+      "Abuela: 0 mg onion",
+    ]
+    expect host.column("claimed") == ["lard 51250 mg", "leek 666666 mg", "onion 1000000 mg"]
+    expect scenes.trims(host.buy("4 piece leek")) == []
+    expect host.column("unclaimed") == ["lard 0 mg", "leek 0 mg", "onion 0 mg"]
   })
 }
