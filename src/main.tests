@@ -5,7 +5,7 @@ import server/request_search
 import server/scenarios { Reply, anonymous }
 import server/test_db
 import server/two_worlds
-import ./model { Model, Pledge, Pot, Rate, Receipt, Stuff, Way, Word }
+import ./model { Model, Pledge, Pot, Rate, Stuff, Way, Word }
 import ./model_views { expect_same_amount, expect_same_trims, expect_same_views }
 import ./scenes { Person, start_gathering, with_server }
 
@@ -87,7 +87,7 @@ fn expect_trims(edit model: Model, reply: Reply) {
 
 // Takes one step on both the server and the model.
 fn act(edit model: Model, family: [Person], action: Action) {
-  host = family[0]
+  (host, before) = (family[0], copy model)
   match action {
     :plan(size, entry) => plan(edit model, family[1], size, [entry])
     :cancel(pick) => {
@@ -147,7 +147,7 @@ fn act(edit model: Model, family: [Person], action: Action) {
       expect_status(reply, is_allowed, 201, 400)
       if not is_allowed { return }
 
-      model.buy(Receipt { id: reply.int_at("id"), who: family[who].id, stuff: bought.stuff() })
+      model.buy(reply.int_at("id"), family[who].id, bought.stuff())
       expect_same_amount(model, model.exact(bought.stuff()), model.line_of(bought.stuff()), reply)
       expect_trims(edit model, reply)
     }
@@ -172,11 +172,13 @@ fn act(edit model: Model, family: [Person], action: Action) {
         }
       }
 
+      model.credit(before)
       expect_trims(edit model, reply)
     }
     :declare_same(name, same_as) => {
       reply = host.declare_same(name.name, same_as.name)
       expect_status(reply, model.declare_same(name, same_as))
+      model.credit(before)
       expect_trims(edit model, reply)
     }
   }
@@ -244,6 +246,28 @@ test "the server agrees with the model through a busy day" {
     :buy(2, some_of(:one, :dozen, :lard)),
     :cancel(2),
     :resize(2, 1),
+  ])
+}
+
+// Ana buys more than she claimed of each kind under one name, and the lines join one at a time.
+test "the server agrees with the model as lines join under earlier purchases" {
+  set_time_limit(5m)
+  compare_with_model([
+    :buy(1, some_of(:half, :dozen, :onion)),
+    :buy(1, some_of(:two, :piece, :onion)),
+    :buy(2, some_of(:one, :dozen, :onion)),
+    :buy(1, some_of(:five, :cup, :onion)),
+    :buy(1, some_of(:generous, :cup, :onion)),
+    :void(2, 2),
+    :plan(1, some_of(:five, :dozen, :onion)),
+    :promise(1, some_of(:three, :piece, :onion)),
+    :convert(some_of(:three, :piece, :onion), :five, :oz),
+    :convert(some_of(:third, :piece, :onion), :two, :oz),
+    :convert(some_of(:three, :cup, :onion), :five, :g),
+    :declare_same(:cebolla, :onion),
+    :convert(some_of(:one, :piece, :onion), :five, :oz),
+    :void(0, 0),
+    :declare_same(:onion, :lard),
   ])
 }
 

@@ -27,7 +27,15 @@ pub data Pledge {
   is_trimmed: Bool = false,
 }
 
-pub data Receipt { id: Int, who: Int, stuff: Stuff, voided_by: Int? = none }
+// `pledge_ids` are those that there were when it was bought. `unused` is in its own base unit.
+pub data Receipt {
+  id: Int,
+  who: Int,
+  stuff: Stuff,
+  pledge_ids: List<Int>,
+  unused: Sliced,
+  voided_by: Int? = none,
+}
 
 // So many thousandths of a piece or a microliter weigh so many thousandths of a milligram.
 pub data Rate { measured: Int, weight: Int }
@@ -184,14 +192,35 @@ pub fn Model.trim(edit self) -> List<Pledge> {
   trimmed.map(at => @pledges[at])
 }
 
-pub fn Model.buy(edit self, receipt: Receipt) {
-  @receipts.push(receipt)
-  var lefts = @lefts(), rest = @exact(receipt.stuff)
-  for at, pledge in @pledges {
-    if pledge.who != receipt.who or not @is_on(pledge.left, @line_of(receipt.stuff)) { continue }
-    cut = min(lefts[at], rest)
-    lefts[at] -= cut
-    rest -= cut
+pub fn Model.buy(edit self, id: Int, who: Int, stuff: Stuff) {
+  before = copy self
+  pledge_ids = @pledges.map(pledge => pledge.id)
+  unused = Sliced { slices: stuff.amount, per_unit: 1 }
+  @receipts.push(Receipt { id, who, stuff, pledge_ids, unused })
+  @credit(before)
+}
+
+fn Model.has_on_one_line(self, receipt: Receipt, pledge: Pledge) -> Bool {
+  @standing().any(each => each.id == receipt.id) and @is_on(pledge.left, @line_of(receipt.stuff))
+}
+
+// Each purchase goes toward its buyer's earlier pledges that it wasn't on one line with `before`.
+pub fn Model.credit(edit self, before: Model) {
+  var lefts = @lefts()
+  for position in 0..@receipts.size {
+    receipt = @receipts[position]
+    per_unit = @exact(Stuff { ..receipt.stuff, amount: 1 })
+    var unused = @reslice(receipt.unused, per_unit)
+    for at, pledge in @pledges {
+      is_own = pledge.who == receipt.who and receipt.pledge_ids.has(pledge.id)
+      is_new = @has_on_one_line(receipt, pledge) and not before.has_on_one_line(receipt, pledge)
+      used = min(lefts[at], unused)
+      if not is_own or not is_new or used == 0 { continue }
+
+      lefts[at] -= used
+      unused -= used
+      @receipts[position].unused = Sliced { slices: unused, per_unit }
+    }
   }
 
   for at in reverse @shrink(lefts) {
