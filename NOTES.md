@@ -2,11 +2,10 @@
 
 ## Open questions about the spec
 - **Should a weight that isn't whole milligrams be exact too?** A quarter of an ounce is 7,087.5 mg, and a recipe entry, a claim or a purchase of it is rounded up by itself, as it always was. So buying an ounce as four quarters leaves 2 mg spare, which strains rule 7. The ticket made only pieces and volumes exact. The alternative is to keep fractions of a milligram in recipes, claims and purchases alike.
-- **Should a purchase go toward the buyer's claim when their lines are only joined later?** Today it doesn't. If Ana and then Beto each claim 300 g of onion, Ana buys 2 pieces, and the host then says that those weigh 300 g, it's Beto's claim that goes, as the newest. Had the conversion come first, it would have been Ana's. Joining names does the same. The alternative is to credit such purchases when the lines join.
 
 ## Rules that must always hold
 1. A line's need is the sum from its live batches, in whole base units.
-2. Something that I've bought is never erased, even when it's voided.
+2. Something that I've bought is never erased, even when it's voided, and no part of it goes toward claims twice.
 3. I'm never left promising to buy something that isn't needed, and my claim is never trimmed by more than it has to be.
 4. The newest unbought claims shrink first.
 5. Weights, volumes and counts are never combined without a conversion that was supplied for that ingredient.
@@ -26,6 +25,8 @@
 - Ingredient names match whatever their case and the spaces around them. The first spelling is shown. A claim or a purchase has to name an ingredient that some recipe has had.
 - A purchase's `Idempotency-Key` is remembered for a day. Sending it again after that records a second purchase.
 - A purchase goes toward the buyer's own claims on that line, oldest first. Any more trims others' claims, and beyond the need it's surplus.
+- When a conversion or a synonym first puts a purchase on one line with claims that its buyer made before buying it, it goes toward those, with the oldest purchase and the oldest claim first. Only then is anything trimmed, and a claim that's met in this way isn't listed as `trimmed`. Correcting a conversion credits nothing, and neither does a purchase from before voiding was added.
+- What's unused of a purchase is kept in the kind that it was bought in. So if a third of it has gone toward a claim, two thirds are left, whatever a corrected conversion says that they weigh.
 - A voided purchase stays in `/bring` under its buyer, with its amount and `voided_by`, and keeps its place in the quota. It counts nowhere else: not on a line, toward a claim, or against a conversion's limit. No claim grows back, so what's needed again is unclaimed.
 - A purchase in a kind of unit that has no conversion is kept on a line of its own, as surplus, until there is one.
 - A claim stays in the pieces or the volume that it was made in, so it follows a corrected conversion. If what's left of it isn't a whole number of those base units, it becomes a weight, with its fraction of a milligram. A later trim puts it back if it can, but never as more than was asked for.

@@ -203,6 +203,36 @@ pub Migrations is db.Schema {
     db.step("trim_rounded_promises", trim_rounded_promises),
     db_rules.always("promises_fit_the_need", "gathering", promises_fit_the_need),
     db_rules.drop("promises_fit"),
+
+    // The purchases that are already there have nothing unspent, so they go toward no more claims.
+    db.step(
+      "add_purchase_credit",
+      """
+        alter table purchase
+          add column last_promise_id bigint not null default 0,
+          add column unspent_numerator numeric not null default 0 check (unspent_numerator >= 0),
+          add column unspent_denominator numeric not null default 1 check (unspent_denominator > 0)
+        """,
+    ),
+    db_rules.on_update(
+      "spent_purchase_stays_spent",
+      "purchase",
+      """
+        new.last_promise_id = old.last_promise_id
+          and new.unspent_numerator * old.unspent_denominator
+            <= old.unspent_numerator * new.unspent_denominator
+        """,
+    ),
+
+    // Purchases are now found one at a time, as promises are.
+    db.step(
+      "index_purchases_by_id",
+      "create index concurrently if not exists purchase_by_id on purchase (gathering_id, id)",
+    ),
+    db.step(
+      "drop_purchase_by_ingredient",
+      "drop index concurrently if exists purchase_by_ingredient",
+    ).ignorable(),
   ]
 }
 

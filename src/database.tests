@@ -4,7 +4,7 @@ import sql
 import server/scenarios
 import server/test_db
 import ./main
-import ./scenes { start_gathering, with_server }
+import ./scenes { Person, start_gathering, with_server }
 
 with scenarios, Keys, keys.KeyChecks = scenes.fake_keys()
 
@@ -131,12 +131,15 @@ test "the database doesn't count a voided purchase, or let it come back or go" {
   })
 }
 
+const older_family: Sql = """
+  insert into gathering (name) values ('Nochebuena');
+  insert into relative (gathering_id, name, role, token_hash) values (1, 'Abuela', 'host', '')
+  """
+
 // Three batches each take 2 onions, 2 leeks and a tablespoon and a teaspoon of lard. The last
 // release showed those as 1,000,002 mg of onion and of leek and 51,252 mg of lard, and they were
 // all claimed.
-const older_rows: Sql = """
-  insert into gathering (name) values ('Nochebuena');
-  insert into relative (gathering_id, name, role, token_hash) values (1, 'Abuela', 'host', '');
+const older_crumbs: Sql = """
   insert into ingredient (gathering_id, key, name, same_as) values
     (1, 'onion', 'onion', null), (1, 'lard', 'lard', null), (1, 'leek', 'leek', null),
     (1, 'cebolla', 'cebolla', 1);
@@ -159,20 +162,17 @@ const older_rows: Sql = """
       (1, 1, 3, 'weight', 666668, 'weight', 666668, false)
   """
 
-// That release had the first 20 migrations, and the server runs the rest as it starts.
-fn with_older_rows(scene: fn()) {
-  test_db.run(main.main, Migrations.steps[..20], inserts: [older_rows], scene)
+// That release had the first 20 migrations, and the server runs the rest as it starts. The scene is
+// given the host.
+fn with_older_rows(rows: Sql, scene: fn(Person)) {
+  test_db.run(main.main, Migrations.steps[..20], inserts: [older_family, rows], () => {
+    token = scenes.admin().post("/gatherings/1/host-token", "").text_at("token")
+    scene(Person { id: 1, client: scenes.with_token("Abuela", token), gathering: "/gatherings/1" })
+  })
 }
 
 test "the crumbs that an older build let relatives claim are trimmed, newest first" {
-  with_older_rows(() => {
-    token = scenes.admin().post("/gatherings/1/host-token", "").text_at("token")
-    host = scenes.Person {
-      id: 1,
-      client: scenes.with_token("Abuela", token),
-      gathering: "/gatherings/1",
-    }
-
+  with_older_rows(older_crumbs, host => {
     expect host.to_buy() == [
       "Abuela: 60000 ul lard",
       "Abuela: 666666 mg leek",
@@ -183,5 +183,40 @@ test "the crumbs that an older build let relatives claim are trimmed, newest fir
     expect host.column("claimed") == ["lard 51250 mg", "leek 666666 mg", "onion 1000000 mg"]
     expect scenes.trims(host.buy("4 piece leek")) == []
     expect host.column("unclaimed") == ["lard 0 mg", "leek 0 mg", "onion 0 mg"]
+  })
+}
+
+// Abuela claimed 300 g of onion, and then bought 2 pieces.
+const older_purchase: Sql = """
+  insert into ingredient (gathering_id, key, name) values (1, 'onion', 'onion');
+  insert into batch (gathering_id, household, filling, status, tamales, recipe_tamales)
+    values (1, 'García', 'pork', 'live', 12, 12);
+  insert into recipe_entry (gathering_id, batch_id, ingredient_id, kind, thousandths)
+    values (1, 1, 1, 'weight', 900000000);
+  insert into promise (gathering_id, relative_id, ingredient_id,
+      asked_kind, asked_amount, kind, amount, is_trimmed)
+    values (1, 1, 1, 'weight', 300000, 'weight', 300000, false);
+  insert into purchase (gathering_id, relative_id, ingredient_id, kind, amount)
+    values (1, 1, 1, 'count', 2)
+  """
+
+test "an older build's purchase can be voided, but only a new one goes toward its claims" {
+  with_older_rows(older_purchase, host => {
+    _ = host.buy("1 piece onion")
+    _ = host.convert("1 piece onion", 150)
+    expect host.to_buy() == ["Abuela: 150000 mg onion"]
+    expect host.void(1).status() == 200 and host.column("bought") == ["onion 150000 mg"]
+  })
+}
+
+test "the database doesn't let a purchase be spent again" {
+  with_server(() => {
+    host = start_gathering()
+    _ = host.plan("pork", 12, ["9 piece onion"])
+    _ = host.promise("2 piece onion")
+    _ = host.buy("3 piece onion")
+    rule = "spent_purchase_stays_spent"
+    expect_refused("update purchase set unspent_numerator = 2, unspent_denominator = 1", rule)
+    expect_refused("update purchase set last_promise_id = 2", rule)
   })
 }

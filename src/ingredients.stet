@@ -55,8 +55,13 @@ fn supply_conversion(host: Host, edit tx: Tx, new: NewConversion) -> Repaired {
     weight: new.weighs.unit.thousandths(new.weighs.quantity),
   }
 
-  save_conversion(edit tx, host, find(edit tx, host.relative, new.ingredient), new.unit.kind, ratio)
-  repair.run(edit tx, host.relative)
+  me = host.relative
+  id = find(edit tx, me, new.ingredient)
+  save_conversion(edit tx, host, id, new.unit.kind, ratio)
+
+  // A correction joins no lines, so this finds nothing to credit after one.
+  repair.credit(edit tx, me, loading.ingredient(edit tx, me, id))
+  repair.run(edit tx, me)
 }
 
 fn save_conversion(edit tx: Tx, host: Host, id: Int, kind: Kind, ratio: Ratio) {
@@ -70,8 +75,8 @@ fn save_conversion(edit tx: Tx, host: Host, id: Int, kind: Kind, ratio: Ratio) {
 
 data Synonym is Json { name: Name, same_as: Name }
 
-// Only names and conversions move, so no purchase is touched. Each synonym points straight at the
-// main name, which has all of the conversions.
+// Only names and conversions move, so a purchase keeps the name that it was bought under. Each
+// synonym points straight at the main name, which has all of the conversions.
 fn declare_same(host: Host, edit tx: Tx, synonym: Synonym) -> Repaired {
   me = host.relative
   joining = loading.ingredient(edit tx, me, find(edit tx, me, synonym.name))
@@ -92,6 +97,7 @@ fn declare_same(host: Host, edit tx: Tx, synonym: Synonym) -> Repaired {
     update {access.ingredients_for_host(host)} set same_as = {kept.id}
     where coalesce(same_as, id) = {joining.id}
     """)
+  repair.credit(edit tx, me, loading.ingredient(edit tx, me, kept.id))
   repair.run(edit tx, me)
 }
 

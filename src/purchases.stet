@@ -9,7 +9,6 @@ import server/verbs { Verbs }
 import ./access { Bearer, Relative }
 import ./ingredients { Stated }
 import ./grains
-import ./tallies
 import ./loading
 import ./quotas { Quota }
 import ./repair { Repaired, Trim }
@@ -32,33 +31,24 @@ fn record(me: Relative, edit tx: Tx, stated: Stated) -> Created<Recorded> {
   Quota.purchases.check_room(row.required(tx.one<Int>("select count(*) from {purchases}")))
 
   id = ingredients.find(edit tx, me, stated.ingredient)
+
+  // Ids only rise, so any promise that's made after this will have a higher one.
+  last_promise_id = row.required(tx.one<Int>("select coalesce(max(id), 0) from {promises}"))
   purchase_id = row.required(tx.execute_one<Int>("""
-    insert into {purchases} (relative_id, ingredient_id, kind, amount)
-    values ({me.id}, {id}, {bought.kind}, {bought.amount}) returning id
+    insert into {purchases}
+      (relative_id, ingredient_id, kind, amount, last_promise_id, unspent_numerator)
+    values ({me.id}, {id}, {bought.kind}, {bought.amount}, {last_promise_id}, {bought.amount})
+    returning id
     """))
 
-  // The buyer's own promises are kept first, so that they cost nobody else theirs.
   ingredient = loading.ingredient(edit tx, me, id)
-  (before, exact) = ingredient.place(bought)
-  own = before.promises.filter(part => part.relative_id == me.id)
-  still_own = Map.of(tallies.left_after_buying(own, exact), part => (part.id, part))
-  var after = copy before
-  for edit part in after.promises {
-    if still_own.get(part.id) is some(left) { part = left }
-  }
-
-  for each in repair.shrunk(ingredient, before, after) {
-    if each.left.amount == 0 {
-      tx.must_change("delete from {promises} where id = {each.id}")
-    } else {
-      repair.save(edit tx, me, each, is_trim: false)
-    }
-  }
+  (tally, exact) = ingredient.place(bought)
+  repair.credit(edit tx, me, ingredient)
 
   Created(Recorded {
     id: purchase_id,
-    amount: grains.part_of(before.bought(), exact, before.unit_size),
-    unit: before.kind.base_unit,
+    amount: grains.part_of(tally.bought(), exact, tally.unit_size),
+    unit: tally.kind.base_unit,
     trimmed: repair.run(edit tx, me).trimmed,
   })
 }

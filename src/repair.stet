@@ -1,8 +1,10 @@
 // Every change that can leave too much promised ends by calling `run`, in its own transaction.
+// One that can put a purchase on a line with its buyer's promises calls `credit` first.
 import json { Json }
 import server/db { Tx }
 import ./access { Relative }
 import ./conversions { Left, OnLine }
+import ./credits
 import ./grains
 import ./loading
 import ./shopping { Ingredient }
@@ -40,12 +42,39 @@ pub fn run(edit tx: Tx, me: Relative) -> Repaired {
   Repaired { trimmed }
 }
 
+// Puts an ingredient's purchases toward their buyers' own promises, so that they cost nobody else
+// theirs. A promise that's met is removed.
+pub fn credit(edit tx: Tx, me: Relative, ingredient: Ingredient) {
+  for before in ingredient.tallies() {
+    had = ingredient.credits(before.kind)
+    var after = copy before, left = copy had
+    credits.spend_all(edit left, edit after.promises)
+
+    for at, each in left {
+      if each == had[at] { continue }
+      tx.must_change("""
+        update {access.purchases(me)}
+        set unspent_numerator = {each.grains}, unspent_denominator = {each.unit_size}
+        where id = {each.id}
+        """)
+    }
+
+    for each in shrunk(ingredient, before, after) {
+      if each.left.amount == 0 {
+        tx.must_change("delete from {access.promises(me)} where id = {each.id}")
+      } else {
+        save(edit tx, me, each, is_trim: false)
+      }
+    }
+  }
+}
+
 // `shown` is in the line's base unit.
-pub data Shrunk { id: Int, relative_id: Int, shown: Int, left: Left }
+data Shrunk { id: Int, relative_id: Int, shown: Int, left: Left }
 
 // Returns the promises that have less left in `after`. Each is rounded as the last part of its
 // line, so that buying what its maker is told leaves the line's total as it was.
-pub fn shrunk(ingredient: Ingredient, before: Tally, after: Tally) -> List<Shrunk> {
+fn shrunk(ingredient: Ingredient, before: Tally, after: Tally) -> List<Shrunk> {
   covered = after.covered()
   tallies.changed(before.promises, after.promises).map(part => {
     shown = grains.part_of(covered, part.grains, after.unit_size)
@@ -54,7 +83,7 @@ pub fn shrunk(ingredient: Ingredient, before: Tally, after: Tally) -> List<Shrun
   })
 }
 
-pub fn save(edit tx: Tx, me: Relative, promise: Shrunk, is_trim: Bool) {
+fn save(edit tx: Tx, me: Relative, promise: Shrunk, is_trim: Bool) {
   Left { kind, amount, rounding } = promise.left
   tx.must_change("""
     update {access.promises(me)}

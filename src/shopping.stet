@@ -4,7 +4,9 @@ import sql { Row }
 import ./conversions {
   Conversions, Left, OnLine, exact_left, exact_on_line, goes_on, is_too_large, restates,
 }
-import ./grains { Grains }
+import big { Integer }
+import ./credits { Credit }
+import ./grains { Fraction, Grains, UnitSize }
 import ./lines { Line }
 import ./recipes { Use }
 import ./tallies { ExactPart, ExactShare, Tally }
@@ -32,7 +34,9 @@ fn Promise.at_most(self, on_line: OnLine) -> OnLine {
   OnLine { ..on_line, shown: min(on_line.shown, @left.amount) }
 }
 
-// One that's voided is kept, but is on no line.
+// One that's voided is kept, but is on no line. What hasn't gone toward a promise is a fraction of
+// its own base units, so that a corrected conversion doesn't bring back any that has. Older builds
+// didn't record that, so their purchases have none.
 pub data Purchase is Row {
   id: Int,
   relative_id: Int,
@@ -40,6 +44,13 @@ pub data Purchase is Row {
   kind: Kind,
   amount: Amount,
   voided_by: Int? = none,
+  last_promise_id: Int = 0,
+  unspent_numerator: Integer = Integer.from_int(0),
+  unspent_denominator: UnitSize = 1,
+}
+
+fn Purchase.unspent(self) -> Fraction {
+  Fraction { numerator: @unspent_numerator, denominator: @unspent_denominator }
 }
 
 // Its promises are in the order of their ids.
@@ -156,6 +167,32 @@ pub fn Ingredient.tally(self, kind: Kind) -> Tally {
   }
 
   tally
+}
+
+// Returns what's unspent of each purchase on a line, in their order.
+pub fn Ingredient.credits(self, kind: Kind) -> List<Credit> {
+  claim result.map(each => (each.id, each.relative_id, each.last_promise_id, each.grains.value()))
+    == @purchases
+      .filter(each => each.voided_by is none and goes_on(@conversions, each.kind, kind))
+      .map(
+        each => (
+          each.id,
+          each.relative_id,
+          each.last_promise_id,
+          each.unspent().exact_grains(conversions.exact_size(@conversions, each.kind)),
+        )
+      )
+
+  var found = List<Credit>()
+  for purchase in @purchases {
+    if purchase.voided_by is not none or @conversions.line_kind(purchase.kind) != kind { continue }
+    Purchase { id, relative_id, last_promise_id, .. } = purchase
+    unit_size = @conversions.size(purchase.kind)
+    unspent = purchase.unspent().grains(unit_size)
+    found.push(Credit { id, relative_id, last_promise_id, unit_size, grains: unspent })
+  }
+
+  found
 }
 
 // Returns the line that a measure belongs on, and what it comes to there.

@@ -199,31 +199,6 @@ pub fn Tally.repair(edit self) {
   @promises = fit(@promises, grains.excess(@need(), @bought()), @slack())
 }
 
-// Returns what's left of a buyer's promises. A purchase goes toward the oldest first.
-pub fn left_after_buying(promises: [ExactPart], bought: Grains) -> List<ExactPart> {
-  claim only_shrank(promises, result)
-  claim total(result) == max(total(promises) - bought.value(), 0)
-
-  // A promise loses nothing while an earlier one has anything left.
-  claim every at in 0..promises.size {
-    every earlier in 0..at {
-      result[at].grains.value() == promises[at].grains.value()
-        or result[earlier].grains.value() == 0
-    }
-  }
-
-  var left = List<ExactPart>(), unspent: Grains = copy bought
-  for at, part in promises {
-    invariant unspent.value() == max(bought.value() - total(promises[..at]), 0)
-    invariant total(left) == max(total(promises[..at]) - bought.value(), 0)
-
-    left.push(ExactPart { ..part, grains: grains.excess(part.grains, unspent) })
-    unspent = grains.excess(unspent, part.grains)
-  }
-
-  left
-}
-
 // Returns the parts of `after` that differ from those of `before`, and so have to be saved.
 pub fn changed(before: [ExactPart], after: [ExactPart]) -> List<ExactPart> {
   require before.size == after.size

@@ -34,9 +34,3 @@ expect repaired(tally_of(10, [6, 7])) == [6, 4]
 expect repaired(tally_of(10, [10, 1])) == [10, 0]
 
 expect tally_of(10, [4, 4, 2]).line().promises.map(part => Int(part.amount)) == [2, 1, 1]
-
-test "a purchase goes toward the oldest promise first" {
-  promises = tally_of(12, [4, 4, 4]).promises
-  expect amounts(left_after_buying(promises, grains.of(5, 1))) == [0, 3, 4]
-  expect amounts(left_after_buying(promises, grains.of(13, 1))) == [0, 0, 0]
-}

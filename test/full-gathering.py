@@ -125,7 +125,9 @@ def fill_and_call(ingredient_count):
 
     columns = "asked_kind, asked_amount, kind, amount, is_trimmed"
     seed("promise", columns, "'count', 5, 'count', 5, false", CLAIMS - 9)
-    seed("purchase", "kind, amount", "'count', 3", PURCHASES - 9)
+
+    # These are all unspent, and older than every claim, so each is compared with all of those.
+    seed("purchase", "kind, amount, unspent_numerator", "'count', 3, 3", PURCHASES - 9)
     fill("/claims", 8, lambda _: pieces(name(0), 1))
     timed("POST", "/claims", pieces(name(1), 1), 201)
     assert timed("POST", "/claims", pieces(name(1), 1), 409)["code"] == "over_quota"

@@ -1,0 +1,103 @@
+// A purchase goes toward the promises that its buyer had made by then, as soon as they're on one
+// line. That's when it's recorded, or when a conversion or a synonym joins their lines.
+import ./grains { Grains, UnitSize }
+import ./tallies { ExactPart, only_shrank, total }
+
+// What hasn't yet gone toward a promise, of the purchase with this id. `unit_size` is that of the
+// kind that it was bought in.
+pub data Credit {
+  id: Int,
+  relative_id: Int,
+  last_promise_id: Int,
+  unit_size: UnitSize,
+  grains: Grains,
+}
+
+spec fn may_meet(credit: Credit, promise: ExactPart) -> Bool {
+  promise.relative_id == credit.relative_id and promise.id <= credit.last_promise_id
+}
+
+// The buyer isn't left to buy what they've already bought.
+spec fn is_used_up(credit: Credit, promises: [ExactPart]) -> Bool {
+  credit.grains.value() == 0 or every at in 0..promises.size {
+    not may_meet(credit, promises[at]) or promises[at].grains.value() == 0
+  }
+}
+
+spec fn only_spent(before: Credit, after: Credit) -> Bool {
+  after == Credit { ..before, grains: after.grains }
+    and after.grains.value() <= before.grains.value()
+}
+
+spec fn unspent(credits: [Credit]) -> Int { credits.sum(credit => credit.grains.value()) }
+
+// A promise loses nothing while an older one of its maker's has anything left.
+spec fn met_oldest_first(before: [ExactPart], after: [ExactPart]) -> Bool {
+  after.size == before.size and every at in 0..before.size {
+    every earlier in 0..at {
+      after[at].grains.value() == before[at].grains.value()
+        or before[earlier].relative_id != before[at].relative_id
+        or before[earlier].id > before[at].id
+        or after[earlier].grains.value() == 0
+    }
+  }
+}
+
+// Spends each credit in turn. Afterward none has a promise left that it may meet, and no promise
+// ever grows back, so doing this again spends nothing until another line joins this one.
+pub fn spend_all(edit credits: List<Credit>, edit promises: List<ExactPart>) {
+  claim only_shrank(old promises, promises) and met_oldest_first(old promises, promises)
+  claim credits.size == (old credits).size
+    and every at in 0..credits.size { only_spent((old credits)[at], credits[at]) }
+
+  // What comes off the promises comes off the credits, so it can't be used again.
+  claim total(old promises) - total(promises) == unspent(old credits) - unspent(credits)
+  claim every at in 0..credits.size { is_used_up(credits[at], promises) }
+
+  // Nobody's promise is met by someone else's purchase, or by one that came before it.
+  claim every at in 0..promises.size {
+    promises[at].grains.value() == (old promises)[at].grains.value()
+      or any credit in old credits { may_meet(credit, promises[at]) }
+  }
+
+  for turn in 0..credits.size {
+    invariant only_shrank(old promises, promises) and met_oldest_first(old promises, promises)
+    invariant credits.size == (old credits).size
+      and every at in 0..credits.size { only_spent((old credits)[at], credits[at]) }
+    invariant total(old promises) - total(promises) == unspent(old credits) - unspent(credits)
+    invariant every done in 0..turn { is_used_up(credits[done], promises) }
+    invariant every at in 0..promises.size {
+      promises[at].grains.value() == (old promises)[at].grains.value()
+        or any credit in old credits { may_meet(credit, promises[at]) }
+    }
+
+    credits[turn].spend(edit promises)
+  }
+}
+
+fn Credit.spend(edit self, edit promises: List<ExactPart>) {
+  claim only_shrank(old promises, promises) and met_oldest_first(old promises, promises)
+  claim only_spent(old self, self) and is_used_up(self, promises)
+  claim total(old promises) - total(promises) == (old @grains).value() - @grains.value()
+  claim every at in 0..promises.size {
+    may_meet(self, promises[at]) or promises[at] == (old promises)[at]
+  }
+
+  for at in 0..promises.size {
+    invariant only_shrank(old promises, promises) and met_oldest_first(old promises, promises)
+    invariant only_spent(old self, self) and is_used_up(self, promises[..at])
+    invariant total(old promises) - total(promises) == (old @grains).value() - @grains.value()
+    invariant every other in 0..promises.size {
+      (other < at and may_meet(self, promises[other])) or promises[other] == (old promises)[other]
+    }
+
+    if @grains.is_zero() { return }
+    edit promise = promises[at]
+    if promise.relative_id != @relative_id or promise.id > @last_promise_id { continue }
+    if promise.grains.is_zero() { continue }
+
+    left = grains.excess(promise.grains, @grains)
+    @grains = grains.excess(@grains, promise.grains)
+    promise.grains = left
+  }
+}
