@@ -60,6 +60,7 @@ pub fn spend_all(edit credits: List<Credit>, edit promises: List<ExactPart>) {
       or any credit in old credits { may_meet(credit, promises[at]) }
   }
 
+  oldest = oldest_unmet(promises)
   for turn in 0..credits.size {
     invariant only_shrank(old promises, promises) and met_oldest_first(old promises, promises)
     invariant credits.size == (old credits).size
@@ -71,8 +72,31 @@ pub fn spend_all(edit credits: List<Credit>, edit promises: List<ExactPart>) {
         or any credit in old credits { may_meet(credit, promises[at]) }
     }
 
-    credits[turn].spend(edit promises)
+    // Most credits are left over from earlier calls. Searching again for each would be slow.
+    if oldest.get(credits[turn].relative_id) is some(id) and id <= credits[turn].last_promise_id {
+      credits[turn].spend(edit promises)
+    }
   }
+}
+
+// Returns the id of each relative's oldest promise that has something left.
+fn oldest_unmet(promises: [ExactPart]) -> Map<Int, Int> {
+  claim every promise in promises {
+    promise.grains.value() == 0
+      or (result.get(promise.relative_id) is some(id) and id <= promise.id)
+  }
+
+  var oldest = Map<Int, Int>()
+  for at, promise in promises {
+    invariant every done in promises[..at] {
+      done.grains.value() == 0 or (oldest.get(done.relative_id) is some(id) and id <= done.id)
+    }
+
+    if promise.grains.is_zero() { continue }
+    oldest[promise.relative_id] = min(oldest.get(promise.relative_id) else promise.id, promise.id)
+  }
+
+  oldest
 }
 
 fn Credit.spend(edit self, edit promises: List<ExactPart>) {

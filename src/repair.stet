@@ -59,12 +59,17 @@ pub fn credit(edit tx: Tx, me: Relative, ingredient: Ingredient) {
         """)
     }
 
+    var met = List<Int>()
     for each in shrunk(ingredient, before, after) {
       if each.left.amount == 0 {
-        tx.must_change("delete from {access.promises(me)} where id = {each.id}")
+        met.push(each.id)
       } else {
         save(edit tx, me, each, is_trim: false)
       }
+    }
+
+    if not met.is_empty() {
+      tx.execute("delete from {access.promises(me)} where id = any({met})")
     }
   }
 }

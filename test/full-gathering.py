@@ -2,6 +2,7 @@
 """Fills a gathering to every quota on two copies of the built server, and calls each route.
 
 It does so twice: with every row on one line, and with every recipe entry on a line of its own.
+In a third gathering, one conversion puts every purchase toward a claim.
 Postgres plans its statements as if every gathering were small, as it would on a real server.
 """
 import http.client
@@ -73,6 +74,32 @@ def learn_small_gatherings():
     run_sql(f"analyze {', '.join(tables)}")
 
 
+class Timer:
+    """Times a host's requests to their gathering."""
+
+    def __init__(self, label, started):
+        self.label, self.started, self.times = label, started, []
+
+    # A read is sent three times, and its best counts.
+    def call(self, method, path, body=None, status=200):
+        token, root = self.started["token"], f"/gatherings/{self.started['id']}"
+        tries = []
+        for _ in range(3 if method == "GET" else 1):
+            began = time.monotonic()
+            reply = call(token, method, root + path, body, status)
+            tries.append(time.monotonic() - began)
+        print(f"{self.label}: {method} {path} {min(tries):.2f} s")
+        self.times.append((method, path, min(tries)))
+        return reply
+
+    # /list reads every row once, so it's the measure of this machine. Work that grows with the
+    # square of the rows takes far longer.
+    def too_slow(self):
+        once = statistics.median(took for _, path, took in self.times if path == "/list")
+        limits = {"GET": 0.25 + 5 * once, "POST": 1 + 10 * once}
+        return [(self.label, *each) for each in self.times if each[2] > limits[each[0]]]
+
+
 def fill_and_call(ingredient_count):
     started = call(ADMIN_TOKEN, "POST", "/gatherings", {"name": "Big", "host": "Abuela"}, 201)
     root = f"/gatherings/{started['id']}"
@@ -88,18 +115,8 @@ def fill_and_call(ingredient_count):
             replies = list(pool.map(post, range(count)))
         return replies, lambda: post(count, 409)["code"] == "over_quota"
 
-    times = []
-
-    # A read is sent three times, and its best counts.
-    def timed(method, path, body=None, status=200):
-        tries = []
-        for _ in range(3 if method == "GET" else 1):
-            began = time.monotonic()
-            reply = call(started["token"], method, root + path, body, status)
-            tries.append(time.monotonic() - began)
-        print(f"{ingredient_count} ingredients: {method} {path} {min(tries):.2f} s")
-        times.append((method, path, min(tries)))
-        return reply
+    timer = Timer(f"{ingredient_count} ingredients", started)
+    timed = timer.call
 
     def total(field):
         return sum(line[field] for line in timed("GET", "/list")["lines"])
@@ -126,7 +143,7 @@ def fill_and_call(ingredient_count):
     columns = "asked_kind, asked_amount, kind, amount, is_trimmed"
     seed("promise", columns, "'count', 5, 'count', 5, false", CLAIMS - 9)
 
-    # These are all unspent, and older than every claim, so each is compared with all of those.
+    # These are all unspent, and older than every claim, so none has one to go toward.
     seed("purchase", "kind, amount, unspent_numerator", "'count', 3, 3", PURCHASES - 9)
     fill("/claims", 8, lambda _: pieces(name(0), 1))
     timed("POST", "/claims", pieces(name(1), 1), 201)
@@ -154,11 +171,44 @@ def fill_and_call(ingredient_count):
     assert timed("GET", "/surplus")["lines"]
     timed("POST", "/conversions", {**pieces(name(0), 1), "weighs": {"quantity": 1, "unit": "g"}})
 
-    # /list reads every row once, so it's the measure of this machine. Work that grows with the
-    # square of the rows takes far longer.
-    once = statistics.median(took for _, path, took in times if path == "/list")
-    limits = {"GET": 0.25 + 5 * once, "POST": 1 + 10 * once}
-    return [(ingredient_count, *each) for each in times if each[2] > limits[each[0]]]
+    return timer.too_slow()
+
+
+def credit_every_purchase():
+    """One conversion puts every purchase toward a claim, on a line with the longest exact amounts."""
+    started = call(ADMIN_TOKEN, "POST", "/gatherings", {"name": "Fine", "host": "Abuela"}, 201)
+    timer = Timer("crediting", started)
+    timed, gathering = timer.call, started["id"]
+
+    recipe = [{"ingredient": "onion", "quantity": 1, "unit": "l"}] * ENTRIES
+    batch = {"household": "h", "filling": "f", "tamales": 10, "recipe": recipe}
+    first = timed("POST", "/batches", batch, 201)["id"]
+    rows = f"from ingredient, generate_series(1, {{}}) where gathering_id = {gathering}"
+    run_sql(f"""
+        insert into batch (gathering_id, household, filling, status, tamales, recipe_tamales)
+          select {gathering}, 'h', 'f', 'live', 10, 10 {rows.format(BATCHES - 1)};
+        insert into recipe_entry (gathering_id, batch_id, ingredient_id, kind, thousandths)
+          select {gathering}, batch.id, ingredient_id, kind, thousandths
+          from batch, recipe_entry
+          where batch.gathering_id = {gathering} and batch.id <> {first} and batch_id = {first};
+        insert into promise (gathering_id, relative_id, ingredient_id,
+            asked_kind, asked_amount, kind, amount, is_trimmed)
+          select {gathering}, {started['host_id']}, id, 'volume', 1000000, 'volume', 1000000, false
+          {rows.format(CLAIMS)};
+        insert into purchase (gathering_id, relative_id, ingredient_id, kind, amount,
+            last_promise_id, unspent_numerator)
+          select {gathering}, {started['host_id']}, id, 'count', 1, (select max(id) from promise), 1
+          {rows.format(PURCHASES)}""")
+
+    for quantity, unit, milligrams in [(999999999959, "ul", 999999999937), (999983, "piece", 10**12)]:
+        weighs = {"quantity": milligrams, "unit": "mg"}
+        conversion = {"ingredient": "onion", "quantity": quantity, "unit": unit, "weighs": weighs}
+        assert timed("POST", "/conversions", conversion)["trimmed"] == []
+    assert timed("GET", "/list")["lines"][0]["claimed"] == 0
+
+    run_sql(f"update batch set tamales = 1 where gathering_id = {gathering}")
+    assert len(timed("GET", "/surplus")["lines"][0]["could_use"]) == BATCHES
+    return timer.too_slow()
 
 
 servers = []
@@ -169,7 +219,7 @@ try:
             servers.append(subprocess.Popen([os.environ["PROGRAM"]], env=settings, stderr=log))
         wait_until_up(copy)
     learn_small_gatherings()
-    too_slow = fill_and_call(1) + fill_and_call(BATCHES * ENTRIES)
+    too_slow = fill_and_call(1) + fill_and_call(BATCHES * ENTRIES) + credit_every_purchase()
     assert not too_slow, too_slow
 finally:
     for server in servers:
