@@ -184,19 +184,25 @@ pub spec fn restates(known: Conversions, saved: Left, on_line: OnLine, asked: Me
 pub fn Conversions.restate(self, on_line: OnLine, asked: Measure) -> Left {
   claim if goes_on(self, on_line.kind, on_line.kind) { restates(self, result, on_line, asked) }
 
-  if @line_kind(asked.kind) == on_line.kind
-      and grains.whole(on_line.exact, @size(asked.kind)) is some(amount)
-      and amount <= asked.amount {
-    return Left { kind: asked.kind, amount }
-  }
-
+  if @as_asked(on_line, asked) is some(amount) { return Left { kind: asked.kind, amount } }
   if on_line.shown == 0 { return Left { kind: asked.kind, amount: 0 } }
 
   size = @size(on_line.kind)
-  numerator = on_line.exact.sub(grains.of(on_line.shown, size))
-  Left {
-    kind: on_line.kind,
-    amount: on_line.shown,
-    rounding: Fraction { numerator, denominator: size },
+  rounding = Fraction.of(on_line.exact.sub(grains.of(on_line.shown, size)), size)
+  Left { kind: on_line.kind, amount: on_line.shown, rounding }
+}
+
+// Returns how much of the kind that was asked for comes to just `on_line`, if it's no more than
+// that.
+fn Conversions.as_asked(self, on_line: OnLine, asked: Measure) -> Amount? {
+  claim every amount: Amount {
+    (result == some(amount))
+      == (amount <= asked.amount
+        and goes_on(self, asked.kind, on_line.kind)
+        and exact_on_line(self, asked.kind, amount, on_line.kind) == on_line.exact.value())
   }
+
+  if @line_kind(asked.kind) != on_line.kind { return none }
+  amount = try grains.whole(on_line.exact, @size(asked.kind))
+  if amount <= asked.amount { amount } else { none }
 }

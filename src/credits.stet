@@ -1,7 +1,7 @@
 // A purchase goes toward the promises that its buyer had made by then, as soon as they're on one
 // line. That's when it's recorded, or when a conversion or a synonym joins their lines.
 import ./grains { Grains, UnitSize }
-import ./tallies { ExactPart, only_shrank, total }
+import ./tallies { ExactPart, only_shrank }
 
 // What hasn't yet gone toward a promise, of the purchase with this id. `unit_size` is that of the
 // kind that it was bought in.
@@ -29,7 +29,13 @@ spec fn only_spent(before: Credit, after: Credit) -> Bool {
     and after.grains.value() <= before.grains.value()
 }
 
-spec fn unspent(credits: [Credit]) -> Int { credits.sum(credit => credit.grains.value()) }
+spec fn unspent_by(credits: [Credit], who: Int) -> Int {
+  credits.sum(credit => if credit.relative_id == who { credit.grains.value() } else { 0 })
+}
+
+spec fn promised_by(promises: [ExactPart], who: Int) -> Int {
+  promises.sum(promise => if promise.relative_id == who { promise.grains.value() } else { 0 })
+}
 
 // A promise loses nothing while an older one of its maker's has anything left.
 spec fn met_oldest_first(before: [ExactPart], after: [ExactPart]) -> Bool {
@@ -50,11 +56,15 @@ pub fn spend_all(edit credits: List<Credit>, edit promises: List<ExactPart>) {
   claim credits.size == (old credits).size
     and every at in 0..credits.size { only_spent((old credits)[at], credits[at]) }
 
-  // What comes off the promises comes off the credits, so it can't be used again.
-  claim total(old promises) - total(promises) == unspent(old credits) - unspent(credits)
+  // What comes off a relative's promises comes off their own credits, so it can't be used again.
+  claim every who: Int {
+    promised_by(old promises, who) - promised_by(promises, who)
+      == unspent_by(old credits, who) - unspent_by(credits, who)
+  }
+
   claim every at in 0..credits.size { is_used_up(credits[at], promises) }
 
-  // Nobody's promise is met by someone else's purchase, or by one that came before it.
+  // A promise is left alone unless its maker has bought something since they made it.
   claim every at in 0..promises.size {
     promises[at].grains.value() == (old promises)[at].grains.value()
       or any credit in old credits { may_meet(credit, promises[at]) }
@@ -65,7 +75,11 @@ pub fn spend_all(edit credits: List<Credit>, edit promises: List<ExactPart>) {
     invariant only_shrank(old promises, promises) and met_oldest_first(old promises, promises)
     invariant credits.size == (old credits).size
       and every at in 0..credits.size { only_spent((old credits)[at], credits[at]) }
-    invariant total(old promises) - total(promises) == unspent(old credits) - unspent(credits)
+    invariant every who: Int {
+      promised_by(old promises, who) - promised_by(promises, who)
+        == unspent_by(old credits, who) - unspent_by(credits, who)
+    }
+
     invariant every done in 0..turn { is_used_up(credits[done], promises) }
     invariant every at in 0..promises.size {
       promises[at].grains.value() == (old promises)[at].grains.value()
@@ -102,7 +116,11 @@ fn oldest_unmet(promises: [ExactPart]) -> Map<Int, Int> {
 fn Credit.spend(edit self, edit promises: List<ExactPart>) {
   claim only_shrank(old promises, promises) and met_oldest_first(old promises, promises)
   claim only_spent(old self, self) and is_used_up(self, promises)
-  claim total(old promises) - total(promises) == (old @grains).value() - @grains.value()
+  claim every who: Int {
+    promised_by(old promises, who) - promised_by(promises, who)
+      == if who == @relative_id { (old @grains).value() - @grains.value() } else { 0 }
+  }
+
   claim every at in 0..promises.size {
     may_meet(self, promises[at]) or promises[at] == (old promises)[at]
   }
@@ -110,7 +128,11 @@ fn Credit.spend(edit self, edit promises: List<ExactPart>) {
   for at in 0..promises.size {
     invariant only_shrank(old promises, promises) and met_oldest_first(old promises, promises)
     invariant only_spent(old self, self) and is_used_up(self, promises[..at])
-    invariant total(old promises) - total(promises) == (old @grains).value() - @grains.value()
+    invariant every who: Int {
+      promised_by(old promises, who) - promised_by(promises, who)
+        == if who == @relative_id { (old @grains).value() - @grains.value() } else { 0 }
+    }
+
     invariant every other in 0..promises.size {
       (other < at and may_meet(self, promises[other])) or promises[other] == (old promises)[other]
     }

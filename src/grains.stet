@@ -67,10 +67,7 @@ pub spec fn is_near(amount: Int, exact: Int, size: Int) -> Bool {
 
 // Returns the amount that comes to just these grains, if there is one.
 pub fn whole(exact: Grains, size: UnitSize) -> Amount? {
-  claim if result is some(amount) { amount * size == exact.value() }
-  claim if result is none {
-    every amount: Amount { amount * size != exact.value() }
-  }
+  claim every amount: Amount { (result == some(amount)) == (amount * size == exact.value()) }
 
   division = divide(exact, size)
   if not division.remainder.is_zero() { return none }
@@ -83,6 +80,12 @@ pub data Fraction is Row { numerator: Integer = Integer.from_int(0), denominator
 
 pub spec fn Fraction.exact_grains(self, size: Int) -> Int {
   (@numerator.value() * size).floor_div(@denominator)
+}
+
+pub fn Fraction.of(take count: Integer, size: UnitSize) -> Fraction {
+  claim result.exact_grains(size) == (old count).value()
+
+  Fraction { numerator: count, denominator: size }
 }
 
 // It's only rounded if the conversion that it came from has been corrected since.

@@ -29,6 +29,9 @@ fn Promise.asked(self) -> Measure { Measure { kind: @asked_kind, amount: @asked_
 // mustn't be told that it has grown.
 fn Promise.at_most(self, on_line: OnLine) -> OnLine {
   claim result.kind == on_line.kind and result.exact == on_line.exact
+  claim result.shown == on_line.shown
+    or (result.shown == @left.amount and @left.amount < on_line.shown)
+  claim @left.kind != on_line.kind or result.shown <= @left.amount
 
   if @left.kind != on_line.kind { return on_line }
   OnLine { ..on_line, shown: min(on_line.shown, @left.amount) }
