@@ -1,6 +1,6 @@
 # The Family Tamale List
 
-An HTTP service on Postgres that keeps one shopping list for a family's batches of tamales. Households plan batches, and relatives claim amounts to buy. When the host changes the menu, the list is recalculated and the newest unbought claims are trimmed. NOTES.md has the detailed rules and the open questions.
+An HTTP service on Postgres that keeps one shopping list for a family's batches of tamales. Households plan batches, and relatives claim amounts to buy. When the host changes the menu, the list is recalculated and the newest unbought claims are trimmed. NOTES.md has the detailed rules and an open question.
 
 ## Running it
 
@@ -58,7 +58,7 @@ The admin calls `POST /gatherings` with `name` and `host`, and gets the gatherin
 | `GET /unclaimed` | relative | | What nobody has claimed |
 | `GET /surplus` | relative | | What's spare, and which batches could use it |
 
-An amount is an `ingredient`, a `quantity` with up to three decimal places, and a `unit`: `mg`, `g`, `kg`, `oz`, `lb`, `ul`, `ml`, `l`, `tsp`, `tbsp`, `fl_oz`, `cup`, `pint`, `quart`, `gallon`, `piece` or `dozen`. Replies give amounts in whole base units, which are `mg`, `ul` (microliters) and `piece`. Recording or voiding a purchase, and each of the host's changes to batches or ingredients, replies with the claims that it `trimmed`. An error is JSON, with an `error` and often a `code`.
+An amount is an `ingredient`, a `quantity` with up to three decimal places, and a `unit`: `mg`, `g`, `kg`, `oz`, `lb`, `ul`, `ml`, `l`, `tsp`, `tbsp`, `fl_oz`, `cup`, `pint`, `quart`, `gallon`, `piece` or `dozen`. Replies give amounts in whole base units, which are `mg`, `ul` (microliters) and `piece`. A converted share, claim or purchase may be shown up to a milligram from its exact weight, so that they add up. Recording or voiding a purchase, and each of the host's changes to batches or ingredients, replies with the claims that it `trimmed`. An error is JSON, with an `error` and often a `code`.
 
 ## What's proved, and what isn't
 
@@ -67,12 +67,14 @@ An amount is an `ingredient`, a `quantity` with up to three decimal places, and 
 These are proved of the calculations, for every input that they answer. They start from the rows that were read, and end before anything is saved or sent.
 
 - **Needs.** A line's need is the sum from its live batches. Each recipe entry is scaled and rounded up to a whole base unit, so it's never short.
-- **Kinds.** A count or a volume adds to a line of weights only by that ingredient's conversion, and otherwise stays on its own line.
+- **Kinds.** A count or a volume adds to a line of weights only by that ingredient's conversion, with nothing rounded, and otherwise stays on its own line.
+- **Rounding.** A line's need, what's bought, and what's bought or claimed are each the exact total, rounded up once, so they don't depend on how it's split. The shares, purchases and claims that are shown add up to those, and each is less than a base unit from its exact amount.
 - **Lines.** No line is listed twice, and none is left out that has something needed, bought or claimed. Each purchase and claim is on its line with its id, its owner and its place in the order, whatever has become of the batches. A voided purchase is on no line, and can't make one too large. What's unclaimed or surplus is just what those leave.
-- **Trimming.** Afterward, a line's claims add up to what they did before or to what's still to be bought, whichever is less. None grows or changes hands, none shrinks while a newer one has anything left, and purchases are left alone.
-- **What a trim saves.** The claims that are picked to be saved are just those that changed. Each comes to exactly its trimmed amount, and a weight is put back in the pieces or the volume that was claimed whenever it can be, but never as more of those than were asked for. This relies on claims being read in order of age.
-- **Claiming.** A new claim gets what it asks for, or all that's unclaimed if that's less.
-- **Buying.** A purchase by count is read as just the pieces that were stated, and refused if those aren't whole. A purchase takes its own amount off the claims that it goes toward, oldest first, or all of them if they're less.
+- **Trimming.** Afterward, a line's claims and purchases come to no more than the need that's shown, or else nothing is claimed. The claims keep all that they had or all that's exactly still to be bought, whichever is less. None grows or changes hands, none shrinks while a newer one has anything left, and purchases are left alone.
+- **What a trim saves.** The claims that are picked to be saved are just those that changed. Each comes to exactly its trimmed amount, unless it's to be shown as nothing, and a weight is put back in the pieces or the volume that was claimed whenever it can be, but never as more of those than were asked for. This relies on claims being read in order of age.
+- **Claiming.** A new claim gets what it asks for if something is unclaimed and it fits the need that's shown. Otherwise it gets exactly what's unclaimed.
+- **Buying.** A purchase by count is read as just the pieces that were stated, and refused if those aren't whole.
+- **Crediting.** What comes off a relative's claims comes off what's unspent of their own purchases on that line, and never off a voided one. Their oldest claim goes first, and a claim that's newer than all of those purchases is left alone. Afterward no purchase has anything unspent while an earlier claim of its buyer's has anything left.
 - **Combining.** The new batch has the size that the host gave, or else makes as many tamales as both did. To make that total, its recipe takes what they took together of each ingredient and kind, and is never short or a whole base unit over. Nothing is rounded at all if the sizes that the two recipes were written for, multiplied by each other and by that total, come to 10^8 or less, and a recipe for that many would pass no limit. That it's exact beyond that, as when a third batch is taken in, is only tested.
 - **Joining names.** An ingredient has every recipe entry, claim and purchase that's under any of its names, in order, and no others. Joining is refused just when the two names' conversions differ. Otherwise the joined ingredient has the conversions of both and no others, and nothing that had a weight changes it.
 - **Limits.** Working out the lines or a combined recipe is refused only for an amount or a size that's past its limit.
@@ -87,7 +89,7 @@ A relative's handler gets a table's rows only from src/access.stet, and only for
 The database refuses any commit, from any route or program, that would:
 - leave a line with more claimed than is still to be bought. So a route that forgot to trim would fail with 500, and save nothing.
 - delete a purchase, or change who bought how much of what
-- change a purchase that's void
+- change a purchase that's void, or give one back any part that has gone toward a claim
 - make a claim larger in the same kind of unit
 - update a batch that's been canceled or combined
 - make a synonym of a synonym, or leave a conversion on one
@@ -96,6 +98,6 @@ That a line's claims are in order of age is checked on every trim.
 
 ### Only tested
 
-The statements that read and write rows, and the handlers that pass those to the calculations and build the replies, are only tested. That includes which of a line's claims are the buyer's own, and that what's saved is trimmed newest first and no more than it has to be. So are the table of units, matching names, the wording of amounts, the suggestions for a surplus, signing in, ending a replaced token, who may release a claim or void a purchase, and keeping families apart.
+The statements that read and write rows, and the handlers that pass those to the calculations and build the replies, are only tested. That includes which claims came before a purchase, that lines are credited when they join and before they're trimmed, and that what's saved is trimmed newest first and no more than it has to be. So are crediting the oldest purchase first, which way a claim is rounded for `/bring` and when it's shown as nothing, the migration of older claims, the table of units, matching names, the wording of amounts, the suggestions for a surplus, signing in, ending a replaced token, who may release a claim or void a purchase, and keeping families apart.
 
-The tests compare `/list`, `/bring`, `/unclaimed`, `/surplus` and each reply's trims with a plain model, over generated steps that use weights, volumes, counts, fractions and conversions. They race relatives against each other and the host, replace a token in the middle of each kind of write, time one family's request while another's crowd the server, retry a purchase through crashes, and try to break each of the database's rules. They try each route as another family, and check that no reply to that family depends on what's on our list, apart from how many rows it has (see NOTES.md). A script fills a gathering to every quota on the built program, and checks that its requests take no more than several times as long as reading the list.
+The tests compare `/list`, `/bring`, `/unclaimed`, `/surplus` and each reply's trims with a plain model, over generated steps that use weights, volumes, counts, fractions, conversions and voids. They split just what's needed among batches, claims and purchases in generated ways, and check that nothing is trimmed, short or spare. They race relatives against each other and the host, replace a token in the middle of each kind of write, time one family's request while another's crowd the server, retry a purchase through crashes, and try to break each of the database's rules. They try each route as another family, and check that no reply to that family depends on what's on our list, apart from how many rows it has (see NOTES.md). A script fills a gathering to every quota on the built program, and checks that its requests take no more than several times as long as reading the list.
