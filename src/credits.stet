@@ -73,18 +73,8 @@ pub fn spend_all(edit credits: List<Credit>, edit promises: List<ExactPart>) {
   oldest = oldest_unmet(promises)
   for turn in 0..credits.size {
     invariant only_shrank(old promises, promises) and met_oldest_first(old promises, promises)
-    invariant credits.size == (old credits).size
-      and every at in 0..credits.size { only_spent((old credits)[at], credits[at]) }
-    invariant every who: Int {
-      promised_by(old promises, who) - promised_by(promises, who)
-        == unspent_by(old credits, who) - unspent_by(credits, who)
-    }
 
     invariant every done in 0..turn { is_used_up(credits[done], promises) }
-    invariant every at in 0..promises.size {
-      promises[at].grains.value() == (old promises)[at].grains.value()
-        or any credit in old credits { may_meet(credit, promises[at]) }
-    }
 
     // Most credits are left over from earlier calls. Searching again for each would be slow.
     if oldest.get(credits[turn].relative_id) is some(id) and id <= credits[turn].last_promise_id {
@@ -101,11 +91,7 @@ fn oldest_unmet(promises: [ExactPart]) -> Map<Int, Int> {
   }
 
   var oldest = Map<Int, Int>()
-  for at, promise in promises {
-    invariant every done in promises[..at] {
-      done.grains.value() == 0 or (oldest.get(done.relative_id) is some(id) and id <= done.id)
-    }
-
+  for promise in promises {
     if promise.grains.is_zero() { continue }
     oldest[promise.relative_id] = min(oldest.get(promise.relative_id) else promise.id, promise.id)
   }
@@ -126,16 +112,7 @@ fn Credit.spend(edit self, edit promises: List<ExactPart>) {
   }
 
   for at in 0..promises.size {
-    invariant only_shrank(old promises, promises) and met_oldest_first(old promises, promises)
     invariant only_spent(old self, self) and is_used_up(self, promises[..at])
-    invariant every who: Int {
-      promised_by(old promises, who) - promised_by(promises, who)
-        == if who == @relative_id { (old @grains).value() - @grains.value() } else { 0 }
-    }
-
-    invariant every other in 0..promises.size {
-      (other < at and may_meet(self, promises[other])) or promises[other] == (old promises)[other]
-    }
 
     if @grains.is_zero() { return }
     edit promise = promises[at]

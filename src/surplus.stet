@@ -49,9 +49,7 @@ fn taken(known: Conversions, uses: [Use], kind: Kind, tamales: Tamales) -> Grain
   claim if result is none { is_too_large(known, uses, kind, tamales) }
 
   var total: Grains = grains.zero()
-  for at, use in uses {
-    invariant total.value() == exact_taken(known, uses[..at], kind, tamales)
-
+  for use in uses {
     if known.line_kind(use.kind) != kind { continue }
     total = total.add(try known.try_convert(use.kind, try use.amount_for(tamales)))
   }

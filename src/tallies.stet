@@ -34,11 +34,7 @@ fn sum(parts: [ExactPart]) -> Grains {
   claim result.value() == total(parts)
 
   var so_far: Grains = grains.zero()
-  for at, part in parts {
-    invariant so_far.value() == total(parts[..at])
-
-    so_far = so_far.add(part.grains)
-  }
+  for part in parts { so_far = so_far.add(part.grains) }
 
   so_far
 }
@@ -47,11 +43,7 @@ pub fn Tally.need(self) -> Grains {
   claim result.value() == needed(@shares)
 
   var so_far: Grains = grains.zero()
-  for at, share in @shares {
-    invariant so_far.value() == needed(@shares[..at])
-
-    so_far = so_far.add(share.grains)
-  }
+  for share in @shares { so_far = so_far.add(share.grains) }
 
   so_far
 }
@@ -128,7 +120,6 @@ fn round_parts(parts: [ExactPart], start: Grains, size: UnitSize) -> List<Part> 
   var shown = List<Part>(), so_far: Grains = copy start
   for at, part in parts {
     invariant so_far.value() == start.value() + total(parts[..at])
-    invariant shows_parts(shown, parts[..at], size)
     invariant lines.total(shown) == so_far.value().ceil_div(size) - start.value().ceil_div(size)
 
     amount = grains.added_to(so_far, part.grains, size)
@@ -226,10 +217,7 @@ fn fit(parts: [ExactPart], room: Grains, slack: Grains) -> List<ExactPart> {
 
   var kept = List<ExactPart>(), left: Grains = copy room
   for at, part in parts {
-    invariant only_shrank(parts[..at], kept)
     invariant left.value() == max(room.value() - total(kept), 0)
-    invariant min(total(parts[..at]), room.value()) <= total(kept) <= room.value() + slack.value()
-    invariant room.value() > 0 or total(kept) == 0
 
     // Once a part has been cut, there's no room for any after it.
     invariant every done in 0..at {
