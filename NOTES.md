@@ -25,12 +25,12 @@
 - Ingredient names match whatever their case and the spaces around them. The first spelling is shown. A claim or a purchase has to name an ingredient that some recipe has had.
 - A purchase's `Idempotency-Key` is remembered for a day. Sending it again after that records a second purchase.
 - A purchase goes toward the buyer's own claims on that line, oldest first. Any more trims others' claims, and beyond the need it's surplus.
-- When a conversion or a synonym first puts a purchase on one line with claims that its buyer made before buying it, it goes toward those, with the oldest purchase and the oldest claim first. Only then is anything trimmed, and a claim that's met in this way isn't listed as `trimmed`. Correcting a conversion credits nothing, and neither does a purchase from before voiding was added.
+- When a conversion or a synonym first puts a purchase on one line with claims that its buyer made before buying it, it goes toward those, with the oldest purchase and the oldest claim first. Only then is anything trimmed, and a claim that's met in this way isn't listed as `trimmed`. Correcting a conversion credits nothing, and neither does a purchase that an older build recorded.
 - What's unused of a purchase is kept in the kind that it was bought in. So if a third of it has gone toward a claim, two thirds are left, whatever a corrected conversion says that they weigh.
 - A voided purchase stays in `/bring` under its buyer, with its amount and `voided_by`, and keeps its place in the quota. It counts nowhere else: not on a line, toward a claim, or against a conversion's limit. No claim grows back, so what's needed again is unclaimed.
 - A purchase in a kind of unit that has no conversion is kept on a line of its own, as surplus, until there is one.
 - A claim stays in the pieces or the volume that it was made in, so it follows a corrected conversion. If what's left of it isn't a whole number of those base units, it becomes a weight, with its fraction of a milligram. A later trim puts it back if it can, but never as more than was asked for.
-- `/bring` rounds such a weight so that buying what's shown trims nobody, and may differ from `/list` by a milligram. If what's left of a claim is under a milligram, and the line's totals are the same without it, nothing is left.
+- When a claim shrinks to such a weight, `/bring` rounds it whichever way would leave the line's totals the same if that much were bought then. So it may differ from `/list` by a milligram. If what's left of a claim is under a milligram, and the line's totals are the same without it, nothing is left.
 - A fraction that's left from a conversion that has since been corrected counts rounded down to a grain. That's a milligram divided by 720,720, and by each of the ingredient's conversions' quantities in thousandths of a base unit.
 - A claim that's trimmed to nothing is shown in `/bring` until it's released. One that's fully bought is replaced there by its purchase.
 - A conversion can be replaced but not removed. Canceling, combining, joining names and voiding can't be undone.

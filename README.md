@@ -76,7 +76,7 @@ These are proved of the calculations, for every input that they answer. They sta
 - **Buying.** A purchase by count is read as just the pieces that were stated, and refused if those aren't whole.
 - **Crediting.** What comes off a relative's claims comes off what's unspent of their own purchases on that line, and never off a voided one. Their oldest claim goes first, and a claim that's newer than all of those purchases is left alone. Afterward no purchase has anything unspent while an earlier claim of its buyer's has anything left.
 - **Combining.** The new batch has the size that the host gave, or else makes as many tamales as both did. To make that total, its recipe takes what they took together of each ingredient and kind, and is never short or a whole base unit over. Nothing is rounded at all if the sizes that the two recipes were written for, multiplied by each other and by that total, come to 10^8 or less, and a recipe for that many would pass no limit. That it's exact beyond that, as when a third batch is taken in, is only tested.
-- **Joining names.** An ingredient has every recipe entry, claim and purchase that's under any of its names, in order, and no others. Joining is refused just when the two names' conversions differ. Otherwise the joined ingredient has the conversions of both and no others, and nothing that had a weight changes it.
+- **Joining names.** An ingredient has every recipe entry, claim and purchase that's under any of its names, in order, and no others. Joining is refused just when the two names' conversions differ. Otherwise the joined ingredient has the conversions of both and no others, and each gives the weight that it did.
 - **Limits.** Working out the lines or a combined recipe is refused only for an amount or a size that's past its limit.
 - **The host.** A route that asks for the host lets in only a relative whose saved role is host.
 

@@ -6,11 +6,11 @@ import server/http { Created }
 import server/row
 import server/verbs { Verbs }
 import ./access { Bearer, Relative }
+import ./conversions { OnLine }
+import ./grains
 import ./ingredients { Stated }
 import ./loading
 import ./quotas { Quota }
-import ./conversions { OnLine }
-import ./grains
 import ./units { Unit }
 
 pub fn add_routes(edit router: http.Router<Bearer>) {

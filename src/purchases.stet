@@ -7,8 +7,8 @@ import server/http { Created }
 import server/row
 import server/verbs { Verbs }
 import ./access { Bearer, Relative }
-import ./ingredients { Stated }
 import ./grains
+import ./ingredients { Stated }
 import ./loading
 import ./quotas { Quota }
 import ./repair { Repaired, Trim }

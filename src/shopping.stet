@@ -1,10 +1,10 @@
 // All that's known about one ingredient, and the lines that follow from it. No need is ever stored,
 // so none can be stale.
+import big { Integer }
 import sql { Row }
 import ./conversions {
   Conversions, Left, OnLine, exact_left, exact_on_line, goes_on, is_too_large, restates,
 }
-import big { Integer }
 import ./credits { Credit }
 import ./grains { Fraction, Grains, UnitSize }
 import ./lines { Line }

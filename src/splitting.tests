@@ -196,3 +196,35 @@ test "a claim for the weight that's shown is granted whole, and met by the piece
     expect_no_crumbs(host)
   })
 }
+
+test "a claim that loses a fraction of a milligram isn't shown to have grown" {
+  with_server(() => {
+    host = start_gathering()
+    ana = host.invite("Ana")
+    _ = host.plan("pork", 12, ["2 kg onion"])
+    _ = host.convert("6 piece onion", 1_000)
+    _ = host.convert("1 l onion", 100)
+    _ = ana.promise("1 kg onion")
+    _ = ana.buy("2 piece onion")
+    _ = host.promise("2 piece onion")
+    before = host.to_buy()
+
+    expect trims(ana.buy("1 ul onion")) == [] and host.to_buy() == before
+  })
+}
+
+test "the fractions that a corrected conversion leaves in claims still add up" {
+  with_server(() => {
+    host = start_gathering()
+    family = ["Ana", "Beto", "Cruz"].map(name => host.invite(name))
+    _ = host.plan("pork", 12, ["1 kg onion"])
+    _ = host.convert("51 piece onion", 1_000)
+    for person in family {
+      _ = person.promise("17 piece onion")
+      _ = person.buy("100 g onion")
+    }
+
+    expect trims(host.convert("1 piece onion", 20)) == []
+    expect_no_crumbs(host)
+  })
+}

@@ -1,9 +1,9 @@
 // Which batches could use what was bought beyond the need.
 import ./conversions { Conversions, exact_on_line }
 import ./grains { Grains }
-import ./tallies { Tally }
 import ./recipes { Tamales, Use, max_tamales }
 import ./shopping { Ingredient }
+import ./tallies { Tally }
 import ./units { Kind }
 
 // `extra_tamales` is none if the batch measures the ingredient in a way that has no conversion yet.
