@@ -1,22 +1,26 @@
 # Notes
 
 ## Open questions about the spec
-- **Should a weight that isn't whole milligrams be exact too?** A quarter of an ounce is 7,087.5 mg, and a recipe entry, a claim or a purchase of it is rounded up by itself, as it always was. So buying an ounce as four quarters leaves 2 mg spare, which strains rule 7. The ticket made only pieces and volumes exact. The alternative is to keep fractions of a milligram in recipes, claims and purchases alike.
+None.
 
 ## Rules that must always hold
 1. A line's need is the sum from its live batches, in whole base units.
 2. Something that I've bought is never erased, even when it's voided, and no part of it goes toward claims twice.
-3. I'm never left promising to buy something that isn't needed, and my claim is never trimmed by more than it has to be.
+3. I'm never left promising to buy something that isn't needed, apart from the rest of a pack, and my claim is never trimmed by more than it has to be.
 4. The newest unbought claims shrink first.
 5. Weights, volumes and counts are never combined without a conversion that was supplied for that ingredient.
 6. Only the host changes the menu that's been planned, and another family can't see or change our list.
-7. Buying or claiming just what the batches need leaves nothing short and nothing spare, however it's split up.
+7. Buying or claiming just what the batches need leaves nothing short and nothing spare, however it's split up, once each amount has been rounded up as it's entered.
+8. Claims run past what's still to be bought by less than one pack, and only in the newest claim that has anything left.
+9. A trim never splits a pack, or leaves short what was covered.
+10. Changing a pack never changes what anyone has bought or claimed.
 
 ## Other rules
 - US units have their kitchen values: a pound is 453.6 g, an ounce 28.35 g, a teaspoon 5 ml and a cup 240 ml.
+- A weight that isn't whole milligrams is rounded up as it's entered. A quarter of an ounce is 7,087.5 mg, so buying an ounce as four quarters leaves 2 mg spare.
 - Each recipe entry is scaled to its batch's size, rounded up to a whole base unit, and then converted exactly. So half an onion in each of two batches is two onions, and one once they're combined.
 - Pieces, or a volume, come to the same weight however they're split among batches, claims and purchases. Only a line's totals are rounded up to a whole milligram: its need, what's bought, and what's bought or claimed. Its shares, purchases and claims are shown so that they add up to those, and each is within a milligram of its exact weight.
-- A claim may run up to the need that's shown, so claiming or buying just what's shown as unclaimed trims nobody. One that runs past that is trimmed to the exact need.
+- A claim may run up to the need that's shown, so claiming or buying just what's shown as unclaimed trims nobody. One that runs past that is trimmed to the exact need, unless it's by the pack.
 - Combining adds like entries exactly, and keeps the fraction, so three thirds of an onion are one onion at any later size. It's kept by writing the recipe for a multiple of the batch. If that would pass 10^8 tamales or the largest amount, as after combining many batches that were resized to odd sizes, the recipe is written for as many as fit, and rounded up to a thousandth of a base unit there.
 - Any relative may plan a batch, and only the host cancels, resizes or combines one, even for its own household.
 - A claim for more than is left is the newest claim, so it's trimmed at once, and the reply says what it got. If nothing is left, it's refused.
@@ -33,7 +37,12 @@
 - When a claim shrinks to such a weight, `/bring` rounds it whichever way would leave the line's totals the same if that much were bought then. So it may differ from `/list` by a milligram. If what's left of a claim is under a milligram, and the line's totals are the same without it, nothing is left.
 - A fraction that's left from a conversion that has since been corrected counts rounded down to a grain. That's a milligram divided by 720,720, and by each of the ingredient's conversions' quantities in thousandths of a base unit.
 - A claim that's trimmed to nothing is shown in `/bring` until it's released. One that's fully bought is replaced there by its purchase.
-- A conversion can be replaced but not removed. Canceling, combining, joining names and voiding can't be undone.
+- A pack is rounded up to a whole base unit, and a pack by count has to be whole pieces. Joined names have the pack of `same_as`, or else the other's.
+- Packs stand for their contents when they're claimed or bought, in the kind of unit that the host gave, and the limit on an amount applies to those contents. A purchase is recorded as its contents, and a claim keeps the pack that it was made with.
+- A claim by the pack keeps the fewest packs that cover what's still needed after the purchases and the older claims, and never more than it had.
+- Packs cover a line once the list would show nothing unclaimed. So nobody is offered a pack, given one or left with one for a fraction of a milligram that the list doesn't show.
+- A purchase goes toward the whole of its buyer's packs, even past the need. While that leaves part of a pack, the claim is an ordinary one. It's by the pack again once a purchase or a trim leaves it whole packs, or nothing, in the kind of unit that it was made in.
+- A conversion or a pack can be replaced but not removed. Canceling, combining, joining names and voiding can't be undone.
 - Joined names share their conversions. If those disagree, joining is refused until the host corrects one.
 - A recipe can't be edited. Plan the new batch and then cancel the old, and the claims that still fit are kept.
 - The batches that could use a surplus are the live ones whose recipes have that ingredient. `extra_tamales` supposes that the one batch gets all of that surplus, and doesn't look at its other ingredients.

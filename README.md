@@ -1,6 +1,6 @@
 # The Family Tamale List
 
-An HTTP service on Postgres that keeps one shopping list for a family's batches of tamales. Households plan batches, and relatives claim amounts to buy. When the host changes the menu, the list is recalculated and the newest unbought claims are trimmed. NOTES.md has the detailed rules and an open question.
+An HTTP service on Postgres that keeps one shopping list for a family's batches of tamales. Households plan batches, and relatives claim amounts to buy. When the host changes the menu, the list is recalculated and the newest unbought claims are trimmed. NOTES.md has the detailed rules.
 
 ## Running it
 
