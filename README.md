@@ -48,7 +48,8 @@ The admin calls `POST /gatherings` with `name` and `host`, and gets the gatherin
 | `POST /batches/:id/combine` | host | `batch_id`, and optionally `filling` and `tamales` | Takes the other batch's recipe and tamales into this one |
 | `POST /synonyms` | host | `name`, `same_as` | Declares two ingredient names the same, and lists them as `same_as` |
 | `POST /conversions` | host | an amount, and `weighs`, with a `quantity` and a `unit` | Says what a count or a volume of that ingredient weighs |
-| `GET /ingredients` | relative | | Their synonyms and conversions |
+| `POST /packs` | host | an amount | Says what a pack of that ingredient is, in place of any earlier one. A count has to be whole pieces |
+| `GET /ingredients` | relative | | Their synonyms and conversions, and the `pack` of each that has one |
 | `POST /claims` | relative | an amount | Claims it, or as much of it as is unclaimed |
 | `DELETE /claims/:id` | its maker or the host | | Releases a claim |
 | `POST /purchases` | relative | an amount | Records it. A count has to be whole pieces. It needs an `Idempotency-Key` header |

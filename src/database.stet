@@ -233,6 +233,18 @@ pub Migrations is db.Schema {
       "drop_purchase_by_ingredient",
       "drop index concurrently if exists purchase_by_ingredient",
     ).ignorable(),
+
+    // A pack is kept under the main name, as a conversion is.
+    db.step(
+      "add_ingredient_pack",
+      """
+        alter table ingredient
+          add column pack_kind text check (pack_kind in ('weight', 'volume', 'count')),
+          add column pack_amount bigint check (pack_amount > 0),
+          add check ((pack_kind is null) = (pack_amount is null)),
+          add constraint pack_is_of_main_name check (same_as is null or pack_kind is null)
+        """,
+    ),
   ]
 }
 

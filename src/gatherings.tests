@@ -75,6 +75,7 @@ table Write    | method: Str | path: Str            | body: Str {
   combine      | "POST"      | "/batches/1/combine" | `{"batch_id":2}`
   declare_same | "POST"      | "/synonyms"          | `{"name":"cebolla","same_as":"onion"}`
   convert      | "POST"      | "/conversions"       | `{"ingredient":"onion","quantity":1,"unit":"piece","weighs":{"quantity":1,"unit":"g"}}`
+  set_pack     | "POST"      | "/packs"             | `{"ingredient":"onion","quantity":1,"unit":"piece"}`
   promise      | "POST"      | "/claims"            | `{"ingredient":"onion","quantity":1,"unit":"piece"}`
   release      | "DELETE"    | "/claims/1"          | "    "
   buy          | "POST"      | "/purchases"         | `{"ingredient":"onion","quantity":1,"unit":"piece"}`

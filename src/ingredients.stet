@@ -1,5 +1,5 @@
-// A gathering's ingredients. A recipe brings in each one, and the host says what they weigh and
-// which names mean the same.
+// A gathering's ingredients. A recipe brings in each one, and the host says what they weigh,
+// what a pack of each is, and which names mean the same.
 import error
 import json { Json }
 import unicode
@@ -10,12 +10,15 @@ import ./access { Bearer, Host, Relative }
 import ./conversions { Ratio }
 import ./loading
 import ./names { Name }
+import ./packs { Pack }
 import ./repair { Repaired }
 import ./units { Kind, Measure, Quantity, Unit }
+import ./wording { Sized, sized }
 
 pub fn add_routes(edit router: http.Router<Bearer>) {
   router.query("GET /gatherings/:gathering/ingredients", list)
   router.change("POST /gatherings/:gathering/conversions", supply_conversion)
+  router.change("POST /gatherings/:gathering/packs", supply_pack)
   router.change("POST /gatherings/:gathering/synonyms", declare_same)
 }
 
@@ -73,10 +76,24 @@ fn save_conversion(edit tx: Tx, host: Host, id: Int, kind: Kind, ratio: Ratio) {
     """)
 }
 
+// It replaces the ingredient's last pack.
+fn supply_pack(host: Host, edit tx: Tx, stated: Stated) -> Repaired {
+  Measure { kind, amount } = stated.unit.measure_bought(stated.quantity)
+  save_pack(edit tx, host, find(edit tx, host.relative, stated.ingredient), Pack { kind, amount })
+  repair.not_needed()
+}
+
+fn save_pack(edit tx: Tx, host: Host, id: Int, pack: Pack) {
+  tx.must_change("""
+    update {access.ingredients_for_host(host)}
+    set pack_kind = {pack.kind}, pack_amount = {pack.amount} where id = {id}
+    """)
+}
+
 data Synonym is Json { name: Name, same_as: Name }
 
-// Only names and conversions move, so a purchase keeps the name that it was bought under. Each
-// synonym points straight at the main name, which has all of the conversions.
+// Only names, conversions and packs move, so a purchase keeps the name that it was bought under.
+// Each synonym points straight at the main name, which has the pack and all of the conversions.
 fn declare_same(host: Host, edit tx: Tx, synonym: Synonym) -> Repaired {
   me = host.relative
   joining = loading.ingredient(edit tx, me, find(edit tx, me, synonym.name))
@@ -92,9 +109,12 @@ fn declare_same(host: Host, edit tx: Tx, synonym: Synonym) -> Repaired {
     if both.of(kind) is some(ratio) { save_conversion(edit tx, host, kept.id, kind, ratio) }
   }
 
+  if kept.pack is none and joining.pack is some(pack) { save_pack(edit tx, host, kept.id, pack) }
+
   tx.execute("delete from {access.conversions_for_host(host)} where ingredient_id = {joining.id}")
   tx.must_change("""
-    update {access.ingredients_for_host(host)} set same_as = {kept.id}
+    update {access.ingredients_for_host(host)}
+    set same_as = {kept.id}, pack_kind = null, pack_amount = null
     where coalesce(same_as, id) = {joining.id}
     """)
   repair.credit(edit tx, me, loading.ingredient(edit tx, me, kept.id))
@@ -102,7 +122,14 @@ fn declare_same(host: Host, edit tx: Tx, synonym: Synonym) -> Repaired {
 }
 
 data ConversionView is Json { quantity: Quantity, unit: Unit, weighs: Weight }
-data IngredientView is Json { name: Text, synonyms: List<Text>, conversions: List<ConversionView> }
+
+data IngredientView is Json {
+  name: Text,
+  synonyms: List<Text>,
+  conversions: List<ConversionView>,
+  pack: Sized?,
+}
+
 data Pantry is Json { ingredients: List<IngredientView> }
 
 fn conversion_view(kind: Kind, ratio: Ratio) -> ConversionView {
@@ -121,6 +148,7 @@ fn list(me: Relative, edit tx: Tx) -> Pantry {
       conversions: Kind.all.filter_map(
         kind => conversion_view(kind, try ingredient.conversions.of(kind))
       ),
+      pack: ingredient.pack.map(pack => sized(pack.kind, pack.amount)),
     }),
   }
 }

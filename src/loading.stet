@@ -16,7 +16,8 @@ pub fn ingredient(edit tx: Tx, me: Relative, id: Int) -> Ingredient {
 // join them to entries in SQL, where Postgres may compare every pair (test/full-gathering.py).
 pub fn names(edit tx: Tx, me: Relative, only: Int? = none) -> Map<Int, NameRow> {
   rows = tx.all<NameRow>("""
-    select id, name, coalesce(same_as, id) as main_id from {access.ingredients(me)}
+    select id, name, coalesce(same_as, id) as main_id, pack_kind, pack_amount
+    from {access.ingredients(me)}
     where {only}::bigint is null or coalesce(same_as, id) = {only}
     order by same_as is not null, key
     """)

@@ -280,6 +280,7 @@ fn set_up_family(name: Str) -> Customer {
   recipe = ["4 piece {onion}", "900 g {cebolla}", "1 kg {name}'s masa"]
   batches = List.filled_by(5, _ => cousin.plan("{name}'s pork", 12, recipe.map(text => text[..])))
   _ = host.convert("1 piece {onion}", 150)
+  _ = host.set_pack("2 piece {cebolla}")
   _ = host.declare_same(cebolla, onion)
   _ = host.combine(batches[0], batches[1])
   _ = host.resize(batches[0], 12)
@@ -295,6 +296,7 @@ fn set_up_family(name: Str) -> Customer {
     refused: [
       (cousin.client, "POST /gatherings/:gathering/batches/:id/*"),
       (cousin.client, "POST /gatherings/:gathering/conversions"),
+      (cousin.client, "POST /gatherings/:gathering/packs"),
       (cousin.client, "POST /gatherings/:gathering/synonyms"),
       (cousin.client, "POST /gatherings/:gathering/relatives"),
     ],
@@ -304,6 +306,7 @@ fn set_up_family(name: Str) -> Customer {
       ([cousin.client], "select * from batch where id = any({batches})"),
       ([cousin.client], "select * from recipe_entry where batch_id = any({batches})"),
       ([cousin.client], "select * from ingredient where same_as is not null"),
+      ([cousin.client], "select * from ingredient where pack_kind is not null"),
     ],
   }
 }

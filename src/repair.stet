@@ -16,6 +16,9 @@ pub data Trim is Json { claim_id: Int, relative_id: Int, amount: Int, unit: Unit
 pub type Repaired { pub readonly trimmed: List<Trim> }
 pub Repaired is Json
 
+// For a change that touches no need, promise or purchase.
+pub fn not_needed() -> Repaired { Repaired { trimmed: [] } }
+
 // Recalculates the whole list, and trims the promises that no longer fit. It fails if the change
 // has made an amount too large, so a list that was saved can always be read.
 pub fn run(edit tx: Tx, me: Relative) -> Repaired {

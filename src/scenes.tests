@@ -134,6 +134,8 @@ pub fn Person.weigh(self, amount: Str, quantity: Str, unit: Str) -> Reply {
   @post("/conversions", "{amount_json(amount).trim_suffix("}")},\"weighs\":{weighs}}")
 }
 
+pub fn Person.set_pack(self, amount: Str) -> Reply { @post("/packs", amount_json(amount)) }
+
 pub fn Person.declare_same(self, name: Str, same_as: Str) -> Reply {
   @post("/synonyms", json.object().put("name", name).put("same_as", same_as).finish())
 }

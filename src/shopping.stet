@@ -8,6 +8,7 @@ import ./conversions {
 import ./credits { Credit }
 import ./grains { Fraction, Grains, UnitSize }
 import ./lines { Line }
+import ./packs { Pack }
 import ./recipes { Use }
 import ./tallies { ExactPart, ExactShare, Tally }
 import ./units { Amount, Kind, Measure }
@@ -62,6 +63,7 @@ pub data Ingredient {
   name: Text,
   synonyms: List<Text> = [],
   conversions: Conversions = Conversions {},
+  pack: Pack? = none,
   uses: List<Use> = [],
   promises: List<Promise> = [],
   purchases: List<Purchase> = [],

@@ -1,11 +1,21 @@
 // Gathers what's saved under each of an ingredient's names into one ingredient.
 import sql { Row }
 import ./conversions { Conversions, Ratio }
+import ./packs { Pack, PackSize }
 import ./recipes { Use }
 import ./shopping { Ingredient, Promise, Purchase }
 import ./units { Kind }
 
-pub data NameRow is Row { id: Int, name: Text, main_id: Int }
+pub data NameRow is Row {
+  id: Int,
+  name: Text,
+  main_id: Int,
+  pack_kind: Kind?,
+  pack_amount: PackSize?,
+}
+
+fn NameRow.pack(self) -> Pack? { Pack { kind: try @pack_kind, amount: try @pack_amount } }
+
 pub data ConversionRow is Row { ingredient_id: Int, kind: Kind, ratio: Ratio }
 
 // `names` is by id, and has the main names first. A conversion refers to a main name, and the other
@@ -69,6 +79,7 @@ pub fn join(rows: Rows) -> Map<Int, Ingredient> {
       id,
       name: row.name,
       conversions: known.get(id) else Conversions {},
+      pack: row.pack(),
       uses: uses.get(id) else [],
       promises: promises.get(id) else [],
       purchases: purchases.get(id) else [],

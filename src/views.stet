@@ -8,8 +8,8 @@ import ./access { Bearer, Relative }
 import ./lines { Part, Share }
 import ./loading
 import ./surplus
-import ./units { Kind, Unit }
-import ./wording
+import ./units { Unit }
+import ./wording { Sized, sized }
 
 pub fn add_routes(edit router: http.Router<Bearer>) {
   router.query("GET /gatherings/:gathering/list", whole_list)
@@ -54,13 +54,6 @@ fn whole_list(me: Relative, edit tx: Tx) -> WholeList {
   }
 
   WholeList { lines: views }
-}
-
-// An amount for programs, and the same in words for people.
-data Sized is Json { amount: Int, unit: Unit, text: Text }
-
-fn sized(kind: Kind, amount: Int) -> Sized {
-  Sized { amount, unit: kind.base_unit, text: wording.describe(kind, amount) }
 }
 
 data ToBuy is Json { claim_id: Int, ingredient: Text, left: Sized, asked: Sized, is_trimmed: Bool }

@@ -1,8 +1,16 @@
 // Amounts as a shopper would read them. They're rounded up, so that buying what's shown is enough.
+import json { Json }
 import ./units { Kind, Unit }
 
+// An amount for programs, and the same in words for people.
+pub data Sized is Json { amount: Int, unit: Unit, text: Text }
+
+pub fn sized(kind: Kind, amount: Int) -> Sized {
+  Sized { amount, unit: kind.base_unit, text: describe(kind, amount) }
+}
+
 // Such as "3 pieces" or "1.361 kg (3 lb)".
-pub fn describe(kind: Kind, amount: Int) -> Text {
+fn describe(kind: Kind, amount: Int) -> Text {
   if amount == 0 { return "none" }
 
   match kind {
