@@ -10,7 +10,7 @@ import ./access { Bearer, Host, Relative }
 import ./conversions { Ratio }
 import ./loading
 import ./names { Name }
-import ./packs { Pack }
+import ./packs { Pack, UnitOrPack }
 import ./repair { Repaired }
 import ./units { Kind, Measure, Quantity, Unit }
 import ./wording { Sized, sized }
@@ -27,6 +27,10 @@ pub data Stated is Json { ingredient: Name, quantity: Quantity, unit: Unit }
 
 pub fn Stated.measure(self) -> Measure { @unit.measure(@quantity) }
 
+// The same, for a claim or a purchase.
+pub data Shopped is Json { ingredient: Name, quantity: Quantity, unit: UnitOrPack }
+  where unit is not :pack or packs.is_whole(quantity), "must be a whole number of packs"
+
 // Returns the id of the ingredient's main name.
 fn look_up(edit tx: Tx, me: Relative, name: Str) -> Int? {
   tx.one<Int>("""
@@ -42,6 +46,13 @@ pub fn find(edit tx: Tx, me: Relative, name: Str) -> Int {
 pub fn find_or_add(edit tx: Tx, me: Relative, name: Str) -> Int {
   look_up(edit tx, me, name)
     else access.add_ingredient(me, edit tx, unicode.name_key(name), unicode.trim(name))
+}
+
+// Returns the ingredient's pack as it is now.
+pub fn find_pack(edit tx: Tx, me: Relative, name: Str) -> Pack {
+  id = find(edit tx, me, name)
+  loading.names(edit tx, me, id)[id].pack()
+    else fail error.new(422, "The host hasn't said what a pack of that is.", code: "no_pack")
 }
 
 data Weight is Json { quantity: Quantity, unit: Unit }

@@ -1,7 +1,40 @@
 // What a shop sells an ingredient by, such as a bag of masa or a tub of lard.
-import ./units { Amount, Kind }
+import ./units { Amount, Kind, Measure, Quantity, Unit }
 
 pub type PackSize = Amount where it > 0
 
 // It's in the kind of unit that the host gave, so a pack of pieces follows a conversion.
 pub data Pack { kind: Kind, amount: PackSize }
+
+pub fn is_whole(quantity: Quantity) -> Bool { quantity.units % 1000 == 0 }
+
+// Returns what so many of these packs hold.
+pub fn Pack.contents(self, quantity: Quantity) -> Measure {
+  require is_whole(quantity)
+  claim fails == (quantity.units * @amount > units.max_amount * 1000)
+  claim if succeeds {
+    result.kind == @kind and result.amount * 1000 == quantity.units * @amount
+  }
+
+  amount = (quantity.units / 1000).checked_mul(@amount) else fail units.too_large()
+  Measure { kind: @kind, amount: Amount.of(amount) else fail units.too_large() }
+}
+
+// A claim or a purchase may be in packs. All other amounts have a Unit, and so refuse them.
+pub type UnitOrPack = unit(Unit) | pack
+
+pub UnitOrPack is Shown {
+  fn text(self) -> Text {
+    match self {
+      :unit(unit) => unit.name
+      :pack => "pack"
+    }
+  }
+}
+
+pub UnitOrPack is FromText {
+  misfit = "must be a unit, such as g, lb, cup or piece, or else pack"
+  fn read(text: Str) -> UnitOrPack? {
+    if text == "pack" { :pack } else { :unit(try Unit.from_name(text)) }
+  }
+}

@@ -61,6 +61,10 @@ test "a request that's refused over a pack changes nothing" {
     expect host.set_pack("2 pack masa").status() == 400
     expect host.set_pack("1 lb saffron").status() == 422
     expect host.set_pack("1000000.001 kg masa").text_at("code") == "too_large"
+    expect ana.buy("1.5 pack masa").status() == 400
+    expect ana.buy("1 pack husks").status() == 422
+    expect ana.buy("1 pack saffron").text_at("code") == "unknown_ingredient"
+    expect ana.buy("1 bag masa").status() == 400
     expect ana.try_plan("rajas", 12, ["1 pack masa"]).status() == 400
     expect host.convert("1 pack masa", 500).status() == 400
     expect host.weigh("1 piece masa", "1", "pack").status() == 400
@@ -84,5 +88,40 @@ test "joined names have the pack of same_as, or else the other's" {
     // Any of its names still works.
     _ = host.set_pack("1 lb grasa")
     expect packs_listed(host) == ["fat: 453600 mg"]
+  })
+}
+
+test "a purchase by the pack is recorded as what the packs held then" {
+  with_server(() => {
+    host = start_gathering()
+    _ = host.plan("pork", 12, ["900 g onion"])
+    _ = host.promise("900 g onion")
+    _ = host.set_pack("3 piece onion")
+    bought = host.buy("2 pack onion")
+    expect bought.int_at("amount") == 6 and bought.text_at("unit") == "piece"
+
+    // They're still six pieces, which follow a conversion.
+    _ = host.set_pack("1 kg onion")
+    expect trims(host.convert("1 piece onion", 100)) == []
+    expect host.get("/bring").text_at("relatives.0.bought.0.bought.text") == "6 pieces"
+    expect host.to_buy() == ["Abuela: 300000 mg onion"]
+  })
+}
+
+test "the limit on an amount applies to the contents of packs" {
+  with_server(() => {
+    host = start_gathering()
+    _ = host.plan("pork", 12, ["1 kg masa", "1 kg onion"])
+    _ = host.set_pack("1000 kg masa")
+    _ = host.set_pack("1000 piece onion")
+    _ = host.convert("1 piece onion", 1_000)
+
+    for name in ["masa", "onion"] {
+      for count in [1_001, 9_000_000_000_000_000] {
+        expect host.buy("{count} pack {name}").text_at("code") == "too_large"
+      }
+
+      expect host.buy("1000 pack {name}").int_at("amount") == units.max_amount
+    }
   })
 }

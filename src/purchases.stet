@@ -8,7 +8,7 @@ import server/row
 import server/verbs { Verbs }
 import ./access { Bearer, Relative }
 import ./grains
-import ./ingredients { Stated }
+import ./ingredients { Shopped }
 import ./loading
 import ./quotas { Quota }
 import ./repair { Repaired, Trim }
@@ -25,8 +25,12 @@ pub fn add_routes(edit router: http.Router<Bearer>) {
 data Recorded is Json { id: Int, amount: Int, unit: Unit, trimmed: List<Trim> }
 
 // It needs no claim and no need, since the menu may have changed while the buyer was in the store.
-fn record(me: Relative, edit tx: Tx, stated: Stated) -> Created<Recorded> {
-  bought = stated.unit.measure_bought(stated.quantity)
+fn record(me: Relative, edit tx: Tx, stated: Shopped) -> Created<Recorded> {
+  bought = match stated.unit {
+    :unit(unit) => unit.measure_bought(stated.quantity)
+    :pack => ingredients.find_pack(edit tx, me, stated.ingredient).contents(stated.quantity)
+  }
+
   (purchases, promises) = (access.purchases(me), access.promises(me))
   Quota.purchases.check_room(row.required(tx.one<Int>("select count(*) from {purchases}")))
 

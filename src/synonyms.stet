@@ -14,7 +14,7 @@ pub data NameRow is Row {
   pack_amount: PackSize?,
 }
 
-fn NameRow.pack(self) -> Pack? { Pack { kind: try @pack_kind, amount: try @pack_amount } }
+pub fn NameRow.pack(self) -> Pack? { Pack { kind: try @pack_kind, amount: try @pack_amount } }
 
 pub data ConversionRow is Row { ingredient_id: Int, kind: Kind, ratio: Ratio }
 
