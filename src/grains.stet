@@ -9,6 +9,9 @@ pub type Grains = Integer where not it.negative
 // How many grains there are in one base unit.
 pub type UnitSize = i128 where it > 0
 
+// How many there are in one pack.
+pub type PackGrains = Grains where not it.is_zero()
+
 pub fn of(amount: Size, size: UnitSize) -> Grains {
   claim result.value() == amount * size
 
@@ -42,6 +45,13 @@ pub fn round_up(total: Grains, size: UnitSize) -> Size {
   division = divide(total, size)
   whole = division.quotient.to_int() else panic("the quotas bound a total")
   if division.remainder.is_zero() { whole } else { whole + 1 }
+}
+
+// Returns how many packs it takes to cover a total. A tiny pack can take more than an Int holds.
+pub fn in_packs(total: Grains, pack: PackGrains) -> Integer {
+  claim result.value() == total.value().ceil_div(pack.value())
+
+  total.div_rounded(pack, :ceiling) else panic("a pack isn't empty")
 }
 
 // Returns what a part adds to a total that's rounded up. Parts that are shown in this way add up to

@@ -29,7 +29,7 @@ fn promise(me: Relative, edit tx: Tx, stated: Stated) -> Created<Promised> {
   asked = stated.measure()
   ingredient = loading.ingredient(edit tx, me, id)
   (tally, wanted) = ingredient.place(asked)
-  (covered, granted) = (tally.covered(), tally.grant(wanted))
+  (covered, granted) = (tally.covered(), tally.grant(wanted, none))
   shown = grains.added_to(covered, granted, tally.unit_size)
   left = ingredient.conversions.restate(OnLine { kind: tally.kind, exact: granted, shown }, asked)
   if left.amount == 0 {

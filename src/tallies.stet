@@ -1,13 +1,15 @@
 // A line of the list before it's rounded. What's granted, trimmed or bought is worked out here, so
 // that it doesn't depend on how an amount was split.
-import ./grains { Grains, UnitSize, is_near }
+import big { Integer }
+import ./grains { Grains, PackGrains, UnitSize, is_near }
 import ./lines { Line, Part, Share }
 import ./units { Amount, Kind }
 
 pub data ExactShare { batch_id: Int, grains: Grains }
 
-// What one relative has promised or bought. Later ones have higher ids.
-pub data ExactPart { id: Int, relative_id: Int, grains: Grains }
+// What one relative has promised or bought. Later ones have higher ids. A promise has a `pack`
+// while it's for a whole number of those.
+pub data ExactPart { id: Int, relative_id: Int, grains: Grains, pack: PackGrains? = none }
 
 pub data Tally {
   kind: Kind,
@@ -139,8 +141,20 @@ fn Tally.slack(self) -> Grains {
   grains.of(grains.round_up(need, @unit_size), @unit_size).sub(need)
 }
 
+// Returns the fewest packs after which the list shows nothing unclaimed, if `room` is still needed.
+// They may be short by a fraction of a base unit, since that isn't worth another pack.
+fn fewest_packs(pack: PackGrains, room: Grains, slack: Grains, size: UnitSize) -> Integer {
+  grains.in_packs(grains.excess(room.add(slack).add_int(1), grains.of(1, size)), pack)
+}
+
 // Returns what a promise keeps, if `room` is still needed after the older ones.
-fn keep(promised: Grains, room: Grains, slack: Grains) -> Grains {
+fn keep(
+  promised: Grains,
+  pack: PackGrains?,
+  room: Grains,
+  slack: Grains,
+  size: UnitSize,
+) -> Grains {
   claim result.value()
     == if room.value() > 0 and promised.value() <= room.value() + slack.value() {
       promised.value()
@@ -148,11 +162,16 @@ fn keep(promised: Grains, room: Grains, slack: Grains) -> Grains {
       room.value()
     }
 
-  if not room.is_zero() and promised.compare(room.add(slack)) <= 0 { promised } else { room }
+  if room.is_zero() { return room }
+  if promised.compare(room.add(slack)) <= 0 { return promised }
+
+  one_pack = pack else return room
+  enough = one_pack.mul(fewest_packs(one_pack, room, slack, size))
+  if promised.compare(enough) <= 0 { promised } else { enough }
 }
 
 // Returns how much a new promise gets of what it asks for.
-pub fn Tally.grant(self, asked: Grains) -> Grains {
+pub fn Tally.grant(self, asked: Grains, pack: PackGrains?) -> Grains {
   spec unclaimed = shortfall(self) - total(@promises)
   spec fits =
     unclaimed > 0 and shown_with(self, total(@promises) + asked.value()) <= shown_need(self)
@@ -160,7 +179,7 @@ pub fn Tally.grant(self, asked: Grains) -> Grains {
   claim result.value() <= asked.value()
   claim result.value() == if fits { asked.value() } else { max(unclaimed, 0) }
 
-  keep(asked, grains.excess(@need(), @covered()), @slack())
+  keep(asked, pack, grains.excess(@need(), @covered()), @slack(), @unit_size)
 }
 
 // Trims the newest promises until they fit what's still to be bought.
@@ -187,7 +206,7 @@ pub fn Tally.repair(edit self) {
     }
   }
 
-  @promises = fit(@promises, grains.excess(@need(), @bought()), @slack())
+  @promises = fit(@promises, grains.excess(@need(), @bought()), @slack(), @unit_size)
 }
 
 // Returns the parts of `after` that differ from those of `before`, and so have to be saved.
@@ -205,7 +224,7 @@ pub fn changed(before: [ExactPart], after: [ExactPart]) -> List<ExactPart> {
 }
 
 // Each part keeps what it can of the room that those before it have left.
-fn fit(parts: [ExactPart], room: Grains, slack: Grains) -> List<ExactPart> {
+fn fit(parts: [ExactPart], room: Grains, slack: Grains, size: UnitSize) -> List<ExactPart> {
   claim only_shrank(parts, result)
   claim min(total(parts), room.value()) <= total(result) <= room.value() + slack.value()
   claim room.value() > 0 or total(result) == 0
@@ -224,9 +243,9 @@ fn fit(parts: [ExactPart], room: Grains, slack: Grains) -> List<ExactPart> {
       kept[done].grains.value() == parts[done].grains.value() or left.value() == 0
     }
 
-    amount = keep(part.grains, left, slack)
-    left = grains.excess(left, amount)
-    kept.push(ExactPart { id: part.id, relative_id: part.relative_id, grains: amount })
+    amount = keep(part.grains, part.pack, left, slack, size)
+    left = if amount.compare(part.grains) < 0 { grains.zero() } else { grains.excess(left, amount) }
+    kept.push(ExactPart { ..part, grains: amount })
   }
 
   kept

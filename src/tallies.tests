@@ -34,3 +34,36 @@ expect repaired(tally_of(10, [6, 7])) == [6, 4]
 expect repaired(tally_of(10, [10, 1])) == [10, 0]
 
 expect tally_of(10, [4, 4, 2]).line().promises.map(part => Int(part.amount)) == [2, 1, 1]
+
+// Each promise is so many packs of so many grains, or an ordinary one if that's 0.
+fn in_packs(need: Amount, promised: [(Amount, Amount)]) -> Tally {
+  var tally = tally_of(need, promised.map(((count, pack)) => count * max(pack, 1)))
+  for at, (_, pack) in promised {
+    if pack > 0 { tally.promises[at].pack = grains.of(pack, 1) }
+  }
+
+  tally
+}
+
+expect repaired(in_packs(30, [(2, 12), (2, 12)])) == [24, 12]
+expect repaired(in_packs(24, [(2, 12), (2, 12)])) == [24, 0]
+expect repaired(in_packs(3, [(2, 12), (2, 12)])) == [12, 0]
+expect repaired(in_packs(0, [(2, 12)])) == [0]
+
+// The end of a pack stands in for newer promises, and never for older ones.
+expect repaired(in_packs(21, [(2, 12), (3, 0)])) == [24, 0]
+expect repaired(in_packs(21, [(3, 0), (2, 12)])) == [3, 24]
+expect repaired(in_packs(27, [(2, 12), (6, 0)])) == [24, 3]
+
+// 10 grains are shown as 12, so the 2 that are left keep no pack, and go to no newer promise.
+expect repaired(in_packs(12, [(10, 0), (1, 30), (2, 0)])) == [10, 0, 0]
+expect repaired(in_packs(12, [(9, 0), (1, 30), (2, 0)])) == [9, 30, 0]
+
+type Small = Int where 0 <= it <= 12
+type Promised = List<(Small, Small)> where it.size <= 5
+
+test "a second trim finds nothing to cut" (need: u8, promised: Promised) {
+  var tally = in_packs(need, promised.map(((count, pack)) => (Amount(count), Amount(pack))))
+  tally.repair()
+  expect repaired(copy tally) == amounts(tally.promises)
+}
