@@ -230,8 +230,8 @@ Promises is tables.OfTenant {
   name = "promise"
   tenant_column = "gathering_id"
 
-  // A promise never changes hands, or its place in the order of age.
-  fixed = ["id", "relative_id", "ingredient_id", "asked_kind", "asked_amount"]
+  // A promise never changes hands, its pack, or its place in the order of age.
+  fixed = ["id", "relative_id", "ingredient_id", "asked_kind", "asked_amount", "pack_amount"]
 }
 
 pub fn promises(me: Relative) -> sql.Writable<Promises> { Promises.writable(me.gathering) }

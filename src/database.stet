@@ -245,17 +245,84 @@ pub Migrations is db.Schema {
           add constraint pack_is_of_main_name check (same_as is null or pack_kind is null)
         """,
     ),
+
+    // An older build would split packs, so it must not start.
+    db.step(
+      "add_promise_pack",
+      """
+        alter table promise
+          add column pack_amount bigint check (pack_amount > 0 and mod(asked_amount, pack_amount) = 0)
+        """,
+    ).block_rollback(),
+    db_rules.always("promises_fit_by_the_pack", "gathering", promises_fit_by_the_pack),
+    db_rules.drop("promises_fit_the_need"),
   ]
 }
 
 // On each line, no more is promised than is still to be bought, once the need is rounded up to a
-// whole base unit. Amounts are in grains, as in conversions.stet. This works the lines out again
-// from the saved rows, so it also catches a slip in loading or saving them. It's part of a
-// migration, so to change it, drop the rule and add another.
+// whole base unit. If the newest promise that has anything left is for whole packs, it may pass
+// that, so long as one pack less would leave something unclaimed. Amounts are in grains, as in
+// conversions.stet. This works the lines out again from the saved rows, so it also catches a slip
+// in loading or saving them. It's part of a migration, so to change it, drop the rule and add
+// another.
 //
 // The joins are full because Postgres never runs those as nested loops. It would choose such loops
 // after seeing many small gatherings, and a large one then couldn't commit in time. A row that has
 // no match gets a null amount, which the sums skip.
+const promises_fit_by_the_pack: Literal = """
+  not exists (
+    select 1
+    from (
+      select entry.ingredient_id, entry.kind, 'needed' as side,
+        div(entry.thousandths::numeric * live.tamales - 1, live.recipe_tamales * 1000) + 1 as amount,
+        0 as numerator, 1 as denominator, 0 as promise_id, 0 as pack
+      from (
+        select batch_id, ingredient_id, kind, thousandths
+        from recipe_entry where gathering_id = gathering.id
+      ) entry
+      full join (
+        select id, tamales, recipe_tamales
+        from batch where gathering_id = gathering.id and status = 'live'
+      ) live on live.id = entry.batch_id
+      union all
+      select ingredient_id, kind, 'bought', amount, 0, 1, 0, 0
+      from purchase where gathering_id = gathering.id and voided_by is null
+      union all
+      select ingredient_id, kind, 'promised', amount, numerator, denominator, id,
+        case when kind = asked_kind and numerator = 0 and mod(amount, pack_amount) = 0
+          then pack_amount else 0 end
+      from promise where gathering_id = gathering.id
+    ) part
+    full join (
+      select id, coalesce(same_as, id) as main_id from ingredient where gathering_id = gathering.id
+    ) name on name.id = part.ingredient_id
+    full join (
+      select ingredient_id, kind, measured, weight from conversion where gathering_id = gathering.id
+    ) ratio on ratio.ingredient_id = name.main_id and ratio.kind = part.kind
+    full join (
+      select ingredient_id,
+        720720::numeric * min(measured) * case count(*) when 2 then max(measured) else 1 end as size
+      from conversion where gathering_id = gathering.id group by ingredient_id
+    ) converted on converted.ingredient_id = name.main_id
+    cross join lateral (select coalesce(converted.size, 1) as size) unit
+    cross join lateral (
+      select div(
+        (part.amount * part.denominator + part.numerator) * unit.size * coalesce(ratio.weight, 1),
+        part.denominator * coalesce(ratio.measured, 1)) as grains,
+        case when part.pack = 0 then 0 else
+          div(part.pack * unit.size * coalesce(ratio.weight, 1), coalesce(ratio.measured, 1)) end as pack
+    ) on_line
+    group by name.main_id, case when ratio.kind is null then part.kind else 'weight' end, unit.size
+    having sum(on_line.grains) filter (where part.side = 'promised') > 0
+      and sum(on_line.grains) filter (where part.side <> 'needed') > unit.size * div(
+        coalesce(sum(on_line.grains) filter (where part.side = 'needed'), 0) + unit.size - 1,
+        unit.size) + greatest(
+          (max(array[part.promise_id, on_line.pack])
+            filter (where part.side = 'promised' and on_line.grains > 0))[2] - unit.size,
+          0))
+  """
+
+// The rule that `promises_fit_by_the_pack` replaced. Its migration has run, so it can't be edited.
 const promises_fit_the_need: Literal = """
   not exists (
     select 1

@@ -220,3 +220,61 @@ test "the database doesn't let a purchase be spent again" {
     expect_refused("update purchase set last_promise_id = 2", rule)
   })
 }
+
+fn add_packs(kind: Str, count: Int, size: Int) -> sql.Statement {
+  """
+    insert into promise (gathering_id, relative_id, ingredient_id,
+      asked_kind, asked_amount, pack_amount, kind, amount, is_trimmed)
+    values (1, 1, 1, {kind}, {count * size}, {size}, {kind}, {count * size}, false)
+    """
+}
+
+test "the database lets only the newest claim pass the need, by less than one of its whole packs" {
+  with_server(() => {
+    host = start_gathering()
+    _ = host.plan("pork", 12, ["101 piece husk"])
+    expect_refused(add_packs("count", 4, 50))
+    expect_refused(add_packs("count", 2, 101))
+    expect_refused(add_packs("weight", 1, 50))
+    send(add_packs("count", 3, 50))
+
+    expect_refused(add_promise(1, "count", 1))
+    expect_refused(add_packs("count", 1, 50))
+    expect_refused("update promise set amount = 149")
+    expect_refused("update recipe_entry set thousandths = 100000")
+    expect_refused("update batch set status = 'canceled'")
+  })
+}
+
+test "the database weighs a pack by its conversion" {
+  with_server(() => {
+    host = start_gathering()
+    _ = host.plan("pork", 12, ["640 g onion"])
+    _ = host.convert("1 piece onion", 170)
+    send(add_packs("count", 4, 1))
+
+    // Three onions would then be shown as all that's needed.
+    expect_refused("update conversion set weight = 213333001")
+    send("update conversion set weight = 213333000")
+  })
+}
+
+test "the database refuses a pack that's left on a synonym" {
+  with_server(() => {
+    host = start_gathering()
+    _ = host.plan("pork", 12, ["1 piece husk", "1 piece hoja"])
+    _ = host.set_pack("50 piece husk")
+
+    // The failure of a check doesn't give its name.
+    expect_refused("update ingredient set same_as = 2 where id = 1", "a value is invalid")
+    send("update ingredient set same_as = 2, pack_kind = null, pack_amount = null where id = 1")
+  })
+}
+
+test "an older build's gathering can be given a pack, and its claims stay ordinary" {
+  with_older_rows(older_purchase, host => {
+    _ = host.set_pack("100 g onion")
+    _ = host.promise("9 pack onion")
+    expect host.to_buy() == ["Abuela: 300000 mg onion", "Abuela: 6 x 100000 = 600000 mg onion"]
+  })
+}

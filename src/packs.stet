@@ -1,4 +1,6 @@
 // What a shop sells an ingredient by, such as a bag of masa or a tub of lard.
+import ./conversions { Conversions, Left }
+import ./grains { PackGrains }
 import ./units { Amount, Kind, Measure, Quantity, Unit }
 
 pub type PackSize = Amount where it > 0
@@ -19,6 +21,15 @@ pub fn Pack.contents(self, quantity: Quantity) -> Measure {
   amount = (quantity.units / 1000).checked_mul(@amount) else fail units.too_large()
   Measure { kind: @kind, amount: Amount.of(amount) else fail units.too_large() }
 }
+
+// Returns how many of these packs are left of a promise, or none if it has part of one.
+pub fn Pack.count_in(self, left: Left) -> Amount? {
+  if left.kind != @kind or not left.rounding.numerator.is_zero() { return none }
+  if left.amount % @amount == 0 { left.amount / @amount } else { none }
+}
+
+// Returns what one pack comes to on its line.
+pub fn Pack.grains(self, known: Conversions) -> PackGrains { grains.of(@amount, known.size(@kind)) }
 
 // A claim or a purchase may be in packs. All other amounts have a Unit, and so refuse them.
 pub type UnitOrPack = unit(Unit) | pack

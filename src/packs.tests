@@ -61,6 +61,8 @@ test "a request that's refused over a pack changes nothing" {
     expect host.set_pack("2 pack masa").status() == 400
     expect host.set_pack("1 lb saffron").status() == 422
     expect host.set_pack("1000000.001 kg masa").text_at("code") == "too_large"
+    expect ana.promise("1.5 pack masa").status() == 400
+    expect ana.promise("1 pack husks").status() == 422
     expect ana.buy("1.5 pack masa").status() == 400
     expect ana.buy("1 pack husks").status() == 422
     expect ana.buy("1 pack saffron").text_at("code") == "unknown_ingredient"
@@ -118,10 +120,159 @@ test "the limit on an amount applies to the contents of packs" {
 
     for name in ["masa", "onion"] {
       for count in [1_001, 9_000_000_000_000_000] {
+        expect host.promise("{count} pack {name}").text_at("code") == "too_large"
         expect host.buy("{count} pack {name}").text_at("code") == "too_large"
       }
 
+      expect host.promise("1000 pack {name}").int_at("packs") == 1
       expect host.buy("1000 pack {name}").int_at("amount") == units.max_amount
     }
+  })
+}
+
+data Family { host: Person, ana: Person, beto: Person, cruz: Person }
+
+fn start_family() -> Family {
+  host = start_gathering()
+  Family { host, ana: host.invite("Ana"), beto: host.invite("Beto"), cruz: host.invite("Cruz") }
+}
+
+// Ana and Beto each ask for two bags, where three would do. It returns the batch's id.
+fn Family.claim_masa(self) -> Int {
+  pork = @host.plan("pork", 60, ["10 lb masa"])
+  _ = @host.set_pack("4.4 lb masa")
+
+  expect @ana.promise("2 pack masa").int_at("packs") == 2
+  expect @beto.promise("2 pack masa").body == """
+    \{"id":2,"asked":3991680,"amount":1995840,"unit":"mg","packs":1,"pack":\{"amount":1995840,"unit":"mg","text":"1.996 kg (4.4 lb)"}}
+    """
+  pork
+}
+
+test "a claim gets the fewest packs that cover what's unclaimed" {
+  with_server(() => {
+    family = start_family()
+    _ = family.claim_masa()
+    expect ["claimed", "unclaimed", "surplus"].flat_map(field => family.host.column(field))
+      == ["masa 5987520 mg", "masa 0 mg", "masa 0 mg"]
+    expect family.cruz.promise("1 lb masa").status() == 409
+    expect family.cruz.promise("1 pack masa").text_at("code") == "nothing_unclaimed"
+  })
+}
+
+test "the newest claim is trimmed first, by whole packs, and doesn't grow back" {
+  with_server(() => {
+    family = start_family()
+    (host, pork) = (family.host, family.claim_masa())
+
+    expect trims(host.resize(pork, 54)) == []
+    expect trims(host.resize(pork, 48)) == [(2, 0)]
+    expect host.to_buy() == ["Ana: 2 x 1995840 = 3991680 mg masa", "Beto: 0 x 1995840 = 0 mg masa"]
+    expect trims(host.resize(pork, 24)) == [(1, 1_995_840)]
+    expect trims(host.resize(pork, 60)) == []
+    expect host.to_buy() == ["Ana: 1 x 1995840 = 1995840 mg masa", "Beto: 0 x 1995840 = 0 mg masa"]
+  })
+}
+
+test "buying the packs that were claimed trims nobody, and the rest of the last one is surplus" {
+  with_server(() => {
+    family = start_family()
+    Family { host, ana, beto, .. } = family
+    _ = family.claim_masa()
+
+    expect trims(beto.buy("1 pack masa")) == [] and trims(ana.buy("2 pack masa")) == []
+    expect host.to_buy() == []
+    expect host.get("/surplus").int_at("lines.0.surplus.amount") == 1_451_520
+    _ = host.set_pack("2 lb masa")
+    expect host.column("bought") == ["masa 5987520 mg"]
+  })
+}
+
+test "a claim that has part of a pack left is an ordinary one, while that lasts" {
+  with_server(() => {
+    Family { host, ana, beto, cruz } = start_family()
+    _ = host.plan("pork", 12, ["140 piece husks"])
+    _ = host.set_pack("50 piece husks")
+    expect ana.promise("30 piece husks").body == `{"id":1,"asked":30,"amount":30,"unit":"piece"}`
+    expect beto.promise("3 pack husks").int_at("packs") == 3
+
+    expect trims(cruz.buy("10 piece husks")) == [(2, 100)]
+    expect host.to_buy() == ["Ana: 30 piece husks", "Beto: 2 x 50 = 100 piece husks"]
+    expect trims(beto.buy("20 piece husks")) == []
+    expect host.to_buy() == ["Ana: 30 piece husks", "Beto: 80 piece husks"]
+    expect not host.get("/bring").body.contains("pack")
+    expect trims(cruz.buy("5 piece husks")) == [(2, 75)]
+    expect host.to_buy() == ["Ana: 30 piece husks", "Beto: 75 piece husks"]
+
+    _ = beto.buy("25 piece husks")
+    expect trims(cruz.buy("5 piece husks")) == []
+    expect host.to_buy() == ["Ana: 30 piece husks", "Beto: 1 x 50 = 50 piece husks"]
+  })
+}
+
+test "packs of pieces follow a conversion" {
+  with_server(() => {
+    Family { host, ana, .. } = start_family()
+    _ = host.plan("pork", 12, ["640 g onion"])
+    _ = host.set_pack("1 piece onion")
+    expect ana.promise("4 pack onion").status() == 409
+
+    _ = host.convert("1 piece onion", 170)
+    expect ana.promise("5 pack onion").int_at("packs") == 4
+    expect trims(host.convert("1 piece onion", 220)) == [(1, 660_000)]
+    expect host.to_buy() == ["Ana: 3 x 1 = 3 piece onion"]
+
+    // Part of a pack is gone, so the claim no longer passes the need.
+    expect trims(ana.buy("10 g onion")) == [(1, 630_000)]
+    expect host.to_buy() == ["Ana: 630000 mg onion"]
+  })
+}
+
+test "claims keep their own packs when their names are joined" {
+  with_server(() => {
+    Family { host, ana, beto, .. } = start_family()
+    _ = host.plan("pork", 12, ["3 lb lard"])
+    _ = host.plan("sweet", 12, ["2 lb manteca"])
+    for pack in ["2 lb lard", "1 lb manteca"] { _ = host.set_pack(pack) }
+    _ = ana.promise("2 pack lard")
+    _ = beto.promise("2 pack manteca")
+
+    expect trims(host.declare_same("manteca", "lard")) == [(2, 453_600)]
+    expect host.to_buy()
+      == ["Ana: 2 x 907200 = 1814400 mg lard", "Beto: 1 x 453600 = 453600 mg lard"]
+    expect packs_listed(host) == ["lard: 907200 mg"]
+  })
+}
+
+test "a claim keeps its pack when the host replaces it" {
+  with_server(() => {
+    Family { host, ana, .. } = start_family()
+    _ = host.plan("pork", 12, ["6 lb lard"])
+    _ = host.set_pack("2 lb lard")
+    _ = ana.promise("2 pack lard")
+    _ = host.set_pack("1 lb lard")
+    expect host.to_buy() == ["Ana: 2 x 907200 = 1814400 mg lard"]
+
+    bought = ana.buy("2 pack lard")
+    expect bought.int_at("amount") == 907_200
+    expect host.to_buy() == ["Ana: 1 x 907200 = 907200 mg lard"]
+    _ = ana.void(bought.int_at("id"))
+    expect host.to_buy() == ["Ana: 1 x 907200 = 907200 mg lard"]
+  })
+}
+
+test "nobody gets or keeps a pack for a fraction of a milligram that the list doesn't show" {
+  with_server(() => {
+    Family { host, ana, beto, .. } = start_family()
+    _ = host.plan("pork", 12, ["1 kg onion"])
+    _ = host.convert("6 piece onion", 1_000)
+    _ = host.set_pack("833333 mg onion")
+
+    // That leaves 833,333.3 mg.
+    _ = ana.promise("1 piece onion")
+    expect beto.promise("2 pack onion").int_at("packs") == 1
+    expect ana.promise("1 pack onion").text_at("code") == "nothing_unclaimed"
+    expect trims(host.buy("833333 mg onion")) == [(2, 0)]
+    expect host.column("unclaimed") == ["onion 0 mg"]
   })
 }

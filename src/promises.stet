@@ -4,32 +4,46 @@ import json { Json }
 import server/db { Tx }
 import server/http { Created }
 import server/row
+import server/row_ids
 import server/verbs { Verbs }
 import ./access { Bearer, Relative }
 import ./conversions { OnLine }
 import ./grains
-import ./ingredients { Stated }
+import ./ingredients { Shopped }
 import ./loading
+import ./packs { Pack }
 import ./quotas { Quota }
-import ./units { Unit }
+import ./units { Measure, Unit }
+import ./wording { Sized, sized }
 
 pub fn add_routes(edit router: http.Router<Bearer>) {
   router.change("POST /gatherings/:gathering/claims", promise)
   router.change("DELETE /gatherings/:gathering/claims/:id", release)
 }
 
-// `amount` is less than `asked` if that's all that was unclaimed.
-data Promised is Json { id: Int, asked: Int, amount: Int, unit: Unit }
+// `amount` is less than `asked` if that's all that was unclaimed, or fewer packs cover it.
+data Promised is Json { id: Int, asked: Int, amount: Int, unit: Unit, packs: Int?, pack: Sized? }
 
-fn promise(me: Relative, edit tx: Tx, stated: Stated) -> Created<Promised> {
+// A pack's text only words its amount, so a repeat of this reply shows no row's.
+Promised is row_ids.Searchable { skip pack }
+
+// Returns the pack too, if it's asked for by the pack.
+fn asked_for(edit tx: Tx, me: Relative, stated: Shopped) -> (Measure, Pack?) {
+  if stated.unit is :unit(unit) { return (unit.measure(stated.quantity), none) }
+  pack = ingredients.find_pack(edit tx, me, stated.ingredient)
+  (pack.contents(stated.quantity), pack)
+}
+
+fn promise(me: Relative, edit tx: Tx, stated: Shopped) -> Created<Promised> {
   promises = access.promises(me)
   Quota.promises.check_room(row.required(tx.one<Int>("select count(*) from {promises}")))
 
   id = ingredients.find(edit tx, me, stated.ingredient)
-  asked = stated.measure()
+  (asked, pack) = asked_for(edit tx, me, stated)
   ingredient = loading.ingredient(edit tx, me, id)
   (tally, wanted) = ingredient.place(asked)
-  (covered, granted) = (tally.covered(), tally.grant(wanted, none))
+  granted = tally.grant(wanted, pack.map(each => each.grains(ingredient.conversions)))
+  covered = tally.covered()
   shown = grains.added_to(covered, granted, tally.unit_size)
   left = ingredient.conversions.restate(OnLine { kind: tally.kind, exact: granted, shown }, asked)
   if left.amount == 0 {
@@ -40,10 +54,11 @@ fn promise(me: Relative, edit tx: Tx, stated: Stated) -> Created<Promised> {
   }
 
   promise_id = row.required(tx.execute_one<Int>("""
-    insert into {promises} (relative_id, ingredient_id, asked_kind, asked_amount,
+    insert into {promises} (relative_id, ingredient_id, asked_kind, asked_amount, pack_amount,
       kind, amount, numerator, denominator, is_trimmed)
-    values ({me.id}, {id}, {asked.kind}, {asked.amount}, {left.kind}, {left.amount},
-      {left.rounding.numerator}, {left.rounding.denominator}, {granted != wanted})
+    values ({me.id}, {id}, {asked.kind}, {asked.amount}, {pack?.amount},
+      {left.kind}, {left.amount}, {left.rounding.numerator}, {left.rounding.denominator},
+      {granted != wanted})
     returning id
     """))
 
@@ -52,6 +67,8 @@ fn promise(me: Relative, edit tx: Tx, stated: Stated) -> Created<Promised> {
     asked: grains.added_to(covered, wanted, tally.unit_size),
     amount: shown,
     unit: tally.kind.base_unit,
+    packs: pack?.count_in(left),
+    pack: pack.map(each => sized(each.kind, each.amount)),
   })
 }
 

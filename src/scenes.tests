@@ -91,13 +91,18 @@ pub fn Person.column(self, field: Str) -> List<Text> {
   })
 }
 
-// Returns what's left of each claim in /bring, as in "Ana: 2 piece onion".
+// Returns what's left of each claim in /bring, as in "Ana: 2 piece onion". One by the pack also
+// says how many, as in "Ana: 2 x 50 = 100 piece husks".
 pub fn Person.to_buy(self) -> List<Text> {
   var found = List<Text>()
   bring = json.parse(@get("/bring").body)
   for relative in bring.at("relatives").items() {
     for entry in relative.at("to_buy").items() {
-      left = "{entry.at("left").at("amount").int()} {entry.at("left").at("unit").text()}"
+      var left = "{entry.at("left").at("amount").int()} {entry.at("left").at("unit").text()}"
+      if entry.at("packs").opt_int() is some(packs) {
+        left = "{packs} x {entry.at("pack").at("amount").int()} = {left}"
+      }
+
       found.push("{relative.at("name").text()}: {left} {entry.at("ingredient").text()}")
     }
   }

@@ -8,23 +8,32 @@ import ./conversions {
 import ./credits { Credit }
 import ./grains { Fraction, Grains, UnitSize }
 import ./lines { Line }
-import ./packs { Pack }
+import ./packs { Pack, PackSize }
 import ./recipes { Use }
 import ./tallies { ExactPart, ExactShare, Tally }
 import ./units { Amount, Kind, Measure }
 
-// `left` is what's still to be bought, which may be less than was asked for.
+// `left` is what's still to be bought, which may be less than was asked for. One that was made by
+// the pack keeps that pack's size, in the kind that was asked for.
 pub data Promise is Row {
   id: Int,
   relative_id: Int,
   ingredient_id: Int,
   asked_kind: Kind,
   asked_amount: Amount,
+  pack_amount: PackSize? = none,
   left: Left,
   is_trimmed: Bool,
 }
 
 fn Promise.asked(self) -> Measure { Measure { kind: @asked_kind, amount: @asked_amount } }
+
+// Returns its pack, unless a purchase has left part of one. It's an ordinary promise while that
+// lasts.
+pub fn Promise.pack(self) -> Pack? {
+  pack = Pack { kind: @asked_kind, amount: try @pack_amount }
+  if pack.count_in(@left) is none { none } else { pack }
+}
 
 // A promise that loses less than a base unit may now round up where it rounded down. Its maker
 // mustn't be told that it has grown.
@@ -158,6 +167,7 @@ pub fn Ingredient.tally(self, kind: Kind) -> Tally {
       id: promise.id,
       relative_id: promise.relative_id,
       grains: exact,
+      pack: promise.pack().map(pack => pack.grains(@conversions)),
     })
   }
 

@@ -56,7 +56,16 @@ fn whole_list(me: Relative, edit tx: Tx) -> WholeList {
   WholeList { lines: views }
 }
 
-data ToBuy is Json { claim_id: Int, ingredient: Text, left: Sized, asked: Sized, is_trimmed: Bool }
+data ToBuy is Json {
+  claim_id: Int,
+  ingredient: Text,
+  left: Sized,
+  asked: Sized,
+  is_trimmed: Bool,
+  packs: Int?,
+  pack: Sized?,
+}
+
 data Bought is Json { purchase_id: Int, ingredient: Text, bought: Sized, voided_by: Int? }
 data Bringer is Json { id: Int, name: Text, to_buy: List<ToBuy> = [], bought: List<Bought> = [] }
 data Bringers is Json { relatives: List<Bringer> }
@@ -69,12 +78,15 @@ fn what_to_bring(me: Relative, edit tx: Tx) -> Bringers {
 
   for _, ingredient in loading.ingredients(edit tx, me) {
     for promise in ingredient.promises {
+      pack = promise.pack()
       bringers[promise.relative_id].to_buy.push(ToBuy {
         claim_id: promise.id,
         ingredient: ingredient.name,
         left: sized(promise.left.kind, promise.left.amount),
         asked: sized(promise.asked_kind, promise.asked_amount),
         is_trimmed: promise.is_trimmed,
+        packs: pack?.count_in(promise.left),
+        pack: pack.map(each => sized(each.kind, each.amount)),
       })
     }
 
