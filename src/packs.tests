@@ -17,6 +17,24 @@ fn packs_listed(person: Person) -> List<Text> {
   found
 }
 
+// Returns the lines of /unclaimed, as in "140 piece husks: 3 x 50 piece".
+fn unclaimed(person: Person) -> List<Text> {
+  var found = List<Text>()
+  reply = json.parse(person.get("/unclaimed").body)
+  for line in reply.at("lines").items() {
+    var text = "{in_words(line.at("unclaimed"))} {line.at("ingredient").text()}"
+    if line.at("packs").opt_int() is some(packs) {
+      text.add(": {packs} x {in_words(line.at("pack"))}")
+    }
+
+    found.push(text)
+  }
+
+  found
+}
+
+fn in_words(sized: json.Node) -> Text { "{sized.at("amount").int()} {sized.at("unit").text()}" }
+
 fn shopping_views(person: Person) -> List<Text> {
   ["/list", "/bring", "/surplus"].map(path => person.get(path).body)
 }
@@ -141,6 +159,7 @@ fn start_family() -> Family {
 fn Family.claim_masa(self) -> Int {
   pork = @host.plan("pork", 60, ["10 lb masa"])
   _ = @host.set_pack("4.4 lb masa")
+  expect unclaimed(@host) == ["4536000 mg masa: 3 x 1995840 mg"]
 
   expect @ana.promise("2 pack masa").int_at("packs") == 2
   expect @beto.promise("2 pack masa").body == """
@@ -170,6 +189,7 @@ test "the newest claim is trimmed first, by whole packs, and doesn't grow back" 
     expect host.to_buy() == ["Ana: 2 x 1995840 = 3991680 mg masa", "Beto: 0 x 1995840 = 0 mg masa"]
     expect trims(host.resize(pork, 24)) == [(1, 1_995_840)]
     expect trims(host.resize(pork, 60)) == []
+    expect unclaimed(host) == ["2540160 mg masa: 2 x 1995840 mg"]
     expect host.to_buy() == ["Ana: 1 x 1995840 = 1995840 mg masa", "Beto: 0 x 1995840 = 0 mg masa"]
   })
 }
@@ -215,9 +235,11 @@ test "packs of pieces follow a conversion" {
     Family { host, ana, .. } = start_family()
     _ = host.plan("pork", 12, ["640 g onion"])
     _ = host.set_pack("1 piece onion")
+    expect not host.get("/unclaimed").body.contains("pack")
     expect ana.promise("4 pack onion").status() == 409
 
     _ = host.convert("1 piece onion", 170)
+    expect unclaimed(host) == ["640000 mg onion: 4 x 1 piece"]
     expect ana.promise("5 pack onion").int_at("packs") == 4
     expect trims(host.convert("1 piece onion", 220)) == [(1, 660_000)]
     expect host.to_buy() == ["Ana: 3 x 1 = 3 piece onion"]
@@ -252,11 +274,13 @@ test "a claim keeps its pack when the host replaces it" {
     _ = ana.promise("2 pack lard")
     _ = host.set_pack("1 lb lard")
     expect host.to_buy() == ["Ana: 2 x 907200 = 1814400 mg lard"]
+    expect unclaimed(host) == ["907200 mg lard: 2 x 453600 mg"]
 
     bought = ana.buy("2 pack lard")
     expect bought.int_at("amount") == 907_200
     expect host.to_buy() == ["Ana: 1 x 907200 = 907200 mg lard"]
     _ = ana.void(bought.int_at("id"))
+    expect unclaimed(host) == ["1814400 mg lard: 4 x 453600 mg"]
     expect host.to_buy() == ["Ana: 1 x 907200 = 907200 mg lard"]
   })
 }
@@ -270,9 +294,39 @@ test "nobody gets or keeps a pack for a fraction of a milligram that the list do
 
     // That leaves 833,333.3 mg.
     _ = ana.promise("1 piece onion")
+    expect unclaimed(host) == ["833333 mg onion: 1 x 833333 mg"]
     expect beto.promise("2 pack onion").int_at("packs") == 1
     expect ana.promise("1 pack onion").text_at("code") == "nothing_unclaimed"
     expect trims(host.buy("833333 mg onion")) == [(2, 0)]
     expect host.column("unclaimed") == ["onion 0 mg"]
+  })
+}
+
+test "packs are offered only on their own line, and not for what rounding adds to it" {
+  with_server(() => {
+    host = start_gathering()
+    _ = host.plan("pork", 12, ["2 piece onion", "1 cup onion"])
+    _ = host.set_pack("1 piece onion")
+    expect unclaimed(host) == ["240000 ul onion", "2 piece onion: 2 x 1 piece"]
+
+    _ = host.convert("6 piece onion", 1_000)
+    expect unclaimed(host) == ["333334 mg onion: 2 x 1 piece", "240000 ul onion"]
+    expect host.promise("3 pack onion").int_at("packs") == 2
+    expect unclaimed(host) == ["240000 ul onion"]
+  })
+}
+
+test "the list can be read with the lightest pack, or one that's too heavy to claim" {
+  with_server(() => {
+    host = start_gathering()
+    _ = host.plan("pork", 12, ["1000000 kg salt"])
+    _ = host.set_pack("1 piece salt")
+    _ = host.weigh("1000000000000 piece salt", "0.001", "mg")
+    expect host.get("/unclaimed").body.contains(`"packs":999999999999000000000000001}`)
+
+    _ = host.set_pack("1000000000000 piece salt")
+    expect host.weigh("0.001 piece salt", "1000000", "kg").status() == 200
+    expect unclaimed(host) == ["1000000000000 mg salt: 1 x 1000000000000 piece"]
+    expect host.promise("1 pack salt").text_at("code") == "too_large"
   })
 }

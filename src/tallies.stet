@@ -182,6 +182,11 @@ pub fn Tally.grant(self, asked: Grains, pack: PackGrains?) -> Grains {
   keep(asked, pack, grains.excess(@need(), @covered()), @slack(), @unit_size)
 }
 
+// Returns the fewest packs that cover what's unclaimed.
+pub fn Tally.unclaimed_packs(self, pack: PackGrains) -> Integer {
+  fewest_packs(pack, grains.excess(@need(), @covered()), @slack(), @unit_size)
+}
+
 // Trims the newest promises until they fit what's still to be bought.
 pub fn Tally.repair(edit self) {
   require @promises.map(part => part.id).is_sorted()

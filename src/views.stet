@@ -103,18 +103,32 @@ fn what_to_bring(me: Relative, edit tx: Tx) -> Bringers {
   Bringers { relatives: bringers.values() }
 }
 
-data UnclaimedLine is Json { ingredient: Text, unclaimed: Sized }
+// `packs` is a whole number, which may be too large for an Int.
+data UnclaimedLine is Json {
+  ingredient: Text,
+  unclaimed: Sized,
+  pack: Sized? = none,
+  packs: json.RawJson? = none,
+}
+
 data Unclaimed is Json { lines: List<UnclaimedLine> }
 
 fn unclaimed(me: Relative, edit tx: Tx) -> Unclaimed {
   var views = List<UnclaimedLine>()
   for _, ingredient in loading.ingredients(edit tx, me) {
-    for line in ingredient.lines() {
-      if line.unclaimed() == 0 { continue }
-      views.push(UnclaimedLine {
-        ingredient: ingredient.name,
-        unclaimed: sized(line.kind, line.unclaimed()),
-      })
+    known = ingredient.conversions
+    for tally in ingredient.tallies() {
+      amount = tally.line().unclaimed()
+      if amount == 0 { continue }
+
+      var view = UnclaimedLine { ingredient: ingredient.name, unclaimed: sized(tally.kind, amount) }
+      if ingredient.pack is some(pack) and known.line_kind(pack.kind) == tally.kind {
+        count = tally.unclaimed_packs(pack.grains(known))
+        view.pack = sized(pack.kind, pack.amount)
+        view.packs = json.RawJson.read_json(count.decimal()) else panic("a number is JSON")
+      }
+
+      views.push(view)
     }
   }
 
