@@ -260,11 +260,10 @@ pub Migrations is db.Schema {
 }
 
 // On each line, no more is promised than is still to be bought, once the need is rounded up to a
-// whole base unit. If the newest promise that has anything left is for whole packs, it may pass
-// that, so long as one pack less would leave something unclaimed. Amounts are in grains, as in
-// conversions.stet. This works the lines out again from the saved rows, so it also catches a slip
-// in loading or saving them. It's part of a migration, so to change it, drop the rule and add
-// another.
+// whole base unit. If the newest promise that has anything left is for whole packs, it may instead
+// pass the need by less than one of them. Amounts are in grains, as in conversions.stet. This works
+// the lines out again from the saved rows, so it also catches a slip in loading or saving them.
+// It's part of a migration, so to change it, drop the rule and add another.
 //
 // The joins are full because Postgres never runs those as nested loops. It would choose such loops
 // after seeing many small gatherings, and a large one then couldn't commit in time. A row that has
@@ -316,10 +315,10 @@ const promises_fit_by_the_pack: Literal = """
     having sum(on_line.grains) filter (where part.side = 'promised') > 0
       and sum(on_line.grains) filter (where part.side <> 'needed') > unit.size * div(
         coalesce(sum(on_line.grains) filter (where part.side = 'needed'), 0) + unit.size - 1,
-        unit.size) + greatest(
-          (max(array[part.promise_id, on_line.pack])
-            filter (where part.side = 'promised' and on_line.grains > 0))[2] - unit.size,
-          0))
+        unit.size)
+      and sum(case part.side when 'needed' then -on_line.grains else on_line.grains end) >= (
+        max(array[part.promise_id, on_line.pack])
+          filter (where part.side = 'promised' and on_line.grains > 0))[2])
   """
 
 // The rule that `promises_fit_by_the_pack` replaced. Its migration has run, so it can't be edited.

@@ -253,9 +253,9 @@ test "the database weighs a pack by its conversion" {
     _ = host.convert("1 piece onion", 170)
     send(add_packs("count", 4, 1))
 
-    // Three onions would then be shown as all that's needed.
-    expect_refused("update conversion set weight = 213333001")
-    send("update conversion set weight = 213333000")
+    // Three onions would then be all that's needed.
+    expect_refused("update conversion set weight = 213333334")
+    send("update conversion set weight = 213333333")
   })
 }
 

@@ -322,11 +322,25 @@ test "the list can be read with the lightest pack, or one that's too heavy to cl
     _ = host.plan("pork", 12, ["1000000 kg salt"])
     _ = host.set_pack("1 piece salt")
     _ = host.weigh("1000000000000 piece salt", "0.001", "mg")
-    expect host.get("/unclaimed").body.contains(`"packs":999999999999000000000000001}`)
+    expect host.get("/unclaimed").body.contains(`"packs":1000000000000000000000000000}`)
 
     _ = host.set_pack("1000000000000 piece salt")
     expect host.weigh("0.001 piece salt", "1000000", "kg").status() == 200
     expect unclaimed(host) == ["1000000000000 mg salt: 1 x 1000000000000 piece"]
     expect host.promise("1 pack salt").text_at("code") == "too_large"
+  })
+}
+
+test "packs that weigh less than a milligram are counted exactly" {
+  with_server(() => {
+    host = start_gathering()
+    pork = host.plan("pork", 14, ["140 piece seeds"])
+    _ = host.set_pack("50 piece seeds")
+    _ = host.weigh("1000 piece seeds", "1", "mg")
+
+    expect unclaimed(host) == ["1 mg seeds: 3 x 50 piece"]
+    expect host.promise("5 pack seeds").int_at("packs") == 3
+    _ = host.resize(pork, 10)
+    expect host.to_buy() == ["Abuela: 2 x 50 = 100 piece seeds"]
   })
 }

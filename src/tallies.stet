@@ -141,10 +141,12 @@ fn Tally.slack(self) -> Grains {
   grains.of(grains.round_up(need, @unit_size), @unit_size).sub(need)
 }
 
-// Returns the fewest packs after which the list shows nothing unclaimed, if `room` is still needed.
-// They may be short by a fraction of a base unit, since that isn't worth another pack.
+// Returns the fewest packs that cover `room`. A fraction of a base unit that the list doesn't show
+// isn't worth another pack, unless packs are themselves that small.
 fn fewest_packs(pack: PackGrains, room: Grains, slack: Grains, size: UnitSize) -> Integer {
-  grains.in_packs(grains.excess(room.add(slack).add_int(1), grains.of(1, size)), pack)
+  base_unit = grains.of(1, size)
+  if pack.compare(base_unit) < 0 { return grains.in_packs(room, pack) }
+  grains.in_packs(grains.excess(room.add(slack).add_int(1), base_unit), pack)
 }
 
 // Returns what a promise keeps, if `room` is still needed after the older ones.
@@ -162,12 +164,12 @@ fn keep(
       room.value()
     }
 
-  if room.is_zero() { return room }
-  if promised.compare(room.add(slack)) <= 0 { return promised }
+  if pack is some(one_pack) {
+    enough = one_pack.mul(fewest_packs(one_pack, room, slack, size))
+    return if promised.compare(enough) <= 0 { promised } else { enough }
+  }
 
-  one_pack = pack else return room
-  enough = one_pack.mul(fewest_packs(one_pack, room, slack, size))
-  if promised.compare(enough) <= 0 { promised } else { enough }
+  if not room.is_zero() and promised.compare(room.add(slack)) <= 0 { promised } else { room }
 }
 
 // Returns how much a new promise gets of what it asks for.
