@@ -6,7 +6,9 @@ import server/scenarios { Reply, anonymous }
 import server/test_db
 import server/two_worlds
 import ./model { Model, Pledge, Pot, Rate, Stuff, Way, Word }
-import ./model_views { expect_same_amount, expect_same_trims, expect_same_views }
+import ./model_views {
+  expect_same_amount, expect_same_packs_granted, expect_same_trims, expect_same_views,
+}
 import ./scenes { Person, start_gathering, with_server }
 
 with scenarios, Keys, keys.KeyChecks = scenes.fake_keys()
@@ -48,10 +50,13 @@ type Action =
   | resize(Pick, Few)
   | combine(Pick, Pick, Few?)
   | promise(Member, Some)
+  | promise_packs(Member, Few, Word)
   | release(Member, Pick)
   | buy(Member, Some)
+  | buy_packs(Member, Few, Word)
   | void(Member, Pick)
   | convert(Some, Portion, Heft)
+  | set_pack(Some)
   | declare_same(Word, Word)
 
 type Actions = List<Action> where it.size <= 16
@@ -64,6 +69,10 @@ fn Some.thousandths(self) -> Stuff {
 }
 
 fn Some.stuff(self) -> Stuff { @thousandths().whole() }
+
+fn Some.can_be_bought(self) -> Bool {
+  @scoop.way is not :counted or @thousandths().amount % 1000 == 0
+}
 
 fn plan(edit model: Model, planner: Person, size: Int, recipe: [Some]) {
   words = recipe.map(entry => entry.words())
@@ -83,6 +92,30 @@ fn expect_status(reply: Reply, is_allowed: Bool, success: Int = 200, refusal: In
 fn expect_trims(edit model: Model, reply: Reply) {
   trimmed = model.trim()
   if reply.status() < 300 { expect_same_trims(model, trimmed, reply) } else { expect trimmed == [] }
+}
+
+// It's the newest claim, so it's trimmed at once, and refused if that leaves nothing.
+fn expect_promise(edit model: Model, maker: Person, asked: Stuff, pack: Stuff?, reply: Reply) {
+  line = model.line_of(asked)
+  id = if reply.status() == 201 { reply.int_at("id") } else { -1 }
+  model.pledges.push(Pledge { id, who: maker.id, asked, left: asked, pack })
+  expect model.trim().all(pledge => pledge.id == id)
+  made = model.pledges[model.pledges.size - 1]
+  expect_status(reply, made.left.amount > 0, 201)
+  if made.left.amount == 0 {
+    _ = model.pledges.pop()
+  } else {
+    expect_same_amount(model, model.left_of(made), line, reply)
+    expect_same_packs_granted(made, reply)
+    expect model.is_near(reply.int_at("asked"), model.exact(asked), line)
+    expect (reply.int_at("amount") < reply.int_at("asked")) == made.is_trimmed
+  }
+}
+
+fn expect_purchase(edit model: Model, buyer: Person, bought: Stuff, reply: Reply) {
+  model.buy(reply.int_at("id"), buyer.id, bought)
+  expect_same_amount(model, model.exact(bought), model.line_of(bought), reply)
+  expect_trims(edit model, reply)
 }
 
 // Takes one step on both the server and the model.
@@ -116,24 +149,24 @@ fn act(edit model: Model, family: [Person], action: Action) {
 
       expect_trims(edit model, reply)
     }
-    :promise(who, wanted) => {
-      reply = family[who].promise(wanted.words())
-      asked = wanted.stuff()
-      line = model.line_of(asked)
-
-      // It's the newest claim, so it's trimmed at once, and refused if that leaves nothing.
-      id = if reply.status() == 201 { reply.int_at("id") } else { -1 }
-      model.pledges.push(Pledge { id, who: family[who].id, asked, left: asked })
-      expect model.trim().all(pledge => pledge.id == id)
-      made = model.pledges[model.pledges.size - 1]
-      expect_status(reply, made.left.amount > 0, 201)
-      if made.left.amount == 0 {
-        _ = model.pledges.pop()
-      } else {
-        expect_same_amount(model, model.left_of(made), line, reply)
-        expect model.is_near(reply.int_at("asked"), model.exact(asked), line)
-        expect (reply.int_at("amount") < reply.int_at("asked")) == made.is_trimmed
-      }
+    :promise(who, wanted) => expect_promise(
+      edit model,
+      family[who],
+      wanted.stuff(),
+      none,
+      family[who].promise(wanted.words()),
+    )
+    :promise_packs(who, count, word) => {
+      reply = family[who].promise("{count} pack {word.name}")
+      pack =
+        model.packs.get(model.main_word(word)) else return expect_status(reply, false, refusal: 422)
+      expect_promise(
+        edit model,
+        family[who],
+        Stuff { ..pack, amount: pack.amount * count },
+        pack,
+        reply,
+      )
     }
     :release(who, pick) => if not model.pledges.is_empty() {
       at = pick % model.pledges.size
@@ -143,13 +176,16 @@ fn act(edit model: Model, family: [Person], action: Action) {
     }
     :buy(who, bought) => {
       reply = family[who].buy(bought.words())
-      is_allowed = bought.scoop.way is not :counted or bought.thousandths().amount % 1000 == 0
-      expect_status(reply, is_allowed, 201, 400)
-      if not is_allowed { return }
-
-      model.buy(reply.int_at("id"), family[who].id, bought.stuff())
-      expect_same_amount(model, model.exact(bought.stuff()), model.line_of(bought.stuff()), reply)
-      expect_trims(edit model, reply)
+      expect_status(reply, bought.can_be_bought(), 201, 400)
+      if bought.can_be_bought() {
+        expect_purchase(edit model, family[who], bought.stuff(), reply)
+      }
+    }
+    :buy_packs(who, count, word) => {
+      reply = family[who].buy("{count} pack {word.name}")
+      expect_status(reply, model.packs.has(model.main_word(word)), 201, 422)
+      pack = model.packs.get(model.main_word(word)) else return
+      expect_purchase(edit model, family[who], Stuff { ..pack, amount: pack.amount * count }, reply)
     }
     :void(who, pick) => if not model.receipts.is_empty() {
       edit receipt = model.receipts[pick % model.receipts.size]
@@ -175,6 +211,12 @@ fn act(edit model: Model, family: [Person], action: Action) {
       model.credit(before)
       expect_trims(edit model, reply)
     }
+    :set_pack(pack) => {
+      reply = host.set_pack(pack.words())
+      expect_status(reply, pack.can_be_bought(), refusal: 400)
+      if pack.can_be_bought() { model.packs[model.main_word(pack.word)] = pack.stuff() }
+      expect_trims(edit model, reply)
+    }
     :declare_same(name, same_as) => {
       reply = host.declare_same(name.name, same_as.name)
       expect_status(reply, model.declare_same(name, same_as))
@@ -184,7 +226,8 @@ fn act(edit model: Model, family: [Person], action: Action) {
   }
 }
 
-fn compare_with_model(actions: [Action]) {
+// The first claims of the relatives in `by_the_pack` are made that way.
+fn compare_with_model(actions: [Action], by_the_pack: [Int] = []) {
   with_server(() => {
     host = start_gathering()
     family = [host, host.invite("Ana"), host.invite("Beto")]
@@ -198,7 +241,18 @@ fn compare_with_model(actions: [Action]) {
     }
 
     for who in 1..=2 {
-      for entry in everything { act(edit model, family, :promise(who, entry)) }
+      for entry in everything {
+        if by_the_pack.has(who) {
+          act(edit model, family, :set_pack(Some {
+            ..entry,
+            portion: if who == 1 { :two } else { :three },
+          }))
+
+          act(edit model, family, :promise_packs(who, 2, entry.word))
+        } else {
+          act(edit model, family, :promise(who, entry))
+        }
+      }
     }
 
     for at, action in actions {
@@ -211,6 +265,20 @@ fn compare_with_model(actions: [Action]) {
 test "the server agrees with a plain model" (actions: Actions) {
   set_time_limit(10m)
   compare_with_model(actions)
+}
+
+table Shoppers | members: [Int] {
+  ana          | [1]
+  beto         | [2]
+  both         | [1, 2]
+}
+
+test "the server agrees with the model when claims start out by the pack" (
+  shoppers: Shoppers,
+  actions: Actions,
+) {
+  set_time_limit(10m)
+  compare_with_model(actions, shoppers.members)
 }
 
 // A quick run draws few lists, so this one takes every kind of step each time.
@@ -271,6 +339,37 @@ test "the server agrees with the model as lines join under earlier purchases" {
   ])
 }
 
+test "the server agrees with the model through a day of packs" {
+  set_time_limit(5m)
+  compare_with_model(
+    [
+      :buy(0, some_of(:one, :piece, :onion)),
+      :buy(1, some_of(:one, :piece, :onion)),
+      :buy(1, some_of(:one, :piece, :onion)),
+      :set_pack(some_of(:half, :piece, :onion)),
+      :set_pack(some_of(:generous, :oz, :cebolla)),
+      :buy_packs(1, 1, :cebolla),
+      :convert(some_of(:three, :piece, :onion), :five, :oz),
+      :convert(some_of(:three, :cup, :onion), :five, :g),
+      :buy(1, some_of(:third, :g, :onion)),
+      :resize(0, 6),
+      :promise_packs(0, 6, :onion),
+      :promise(2, some_of(:one, :g, :onion)),
+      :buy_packs(2, 1, :onion),
+      :convert(some_of(:one, :piece, :onion), :three, :oz),
+      :void(0, 3),
+      :declare_same(:cebolla, :onion),
+      :release(1, 0),
+      :promise_packs(2, 3, :cebolla),
+      :set_pack(some_of(:third, :cup, :lard)),
+      :declare_same(:onion, :lard),
+      :cancel(1),
+      :resize(0, 1),
+    ],
+    each(Shoppers.all).members,
+  )
+}
+
 fn set_up_family(name: Str) -> Customer {
   host = start_gathering(name)
   cousin = host.invite("{name}'s cousin")
@@ -288,6 +387,8 @@ fn set_up_family(name: Str) -> Customer {
   _ = host.convert("1 cup {onion}", 160)
   _ = host.promise("1 tsp {onion}")
   _ = cousin.promise("1 piece {onion}")
+  _ = cousin.promise("1 pack {onion}")
+  _ = cousin.buy("1 pack {onion}")
   _ = cousin.buy("9 kg {name}'s masa")
   _ = cousin.void(cousin.buy("90 kg {name}'s masa").int_at("id"))
 
@@ -344,6 +445,8 @@ test "no reply to another family depends on what's on our list" {
     }
 
     _ = theirs.invite("Ana")
+    _ = theirs.promise("1 pack onion")
+    _ = theirs.buy("1 pack onion")
     _ = theirs.promise("9 piece onion")
     _ = theirs.buy("1 piece onion")
     for id in 1..=2 { _ = theirs.void(id) }
@@ -357,6 +460,7 @@ test "no reply to another family depends on what's on our list" {
 fn shop(host: Person, spice: Str, cousin: Str, count: Int) -> Reply {
   _ = host.plan(spice, count, ["{count} g {spice}", "{count} piece onion"])
   _ = host.convert("1 piece onion", count)
+  _ = host.set_pack("{count} piece onion")
   _ = host.invite(cousin).promise("{count} piece onion")
   host.buy("{count} kg masa")
 }

@@ -25,6 +25,19 @@ pub data Pledge {
   left: Stuff,
   exactly: Sliced? = none,
   is_trimmed: Bool = false,
+  pack: Stuff? = none,
+}
+
+// Returns how many packs are left, unless it wasn't made by the pack or has part of one.
+pub fn Pledge.packs(self) -> Int? {
+  pack = try @pack
+  count = least(n => n * pack.amount >= @left.amount)
+  is_rounded = @exactly is some(exact) and exact.slices != exact.per_unit * @left.amount
+  if @left.way == pack.way and count * pack.amount == @left.amount and not is_rounded {
+    count
+  } else {
+    none
+  }
 }
 
 // `pledge_ids` are those that there were when it was bought. `unused` is in its own base unit.
@@ -46,6 +59,7 @@ pub data Model {
   receipts: List<Receipt> = [],
   main_words: List<Word> = [:onion, :cebolla, :lard],
   rates: Map<(Word, Way), Rate> = Map(),
+  packs: Map<Word, Stuff> = Map(),
 }
 
 // Returns the first number from 0 on that passes. All after it have to pass too.
@@ -136,9 +150,22 @@ fn Model.covered_by(self, lefts: [i128], line: Stuff) -> i128 {
 fn Model.lefts(self) -> List<i128> { @pledges.map(pledge => @left_of(pledge)) }
 pub fn Model.covered(self, line: Stuff) -> i128 { @covered_by(@lefts(), line) }
 
-// It's in whole base units, and negative if there's a surplus.
+// It's in whole base units, and negative if more than the need is bought or claimed.
 pub fn Model.spare(self, line: Stuff) -> Int {
   @shown(@need(line), line) - @shown(@covered(line), line)
+}
+
+// The end of a pack isn't surplus until it's bought.
+pub fn Model.surplus(self, line: Stuff) -> Int {
+  max(@shown(@bought(line), line) - @shown(@need(line), line), 0)
+}
+
+// Returns the fewest packs that cover their line, on top of what's `covered`.
+pub fn Model.packs_for(self, pack: Stuff, covered: i128) -> Int {
+  line = @line_of(pack)
+  (need, each) = (@need(line), @exact(pack))
+  if each < @per_unit(line) { return least(n => covered + each * n >= need) }
+  least(n => @shown(covered + each * n, line) >= @shown(need, line))
 }
 
 // Leaves each pledge with what `lefts` has for it, and returns the positions of those that shrank.
@@ -176,15 +203,20 @@ fn Model.shrink(edit self, lefts: [i128]) -> List<Int> {
 
 // Returns the pledges that it trimmed, oldest first.
 pub fn Model.trim(edit self) -> List<Pledge> {
-  var lefts = @lefts()
-  for at in reverse 0..lefts.size {
+  var lefts = @lefts(), cut_lines = List<Stuff>()
+  for at in 0..lefts.size {
     line = @line_of(@pledges[at].left)
     (need, older) = (@need(line), @covered_by(lefts[..at], line))
-    if older >= need {
+    if older >= need or cut_lines.has(line) {
       lefts[at] = 0
+    } else if @pledges[at].packs() is some(had) and @pledges[at].pack is some(pack) {
+      lefts[at] = @exact(pack) * min(had, @packs_for(pack, older))
     } else if @shown(older + lefts[at], line) > @shown(need, line) {
       lefts[at] = need - older
     }
+
+    // The newest shrink first.
+    if lefts[at] < @left_of(@pledges[at]) { cut_lines.push(line) }
   }
 
   trimmed = @shrink(lefts)
@@ -268,6 +300,7 @@ pub fn Model.declare_same(edit self, name: Word, same_as: Word) -> Bool {
   }
 
   @rates = rates
+  if not @packs.has(kept) and @packs.get(joining) is some(pack) { @packs[kept] = pack }
   @main_words = @main_words.map(word => if word == joining { kept } else { word })
   true
 }

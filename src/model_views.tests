@@ -25,6 +25,29 @@ pub fn expect_same_views(model: Model, family: [Person], viewer: Person) {
   expect_same_bring(model, family, viewer.get("/bring"))
   expect_same_unclaimed(model, viewer.get("/unclaimed"))
   expect_same_surplus(model, viewer.get("/surplus"))
+  expect_same_packs(model, viewer.get("/ingredients"))
+}
+
+data Named is Json { name: Text, pack: Sized? }
+data Pantry is Json { ingredients: List<Named> }
+
+fn expect_same_packs(model: Model, reply: Reply) {
+  expect json.decode<Pantry>(reply.body).ingredients
+    == words_by_name()
+      .filter(word => model.main_word(word) == word)
+      .map(word => Named { name: word.name, pack: model.packs.get(word).map(pack => sized(pack)) })
+}
+
+data InPacks is Json { packs: Int?, pack: Sized? }
+
+fn in_packs(pledge: Pledge) -> InPacks {
+  packs = pledge.packs() else return InPacks { packs: none, pack: none }
+  InPacks { packs, pack: pledge.pack.map(pack => sized(pack)) }
+}
+
+// For the reply to a claim.
+pub fn expect_same_packs_granted(pledge: Pledge, reply: Reply) {
+  expect json.decode<InPacks>(reply.body) == in_packs(pledge)
 }
 
 data Share is Json { batch_id: Int, amount: Int }
@@ -54,7 +77,7 @@ fn expect_same_list(model: Model, reply: Reply) {
     expect listed.bought == model.shown(model.bought(line), line)
     expect listed.bought + listed.claimed == model.shown(model.covered(line), line)
     expect listed.unclaimed == max(model.spare(line), 0)
-    expect listed.surplus == max(-model.spare(line), 0)
+    expect listed.surplus == model.surplus(line)
 
     expect_shares(model, line, listed)
     expect_parts(
@@ -102,7 +125,16 @@ fn expect_parts(model: Model, line: Stuff, total: Int, parts: [Part], exact: [(I
   }
 }
 
-data ToBuy is Json { claim_id: Int, ingredient: Text, left: Sized, asked: Sized, is_trimmed: Bool }
+data ToBuy is Json {
+  claim_id: Int,
+  ingredient: Text,
+  left: Sized,
+  asked: Sized,
+  is_trimmed: Bool,
+  packs: Int?,
+  pack: Sized?,
+}
+
 data Bought is Json { purchase_id: Int, ingredient: Text, bought: Sized, voided_by: Int? }
 data Bringer is Json { id: Int, to_buy: List<ToBuy>, bought: List<Bought> }
 data Bringers is Json { relatives: List<Bringer> }
@@ -118,6 +150,8 @@ fn expect_same_bring(model: Model, family: [Person], reply: Reply) {
         left: sized(each.left),
         asked: sized(each.asked),
         is_trimmed: each.is_trimmed,
+        packs: in_packs(each).packs,
+        pack: in_packs(each).pack,
       })
       .sorted_by(each => each.ingredient[..]),
     bought: model.receipts
@@ -132,12 +166,22 @@ fn expect_same_bring(model: Model, family: [Person], reply: Reply) {
   })
 }
 
-data Unclaimed is Json { ingredient: Text, unclaimed: Sized }
+data Unclaimed is Json { ingredient: Text, unclaimed: Sized, pack: Sized?, packs: Int? }
 
 fn expect_same_unclaimed(model: Model, reply: Reply) {
-  expected = shown_lines(model).filter(line => model.spare(line) > 0).map(line => Unclaimed {
-    ingredient: line.word.name,
-    unclaimed: sized(Stuff { ..line, amount: model.spare(line) }),
+  expected = shown_lines(model).filter(line => model.spare(line) > 0).map(line => {
+    offered: Stuff? = if model.packs.get(line.word) is some(pack) and model.is_on(pack, line) {
+      pack
+    } else {
+      none
+    }
+
+    Unclaimed {
+      ingredient: line.word.name,
+      unclaimed: sized(Stuff { ..line, amount: model.spare(line) }),
+      pack: offered.map(pack => sized(pack)),
+      packs: offered.map(pack => model.packs_for(pack, model.covered(line))),
+    }
   })
 
   expect json.decode<Lines<Unclaimed>>(reply.body).lines == expected
@@ -147,9 +191,9 @@ data Taker is Json { batch_id: Int, extra_tamales: Int?, needs_conversion: Bool 
 data Surplus is Json { ingredient: Text, surplus: Sized, could_use: List<Taker> }
 
 fn expect_same_surplus(model: Model, reply: Reply) {
-  expected = shown_lines(model).filter(line => model.spare(line) < 0).map(line => Surplus {
+  expected = shown_lines(model).filter(line => model.surplus(line) > 0).map(line => Surplus {
     ingredient: line.word.name,
-    surplus: sized(Stuff { ..line, amount: -model.spare(line) }),
+    surplus: sized(Stuff { ..line, amount: model.surplus(line) }),
     could_use: model.pots
       .filter(
         pot => pot.is_live and pot.recipe.any(stuff => model.main_word(stuff.word) == line.word)

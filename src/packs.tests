@@ -1,5 +1,6 @@
 import json
 import keys
+import tasks
 import server/scenarios
 import ./scenes { Person, start_gathering, trims, with_server }
 
@@ -342,5 +343,29 @@ test "packs that weigh less than a milligram are counted exactly" {
     expect host.promise("5 pack seeds").int_at("packs") == 3
     _ = host.resize(pork, 10)
     expect host.to_buy() == ["Abuela: 2 x 50 = 100 piece seeds"]
+  })
+}
+
+test "claims that race each other and a new pack pass the need by less than one pack" {
+  set_time_limit(5m)
+  with_server(() => {
+    Family { host, ana, beto, .. } = start_family()
+    _ = host.plan("pork", 12, ["140 piece husks"])
+    _ = host.set_pack("50 piece husks")
+
+    (first, second, _) = simulate(
+      only: [],
+      () => tasks.all(
+        () => ana.promise("2 pack husks"),
+        () => beto.promise("2 pack husks"),
+        () => host.set_pack("60 piece husks"),
+      ),
+    )
+
+    // Whoever comes first gets two packs, and the other gets one.
+    replies = [first, second].sorted_by(reply => reply.int_at("id"))
+    expect replies.map(reply => reply.int_at("packs")) == [2, 1]
+    claimed = replies.sum(reply => reply.int_at("packs") * reply.int_at("pack.amount"))
+    expect host.column("claimed") == ["husks {claimed} piece"]
   })
 }
