@@ -2,7 +2,8 @@
 """Fills a gathering to every quota on two copies of the built server, and calls each route.
 
 It does so twice: with every row on one line, and with every recipe entry on a line of its own.
-In a third gathering, one conversion puts every purchase toward a claim.
+In a third gathering, one conversion puts every purchase toward a claim. In a fourth, every claim
+is by the pack.
 Postgres plans its statements as if every gathering were small, as it would on a real server.
 """
 import http.client
@@ -157,6 +158,7 @@ def fill_and_call(ingredient_count):
 
     bought = (PURCHASES - 9) * 3 + 8
     assert total("need") == BATCHES * ENTRIES * 10 and total("bought") == bought
+    timed("POST", "/packs", pieces(name(1), 4))
     for path in ["", "/batches", "/ingredients", "/bring", "/unclaimed"]:
         timed("GET", path)
     timed("POST", "/synonyms", {"name": name(1), "same_as": name(0)})
@@ -174,10 +176,10 @@ def fill_and_call(ingredient_count):
     return timer.too_slow()
 
 
-def credit_every_purchase():
-    """One conversion puts every purchase toward a claim, on a line with the longest exact amounts."""
+def start_with_onion(label):
+    """Every entry of every batch is a liter of onion. Returns a timer, and SQL for so many rows."""
     started = call(ADMIN_TOKEN, "POST", "/gatherings", {"name": "Fine", "host": "Abuela"}, 201)
-    timer = Timer("crediting", started)
+    timer = Timer(label, started)
     timed, gathering = timer.call, started["id"]
 
     recipe = [{"ingredient": "onion", "quantity": 1, "unit": "l"}] * ENTRIES
@@ -190,7 +192,23 @@ def credit_every_purchase():
         insert into recipe_entry (gathering_id, batch_id, ingredient_id, kind, thousandths)
           select {gathering}, batch.id, ingredient_id, kind, thousandths
           from batch, recipe_entry
-          where batch.gathering_id = {gathering} and batch.id <> {first} and batch_id = {first};
+          where batch.gathering_id = {gathering} and batch.id <> {first} and batch_id = {first}""")
+    return timer, rows
+
+
+def weigh_onion(timed):
+    """These conversions give a line the longest exact amounts."""
+    for quantity, unit, milligrams in [(999999999959, "ul", 999999999937), (999983, "piece", 10**12)]:
+        weighs = {"quantity": milligrams, "unit": "mg"}
+        conversion = {"ingredient": "onion", "quantity": quantity, "unit": unit, "weighs": weighs}
+        assert timed("POST", "/conversions", conversion)["trimmed"] == []
+
+
+def credit_every_purchase():
+    """One conversion puts every purchase toward a claim."""
+    timer, rows = start_with_onion("crediting")
+    timed, started, gathering = timer.call, timer.started, timer.started["id"]
+    run_sql(f"""
         insert into promise (gathering_id, relative_id, ingredient_id,
             asked_kind, asked_amount, kind, amount, is_trimmed)
           select {gathering}, {started['host_id']}, id, 'volume', 1000000, 'volume', 1000000, false
@@ -200,14 +218,43 @@ def credit_every_purchase():
           select {gathering}, {started['host_id']}, id, 'count', 1, (select max(id) from promise), 1
           {rows.format(PURCHASES)}""")
 
-    for quantity, unit, milligrams in [(999999999959, "ul", 999999999937), (999983, "piece", 10**12)]:
-        weighs = {"quantity": milligrams, "unit": "mg"}
-        conversion = {"ingredient": "onion", "quantity": quantity, "unit": unit, "weighs": weighs}
-        assert timed("POST", "/conversions", conversion)["trimmed"] == []
+    weigh_onion(timed)
     assert timed("GET", "/list")["lines"][0]["claimed"] == 0
 
     run_sql(f"update batch set tamales = 1 where gathering_id = {gathering}")
     assert len(timed("GET", "/surplus")["lines"][0]["could_use"]) == BATCHES
+    return timer.too_slow()
+
+
+def trim_every_pack():
+    """Every claim is by the pack, and one purchase trims nearly all of them."""
+    timer, rows = start_with_onion("packs")
+    timed, started, gathering = timer.call, timer.started, timer.started["id"]
+    run_sql(f"""
+        insert into promise (gathering_id, relative_id, ingredient_id,
+            asked_kind, asked_amount, pack_amount, kind, amount, is_trimmed)
+          select {gathering}, {started['host_id']}, id, 'volume', 900000, 300000, 'volume', 900000, false
+          {rows.format(CLAIMS - 1)};
+        insert into purchase (gathering_id, relative_id, ingredient_id, kind, amount)
+          select {gathering}, {started['host_id']}, id, 'volume', 1000000 {rows.format(PURCHASES - 2)}""")
+    weigh_onion(timed)
+
+    def packs(quantity):
+        return {"ingredient": "onion", "quantity": quantity, "unit": "pack"}
+
+    # 502.9 liters are unclaimed.
+    timed("POST", "/packs", {"ingredient": "onion", "quantity": 3, "unit": "l"})
+    assert timed("GET", "/unclaimed")["lines"][0]["packs"] == 168
+    assert timed("POST", "/claims", packs(200), 201)["packs"] == 168
+    assert timed("POST", "/purchases", packs(1), 201)["trimmed"] == []
+
+    cousin = timed("POST", "/relatives", {"name": "Ana"}, 201)
+    buyer = Timer("packs", {**started, "token": cousin["token"]})
+    buyer.times = timer.times
+    assert len(buyer.call("POST", "/purchases", packs(1666), 201)["trimmed"]) == CLAIMS - 4
+    left = [claim.get("packs") for claim in timed("GET", "/bring")["relatives"][0]["to_buy"]]
+    assert left[:3] == [2, 2, 0], left[:3]
+    assert timed("GET", "/list")["lines"][0]["unclaimed"] == 0
     return timer.too_slow()
 
 
@@ -220,6 +267,7 @@ try:
         wait_until_up(copy)
     learn_small_gatherings()
     too_slow = fill_and_call(1) + fill_and_call(BATCHES * ENTRIES) + credit_every_purchase()
+    too_slow += trim_every_pack()
     assert not too_slow, too_slow
 finally:
     for server in servers:
