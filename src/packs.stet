@@ -24,12 +24,23 @@ pub fn Pack.contents(self, quantity: Quantity) -> Measure {
 
 // Returns how many of these packs are left of a promise, or none if it has part of one.
 pub fn Pack.count_in(self, left: Left) -> Amount? {
+  claim every count: Amount {
+    (result == some(count))
+      == (left.kind == @kind
+        and left.amount == count * @amount
+        and left.rounding.numerator.value() == 0)
+  }
+
   if left.kind != @kind or not left.rounding.numerator.is_zero() { return none }
   if left.amount % @amount == 0 { left.amount / @amount } else { none }
 }
 
 // Returns what one pack comes to on its line.
-pub fn Pack.grains(self, known: Conversions) -> PackGrains { grains.of(@amount, known.size(@kind)) }
+pub fn Pack.grains(self, known: Conversions) -> PackGrains {
+  claim result.value() == @amount * conversions.exact_size(known, @kind)
+
+  grains.of(@amount, known.size(@kind))
+}
 
 // A claim or a purchase may be in packs. All other amounts have a Unit, and so refuse them.
 pub type UnitOrPack = unit(Unit) | pack

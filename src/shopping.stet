@@ -106,6 +106,21 @@ spec fn has_promises(tally: Tally, known: Conversions, promises: [Promise]) -> B
         .map(each => (each.id, each.relative_id, exact_left(known, each.left, tally.kind)))
 }
 
+// A promise is by the pack if it was made that way, and has just a whole number of them left.
+spec fn exact_pack(known: Conversions, promise: Promise) -> Int {
+  size = promise.pack_amount else return 0
+  Left { kind, amount, rounding } = promise.left
+  is_whole = kind == promise.asked_kind and amount % size == 0 and rounding.numerator.value() == 0
+  if is_whole { size * conversions.exact_size(known, kind) } else { 0 }
+}
+
+spec fn has_packs(tally: Tally, known: Conversions, promises: [Promise]) -> Bool {
+  tally.promises.map(part => tallies.pack_size(part.pack))
+    == promises
+      .filter(each => goes_on(known, each.left.kind, tally.kind))
+      .map(each => exact_pack(known, each))
+}
+
 spec fn exact_bought(known: Conversions, purchase: Purchase, kind: Kind) -> Int {
   if purchase.voided_by is not none { return 0 }
   exact_on_line(known, purchase.kind, purchase.amount, kind)
@@ -124,6 +139,7 @@ spec fn is_tally_of(ingredient: Ingredient, tally: Tally) -> Bool {
   tally.unit_size == conversions.exact_size(ingredient.conversions, :weight)
     and has_shares(tally, ingredient.conversions, ingredient.uses)
     and has_promises(tally, ingredient.conversions, ingredient.promises)
+    and has_packs(tally, ingredient.conversions, ingredient.promises)
     and has_purchases(tally, ingredient.conversions, ingredient.purchases)
 }
 
@@ -146,6 +162,7 @@ pub fn Ingredient.tally(self, kind: Kind) -> Tally {
 
   claim if succeeds { has_shares(result, @conversions, @uses) }
   claim if succeeds { has_promises(result, @conversions, @promises) }
+  claim if succeeds { has_packs(result, @conversions, @promises) }
   claim if succeeds { has_purchases(result, @conversions, @purchases) }
 
   // It refuses only an amount that's past the limit.

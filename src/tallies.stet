@@ -32,6 +32,22 @@ spec fn shown_with(tally: Tally, promised: Int) -> Int {
 
 spec fn shown_need(tally: Tally) -> Int { needed(tally.shares).ceil_div(tally.unit_size) }
 
+// It's 0 for a promise that isn't by the pack.
+pub spec fn pack_size(pack: PackGrains?) -> Int {
+  if pack is some(one) { one.value() } else { 0 }
+}
+
+// Promises that come to this much leave no call for another pack.
+spec fn is_covered(tally: Tally, promised: Int, pack: Int) -> Bool {
+  promised >= shortfall(tally)
+    or (pack >= tally.unit_size and shown_with(tally, promised) >= shown_need(tally))
+}
+
+// The same, if they leave `room` still needed.
+spec fn is_filled(room: Int, slack: Int, pack: Int, size: Int) -> Bool {
+  room <= 0 or (pack >= size and room + slack < size)
+}
+
 fn sum(parts: [ExactPart]) -> Grains {
   claim result.value() == total(parts)
 
@@ -136,6 +152,7 @@ fn round_parts(parts: [ExactPart], start: Grains, size: UnitSize) -> List<Part> 
 // that nobody is trimmed for claiming or buying what's shown.
 fn Tally.slack(self) -> Grains {
   claim result.value() == shown_need(self) * @unit_size - needed(@shares)
+  claim result.value() < @unit_size
 
   need = @need()
   grains.of(grains.round_up(need, @unit_size), @unit_size).sub(need)
@@ -144,6 +161,17 @@ fn Tally.slack(self) -> Grains {
 // Returns the fewest packs that cover `room`. A fraction of a base unit that the list doesn't show
 // isn't worth another pack, unless packs are themselves that small.
 fn fewest_packs(pack: PackGrains, room: Grains, slack: Grains, size: UnitSize) -> Integer {
+  proved require slack.value() < size
+  claim result.value() >= 0
+  claim is_filled(room.value() - result.value() * pack.value(), slack.value(), pack.value(), size)
+  claim result.value() == 0
+    or not is_filled(
+      room.value() - (result.value() - 1) * pack.value(),
+      slack.value(),
+      pack.value(),
+      size,
+    )
+
   base_unit = grains.of(1, size)
   if pack.compare(base_unit) < 0 { return grains.in_packs(room, pack) }
   grains.in_packs(grains.excess(room.add(slack).add_int(1), base_unit), pack)
@@ -157,12 +185,30 @@ fn keep(
   slack: Grains,
   size: UnitSize,
 ) -> Grains {
-  claim result.value()
-    == if room.value() > 0 and promised.value() <= room.value() + slack.value() {
-      promised.value()
-    } else {
-      room.value()
-    }
+  proved require slack.value() < size
+  claim result.value() <= promised.value()
+  claim pack is not none
+    or result.value()
+      == if room.value() > 0 and promised.value() <= room.value() + slack.value() {
+        promised.value()
+      } else {
+        room.value()
+      }
+
+  claim if pack is some(one) and result.value() < promised.value() {
+    result.value() % one.value() == 0
+      and is_filled(room.value() - result.value(), slack.value(), one.value(), size)
+  }
+
+  claim if pack is some(one) and result.value() > 0 {
+    room.value() > 0
+      and not is_filled(
+        room.value() - result.value() + one.value(),
+        slack.value(),
+        one.value(),
+        size,
+      )
+  }
 
   if pack is some(one_pack) {
     enough = one_pack.mul(fewest_packs(one_pack, room, slack, size))
@@ -179,14 +225,61 @@ pub fn Tally.grant(self, asked: Grains, pack: PackGrains?) -> Grains {
     unclaimed > 0 and shown_with(self, total(@promises) + asked.value()) <= shown_need(self)
 
   claim result.value() <= asked.value()
-  claim result.value() == if fits { asked.value() } else { max(unclaimed, 0) }
+  claim pack is not none or result.value() == if fits { asked.value() } else { max(unclaimed, 0) }
+
+  // By the pack, it gets all that it asks for or whole packs that cover the line, and no spare one.
+  claim if pack is some(one) and result.value() < asked.value() {
+    result.value() % one.value() == 0
+      and is_covered(self, total(@promises) + result.value(), one.value())
+  }
+
+  claim if pack is some(one) and result.value() > 0 {
+    unclaimed > 0
+      and not is_covered(self, total(@promises) + result.value() - one.value(), one.value())
+  }
 
   keep(asked, pack, grains.excess(@need(), @covered()), @slack(), @unit_size)
 }
 
 // Returns the fewest packs that cover what's unclaimed.
 pub fn Tally.unclaimed_packs(self, pack: PackGrains) -> Integer {
+  claim result.value() >= 0
+    and is_covered(self, total(@promises) + result.value() * pack.value(), pack.value())
+  claim result.value() == 0
+    or not is_covered(self, total(@promises) + (result.value() - 1) * pack.value(), pack.value())
+
   fewest_packs(pack, grains.excess(@need(), @covered()), @slack(), @unit_size)
+}
+
+spec fn has_packs(promises: [ExactPart]) -> Bool {
+  any at in 0..promises.size {
+    promises[at].pack is not none and promises[at].grains.value() > 0
+  }
+}
+
+// `older` is what the promises before it come to.
+spec fn is_needed(tally: Tally, older: Int, promise: ExactPart) -> Bool {
+  with_it = older + promise.grains.value()
+  older < shortfall(tally)
+    and if promise.pack is some(pack) {
+      not is_covered(tally, with_it - pack.value(), pack.value())
+    } else {
+      shown_with(tally, with_it) <= shown_need(tally)
+    }
+}
+
+spec fn cuts_a_pack(before: [ExactPart], after: [ExactPart]) -> Bool {
+  after.size == before.size and any at in 0..before.size {
+    before[at].pack is not none and after[at].grains.value() < before[at].grains.value()
+  }
+}
+
+spec fn splits_no_pack(before: [ExactPart], after: [ExactPart]) -> Bool {
+  after.size == before.size and every at in 0..before.size {
+    if before[at].pack is some(pack) and after[at].grains.value() < before[at].grains.value() {
+      after[at].grains.value() % pack.value() == 0
+    }
+  }
 }
 
 // Trims the newest promises until they fit what's still to be bought.
@@ -196,12 +289,25 @@ pub fn Tally.repair(edit self) {
   claim identical(self, Tally { ..old self, promises: @promises })
   claim only_shrank(old @promises, @promises)
 
-  // Nobody is left promising what isn't needed.
+  // Nobody is left promising what isn't needed, apart from the rest of a pack.
   claim total(@promises) == 0
-    or (shortfall(self) > 0 and shown_with(self, total(@promises)) <= shown_need(self))
+    or (shortfall(self) > 0
+      and (has_packs(@promises) or shown_with(self, total(@promises)) <= shown_need(self)))
 
-  // No more is trimmed than that takes, so what's needed stays promised, to the last grain.
-  claim total(@promises) >= min(total(old @promises), shortfall(self))
+  // A promise keeps something only if the older ones fall short, so only the last of them can pass
+  // the need. It has to be by the pack to pass what's shown, and then it has no pack to spare.
+  claim every at in 0..@promises.size {
+    @promises[at].grains.value() == 0 or is_needed(self, total(@promises[..at]), @promises[at])
+  }
+
+  // No more is trimmed than that takes, so the list shows nothing short that was covered. Unless a
+  // pack was cut, what's needed stays promised to the last grain.
+  claim total(@promises) == total(old @promises)
+    or shown_with(self, total(@promises)) >= shown_need(self)
+  claim cuts_a_pack(old @promises, @promises)
+    or total(@promises) >= min(total(old @promises), shortfall(self))
+
+  claim splits_no_pack(old @promises, @promises)
 
   // A promise loses nothing while a newer one has anything left.
   claim every at in 0..@promises.size {
@@ -230,10 +336,28 @@ pub fn changed(before: [ExactPart], after: [ExactPart]) -> List<ExactPart> {
   parts
 }
 
+// As `is_needed`, if the older promises leave `room`.
+spec fn has_room(part: ExactPart, room: Int, slack: Int, size: Int) -> Bool {
+  room > 0
+    and if part.pack is some(pack) {
+      not is_filled(room - part.grains.value() + pack.value(), slack, pack.value(), size)
+    } else {
+      part.grains.value() <= room + slack
+    }
+}
+
 // Each part keeps what it can of the room that those before it have left.
 fn fit(parts: [ExactPart], room: Grains, slack: Grains, size: UnitSize) -> List<ExactPart> {
-  claim only_shrank(parts, result)
-  claim min(total(parts), room.value()) <= total(result) <= room.value() + slack.value()
+  proved require slack.value() < size
+  claim only_shrank(parts, result) and splits_no_pack(parts, result)
+  claim has_packs(result) or total(result) <= room.value() + slack.value()
+  claim every at in 0..result.size {
+    result[at].grains.value() == 0
+      or has_room(result[at], room.value() - total(result[..at]), slack.value(), size)
+  }
+
+  claim total(result) == total(parts) or room.value() - total(result) + slack.value() < size
+  claim cuts_a_pack(parts, result) or total(result) >= min(total(parts), room.value())
   claim room.value() > 0 or total(result) == 0
   claim every at in 0..parts.size {
     every later in at + 1..parts.size {
@@ -243,7 +367,11 @@ fn fit(parts: [ExactPart], room: Grains, slack: Grains, size: UnitSize) -> List<
 
   var kept = List<ExactPart>(), left: Grains = copy room
   for at, part in parts {
-    invariant left.value() == max(room.value() - total(kept), 0)
+    invariant if total(kept) == total(parts[..at]) {
+      left.value() == max(room.value() - total(kept), 0)
+    } else {
+      left.value() == 0 and room.value() - total(kept) + slack.value() < size
+    }
 
     // Once a part has been cut, there's no room for any after it.
     invariant every done in 0..at {
@@ -258,11 +386,12 @@ fn fit(parts: [ExactPart], room: Grains, slack: Grains, size: UnitSize) -> List<
   kept
 }
 
-// They're the same people's promises, and none has grown.
+// They're the same people's promises, with the same packs, and none has grown.
 pub spec fn only_shrank(before: [ExactPart], after: [ExactPart]) -> Bool {
   after.size == before.size and every at in 0..before.size {
     after[at].id == before[at].id
       and after[at].relative_id == before[at].relative_id
+      and after[at].pack == before[at].pack
       and after[at].grains.value() <= before[at].grains.value()
   }
 }
