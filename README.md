@@ -29,7 +29,7 @@ It listens on 127.0.0.1:8080, unless `HOST` and `PORT` say otherwise. `HOSTS` li
     api $ANA /1/unclaimed   # Nobody has claimed 2 onions.
     api $ANA /1/surplus     # The spare 8 oz of lard would make 24 more pork tamales.
 
-To upgrade from a build that can't void purchases, stop it first. The migrations trim any milligrams that its rounding let relatives claim beyond the need, and it can't start again afterward.
+To upgrade from a build that has no packs, stop it first. It would split packs, so it can't start again afterward. If it couldn't void purchases either, the migrations trim any milligrams that its rounding let relatives claim beyond the need.
 
 ## Routes
 
@@ -50,7 +50,7 @@ The admin calls `POST /gatherings` with `name` and `host`, and gets the gatherin
 | `POST /conversions` | host | an amount, and `weighs`, with a `quantity` and a `unit` | Says what a count or a volume of that ingredient weighs |
 | `POST /packs` | host | an amount | Says what a pack of that ingredient is, in place of any earlier one. A count has to be whole pieces |
 | `GET /ingredients` | relative | | Their synonyms and conversions, and the `pack` of each that has one |
-| `POST /claims` | relative | an amount | Claims it, or as much of it as is unclaimed |
+| `POST /claims` | relative | an amount | Claims it, or as much of it as is unclaimed. By the pack, that's the fewest packs that cover it |
 | `DELETE /claims/:id` | its maker or the host | | Releases a claim |
 | `POST /purchases` | relative | an amount | Records it. A count has to be whole pieces. It needs an `Idempotency-Key` header |
 | `POST /purchases/:id/void` | its buyer or the host | | Voids it for good, or answers 409 if it's void already. It stays in `/bring`, with `voided_by` |
@@ -60,6 +60,8 @@ The admin calls `POST /gatherings` with `name` and `host`, and gets the gatherin
 | `GET /surplus` | relative | | What's spare, and which batches could use it |
 
 An amount is an `ingredient`, a `quantity` with up to three decimal places, and a `unit`: `mg`, `g`, `kg`, `oz`, `lb`, `ul`, `ml`, `l`, `tsp`, `tbsp`, `fl_oz`, `cup`, `pint`, `quart`, `gallon`, `piece` or `dozen`. Replies give amounts in whole base units, which are `mg`, `ul` (microliters) and `piece`. A converted share, claim or purchase may be shown up to a milligram from its exact weight, so that they add up. Recording or voiding a purchase, and each of the host's changes to batches or ingredients, replies with the claims that it `trimmed`. An error is JSON, with an `error` and often a `code`.
+
+A claim or a purchase may also have the unit `pack`, with a whole `quantity`. It gets 422 if the host hasn't said what that ingredient's pack is. A claim by the pack is cut only by whole packs, so it may pass the need by part of one, which counts as claimed and not as surplus. For such a claim, `/bring` and the reply to claiming add `packs`, how many are left, and `pack`, their size, with an `amount`, a `unit` and a `text`. On the line that an ingredient's pack goes on, `/unclaimed` adds that `pack`, and the fewest `packs` that cover what's unclaimed.
 
 ## What's proved, and what isn't
 
@@ -71,9 +73,10 @@ These are proved of the calculations, for every input that they answer. They sta
 - **Kinds.** A count or a volume adds to a line of weights only by that ingredient's conversion, with nothing rounded, and otherwise stays on its own line.
 - **Rounding.** A line's need, what's bought, and what's bought or claimed are each the exact total, rounded up once, so they don't depend on how it's split. The shares, purchases and claims that are shown add up to those, and each is less than a base unit from its exact amount.
 - **Lines.** No line is listed twice, and none is left out that has something needed, bought or claimed. Each purchase and claim is on its line with its id, its owner and its place in the order, whatever has become of the batches. A voided purchase is on no line, and can't make one too large. What's unclaimed or surplus is just what those leave.
-- **Trimming.** Afterward, a line's claims and purchases come to no more than the need that's shown, or else nothing is claimed. The claims keep all that they had or all that's exactly still to be bought, whichever is less. None grows or changes hands, none shrinks while a newer one has anything left, and purchases are left alone.
+- **Trimming.** Afterward, a claim has something left only if the purchases and the older claims fall short. Together with those it comes to no more than the need that's shown, or, if it's by the pack, passes the need by less than one pack. If anything is trimmed, the list shows nothing unclaimed on that line. Unless a claim by the pack is cut, the claims keep at least all that they had or all that's exactly still to be bought, whichever is less. None grows or changes hands, none shrinks while a newer one has anything left, and purchases are left alone.
 - **What a trim saves.** The claims that are picked to be saved are just those that changed. Each comes to exactly its trimmed amount, unless it's to be shown as nothing, and a weight is put back in the pieces or the volume that was claimed whenever it can be, but never as more of those than were asked for. This relies on claims being read in order of age.
-- **Claiming.** A new claim gets what it asks for if something is unclaimed and it fits the need that's shown. Otherwise it gets exactly what's unclaimed.
+- **Claiming.** A new claim that isn't by the pack gets what it asks for if something is unclaimed and it fits the need that's shown. Otherwise it gets exactly what's unclaimed.
+- **Packs.** So many packs are read as just their contents, and refused only past the limit on an amount. A claim is trimmed by the pack just if it was made that way and has a whole number of its own packs left. When it's made or trimmed, it keeps all that it had or a whole number of packs, and never a pack that the line is covered without. The packs that are offered for what's unclaimed are the fewest that cover it. For packs of a milligram or more, a fraction of a milligram that the list doesn't show counts as covered.
 - **Buying.** A purchase by count is read as just the pieces that were stated, and refused if those aren't whole.
 - **Crediting.** What comes off a relative's claims comes off what's unspent of their own purchases on that line, and never off a voided one. Their oldest claim goes first, and a claim that's newer than all of those purchases is left alone. Afterward no purchase has anything unspent while an earlier claim of its buyer's has anything left.
 - **Combining.** The new batch has the size that the host gave, or else makes as many tamales as both did. To make that total, its recipe takes what they took together of each ingredient and kind, and is never short or a whole base unit over. Nothing is rounded at all if the sizes that the two recipes were written for, multiplied by each other and by that total, come to 10^8 or less, and a recipe for that many would pass no limit. That it's exact beyond that, as when a third batch is taken in, is only tested.
@@ -83,22 +86,22 @@ These are proved of the calculations, for every input that they answer. They sta
 
 ### Checked by the compiler
 
-A relative's handler gets a table's rows only from src/access.stet, and only for the caller's gathering. Those functions give batches, recipes, ingredients and conversions to write only to the host, and let other relatives add a new batch or ingredient. No statement can change a claim's id, maker or ingredient.
+A relative's handler gets a table's rows only from src/access.stet, and only for the caller's gathering. Those functions give batches, recipes, ingredients and conversions to write only to the host, and let other relatives add a new batch or ingredient. No statement can change a claim's id, maker, ingredient or pack.
 
 ### Checked at run time
 
 The database refuses any commit, from any route or program, that would:
-- leave a line with more claimed than is still to be bought. So a route that forgot to trim would fail with 500, and save nothing.
+- leave a line with more claimed than is still to be bought, unless the newest claim that has anything left is for whole packs, and passes the need by less than one. So a route that forgot to trim would fail with 500, and save nothing.
 - delete a purchase, or change who bought how much of what
 - change a purchase that's void, or give one back any part that has gone toward a claim
 - make a claim larger in the same kind of unit
 - update a batch that's been canceled or combined
-- make a synonym of a synonym, or leave a conversion on one
+- make a synonym of a synonym, or leave a conversion or a pack on one
 
 That a line's claims are in order of age is checked on every trim.
 
 ### Only tested
 
-The statements that read and write rows, and the handlers that pass those to the calculations and build the replies, are only tested. That includes which claims came before a purchase, that lines are credited when they join and before they're trimmed, and that what's saved is trimmed newest first and no more than it has to be. So are crediting the oldest purchase first, which way a claim is rounded for `/bring` and when it's shown as nothing, the migration of older claims, the table of units, matching names, the wording of amounts, the suggestions for a surplus, signing in, ending a replaced token, who may release a claim or void a purchase, and keeping families apart.
+The statements that read and write rows, and the handlers that pass those to the calculations and build the replies, are only tested. That includes which claims came before a purchase, that lines are credited when they join and before they're trimmed, and that what's saved is trimmed newest first and no more than it has to be. So are crediting the oldest purchase first, which way a claim is rounded for `/bring` and when it's shown as nothing, the migration of older claims, which pack joined names have, which line a pack is offered on, that changing a pack changes no claim or purchase, the table of units, matching names, the wording of amounts, the suggestions for a surplus, signing in, ending a replaced token, who may release a claim or void a purchase, and keeping families apart.
 
-The tests compare `/list`, `/bring`, `/unclaimed`, `/surplus` and each reply's trims with a plain model, over generated steps that use weights, volumes, counts, fractions, conversions and voids. They split just what's needed among batches, claims and purchases in generated ways, and check that nothing is trimmed, short or spare. They race relatives against each other and the host, replace a token in the middle of each kind of write, time one family's request while another's crowd the server, retry a purchase through crashes, and try to break each of the database's rules. They try each route as another family, and check that no reply to that family depends on what's on our list, apart from how many rows it has (see NOTES.md). A script fills a gathering to every quota on the built program, and checks that its requests take no more than several times as long as reading the list.
+The tests compare `/list`, `/bring`, `/unclaimed`, `/surplus`, the ingredients' packs and each reply's trims with a plain model, over generated steps that use weights, volumes, counts, fractions, conversions, packs and voids. They split just what's needed among batches, claims and purchases in generated ways, and check that nothing is trimmed, short or spare. They race relatives against each other and the host, replace a token in the middle of each kind of write, time one family's request while another's crowd the server, retry a purchase through crashes, and try to break each of the database's rules. They try each route as another family, and check that no reply to that family depends on what's on our list, apart from how many rows it has (see NOTES.md). A script fills a gathering to every quota on the built program, and checks that its requests take no more than several times as long as reading the list.
