@@ -1,7 +1,7 @@
 # Notes
 
 ## Open questions about the spec
-None.
+- Should what a removed relative had bought still count? Their ticket doesn't say, and rule 2 forbids erasing it. For now it counts as bought until the host voids it, so the host has to void whatever won't arrive.
 
 ## Rules that must always hold
 1. A line's need is the sum from its live batches, in whole base units.
@@ -14,6 +14,8 @@ None.
 8. Claims run past what's still to be bought by less than one pack, and only in the newest claim that has anything left.
 9. A trim never splits a pack, or leaves short what was covered.
 10. Changing a pack never changes what anyone has bought or claimed.
+11. A relative who's been removed can't see or change the list, and has no claim left on it.
+12. Removing someone never changes anyone else's claims, or what the batches need.
 
 ## Other rules
 - US units have their kitchen values: a pound is 453.6 g, an ounce 28.35 g, a teaspoon 5 ml and a cup 240 ml.
@@ -31,7 +33,7 @@ None.
 - A purchase goes toward the buyer's own claims on that line, oldest first. Any more trims others' claims, and beyond the need it's surplus.
 - When a conversion or a synonym first puts a purchase on one line with claims that its buyer made before buying it, it goes toward those, with the oldest purchase and the oldest claim first. Only then is anything trimmed, and a claim that's met in this way isn't listed as `trimmed`. Correcting a conversion credits nothing, and neither does a purchase that an older build recorded.
 - What's unused of a purchase is kept in the kind that it was bought in. So if a third of it has gone toward a claim, two thirds are left, whatever a corrected conversion says that they weigh.
-- A voided purchase stays in `/bring` under its buyer, with its amount and `voided_by`, and keeps its place in the quota. It counts nowhere else: not on a line, toward a claim, or against a conversion's limit. No claim grows back, so what's needed again is unclaimed.
+- A voided purchase stays in `/bring`, with its amount and `voided_by`, and keeps its place in the quota. It counts nowhere else: not on a line, toward a claim, or against a conversion's limit. No claim grows back, so what's needed again is unclaimed.
 - A purchase in a kind of unit that has no conversion is kept on a line of its own, as surplus, until there is one.
 - A claim stays in the pieces or the volume that it was made in, so it follows a corrected conversion. If what's left of it isn't a whole number of those base units, it becomes a weight, with its fraction of a milligram. A later trim puts it back if it can, but never as more than was asked for.
 - When a claim shrinks to such a weight, `/bring` rounds it whichever way would leave the line's totals the same if that much were bought then. So it may differ from `/list` by a milligram. If what's left of a claim is under a milligram, and the line's totals are the same without it, nothing is left.
@@ -42,12 +44,15 @@ None.
 - A claim by the pack keeps the fewest packs that cover what's still needed after the purchases and the older claims, and never more than it had.
 - Nobody is offered a pack, given one or left with one just for a fraction of a milligram that the list doesn't show as unclaimed, unless the pack itself weighs less than a milligram.
 - A purchase goes toward the whole of its buyer's packs, even past the need. While that leaves part of a pack, the claim is an ordinary one. It's by the pack again once a purchase or a trim leaves it whole packs, or nothing, in the kind of unit that it was made in.
-- A conversion or a pack can be replaced but not removed. Canceling, combining, joining names and voiding can't be undone.
+- A conversion or a pack can be replaced but not removed. Canceling, combining, joining names, voiding and removing a relative can't be undone.
 - Joined names share their conversions. If those disagree, joining is refused until the host corrects one.
 - A recipe can't be edited. Plan the new batch and then cancel the old, and the claims that still fit are kept.
 - The batches that could use a surplus are the live ones whose recipes have that ingredient. `extra_tamales` supposes that the one batch gets all of that surplus, and doesn't look at its other ingredients.
-- Once a token has been replaced, a write that was already under way with it is refused, and saves nothing.
+- Once a token has been replaced, or its relative removed, a write that was already under way with it gets 401 `token_replaced`, and saves nothing.
+- Removing a relative releases all of their claims, and what that leaves short is unclaimed. Their batches stay on the menu. As after any release, `/list` may round another's converted claim the other way, by a milligram, though the claim and `/bring` are unchanged.
+- A removed relative's purchases stay on their lines, and in the quota. `/bring` no longer has the relative, so it lists those purchases apart, voided or not, with the buyer's id but not their name.
+- A removed relative's name and place are free again. Someone who's added under that name is a new relative, and gets none of their claims or purchases.
 - Relatives' names have to differ, but only as they're typed, so "Ana" and "ana" can be two people.
-- A gathering has one host, and holds up to 500 relatives, 200 batches (counting canceled and combined ones), 5,000 claims and 5,000 purchases. A new recipe has up to 50 entries, a batch makes up to 100,000 tamales, and no single amount can pass 10^12 base units. A change that would pass one of these is refused whole. For a combine, that includes what the two batches take together before any new size.
+- A gathering has one host, and holds up to 500 relatives (not counting removed ones), 200 batches (counting canceled and combined ones), 5,000 claims and 5,000 purchases. A new recipe has up to 50 entries, a batch makes up to 100,000 tamales, and no single amount can pass 10^12 base units. A change that would pass one of these is refused whole. For a combine, that includes what the two batches take together before any new size.
 - Those quotas are shared, so one relative can use them up, and canceling frees no place. Nothing limits how often a relative writes.
 - Ids come from counters that all gatherings share, so the gaps between them show how many batches, claims or purchases other families have added. They show nothing of what those were, or whose.
