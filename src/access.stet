@@ -74,8 +74,8 @@ fn read_membership(
 fn let_in(edit tx: Tx, by: SignedIn<Bearer>, gathering_id: Int) -> Relative {
   (gathering, found) = read_membership(edit tx, by, gathering_id)
 
-  // The token may have been replaced since they signed in. Their row is locked now, so it can't be
-  // again before the change commits.
+  // The token may have been replaced since they signed in, or cleared by their removal. Their row
+  // is locked now, so neither can happen before the change commits.
   _ = tx.one<Int>("""
     select id from {Relatives.readable(gathering)}
     where id = {found.id} and token_hash = {by.id.token_hash}
@@ -142,10 +142,14 @@ Relatives is tables.Admits {
   id_prefix = "relative/"
 }
 
-pub fn relatives(me: Relative) -> sql.Rows<Relatives> { Relatives.readable(me.gathering) }
+// These two leave out those who've been removed. A `shown_if` would hide them from `let_in` too,
+// and a write that was under way would then get 404 and not 401.
+pub fn relatives(me: Relative) -> sql.Rows<Relatives> {
+  Relatives.readable(me.gathering).where("not is_removed")
+}
 
 pub fn relatives_for_host(host: Host) -> sql.Writable<Relatives> {
-  Relatives.writable(host.relative.gathering)
+  Relatives.writable(host.relative.gathering).where("not is_removed")
 }
 
 pub fn hosts_for_admin(admin: Staff<Bearer>) -> sql.Writable<Relatives, sql.Everyone> {

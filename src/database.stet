@@ -256,6 +256,38 @@ pub Migrations is db.Schema {
     ).block_rollback(),
     db_rules.always("promises_fit_by_the_pack", "gathering", promises_fit_by_the_pack),
     db_rules.drop("promises_fit_the_need"),
+
+    // A removed relative keeps their row, since their purchases refer to it. An older build would
+    // still list them, so it must not start.
+    db.step(
+      "add_relative_removal",
+      """
+        alter table relative
+          add column is_removed boolean not null default false,
+          alter column token_hash drop not null,
+          add check (is_removed = (token_hash is null)),
+          add check (not is_removed or role <> 'host'),
+          drop constraint relative_gathering_id_name_key;
+        create unique index relative_gathering_id_name_key on relative (gathering_id, name)
+          where not is_removed
+        """,
+    ).block_rollback(),
+    db_rules.on_update("removal_is_final", "relative", "not old.is_removed"),
+
+    // A promise never changes hands, so these needn't be checked when one is trimmed.
+    db_rules.on_update(
+      "removal_leaves_no_promise",
+      "relative",
+      """
+        not new.is_removed or not exists (
+          select 1 from promise where gathering_id = new.gathering_id and relative_id = new.id)
+        """,
+    ),
+    db_rules.on_insert(
+      "promise_maker_is_not_removed",
+      "promise",
+      "not exists (select 1 from relative where id = new.relative_id and is_removed)",
+    ),
   ]
 }
 

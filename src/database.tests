@@ -49,11 +49,11 @@ test "the database refuses any change that leaves too much claimed" {
   })
 }
 
-fn add_promise(ingredient_id: Int, kind: Str, amount: Int) -> sql.Statement {
+fn add_promise(ingredient_id: Int, kind: Str, amount: Int, maker_id: Int = 1) -> sql.Statement {
   """
     insert into promise (gathering_id, relative_id, ingredient_id,
       asked_kind, asked_amount, kind, amount, is_trimmed)
-    values (1, 1, {ingredient_id}, {kind}, {amount}, {kind}, {amount}, false)
+    values (1, {maker_id}, {ingredient_id}, {kind}, {amount}, {kind}, {amount}, false)
     """
 }
 
@@ -276,5 +276,34 @@ test "an older build's gathering can be given a pack, and its claims stay ordina
     _ = host.set_pack("100 g onion")
     _ = host.promise("9 pack onion")
     expect host.to_buy() == ["Abuela: 300000 mg onion", "Abuela: 6 x 100000 = 600000 mg onion"]
+  })
+}
+
+fn mark_removed(id: Int) -> sql.Statement {
+  "update relative set is_removed = true, token_hash = null where id = {id}"
+}
+
+test "the database leaves a removed relative no token, no claim and no way back" {
+  with_server(() => {
+    host = start_gathering()
+    beto = host.invite("Beto")
+    _ = host.plan("pork", 12, ["9 piece onion"])
+    _ = beto.promise("2 piece onion")
+    expect_refused(mark_removed(beto.id), "removal_leaves_no_promise")
+
+    send("delete from promise")
+    expect_refused(mark_removed(host.id), "a value is invalid")
+    expect_refused(
+      "update relative set is_removed = true where id = {beto.id}",
+      "a value is invalid",
+    )
+    send(mark_removed(beto.id))
+    expect beto.get("").status() == 401 and host.get("").int_at("relatives.size") == 1
+
+    expect_refused(add_promise(1, "count", 1, beto.id), "promise_maker_is_not_removed")
+    expect_refused(
+      "update relative set is_removed = false, token_hash = '' where id = {beto.id}",
+      "removal_is_final",
+    )
   })
 }

@@ -55,7 +55,7 @@ fn add_relative(host: Host, edit tx: Tx, new: NewRelative) -> http.Response {
   token = auth.new_token()
   id = tx.execute_one<Int>("""
     insert into {relatives} (name, role, token_hash) values ({new.name}, 'relative', {token.hash})
-    on conflict (gathering_id, name) do nothing returning id
+    on conflict (gathering_id, name) where not is_removed do nothing returning id
     """)
     else fail error.conflict("A relative already has that name.", code: "name_taken")
 
