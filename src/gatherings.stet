@@ -1,4 +1,5 @@
-// The admin starts a gathering for its host, who adds the other relatives. Each gets a token.
+// The admin starts a gathering for its host, who adds and removes the other relatives. Each gets a
+// token.
 import error
 import json { Json }
 import sql { Row }
@@ -15,6 +16,7 @@ pub fn add_routes(edit router: http.Router<Bearer>) {
   router.change("POST /gatherings", start)
   router.query("GET /gatherings/:gathering", show)
   router.change("POST /gatherings/:gathering/relatives", add_relative)
+  router.change("DELETE /gatherings/:gathering/relatives/:id", remove_relative)
 
   // A token is never stored, so a retry can't be sent the same one. It gets a new one.
   router.change("POST /gatherings/:gathering/host-token", replace_host_token, key: :ignored)
@@ -60,6 +62,20 @@ fn add_relative(host: Host, edit tx: Tx, new: NewRelative) -> http.Response {
     else fail error.conflict("A relative already has that name.", code: "name_taken")
 
   http.json(201, json.object().put("id", id).finish()).with_token("token", token)
+}
+
+// Their purchases and batches stay. Releasing claims can't leave too much claimed, so there's
+// nothing to repair.
+fn remove_relative(host: Host, edit tx: Tx, id: Int) {
+  if id == host.relative.id {
+    fail error.conflict("The host can't be removed.", code: "is_host")
+  }
+
+  tx.must_change("""
+    update {access.relatives_for_host(host)} set is_removed = true, token_hash = null
+    where id = {id}
+    """)
+  tx.execute("delete from {access.promises(host.relative)} where relative_id = {id}")
 }
 
 // The relative's last token stops working.

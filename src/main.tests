@@ -374,6 +374,7 @@ fn set_up_family(name: Str) -> Customer {
   host = start_gathering(name)
   cousin = host.invite("{name}'s cousin")
   _ = host.post("/relatives/{host.invite("{name}'s uncle").id}/token")
+  aunt = host.invite("{name}'s aunt")
 
   (onion, cebolla) = ("{name}'s onion", "{name}'s cebolla")
   recipe = ["4 piece {onion}", "900 g {cebolla}", "1 kg {name}'s masa"]
@@ -391,6 +392,9 @@ fn set_up_family(name: Str) -> Customer {
   _ = cousin.buy("1 pack {onion}")
   _ = cousin.buy("9 kg {name}'s masa")
   _ = cousin.void(cousin.buy("90 kg {name}'s masa").int_at("id"))
+  _ = aunt.promise("1 piece {onion}")
+  _ = aunt.buy("1 kg {name}'s masa")
+  _ = host.remove(aunt.id)
 
   Customer {
     people: [host.client, cousin.client],
@@ -400,9 +404,10 @@ fn set_up_family(name: Str) -> Customer {
       (cousin.client, "POST /gatherings/:gathering/packs"),
       (cousin.client, "POST /gatherings/:gathering/synonyms"),
       (cousin.client, "POST /gatherings/:gathering/relatives"),
+      (cousin.client, "DELETE /gatherings/:gathering/relatives/:id"),
     ],
     never_changes: [
-      ([cousin.client], "select id, name, role, token_hash::text from relative"),
+      ([cousin.client], "select id, name, role, token_hash::text, is_removed from relative"),
       ([cousin.client], "select * from conversion"),
       ([cousin.client], "select * from batch where id = any({batches})"),
       ([cousin.client], "select * from recipe_entry where batch_id = any({batches})"),

@@ -59,6 +59,8 @@ pub fn Person.invite(self, name: Str) -> Person {
   }
 }
 
+pub fn Person.remove(self, relative_id: Int) -> Reply { @delete("/relatives/{relative_id}") }
+
 // Turns "1.5 lb lard" into the JSON that a request has for it.
 pub fn amount_json(words: Str) -> Text {
   (quantity, rest) = words.cut(' ')

@@ -1,4 +1,5 @@
 // What everyone in a gathering can see of its shopping list.
+import format { Flat }
 import json { Json }
 import sql { Row }
 import server/db { Tx }
@@ -68,13 +69,18 @@ data ToBuy is Json {
 
 data Bought is Json { purchase_id: Int, ingredient: Text, bought: Sized, voided_by: Int? }
 data Bringer is Json { id: Int, name: Text, to_buy: List<ToBuy> = [], bought: List<Bought> = [] }
-data Bringers is Json { relatives: List<Bringer> }
+
+// A purchase whose buyer has been removed.
+data LeftBehind is Json { relative_id: Int, purchase: Flat<Bought> }
+
+data Bringers is Json { relatives: List<Bringer>, left_behind: List<LeftBehind>? }
 data RelativeRow is Row { id: Int, name: Text }
 
 // A claim that was trimmed to nothing is still shown, so that its maker finds out.
 fn what_to_bring(me: Relative, edit tx: Tx) -> Bringers {
   relatives = tx.all<RelativeRow>("select id, name from {access.relatives(me)} order by id")
   var bringers = Map.of(relatives, row => (row.id, Bringer { id: row.id, name: row.name }))
+  var left_behind = List<LeftBehind>()
 
   for _, ingredient in loading.ingredients(edit tx, me) {
     for promise in ingredient.promises {
@@ -91,16 +97,25 @@ fn what_to_bring(me: Relative, edit tx: Tx) -> Bringers {
     }
 
     for purchase in ingredient.purchases {
-      bringers[purchase.relative_id].bought.push(Bought {
+      bought = Bought {
         purchase_id: purchase.id,
         ingredient: ingredient.name,
         bought: sized(purchase.kind, purchase.amount),
         voided_by: purchase.voided_by,
-      })
+      }
+
+      if edit bringers.get(purchase.relative_id) is some(buyer) {
+        buyer.bought.push(bought)
+      } else {
+        left_behind.push(LeftBehind { relative_id: purchase.relative_id, purchase: Flat(bought) })
+      }
     }
   }
 
-  Bringers { relatives: bringers.values() }
+  Bringers {
+    relatives: bringers.values(),
+    left_behind: if left_behind.is_empty() { none } else { left_behind },
+  }
 }
 
 // `packs` is a whole number, which may be too large for an Int.
