@@ -69,6 +69,7 @@ test "a stolen token can't undo its own replacement" {
 table Write    | method: Str | path: Str            | body: Str {
   invite       | "POST"      | "/relatives"         | `{"name":"Beto"}`
   new_token    | "POST"      | "/relatives/2/token" | "    "
+  remove       | "DELETE"    | "/relatives/2"       | "    "
   plan         | "POST"      | "/batches"           | `{"household":"a","filling":"b","tamales":1,"recipe":[{"ingredient":"c","quantity":1,"unit":"g"}]}`
   cancel       | "POST"      | "/batches/1/cancel"  | "    "
   resize       | "POST"      | "/batches/1/resize"  | `{"tamales":1}`
@@ -110,6 +111,33 @@ test "a write that's under way is saved just if its own token hasn't been replac
     )
 
     expect if is_replaced { reply.status() == 401 } else { reply.status() < 300 }
+  })
+}
+
+// The writes that don't need the host.
+const anyones_writes: List<Write> = [:plan, :promise, :release, :buy, :void]
+
+test "a write that's under way is saved just if its own relative hasn't been removed" {
+  set_time_limit(5m)
+  (write, is_removed) = (each(anyones_writes), each(true, false))
+  with_server(() => {
+    host = start_gathering()
+    (ana, beto) = (host.invite("Ana"), host.invite("Beto"))
+    _ = host.plan("pork", 12, ["4 piece onion"])
+    _ = ana.promise("2 piece onion")
+    _ = ana.buy("1 piece onion")
+
+    (reply, after_removal) = tasks.all(
+      () => write.send(ana.slowly(1s)),
+      () => {
+        wait(500ms)
+        expect host.remove(if is_removed { ana.id } else { beto.id }).status() == 204
+        host.get("/list").body
+      },
+    )
+
+    expect if is_removed { reply.status() == 401 } else { reply.status() < 300 }
+    expect (host.get("/list").body == after_removal) == is_removed
   })
 }
 

@@ -1,5 +1,6 @@
 // The host takes a relative off the gathering.
 import keys
+import tasks
 import server/scenarios
 import ./scenes { Person, start_gathering, trims, with_server }
 
@@ -161,5 +162,44 @@ test "what a removed relative had bought still counts, and is still shown once i
     expect [beto, new_beto, host].map(person => person.void(id).status()) == [401, 403, 200]
     expect host.column("unclaimed") == ["onion 6 piece"]
     expect ana.get("/bring").int_at("left_behind.1.voided_by") == host.id
+  })
+}
+
+test "a relative who claims and buys while they're being removed is left with no claim" {
+  set_time_limit(5m)
+  with_server(() => {
+    (host, ana, beto, _) = family()
+    _ = host.plan("pork", 12, ["12 piece onion"])
+    _ = beto.promise("3 piece onion")
+
+    statuses = simulate(only: [], () => tasks.map_index(4, at => match at {
+      0 => beto.promise("2 piece onion").status()
+      1 => host.remove(beto.id).status()
+      2 => beto.buy("1 piece onion").status()
+      else => ana.promise("4 piece onion").status()
+    }))
+
+    // Each of Beto's writes is saved just if it came before his removal.
+    expect statuses is [201 | 401, 204, 201 | 401, 201]
+    bought = if statuses[2] == 201 { 1 } else { 0 }
+    expect host.to_buy() == ["Ana: 4 piece onion"]
+    expect host.column("bought") == ["onion {bought} piece"]
+    expect host.column("unclaimed") == ["onion {8 - bought} piece"]
+  })
+}
+
+test "two removals and a new token at once remove a relative once, and leave them no token" {
+  set_time_limit(5m)
+  with_server(() => {
+    (host, _, beto, _) = family()
+    replies = simulate(only: [], () => tasks.map_index(3, at => {
+      if at == 1 { host.post("/relatives/{beto.id}/token") } else { host.remove(beto.id) }
+    }))
+
+    expect [replies[0].status(), replies[2].status()].sorted() == [204, 404]
+    if replies[1].status() != 404 {
+      renewed = scenes.with_token("Beto", replies[1].text_at("token"))
+      expect renewed.get(host.gathering).status() == 401
+    }
   })
 }
