@@ -58,6 +58,7 @@ type Action =
   | convert(Some, Portion, Heft)
   | set_pack(Some)
   | declare_same(Word, Word)
+  | remove(Member)
 
 type Actions = List<Action> where it.size <= 16
 
@@ -119,7 +120,7 @@ fn expect_purchase(edit model: Model, buyer: Person, bought: Stuff, reply: Reply
 }
 
 // Takes one step on both the server and the model.
-fn act(edit model: Model, family: [Person], action: Action) {
+fn act(edit model: Model, edit family: List<Person>, action: Action) {
   (host, before) = (family[0], copy model)
   match action {
     :plan(size, entry) => plan(edit model, family[1], size, [entry])
@@ -223,6 +224,14 @@ fn act(edit model: Model, family: [Person], action: Action) {
       model.credit(before)
       expect_trims(edit model, reply)
     }
+    :remove(who) => {
+      expect_status(host.remove(family[who].id), who != 0, 204)
+      if who == 0 { return }
+
+      // Someone new takes their name, and their part in the later steps.
+      model.remove(family[who].id)
+      family[who] = host.invite(family[who].client.name)
+    }
   }
 }
 
@@ -230,7 +239,7 @@ fn act(edit model: Model, family: [Person], action: Action) {
 fn compare_with_model(actions: [Action], by_the_pack: [Int] = []) {
   with_server(() => {
     host = start_gathering()
-    family = [host, host.invite("Ana"), host.invite("Beto")]
+    var family: List<Person> = [host, host.invite("Ana"), host.invite("Beto")]
 
     // It starts with every line fully claimed, so that most steps have something to trim.
     var model = Model {}
@@ -243,20 +252,20 @@ fn compare_with_model(actions: [Action], by_the_pack: [Int] = []) {
     for who in 1..=2 {
       for entry in everything {
         if by_the_pack.has(who) {
-          act(edit model, family, :set_pack(Some {
+          act(edit model, edit family, :set_pack(Some {
             ..entry,
             portion: if who == 1 { :two } else { :three },
           }))
 
-          act(edit model, family, :promise_packs(who, 2, entry.word))
+          act(edit model, edit family, :promise_packs(who, 2, entry.word))
         } else {
-          act(edit model, family, :promise(who, entry))
+          act(edit model, edit family, :promise(who, entry))
         }
       }
     }
 
     for at, action in actions {
-      act(edit model, family, action)
+      act(edit model, edit family, action)
       expect_same_views(model, family, family[at % 3])
     }
   })
@@ -365,6 +374,34 @@ test "the server agrees with the model through a day of packs" {
       :declare_same(:onion, :lard),
       :cancel(1),
       :resize(0, 1),
+    ],
+    each(Shoppers.all).members,
+  )
+}
+
+// The first Ana leaves purchases that have gone toward no claim, and the lines then join.
+test "the server agrees with the model as relatives are removed" {
+  set_time_limit(5m)
+  compare_with_model(
+    [
+      :buy(1, some_of(:one, :dozen, :onion)),
+      :buy(1, some_of(:third, :cup, :lard)),
+      :buy(2, some_of(:one, :piece, :cebolla)),
+      :void(1, 1),
+      :convert(some_of(:three, :piece, :cebolla), :five, :oz),
+      :resize(0, 1),
+      :remove(0),
+      :remove(1),
+      :promise(1, some_of(:two, :oz, :onion)),
+      :promise_packs(1, 2, :cebolla),
+      :convert(some_of(:three, :piece, :onion), :five, :oz),
+      :declare_same(:cebolla, :onion),
+      :void(1, 0),
+      :void(0, 0),
+      :remove(2),
+      :promise(2, some_of(:five, :dozen, :onion)),
+      :remove(1),
+      :cancel(1),
     ],
     each(Shoppers.all).members,
   )

@@ -260,6 +260,9 @@ pub fn Model.credit(edit self, before: Model) {
   }
 }
 
+// Their pledges go, and nothing else changes.
+pub fn Model.remove(edit self, who: Int) { @pledges.retain(pledge => pledge.who != who) }
+
 // The new recipe is just what both pots take, with nothing rounded.
 pub fn Model.combine(edit self, kept: Int, other: Int) {
   // Each thousandth is cut into slices, so that what either pot takes is a whole number of them.

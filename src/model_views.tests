@@ -1,8 +1,9 @@
 // Compares what the server shows with what the model says that it should. Each record here has the
 // fields of a reply that are compared.
+import format { Flat }
 import json { Json }
 import server/scenarios { Reply }
-import ./model { Model, Pledge, Pot, Stuff, Way, Word, least }
+import ./model { Model, Pledge, Pot, Receipt, Stuff, Way, Word, least }
 import ./scenes { Person }
 
 data Lines<T> { lines: List<T> }
@@ -137,10 +138,22 @@ data ToBuy is Json {
 
 data Bought is Json { purchase_id: Int, ingredient: Text, bought: Sized, voided_by: Int? }
 data Bringer is Json { id: Int, to_buy: List<ToBuy>, bought: List<Bought> }
-data Bringers is Json { relatives: List<Bringer> }
+data LeftBehind is Json { relative_id: Int, purchase: Flat<Bought> }
+data Bringers is Json { relatives: List<Bringer>, left_behind: List<LeftBehind>? }
+
+fn bought(model: Model, receipt: Receipt) -> Bought {
+  Bought {
+    purchase_id: receipt.id,
+    ingredient: model.main_word(receipt.stuff.word).name,
+    bought: sized(receipt.stuff),
+    voided_by: receipt.voided_by,
+  }
+}
 
 fn expect_same_bring(model: Model, family: [Person], reply: Reply) {
-  expect json.decode<Bringers>(reply.body).relatives == family.map(person => Bringer {
+  bring = json.decode<Bringers>(reply.body)
+  receipts = model.receipts.sorted_by(each => model.main_word(each.stuff.word).name)
+  expect bring.relatives == family.sorted_by(person => person.id).map(person => Bringer {
     id: person.id,
     to_buy: model.pledges
       .filter(each => each.who == person.id)
@@ -154,16 +167,13 @@ fn expect_same_bring(model: Model, family: [Person], reply: Reply) {
         pack: in_packs(each).pack,
       })
       .sorted_by(each => each.ingredient[..]),
-    bought: model.receipts
-      .filter(each => each.who == person.id)
-      .map(each => Bought {
-        purchase_id: each.id,
-        ingredient: model.main_word(each.stuff.word).name,
-        bought: sized(each.stuff),
-        voided_by: each.voided_by,
-      })
-      .sorted_by(each => each.ingredient[..]),
+    bought: receipts.filter(each => each.who == person.id).map(each => bought(model, each)),
   })
+
+  left_behind = receipts
+    .filter(each => not family.any(person => person.id == each.who))
+    .map(each => LeftBehind { relative_id: each.who, purchase: Flat(bought(model, each)) })
+  expect bring.left_behind == if left_behind.is_empty() { none } else { some(left_behind) }
 }
 
 data Unclaimed is Json { ingredient: Text, unclaimed: Sized, pack: Sized?, packs: Int? }
