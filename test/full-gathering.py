@@ -97,7 +97,7 @@ class Timer:
     # square of the rows takes far longer.
     def too_slow(self):
         once = statistics.median(took for _, path, took in self.times if path == "/list")
-        limits = {"GET": 0.25 + 5 * once, "POST": 1 + 10 * once}
+        limits = {"GET": 0.25 + 5 * once, "POST": 1 + 10 * once, "DELETE": 1 + 10 * once}
         return [(self.label, *each) for each in self.times if each[2] > limits[each[0]]]
 
 
@@ -126,7 +126,7 @@ def fill_and_call(ingredient_count):
         recipe = [pieces(name(index * ENTRIES + entry), 10) for entry in range(ENTRIES)]
         return {"household": "h" * 100, "filling": "f" * 100, "tamales": 10, "recipe": recipe}
 
-    _, is_full = fill("/relatives", RELATIVES - 1, lambda index: {"name": f"Cousin {index}"})
+    cousins, is_full = fill("/relatives", RELATIVES - 1, lambda index: {"name": f"Cousin {index}"})
     assert is_full()
     batches, is_full = fill("/batches", BATCHES, batch)
     assert is_full()
@@ -172,6 +172,14 @@ def fill_and_call(ingredient_count):
     assert total("claimed") == 0 and total("bought") == bought
     assert timed("GET", "/surplus")["lines"]
     timed("POST", "/conversions", {**pieces(name(0), 1), "weighs": {"quantity": 1, "unit": "g"}})
+
+    # Every claim and purchase is Abuela's, so a cousin is made the host, to remove her.
+    run_sql(f"""
+        update relative set role = case id when {cousins[0]['id']} then 'host' else 'relative' end
+        where gathering_id = {started['id']}""")
+    timer.started = {**started, "token": cousins[0]["token"]}
+    timed("DELETE", f"/relatives/{started['host_id']}", status=204)
+    assert len(timed("GET", "/bring")["left_behind"]) == PURCHASES
 
     return timer.too_slow()
 
