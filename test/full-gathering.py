@@ -1,9 +1,9 @@
 #!/usr/bin/env python3
 """Fills a gathering to every quota on two copies of the built server, and calls each route.
 
-It does so twice: with every row on one line, and with every recipe entry on a line of its own.
-In a third gathering, one conversion puts every purchase toward a claim. In a fourth, every claim
-is by the pack.
+Every recipe entry is on a line of its own. With --one-line, which slow/one-line.sh passes, every
+row is on one line instead. Two more such gatherings then follow. In one, a conversion puts every
+purchase toward a claim, and in the other, every claim is by the pack.
 Postgres plans its statements as if every gathering were small, as it would on a real server.
 """
 import http.client
@@ -11,6 +11,7 @@ import json
 import os
 import statistics
 import subprocess
+import sys
 import time
 import uuid
 from concurrent.futures import ThreadPoolExecutor
@@ -274,8 +275,10 @@ try:
             servers.append(subprocess.Popen([os.environ["PROGRAM"]], env=settings, stderr=log))
         wait_until_up(copy)
     learn_small_gatherings()
-    too_slow = fill_and_call(1) + fill_and_call(BATCHES * ENTRIES) + credit_every_purchase()
-    too_slow += trim_every_pack()
+    if "--one-line" in sys.argv:
+        too_slow = fill_and_call(1) + credit_every_purchase() + trim_every_pack()
+    else:
+        too_slow = fill_and_call(BATCHES * ENTRIES)
     assert not too_slow, too_slow
 finally:
     for server in servers:
