@@ -29,7 +29,7 @@ It listens on 127.0.0.1:8080, unless `HOST` and `PORT` say otherwise. `HOSTS` li
     api $ANA /1/unclaimed   # Nobody has claimed 2 onions.
     api $ANA /1/surplus     # The spare 8 oz of lard would make 24 more pork tamales.
 
-To upgrade from a build that has no packs, stop it first. It would split packs, so it can't start again afterward. If it couldn't void purchases either, the migrations trim any milligrams that its rounding let relatives claim beyond the need.
+To upgrade from a build that can't remove relatives, stop it first. It would still list those who've been removed, so it can't start again afterward. If it couldn't void purchases either, the migrations trim any milligrams that its rounding let relatives claim beyond the need.
 
 ## Routes
 
@@ -39,6 +39,7 @@ The admin calls `POST /gatherings` with `name` and `host`, and gets the gatherin
 |-|-|-|-|
 | `GET` (the gathering itself) | relative | | Its name and its relatives |
 | `POST /relatives` | host | `name` | Adds a relative, and returns their token |
+| `DELETE /relatives/:id` | host | | Removes a relative, releases their claims and ends their token. It answers 204, or 409 for the host |
 | `POST /relatives/:id/token` | host | | Replaces a relative's token |
 | `POST /host-token` | admin | | Replaces the host's token |
 | `POST /batches` | relative | `household`, `filling`, `tamales`, and `recipe`, a list of amounts | Plans a batch |
@@ -62,6 +63,8 @@ The admin calls `POST /gatherings` with `name` and `host`, and gets the gatherin
 An amount is an `ingredient`, a `quantity` with up to three decimal places, and a `unit`: `mg`, `g`, `kg`, `oz`, `lb`, `ul`, `ml`, `l`, `tsp`, `tbsp`, `fl_oz`, `cup`, `pint`, `quart`, `gallon`, `piece` or `dozen`. Replies give amounts in whole base units, which are `mg`, `ul` (microliters) and `piece`. A converted share, claim or purchase may be shown up to a milligram from its exact weight, so that they add up. Recording or voiding a purchase, and each of the host's changes to batches or ingredients, replies with the claims that it `trimmed`. An error is JSON, with an `error` and often a `code`.
 
 A claim or a purchase may also have the unit `pack`, with a whole `quantity`. It gets 422 if the host hasn't said what that ingredient's pack is. A claim by the pack is cut only by whole packs, so it may pass the need by part of one, which counts as claimed and not as surplus. For such a claim, `/bring` and the reply to claiming add `packs`, how many are left, and `pack`, their size, with an `amount`, a `unit` and a `text`. On the line that an ingredient's pack goes on, `/unclaimed` adds that `pack`, and the fewest `packs` that cover what's unclaimed.
+
+A removed relative's batches and purchases stay, and the host can void any purchase that won't arrive. If there are such purchases, `/bring` adds `left_behind`, which lists each as `bought` would, with its buyer's `relative_id`.
 
 ## What's proved, and what isn't
 
@@ -96,12 +99,13 @@ The database refuses any commit, from any route or program, that would:
 - change a purchase that's void, or give one back any part that has gone toward a claim
 - make a claim larger in the same kind of unit
 - update a batch that's been canceled or combined
+- leave a removed relative with a token, add a claim for one or remove one who still has a claim, bring one back, or remove the host
 - make a synonym of a synonym, or leave a conversion or a pack on one
 
 That a line's claims are in order of age is checked on every trim.
 
 ### Only tested
 
-The statements that read and write rows, and the handlers that pass those to the calculations and build the replies, are only tested. That includes which claims came before a purchase, that lines are credited when they join and before they're trimmed, and that what's saved is trimmed newest first and no more than it has to be. So are crediting the oldest purchase first, which way a claim is rounded for `/bring` and when it's shown as nothing, the migration of older claims, which pack joined names have, which line a pack is offered on, that changing a pack changes no claim or purchase, the table of units, matching names, the wording of amounts, the suggestions for a surplus, signing in, ending a replaced token, who may release a claim or void a purchase, and keeping families apart.
+The statements that read and write rows, and the handlers that pass those to the calculations and build the replies, are only tested. That includes which claims came before a purchase, that lines are credited when they join and before they're trimmed, and that what's saved is trimmed newest first and no more than it has to be. So are crediting the oldest purchase first, which way a claim is rounded for `/bring` and when it's shown as nothing, the migration of older claims, which pack joined names have, which line a pack is offered on, that changing a pack changes no claim or purchase, the table of units, matching names, the wording of amounts, the suggestions for a surplus, signing in, ending a replaced token, refusing a removed relative's write that's under way, that a removal changes no need, purchase or other relative's claim, who may release a claim or void a purchase, and keeping families apart.
 
-The tests compare `/list`, `/bring`, `/unclaimed`, `/surplus`, the ingredients' packs and each reply's trims with a plain model, over generated steps that use weights, volumes, counts, fractions, conversions, packs and voids. They split just what's needed among batches, claims and purchases in generated ways, and check that nothing is trimmed, short or spare. They race relatives against each other and the host, replace a token in the middle of each kind of write, time one family's request while another's crowd the server, retry a purchase through crashes, and try to break each of the database's rules. They try each route as another family, and check that no reply to that family depends on what's on our list, apart from how many rows it has (see NOTES.md). A script fills a gathering to every quota on the built program, and checks that its requests take no more than several times as long as reading the list.
+The tests compare `/list`, `/bring`, `/unclaimed`, `/surplus`, the ingredients' packs and each reply's trims with a plain model, over generated steps that use weights, volumes, counts, fractions, conversions, packs, voids and removals. They split just what's needed among batches, claims and purchases in generated ways, and check that nothing is trimmed, short or spare. They race relatives against each other and the host, replace a token or remove its relative in the middle of each kind of write, time one family's request while another's crowd the server, retry a purchase through crashes, and try to break each of the database's rules. They try each route as another family, and check that no reply to that family depends on what's on our list, apart from how many rows it has (see NOTES.md). A script fills a gathering to every quota on the built program, and checks that its requests take no more than several times as long as reading the list. slow/one-line.sh does the same with every row on one line, and is run by hand.
