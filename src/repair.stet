@@ -22,7 +22,7 @@ pub fn not_needed() -> Repaired { Repaired { trimmed: [] } }
 // Recalculates the whole list, and trims the promises that no longer fit. It fails if the change
 // has made an amount too large, so a list that was saved can always be read.
 pub fn run(edit tx: Tx, me: Relative) -> Repaired {
-  var trimmed = List<Trim>()
+  var trimmed = List<Trim>(), emptied = List<Shrunk>()
   for _, ingredient in loading.ingredients(edit tx, me) {
     for before in ingredient.tallies() {
       var after = copy before
@@ -31,7 +31,12 @@ pub fn run(edit tx: Tx, me: Relative) -> Repaired {
       after.repair()
 
       for each in shrunk(ingredient, before, after) {
-        save(edit tx, me, each, is_trim: true)
+        if each.left.amount == 0 {
+          emptied.push(each)
+        } else {
+          save(edit tx, me, each, is_trim: true)
+        }
+
         trimmed.push(Trim {
           claim_id: each.id,
           relative_id: each.relative_id,
@@ -40,6 +45,15 @@ pub fn run(edit tx: Tx, me: Relative) -> Repaired {
         })
       }
     }
+  }
+
+  // There may be thousands of these, and a statement for each would hold the lock for seconds.
+  for kind, alike in emptied.group_by(each => each.left.kind) {
+    tx.must_change("""
+      update {access.promises(me)}
+      set kind = {kind}, amount = 0, numerator = 0, denominator = 1, is_trimmed = true
+      where id = any({alike.map(each => each.id)})
+      """)
   }
 
   Repaired { trimmed }
@@ -53,13 +67,25 @@ pub fn credit(edit tx: Tx, me: Relative, ingredient: Ingredient) {
     var after = copy before, left = copy had
     credits.spend_all(edit left, edit after.promises)
 
+    var used_up = List<Int>()
     for at, each in left {
       if each == had[at] { continue }
+      if each.grains.is_zero() {
+        used_up.push(each.id)
+        continue
+      }
+
       tx.must_change("""
         update {access.purchases(me)}
         set unspent_numerator = {each.grains}, unspent_denominator = {each.unit_size}
         where id = {each.id}
         """)
+    }
+
+    if not used_up.is_empty() {
+      tx.must_change(
+        "update {access.purchases(me)} set unspent_numerator = 0 where id = any({used_up})"
+      )
     }
 
     var met = List<Int>()
