@@ -108,4 +108,4 @@ That a line's claims are in order of age is checked on every trim.
 
 The statements that read and write rows, and the handlers that pass those to the calculations and build the replies, are only tested. That includes which claims came before a purchase, that lines are credited when they join and before they're trimmed, and that what's saved is trimmed newest first and no more than it has to be. So are crediting the oldest purchase first, which way a claim is rounded for `/bring` and when it's shown as nothing, the migration of older claims, which pack joined names have, which line a pack is offered on, that changing a pack changes no claim or purchase, the table of units, matching names, the wording of amounts, the suggestions for a surplus, signing in, ending a replaced token, refusing a removed relative's write that's under way, that a removal changes no need, purchase or other relative's claim, who may release a claim or void a purchase, and keeping families apart.
 
-The tests compare `/list`, `/bring`, `/unclaimed`, `/surplus`, the ingredients' packs and each reply's trims with a plain model, over generated steps that use weights, volumes, counts, fractions, conversions, packs, voids and removals. They split just what's needed among batches, claims and purchases in generated ways, and check that nothing is trimmed, short or spare. They race relatives against each other and the host, replace a token or remove its relative in the middle of each kind of write, time one family's request while another's crowd the server, retry a purchase through crashes, and try to break each of the database's rules. They try each route as another family, and check that no reply to that family depends on what's on our list, apart from how many rows it has (see NOTES.md). A script fills a gathering to every quota on the built program, and checks that its requests take no more than several times as long as reading the list. slow/one-line.sh does the same with every row on one line, and is run by hand.
+The tests compare `/list`, `/bring`, `/unclaimed`, `/surplus`, the ingredients' packs and each reply's trims with a plain model, over generated steps that use weights, volumes, counts, fractions, conversions, packs, voids and removals. They split just what's needed among batches, claims and purchases in generated ways, and check that nothing is trimmed, short or spare. They race relatives against each other and the host, replace a token or remove its relative in the middle of each kind of write, time one family's request while another's crowd the server, retry a purchase through crashes, and try to break each of the database's rules. They try each route as another family, and check that no reply to that family depends on what's on our list, apart from how many rows it has (see NOTES.md). A script fills a gathering to every quota on the built program, and checks that its requests take no more than several times as long as reading the list.

@@ -1,9 +1,9 @@
 #!/usr/bin/env python3
 """Fills a gathering to every quota on two copies of the built server, and calls each route.
 
-Every recipe entry is on a line of its own. With --one-line, which slow/one-line.sh passes, every
-row is on one line instead. Two more such gatherings then follow. In one, a conversion puts every
-purchase toward a claim, and in the other, every claim is by the pack.
+It does so twice: with every row on one line, and with every recipe entry on a line of its own.
+In a third gathering, one conversion puts every purchase toward a claim. In a fourth, every claim
+is by the pack.
 Postgres plans its statements as if every gathering were small, as it would on a real server.
 """
 import http.client
@@ -11,7 +11,6 @@ import json
 import os
 import statistics
 import subprocess
-import sys
 import time
 import uuid
 from concurrent.futures import ThreadPoolExecutor
@@ -129,11 +128,28 @@ def fill_and_call(ingredient_count):
 
     cousins, is_full = fill("/relatives", RELATIVES - 1, lambda index: {"name": f"Cousin {index}"})
     assert is_full()
-    batches, is_full = fill("/batches", BATCHES, batch)
-    assert is_full()
-    ids = [planned["id"] for planned in batches]
 
-    # Sending each of these would be slow, so all but the last few are added directly.
+    # Sending every batch, claim and purchase would be slow, so all but the last few are added
+    # directly.
+    gathering, seeded = started["id"], BATCHES - 8
+    run_sql(f"""
+        insert into ingredient (gathering_id, key, name)
+          select {gathering}, name, name
+          from generate_series(0, {min(ingredient_count, seeded * ENTRIES) - 1}) n,
+            rpad(lpad(n::text, 5, '0'), 100, 'x') name;
+        insert into batch (gathering_id, household, filling, status, tamales, recipe_tamales)
+          select {gathering}, repeat('h', 100), repeat('f', 100), 'live', 10, 10
+          from generate_series(1, {seeded});
+        insert into recipe_entry (gathering_id, batch_id, ingredient_id, kind, thousandths)
+          select {gathering}, batches[1 + n / {ENTRIES}], names[1 + n % cardinality(names)], 'count', 10000
+          from generate_series(0, {seeded * ENTRIES - 1}) n,
+            (select array_agg(id order by id) as batches from batch where gathering_id = {gathering}) b,
+            (select array_agg(id order by key) as names from ingredient where gathering_id = {gathering}) i""")
+    _, is_full = fill("/batches", BATCHES - seeded, lambda index: batch(seeded + index))
+    assert is_full()
+    ids = [planned["id"] for planned in call(started["token"], "GET", root + "/batches")["batches"]]
+    assert len(call(started["token"], "GET", root + "/ingredients")["ingredients"]) == ingredient_count
+
     def seed(table, columns, values, count):
         statement = f"""
             insert into {table} (gathering_id, relative_id, ingredient_id, {columns})
@@ -275,10 +291,8 @@ try:
             servers.append(subprocess.Popen([os.environ["PROGRAM"]], env=settings, stderr=log))
         wait_until_up(copy)
     learn_small_gatherings()
-    if "--one-line" in sys.argv:
-        too_slow = fill_and_call(1) + credit_every_purchase() + trim_every_pack()
-    else:
-        too_slow = fill_and_call(BATCHES * ENTRIES)
+    too_slow = fill_and_call(1) + fill_and_call(BATCHES * ENTRIES) + credit_every_purchase()
+    too_slow += trim_every_pack()
     assert not too_slow, too_slow
 finally:
     for server in servers:
