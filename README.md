@@ -70,20 +70,33 @@ A removed relative's batches and purchases stay, and the host can void any purch
 
 ### Proved
 
-These are proved of the calculations, for every input that they answer. They start from the rows that were read, and end before anything is saved or sent.
+These are proved of the calculations, whenever they give an answer. Reading the rows, saving the results and building the replies are only tested. A line is one ingredient's weight, volume or count on the list.
 
-- **Needs.** A line's need is the sum from its live batches. Each recipe entry is scaled and rounded up to a whole base unit, so it's never short.
-- **Kinds.** A count or a volume adds to a line of weights only by that ingredient's conversion, with nothing rounded, and otherwise stays on its own line.
-- **Rounding.** A line's need, what's bought, and what's bought or claimed are each the exact total, rounded up once, so they don't depend on how it's split. The shares, purchases and claims that are shown add up to those, and each is less than a base unit from its exact amount.
-- **Lines.** No line is listed twice, and none is left out that has something needed, bought or claimed. Each purchase and claim is on its line with its id, its owner and its place in the order, whatever has become of the batches. A voided purchase is on no line, and can't make one too large. What's unclaimed or surplus is just what those leave.
-- **Trimming.** Afterward, a claim has something left only if the purchases and the older claims fall short. Together with those it comes to no more than the need that's shown, or, if it's by the pack, passes the need by less than one pack. If anything is trimmed, the list shows nothing unclaimed on that line. Unless a claim by the pack is cut, the claims keep at least all that they had or all that's exactly still to be bought, whichever is less. None grows or changes hands, none shrinks while a newer one has anything left, and purchases are left alone.
-- **What a trim saves.** The claims that are picked to be saved are just those that changed. Each comes to exactly its trimmed amount, unless it's to be shown as nothing, and a weight is put back in the pieces or the volume that was claimed whenever it can be, but never as more of those than were asked for. This relies on claims being read in order of age.
-- **Claiming.** A new claim that isn't by the pack gets what it asks for if something is unclaimed and it fits the need that's shown. Otherwise it gets exactly what's unclaimed.
-- **Packs.** So many packs are read as just their contents, and refused only past the limit on an amount. A claim is trimmed by the pack just if it was made that way and has a whole number of its own packs left. When it's made or trimmed, it keeps all that it had or a whole number of packs, and never a pack that the line is covered without. The packs that are offered for what's unclaimed are the fewest that cover it. For packs of a milligram or more, a fraction of a milligram that the list doesn't show counts as covered.
+- **Needs.** A line's need is the sum from its live batches. Each recipe entry is first scaled to its batch and rounded up to a whole base unit, so it's never short.
+- **Kinds.** Pieces or a volume are added to a weight only by that ingredient's conversion, with nothing rounded. Without a conversion, they stay on a line of their own.
+- **Rounding.** Converted amounts are added exactly, and then three totals are rounded up: the need, what's bought, and what's bought or claimed. The amounts in `/list` add up to those totals, and each is less than a base unit from exact. But each recipe entry, claim and purchase is a whole number of base units before that, so splitting can still matter: half an onion in each of two batches is two onions.
+- **Lines.** No line is listed twice, and none is left out that has something needed, bought or claimed. Each purchase and claim stays on its line, with its id, its owner and its place in the order, whatever becomes of the batches. A voided purchase is on no line, and can't make one too large. What's unclaimed or surplus is just what the need, the purchases and the claims leave.
+- **Trimming.**
+  - No claim grows or changes hands, and purchases are left alone.
+  - No claim shrinks while a newer one has anything left.
+  - A claim keeps something only if the purchases and the older claims fall short of the need. Together with those, it comes to no more than the need that's shown. If it's by the pack, it may pass the need by less than one pack.
+  - A line that's been trimmed shows nothing unclaimed. It isn't short by even a fraction of a milligram, unless a claim by the pack was cut.
+- **What a trim saves.** Only the claims that changed are picked to be saved, and all of those are. Each is given exactly its trimmed amount, unless that's to be shown as nothing. It goes back into the pieces or the volume that was claimed if it's a whole number of those, and no more than was asked for. This relies on claims being read in order of age.
+- **Claiming.** A new claim that isn't by the pack gets all that it asks for, if something is unclaimed and it fits the need that's shown. Otherwise it gets exactly what's unclaimed.
+- **Packs.**
+  - A number of packs is read as just their contents, and is refused only if those pass the limit on an amount.
+  - A claim is trimmed by the pack only while it has a whole number of the packs that it was made with, in the same kind of unit. Otherwise it's an ordinary claim.
+  - When it's made or trimmed, it keeps all of its packs or the fewest that cover the line, whichever is less.
+  - The packs that are offered for what's unclaimed are the fewest that cover it.
+  - A fraction of a milligram that the list doesn't show counts as covered, unless the pack itself is under a milligram.
 - **Buying.** A purchase by count is read as just the pieces that were stated, and refused if those aren't whole.
-- **Crediting.** What comes off a relative's claims comes off what's unspent of their own purchases on that line, and never off a voided one. Their oldest claim goes first, and a claim that's newer than all of those purchases is left alone. Afterward no purchase has anything unspent while an earlier claim of its buyer's has anything left.
-- **Combining.** The new batch has the size that the host gave, or else makes as many tamales as both did. To make that total, its recipe takes what they took together of each ingredient and kind, and is never short or a whole base unit over. Nothing is rounded at all if the sizes that the two recipes were written for, multiplied by each other and by that total, come to 10^8 or less, and a recipe for that many would pass no limit. That it's exact beyond that, as when a third batch is taken in, is only tested.
-- **Joining names.** An ingredient has every recipe entry, claim and purchase that's under any of its names, in order, and no others. Joining is refused just when the two names' conversions differ. Otherwise the joined ingredient has the conversions of both and no others, and each gives the weight that it did.
+- **Putting purchases toward claims.** Whatever comes off a relative's claims comes off the unused part of their own purchases on that line, and never off a voided one. Their oldest claim goes first, and a claim that's newer than all of those purchases is left alone. Afterward, no purchase has an unused part while a claim that its buyer made before it has anything left.
+- **Combining.**
+  - The new batch has the size that the host gave, or else makes as many tamales as both did.
+  - At the size of both, it takes what the two recipes took of each ingredient and kind, added before rounding and then rounded up once. So two half onions, which were listed as two onions, become one.
+  - It's exact at other sizes too, if three numbers multiply to 10^8 or less: the size of both, and the size that each recipe was written for. A recipe for that many also has to pass no limit.
+  - Past that, as can happen when a third batch is taken in, it's only tested, and it isn't always exact. The batch may then take a piece too many (see NOTES.md).
+- **Joining names.** An ingredient has every recipe entry, claim and purchase that's under any of its names, in order, and no others. Joining is refused when the two names' conversions disagree, and only then. The joined ingredient has the conversions of both and no others, and each gives the weight that it did.
 - **Limits.** Working out the lines or a combined recipe is refused only for an amount or a size that's past its limit.
 - **The host.** A route that asks for the host lets in only a relative whose saved role is host.
 
