@@ -1,7 +1,7 @@
 # Notes
 
 ## Open questions about the spec
-- Should what a removed relative had bought still count? Their ticket doesn't say, and rule 2 forbids erasing it. For now it counts as bought until the host voids it, so the host has to void whatever won't arrive.
+None.
 
 ## Rules that must always hold
 1. A line's need is the sum from its live batches, in whole base units.
@@ -50,7 +50,7 @@
 - The batches that could use a surplus are the live ones whose recipes have that ingredient. `extra_tamales` supposes that the one batch gets all of that surplus, and doesn't look at its other ingredients.
 - Once a token has been replaced, or its relative removed, a write that was already under way with it gets 401 `token_replaced`, and saves nothing.
 - Removing a relative releases all of their claims, and what that leaves short is unclaimed. Their batches stay on the menu. As after any release, `/list` may round another's converted claim the other way, by a milligram, though the claim and `/bring` are unchanged.
-- A removed relative's purchases stay on their lines, and in the quota. `/bring` no longer has the relative, so it lists those purchases apart, voided or not, with the buyer's id but not their name.
+- A removed relative's purchases count until they're voided, and stay in the quota. `/bring` no longer has the relative, so it lists those purchases apart, voided or not, with the buyer's id but not their name.
 - A removed relative's name and place are free again. Someone who's added under that name is a new relative, and gets none of their claims or purchases.
 - Relatives' names have to differ, but only as they're typed, so "Ana" and "ana" can be two people.
 - A gathering has one host, and holds up to 500 relatives (not counting removed ones), 200 batches (counting canceled and combined ones), 5,000 claims and 5,000 purchases. A new recipe has up to 50 entries, a batch makes up to 100,000 tamales, and no single amount can pass 10^12 base units. A change that would pass one of these is refused whole. For a combine, that includes what the two batches take together before any new size.
