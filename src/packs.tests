@@ -369,3 +369,43 @@ test "claims that race each other and a new pack pass the need by less than one 
     expect host.column("claimed") == ["husks {claimed} piece"]
   })
 }
+
+// Ana claims two bags of 4.4 lb and Beto 5 lb, and then the host makes a pack 10 lb.
+fn Family.change_claimed_pack(self) {
+  _ = @host.plan("pork", 60, ["15 lb masa"])
+  _ = @host.set_pack("4.4 lb masa")
+  _ = @ana.promise("2 pack masa")
+  _ = @beto.promise("5 lb masa")
+  _ = @host.set_pack("10 lb masa")
+}
+
+test "a buyer who was told to bring another size of pack has to give the amount itself" {
+  with_server(() => {
+    family = start_family()
+    Family { host, ana, .. } = family
+    family.change_claimed_pack()
+    before = shopping_views(host)
+
+    refused = ana.buy("2 pack masa")
+    expect refused.status() == 409 and refused.text_at("error").contains("the amount itself")
+    expect shopping_views(host) == before
+
+    expect trims(ana.buy("8.8 lb masa")) == []
+    expect host.to_buy() == ["Beto: 2268000 mg masa"]
+    expect host.column("unclaimed") == ["masa 544320 mg"]
+    expect ana.buy("1 pack masa").int_at("amount") == 4_536_000
+  })
+}
+
+test "others can still buy by the pack, and so can she once it's changed back" {
+  with_server(() => {
+    family = start_family()
+    Family { host, ana, cruz, .. } = family
+    family.change_claimed_pack()
+
+    bought = cruz.buy("1 pack masa")
+    expect bought.int_at("amount") == 4_536_000 and trims(bought) == [(2, 0)]
+    _ = host.set_pack("4.4 lb masa")
+    expect ana.buy("2 pack masa").int_at("amount") == 3_991_680
+  })
+}
