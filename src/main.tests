@@ -184,8 +184,12 @@ fn act(edit model: Model, edit family: List<Person>, action: Action) {
     }
     :buy_packs(who, count, word) => {
       reply = family[who].buy("{count} pack {word.name}")
-      expect_status(reply, model.packs.has(model.main_word(word)), 201, 422)
-      pack = model.packs.get(model.main_word(word)) else return
+      pack =
+        model.packs.get(model.main_word(word)) else return expect_status(reply, false, refusal: 422)
+      is_clear = model.packs_to_bring(family[who].id, word)
+        .all(shown => shown.amount == pack.amount and shown.way == pack.way)
+      expect_status(reply, is_clear, 201)
+      if not is_clear { return }
       expect_purchase(edit model, family[who], Stuff { ..pack, amount: pack.amount * count }, reply)
     }
     :void(who, pick) => if not model.receipts.is_empty() {

@@ -168,6 +168,14 @@ pub fn Model.packs_for(self, pack: Stuff, covered: i128) -> Int {
   least(n => @shown(covered + each * n, line) >= @shown(need, line))
 }
 
+// Returns the size of each pack that someone is told to bring one or more of.
+pub fn Model.packs_to_bring(self, who: Int, word: Word) -> List<Stuff> {
+  @pledges
+    .filter(each => each.who == who and @main_word(each.asked.word) == @main_word(word))
+    .filter(each => each.packs() is some(count) and count >= 1)
+    .filter_map(each => each.pack)
+}
+
 // Leaves each pledge with what `lefts` has for it, and returns the positions of those that shrank.
 fn Model.shrink(edit self, lefts: [i128]) -> List<Int> {
   var shrunk = List<Int>()

@@ -409,3 +409,52 @@ test "others can still buy by the pack, and so can she once it's changed back" {
     expect ana.buy("2 pack masa").int_at("amount") == 3_991_680
   })
 }
+
+type Few = Int where 1 <= it <= 3
+type Base = mg | piece
+type Fat = lard | manteca
+
+type Change =
+  | set_pack(Few, Base, Fat)
+  | ana_claims(Few, Fat)
+  | ana_buys(Few, Base, Fat)
+  | beto_buys(Few, Base, Fat)
+  | join(Fat, Fat)
+
+type Changes = List<Change> where it.size <= 6
+
+test "the packs that /bring shows are recorded as what it shows, or not at all" (changes: Changes) {
+  set_time_limit(5m)
+  with_server(() => {
+    Family { host, ana, beto, .. } = start_family()
+    _ = host.plan("pork", 12, ["9 mg lard", "9 piece lard", "9 mg manteca", "9 piece manteca"])
+    for pack in ["2 mg lard", "2 piece manteca"] { _ = host.set_pack(pack) }
+    for fat in Fat.all { _ = ana.promise("2 pack {fat.name}") }
+
+    for change in changes {
+      _ = match change {
+        :set_pack(size, base, fat) => host.set_pack("{size} {base.name} {fat.name}")
+        :ana_claims(count, fat) => ana.promise("{count} pack {fat.name}")
+        :ana_buys(amount, base, fat) => ana.buy("{amount} {base.name} {fat.name}")
+        :beto_buys(amount, base, fat) => beto.buy("{amount * 3} {base.name} {fat.name}")
+        :join(name, same_as) => host.declare_same(name.name, same_as.name)
+      }
+    }
+
+    bring = json.parse(ana.get("/bring").body)
+    for told in bring.at("relatives").items().list()[1].at("to_buy").items() {
+      count = told.at("packs").opt_int() else continue
+      if count == 0 { continue }
+
+      (name, left) = (told.at("ingredient").text(), in_words(told.at("left")))
+      before = shopping_views(host)
+      var reply = ana.buy("{count} pack {name}")
+      if reply.status() == 409 {
+        expect shopping_views(host) == before
+        reply = ana.buy("{left} {name}")
+      }
+
+      expect "{reply.int_at("amount")} {reply.text_at("unit")}" == left
+    }
+  })
+}
