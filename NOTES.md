@@ -41,6 +41,7 @@ None.
 - A claim that's trimmed to nothing is shown in `/bring` until it's released. One that's fully bought is replaced there by its purchase.
 - A pack is rounded up to a whole base unit, and a pack by count has to be whole pieces. Joined names have the pack of `same_as`, or else the other's.
 - Packs stand for their contents when they're claimed or bought, in the kind of unit that the host gave, and the limit on an amount applies to those contents. A purchase is recorded as its contents, and a claim keeps the pack that it was made with.
+- A purchase in `pack` is of the present pack, unless README.md's limit refuses it. A claim that has nothing left, or part of a pack, shows no packs to bring, so it doesn't stand in the way.
 - A claim by the pack keeps the fewest packs that cover what's still needed after the purchases and the older claims, and never more than it had.
 - Nobody is offered a pack, given one or left with one just for a fraction of a milligram that the list doesn't show as unclaimed, unless the pack itself weighs less than a milligram.
 - A purchase goes toward the whole of its buyer's packs, even past the need. While that leaves part of a pack, the claim is an ordinary one. It's by the pack again once a purchase or a trim leaves it whole packs, or nothing, in the kind of unit that it was made in.

@@ -362,6 +362,7 @@ test "the server agrees with the model through a day of packs" {
       :set_pack(some_of(:half, :piece, :onion)),
       :set_pack(some_of(:generous, :oz, :cebolla)),
       :buy_packs(1, 1, :cebolla),
+      :buy(1, some_of(:generous, :oz, :cebolla)),
       :convert(some_of(:three, :piece, :onion), :five, :oz),
       :convert(some_of(:three, :cup, :onion), :five, :g),
       :buy(1, some_of(:third, :g, :onion)),
@@ -369,6 +370,7 @@ test "the server agrees with the model through a day of packs" {
       :promise_packs(0, 6, :onion),
       :promise(2, some_of(:one, :g, :onion)),
       :buy_packs(2, 1, :onion),
+      :buy(2, some_of(:three, :piece, :onion)),
       :convert(some_of(:one, :piece, :onion), :three, :oz),
       :void(0, 3),
       :declare_same(:cebolla, :onion),

@@ -277,7 +277,8 @@ test "a claim keeps its pack when the host replaces it" {
     expect host.to_buy() == ["Ana: 2 x 907200 = 1814400 mg lard"]
     expect unclaimed(host) == ["907200 mg lard: 2 x 453600 mg"]
 
-    bought = ana.buy("2 pack lard")
+    expect ana.buy("2 pack lard").status() == 409
+    bought = ana.buy("2 lb lard")
     expect bought.int_at("amount") == 907_200
     expect host.to_buy() == ["Ana: 1 x 907200 = 907200 mg lard"]
     _ = ana.void(bought.int_at("id"))
@@ -456,5 +457,21 @@ test "the packs that /bring shows are recorded as what it shows, or not at all" 
 
       expect "{reply.int_at("amount")} {reply.text_at("unit")}" == left
     }
+  })
+}
+
+test "only whole packs that are still to bring put the pack in doubt" {
+  with_server(() => {
+    Family { host, ana, beto, cruz } = start_family()
+    pork = host.plan("pork", 12, ["300 piece husks", "9 lb masa"])
+    for pack in ["50 piece husks", "1 lb masa"] { _ = host.set_pack(pack) }
+    for person in [ana, beto, cruz] { _ = person.promise("2 pack husks") }
+    _ = beto.buy("1 piece husks")
+    _ = host.resize(pork, 8)
+
+    // The amount is the same, and only the unit differs.
+    _ = host.set_pack("50 mg husks")
+    expect [ana, beto, cruz].map(person => person.buy("1 pack husks").status()) == [409, 201, 201]
+    expect ana.buy("1 pack masa").status() == 201
   })
 }

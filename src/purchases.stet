@@ -10,10 +10,11 @@ import ./access { Bearer, Relative }
 import ./grains
 import ./ingredients { Shopped }
 import ./loading
+import ./packs { Pack }
 import ./quotas { Quota }
 import ./repair { Repaired, Trim }
 import ./shopping { Purchase }
-import ./units { Unit }
+import ./units { Measure, Unit }
 
 // Voiding a purchase that was recorded twice wouldn't restore the claims that it had trimmed, so
 // each needs an idempotency key.
@@ -24,33 +25,43 @@ pub fn add_routes(edit router: http.Router<Bearer>) {
 
 data Recorded is Json { id: Int, amount: Int, unit: Unit, trimmed: List<Trim> }
 
+// Returns the pack too, if it's stated by the pack.
+fn what_was_bought(edit tx: Tx, me: Relative, stated: Shopped) -> (Measure, Pack?) {
+  if stated.unit is :unit(unit) { return (unit.measure_bought(stated.quantity), none) }
+  pack = ingredients.find_pack(edit tx, me, stated.ingredient)
+  (pack.contents(stated.quantity), pack)
+}
+
 // It needs no claim and no need, since the menu may have changed while the buyer was in the store.
 fn record(me: Relative, edit tx: Tx, stated: Shopped) -> Created<Recorded> {
-  bought = match stated.unit {
-    :unit(unit) => unit.measure_bought(stated.quantity)
-    :pack => ingredients.find_pack(edit tx, me, stated.ingredient).contents(stated.quantity)
-  }
-
+  (bought, pack) = what_was_bought(edit tx, me, stated)
   (purchases, promises) = (access.purchases(me), access.promises(me))
   Quota.purchases.check_room(row.required(tx.one<Int>("select count(*) from {purchases}")))
 
   id = ingredients.find(edit tx, me, stated.ingredient)
+  var ingredient = loading.ingredient(edit tx, me, id)
+  if pack is some(present) and ingredient.has_other_packs(me.id, present) {
+    fail error.conflict(
+      "The pack has changed since it was claimed. Give the amount itself instead.",
+      code: "pack_changed",
+    )
+  }
 
   // Ids only rise, so any promise that's made after this will have a higher one.
   last_promise_id = row.required(tx.one<Int>("select coalesce(max(id), 0) from {promises}"))
-  purchase_id = row.required(tx.execute_one<Int>("""
+  purchase = row.required(tx.execute_one<Purchase>("""
     insert into {purchases}
       (relative_id, ingredient_id, kind, amount, last_promise_id, unspent_numerator)
     values ({me.id}, {id}, {bought.kind}, {bought.amount}, {last_promise_id}, {bought.amount})
-    returning id
+    returning *
     """))
 
-  ingredient = loading.ingredient(edit tx, me, id)
+  ingredient.purchases.push(purchase)
   (tally, exact) = ingredient.place(bought)
   repair.credit(edit tx, me, ingredient)
 
   Created(Recorded {
-    id: purchase_id,
+    id: purchase.id,
     amount: grains.part_of(tally.bought(), exact, tally.unit_size),
     unit: tally.kind.base_unit,
     trimmed: repair.run(edit tx, me).trimmed,

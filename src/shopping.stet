@@ -78,6 +78,22 @@ pub data Ingredient {
   purchases: List<Purchase> = [],
 }
 
+// Returns whether a relative still has to bring a pack that isn't this one.
+pub fn Ingredient.has_other_packs(self, relative_id: Int, pack: Pack) -> Bool {
+  claim result
+    == any promise in @promises {
+      promise.relative_id == relative_id
+        and promise.left.amount > 0
+        and exact_pack(@conversions, promise) > 0
+        and (promise.pack_amount != some(pack.amount) or promise.asked_kind != pack.kind)
+    }
+
+  @promises.any(promise => {
+    is_to_bring = promise.relative_id == relative_id and promise.left.amount > 0
+    is_to_bring and promise.pack() is some(promised) and promised != pack
+  })
+}
+
 spec fn exact_share(known: Conversions, use: Use, kind: Kind) -> Int {
   if use.status is not :live { return 0 }
   exact_on_line(known, use.kind, recipes.exact_amount(use, use.tamales), kind)

@@ -271,7 +271,9 @@ def trim_every_pack():
     timed("POST", "/packs", {"ingredient": "onion", "quantity": 3, "unit": "l"})
     assert timed("GET", "/unclaimed")["lines"][0]["packs"] == 168
     assert timed("POST", "/claims", packs(200), 201)["packs"] == 168
-    assert timed("POST", "/purchases", packs(1), 201)["trimmed"] == []
+    assert timed("POST", "/purchases", packs(1), 409)["code"] == "pack_changed"
+    one_pack = {"ingredient": "onion", "quantity": 3, "unit": "l"}
+    assert timed("POST", "/purchases", one_pack, 201)["trimmed"] == []
 
     cousin = timed("POST", "/relatives", {"name": "Ana"}, 201)
     buyer = Timer("packs", {**started, "token": cousin["token"]})
