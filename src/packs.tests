@@ -403,6 +403,7 @@ test "others can still buy by the pack, and so can she once it's changed back" {
     family = start_family()
     Family { host, ana, cruz, .. } = family
     family.change_claimed_pack()
+    expect host.buy_for(ana.id, "1 pack masa").status() == 409
 
     bought = cruz.buy("1 pack masa")
     expect bought.int_at("amount") == 4_536_000 and trims(bought) == [(2, 0)]

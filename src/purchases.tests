@@ -205,3 +205,47 @@ test "a purchase that the buyer and the host void at once is voided by one of th
       == family[if statuses[0] == 200 { 0 } else { 1 }].id
   })
 }
+
+test "what the host records for Ana is Ana's, and leaves Beto's claim alone" {
+  with_server(() => {
+    host = start_gathering()
+    (ana, beto) = (host.invite("Ana"), host.invite("Beto"))
+    _ = host.plan("pork", 12, ["10 lb masa"])
+    for person in [ana, beto] { _ = person.promise("5 lb masa") }
+
+    reply = host.buy_for(ana.id, "5 lb masa", key: "receipt")
+    expect reply.status() == 201 and trims(reply) == []
+    id = reply.int_at("id")
+    expect host.get("/bring").int_at("relatives.1.bought.0.purchase_id") == id
+    expect host.to_buy() == ["Beto: 2268000 mg masa"]
+
+    expect host.buy_for(ana.id, "5 lb masa", key: "receipt").body == reply.body
+    expect host.get("/list").json_at("lines.0.purchases")
+      == "[\{\"id\":{id},\"relative_id\":{ana.id},\"amount\":2268000}]"
+    expect [beto, ana].map(person => person.void(id).status()) == [403, 200]
+  })
+}
+
+test "only the host names another buyer, who has to be in the gathering" {
+  with_server(() => {
+    host = start_gathering()
+    (ana, beto, cruz) = (host.invite("Ana"), host.invite("Beto"), host.invite("Cruz"))
+    stranger = start_gathering("Neighbor").invite("Dora")
+    _ = host.plan("pork", 12, ["10 lb masa"])
+    _ = host.remove(cruz.id)
+    before = ["/list", "/bring"].map(path => host.get(path).body)
+
+    for id in [ana.id, host.id, 999, cruz.id, stranger.id] {
+      expect beto.buy_for(id, "1 lb masa").status() == 403
+    }
+
+    for id in [cruz.id, 999, stranger.id, 0, -1] {
+      expect host.buy_for(id, "1 lb masa").status() == 404
+    }
+
+    expect ["/list", "/bring"].map(path => host.get(path).body) == before
+    for person in [beto, host] {
+      expect person.buy_for(person.id, "1 lb masa").status() == 201
+    }
+  })
+}

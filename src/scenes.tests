@@ -126,9 +126,16 @@ pub fn trims(reply: Reply) -> List<(Int, Int)> {
 }
 
 pub fn Person.buy(self, amount: Str, key: Str? = none) -> Reply {
+  @record(amount_json(amount), key)
+}
+
+pub fn Person.buy_for(self, buyer_id: Int, amount: Str, key: Str? = none) -> Reply {
+  @record("{amount_json(amount).trim_suffix("}")},\"relative_id\":{buyer_id}}", key)
+}
+
+fn Person.record(self, body: Str, key: Str?) -> Reply {
   fresh_key = "{Random.below(1 << 50)}"
-  @client.with_header("idempotency-key", key else fresh_key)
-    .post("{@gathering}/purchases", amount_json(amount))
+  @client.with_header("idempotency-key", key else fresh_key).post("{@gathering}/purchases", body)
 }
 
 pub fn Person.void(self, purchase_id: Int) -> Reply { @post("/purchases/{purchase_id}/void") }
