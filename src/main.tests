@@ -54,6 +54,8 @@ type Action =
   | release(Member, Pick)
   | buy(Member, Some)
   | buy_packs(Member, Few, Word)
+  | buy_for(recorder: Member, buyer: Member, Some)
+  | buy_packs_for(recorder: Member, buyer: Member, Few, Word)
   | void(Member, Pick)
   | convert(Some, Portion, Heft)
   | set_pack(Some)
@@ -119,6 +121,22 @@ fn expect_purchase(edit model: Model, buyer: Person, bought: Stuff, reply: Reply
   expect_trims(edit model, reply)
 }
 
+fn expect_bought(edit model: Model, buyer: Person, bought: Some, reply: Reply) {
+  expect_status(reply, bought.can_be_bought(), 201, 400)
+  if bought.can_be_bought() { expect_purchase(edit model, buyer, bought.stuff(), reply) }
+}
+
+fn expect_packs_bought(edit model: Model, buyer: Person, count: Int, word: Word, reply: Reply) {
+  pack =
+    model.packs.get(model.main_word(word)) else return expect_status(reply, false, refusal: 422)
+  is_clear = model.packs_to_bring(buyer.id, word)
+    .all(shown => shown.amount == pack.amount and shown.way == pack.way)
+  expect_status(reply, is_clear, 201)
+  if is_clear {
+    expect_purchase(edit model, buyer, Stuff { ..pack, amount: pack.amount * count }, reply)
+  }
+}
+
 // Takes one step on both the server and the model.
 fn act(edit model: Model, edit family: List<Person>, action: Action) {
   (host, before) = (family[0], copy model)
@@ -175,22 +193,21 @@ fn act(edit model: Model, edit family: List<Person>, action: Action) {
       expect_status(family[who].delete("/claims/{model.pledges[at].id}"), is_allowed, 204, 403)
       if is_allowed { _ = model.pledges.remove(at) }
     }
-    :buy(who, bought) => {
-      reply = family[who].buy(bought.words())
-      expect_status(reply, bought.can_be_bought(), 201, 400)
-      if bought.can_be_bought() {
-        expect_purchase(edit model, family[who], bought.stuff(), reply)
-      }
-    }
+    :buy(who, bought) =>
+      expect_bought(edit model, family[who], bought, family[who].buy(bought.words()))
     :buy_packs(who, count, word) => {
       reply = family[who].buy("{count} pack {word.name}")
-      pack =
-        model.packs.get(model.main_word(word)) else return expect_status(reply, false, refusal: 422)
-      is_clear = model.packs_to_bring(family[who].id, word)
-        .all(shown => shown.amount == pack.amount and shown.way == pack.way)
-      expect_status(reply, is_clear, 201)
-      if not is_clear { return }
-      expect_purchase(edit model, family[who], Stuff { ..pack, amount: pack.amount * count }, reply)
+      expect_packs_bought(edit model, family[who], count, word, reply)
+    }
+    :buy_for(who, buyer, bought) => {
+      reply = family[who].buy_for(family[buyer].id, bought.words())
+      if who != 0 and who != buyer { return expect_status(reply, false, refusal: 403) }
+      expect_bought(edit model, family[buyer], bought, reply)
+    }
+    :buy_packs_for(who, buyer, count, word) => {
+      reply = family[who].buy_for(family[buyer].id, "{count} pack {word.name}")
+      if who != 0 and who != buyer { return expect_status(reply, false, refusal: 403) }
+      expect_packs_bought(edit model, family[buyer], count, word, reply)
     }
     :void(who, pick) => if not model.receipts.is_empty() {
       edit receipt = model.receipts[pick % model.receipts.size]
@@ -413,6 +430,29 @@ test "the server agrees with the model as relatives are removed" {
   )
 }
 
+// The host's purchases for others have to be credited later too, as their lines join.
+test "the server agrees with the model whoever records a purchase" {
+  set_time_limit(5m)
+  compare_with_model(
+    [
+      :buy_for(0, 1, some_of(:one, :dozen, :onion)),
+      :buy_for(0, 2, some_of(:one, :oz, :lard)),
+      :buy_for(1, 2, some_of(:one, :oz, :lard)),
+      :buy_for(2, 0, some_of(:half, :piece, :lard)),
+      :buy_for(2, 2, some_of(:third, :cup, :lard)),
+      :set_pack(some_of(:one, :oz, :lard)),
+      :buy_packs_for(0, 1, 1, :lard),
+      :buy_packs_for(0, 2, 1, :lard),
+      :buy_packs_for(1, 0, 1, :lard),
+      :convert(some_of(:three, :piece, :onion), :five, :oz),
+      :void(2, 0),
+      :void(1, 0),
+      :remove(2),
+    ],
+    each(Shoppers.all).members,
+  )
+}
+
 fn set_up_family(name: Str) -> Customer {
   host = start_gathering(name)
   cousin = host.invite("{name}'s cousin")
@@ -434,6 +474,7 @@ fn set_up_family(name: Str) -> Customer {
   _ = cousin.promise("1 pack {onion}")
   _ = cousin.buy("1 pack {onion}")
   _ = cousin.buy("9 kg {name}'s masa")
+  _ = host.buy_for(cousin.id, "1 kg {name}'s masa")
   _ = cousin.void(cousin.buy("90 kg {name}'s masa").int_at("id"))
   _ = aunt.promise("1 piece {onion}")
   _ = aunt.buy("1 kg {name}'s masa")
@@ -451,6 +492,7 @@ fn set_up_family(name: Str) -> Customer {
     ],
     never_changes: [
       ([cousin.client], "select id, name, role, token_hash::text, is_removed from relative"),
+      ([cousin.client], "select id from purchase where relative_id <> {cousin.id}"),
       ([cousin.client], "select * from conversion"),
       ([cousin.client], "select * from batch where id = any({batches})"),
       ([cousin.client], "select * from recipe_entry where batch_id = any({batches})"),
