@@ -16,6 +16,7 @@ None.
 10. Changing a pack never changes what anyone has bought or claimed.
 11. A relative who's been removed can't see or change the list, and has no claim left on it.
 12. Removing someone never changes anyone else's claims, or what the batches need.
+13. A purchase goes only toward its buyer's claims, and only the host records one for someone else.
 
 ## Other rules
 - US units have their kitchen values: a pound is 453.6 g, an ounce 28.35 g, a teaspoon 5 ml and a cup 240 ml.
@@ -29,7 +30,7 @@ None.
 - A trimmed claim doesn't grow back when the need does. Nobody is signed up for more without asking, so the new need is unclaimed.
 - A claim for part of a piece is rounded up too. A purchase by count has to be a whole number of pieces, as half a dozen is, or it's refused with 400, and the buyer is told to give its weight.
 - Ingredient names match whatever their case and the spaces around them. The first spelling is shown. A claim or a purchase has to name an ingredient that some recipe has had.
-- A purchase's `Idempotency-Key` is remembered for a day. Sending it again after that records a second purchase.
+- A purchase's `Idempotency-Key` is remembered for a day. Sending it again after that records a second purchase. The key is its sender's, so if the host and Ana both record what Ana brought, that's two purchases.
 - A purchase goes toward the buyer's own claims on that line, oldest first. Any more trims others' claims, and beyond the need it's surplus.
 - When a conversion or a synonym first puts a purchase on one line with claims that its buyer made before buying it, it goes toward those, with the oldest purchase and the oldest claim first. Only then is anything trimmed, and a claim that's met in this way isn't listed as `trimmed`. Correcting a conversion credits nothing, and neither does a purchase that an older build recorded.
 - What's unused of a purchase is kept in the kind that it was bought in. So if a third of it has gone toward a claim, two thirds are left, whatever a corrected conversion says that they weigh.

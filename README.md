@@ -53,7 +53,7 @@ The admin calls `POST /gatherings` with `name` and `host`, and gets the gatherin
 | `GET /ingredients` | relative | | Their synonyms and conversions, and the `pack` of each that has one |
 | `POST /claims` | relative | an amount | Claims it, or as much of it as is unclaimed. By the pack, that's the fewest packs that cover it |
 | `DELETE /claims/:id` | its maker or the host | | Releases a claim |
-| `POST /purchases` | relative | an amount | Records it. A count has to be whole pieces. It needs an `Idempotency-Key` header |
+| `POST /purchases` | relative | an amount, and optionally `relative_id` | Records it. A count has to be whole pieces. It needs an `Idempotency-Key` header |
 | `POST /purchases/:id/void` | its buyer or the host | | Voids it for good, or answers 409 if it's void already. It stays in `/bring`, with `voided_by` |
 | `GET /list` | relative | | Each line's need, and how much is bought, claimed, unclaimed or surplus |
 | `GET /bring` | relative | | What each relative has bought, and still has to buy |
@@ -65,6 +65,8 @@ An amount is an `ingredient`, a `quantity` with up to three decimal places, and 
 A claim or a purchase may also have the unit `pack`, with a whole `quantity`. It gets 422 if the host hasn't said what that ingredient's pack is. A claim by the pack is cut only by whole packs, so it may pass the need by part of one, which counts as claimed and not as surplus. For such a claim, `/bring` and the reply to claiming add `packs`, how many are left, and `pack`, their size, with an `amount`, a `unit` and a `text`. On the line that an ingredient's pack goes on, `/unclaimed` adds that `pack`, and the fewest `packs` that cover what's unclaimed.
 
 A claim keeps the pack that it was made with, so "a pack" could mean two sizes. A purchase in `pack` therefore gets 409 `pack_changed` while `/bring` shows its buyer one or more packs of that ingredient whose amount or unit isn't the present pack's. The buyer has to give the amount itself, such as 8.8 lb.
+
+A purchase with a `relative_id` is that relative's in every way, as if they had recorded it. The host may name anyone, and gets 404 for an id that's unknown, removed or in another gathering. Any other relative gets 403 for any id but their own.
 
 A removed relative's batches and purchases stay, and the host can void any purchase that won't arrive. If there are such purchases, `/bring` adds `left_behind`, which lists each as `bought` would, with its buyer's `relative_id`.
 

@@ -463,7 +463,9 @@ fn set_up_family(name: Str) -> Customer {
   recipe = ["4 piece {onion}", "900 g {cebolla}", "1 kg {name}'s masa"]
   batches = List.filled_by(5, _ => cousin.plan("{name}'s pork", 12, recipe.map(text => text[..])))
   _ = host.convert("1 piece {onion}", 150)
-  _ = host.set_pack("2 piece {cebolla}")
+
+  // The test of access leaves this route out if its quantity is also a relative's id.
+  _ = host.set_pack("13 piece {cebolla}")
   _ = host.declare_same(cebolla, onion)
   _ = host.combine(batches[0], batches[1])
   _ = host.resize(batches[0], 12)

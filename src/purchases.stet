@@ -1,6 +1,7 @@
 // Relatives record what they've bought. A mistaken purchase can be voided, but the database refuses
 // to rewrite or delete one.
 import error
+import format { Flat }
 import json { Json }
 import server/db { Tx }
 import server/http { Created }
@@ -23,7 +24,23 @@ pub fn add_routes(edit router: http.Router<Bearer>) {
   router.change("POST /gatherings/:gathering/purchases/:id/void", void)
 }
 
+// The buyer is the caller, unless `relative_id` says otherwise.
+data NewPurchase is Json { stated: Flat<Shopped>, relative_id: Int? = none }
+
 data Recorded is Json { id: Int, amount: Int, unit: Unit, trimmed: List<Trim> }
+
+// Returns the id of the relative whose purchase it is.
+fn find_buyer(edit tx: Tx, me: Relative, named: Int?) -> Int {
+  claim if succeeds { result == (named else me.id) and me.may_act_for(result) }
+
+  id = named else return me.id
+  if not me.may_act_for(id) {
+    fail error.forbidden("Only the host can record a purchase for someone else.")
+  }
+
+  _ = error.found(tx.one<Int>("select id from {access.relatives(me)} where id = {id}"))
+  id
+}
 
 // Returns the pack too, if it's stated by the pack.
 fn what_was_bought(edit tx: Tx, me: Relative, stated: Shopped) -> (Measure, Pack?) {
@@ -33,14 +50,16 @@ fn what_was_bought(edit tx: Tx, me: Relative, stated: Shopped) -> (Measure, Pack
 }
 
 // It needs no claim and no need, since the menu may have changed while the buyer was in the store.
-fn record(me: Relative, edit tx: Tx, stated: Shopped) -> Created<Recorded> {
+fn record(me: Relative, edit tx: Tx, new: NewPurchase) -> Created<Recorded> {
+  buyer_id = find_buyer(edit tx, me, new.relative_id)
+  stated = new.stated.value
   (bought, pack) = what_was_bought(edit tx, me, stated)
   (purchases, promises) = (access.purchases(me), access.promises(me))
   Quota.purchases.check_room(row.required(tx.one<Int>("select count(*) from {purchases}")))
 
   id = ingredients.find(edit tx, me, stated.ingredient)
   var ingredient = loading.ingredient(edit tx, me, id)
-  if pack is some(present) and ingredient.has_other_packs(me.id, present) {
+  if pack is some(present) and ingredient.has_other_packs(buyer_id, present) {
     fail error.conflict(
       "The pack has changed since it was claimed. Give the amount itself instead.",
       code: "pack_changed",
@@ -52,7 +71,7 @@ fn record(me: Relative, edit tx: Tx, stated: Shopped) -> Created<Recorded> {
   purchase = row.required(tx.execute_one<Purchase>("""
     insert into {purchases}
       (relative_id, ingredient_id, kind, amount, last_promise_id, unspent_numerator)
-    values ({me.id}, {id}, {bought.kind}, {bought.amount}, {last_promise_id}, {bought.amount})
+    values ({buyer_id}, {id}, {bought.kind}, {bought.amount}, {last_promise_id}, {bought.amount})
     returning *
     """))
 

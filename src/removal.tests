@@ -203,3 +203,23 @@ test "two removals and a new token at once remove a relative once, and leave the
     }
   })
 }
+
+test "a purchase that the host records for Beto as he's removed is his, or isn't saved" {
+  set_time_limit(5m)
+  with_server(() => {
+    (host, ana, beto, _) = family()
+    _ = host.plan("pork", 12, ["12 piece onion"])
+    for person in [beto, ana] { _ = person.promise("6 piece onion") }
+
+    statuses = simulate(only: [], () => tasks.map_index(3, at => match at {
+      0 => host.buy_for(beto.id, "6 piece onion").status()
+      1 => host.remove(beto.id).status()
+      else => host.buy_for(ana.id, "2 piece onion").status()
+    }))
+
+    expect statuses is [201 | 404, 204, 201]
+    expect host.to_buy() == ["Ana: 4 piece onion"]
+    expect host.column("bought") == ["onion {if statuses[0] == 201 { 8 } else { 2 }} piece"]
+    expect host.get("/bring").contains("left_behind") == (statuses[0] == 201)
+  })
+}

@@ -80,13 +80,12 @@ pub data Ingredient {
 
 // Returns whether a relative still has to bring a pack that isn't this one.
 pub fn Ingredient.has_other_packs(self, relative_id: Int, pack: Pack) -> Bool {
-  claim result
-    == any promise in @promises {
-      promise.relative_id == relative_id
-        and promise.left.amount > 0
-        and exact_pack(@conversions, promise) > 0
-        and (promise.pack_amount != some(pack.amount) or promise.asked_kind != pack.kind)
-    }
+  claim result == any promise in @promises {
+    promise.relative_id == relative_id
+      and promise.left.amount > 0
+      and exact_pack(@conversions, promise) > 0
+      and (promise.pack_amount != some(pack.amount) or promise.asked_kind != pack.kind)
+  }
 
   @promises.any(promise => {
     is_to_bring = promise.relative_id == relative_id and promise.left.amount > 0
