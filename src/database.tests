@@ -307,3 +307,28 @@ test "the database leaves a removed relative no token, no claim and no way back"
     )
   })
 }
+
+const older_names: Sql = """
+  insert into ingredient (gathering_id, key, name) values
+    (1, 'masa  harina', 'masa  harina'), (1, 'masa harina', 'masa harina'),
+    (1, 'pig’s lard', 'pig’s lard');
+  insert into batch (gathering_id, household, filling, status, tamales, recipe_tamales)
+    values (1, 'García', 'pork', 'live', 12, 12);
+  insert into recipe_entry (gathering_id, batch_id, ingredient_id, kind, thousandths)
+    select 1, 1, id, 'weight', 453600000 from ingredient
+  """
+
+test "saved names that look alike stay apart until the host joins them" {
+  with_older_rows(older_names, host => {
+    for amount in ["1 g masa harina", "2 g masa   harina", "4 g pig's lard"] {
+      _ = host.buy(amount)
+    }
+
+    expect host.column("bought")
+      == ["masa  harina 2000 mg", "masa harina 1000 mg", "pig’s lard 4000 mg"]
+
+    expect host.declare_same("masa  harina", "masa harina").status() == 200
+    _ = host.plan("rajas", 12, ["1 lb masa   harina"])
+    expect host.column("need") == ["masa harina 1360800 mg", "pig’s lard 453600 mg"]
+  })
+}

@@ -137,3 +137,47 @@ test "a trim never leaves more pieces to buy than were claimed" {
     expect host.get("/bring").text_at("relatives.1.to_buy.0.left.text") == "3 pieces"
   })
 }
+
+test "names that look alike are one line, under the first spelling" {
+  with_server(() => {
+    host = start_gathering()
+    for name in ["masa harina", "masa  harina", "masa\u{a0}harina", "masa harina\u{200b}"] {
+      _ = host.plan("pork", 12, ["1 lb {name}"])
+    }
+
+    expect host.column("need") == ["masa harina 1814400 mg"]
+
+    _ = host.plan("pork", 12, ["1 lb pig's lard"])
+    expect host.invite("Ana").promise("1 lb Pig’s lard").int_at("amount") == 453_600
+    expect host.to_buy() == ["Ana: 453600 mg pig's lard"]
+  })
+}
+
+test "accents still matter, and so does a space where there was none" {
+  with_server(() => {
+    host = start_gathering()
+    _ = host.plan("rajas", 12, ["1 g jalapeño", "2 g jalapeno", "4 g jala peno"])
+    expect host.column("need") == ["jala peno 4000 mg", "jalapeno 2000 mg", "jalapeño 1000 mg"]
+  })
+}
+
+test "a name that has nothing to see is refused" {
+  name = each("\u{200b}", "\u{ad} \u{2060}\u{a0}\u{feff}")
+  with_server(() => {
+    host = start_gathering()
+    _ = host.plan("pork", 12, ["1 lb masa"])
+    replies = [
+      host.try_plan("pork", 12, ["1 lb lard", "1 lb {name}"]),
+      host.promise("1 lb {name}"),
+      host.buy("1 lb {name}"),
+      host.buy("1 pack {name}"),
+      host.set_pack("1 lb {name}"),
+      host.convert("1 cup {name}", 100),
+      host.declare_same(name, "masa"),
+      host.declare_same("masa", name),
+    ]
+
+    expect replies.all(reply => reply.status() == 400)
+    expect host.column("need") == ["masa 453600 mg"]
+  })
+}
