@@ -181,3 +181,64 @@ test "a name that has nothing to see is refused" {
     expect host.column("need") == ["masa 453600 mg"]
   })
 }
+
+// Unicode's spaces, which are its category Zs.
+const spaces: Str = " \u{a0}\u{1680}\u{2000}\u{2001}\u{2002}\u{2003}\u{2004}\u{2005}\u{2006}\u{2007}\u{2008}\u{2009}\u{200a}\u{202f}\u{205f}\u{3000}"
+
+// Each is a part of "pig's jalapeño", and has the ways to type it.
+fn ways_to_type() -> List<List<Text>> {
+  space = spaces.char_list().map(char => "{char}")
+  padding = space + ["", "  "]
+  [
+    padding,
+    ["pig", "PIG"],
+    ["'", "\u{2018}", "\u{2019}"],
+    ["s", "S"],
+    space,
+    padding,
+    ["jalapen", "JalapeN"],
+    ["\u{303}"],
+    ["o"],
+    padding,
+  ]
+}
+
+table Unseen  | text: Str {
+  nothing     | ""
+  soft_hyphen | "\u{ad}"
+  zero_width  | "\u{200b}"
+  joiner      | "\u{2060}"
+  byte_order  | "\u{feff}"
+}
+
+// For each part, how it's typed and what comes after it.
+data Spelling { before: Unseen, parts: [(u8, Unseen); 10] }
+
+fn Spelling.text(self) -> Text {
+  var text: Text = @before.text
+  for at, ways in ways_to_type() {
+    (pick, unseen) = @parts[at]
+    text.add("{ways[Int(pick) % ways.size]}{unseen.text}")
+  }
+
+  text
+}
+
+test "every route finds an ingredient, however it's typed" (spellings: [Spelling; 8]) {
+  set_time_limit(5m)
+  typed = spellings.map(spelling => spelling.text())
+  with_server(() => {
+    host = start_gathering()
+    _ = host.plan("pork", 12, ["1 g {typed[0]}", "2 piece {typed[1]}", "4 g chile"])
+    _ = host.plan("rajas", 12, ["8 g {typed[2]}", "16 g pig's jalapeño"])
+    expect host.convert("1 piece {typed[3]}", 100).status() == 200
+    expect host.set_pack("10 g {typed[4]}").status() == 200
+    expect host.promise("3 pack {typed[5]}").status() == 201
+    expect host.buy("1 pack {typed[6]}").status() == 201
+    expect host.declare_same("chile", typed[7]).status() == 200
+
+    first = unicode.trim(typed[0])
+    expect ["need", "bought", "claimed"].flat_map(field => host.column(field))
+      == ["{first} 229000 mg", "{first} 10000 mg", "{first} 20000 mg"]
+  })
+}
