@@ -29,7 +29,8 @@ None.
 - A claim for more than is left is the newest claim, so it's trimmed at once, and the reply says what it got. If nothing is left, it's refused.
 - A trimmed claim doesn't grow back when the need does. Nobody is signed up for more without asking, so the new need is unclaimed.
 - A claim for part of a piece is rounded up too. A purchase by count has to be a whole number of pieces, as half a dozen is, or it's refused with 400, and the buyer is told to give its weight.
-- Ingredient names match whatever their case and the spaces around them. The first spelling is shown. A claim or a purchase has to name an ingredient that some recipe has had.
+- A name that was saved with nothing but ignored characters still finds its ingredient, so that its line can be bought or joined. Any other such name gets 400, and so does one with a tab or a line break.
+- A claim or a purchase has to name an ingredient that some recipe has had.
 - A purchase's `Idempotency-Key` is remembered for a day. Sending it again after that records a second purchase. The key is its sender's, so if the host and Ana both record what Ana brought, that's two purchases.
 - A purchase goes toward the buyer's own claims on that line, oldest first. Any more trims others' claims, and beyond the need it's surplus.
 - When a conversion or a synonym first puts a purchase on one line with claims that its buyer made before buying it, it goes toward those, with the oldest purchase and the oldest claim first. Only then is anything trimmed, and a claim that's met in this way isn't listed as `trimmed`. Correcting a conversion credits nothing, and neither does a purchase that an older build recorded.

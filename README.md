@@ -62,6 +62,8 @@ The admin calls `POST /gatherings` with `name` and `host`, and gets the gatherin
 
 An amount is an `ingredient`, a `quantity` with up to three decimal places, and a `unit`: `mg`, `g`, `kg`, `oz`, `lb`, `ul`, `ml`, `l`, `tsp`, `tbsp`, `fl_oz`, `cup`, `pint`, `quart`, `gallon`, `piece` or `dozen`. Replies give amounts in whole base units, which are `mg`, `ul` (microliters) and `piece`. A converted share, claim or purchase may be shown up to a milligram from its exact weight, so that they add up. Recording or voiding a purchase, and each of the host's changes to batches or ingredients, replies with the claims that it `trimmed`. An error is JSON, with an `error` and often a `code`.
 
+Ingredient names match whatever their case and the spaces around them. Any run of spaces of any kind matches one space, a curly apostrophe (U+2018, U+2019) matches a straight one, and U+00AD, U+200B, U+2060 and U+FEFF are ignored. A name with nothing else gets 400. Accents matter, and the first spelling is shown. Ingredients that an older build saved apart stay so until the host joins them: a name finds the one that differs from it only in case and the spaces around it, or else the oldest that matches.
+
 A claim or a purchase may also have the unit `pack`, with a whole `quantity`. It gets 422 if the host hasn't said what that ingredient's pack is. A claim by the pack is cut only by whole packs, so it may pass the need by part of one, which counts as claimed and not as surplus. For such a claim, `/bring` and the reply to claiming add `packs`, how many are left, and `pack`, their size, with an `amount`, a `unit` and a `text`. On the line that an ingredient's pack goes on, `/unclaimed` adds that `pack`, and the fewest `packs` that cover what's unclaimed.
 
 A claim keeps the pack that it was made with, so "a pack" could mean two sizes. A purchase in `pack` therefore gets 409 `pack_changed` while `/bring` shows its buyer one or more packs of that ingredient whose amount or unit isn't the present pack's. The buyer has to give the amount itself, such as 8.8 lb.

@@ -30,10 +30,10 @@ data Planned is Json { id: Int }
 fn plan(me: Relative, edit tx: Tx, new: NewBatch) -> Created<Planned> {
   Quota.batches.check_room(row.required(tx.one<Int>("select count(*) from {access.batches(me)}")))
 
-  recipe = new.recipe.map(stated => Entry {
-    ingredient_id: ingredients.find_or_add(edit tx, me, stated.ingredient),
-    kind: stated.unit.kind,
-    thousandths: stated.unit.thousandths(stated.quantity),
+  ids = ingredients.find_or_add_all(edit tx, me, new.recipe)
+  recipe = List.filled_by(ids.size, at => {
+    Stated { quantity, unit, .. } = new.recipe[at]
+    Entry { ingredient_id: ids[at], kind: unit.kind, thousandths: unit.thousandths(quantity) }
   })
 
   batch_id = access.add_batch(me, edit tx, new.household, new.filling, new.tamales, recipe)

@@ -332,3 +332,16 @@ test "saved names that look alike stay apart until the host joins them" {
     expect host.column("need") == ["masa harina 1360800 mg", "pig’s lard 453600 mg"]
   })
 }
+
+const older_invisible_name: Sql = """
+  insert into ingredient (gathering_id, key, name) values
+    (1, '\u{200b}', '\u{200b}'), (1, 'salt', 'salt')
+  """
+
+test "a saved name that has nothing to see can still be bought, and joined to one that has" {
+  with_older_rows(older_invisible_name, host => {
+    expect host.buy("1 g \u{200b}").status() == 201 and host.buy("1 g \u{feff}").status() == 400
+    expect host.declare_same("\u{200b}", "salt").status() == 200
+    expect host.column("bought") == ["salt 1000 mg"]
+  })
+}

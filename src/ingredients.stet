@@ -31,21 +31,50 @@ pub fn Stated.measure(self) -> Measure { @unit.measure(@quantity) }
 pub data Shopped is Json { ingredient: Name, quantity: Quantity, unit: UnitOrPack }
   where unit is not :pack or packs.is_whole(quantity), "must be a whole number of packs"
 
-// Returns the id of the ingredient's main name.
+// Returns the id of the ingredient's main name. This is tried before a name's likeness, since older
+// builds saved names that are alike as separate ingredients.
 fn look_up(edit tx: Tx, me: Relative, name: Str) -> Int? {
   tx.one<Int>("""
     select coalesce(same_as, id) from {access.ingredients(me)} where key = {unicode.name_key(name)}
     """)
 }
 
+fn likeness(name: Str) -> Text {
+  found = names.likeness(name)
+  if found.is_empty() {
+    fail error.bad_request("An ingredient's name can't be blank.")
+  }
+
+  found
+}
+
+// Returns the id of the main name for the oldest name of each likeness.
+fn oldest_by_likeness(edit tx: Tx, me: Relative) -> Map<Text, Int> {
+  var oldest = Map<Text, Int>()
+  for row in loading.names(edit tx, me).values().sorted_by(row => row.id) {
+    _ = oldest.get_or_insert(names.likeness(row.name), row.main_id)
+  }
+
+  oldest
+}
+
 pub fn find(edit tx: Tx, me: Relative, name: Str) -> Int {
-  look_up(edit tx, me, name)
+  if look_up(edit tx, me, name) is some(id) { return id }
+  wanted = likeness(name)
+  oldest_by_likeness(edit tx, me).get(wanted)
     else fail error.new(422, "No recipe has that ingredient.", code: "unknown_ingredient")
 }
 
-pub fn find_or_add(edit tx: Tx, me: Relative, name: Str) -> Int {
-  look_up(edit tx, me, name)
-    else access.add_ingredient(me, edit tx, unicode.name_key(name), unicode.trim(name))
+// Returns the id of each entry's ingredient. It takes a whole recipe so as to read the names once.
+pub fn find_or_add_all(edit tx: Tx, me: Relative, recipe: [Stated]) -> List<Int> {
+  var oldest = oldest_by_likeness(edit tx, me)
+  recipe.map(stated => {
+    name = stated.ingredient
+    look_up(edit tx, me, name) else oldest.get_or_insert_by(
+      likeness(name),
+      () => access.add_ingredient(me, edit tx, unicode.name_key(name), unicode.trim(name)),
+    )
+  })
 }
 
 // Returns the ingredient's pack as it is now.
