@@ -162,10 +162,10 @@ const older_crumbs: Sql = """
       (1, 1, 3, 'weight', 666668, 'weight', 666668, false)
   """
 
-// That release had the first 20 migrations, and the server runs the rest as it starts. The scene is
-// given the host.
-fn with_older_rows(rows: Sql, scene: fn(Person)) {
-  test_db.run(main.main, Migrations.steps[..20], inserts: [older_family, rows], () => {
+// That release had only the first migrations, and the server runs the rest as it starts. The scene
+// is given the host.
+fn with_older_rows(rows: Sql, migrations: Size = 20, scene: fn(Person)) {
+  test_db.run(main.main, Migrations.steps[..migrations], inserts: [older_family, rows], () => {
     token = scenes.admin().post("/gatherings/1/host-token", "").text_at("token")
     scene(Person { id: 1, client: scenes.with_token("Abuela", token), gathering: "/gatherings/1" })
   })
@@ -343,5 +343,31 @@ test "a saved name that has nothing to see can still be bought, and joined to on
     expect host.buy("1 g \u{200b}").status() == 201 and host.buy("1 g \u{feff}").status() == 400
     expect host.declare_same("\u{200b}", "salt").status() == 200
     expect host.column("bought") == ["salt 1000 mg"]
+  })
+}
+
+// Two batches of 36 each take 1 kg of masa, and were resized to 12 and 24. An older build needed
+// 1,000,001 mg, so it let Ana and Beto each claim a pack of 1 kg.
+const older_thirds: Sql = """
+  insert into relative (gathering_id, name, role, token_hash)
+    values (1, 'Ana', 'relative', 'a'), (1, 'Beto', 'relative', 'b');
+  insert into ingredient (gathering_id, key, name, pack_kind, pack_amount)
+    values (1, 'masa', 'masa', 'weight', 1000000);
+  insert into batch (gathering_id, household, filling, status, tamales, recipe_tamales)
+    values (1, 'García', 'pork', 'live', 12, 36), (1, 'García', 'pork', 'live', 24, 36);
+  insert into recipe_entry (gathering_id, batch_id, ingredient_id, kind, thousandths)
+    select 1, id, 1, 'weight', 1000000000 from batch;
+  insert into promise (gathering_id, relative_id, ingredient_id,
+      asked_kind, asked_amount, pack_amount, kind, amount, is_trimmed)
+    select 1, maker, 1, 'weight', 1000000, 1000000, 'weight', 1000000, false
+    from generate_series(2, 3) maker
+  """
+
+test "the pack that an older build granted for a milligram is trimmed" {
+  with_older_rows(older_thirds, migrations: 41, host => {
+    expect host.column("need") == ["masa 1000000 mg"]
+    expect host.to_buy() == ["Ana: 1 x 1000000 = 1000000 mg masa", "Beto: 0 x 1000000 = 0 mg masa"]
+    expect [1, 2].map(at => host.get("/bring").json_at("relatives.{at}.to_buy.0.is_trimmed"))
+      == ["false", "true"]
   })
 }
