@@ -83,6 +83,7 @@ fn plan(edit model: Model, planner: Person, size: Int, recipe: [Some]) {
     id: planner.plan("pork", size, words.map(text => text[..])),
     size,
     recipe_size: size,
+    unscaled_size: size,
     recipe: recipe.map(entry => entry.thousandths()),
   })
 }
@@ -425,6 +426,35 @@ test "the server agrees with the model as relatives are removed" {
       :promise(2, some_of(:five, :dozen, :onion)),
       :remove(1),
       :cancel(1),
+    ],
+    each(Shoppers.all).members,
+  )
+}
+
+// Grams and teaspoons don't divide by three, and nor does an ounce by four.
+test "the server agrees with the model as scaled batches share their fractions" {
+  set_time_limit(5m)
+  compare_with_model(
+    [
+      :plan(3, some_of(:one, :g, :onion)),
+      :plan(6, some_of(:one, :g, :onion)),
+      :plan(3, some_of(:one, :tsp, :onion)),
+      :plan(3, some_of(:two, :tsp, :cebolla)),
+      :plan(4, some_of(:one, :oz, :onion)),
+      :resize(3, 1),
+      :resize(4, 1),
+      :resize(5, 2),
+      :resize(6, 2),
+      :resize(7, 1),
+      :resize(2, 1),
+      :declare_same(:cebolla, :onion),
+      :convert(some_of(:third, :tsp, :onion), :five, :g),
+      :combine(7, 0, none),
+      :combine(5, 3, 4),
+      :cancel(7),
+      :cancel(1),
+      :buy(0, some_of(:five, :cup, :onion)),
+      :resize(2, 5),
     ],
     each(Shoppers.all).members,
   )

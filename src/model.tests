@@ -11,11 +11,40 @@ pub table Way | base_unit: Str {
 
 pub data Stuff { word: Word, way: Way, amount: Int }
 
-// The recipe's amounts are in thousandths.
-pub data Pot { id: Int, is_live: Bool = true, size: Int, recipe_size: Int, recipe: List<Stuff> }
+// The recipe's amounts are in thousandths, and make `recipe_size`. At `unscaled_size`, if it has
+// one, it takes just what people wrote.
+pub data Pot {
+  id: Int,
+  is_live: Bool = true,
+  size: Int,
+  recipe_size: Int,
+  unscaled_size: Int?,
+  recipe: List<Stuff>,
+}
+
+fn Pot.is_unscaled(self) -> Bool { @unscaled_size == some(@size) }
+
+// Returns what an entry takes, in thousandths of a base unit.
+fn Pot.takes(self, stuff: Stuff) -> Sliced {
+  if stuff.way is not :counted and not @is_unscaled() {
+    return Sliced { slices: stuff.amount * @size, per_unit: @recipe_size }
+  }
+
+  whole = least(n => n * 1000 * @recipe_size >= stuff.amount * @size)
+  Sliced { slices: whole * 1000, per_unit: 1 }
+}
 
 // So many of a base unit's `per_unit` equal slices.
 pub data Sliced { slices: i128, per_unit: i128 }
+
+fn Sliced.plus(self, other: Sliced) -> Sliced {
+  var per_unit = @per_unit
+  if per_unit % other.per_unit != 0 { per_unit *= other.per_unit }
+  Sliced {
+    slices: @slices * (per_unit / @per_unit) + other.slices * (per_unit / other.per_unit),
+    per_unit,
+  }
+}
 
 // `left` is what its maker is shown. If that's rounded, `exactly` has what it really is.
 pub data Pledge {
@@ -120,17 +149,45 @@ pub fn Model.is_near(self, shown: Int, slices: i128, line: Stuff) -> Bool {
   (@per_unit(line) * shown - slices).abs() < @per_unit(line)
 }
 
-// Returns what each of a pot's entries adds to a line.
+// Returns what each of a pot's entries adds to a line, before their total is rounded.
 pub fn Model.shares(self, pot: Pot, line: Stuff) -> List<i128> {
   pot.recipe.filter(stuff => pot.is_live and @is_on(stuff, line)).map(stuff => {
-    @exact(Stuff {
+    taken = pot.takes(stuff)
+    @reslice(Sliced { ..taken, per_unit: taken.per_unit * 1000 }, @exact(Stuff {
       ..stuff,
-      amount: least(n => n * 1000 * pot.recipe_size >= stuff.amount * pot.size),
-    })
+      amount: 1,
+    }))
   })
 }
 
-pub fn Model.need(self, line: Stuff) -> i128 { @pots.sum(pot => @shares(pot, line).sum()) }
+// Returns how far a pot's shares may be from those. Volumes are rounded before they're converted,
+// and then again as they're shown.
+pub fn Model.leeway(self, pot: Pot, line: Stuff) -> i128 {
+  is_rounded_twice = line.way is :weighed
+    and not pot.is_unscaled()
+    and pot.recipe.any(stuff => stuff.way is :poured and @is_on(stuff, line))
+  microliter = Stuff { ..line, way: :poured, amount: 1 }
+  @per_unit(line) + if is_rounded_twice { @exact(microliter) } else { 0 }
+}
+
+// Each kind of unit is added up exactly, and rounded up once, overlooking less than a thousandth.
+pub fn Model.need_of(self, pots: [Pot], line: Stuff) -> i128 {
+  Way.all.sum(way => {
+    var total = Sliced { slices: 0, per_unit: 1 }
+    for pot in pots {
+      for stuff in pot.recipe {
+        if pot.is_live and stuff.way == way and @is_on(stuff, line) {
+          total = total.plus(pot.takes(stuff))
+        }
+      }
+    }
+
+    amount = least(n => total.per_unit * (n * 1000 + 1) > total.slices)
+    @exact(Stuff { word: line.word, way, amount })
+  })
+}
+
+pub fn Model.need(self, line: Stuff) -> i128 { @need_of(@pots, line) }
 pub fn Model.standing(self) -> List<Receipt> { @receipts.filter(each => each.voided_by is none) }
 
 pub fn Model.bought(self, line: Stuff) -> i128 {
@@ -296,7 +353,15 @@ pub fn Model.combine(edit self, kept: Int, other: Int) {
   for stuff in recipe { common = common.gcd(stuff.amount) }
   for edit stuff in recipe { stuff.amount /= common }
 
-  @pots[kept] = Pot { id: @pots[kept].id, size, recipe_size: size * slices / common, recipe }
+  is_unscaled = @pots[kept].is_unscaled() and @pots[other].is_unscaled()
+  @pots[kept] = Pot {
+    id: @pots[kept].id,
+    size,
+    recipe_size: size * slices / common,
+    unscaled_size: if is_unscaled { size } else { none },
+    recipe,
+  }
+
   @pots[other].is_live = false
 }
 

@@ -109,10 +109,14 @@ fn expect_same_list(model: Model, reply: Reply) {
 // Nothing says what order one batch's shares come in.
 fn expect_shares(model: Model, line: Stuff, listed: Listed) {
   shares = listed.shares.sorted_by(share => (share.batch_id, share.amount))
-  exact = model.pots.flat_map(pot => model.shares(pot, line).sorted().map(each => (pot.id, each)))
+  exact = model.pots.flat_map(
+    pot => model.shares(pot, line).sorted().map(each => (pot.id, each, model.leeway(pot, line)))
+  )
   expect shares.map(share => share.batch_id) == exact.map(each => each.0)
   expect shares.sum(share => share.amount) == listed.need
-  for at, share in shares { expect model.is_near(share.amount, exact[at].1, line) }
+  for at, (_, slices, leeway) in exact {
+    expect (model.per_unit(line) * shares[at].amount - slices).abs() < leeway
+  }
 }
 
 // `exact` has the id, the owner and the amount of each part. One that's left out counts as nothing.
@@ -221,10 +225,11 @@ fn taker(model: Model, pot: Pot, line: Stuff) -> Taker {
     return Taker { batch_id: pot.id, extra_tamales: none, needs_conversion: true }
   }
 
-  (others, bought) = (model.need(line) - shares.sum(), model.shown(model.bought(line), line))
+  (others, bought) =
+    (model.pots.filter(each => each.id != pot.id), model.shown(model.bought(line), line))
   too_many = least(
     size => size > 100_000
-      or model.shown(others + model.shares(Pot { ..pot, size }, line).sum(), line) > bought
+      or model.shown(model.need_of(others + [Pot { ..pot, size }], line), line) > bought
   )
   Taker { batch_id: pot.id, extra_tamales: too_many - 1 - pot.size, needs_conversion: false }
 }

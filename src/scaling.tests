@@ -59,3 +59,42 @@ test "pieces, and a batch that isn't scaled, are still rounded up in each entry"
     expect host.column("need") == ["leek 2 piece", "onion 2 piece", "salt 14176 mg"]
   })
 }
+
+type Size60 = Int where 1 <= it <= 60
+type Little = Int where 1 <= it <= 100_000
+type Sizes = List<Size60> where 1 <= it.size <= 4
+
+// Several batches are resized from one recipe, and one more makes up a whole number of it.
+data Shared { recipe_tamales: Size60, amount: Little, sizes: Sizes }
+type Menu = List<Shared> where 1 <= it.size <= 3
+type Merges = List<(u8, u8)> where it.size <= 4
+
+test "batches that make whole recipes need just those, however they're sized and combined" (
+  menu: Menu,
+  merges: Merges,
+) {
+  set_time_limit(5m)
+  with_server(() => {
+    host = start_gathering()
+    var ids = List<Int>(), exact = 0
+    for Shared { recipe_tamales, amount, sizes } in menu {
+      rest = recipe_tamales - sizes.sum() % recipe_tamales
+      recipe = ["{amount} mg masa", "{amount} ul broth"]
+      all_sizes = sizes.map(size => Int(size)) + [rest]
+      ids += host.plan_resized(recipe_tamales, recipe.map(text => text[..]), all_sizes)
+      exact += all_sizes.sum() / recipe_tamales * amount
+    }
+
+    needs: List<Text> = ["broth {exact} ul", "masa {exact} mg"]
+    expect host.column("need") == needs
+    for (kept, other) in merges {
+      if ids.size == 1 { break }
+      taken_in = ids.remove(Int(other) % ids.size)
+      expect host.combine(ids[Int(kept) % ids.size], taken_in).status() == 200
+      expect host.column("need") == needs
+    }
+
+    for amount in ["{exact} ul broth", "{exact} mg masa"] { _ = host.buy(amount) }
+    for path in ["/unclaimed", "/surplus"] { expect host.get(path).json_at("lines") == "[]" }
+  })
+}
