@@ -8,6 +8,7 @@ import ./conversions {
 import ./credits { Credit }
 import ./grains { Fraction, Grains, UnitSize }
 import ./lines { Line }
+import ./needs { Need }
 import ./packs { Pack, PackSize }
 import ./recipes { Use }
 import ./tallies { ExactPart, ExactShare, Tally }
@@ -93,19 +94,41 @@ pub fn Ingredient.has_other_packs(self, relative_id: Int, pack: Pack) -> Bool {
   })
 }
 
-spec fn exact_share(known: Conversions, use: Use, kind: Kind) -> Int {
+// What a live batch's entry would add to a line if it were rounded up by itself.
+spec fn largest_share(known: Conversions, use: Use, kind: Kind) -> Int {
   if use.status is not :live { return 0 }
   exact_on_line(known, use.kind, recipes.exact_amount(use, use.tamales), kind)
 }
 
-// The tally has a share for each entry of a live batch that belongs on it, and they add up to the
-// need.
-spec fn has_shares(tally: Tally, known: Conversions, uses: [Use]) -> Bool {
-  tallies.needed(tally.shares) == uses.sum(use => exact_share(known, use, tally.kind))
-    and tally.shares.map(share => (share.batch_id, share.grains.value()))
-      == uses
-        .filter(use => use.status is :live and goes_on(known, use.kind, tally.kind))
-        .map(use => (use.batch_id, exact_share(known, use, tally.kind)))
+spec fn taken(uses: [Use], kind: Kind) -> Int {
+  uses.sum(use => {
+    if use.status is :live and use.kind == kind { needs.exact_slivers(use, use.tamales) } else { 0 }
+  })
+}
+
+spec fn are_shares_of(shares: [ExactShare], known: Conversions, uses: [Use]) -> Bool {
+  shares.size == uses.size and every at in 0..uses.size {
+    size = conversions.exact_size(known, uses[at].kind)
+    shares[at].batch_id == uses[at].batch_id
+      and needs.is_share(uses[at], uses[at].tamales, shares[at].grains.value(), size)
+  }
+}
+
+// There's a share for each entry of a live batch that belongs on the line. They add up to the need,
+// in which each kind of unit is rounded just once.
+spec fn has_shares(shares: [ExactShare], known: Conversions, uses: [Use], kind: Kind) -> Bool {
+  tallies.needed(shares) == needs.exact_need(
+    known,
+    taken(uses, :weight),
+    taken(uses, :volume),
+    taken(uses, :count),
+    kind,
+  )
+    and are_shares_of(
+      shares,
+      known,
+      uses.filter(use => use.status is :live and goes_on(known, use.kind, kind)),
+    )
 }
 
 spec fn listed(parts: [ExactPart]) -> [(Int, Int, Int)] {
@@ -152,7 +175,7 @@ spec fn has_purchases(tally: Tally, known: Conversions, purchases: [Purchase]) -
 
 spec fn is_tally_of(ingredient: Ingredient, tally: Tally) -> Bool {
   tally.unit_size == conversions.exact_size(ingredient.conversions, :weight)
-    and has_shares(tally, ingredient.conversions, ingredient.uses)
+    and has_shares(tally.shares, ingredient.conversions, ingredient.uses, tally.kind)
     and has_promises(tally, ingredient.conversions, ingredient.promises)
     and has_packs(tally, ingredient.conversions, ingredient.promises)
     and has_purchases(tally, ingredient.conversions, ingredient.purchases)
@@ -163,11 +186,29 @@ spec fn has_too_much(ingredient: Ingredient, kind: Kind) -> Bool {
   ingredient.uses.any(
     use => use.status is :live and recipes.exact_amount(use, use.tamales) > units.max_amount
   )
-    or ingredient.uses.any(use => is_too_large(known, exact_share(known, use, kind)))
+    or ingredient.uses.any(use => is_too_large(known, largest_share(known, use, kind)))
     or ingredient.promises.any(
       each => is_too_large(known, exact_on_line(known, each.left.kind, each.left.amount, kind))
     )
     or ingredient.purchases.any(each => is_too_large(known, exact_bought(known, each, kind)))
+}
+
+fn Ingredient.shares(self, kind: Kind) -> List<ExactShare> {
+  claim if succeeds { has_shares(result, @conversions, @uses, kind) }
+  claim if fails { has_too_much(self, kind) }
+
+  var shares = List<ExactShare>(), need = Need {}
+  for use in @uses {
+    if use.status is not :live or @conversions.line_kind(use.kind) != kind { continue }
+
+    // The limit is on the entry, since its share may round the other way when another batch
+    // changes.
+    _ = @conversions.convert(use.kind, use.measure().amount)
+    exact = grains.of(need.add(use, use.tamales), @conversions.size(use.kind))
+    shares.push(ExactShare { batch_id: use.batch_id, grains: exact })
+  }
+
+  shares
 }
 
 pub fn Ingredient.tally(self, kind: Kind) -> Tally {
@@ -175,7 +216,7 @@ pub fn Ingredient.tally(self, kind: Kind) -> Tally {
     result.kind == kind and result.unit_size == @conversions.size(:weight)
   }
 
-  claim if succeeds { has_shares(result, @conversions, @uses) }
+  claim if succeeds { has_shares(result.shares, @conversions, @uses, kind) }
   claim if succeeds { has_promises(result, @conversions, @promises) }
   claim if succeeds { has_packs(result, @conversions, @promises) }
   claim if succeeds { has_purchases(result, @conversions, @purchases) }
@@ -183,13 +224,7 @@ pub fn Ingredient.tally(self, kind: Kind) -> Tally {
   // It refuses only an amount that's past the limit.
   claim if fails { has_too_much(self, kind) }
 
-  var tally = Tally { kind, unit_size: @conversions.size(:weight) }
-  for use in @uses {
-    if use.status is not :live or @conversions.line_kind(use.kind) != kind { continue }
-    exact = @conversions.convert(use.kind, use.measure().amount)
-    tally.shares.push(ExactShare { batch_id: use.batch_id, grains: exact })
-  }
-
+  var tally = Tally { kind, unit_size: @conversions.size(:weight), shares: @shares(kind) }
   for promise in @promises {
     left = promise.left
     if @conversions.line_kind(left.kind) != kind { continue }

@@ -1,6 +1,7 @@
 // Which batches could use what was bought beyond the need.
 import ./conversions { Conversions, exact_on_line }
 import ./grains { Grains }
+import ./needs { Need }
 import ./recipes { Tamales, Use, max_tamales }
 import ./shopping { Ingredient }
 import ./tallies { Tally }
@@ -16,23 +17,38 @@ pub fn takers(ingredient: Ingredient, tally: Tally) -> List<Taker> {
 
   // The need can grow to what's shown as bought, before anything is shown as short.
   bought = grains.of(grains.round_up(tally.bought(), tally.unit_size), tally.unit_size)
-  surplus = grains.excess(bought, tally.need())
   live = ingredient.uses.filter(use => use.status is :live)
+  everyone = need_of(live)
 
   live.group_by(use => use.batch_id).map((batch_id, uses) => {
     if not uses.any(use => known.line_kind(use.kind) == tally.kind) {
       return Taker { batch_id, extra_tamales: none }
     }
 
-    size = uses[0].tamales
-    now = taken(known, uses, tally.kind, size) else panic("the line was worked out at this size")
-    largest = largest_size(known, uses, tally.kind, size, now.add(surplus))
+    (size, others) = (uses[0].tamales, everyone.without(need_of(uses)))
+    largest = largest_size(known, others, uses, tally.kind, size, bought)
     Taker { batch_id, extra_tamales: largest - size }
   })
 }
 
-spec fn exact_taken(known: Conversions, uses: [Use], kind: Kind, tamales: Int) -> Int {
-  uses.sum(use => exact_on_line(known, use.kind, recipes.exact_amount(use, tamales), kind))
+fn need_of(uses: [Use]) -> Need {
+  var need = Need {}
+  for use in uses { _ = need.add(use, use.tamales) }
+  need
+}
+
+spec fn taken(uses: [Use], kind: Kind, tamales: Int) -> Int {
+  uses.sum(use => if use.kind == kind { needs.exact_slivers(use, tamales) } else { 0 })
+}
+
+spec fn exact_need(known: Conversions, others: Need, uses: [Use], kind: Kind, tamales: Int) -> Int {
+  needs.exact_need(
+    known,
+    others.weight + taken(uses, :weight, tamales),
+    others.volume + taken(uses, :volume, tamales),
+    others.count + taken(uses, :count, tamales),
+    kind,
+  )
 }
 
 spec fn is_too_large(known: Conversions, uses: [Use], kind: Kind, tamales: Int) -> Bool {
@@ -43,40 +59,45 @@ spec fn is_too_large(known: Conversions, uses: [Use], kind: Kind, tamales: Int) 
   }
 }
 
-// Returns what one batch would take from a line at some size, or none if that's too large.
-fn taken(known: Conversions, uses: [Use], kind: Kind, tamales: Tamales) -> Grains? {
-  claim if result is some(total) { total.value() == exact_taken(known, uses, kind, tamales) }
-  claim if result is none { is_too_large(known, uses, kind, tamales) }
-
-  var total: Grains = grains.zero()
-  for use in uses {
-    if known.line_kind(use.kind) != kind { continue }
-    total = total.add(try known.try_convert(use.kind, try use.amount_for(tamales)))
+// Returns what a line would need if one batch had some size, or none if that's too large.
+fn need_at(known: Conversions, others: Need, uses: [Use], kind: Kind, tamales: Tamales) -> Grains? {
+  claim if result is some(total) {
+    total.value() == exact_need(known, others, uses, kind, tamales)
   }
 
-  total
+  claim if result is none { is_too_large(known, uses, kind, tamales) }
+
+  var need = copy others
+  for use in uses {
+    if known.line_kind(use.kind) != kind { continue }
+    _ = try known.try_convert(use.kind, try use.amount_for(tamales))
+    _ = need.add(use, tamales)
+  }
+
+  need.on_line(known, kind)
 }
 
-// Each entry is rounded up by itself, so there's no formula for this, and it's a binary search.
+// With the rounding there's no formula for this, so it's a binary search.
 fn largest_size(
   known: Conversions,
+  others: Need,
   uses: [Use],
   kind: Kind,
   size: Tamales,
   available: Grains,
 ) -> Tamales {
   claim result >= size
-  claim result == size or exact_taken(known, uses, kind, result) <= available.value()
+  claim result == size or exact_need(known, others, uses, kind, result) <= available.value()
 
   // One more tamal would take more than there is, or pass a limit.
   claim result == max_tamales
-    or exact_taken(known, uses, kind, result + 1) > available.value()
+    or exact_need(known, others, uses, kind, result + 1) > available.value()
     or is_too_large(known, uses, kind, result + 1)
 
   var fits: Tamales = size, too_many = max_tamales + 1
   while too_many - fits > 1 {
     middle = (fits + too_many) / 2
-    if taken(known, uses, kind, middle) is some(total) and total.compare(available) <= 0 {
+    if need_at(known, others, uses, kind, middle) is some(total) and total.compare(available) <= 0 {
       fits = middle
     } else {
       too_many = middle
