@@ -23,6 +23,7 @@ None.
 - A weight that isn't whole milligrams is rounded up as it's entered. A quarter of an ounce is 7,087.5 mg, so buying an ounce as four quarters leaves 2 mg spare.
 - Pieces are rounded up in each recipe entry, so half an onion in each of two batches is two onions, and one once they're combined. So is every entry of a batch that's at the size its recipe was written for.
 - An ingredient's other weights are scaled, added up exactly and rounded up once, and so are its other volumes, before they're converted. Less than a thousandth of a base unit is overlooked, even if that's all there is. Each share is its entry rounded up or down, so that they add up, and may be a base unit less than `/batches` shows.
+- A combined batch is at the size that its recipe was written for only if both of its batches were, and it makes as many as they did. So combining doesn't round up what was being added exactly. One that an older build combined goes by the size that its recipe was saved for.
 - Pieces, or a volume, come to the same weight however they're split among batches, claims and purchases. Only a line's totals are rounded up to a whole milligram: its need, what's bought, and what's bought or claimed. Its shares, purchases and claims are shown so that they add up to those, and each is within a milligram of its exact weight.
 - A claim may run up to the need that's shown, so claiming or buying just what's shown as unclaimed trims nobody. One that runs past that is trimmed to the exact need, unless it's by the pack.
 - Combining adds like entries exactly, and keeps the fraction, so three thirds of an onion are one onion at any later size. It's kept by writing the recipe for a multiple of the batch. If that would pass 10^8 tamales or the largest amount, as after combining many batches that were resized to odd sizes, the recipe is written for as many as fit, and rounded up to a thousandth of a base unit there.

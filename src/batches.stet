@@ -50,7 +50,10 @@ data Batch is Row {
   status: Status,
   tamales: Tamales,
   recipe_tamales: RecipeTamales,
+  is_recipe_scaled: Bool,
 }
+
+fn Batch.is_scaled(self) -> Bool { @is_recipe_scaled or @tamales != @recipe_tamales }
 
 data EntryView is Json { ingredient: Text, amount: Int, unit: Unit }
 
@@ -75,7 +78,8 @@ fn list(me: Relative, edit tx: Tx) -> Menu {
 
   known = loading.names(edit tx, me)
   for use in tx.all<Use>("""
-    select batch_id, status, tamales, recipe_tamales, ingredient_id, kind, thousandths
+    select batch_id, status, tamales, recipe_tamales, is_recipe_scaled,
+      ingredient_id, kind, thousandths
     from {access.recipe_entries(me)} join {access.batches(me)} on batch.id = batch_id
     order by recipe_entry.id
     """) {
@@ -149,6 +153,7 @@ fn combine(host: Host, edit tx: Tx, id: Int, wanted: Combining) -> Repaired {
   tx.must_change("""
     update {batches}
     set recipe_tamales = {both.recipe_tamales}, tamales = {both.tamales},
+      is_recipe_scaled = {kept.is_scaled() or other.is_scaled()},
       filling = coalesce({wanted.filling}, filling)
     where id = {id}
     """)

@@ -288,6 +288,12 @@ pub Migrations is db.Schema {
       "promise",
       "not exists (select 1 from relative where id = new.relative_id and is_removed)",
     ),
+
+    // An older build would round each scaled entry by itself, so it must not start.
+    db.step(
+      "add_scaled_recipes",
+      "alter table batch add column is_recipe_scaled boolean not null default false",
+    ).block_rollback(),
   ]
 }
 

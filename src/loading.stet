@@ -34,7 +34,8 @@ fn load(edit tx: Tx, me: Relative, only: Int?) -> Map<Int, Ingredient> {
       select * from {access.conversions(me)} where ingredient_id = any({ids})
       """),
     uses: tx.all<Use>("""
-      select batch_id, status, tamales, recipe_tamales, ingredient_id, kind, thousandths
+      select batch_id, status, tamales, recipe_tamales, is_recipe_scaled,
+        ingredient_id, kind, thousandths
       from {access.recipe_entries(me)} join {access.batches(me)} on batch.id = batch_id
       where ingredient_id = any({ids}) order by batch_id, recipe_entry.id
       """),

@@ -16,7 +16,7 @@ type Slivers = i128 where it >= 0
 fn divide_up(number: i128, by: i128) -> i128 { (number + by - 1) / by }
 
 pub spec fn exact_slivers(use: Use, tamales: Int) -> Int {
-  if use.kind is :count or tamales == use.recipe_tamales {
+  if use.kind is :count or (tamales == use.recipe_tamales and not use.is_recipe_scaled) {
     recipes.exact_amount(use, tamales) * per_unit
   } else {
     (use.thousandths * tamales * per_thousandth).ceil_div(use.recipe_tamales)
@@ -29,7 +29,7 @@ fn slivers(use: Use, tamales: Tamales) -> Slivers {
   claim result == exact_slivers(use, tamales)
 
   scaled = i128(use.thousandths) * i128(tamales)
-  if use.kind is :count or tamales == use.recipe_tamales {
+  if use.kind is :count or (tamales == use.recipe_tamales and not use.is_recipe_scaled) {
     divide_up(scaled, use.recipe_tamales * 1_000) * per_unit
   } else {
     divide_up(scaled * per_thousandth, use.recipe_tamales)

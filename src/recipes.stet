@@ -17,11 +17,13 @@ pub Status is Json
 pub Status is Row
 
 // One entry of a recipe, with its batch. `thousandths` is what it takes to make `recipe_tamales`.
+// A recipe is itself scaled if it was combined from a batch that was.
 pub data Use is Row {
   batch_id: Int,
   status: Status,
   tamales: Tamales,
   recipe_tamales: RecipeTamales,
+  is_recipe_scaled: Bool,
   ingredient_id: Int,
   kind: Kind,
   thousandths: Thousandths,

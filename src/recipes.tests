@@ -5,6 +5,7 @@ pub fn use(batch_id: Int, kind: Kind, thousandths: Thousandths) -> Use {
     status: :live,
     tamales: 12,
     recipe_tamales: 12,
+    is_recipe_scaled: false,
     ingredient_id: 1,
     kind,
     thousandths,

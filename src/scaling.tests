@@ -60,6 +60,45 @@ test "pieces, and a batch that isn't scaled, are still rounded up in each entry"
   })
 }
 
+test "a scaled batch that's been combined still shares its fraction" {
+  with_server(() => {
+    host = start_gathering()
+    ids = host.plan_resized(24, ["1 oz salt"], [6, 18])
+    for _ in 0..2 {
+      _ = host.combine(ids[0], host.plan("sweet", 12, ["1 kg masa"]))
+      expect host.column("need")[1] == "salt 28350 mg"
+    }
+  })
+}
+
+test "batches that aren't scaled are rounded up as before once they're combined" {
+  with_server(() => {
+    host = start_gathering()
+    for _ in 0..2 {
+      _ = host.combine(host.plan("pork", 12, ["0.25 oz salt"]), host.plan("sweet", 6, ["1 g masa"]))
+    }
+
+    expect host.column("need") == ["masa 2000 mg", "salt 14176 mg"]
+  })
+}
+
+test "what a long chain of combines has to round doesn't add a milligram" {
+  with_server(() => {
+    host = start_gathering()
+    pairs = [97, 89, 83, 79].map(size => host.plan_resized(size, ["1 kg masa"], [20, size - 20]))
+    for pair in pairs[1..] { _ = host.combine(pairs[0][0], pair[0]) }
+    expect host.column("need") == ["masa 4000000 mg"]
+  })
+}
+
+test "a thousandth of a base unit isn't overlooked" {
+  with_server(() => {
+    host = start_gathering()
+    _ = host.plan_resized(3, ["5.001 mg salt"], [1, 2])
+    expect host.column("need") == ["salt 6 mg"]
+  })
+}
+
 type Size60 = Int where 1 <= it <= 60
 type Little = Int where 1 <= it <= 100_000
 type Sizes = List<Size60> where 1 <= it.size <= 4
