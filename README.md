@@ -29,7 +29,7 @@ It listens on 127.0.0.1:8080, unless `HOST` and `PORT` say otherwise. `HOSTS` li
     api $ANA /1/unclaimed   # Nobody has claimed 2 onions.
     api $ANA /1/surplus     # The spare 8 oz of lard would make 24 more pork tamales.
 
-To upgrade from a build that can't remove relatives, stop it first. It would still list those who've been removed, so it can't start again afterward. If it couldn't void purchases either, the migrations trim any milligrams that its rounding let relatives claim beyond the need.
+To upgrade from a build that rounds each scaled recipe entry by itself, stop it first. It can't start again afterward. The migrations trim whatever its rounding let relatives claim beyond the need, newest first.
 
 ## Routes
 

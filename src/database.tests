@@ -371,3 +371,28 @@ test "the pack that an older build granted for a milligram is trimmed" {
       == ["false", "true"]
   })
 }
+
+test "the database adds up scaled weights under all of an ingredient's names" {
+  with_server(() => {
+    host = start_gathering()
+    _ = host.resize(host.plan("pork", 36, ["1 kg masa", "0.25 oz salt"]), 12)
+    _ = host.resize(host.plan("pork", 36, ["1 kg harina"]), 24)
+    _ = host.plan("pork", 12, ["0.25 oz salt", "0.25 oz salt"])
+    _ = host.declare_same("harina", "masa")
+
+    for (ingredient_id, need) in [(1, 1_000_000), (2, 2_363 + 7_088 * 2)] {
+      expect_refused(add_promise(ingredient_id, "weight", need + 1))
+      send(add_promise(ingredient_id, "weight", need))
+    }
+  })
+}
+
+// Changes a need behind the server's back, and leaves the trimming to the migration.
+pub fn resize_and_migrate(batch_id: Int, tamales: Int) {
+  with db.Pool = db.new_pool(), db.Db = test_db.of_scene() {
+    db.transaction(tx => {
+      tx.execute("update batch set tamales = {tamales} where id = {batch_id} and status = 'live'")
+      tx.execute("{trim_to_the_scaled_need}")
+    })
+  }
+}

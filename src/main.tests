@@ -48,6 +48,7 @@ type Action =
   | plan(Few, Some)
   | cancel(Pick)
   | resize(Pick, Few)
+  | resize_and_migrate(Pick, Few)
   | combine(Pick, Pick, Few?)
   | promise(Member, Some)
   | promise_packs(Member, Few, Word)
@@ -156,6 +157,12 @@ fn act(edit model: Model, edit family: List<Person>, action: Action) {
       expect_status(reply, pot.is_live)
       pot.size = size
       expect_trims(edit model, reply)
+    }
+    :resize_and_migrate(pick, size) => {
+      edit pot = model.pots[pick % model.pots.size]
+      database.resize_and_migrate(pot.id, size)
+      pot.size = size
+      _ = model.trim()
     }
     :combine(first, second, size) => {
       (kept, other) = (first % model.pots.size, second % model.pots.size)
@@ -455,6 +462,27 @@ test "the server agrees with the model as scaled batches share their fractions" 
       :cancel(1),
       :buy(0, some_of(:five, :cup, :onion)),
       :resize(2, 5),
+    ],
+    each(Shoppers.all).members,
+  )
+}
+
+test "the migration to scaled needs trims claims just as the model does" {
+  set_time_limit(5m)
+  compare_with_model(
+    [
+      :resize_and_migrate(2, 4),
+      :buy(0, some_of(:one, :g, :lard)),
+      :void(0, 0),
+      :convert(some_of(:three, :piece, :onion), :five, :oz),
+      :convert(some_of(:third, :cup, :onion), :two, :oz),
+      :declare_same(:cebolla, :onion),
+      :buy(1, some_of(:one, :piece, :onion)),
+      :promise(0, some_of(:five, :cup, :onion)),
+      :resize_and_migrate(2, 1),
+      :resize_and_migrate(1, 1),
+      :resize_and_migrate(0, 2),
+      :resize_and_migrate(0, 1),
     ],
     each(Shoppers.all).members,
   )
