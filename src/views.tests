@@ -78,3 +78,23 @@ test "a surplus lists the live batches that could use it" {
     expect reply.json_at("lines.0.could_use.1.needs_conversion") == "true"
   })
 }
+
+test "spare onion by weight offers no tamales that would take whole onions too" {
+  with_server(() => {
+    host = start_gathering()
+    _ = host.plan("pork", 12, ["100 g onion", "3 piece onion"])
+    _ = host.plan("rajas", 12, ["100 g onion"])
+    _ = host.invite("Ana").buy("1 kg onion")
+
+    before = host.get("/surplus")
+    expect before.int_at("lines.0.surplus.amount") == 800_000
+    expect before.json_at("lines.0.could_use.0")
+      == `{"batch_id":1,"household":"Abuela's","filling":"pork","needs_conversion":true}`
+    expect before.int_at("lines.0.could_use.1.extra_tamales") == 96
+
+    _ = host.convert("1 piece onion", 100)
+    after = host.get("/surplus")
+    expect after.int_at("lines.0.surplus.amount") == 500_000
+    expect [0, 1].map(at => after.int_at("lines.0.could_use.{at}.extra_tamales")) == [12, 60]
+  })
+}
