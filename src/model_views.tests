@@ -220,8 +220,8 @@ fn expect_same_surplus(model: Model, reply: Reply) {
 
 // The pot can grow until there would be something to buy, or it would pass the largest size.
 fn taker(model: Model, pot: Pot, line: Stuff) -> Taker {
-  shares = model.shares(pot, line)
-  if shares.is_empty() {
+  lines = pot.recipe.map(stuff => model.line_of(stuff)).filter(each => each.word == line.word)
+  if lines.any(each => each != line) {
     return Taker { batch_id: pot.id, extra_tamales: none, needs_conversion: true }
   }
 
