@@ -52,7 +52,7 @@ None.
 - A conversion or a pack can be replaced but not removed. Canceling, combining, joining names, voiding and removing a relative can't be undone.
 - Joined names share their conversions. If those disagree, joining is refused until the host corrects one.
 - A recipe can't be edited. Plan the new batch and then cancel the old, and the claims that still fit are kept.
-- The batches that could use a surplus are the live ones whose recipes have that ingredient. `extra_tamales` supposes that the one batch gets all of that surplus, and doesn't look at its other ingredients.
+- The batches that could use a surplus are the live ones whose recipes have that ingredient. `extra_tamales` supposes that the one batch gets all of that surplus, and doesn't look at its other ingredients. A batch that takes any of the ingredient on another line has `needs_conversion` true, and no `extra_tamales`.
 - Once a token has been replaced, or its relative removed, a write that was already under way with it gets 401 `token_replaced`, and saves nothing.
 - Removing a relative releases all of their claims, and what that leaves short is unclaimed. Their batches stay on the menu. As after any release, `/list` may round another's converted claim the other way, by a milligram, though the claim and `/bring` are unchanged.
 - A removed relative's purchases count until they're voided, and stay in the quota. `/bring` no longer has the relative, so it lists those purchases apart, voided or not, with the buyer's id but not their name.

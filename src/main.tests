@@ -461,6 +461,7 @@ test "the server agrees with the model as scaled batches share their fractions" 
       :cancel(7),
       :cancel(1),
       :buy(0, some_of(:five, :cup, :onion)),
+      :convert(some_of(:three, :piece, :onion), :one, :g),
       :resize(2, 5),
     ],
     each(Shoppers.all).members,

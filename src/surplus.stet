@@ -7,7 +7,8 @@ import ./shopping { Ingredient }
 import ./tallies { Tally }
 import ./units { Kind }
 
-// `extra_tamales` is none if the batch measures the ingredient in a way that has no conversion yet.
+// `extra_tamales` is none if the batch takes any of the ingredient on another line, which the
+// surplus can't stretch to until there's a conversion.
 pub data Taker { batch_id: Int, extra_tamales: Int? }
 
 // Returns each live batch that has the ingredient, and how far the line's surplus would stretch if
@@ -21,7 +22,7 @@ pub fn takers(ingredient: Ingredient, tally: Tally) -> List<Taker> {
   everyone = need_of(live)
 
   live.group_by(use => use.batch_id).map((batch_id, uses) => {
-    if not uses.any(use => known.line_kind(use.kind) == tally.kind) {
+    if uses.any(use => known.line_kind(use.kind) != tally.kind) {
       return Taker { batch_id, extra_tamales: none }
     }
 
@@ -51,11 +52,12 @@ spec fn exact_need(known: Conversions, others: Need, uses: [Use], kind: Kind, ta
   )
 }
 
-spec fn is_too_large(known: Conversions, uses: [Use], kind: Kind, tamales: Int) -> Bool {
+spec fn is_too_large(known: Conversions, uses: [Use], tamales: Int) -> Bool {
   any use in uses {
     amount = recipes.exact_amount(use, tamales)
+    line = known.line_kind(use.kind)
     amount > units.max_amount
-      or conversions.is_too_large(known, exact_on_line(known, use.kind, amount, kind))
+      or conversions.is_too_large(known, exact_on_line(known, use.kind, amount, line))
   }
 }
 
@@ -65,11 +67,10 @@ fn need_at(known: Conversions, others: Need, uses: [Use], kind: Kind, tamales: T
     total.value() == exact_need(known, others, uses, kind, tamales)
   }
 
-  claim if result is none { is_too_large(known, uses, kind, tamales) }
+  claim if result is none { is_too_large(known, uses, tamales) }
 
   var need = copy others
   for use in uses {
-    if known.line_kind(use.kind) != kind { continue }
     _ = try known.try_convert(use.kind, try use.amount_for(tamales))
     _ = need.add(use, tamales)
   }
@@ -92,7 +93,7 @@ fn largest_size(
   // One more tamal would take more than there is, or pass a limit.
   claim result == max_tamales
     or exact_need(known, others, uses, kind, result + 1) > available.value()
-    or is_too_large(known, uses, kind, result + 1)
+    or is_too_large(known, uses, result + 1)
 
   var fits: Tamales = size, too_many = max_tamales + 1
   while too_many - fits > 1 {
