@@ -198,7 +198,19 @@ fn Ingredient.shares(self, kind: Kind) -> List<ExactShare> {
   claim if fails { has_too_much(self, kind) }
 
   var shares = List<ExactShare>(), need = Need {}
-  for use in @uses {
+  for at, use in @uses {
+    invariant every each: Kind {
+      need.of(each) == if goes_on(@conversions, each, kind) { taken(@uses[..at], each) } else { 0 }
+    }
+
+    invariant tallies.needed(shares)
+      == needs.exact_need(@conversions, need.weight, need.volume, need.count, kind)
+    invariant are_shares_of(
+      shares,
+      @conversions,
+      @uses[..at].filter(each => each.status is :live and goes_on(@conversions, each.kind, kind)),
+    )
+
     if use.status is not :live or @conversions.line_kind(use.kind) != kind { continue }
 
     // The limit is on the entry, since its share may round the other way when another batch

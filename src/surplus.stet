@@ -70,7 +70,11 @@ fn need_at(known: Conversions, others: Need, uses: [Use], kind: Kind, tamales: T
   claim if result is none { is_too_large(known, uses, tamales) }
 
   var need = copy others
-  for use in uses {
+  for at, use in uses {
+    invariant every each: Kind {
+      need.of(each) == others.of(each) + taken(uses[..at], each, tamales)
+    }
+
     _ = try known.try_convert(use.kind, try use.amount_for(tamales))
     _ = need.add(use, tamales)
   }
