@@ -3,17 +3,19 @@
 
 It does so twice: with every row on one line, and with every recipe entry on a line of its own.
 In a third gathering, one conversion puts every purchase toward a claim. In a fourth, every claim
-is by the pack.
+is by the pack. In a fifth, every batch is scaled.
 Postgres plans its statements as if every gathering were small, as it would on a real server.
 """
 import http.client
 import json
+import math
 import os
 import statistics
 import subprocess
 import time
 import uuid
 from concurrent.futures import ThreadPoolExecutor
+from fractions import Fraction
 
 ADMIN_TOKEN = "the-admin-token-for-this-test"
 PORTS = [int(os.environ["PORT"]), int(os.environ["PORT"]) + 1]
@@ -106,7 +108,7 @@ def fill_and_call(ingredient_count):
     root = f"/gatherings/{started['id']}"
 
     def name(index):
-        return f"{index % ingredient_count:05}".ljust(100, "x")
+        return f"{index % ingredient_count:05}'s".ljust(100, "x")
 
     def fill(path, count, body):
         def post(index, status=201):
@@ -136,7 +138,7 @@ def fill_and_call(ingredient_count):
         insert into ingredient (gathering_id, key, name)
           select {gathering}, name, name
           from generate_series(0, {min(ingredient_count, seeded * ENTRIES) - 1}) n,
-            rpad(lpad(n::text, 5, '0'), 100, 'x') name;
+            rpad(lpad(n::text, 5, '0') || '''s', 100, 'x') name;
         insert into batch (gathering_id, household, filling, status, tamales, recipe_tamales)
           select {gathering}, repeat('h', 100), repeat('f', 100), 'live', 10, 10
           from generate_series(1, {seeded});
@@ -145,7 +147,8 @@ def fill_and_call(ingredient_count):
           from generate_series(0, {seeded * ENTRIES - 1}) n,
             (select array_agg(id order by id) as batches from batch where gathering_id = {gathering}) b,
             (select array_agg(id order by key) as names from ingredient where gathering_id = {gathering}) i""")
-    _, is_full = fill("/batches", BATCHES - seeded, lambda index: batch(seeded + index))
+    timed("POST", "/batches", batch(seeded), 201)
+    _, is_full = fill("/batches", BATCHES - seeded - 1, lambda index: batch(seeded + 1 + index))
     assert is_full()
     ids = [planned["id"] for planned in call(started["token"], "GET", root + "/batches")["batches"]]
     assert len(call(started["token"], "GET", root + "/ingredients")["ingredients"]) == ingredient_count
@@ -164,10 +167,12 @@ def fill_and_call(ingredient_count):
     # These are all unspent, and older than every claim, so none has one to go toward.
     seed("purchase", "kind, amount, unspent_numerator", "'count', 3, 3", PURCHASES - 9)
     fill("/claims", 8, lambda _: pieces(name(0), 1))
-    timed("POST", "/claims", pieces(name(1), 1), 201)
+
+    # This spelling isn't saved, so it's compared with every name.
+    timed("POST", "/claims", pieces(name(1).replace("'", "’"), 1), 201)
     assert timed("POST", "/claims", pieces(name(1), 1), 409)["code"] == "over_quota"
     fill("/purchases", 8, lambda _: pieces(name(0), 1))
-    last = timed("POST", "/purchases", pieces(name(1), 1), 201)
+    last = timed("POST", "/purchases", {**pieces(name(1), 1), "relative_id": started["host_id"]}, 201)
 
     # A voided purchase keeps its place in the quota.
     timed("POST", f"/purchases/{last['id']}/void")
@@ -285,6 +290,28 @@ def trim_every_pack():
     return timer.too_slow()
 
 
+def scale_every_batch():
+    """Each batch is scaled by a fraction of its own, and one claim is for all that they take."""
+    timer, _ = start_with_onion("scaling")
+    timed, gathering = timer.call, timer.started["id"]
+    ids = [planned["id"] for planned in timed("GET", "/batches")["batches"]]
+    run_sql(f"""
+        update batch set tamales = 7, recipe_tamales = 100000 - (id - {ids[0]})
+        where gathering_id = {gathering}""")
+
+    def need(batch_ids):
+        return math.ceil(sum(Fraction(ENTRIES * 7_000_000, 100_000 - (id - ids[0])) for id in batch_ids))
+
+    assert timed("GET", "/list")["lines"][0]["need"] == need(ids)
+    liters = {"ingredient": "onion", "quantity": 1000, "unit": "l"}
+    assert timed("POST", "/claims", liters, 201)["amount"] == need(ids)
+    assert timed("POST", f"/batches/{ids[0]}/cancel")["trimmed"][0]["amount"] == need(ids[1:])
+    timed("POST", "/purchases", liters, 201)
+    weigh_onion(timed)
+    assert all(each["extra_tamales"] for each in timed("GET", "/surplus")["lines"][0]["could_use"])
+    return timer.too_slow()
+
+
 servers = []
 try:
     for copy, port in enumerate(PORTS):
@@ -294,7 +321,7 @@ try:
         wait_until_up(copy)
     learn_small_gatherings()
     too_slow = fill_and_call(1) + fill_and_call(BATCHES * ENTRIES) + credit_every_purchase()
-    too_slow += trim_every_pack()
+    too_slow += trim_every_pack() + scale_every_batch()
     assert not too_slow, too_slow
 finally:
     for server in servers:
