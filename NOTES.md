@@ -1,10 +1,11 @@
 # Notes
 
 ## Open questions about the spec
-None.
+- Is a combined batch "at the size that its recipe was written for"? Nobody wrote its recipe. For now it is only if both of its batches were, and it makes as many as they did, so that combining can't add a milligram. One that an older build combined goes by the size that its recipe was saved for.
+- What if an older build saved an ingredient whose name has nothing but ignored characters? Such a name gets 400, but a name also finds what it found before. For now that one spelling still finds it, so that its line can be bought or joined.
 
 ## Rules that must always hold
-1. A line's need is the sum from its live batches, in whole base units.
+1. A line's need is the sum from its live batches, in whole base units, and buying just that leaves nothing short or spare.
 2. Something that I've bought is never erased, even when it's voided, and no part of it goes toward claims twice.
 3. I'm never left promising to buy something that isn't needed, apart from the rest of a pack, and my claim is never trimmed by more than it has to be.
 4. The newest unbought claims shrink first.
@@ -23,15 +24,14 @@ None.
 - A weight that isn't whole milligrams is rounded up as it's entered. A quarter of an ounce is 7,087.5 mg, so buying an ounce as four quarters leaves 2 mg spare.
 - Pieces are rounded up in each recipe entry, so half an onion in each of two batches is two onions, and one once they're combined. So is every entry of a batch that's at the size its recipe was written for.
 - An ingredient's other weights are scaled, added up exactly and rounded up once, and so are its other volumes, before they're converted. Less than a thousandth of a base unit is overlooked, even if that's all there is. Each share is its entry rounded up or down, so that they add up, and may be a base unit less than `/batches` shows.
-- A combined batch is at the size that its recipe was written for only if both of its batches were, and it makes as many as they did. So combining doesn't round up what was being added exactly. One that an older build combined goes by the size that its recipe was saved for.
-- Pieces, or a volume, come to the same weight however they're split among batches, claims and purchases. Only a line's totals are rounded up to a whole milligram: its need, what's bought, and what's bought or claimed. Its shares, purchases and claims are shown so that they add up to those, and each is within a milligram of its exact weight.
+- Pieces, or a volume, come to the same weight however they're split among batches, claims and purchases. Only a line's totals are rounded up to a whole milligram: its need, what's bought, and what's bought or claimed. Its shares, purchases and claims are shown so that they add up to those, and each is within a milligram of what its whole base units weigh.
 - A claim may run up to the need that's shown, so claiming or buying just what's shown as unclaimed trims nobody. One that runs past that is trimmed to the exact need, unless it's by the pack.
 - Combining adds like entries exactly, and keeps the fraction, so three thirds of an onion are one onion at any later size. It's kept by writing the recipe for a multiple of the batch. If that would pass 10^8 tamales or the largest amount, as after combining many batches that were resized to odd sizes, the recipe is written for as many as fit, and rounded up to a thousandth of a base unit there.
 - Any relative may plan a batch, and only the host cancels, resizes or combines one, even for its own household.
 - A claim for more than is left is the newest claim, so it's trimmed at once, and the reply says what it got. If nothing is left, it's refused.
 - A trimmed claim doesn't grow back when the need does. Nobody is signed up for more without asking, so the new need is unclaimed.
 - A claim for part of a piece is rounded up too. A purchase by count has to be a whole number of pieces, as half a dozen is, or it's refused with 400, and the buyer is told to give its weight.
-- A name that was saved with nothing but ignored characters still finds its ingredient, so that its line can be bought or joined. Any other such name gets 400, and so does one with a tab or a line break.
+- A tab or a line break isn't a space, and a name that has one gets 400.
 - A claim or a purchase has to name an ingredient that some recipe has had.
 - A purchase's `Idempotency-Key` is remembered for a day. Sending it again after that records a second purchase. The key is its sender's, so if the host and Ana both record what Ana brought, that's two purchases.
 - A purchase goes toward the buyer's own claims on that line, oldest first. Any more trims others' claims, and beyond the need it's surplus.

@@ -58,9 +58,9 @@ The admin calls `POST /gatherings` with `name` and `host`, and gets the gatherin
 | `GET /list` | relative | | Each line's need, and how much is bought, claimed, unclaimed or surplus |
 | `GET /bring` | relative | | What each relative has bought, and still has to buy |
 | `GET /unclaimed` | relative | | What nobody has claimed |
-| `GET /surplus` | relative | | What's spare, and which batches could use it |
+| `GET /surplus` | relative | | What's spare, and which batches could use it. One that takes the ingredient on another line has `needs_conversion` true, and no `extra_tamales` |
 
-An amount is an `ingredient`, a `quantity` with up to three decimal places, and a `unit`: `mg`, `g`, `kg`, `oz`, `lb`, `ul`, `ml`, `l`, `tsp`, `tbsp`, `fl_oz`, `cup`, `pint`, `quart`, `gallon`, `piece` or `dozen`. Replies give amounts in whole base units, which are `mg`, `ul` (microliters) and `piece`. A converted share, claim or purchase may be shown up to a milligram from its exact weight, so that they add up. Recording or voiding a purchase, and each of the host's changes to batches or ingredients, replies with the claims that it `trimmed`. An error is JSON, with an `error` and often a `code`.
+An amount is an `ingredient`, a `quantity` with up to three decimal places, and a `unit`: `mg`, `g`, `kg`, `oz`, `lb`, `ul`, `ml`, `l`, `tsp`, `tbsp`, `fl_oz`, `cup`, `pint`, `quart`, `gallon`, `piece` or `dozen`. Replies give amounts in whole base units, which are `mg`, `ul` (microliters) and `piece`. A scaled share may be rounded up or down to a base unit, and a converted share, claim or purchase to a milligram, so that they add up. Recording or voiding a purchase, and each of the host's changes to batches or ingredients, replies with the claims that it `trimmed`. An error is JSON, with an `error` and often a `code`.
 
 Ingredient names match whatever their case and the spaces around them. Any run of spaces of any kind matches one space, a curly apostrophe (U+2018, U+2019) matches a straight one, and U+00AD, U+200B, U+2060 and U+FEFF are ignored. A name with nothing else gets 400. Accents matter, and the first spelling is shown. Ingredients that an older build saved apart stay so until the host joins them: a name finds the one that differs from it only in case and the spaces around it, or else the oldest that matches.
 
@@ -78,9 +78,12 @@ A removed relative's batches and purchases stay, and the host can void any purch
 
 These are proved of the calculations, whenever they give an answer. Reading the rows, saving the results and building the replies are only tested. A line is one ingredient's weight, volume or count on the list.
 
-- **Needs.** A line's need is the sum from its live batches. Each recipe entry is first scaled to its batch and rounded up to a whole base unit, so it's never short.
+- **Needs.** A line's need is the sum from its live batches. It has a share for each of their entries.
+  - Pieces are rounded up in each entry, and so are the entries of a batch that isn't scaled.
+  - An ingredient's scaled weights are each taken to the next billionth of a base unit, added, and rounded up once. So are its scaled volumes, before any conversion. That total overlooks less than a thousandth of a base unit, and never has a whole one too many.
+  - Each share is its entry, rounded up or down to a whole base unit, and they add up to the need.
 - **Kinds.** Pieces or a volume are added to a weight only by that ingredient's conversion, with nothing rounded. Without a conversion, they stay on a line of their own.
-- **Rounding.** Converted amounts are added exactly, and then three totals are rounded up: the need, what's bought, and what's bought or claimed. The amounts in `/list` add up to those totals, and each is less than a base unit from exact. But each recipe entry, claim and purchase is a whole number of base units before that, so splitting can still matter: half an onion in each of two batches is two onions.
+- **Rounding.** Converted amounts are added exactly, and then three totals are rounded up: the need, what's bought, and what's bought or claimed. The amounts in `/list` add up to those totals, and each is less than a base unit from exact. But each share, claim and purchase is a whole number of base units before that, so splitting can still matter: half an onion in each of two batches is two onions.
 - **Lines.** No line is listed twice, and none is left out that has something needed, bought or claimed. Each purchase and claim stays on its line, with its id, its owner and its place in the order, whatever becomes of the batches. A voided purchase is on no line, and can't make one too large. What's unclaimed or surplus is just what the need, the purchases and the claims leave.
 - **Trimming.**
   - No claim grows or changes hands, and purchases are left alone.
@@ -93,6 +96,7 @@ These are proved of the calculations, whenever they give an answer. Reading the 
   - A number of packs is read as just their contents, and is refused only if those pass the limit on an amount.
   - A claim is trimmed by the pack only while it has a whole number of the packs that it was made with, in the same kind of unit. Otherwise it's an ordinary claim.
   - When it's made or trimmed, it keeps all of its packs or the fewest that cover the line, whichever is less.
+  - A relative is found to have another pack to bring just if one of their claims has one or more whole packs left, of another amount or kind of unit. Refusing their purchase then is only tested.
   - The packs that are offered for what's unclaimed are the fewest that cover it.
   - A fraction of a milligram that the list doesn't show counts as covered, unless the pack itself is under a milligram.
 - **Buying.** A purchase by count is read as just the pieces that were stated, and refused if those aren't whole.
@@ -125,6 +129,6 @@ That a line's claims are in order of age is checked on every trim.
 
 ### Only tested
 
-The statements that read and write rows, and the handlers that pass those to the calculations and build the replies, are only tested. That includes which claims came before a purchase, that lines are credited when they join and before they're trimmed, and that what's saved is trimmed newest first and no more than it has to be. So are crediting the oldest purchase first, which way a claim is rounded for `/bring` and when it's shown as nothing, the migration of older claims, which pack joined names have, which line a pack is offered on, that changing a pack changes no claim or purchase, the table of units, matching names, the wording of amounts, the suggestions for a surplus, signing in, ending a replaced token, refusing a removed relative's write that's under way, that a removal changes no need, purchase or other relative's claim, who may release a claim or void a purchase, and keeping families apart.
+The statements that read and write rows, and the handlers that pass those to the calculations and build the replies, are only tested. That includes which claims came before a purchase, that lines are credited when they join and before they're trimmed, and that what's saved is trimmed newest first and no more than it has to be. So are crediting the oldest purchase first, which way a claim is rounded for `/bring` and when it's shown as nothing, the migrations of older claims, whether a combined batch counts as scaled, which pack joined names have, which line a pack is offered on, that changing a pack changes no claim or purchase, the table of units, matching names, the wording of amounts, the suggestions for a surplus, signing in, ending a replaced token, refusing a removed relative's write that's under way, that a removal changes no need, purchase or other relative's claim, who may release a claim, void a purchase or record one for someone else, and keeping families apart.
 
-The tests compare `/list`, `/bring`, `/unclaimed`, `/surplus`, the ingredients' packs and each reply's trims with a plain model, over generated steps that use weights, volumes, counts, fractions, conversions, packs, voids and removals. They split just what's needed among batches, claims and purchases in generated ways, and check that nothing is trimmed, short or spare. They race relatives against each other and the host, replace a token or remove its relative in the middle of each kind of write, time one family's request while another's crowd the server, retry a purchase through crashes, and try to break each of the database's rules. They try each route as another family, and check that no reply to that family depends on what's on our list, apart from how many rows it has (see NOTES.md). A script fills a gathering to every quota on the built program, and checks that its requests take no more than several times as long as reading the list.
+The tests compare `/list`, `/bring`, `/unclaimed`, `/surplus`, the ingredients' packs and each reply's trims with a plain model, over generated steps that use weights, volumes, counts, fractions, conversions, packs, purchases for others, voids and removals. They split just what's needed among batches, claims and purchases in generated ways, and among resized and combined batches, and check that nothing is trimmed, short or spare. They type a name in generated ways on every route, record the packs that `/bring` shows after generated changes, and take each offer of extra tamales. They race relatives against each other and the host, replace a token or remove its relative in the middle of each kind of write, time one family's request while another's crowd the server, retry a purchase through crashes, and try to break each of the database's rules. They try each route as another family, and check that no reply to that family depends on what's on our list, apart from how many rows it has (see NOTES.md). A script fills a gathering to every quota on the built program, and checks that its requests take no more than several times as long as reading the list.
