@@ -1,14 +1,13 @@
 import keys
 import tasks
 import server/scenarios
-import ./scenes { start_gathering, trims, with_server }
+import ./scenes { Family, start_family, start_gathering, trims, with_server }
 
 with scenarios, Keys, keys.KeyChecks = scenes.fake_keys()
 
 test "any relative plans a batch, and everyone sees its recipe in base units" {
   with_server(() => {
-    host = start_gathering()
-    ana = host.invite("Ana")
+    Family { host, ana, .. } = start_family()
     _ = host.plan("pork", 24, ["2 lb Masa"])
     id = ana.plan("rajas", 12, ["0.5 piece onion", "1 cup  MASA "])
 
@@ -35,8 +34,7 @@ test "a batch with a bad recipe isn't saved" {
 
 test "canceling a batch trims the newest claims first" {
   with_server(() => {
-    host = start_gathering()
-    (ana, beto) = (host.invite("Ana"), host.invite("Beto"))
+    Family { host, ana, beto, .. } = start_family()
     _ = host.plan("pork", 12, ["5 piece onion"])
     rajas = ana.plan("rajas", 12, ["5 piece onion"])
     ids = [beto, ana, beto].map(person => person.promise("3 piece onion").int_at("id"))
@@ -53,8 +51,7 @@ test "canceling a batch trims the newest claims first" {
 
 test "resizing back restores the need, but not the claims" {
   with_server(() => {
-    host = start_gathering()
-    ana = host.invite("Ana")
+    Family { host, ana, .. } = start_family()
     pork = host.plan("pork", 36, ["10 piece onion"])
     id = ana.promise("10 piece onion").int_at("id")
 
@@ -78,8 +75,7 @@ test "a size that makes an amount too large is refused" {
 test "a claim that races with a cancellation doesn't outlive it" {
   set_time_limit(5m)
   with_server(() => {
-    host = start_gathering()
-    ana = host.invite("Ana")
+    Family { host, ana, .. } = start_family()
     pork = host.plan("pork", 12, ["5 piece onion"])
     _ = simulate(only: [:slow], () => tasks.map_index(2, at => {
       if at == 0 { ana.promise("5 piece onion") } else { host.post("/batches/{pork}/cancel") }
@@ -94,8 +90,7 @@ test "a claim that races with a cancellation doesn't outlive it" {
 
 test "combined batches share their half onions, and are then resized as one" {
   with_server(() => {
-    host = start_gathering()
-    ana = host.invite("Ana")
+    Family { host, ana, .. } = start_family()
     pork = host.plan("pork", 12, ["0.5 piece onion", "1 kg masa"])
     rajas = ana.plan("rajas", 24, ["1 piece cebolla", "2 piece poblano"])
     _ = host.resize(rajas, 12)

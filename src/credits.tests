@@ -1,7 +1,7 @@
 import keys
 import tasks
 import server/scenarios
-import ./scenes { start_gathering, trims, with_server }
+import ./scenes { Family, start_family, start_gathering, trims, with_server }
 
 with scenarios, Keys, keys.KeyChecks = scenes.fake_keys()
 
@@ -25,8 +25,7 @@ test "a purchase goes toward the oldest promise first" {
 test "a conversion puts a purchase toward the claim that its buyer had made, and no later one" {
   claims_first = each(true, false)
   with_server(() => {
-    host = start_gathering()
-    (ana, beto) = (host.invite("Ana"), host.invite("Beto"))
+    Family { host, ana, beto, .. } = start_family()
     _ = host.plan("pork", 12, ["600 g onion"])
     if not claims_first { _ = ana.buy("2 piece onion") }
     _ = ana.promise("300 g onion")
@@ -45,8 +44,7 @@ test "a conversion puts a purchase toward the claim that its buyer had made, and
 
 test "joining names puts what's left of a purchase toward its buyer's other claim" {
   with_server(() => {
-    host = start_gathering()
-    (ana, beto) = (host.invite("Ana"), host.invite("Beto"))
+    Family { host, ana, beto, .. } = start_family()
     _ = host.plan("pork", 12, ["3 lb lard"])
     _ = host.plan("sweet", 12, ["1 lb manteca"])
     _ = ana.promise("2 lb lard")
@@ -106,8 +104,7 @@ test "a voided purchase goes toward no claim" {
 test "a purchase and a conversion at once meet the buyer's claim once, in either order" {
   set_time_limit(5m)
   with_server(() => {
-    host = start_gathering()
-    (ana, beto) = (host.invite("Ana"), host.invite("Beto"))
+    Family { host, ana, beto, .. } = start_family()
     _ = host.plan("pork", 12, ["900 g onion"])
     for person in [ana, beto] { _ = person.promise("450 g onion") }
 

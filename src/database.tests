@@ -4,7 +4,7 @@ import sql
 import server/scenarios
 import server/test_db
 import ./main
-import ./scenes { Person, start_gathering, with_server }
+import ./scenes { Family, Person, start_family, start_gathering, with_server }
 
 with scenarios, Keys, keys.KeyChecks = scenes.fake_keys()
 
@@ -285,8 +285,7 @@ fn mark_removed(id: Int) -> sql.Statement {
 
 test "the database leaves a removed relative no token, no claim and no way back" {
   with_server(() => {
-    host = start_gathering()
-    beto = host.invite("Beto")
+    Family { host, beto, .. } = start_family()
     _ = host.plan("pork", 12, ["9 piece onion"])
     _ = beto.promise("2 piece onion")
     expect_refused(mark_removed(beto.id), "removal_leaves_no_promise")
@@ -298,7 +297,7 @@ test "the database leaves a removed relative no token, no claim and no way back"
       "a value is invalid",
     )
     send(mark_removed(beto.id))
-    expect beto.get("").status() == 401 and host.get("").int_at("relatives.size") == 1
+    expect beto.get("").status() == 401 and host.get("").int_at("relatives.size") == 3
 
     expect_refused(add_promise(1, "count", 1, beto.id), "promise_maker_is_not_removed")
     expect_refused(

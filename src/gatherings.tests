@@ -1,7 +1,7 @@
 import keys
 import tasks
 import server/scenarios { Reply, anonymous, set_peer, wait }
-import ./scenes { admin, start_gathering, with_server, with_token }
+import ./scenes { Family, admin, start_family, start_gathering, with_server, with_token }
 
 with scenarios, Keys, keys.KeyChecks = scenes.fake_keys()
 
@@ -30,8 +30,7 @@ test "only the host adds relatives, and outsiders can't see them" {
 
 test "a new token ends the last one" {
   with_server(() => {
-    host = start_gathering()
-    ana = host.invite("Ana")
+    Family { host, ana, .. } = start_family()
     expect ana.post("/relatives/{host.id}/token").status() == 403
     ana_again = with_token("Ana", host.post("/relatives/{ana.id}/token").text_at("token"))
     expect ana.get("").status() == 401
@@ -67,7 +66,7 @@ test "a stolen token can't undo its own replacement" {
 // One request that works for each route that a host can write with. The spaces are there to be
 // slow.
 table Write    | method: Str | path: Str            | body: Str {
-  invite       | "POST"      | "/relatives"         | `{"name":"Beto"}`
+  invite       | "POST"      | "/relatives"         | `{"name":"Dora"}`
   new_token    | "POST"      | "/relatives/2/token" | "    "
   remove       | "DELETE"    | "/relatives/2"       | "    "
   plan         | "POST"      | "/batches"           | `{"household":"a","filling":"b","tamales":1,"recipe":[{"ingredient":"c","quantity":1,"unit":"g"}]}`
@@ -92,8 +91,7 @@ test "a write that's under way is saved just if its own token hasn't been replac
   set_time_limit(5m)
   (write, is_replaced) = (each(Write.all), each(true, false))
   with_server(() => {
-    host = start_gathering()
-    ana = host.invite("Ana")
+    Family { host, ana, .. } = start_family()
     for name in ["onion", "cebolla"] { _ = host.plan("pork", 12, ["4 piece {name}"]) }
     _ = ana.promise("1 piece onion")
     _ = ana.buy("1 piece cebolla")
@@ -121,8 +119,7 @@ test "a write that's under way is saved just if its own relative hasn't been rem
   set_time_limit(5m)
   (write, is_removed) = (each(anyones_writes), each(true, false))
   with_server(() => {
-    host = start_gathering()
-    (ana, beto) = (host.invite("Ana"), host.invite("Beto"))
+    Family { host, ana, beto, .. } = start_family()
     _ = host.plan("pork", 12, ["4 piece onion"])
     _ = ana.promise("2 piece onion")
     _ = ana.buy("1 piece onion")
@@ -144,8 +141,7 @@ test "a write that's under way is saved just if its own relative hasn't been rem
 test "nothing is bought with a token once its replacement has been answered" {
   set_time_limit(5m)
   with_server(() => {
-    host = start_gathering()
-    ana = host.invite("Ana")
+    Family { host, ana, .. } = start_family()
     _ = host.plan("pork", 12, ["4 piece onion"])
 
     // Some of the purchases wait for the gathering's lock behind the replacement.

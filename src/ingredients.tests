@@ -1,17 +1,17 @@
 import keys
 import server/scenarios
-import ./scenes { start_gathering, trims, with_server }
+import ./scenes { Family, start_family, start_gathering, trims, with_server }
 
 with scenarios, Keys, keys.KeyChecks = scenes.fake_keys()
 
 test "a conversion joins that ingredient's lines, and no other's" {
   with_server(() => {
-    host = start_gathering()
+    Family { host, ana, .. } = start_family()
     _ = host.plan("pork", 12, [
       "2 piece onion", "300 g onion", "1 cup onion", "2 piece tomato", "9 g tomato",
     ])
 
-    expect host.invite("Ana").convert("1 piece onion", 150).status() == 403
+    expect ana.convert("1 piece onion", 150).status() == 403
     expect trims(host.convert("0.5 piece onion", 75)) == []
     expect host.column("need")
       == ["onion 600000 mg", "onion 240000 ul", "tomato 9000 mg", "tomato 2 piece"]
@@ -26,8 +26,7 @@ test "a conversion joins that ingredient's lines, and no other's" {
 
 test "a conversion counts what was already bought, and can be corrected" {
   with_server(() => {
-    host = start_gathering()
-    ana = host.invite("Ana")
+    Family { host, ana, .. } = start_family()
     _ = host.plan("pork", 12, ["600 g onion"])
     id = host.promise("600 g onion").int_at("id")
     expect trims(ana.buy("2 piece onion")) == []
@@ -55,8 +54,7 @@ test "a conversion has to be from a count or a volume to a weight that fits" {
 
 test "two names become one line, on which one's surplus trims the other's claims" {
   with_server(() => {
-    host = start_gathering()
-    ana = host.invite("Ana")
+    Family { host, ana, .. } = start_family()
     _ = host.plan("pork", 12, ["1 kg lard"])
     _ = ana.plan("sweet", 12, ["1 kg manteca"])
     id = host.promise("1 kg lard").int_at("id")
@@ -104,8 +102,7 @@ test "joined names share their conversions, which have to agree" {
 
 test "a claim stays in pieces until what's left of it isn't a whole number of them" {
   with_server(() => {
-    host = start_gathering()
-    (ana, beto) = (host.invite("Ana"), host.invite("Beto"))
+    Family { host, ana, beto, .. } = start_family()
     _ = host.plan("pork", 12, ["1 kg onion"])
     _ = host.convert("1 piece onion", 100)
     for person in [ana, beto] { _ = person.promise("3 piece onion") }
@@ -121,8 +118,7 @@ test "a claim stays in pieces until what's left of it isn't a whole number of th
 
 test "a trim never leaves more pieces to buy than were claimed" {
   with_server(() => {
-    host = start_gathering()
-    ana = host.invite("Ana")
+    Family { host, ana, .. } = start_family()
     _ = host.plan("pork", 12, ["450 g onion"])
     _ = host.convert("1 piece onion", 150)
     _ = ana.promise("3 piece onion")
@@ -140,7 +136,7 @@ test "a trim never leaves more pieces to buy than were claimed" {
 
 test "names that look alike are one line, under the first spelling" {
   with_server(() => {
-    host = start_gathering()
+    Family { host, ana, .. } = start_family()
     for name in ["masa harina", "masa  harina", "masa\u{a0}harina", "masa harina\u{200b}"] {
       _ = host.plan("pork", 12, ["1 lb {name}"])
     }
@@ -148,7 +144,7 @@ test "names that look alike are one line, under the first spelling" {
     expect host.column("need") == ["masa harina 1814400 mg"]
 
     _ = host.plan("pork", 12, ["1 lb pig's lard"])
-    expect host.invite("Ana").promise("1 lb Pig’s lard").int_at("amount") == 453_600
+    expect ana.promise("1 lb Pig’s lard").int_at("amount") == 453_600
     expect host.to_buy() == ["Ana: 453600 mg pig's lard"]
   })
 }

@@ -9,7 +9,7 @@ import ./model { Model, Pledge, Pot, Rate, Stuff, Way, Word }
 import ./model_views {
   expect_same_amount, expect_same_packs_granted, expect_same_trims, expect_same_views,
 }
-import ./scenes { Person, start_gathering, with_server }
+import ./scenes { Family, Person, start_family, start_gathering, with_server }
 
 with scenarios, Keys, keys.KeyChecks = scenes.fake_keys()
 
@@ -267,8 +267,8 @@ fn act(edit model: Model, edit family: List<Person>, action: Action) {
 // The first claims of the relatives in `by_the_pack` are made that way.
 fn compare_with_model(actions: [Action], by_the_pack: [Int] = []) {
   with_server(() => {
-    host = start_gathering()
-    var family: List<Person> = [host, host.invite("Ana"), host.invite("Beto")]
+    Family { host, ana, beto, cruz } = start_family()
+    var family: List<Person> = [host, ana, beto, cruz]
 
     // It starts with every line fully claimed, so that most steps have something to trim.
     var model = Model {}

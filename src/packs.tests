@@ -2,7 +2,7 @@ import json
 import keys
 import tasks
 import server/scenarios
-import ./scenes { Person, start_gathering, trims, with_server }
+import ./scenes { Family, Person, start_family, start_gathering, trims, with_server }
 
 with scenarios, Keys, keys.KeyChecks = scenes.fake_keys()
 
@@ -68,8 +68,7 @@ test "the host says what a pack is, and a new one replaces it" {
 
 test "a request that's refused over a pack changes nothing" {
   with_server(() => {
-    host = start_gathering()
-    ana = host.invite("Ana")
+    Family { host, ana, .. } = start_family()
     _ = host.plan("pork", 12, ["2 lb masa", "10 piece husks"])
     _ = host.set_pack("1 lb masa")
     paths = ["/list", "/bring", "/unclaimed", "/ingredients", "/batches"]
@@ -147,13 +146,6 @@ test "the limit on an amount applies to the contents of packs" {
       expect host.buy("1000 pack {name}").int_at("amount") == units.max_amount
     }
   })
-}
-
-data Family { host: Person, ana: Person, beto: Person, cruz: Person }
-
-fn start_family() -> Family {
-  host = start_gathering()
-  Family { host, ana: host.invite("Ana"), beto: host.invite("Beto"), cruz: host.invite("Cruz") }
 }
 
 // Ana and Beto each ask for two bags, where three would do. It returns the batch's id.

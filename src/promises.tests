@@ -1,14 +1,13 @@
 import keys
 import tasks
 import server/scenarios
-import ./scenes { start_gathering, with_server }
+import ./scenes { Family, start_family, start_gathering, with_server }
 
 with scenarios, Keys, keys.KeyChecks = scenes.fake_keys()
 
 test "a claim gets no more than is unclaimed" {
   with_server(() => {
-    host = start_gathering()
-    ana = host.invite("Ana")
+    Family { host, ana, .. } = start_family()
     _ = host.plan("pork", 24, ["3 lb lard"])
 
     expect ana.promise("16 oz Lard").int_at("amount") == 453_600
@@ -32,8 +31,7 @@ test "a claim has to be for something on the list" {
 
 test "a claim is released by its maker or the host" {
   with_server(() => {
-    host = start_gathering()
-    (ana, beto) = (host.invite("Ana"), host.invite("Beto"))
+    Family { host, ana, beto, .. } = start_family()
     _ = host.plan("pork", 24, ["2 kg masa"])
     (first, second) = (ana.promise("1 kg masa").int_at("id"), ana.promise("1 kg masa").int_at("id"))
 
@@ -47,8 +45,8 @@ test "a claim is released by its maker or the host" {
 
 test "relatives who claim at once don't get more than is needed" {
   with_server(() => {
-    host = start_gathering()
-    family = [host.invite("Ana"), host.invite("Beto"), host.invite("Cruz"), host.invite("Dora")]
+    Family { host, ana, beto, cruz } = start_family()
+    family = [ana, beto, cruz, host.invite("Dora")]
     _ = host.plan("pork", 24, ["10 piece onion"])
 
     replies = tasks.map_index(4, at => family[at].promise("4 piece onion"))

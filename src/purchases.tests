@@ -4,14 +4,13 @@ import tasks
 import server/db
 import server/scenarios { move_clock }
 import server/test_db
-import ./scenes { amount_json, start_gathering, trims, with_server }
+import ./scenes { Family, amount_json, start_family, start_gathering, trims, with_server }
 
 with scenarios, Keys, keys.KeyChecks = scenes.fake_keys()
 
 test "a purchase counts toward the buyer's own claim, and any more trims the others" {
   with_server(() => {
-    host = start_gathering()
-    (ana, beto) = (host.invite("Ana"), host.invite("Beto"))
+    Family { host, ana, beto, .. } = start_family()
     _ = host.plan("pork", 12, ["10 piece onion"])
     _ = ana.promise("5 piece onion")
     betos = beto.promise("5 piece onion").int_at("id")
@@ -26,8 +25,7 @@ test "a purchase counts toward the buyer's own claim, and any more trims the oth
 
 test "what was bought stays, however new it is, when the need goes" {
   with_server(() => {
-    host = start_gathering()
-    (ana, beto) = (host.invite("Ana"), host.invite("Beto"))
+    Family { host, ana, beto, .. } = start_family()
     pork = host.plan("pork", 12, ["12 piece onion"])
     anas = ana.promise("6 piece onion").int_at("id")
     _ = beto.promise("6 piece onion")
@@ -70,8 +68,7 @@ test "a retry records a purchase once, whatever fails" {
 test "purchases, a claim and a resize at once all count, and leave just enough claimed" {
   set_time_limit(5m)
   with_server(() => {
-    host = start_gathering()
-    (ana, beto, cruz) = (host.invite("Ana"), host.invite("Beto"), host.invite("Cruz"))
+    Family { host, ana, beto, cruz } = start_family()
     pork = host.plan("pork", 12, ["12 piece onion"])
     oldest = ana.promise("5 piece onion").int_at("id")
     _ = beto.promise("5 piece onion")
@@ -109,8 +106,7 @@ test "the database refuses to change or delete a purchase" {
 
 test "a purchase's key is remembered for a day, and across a new token" {
   with_server(() => {
-    host = start_gathering()
-    ana = host.invite("Ana")
+    Family { host, ana, .. } = start_family()
     _ = host.plan("pork", 12, ["10 piece onion"])
     _ = ana.buy("4 piece onion", key: "receipt")
 
@@ -128,8 +124,7 @@ test "a purchase's key is remembered for a day, and across a new token" {
 
 test "a quarter of a squash is refused, and half a dozen are six" {
   with_server(() => {
-    host = start_gathering()
-    (ana, beto) = (host.invite("Ana"), host.invite("Beto"))
+    Family { host, ana, beto, .. } = start_family()
     _ = host.plan("squash", 12, ["2 kg squash"])
     _ = host.convert("1 piece squash", 2_000)
     _ = beto.promise("1.5 kg squash")
@@ -146,8 +141,7 @@ test "a quarter of a squash is refused, and half a dozen are six" {
 
 test "a mistyped purchase is voided, and what it had covered is unclaimed" {
   with_server(() => {
-    host = start_gathering()
-    (ana, beto) = (host.invite("Ana"), host.invite("Beto"))
+    Family { host, ana, beto, .. } = start_family()
     _ = host.plan("pork", 12, ["10 lb masa"])
     anas = ana.promise("5 lb masa").int_at("id")
     _ = beto.promise("5 lb masa")
@@ -176,9 +170,9 @@ test "a mistyped purchase is voided, and what it had covered is unclaimed" {
 
 test "a wild purchase that the host has voided doesn't stand in a conversion's way" {
   with_server(() => {
-    host = start_gathering()
+    Family { host, ana, .. } = start_family()
     _ = host.plan("pork", 12, ["2 piece onion"])
-    id = host.invite("Ana").buy("9999999 piece onion").int_at("id")
+    id = ana.buy("9999999 piece onion").int_at("id")
     expect host.convert("1 piece onion", 150).text_at("code") == "too_large"
 
     expect host.void(id).status() == 200
@@ -194,8 +188,8 @@ test "a wild purchase that the host has voided doesn't stand in a conversion's w
 test "a purchase that the buyer and the host void at once is voided by one of them" {
   set_time_limit(5m)
   with_server(() => {
-    host = start_gathering()
-    family = [host, host.invite("Ana")]
+    Family { host, ana, .. } = start_family()
+    family = [host, ana]
     _ = host.plan("pork", 12, ["10 piece onion"])
     id = family[1].buy("4 piece onion").int_at("id")
 
@@ -208,8 +202,7 @@ test "a purchase that the buyer and the host void at once is voided by one of th
 
 test "what the host records for Ana is Ana's, and leaves Beto's claim alone" {
   with_server(() => {
-    host = start_gathering()
-    (ana, beto) = (host.invite("Ana"), host.invite("Beto"))
+    Family { host, ana, beto, .. } = start_family()
     _ = host.plan("pork", 12, ["10 lb masa"])
     for person in [ana, beto] { _ = person.promise("5 lb masa") }
 
@@ -228,8 +221,7 @@ test "what the host records for Ana is Ana's, and leaves Beto's claim alone" {
 
 test "only the host names another buyer, who has to be in the gathering" {
   with_server(() => {
-    host = start_gathering()
-    (ana, beto, cruz) = (host.invite("Ana"), host.invite("Beto"), host.invite("Cruz"))
+    Family { host, ana, beto, cruz } = start_family()
     stranger = start_gathering("Neighbor").invite("Dora")
     _ = host.plan("pork", 12, ["10 lb masa"])
     _ = host.remove(cruz.id)

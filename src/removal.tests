@@ -2,15 +2,9 @@
 import keys
 import tasks
 import server/scenarios
-import ./scenes { Person, start_gathering, trims, with_server }
+import ./scenes { Family, Person, start_family, start_gathering, trims, with_server }
 
 with scenarios, Keys, keys.KeyChecks = scenes.fake_keys()
-
-// Returns the host, Ana, Beto and Cruz.
-fn family() -> (Person, Person, Person, Person) {
-  host = start_gathering()
-  (host, host.invite("Ana"), host.invite("Beto"), host.invite("Cruz"))
-}
 
 fn names_in(viewer: Person, path: Str) -> List<Text> {
   reply = viewer.get(path)
@@ -23,7 +17,7 @@ fn every_view(viewer: Person) -> List<Text> {
 
 test "a removed relative is on no list, and what they had claimed is unclaimed" {
   with_server(() => {
-    (host, ana, beto, cruz) = family()
+    Family { host, ana, beto, cruz } = start_family()
     _ = host.plan("pork", 60, ["10 lb masa"])
     _ = ana.promise("4 lb masa")
     _ = beto.promise("6 lb masa")
@@ -38,7 +32,7 @@ test "a removed relative is on no list, and what they had claimed is unclaimed" 
 
 test "a removed relative's token ends, and their name goes to someone new" {
   with_server(() => {
-    (host, ana, beto, _) = family()
+    Family { host, ana, beto, .. } = start_family()
     _ = host.plan("pork", 60, ["10 lb masa"])
     _ = ana.promise("4 lb masa")
     _ = beto.promise("6 lb masa")
@@ -63,7 +57,7 @@ test "a removed relative's token ends, and their name goes to someone new" {
 
 test "packs are released with their relative, and nobody else gets more" {
   with_server(() => {
-    (host, ana, beto, _) = family()
+    Family { host, ana, beto, .. } = start_family()
     _ = host.plan("pork", 60, ["10 lb masa"])
     _ = host.set_pack("4.4 lb masa")
     expect [ana, beto].map(person => person.promise("2 pack masa").int_at("packs")) == [2, 1]
@@ -78,7 +72,7 @@ test "packs are released with their relative, and nobody else gets more" {
 
 test "trimmed claims don't grow back, and one that's trimmed to nothing is released too" {
   with_server(() => {
-    (host, ana, beto, cruz) = family()
+    Family { host, ana, beto, cruz } = start_family()
     pork = host.plan("pork", 60, ["12 piece onion"])
     ids = [ana, beto, cruz].map(person => person.promise("4 piece onion").int_at("id"))
     expect trims(host.resize(pork, 30)) == [(ids[1], 2), (ids[2], 0)]
@@ -96,7 +90,7 @@ test "trimmed claims don't grow back, and one that's trimmed to nothing is relea
 
 test "a removed relative's batch stays on the menu until the host cancels it" {
   with_server(() => {
-    (host, ana, beto, _) = family()
+    Family { host, ana, beto, .. } = start_family()
     beans = beto.plan("beans", 12, ["2 lb lard"])
     anas = ana.promise("2 lb lard").int_at("id")
 
@@ -109,7 +103,7 @@ test "a removed relative's batch stays on the menu until the host cancels it" {
 
 test "a removal that's refused changes nothing" {
   with_server(() => {
-    (host, ana, beto, _) = family()
+    Family { host, ana, beto, .. } = start_family()
     neighbor = start_gathering("Neighbor")
     stranger = neighbor.invite("Dora")
     _ = host.plan("pork", 12, ["2 lb masa"])
@@ -128,7 +122,7 @@ test "a removal that's refused changes nothing" {
 test "a removal frees one place in a full gathering" {
   set_time_limit(5m)
   with_server(() => {
-    (host, _, _, cruz) = family()
+    Family { host, cruz, .. } = start_family()
     for at in 4..500 { _ = host.invite("Cousin {at}") }
     expect host.post("/relatives", `{"name":"Dora"}`).text_at("code") == "over_quota"
 
@@ -140,7 +134,7 @@ test "a removal frees one place in a full gathering" {
 
 test "what a removed relative had bought still counts, and is still shown once it's void" {
   with_server(() => {
-    (host, ana, beto, _) = family()
+    Family { host, ana, beto, .. } = start_family()
     _ = host.plan("pork", 12, ["10 piece onion"])
     _ = ana.promise("4 piece onion")
     _ = beto.void(beto.buy("1 piece onion").int_at("id"))
@@ -168,7 +162,7 @@ test "what a removed relative had bought still counts, and is still shown once i
 test "a relative who claims and buys while they're being removed is left with no claim" {
   set_time_limit(5m)
   with_server(() => {
-    (host, ana, beto, _) = family()
+    Family { host, ana, beto, .. } = start_family()
     _ = host.plan("pork", 12, ["12 piece onion"])
     _ = beto.promise("3 piece onion")
 
@@ -191,7 +185,7 @@ test "a relative who claims and buys while they're being removed is left with no
 test "two removals and a new token at once remove a relative once, and leave them no token" {
   set_time_limit(5m)
   with_server(() => {
-    (host, _, beto, _) = family()
+    Family { host, beto, .. } = start_family()
     replies = simulate(only: [], () => tasks.map_index(3, at => {
       if at == 1 { host.post("/relatives/{beto.id}/token") } else { host.remove(beto.id) }
     }))
@@ -207,7 +201,7 @@ test "two removals and a new token at once remove a relative once, and leave the
 test "a purchase that the host records for Beto as he's removed is his, or isn't saved" {
   set_time_limit(5m)
   with_server(() => {
-    (host, ana, beto, _) = family()
+    Family { host, ana, beto, .. } = start_family()
     _ = host.plan("pork", 12, ["12 piece onion"])
     for person in [beto, ana] { _ = person.promise("6 piece onion") }
 

@@ -1,7 +1,7 @@
 // Scaled weights and volumes add up exactly, however they're split among batches.
 import keys
 import server/scenarios
-import ./scenes { Person, start_gathering, trims, with_server }
+import ./scenes { Family, Person, start_family, start_gathering, trims, with_server }
 
 with scenarios, Keys, keys.KeyChecks = scenes.fake_keys()
 
@@ -16,8 +16,7 @@ fn Person.plan_resized(self, tamales: Int, recipe: [Str], sizes: [Int]) -> List<
 
 test "a third and two thirds of a kilogram call for one bag" {
   with_server(() => {
-    host = start_gathering()
-    (ana, beto) = (host.invite("Ana"), host.invite("Beto"))
+    Family { host, ana, beto, .. } = start_family()
     ids = host.plan_resized(36, ["1 kg masa"], [12, 24])
     _ = host.set_pack("1 kg masa")
 

@@ -59,6 +59,14 @@ pub fn Person.invite(self, name: Str) -> Person {
   }
 }
 
+pub data Family { host: Person, ana: Person, beto: Person, cruz: Person }
+
+// Starts a gathering whose host is Abuela. Replies list them in the order of Family's fields.
+pub fn start_family() -> Family {
+  host = start_gathering()
+  Family { host, ana: host.invite("Ana"), beto: host.invite("Beto"), cruz: host.invite("Cruz") }
+}
+
 pub fn Person.remove(self, relative_id: Int) -> Reply { @delete("/relatives/{relative_id}") }
 
 // Turns "1.5 lb lard" into the JSON that a request has for it.

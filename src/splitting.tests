@@ -1,7 +1,7 @@
 // Converted amounts add up exactly, however they're split.
 import keys
 import server/scenarios
-import ./scenes { Person, start_gathering, trims, with_server }
+import ./scenes { Family, Person, start_family, start_gathering, trims, with_server }
 
 with scenarios, Keys, keys.KeyChecks = scenes.fake_keys()
 
@@ -13,8 +13,7 @@ fn expect_no_crumbs(person: Person) {
 test "six onions for three batches of two leave nothing short and nothing spare" {
   (amount, times) = each(("6 piece onion", 1), ("1 kg onion", 1), ("2 piece onion", 3))
   with_server(() => {
-    host = start_gathering()
-    ana = host.invite("Ana")
+    Family { host, ana, .. } = start_family()
     for _ in 0..3 { _ = host.plan("pork", 12, ["2 piece onion"]) }
     _ = host.convert("6 piece onion", 1_000)
 
@@ -29,8 +28,8 @@ test "six onions for three batches of two leave nothing short and nothing spare"
 
 test "a conversion trims none of three claims that share six onions" {
   with_server(() => {
-    host = start_gathering()
-    family = ["Ana", "Beto", "Cruz"].map(name => host.invite(name))
+    Family { host, ana, beto, cruz } = start_family()
+    family = [ana, beto, cruz]
     _ = host.plan("pork", 12, ["6 piece onion"])
     for person in family { _ = person.promise("2 piece onion") }
 
@@ -44,12 +43,12 @@ test "a conversion trims none of three claims that share six onions" {
 
 test "four tablespoons meet three batches of a tablespoon and a teaspoon" {
   with_server(() => {
-    host = start_gathering()
+    Family { host, ana, .. } = start_family()
     for _ in 0..3 { _ = host.plan("pork", 12, ["1 tbsp lard", "1 tsp lard"]) }
     _ = host.convert("1 cup lard", 205)
     expect host.column("need") == ["lard 51250 mg"]
 
-    _ = host.invite("Ana").buy("4 tbsp lard")
+    _ = ana.buy("4 tbsp lard")
     expect_no_crumbs(host)
   })
 }
@@ -83,8 +82,8 @@ fn totals(lots: [Lot]) -> List<Text> {
 // itself.
 fn shop_for(lots: Lots, count: Weighing, volume: Weighing, claims_first: Bool) {
   with_server(() => {
-    host = start_gathering()
-    family = [host, host.invite("Ana"), host.invite("Beto")]
+    Family { host, ana, beto, .. } = start_family()
+    family = [host, ana, beto]
     for _, taken in lots.group_by(lot => lot.batch) {
       _ = host.plan("pork", 12, totals(taken).map(text => text[..]))
     }
@@ -143,8 +142,8 @@ test "the same goes for the largest conversions, which have no factor in common"
 
 test "a claim by weight that's bought by the piece is met exactly, whoever buys in between" {
   with_server(() => {
-    host = start_gathering()
-    family = ["Ana", "Beto", "Cruz"].map(name => host.invite(name))
+    Family { host, ana, beto, cruz } = start_family()
+    family = [ana, beto, cruz]
     _ = host.plan("pork", 12, ["3 kg onion", "1 cup onion"])
     _ = host.convert("6 piece onion", 1_000)
     _ = host.convert("1 cup onion", 1)
@@ -168,8 +167,7 @@ test "buying the weight that's shown meets a claim, and costs nobody else theirs
   )
 
   with_server(() => {
-    host = start_gathering()
-    ana = host.invite("Ana")
+    Family { host, ana, .. } = start_family()
     _ = host.plan("pork", 12, [need, "3 piece onion"])
     _ = host.convert("6 piece onion", 1_000)
     _ = ana.promise(claimed)
@@ -199,8 +197,7 @@ test "a claim for the weight that's shown is granted whole, and met by the piece
 
 test "a claim that loses a fraction of a milligram isn't shown to have grown" {
   with_server(() => {
-    host = start_gathering()
-    ana = host.invite("Ana")
+    Family { host, ana, .. } = start_family()
     _ = host.plan("pork", 12, ["2 kg onion"])
     _ = host.convert("6 piece onion", 1_000)
     _ = host.convert("1 l onion", 100)
@@ -215,8 +212,8 @@ test "a claim that loses a fraction of a milligram isn't shown to have grown" {
 
 test "the fractions that a corrected conversion leaves in claims still add up" {
   with_server(() => {
-    host = start_gathering()
-    family = ["Ana", "Beto", "Cruz"].map(name => host.invite(name))
+    Family { host, ana, beto, cruz } = start_family()
+    family = [ana, beto, cruz]
     _ = host.plan("pork", 12, ["1 kg onion"])
     _ = host.convert("51 piece onion", 1_000)
     for person in family {

@@ -1,14 +1,14 @@
 import keys
 import server/scenarios
-import ./scenes { start_gathering, with_server }
+import ./scenes { Family, start_family, start_gathering, with_server }
 
 with scenarios, Keys, keys.KeyChecks = scenes.fake_keys()
 
 test "the list adds up the batches, and converts compatible units" {
   with_server(() => {
-    host = start_gathering()
+    Family { host, ana, .. } = start_family()
     pork = host.plan("pork", 24, ["1 kg masa", "1 lb lard", "1 cup broth"])
-    _ = host.invite("Ana").plan("rajas", 12, ["500 g Masa", "8 oz lard", "1 l broth"])
+    _ = ana.plan("rajas", 12, ["500 g Masa", "8 oz lard", "1 l broth"])
 
     expect host.column("need") == ["broth 1240000 ul", "lard 680400 mg", "masa 1500000 mg"]
     expect host.get("/list").int_at("lines.2.shares.0.batch_id") == pork
@@ -25,8 +25,7 @@ test "a weight, a volume and a count of one ingredient are separate lines" {
 
 test "everyone sees what each relative brings, and which claims were trimmed" {
   with_server(() => {
-    host = start_gathering()
-    (ana, beto) = (host.invite("Ana"), host.invite("Beto"))
+    Family { host, ana, beto, .. } = start_family()
     pork = host.plan("pork", 12, ["900 g onion", "3 lb lard"])
     _ = host.convert("1 piece onion", 150)
     _ = ana.promise("3 lb lard")
@@ -81,10 +80,10 @@ test "a surplus lists the live batches that could use it" {
 
 test "spare onion by weight offers no tamales that would take whole onions too" {
   with_server(() => {
-    host = start_gathering()
+    Family { host, ana, .. } = start_family()
     _ = host.plan("pork", 12, ["100 g onion", "3 piece onion"])
     _ = host.plan("rajas", 12, ["100 g onion"])
-    _ = host.invite("Ana").buy("1 kg onion")
+    _ = ana.buy("1 kg onion")
 
     before = host.get("/surplus")
     expect before.int_at("lines.0.surplus.amount") == 800_000
