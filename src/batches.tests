@@ -39,13 +39,13 @@ test "canceling a batch trims the newest claims first" {
     rajas = ana.plan("rajas", 12, ["5 piece onion"])
     ids = [beto, ana, beto].map(person => person.promise("3 piece onion").int_at("id"))
 
-    expect ana.post("/batches/{rajas}/cancel").status() == 403
-    expect trims(host.post("/batches/{rajas}/cancel")) == [(ids[1], 2), (ids[2], 0)]
+    expect ana.cancel(rajas).status() == 403
+    expect trims(host.cancel(rajas)) == [(ids[1], 2), (ids[2], 0)]
     expect host.column("need") == ["onion 5 piece"] and host.column("claimed") == ["onion 5 piece"]
 
-    expect host.post("/batches/{rajas}/cancel").text_at("code") == "not_live"
+    expect host.cancel(rajas).text_at("code") == "not_live"
     expect host.resize(rajas, 24).text_at("code") == "not_live"
-    expect host.post("/batches/999/cancel").status() == 404
+    expect host.cancel(999).status() == 404
   })
 }
 
@@ -78,12 +78,12 @@ test "a claim that races with a cancellation doesn't outlive it" {
     Family { host, ana, .. } = start_family()
     pork = host.plan("pork", 12, ["5 piece onion"])
     _ = simulate(only: [:slow], () => tasks.map_index(2, at => {
-      if at == 0 { ana.promise("5 piece onion") } else { host.post("/batches/{pork}/cancel") }
+      if at == 0 { ana.promise("5 piece onion") } else { host.cancel(pork) }
     }))
 
     // A slow database can roll the cancellation back. If it didn't, this is refused and trims
     // nothing.
-    _ = host.post("/batches/{pork}/cancel")
+    _ = host.cancel(pork)
     expect host.column("claimed") == []
   })
 }

@@ -101,7 +101,7 @@ test "the database doesn't let a claim grow" {
 test "the database doesn't let a canceled batch come back" {
   with_server(() => {
     host = start_gathering()
-    _ = host.post("/batches/{host.plan("pork", 12, ["9 piece onion"])}/cancel")
+    _ = host.cancel(host.plan("pork", 12, ["9 piece onion"]))
     expect_refused("update batch set status = 'live'", "only_live_batch_changes")
   })
 }

@@ -146,7 +146,7 @@ fn act(edit model: Model, edit family: List<Person>, action: Action) {
     :plan(size, entry) => plan(edit model, family[1], size, [entry])
     :cancel(pick) => {
       edit pot = model.pots[pick % model.pots.size]
-      reply = host.post("/batches/{pot.id}/cancel")
+      reply = host.cancel(pot.id)
       expect_status(reply, pot.is_live)
       pot.is_live = false
       expect_trims(edit model, reply)
@@ -528,7 +528,7 @@ fn set_up_family(name: Str) -> Customer {
   _ = host.declare_same(cebolla, onion)
   _ = host.combine(batches[0], batches[1])
   _ = host.resize(batches[0], 12)
-  _ = host.post("/batches/{batches[2]}/cancel")
+  _ = host.cancel(batches[2])
   _ = host.convert("1 cup {onion}", 160)
   _ = host.promise("1 tsp {onion}")
   _ = cousin.promise("1 piece {onion}")

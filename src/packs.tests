@@ -36,17 +36,14 @@ fn unclaimed(person: Person) -> List<Text> {
 
 fn in_words(sized: json.Node) -> Text { "{sized.at("amount").int()} {sized.at("unit").text()}" }
 
-fn shopping_views(person: Person) -> List<Text> {
-  ["/list", "/bring", "/surplus"].map(path => person.get(path).body)
-}
-
 test "the host says what a pack is, and a new one replaces it" {
   with_server(() => {
     host = start_gathering()
     _ = host.plan("pork", 60, ["10 lb masa", "1 lb lard"])
     _ = host.promise("5 lb masa")
     _ = host.buy("1 lb masa")
-    before = shopping_views(host)
+    showing_the_pack = ["/ingredients", "/unclaimed"]
+    before = host.every_view(except: showing_the_pack)
 
     reply = host.set_pack("4.4 lb Masa")
     expect reply.status() == 200 and trims(reply) == []
@@ -61,7 +58,7 @@ test "the host says what a pack is, and a new one replaces it" {
       ("1 cup masa", "masa: 240000 ul"),
     ] {
       _ = host.set_pack(pack)
-      expect packs_listed(host) == [listed] and shopping_views(host) == before
+      expect packs_listed(host) == [listed] and host.every_view(except: showing_the_pack) == before
     }
   })
 }
@@ -71,8 +68,7 @@ test "a request that's refused over a pack changes nothing" {
     Family { host, ana, .. } = start_family()
     _ = host.plan("pork", 12, ["2 lb masa", "10 piece husks"])
     _ = host.set_pack("1 lb masa")
-    paths = ["/list", "/bring", "/unclaimed", "/ingredients", "/batches"]
-    before = paths.map(path => host.get(path).body)
+    before = host.every_view()
 
     expect ana.set_pack("2 lb masa").status() == 403
     expect host.set_pack("2.5 piece husks").status() == 400
@@ -88,7 +84,7 @@ test "a request that's refused over a pack changes nothing" {
     expect ana.try_plan("rajas", 12, ["1 pack masa"]).status() == 400
     expect host.convert("1 pack masa", 500).status() == 400
     expect host.weigh("1 piece masa", "1", "pack").status() == 400
-    expect paths.map(path => host.get(path).body) == before
+    expect host.every_view() == before
   })
 }
 
@@ -377,11 +373,11 @@ test "a buyer who was told to bring another size of pack has to give the amount 
     family = start_family()
     Family { host, ana, .. } = family
     family.change_claimed_pack()
-    before = shopping_views(host)
+    before = host.every_view()
 
     refused = ana.buy("2 pack masa")
     expect refused.status() == 409 and refused.text_at("error").contains("the amount itself")
-    expect shopping_views(host) == before
+    expect host.every_view() == before
 
     expect trims(ana.buy("8.8 lb masa")) == []
     expect host.to_buy() == ["Beto: 2268000 mg masa"]
@@ -441,10 +437,10 @@ test "the packs that /bring shows are recorded as what it shows, or not at all" 
       if count == 0 { continue }
 
       (name, left) = (told.at("ingredient").text(), in_words(told.at("left")))
-      before = shopping_views(host)
+      before = host.every_view()
       var reply = ana.buy("{count} pack {name}")
       if reply.status() == 409 {
-        expect shopping_views(host) == before
+        expect host.every_view() == before
         reply = ana.buy("{left} {name}")
       }
 

@@ -32,7 +32,7 @@ test "what was bought stays, however new it is, when the need goes" {
     _ = beto.buy("6 piece onion")
 
     expect trims(host.resize(pork, 8)) == [(anas, 2)]
-    expect trims(host.post("/batches/{pork}/cancel")) == [(anas, 0)]
+    expect trims(host.cancel(pork)) == [(anas, 0)]
     expect host.column("bought") == ["onion 6 piece"]
 
     // Ana was already at the till.
@@ -128,11 +128,11 @@ test "a quarter of a squash is refused, and half a dozen are six" {
     _ = host.plan("squash", 12, ["2 kg squash"])
     _ = host.convert("1 piece squash", 2_000)
     _ = beto.promise("1.5 kg squash")
-    before = ["/list", "/bring"].map(path => host.get(path).body)
+    before = host.every_view()
 
     refused = ana.buy("0.25 piece squash")
     expect refused.status() == 400 and refused.text_at("error").contains("weight")
-    expect ["/list", "/bring"].map(path => host.get(path).body) == before
+    expect host.every_view() == before
 
     expect ana.buy("0.5 dozen squash").status() == 201
     expect host.get("/bring").text_at("relatives.1.bought.0.bought.text") == "6 pieces"
@@ -225,7 +225,7 @@ test "only the host names another buyer, who has to be in the gathering" {
     stranger = start_gathering("Neighbor").invite("Dora")
     _ = host.plan("pork", 12, ["10 lb masa"])
     _ = host.remove(cruz.id)
-    before = ["/list", "/bring"].map(path => host.get(path).body)
+    before = host.every_view()
 
     for id in [ana.id, host.id, 999, cruz.id, stranger.id] {
       expect beto.buy_for(id, "1 lb masa").status() == 403
@@ -235,7 +235,7 @@ test "only the host names another buyer, who has to be in the gathering" {
       expect host.buy_for(id, "1 lb masa").status() == 404
     }
 
-    expect ["/list", "/bring"].map(path => host.get(path).body) == before
+    expect host.every_view() == before
     for person in [beto, host] {
       expect person.buy_for(person.id, "1 lb masa").status() == 201
     }

@@ -11,10 +11,6 @@ fn names_in(viewer: Person, path: Str) -> List<Text> {
   List.filled_by(reply.int_at("relatives.size"), at => reply.text_at("relatives.{at}.name"))
 }
 
-fn every_view(viewer: Person) -> List<Text> {
-  ["", "/batches", "/list", "/bring", "/unclaimed", "/surplus"].map(path => viewer.get(path).body)
-}
-
 test "a removed relative is on no list, and what they had claimed is unclaimed" {
   with_server(() => {
     Family { host, ana, beto, cruz } = start_family()
@@ -97,7 +93,7 @@ test "a removed relative's batch stays on the menu until the host cancels it" {
     _ = host.remove(beto.id)
     expect host.get("/batches").text_at("batches.0.status") == "live"
     expect host.column("need") == ["lard 907200 mg"] and host.to_buy() == ["Ana: 907200 mg lard"]
-    expect trims(host.post("/batches/{beans}/cancel")) == [(anas, 0)]
+    expect trims(host.cancel(beans)) == [(anas, 0)]
   })
 }
 
@@ -109,13 +105,13 @@ test "a removal that's refused changes nothing" {
     _ = host.plan("pork", 12, ["2 lb masa"])
     _ = beto.promise("1 lb masa")
     _ = host.promise("1 oz masa")
-    before = [beto, stranger].map(viewer => every_view(viewer))
+    before = [beto, stranger].map(viewer => viewer.every_view())
 
     expect [beto.id, ana.id, host.id].map(id => ana.remove(id).status()) == [403, 403, 403]
     expect [host.id, 999, stranger.id].map(id => host.remove(id).status()) == [409, 404, 404]
     expect neighbor.remove(beto.id).status() == 404
     expect Person { ..neighbor, gathering: host.gathering }.remove(beto.id).status() == 404
-    expect [beto, stranger].map(viewer => every_view(viewer)) == before
+    expect [beto, stranger].map(viewer => viewer.every_view()) == before
   })
 }
 

@@ -1,7 +1,9 @@
 // Scaled weights and volumes add up exactly, however they're split among batches.
 import keys
 import server/scenarios
-import ./scenes { Family, Person, start_family, start_gathering, trims, with_server }
+import ./scenes {
+  Family, Person, expect_no_crumbs, start_family, start_gathering, trims, with_server,
+}
 
 with scenarios, Keys, keys.KeyChecks = scenes.fake_keys()
 
@@ -26,10 +28,10 @@ test "a third and two thirds of a kilogram call for one bag" {
     expect host.get("/unclaimed").int_at("lines.0.packs") == 1
 
     expect trims(ana.buy("1 pack masa")) == []
-    for path in ["/unclaimed", "/surplus"] { expect host.get(path).json_at("lines") == "[]" }
+    expect_no_crumbs(host)
     expect beto.promise("1 pack masa").status() == 409
 
-    _ = host.post("/batches/{ids[1]}/cancel")
+    _ = host.cancel(ids[1])
     expect host.column("need") == ["masa 333334 mg"]
   })
 }
@@ -42,7 +44,7 @@ test "scaled volumes are rounded once too, before they're converted" {
 
     _ = host.weigh("1 ul broth", "3", "mg")
     expect host.column("need") == ["broth 3000000 mg"]
-    _ = host.post("/batches/{ids[1]}/cancel")
+    _ = host.cancel(ids[1])
     expect host.column("need") == ["broth {411_765 * 3} mg"]
   })
 }
@@ -133,6 +135,6 @@ test "batches that make whole recipes need just those, however they're sized and
     }
 
     for amount in ["{exact} ul broth", "{exact} mg masa"] { _ = host.buy(amount) }
-    for path in ["/unclaimed", "/surplus"] { expect host.get(path).json_at("lines") == "[]" }
+    expect_no_crumbs(host)
   })
 }

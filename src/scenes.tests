@@ -120,7 +120,22 @@ pub fn Person.to_buy(self) -> List<Text> {
   found
 }
 
+// Returns the reply of each route that reads, for a test to see that nothing has changed.
+pub fn Person.every_view(self, except: [Str] = []) -> List<Text> {
+  ["", "/batches", "/ingredients", "/list", "/bring", "/unclaimed", "/surplus"]
+    .filter(path => not except.has(path))
+    .map(path => @get(path).body)
+}
+
+// Nothing is short, and nothing is spare.
+pub fn expect_no_crumbs(person: Person) {
+  expect person.get("/unclaimed").json_at("lines") == "[]"
+  expect person.get("/surplus").json_at("lines") == "[]"
+}
+
 pub fn Person.promise(self, amount: Str) -> Reply { @post("/claims", amount_json(amount)) }
+
+pub fn Person.cancel(self, batch_id: Int) -> Reply { @post("/batches/{batch_id}/cancel") }
 
 pub fn Person.resize(self, batch_id: Int, tamales: Int) -> Reply {
   @post("/batches/{batch_id}/resize", json.object().put("tamales", tamales).finish())

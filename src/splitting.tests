@@ -1,14 +1,9 @@
 // Converted amounts add up exactly, however they're split.
 import keys
 import server/scenarios
-import ./scenes { Family, Person, start_family, start_gathering, trims, with_server }
+import ./scenes { Family, expect_no_crumbs, start_family, start_gathering, trims, with_server }
 
 with scenarios, Keys, keys.KeyChecks = scenes.fake_keys()
-
-fn expect_no_crumbs(person: Person) {
-  expect person.get("/unclaimed").json_at("lines") == "[]"
-  expect person.get("/surplus").json_at("lines") == "[]"
-}
 
 test "six onions for three batches of two leave nothing short and nothing spare" {
   (amount, times) = each(("6 piece onion", 1), ("1 kg onion", 1), ("2 piece onion", 3))

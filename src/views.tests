@@ -67,7 +67,7 @@ test "a surplus lists the live batches that could use it" {
     _ = host.buy("6 piece onion")
     expect host.get("/surplus").int_at("lines.size") == 0
 
-    _ = host.post("/batches/{bean}/cancel")
+    _ = host.cancel(bean)
     reply = host.get("/surplus")
     expect reply.text_at("lines.0.surplus.text") == "2 pieces"
     expect reply.int_at("lines.0.could_use.size") == 2
