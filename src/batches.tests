@@ -1,7 +1,7 @@
 import keys
 import tasks
 import server/scenarios
-import ./scenes { Family, start_family, start_gathering, trims, with_server }
+import ./scenes { Family, Person, start_family, start_gathering, trims, with_server }
 
 with scenarios, Keys, keys.KeyChecks = scenes.fake_keys()
 
@@ -199,5 +199,18 @@ test "combining is refused just if the batch that it would leave is too large" {
     size = wanted else (first + second)
     expect reply.status() == if size <= 100_000 { 200 } else { 422 }
     expect host.column("need") == ["husk {size} piece"]
+  })
+}
+
+test "a batch that's sent twice is planned once only if it has a key" {
+  with_server(() => {
+    Family { host, ana, .. } = start_family()
+    with_key = Person { ..ana, client: ana.client.with_header("idempotency-key", "pork") }
+    replies = List.filled_by(2, _ => with_key.try_plan("pork", 12, ["4 lb masa"]))
+    expect replies.map(reply => (reply.status(), reply.int_at("id"))) == [(201, 1), (201, 1)]
+    expect host.column("need") == ["masa 1814400 mg"]
+
+    for _ in 0..2 { _ = ana.plan("pork", 12, ["4 lb masa"]) }
+    expect host.column("need") == ["masa 5443200 mg"]
   })
 }

@@ -4,17 +4,13 @@ import sql
 import server/scenarios
 import server/test_db
 import ./main
-import ./scenes { Family, Person, start_family, start_gathering, with_server }
+import ./scenes { Family, Person, run_sql, start_family, start_gathering, with_server }
 
 with scenarios, Keys, keys.KeyChecks = scenes.fake_keys()
 
-fn send(statement: sql.Statement) {
-  with db.Pool = db.new_pool(), db.Db = test_db.of_scene() { _ = db.execute(statement) }
-}
-
 // A mistyped statement would fail too, so this looks for the rule's name.
 fn expect_refused(statement: sql.Statement, rule: Str = "promises_fit") {
-  send(statement) catch e {
+  run_sql(statement) catch e {
     expect "{e}".contains(rule)
     return
   }
@@ -69,8 +65,8 @@ test "the database lets a claim take the last base unit, and no more" {
     // The onion weighs 33,333.3 mg, which is rounded up.
     _ = host.convert("3 piece onion", 100)
     expect_refused(add_promise(1, "weight", 34_335))
-    send(add_promise(1, "weight", 1_000))
-    send(add_promise(1, "count", 1))
+    run_sql(add_promise(1, "weight", 1_000))
+    run_sql(add_promise(1, "count", 1))
     expect_refused(add_promise(1, "weight", 1))
   })
 }
@@ -83,7 +79,7 @@ test "the database refuses a conversion that leaves too much claimed" {
     _ = host.promise("2 piece onion")
     expect_refused("update conversion set weight = weight + 1")
     expect_refused("delete from conversion")
-    send("update conversion set weight = weight - 1")
+    run_sql("update conversion set weight = weight - 1")
   })
 }
 
@@ -92,7 +88,7 @@ test "the database doesn't let a claim grow" {
     host = start_gathering()
     _ = host.plan("pork", 12, ["9 piece onion"])
     _ = host.promise("5 piece onion")
-    send("update promise set amount = 3")
+    run_sql("update promise set amount = 3")
     expect_refused("update promise set amount = 4", "promise_never_grows")
     expect_refused("update promise set numerator = 1, denominator = 2", "exact_promise_never_grows")
   })
@@ -127,7 +123,7 @@ test "the database doesn't count a voided purchase, or let it come back or go" {
     _ = host.void(id)
     expect_refused("update purchase set voided_by = null", "voiding_is_final")
     expect_refused("delete from purchase", "purchase_is_never_erased")
-    send(add_promise(1, "count", 9))
+    run_sql(add_promise(1, "count", 9))
   })
 }
 
@@ -236,7 +232,7 @@ test "the database lets only the newest claim pass the need, by less than one of
     expect_refused(add_packs("count", 4, 50))
     expect_refused(add_packs("count", 2, 101))
     expect_refused(add_packs("weight", 1, 50))
-    send(add_packs("count", 3, 50))
+    run_sql(add_packs("count", 3, 50))
 
     expect_refused(add_promise(1, "count", 1))
     expect_refused(add_packs("count", 1, 50))
@@ -251,11 +247,11 @@ test "the database weighs a pack by its conversion" {
     host = start_gathering()
     _ = host.plan("pork", 12, ["640 g onion"])
     _ = host.convert("1 piece onion", 170)
-    send(add_packs("count", 4, 1))
+    run_sql(add_packs("count", 4, 1))
 
     // Three onions would then be all that's needed.
     expect_refused("update conversion set weight = 213333334")
-    send("update conversion set weight = 213333333")
+    run_sql("update conversion set weight = 213333333")
   })
 }
 
@@ -267,7 +263,7 @@ test "the database refuses a pack that's left on a synonym" {
 
     // The failure of a check doesn't give its name.
     expect_refused("update ingredient set same_as = 2 where id = 1", "a value is invalid")
-    send("update ingredient set same_as = 2, pack_kind = null, pack_amount = null where id = 1")
+    run_sql("update ingredient set same_as = 2, pack_kind = null, pack_amount = null where id = 1")
   })
 }
 
@@ -290,13 +286,13 @@ test "the database leaves a removed relative no token, no claim and no way back"
     _ = beto.promise("2 piece onion")
     expect_refused(mark_removed(beto.id), "removal_leaves_no_promise")
 
-    send("delete from promise")
+    run_sql("delete from promise")
     expect_refused(mark_removed(host.id), "a value is invalid")
     expect_refused(
       "update relative set is_removed = true where id = {beto.id}",
       "a value is invalid",
     )
-    send(mark_removed(beto.id))
+    run_sql(mark_removed(beto.id))
     expect beto.get("").status() == 401 and host.get("").int_at("relatives.size") == 3
 
     expect_refused(add_promise(1, "count", 1, beto.id), "promise_maker_is_not_removed")
@@ -381,7 +377,7 @@ test "the database adds up scaled weights under all of an ingredient's names" {
 
     for (ingredient_id, need) in [(1, 1_000_000), (2, 2_363 + 7_088 * 2)] {
       expect_refused(add_promise(ingredient_id, "weight", need + 1))
-      send(add_promise(ingredient_id, "weight", need))
+      run_sql(add_promise(ingredient_id, "weight", need))
     }
   })
 }

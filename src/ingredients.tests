@@ -238,3 +238,18 @@ test "every route finds an ingredient, however it's typed" (spellings: [Spelling
       == ["{first} 229000 mg", "{first} 10000 mg", "{first} 20000 mg"]
   })
 }
+
+test "a synonym that's typed another way finds the main name's pack" {
+  with_server(() => {
+    Family { host, ana, .. } = start_family()
+    _ = host.plan("pork", 12, ["1 lb pig's lard", "3 lb manteca"])
+    _ = host.set_pack("2 lb manteca")
+    _ = host.declare_same("pig's lard", "manteca")
+
+    claimed = ana.promise("1 pack PIG’S  LARD")
+    expect claimed.int_at("packs") == 1 and claimed.int_at("amount") == 907_200
+    expect trims(host.buy_for(ana.id, "1 pack PIG’S\u{a0}LARD")) == [] and host.to_buy() == []
+    for field in ["bought", "unclaimed"] { expect host.column(field) == ["manteca 907200 mg"] }
+    expect ana.promise("1 pack PIG’S\tLARD").status() == 400
+  })
+}

@@ -2,7 +2,9 @@ import json
 import keys
 import tasks
 import server/scenarios
-import ./scenes { Family, Person, start_family, start_gathering, trims, with_server }
+import ./scenes {
+  Family, Person, expect_no_crumbs, start_family, start_gathering, trims, with_server,
+}
 
 with scenarios, Keys, keys.KeyChecks = scenes.fake_keys()
 
@@ -462,5 +464,32 @@ test "only whole packs that are still to bring put the pack in doubt" {
     _ = host.set_pack("50 mg husks")
     expect [ana, beto, cruz].map(person => person.buy("1 pack husks").status()) == [409, 201, 201]
     expect ana.buy("1 pack masa").status() == 201
+  })
+}
+
+test "buying just the packs that were claimed trims an older claim by the rest of the last one" {
+  with_server(() => {
+    Family { host, ana, beto, .. } = start_family()
+    _ = host.plan("pork", 12, ["10 lb masa"])
+    _ = host.set_pack("4.4 lb masa")
+    anas = ana.promise("5 lb masa").int_at("id")
+    expect beto.promise("2 pack masa").int_at("packs") == 2
+
+    expect trims(beto.buy("2 pack masa")) == [(anas, 544_320)]
+    expect host.to_buy() == ["Ana: 544320 mg masa"]
+    expect_no_crumbs(host)
+  })
+}
+
+test "recording a pack by its rounded weight leaves an ordinary claim" {
+  with_server(() => {
+    Family { host, ana, .. } = start_family()
+    _ = host.plan("pork", 12, ["10 lb masa"])
+    _ = host.set_pack("4.4 lb masa")
+    anas = ana.promise("3 pack masa").int_at("id")
+
+    expect trims(ana.buy("1.996 kg masa")) == [(anas, 2_540_000)]
+    expect host.to_buy() == ["Ana: 2540000 mg masa"]
+    expect_no_crumbs(host)
   })
 }

@@ -241,3 +241,17 @@ test "only the host names another buyer, who has to be in the gathering" {
     }
   })
 }
+
+test "a key is its sender's, so Ana's purchase is another one if the host has recorded it too" {
+  with_server(() => {
+    Family { host, ana, beto, .. } = start_family()
+    _ = host.plan("pork", 12, ["10 lb masa"])
+    claim_ids = [ana, beto].map(person => person.promise("5 lb masa").int_at("id"))
+
+    first = host.buy_for(ana.id, "5 lb masa", key: "receipt")
+    second = ana.buy("5 lb masa", key: "receipt")
+    expect trims(first) == [] and trims(second) == [(claim_ids[1], 0)]
+    expect first.int_at("id") != second.int_at("id")
+    expect host.get("/bring").int_at("relatives.1.bought.size") == 2
+  })
+}

@@ -138,3 +138,45 @@ test "batches that make whole recipes need just those, however they're sized and
     expect_no_crumbs(host)
   })
 }
+
+fn first_shares(person: Person) -> List<Int> {
+  list = person.get("/list")
+  List.filled_by(
+    list.int_at("lines.0.shares.size"),
+    at => list.int_at("lines.0.shares.{at}.amount"),
+  )
+}
+
+test "the menu rounds each third of a kilogram up, and the list's shares add up to the kilogram" {
+  with_server(() => {
+    host = start_gathering()
+    ids = host.plan_resized(36, ["1 kg masa"], [12, 12, 12])
+    menu = host.get("/batches")
+    for at in 0..3 {
+      expect menu.int_at("batches.{at}.recipe.0.amount") == 333_334
+    }
+
+    expect host.column("need") == ["masa 1000000 mg"]
+    expect first_shares(host) == [333_334, 333_333, 333_333]
+
+    _ = host.combine(ids[0], ids[1])
+    expect host.get("/batches").int_at("batches.0.recipe.0.amount") == 666_667
+    expect host.column("need") == ["masa 1000000 mg"] and first_shares(host) == [666_667, 333_333]
+  })
+}
+
+test "a batch that's resized back isn't scaled any more" {
+  with_server(() => {
+    host = start_gathering()
+    ids = ["red", "green"].map(filling => host.plan(filling, 12, ["0.25 oz salt"]))
+    expect host.column("need") == ["salt 14176 mg"]
+
+    for (size, need) in [(36, 42_525), (12, 14_176)] {
+      for id in ids { _ = host.resize(id, size) }
+      expect host.column("need") == ["salt {need} mg"]
+    }
+
+    _ = host.combine(ids[0], ids[1])
+    expect host.column("need") == ["salt 14175 mg"]
+  })
+}
