@@ -53,8 +53,6 @@ data Batch is Row {
   is_recipe_scaled: Bool,
 }
 
-fn Batch.is_scaled(self) -> Bool { @is_recipe_scaled or @tamales != @recipe_tamales }
-
 data EntryView is Json { ingredient: Text, amount: Int, unit: Unit }
 
 data BatchView is Json {
@@ -129,7 +127,8 @@ fn load_recipe(edit tx: Tx, me: Relative, batch: Batch) -> Recipe {
     where batch_id = {batch.id} order by id
     """)
   entries = saved.map(entry => Entry { ..entry, ingredient_id: known[entry.ingredient_id].main_id })
-  Recipe { tamales: batch.tamales, recipe_tamales: batch.recipe_tamales, entries }
+  Batch { tamales, recipe_tamales, is_recipe_scaled, .. } = batch
+  Recipe { tamales, recipe_tamales, is_recipe_scaled, entries }
 }
 
 // The combined batch makes as many as both did, unless `tamales` says otherwise.
@@ -153,8 +152,7 @@ fn combine(host: Host, edit tx: Tx, id: Int, wanted: Combining) -> Repaired {
   tx.must_change("""
     update {batches}
     set recipe_tamales = {both.recipe_tamales}, tamales = {both.tamales},
-      is_recipe_scaled = {kept.is_scaled() or other.is_scaled()},
-      filling = coalesce({wanted.filling}, filling)
+      is_recipe_scaled = {both.is_recipe_scaled}, filling = coalesce({wanted.filling}, filling)
     where id = {id}
     """)
   tx.save(batches, other, Batch { ..copy other, status: :combined })

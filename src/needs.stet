@@ -29,7 +29,7 @@ fn slivers(use: Use, tamales: Tamales) -> Slivers {
   claim result == exact_slivers(use, tamales)
 
   scaled = i128(use.thousandths) * i128(tamales)
-  if use.kind is :count or (tamales == use.recipe_tamales and not use.is_recipe_scaled) {
+  if use.kind is :count or not use.is_scaled_at(tamales) {
     divide_up(scaled, use.recipe_tamales * 1_000) * per_unit
   } else {
     divide_up(scaled * per_thousandth, use.recipe_tamales)

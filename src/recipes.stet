@@ -16,8 +16,13 @@ pub type Status = live | canceled | combined
 pub Status is Json
 pub Status is Row
 
+// A batch is scaled unless it takes just the amounts that people wrote. A recipe is itself scaled
+// if it was combined from a batch that was.
+fn is_scaled(tamales: Tamales, recipe_tamales: RecipeTamales, is_recipe_scaled: Bool) -> Bool {
+  is_recipe_scaled or tamales != recipe_tamales
+}
+
 // One entry of a recipe, with its batch. `thousandths` is what it takes to make `recipe_tamales`.
-// A recipe is itself scaled if it was combined from a batch that was.
 pub data Use is Row {
   batch_id: Int,
   status: Status,
@@ -27,6 +32,10 @@ pub data Use is Row {
   ingredient_id: Int,
   kind: Kind,
   thousandths: Thousandths,
+}
+
+pub fn Use.is_scaled_at(self, tamales: Tamales) -> Bool {
+  is_scaled(tamales, @recipe_tamales, @is_recipe_scaled)
 }
 
 pub spec fn exact_amount(use: Use, tamales: Int) -> Int {
@@ -55,7 +64,14 @@ pub fn Use.measure(self) -> Measure {
 pub data Entry is Row { ingredient_id: Int, kind: Kind, thousandths: Thousandths }
 
 // The entries are what it takes to make `recipe_tamales`, and the batch makes `tamales`.
-pub data Recipe { tamales: Tamales, recipe_tamales: RecipeTamales, entries: List<Entry> }
+pub data Recipe {
+  tamales: Tamales,
+  recipe_tamales: RecipeTamales,
+  is_recipe_scaled: Bool,
+  entries: List<Entry>,
+}
+
+fn Recipe.is_scaled(self) -> Bool { is_scaled(@tamales, @recipe_tamales, @is_recipe_scaled) }
 
 spec fn held(entries: [Entry], ingredient_id: Int, kind: Kind) -> Int {
   entries.sum(entry => {
@@ -96,6 +112,15 @@ pub fn combine(first: Recipe, second: Recipe, new_size: Tamales? = none) -> Reci
   claim if succeeds {
     result.tamales == (new_size else (first.tamales + second.tamales))
       and result.recipe_tamales % (first.tamales + second.tamales) == 0
+  }
+
+  // It counts as written by people only if both batches are just as they were written.
+  claim if succeeds {
+    result.is_recipe_scaled
+      == (first.is_recipe_scaled
+        or second.is_recipe_scaled
+        or first.tamales != first.recipe_tamales
+        or second.tamales != second.recipe_tamales)
   }
 
   // Nothing is lost or added, and no amount moves to another ingredient or kind.
@@ -180,7 +205,8 @@ pub fn combine(first: Recipe, second: Recipe, new_size: Tamales? = none) -> Reci
     rounds_nothing(together(first, second, ingredient_id, kind), over, copies, both)
   }
 
-  Recipe { tamales, recipe_tamales: copies * both, entries }
+  is_recipe_scaled = first.is_scaled() or second.is_scaled()
+  Recipe { tamales, recipe_tamales: copies * both, is_recipe_scaled, entries }
 }
 
 // By ingredient and kind. They're exact, so they can be far larger than any amount.

@@ -33,7 +33,7 @@ fn Onions.uses(self) -> List<Use> {
 
 fn Onions.recipe(self) -> Recipe {
   entries = @amounts.map(thousandths => Entry { ingredient_id: 1, kind: :count, thousandths })
-  Recipe { tamales: @tamales, recipe_tamales: @recipe_tamales, entries }
+  Recipe { tamales: @tamales, recipe_tamales: @recipe_tamales, is_recipe_scaled: false, entries }
 }
 
 test "a combined recipe is never short, and never takes more than its parts did" (
@@ -57,7 +57,12 @@ data Potful { halves: Halves, recipe_tamales: Size48, tamales: Size48 }
 
 fn Potful.recipe(self) -> Recipe {
   entry = Entry { ingredient_id: 1, kind: :count, thousandths: @halves * 500 }
-  Recipe { tamales: @tamales, recipe_tamales: @recipe_tamales, entries: [entry] }
+  Recipe {
+    tamales: @tamales,
+    recipe_tamales: @recipe_tamales,
+    is_recipe_scaled: false,
+    entries: [entry],
+  }
 }
 
 test "three combined batches need just what their recipes call for, at every size" (
@@ -89,7 +94,13 @@ test "a recipe that has no room to be exact is written for as many copies as fit
   // Three copies would be exact, but they'd have too much of the second ingredient.
   third = Onions { tamales: 1, recipe_tamales: 3, amounts: [1_000] }
   half_the_limit = Entry { ingredient_id: 2, kind: :weight, thousandths: units.max_amount * 500 }
-  heavy =
-    combine(third.recipe(), Recipe { tamales: 1, recipe_tamales: 1, entries: [half_the_limit] })
+  large = Recipe {
+    tamales: 1,
+    recipe_tamales: 1,
+    is_recipe_scaled: false,
+    entries: [half_the_limit],
+  }
+
+  heavy = combine(third.recipe(), large)
   expect heavy.recipe_tamales == 4 and heavy.entries[0].thousandths == 667
 }
