@@ -11,7 +11,7 @@ import ./ingredients { Stated }
 import ./loading
 import ./names { Name }
 import ./quotas { Quota }
-import ./recipes { Entry, Recipe, RecipeTamales, Status, Tamales, Use }
+import ./recipes { Entry, Recipe, RecipeTamales, Status, Tamales }
 import ./repair { Repaired }
 import ./units { Unit }
 
@@ -75,12 +75,7 @@ fn list(me: Relative, edit tx: Tx) -> Menu {
   })
 
   known = loading.names(edit tx, me)
-  for use in tx.all<Use>("""
-    select batch_id, status, tamales, recipe_tamales, is_recipe_scaled,
-      ingredient_id, kind, thousandths
-    from {access.recipe_entries(me)} join {access.batches(me)} on batch.id = batch_id
-    order by recipe_entry.id
-    """) {
+  for use in loading.all_uses(edit tx, me) {
     edit view = views.get(use.batch_id) else panic("an entry has a batch")
     measure = use.measure()
     view.recipe.push(EntryView {

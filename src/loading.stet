@@ -1,4 +1,5 @@
 // Reads a gathering's rows into the plain values that the rules work on.
+import sql
 import server/db { Tx }
 import ./access { Relative }
 import ./recipes { Use }
@@ -24,6 +25,18 @@ pub fn names(edit tx: Tx, me: Relative, only: Int? = none) -> Map<Int, NameRow> 
   Map.of(rows, row => (row.id, row))
 }
 
+// Returns the entries of every batch's recipe, live or not.
+pub fn all_uses(edit tx: Tx, me: Relative) -> List<Use> { uses_where(edit tx, me, "true") }
+
+fn uses_where(edit tx: Tx, me: Relative, condition: sql.Fragment<Use>) -> List<Use> {
+  tx.all<Use>("""
+    select batch_id, status, tamales, recipe_tamales, is_recipe_scaled,
+      ingredient_id, kind, thousandths
+    from {access.recipe_entries(me)} join {access.batches(me)} on batch.id = batch_id
+    where {condition} order by batch_id, recipe_entry.id
+    """)
+}
+
 fn load(edit tx: Tx, me: Relative, only: Int?) -> Map<Int, Ingredient> {
   found = names(edit tx, me, only)
   ids = found.keys()
@@ -33,12 +46,7 @@ fn load(edit tx: Tx, me: Relative, only: Int?) -> Map<Int, Ingredient> {
     conversions: tx.all<ConversionRow>("""
       select * from {access.conversions(me)} where ingredient_id = any({ids})
       """),
-    uses: tx.all<Use>("""
-      select batch_id, status, tamales, recipe_tamales, is_recipe_scaled,
-        ingredient_id, kind, thousandths
-      from {access.recipe_entries(me)} join {access.batches(me)} on batch.id = batch_id
-      where ingredient_id = any({ids}) order by batch_id, recipe_entry.id
-      """),
+    uses: uses_where(edit tx, me, "ingredient_id = any({ids})"),
     promises: tx.all<Promise>("""
       select * from {access.promises(me)} where ingredient_id = any({ids}) order by id
       """),
