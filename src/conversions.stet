@@ -123,28 +123,26 @@ pub fn Conversions.line_kind(self, kind: Kind) -> Kind {
   if @of(kind) is none { kind } else { :weight }
 }
 
-// Returns what a measure comes to on its line, or none if that's too large.
-pub fn Conversions.try_convert(self, kind: Kind, amount: Amount) -> Grains? {
-  claim (result is none) == is_too_large(self, exact_on_line(self, kind, amount, @line_kind(kind)))
-  claim if result is some(converted) {
-    converted.value() == exact_on_line(self, kind, amount, @line_kind(kind))
-  }
+// Returns whether a measure is still within the limit on an amount once it's on its line.
+pub fn Conversions.is_within_limit(self, kind: Kind, amount: Amount) -> Bool {
+  claim result == not is_too_large(self, exact_on_line(self, kind, amount, @line_kind(kind)))
 
-  // Converting never makes something into nothing.
-  claim if amount > 0 and result is some(converted) { converted.value() > 0 }
-
-  converted = grains.of(amount, @size(kind))
-  if converted.compare(grains.of(units.max_amount, @size(:weight))) > 0 { return none }
-  converted
+  ratio = @of(kind) else return true
+  i128(amount) * i128(ratio.weight) <= i128(units.max_amount) * i128(ratio.measured)
 }
 
+// Returns what a measure comes to on its line.
 pub fn Conversions.convert(self, kind: Kind, amount: Amount) -> Grains {
   claim fails == is_too_large(self, exact_on_line(self, kind, amount, @line_kind(kind)))
   claim if succeeds {
     result.value() == exact_on_line(self, kind, amount, @line_kind(kind))
   }
 
-  @try_convert(kind, amount) else fail units.too_large()
+  // Converting never makes something into nothing.
+  claim if succeeds and amount > 0 { result.value() > 0 }
+
+  if not @is_within_limit(kind, amount) { fail units.too_large() }
+  grains.of(amount, @size(kind))
 }
 
 // What's left of a promise. `amount` is what its maker is told, and adding `rounding`, which may be

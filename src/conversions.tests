@@ -1,3 +1,5 @@
+import error
+
 const onion = Conversions { count: Ratio { measured: 1_000, weight: 150_000_000 } }
 
 expect onion.line_kind(:count) == :weight
@@ -6,7 +8,8 @@ expect onion.line_kind(:count) == :weight
 expect onion.line_kind(:volume) == :volume
   and onion.convert(:volume, 3) == grains.of(3, onion.size(:volume))
 
-expect onion.try_convert(:count, units.max_amount) is none
+expect onion.convert(:count, units.max_amount) fails error.Error { status: 422, .. }
+expect onion.is_within_limit(:count, 6_666_666) and not onion.is_within_limit(:count, 6_666_667)
 
 fn restated(grams: Int, asked: Measure) -> (Kind, Int) {
   shown = grams * 1000

@@ -36,6 +36,13 @@ fn slivers(use: Use, tamales: Tamales) -> Slivers {
   }
 }
 
+// Returns whether an entry at some size is within the limit on an amount, both as it's written and
+// on its line. The limit isn't on its share, which may round the other way when another batch
+// changes.
+pub fn is_within_limit(known: Conversions, use: Use, tamales: Tamales) -> Bool {
+  use.amount_for(tamales) is some(amount) and known.is_within_limit(use.kind, amount)
+}
+
 pub spec fn rounded(total: Int) -> Int { total.floor_div(per_thousandth).ceil_div(1_000) }
 
 // An entry's share is what it takes, rounded one way or the other to a whole base unit.

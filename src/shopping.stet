@@ -212,10 +212,8 @@ fn Ingredient.shares(self, kind: Kind) -> List<ExactShare> {
     )
 
     if use.status is not :live or @conversions.line_kind(use.kind) != kind { continue }
+    if not needs.is_within_limit(@conversions, use, use.tamales) { fail units.too_large() }
 
-    // The limit is on the entry, since its share may round the other way when another batch
-    // changes.
-    _ = @conversions.convert(use.kind, use.measure().amount)
     exact = grains.of(need.add(use, use.tamales), @conversions.size(use.kind))
     shares.push(ExactShare { batch_id: use.batch_id, grains: exact })
   }

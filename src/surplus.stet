@@ -75,7 +75,7 @@ fn need_at(known: Conversions, others: Need, uses: [Use], kind: Kind, tamales: T
       need.of(each) == others.of(each) + taken(uses[..at], each, tamales)
     }
 
-    _ = try known.try_convert(use.kind, try use.amount_for(tamales))
+    if not needs.is_within_limit(known, use, tamales) { return none }
     _ = need.add(use, tamales)
   }
 
