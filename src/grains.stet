@@ -1,5 +1,6 @@
 // Exact amounts. A sixth of a kilogram isn't a whole number of milligrams, so an ingredient is
 // counted in grains, which are fine enough that each of its base units is a whole number of them.
+// units.stet says how grains relate to the other measures.
 import big { Integer }
 import sql { Row }
 import ./units { Amount }

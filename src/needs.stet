@@ -1,5 +1,6 @@
 // What an ingredient's recipe entries take together. Scaled weights are added up before they're
 // rounded, and so are scaled volumes, so a third of a kilogram and two thirds are just a kilogram.
+// units.stet says how slivers relate to the other measures.
 import ./conversions { Conversions, exact_on_line }
 import ./grains { Grains }
 import ./recipes { Tamales, Use }

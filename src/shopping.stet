@@ -100,7 +100,7 @@ spec fn largest_share(known: Conversions, use: Use, kind: Kind) -> Int {
   exact_on_line(known, use.kind, recipes.exact_amount(use, use.tamales), kind)
 }
 
-spec fn taken(uses: [Use], kind: Kind) -> Int {
+spec fn live_slivers(uses: [Use], kind: Kind) -> Int {
   uses.sum(use => {
     if use.status is :live and use.kind == kind { needs.exact_slivers(use, use.tamales) } else { 0 }
   })
@@ -119,9 +119,9 @@ spec fn are_shares_of(shares: [ExactShare], known: Conversions, uses: [Use]) -> 
 spec fn has_shares(shares: [ExactShare], known: Conversions, uses: [Use], kind: Kind) -> Bool {
   tallies.needed(shares) == needs.exact_need(
     known,
-    taken(uses, :weight),
-    taken(uses, :volume),
-    taken(uses, :count),
+    live_slivers(uses, :weight),
+    live_slivers(uses, :volume),
+    live_slivers(uses, :count),
     kind,
   )
     and are_shares_of(
@@ -152,7 +152,7 @@ spec fn exact_pack(known: Conversions, promise: Promise) -> Int {
   if is_whole { size * conversions.exact_size(known, kind) } else { 0 }
 }
 
-spec fn has_packs(tally: Tally, known: Conversions, promises: [Promise]) -> Bool {
+spec fn has_pack_sizes(tally: Tally, known: Conversions, promises: [Promise]) -> Bool {
   tally.promises.map(part => tallies.pack_size(part.pack))
     == promises
       .filter(each => goes_on(known, each.left.kind, tally.kind))
@@ -177,7 +177,7 @@ spec fn is_tally_of(ingredient: Ingredient, tally: Tally) -> Bool {
   tally.unit_size == conversions.exact_size(ingredient.conversions, :weight)
     and has_shares(tally.shares, ingredient.conversions, ingredient.uses, tally.kind)
     and has_promises(tally, ingredient.conversions, ingredient.promises)
-    and has_packs(tally, ingredient.conversions, ingredient.promises)
+    and has_pack_sizes(tally, ingredient.conversions, ingredient.promises)
     and has_purchases(tally, ingredient.conversions, ingredient.purchases)
 }
 
@@ -200,7 +200,8 @@ fn Ingredient.shares(self, kind: Kind) -> List<ExactShare> {
   var shares = List<ExactShare>(), need = Need {}
   for at, use in @uses {
     invariant every each: Kind {
-      need.of(each) == if goes_on(@conversions, each, kind) { taken(@uses[..at], each) } else { 0 }
+      need.of(each)
+        == if goes_on(@conversions, each, kind) { live_slivers(@uses[..at], each) } else { 0 }
     }
 
     invariant tallies.needed(shares)
@@ -228,7 +229,7 @@ pub fn Ingredient.tally(self, kind: Kind) -> Tally {
 
   claim if succeeds { has_shares(result.shares, @conversions, @uses, kind) }
   claim if succeeds { has_promises(result, @conversions, @promises) }
-  claim if succeeds { has_packs(result, @conversions, @promises) }
+  claim if succeeds { has_pack_sizes(result, @conversions, @promises) }
   claim if succeeds { has_purchases(result, @conversions, @purchases) }
 
   // It refuses only an amount that's past the limit.

@@ -38,21 +38,27 @@ fn need_of(uses: [Use]) -> Need {
   need
 }
 
-spec fn taken(uses: [Use], kind: Kind, tamales: Int) -> Int {
+spec fn slivers_at(uses: [Use], kind: Kind, tamales: Int) -> Int {
   uses.sum(use => if use.kind == kind { needs.exact_slivers(use, tamales) } else { 0 })
 }
 
-spec fn exact_need(known: Conversions, others: Need, uses: [Use], kind: Kind, tamales: Int) -> Int {
+spec fn exact_need_at(
+  known: Conversions,
+  others: Need,
+  uses: [Use],
+  kind: Kind,
+  tamales: Int,
+) -> Int {
   needs.exact_need(
     known,
-    others.weight + taken(uses, :weight, tamales),
-    others.volume + taken(uses, :volume, tamales),
-    others.count + taken(uses, :count, tamales),
+    others.weight + slivers_at(uses, :weight, tamales),
+    others.volume + slivers_at(uses, :volume, tamales),
+    others.count + slivers_at(uses, :count, tamales),
     kind,
   )
 }
 
-spec fn is_too_large(known: Conversions, uses: [Use], tamales: Int) -> Bool {
+spec fn passes_limit_at(known: Conversions, uses: [Use], tamales: Int) -> Bool {
   any use in uses {
     amount = recipes.exact_amount(use, tamales)
     line = known.line_kind(use.kind)
@@ -64,15 +70,15 @@ spec fn is_too_large(known: Conversions, uses: [Use], tamales: Int) -> Bool {
 // Returns what a line would need if one batch had some size, or none if that's too large.
 fn need_at(known: Conversions, others: Need, uses: [Use], kind: Kind, tamales: Tamales) -> Grains? {
   claim if result is some(total) {
-    total.value() == exact_need(known, others, uses, kind, tamales)
+    total.value() == exact_need_at(known, others, uses, kind, tamales)
   }
 
-  claim if result is none { is_too_large(known, uses, tamales) }
+  claim if result is none { passes_limit_at(known, uses, tamales) }
 
   var need = copy others
   for at, use in uses {
     invariant every each: Kind {
-      need.of(each) == others.of(each) + taken(uses[..at], each, tamales)
+      need.of(each) == others.of(each) + slivers_at(uses[..at], each, tamales)
     }
 
     if not needs.is_within_limit(known, use, tamales) { return none }
@@ -92,12 +98,12 @@ fn largest_size(
   available: Grains,
 ) -> Tamales {
   claim result >= size
-  claim result == size or exact_need(known, others, uses, kind, result) <= available.value()
+  claim result == size or exact_need_at(known, others, uses, kind, result) <= available.value()
 
   // One more tamal would take more than there is, or pass a limit.
   claim result == max_tamales
-    or exact_need(known, others, uses, kind, result + 1) > available.value()
-    or is_too_large(known, uses, result + 1)
+    or exact_need_at(known, others, uses, kind, result + 1) > available.value()
+    or passes_limit_at(known, uses, result + 1)
 
   var fits: Tamales = size, too_many = max_tamales + 1
   while too_many - fits > 1 {

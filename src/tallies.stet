@@ -251,12 +251,6 @@ pub fn Tally.unclaimed_packs(self, pack: PackGrains) -> Integer {
   fewest_packs(pack, grains.excess(@need(), @covered()), @slack(), @unit_size)
 }
 
-spec fn has_packs(promises: [ExactPart]) -> Bool {
-  any at in 0..promises.size {
-    promises[at].pack is not none and promises[at].grains.value() > 0
-  }
-}
-
 // `older` is what the promises before it come to.
 spec fn is_needed(tally: Tally, older: Int, promise: ExactPart) -> Bool {
   with_it = older + promise.grains.value()
@@ -289,13 +283,9 @@ pub fn Tally.repair(edit self) {
   claim identical(self, Tally { ..old self, promises: @promises })
   claim only_shrank(old @promises, @promises)
 
-  // Nobody is left promising what isn't needed, apart from the rest of a pack.
-  claim total(@promises) == 0
-    or (shortfall(self) > 0
-      and (has_packs(@promises) or shown_with(self, total(@promises)) <= shown_need(self)))
-
-  // A promise keeps something only if the older ones fall short, so only the last of them can pass
-  // the need. It has to be by the pack to pass what's shown, and then it has no pack to spare.
+  // Nobody is left promising what isn't needed, apart from the rest of a pack. A promise keeps
+  // something only if the older ones fall short, so only the last of them can pass the need. It has
+  // to be by the pack to pass what's shown, and then it has no pack to spare.
   claim every at in 0..@promises.size {
     @promises[at].grains.value() == 0 or is_needed(self, total(@promises[..at]), @promises[at])
   }
@@ -336,6 +326,12 @@ pub fn changed(before: [ExactPart], after: [ExactPart]) -> List<ExactPart> {
   parts
 }
 
+spec fn has_a_pack_left(promises: [ExactPart]) -> Bool {
+  any at in 0..promises.size {
+    promises[at].pack is not none and promises[at].grains.value() > 0
+  }
+}
+
 // As `is_needed`, if the older promises leave `room`.
 spec fn has_room(part: ExactPart, room: Int, slack: Int, size: Int) -> Bool {
   room > 0
@@ -350,7 +346,7 @@ spec fn has_room(part: ExactPart, room: Int, slack: Int, size: Int) -> Bool {
 fn fit(parts: [ExactPart], room: Grains, slack: Grains, size: UnitSize) -> List<ExactPart> {
   proved require slack.value() < size
   claim only_shrank(parts, result) and splits_no_pack(parts, result)
-  claim has_packs(result) or total(result) <= room.value() + slack.value()
+  claim has_a_pack_left(result) or total(result) <= room.value() + slack.value()
   claim every at in 0..result.size {
     result[at].grains.value() == 0
       or has_room(result[at], room.value() - total(result[..at]), slack.value(), size)

@@ -1,6 +1,20 @@
 // Kitchen units, and amounts in whole base units. The base units are small enough that every other
 // unit is a whole number of them, so three purchases of a pound exactly meet a need of three
 // pounds.
+//
+// The program counts in base units, and in three finer measures:
+// - A base unit is a milligram, a microliter or a piece. Replies, and saved claims, purchases and
+//   packs, are in whole ones.
+// - A thousandth is 1/1,000 of a base unit. It holds just what a person typed, so recipes and
+//   conversions are saved in these.
+// - A sliver is 1/1,000,000 of a thousandth. A recipe's entries are scaled to slivers and added up,
+//   and each kind's total is then rounded up to base units (needs.stet).
+// - A grain is a part of a line's base unit, whose size depends on the ingredient's conversions. A
+//   piece or a microliter weighs a whole number of grains, so needs, claims and purchases go from
+//   base units to grains with nothing lost, and are compared there (grains.stet, conversions.stet).
+//
+// So a need goes from thousandths to slivers, to base units of each kind, to grains on its line,
+// and last to that line's base units, to be shown (tallies.stet).
 import error
 import json { Json }
 import sql { Row }
