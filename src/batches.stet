@@ -9,6 +9,7 @@ import server/verbs { Verbs }
 import ./access { Bearer, Host, NewEntry, Relative }
 import ./ingredients { Stated }
 import ./loading
+import ./matching
 import ./names { Name }
 import ./quotas { Quota }
 import ./recipes { Entry, Recipe, RecipeTamales, Status, Tamales }
@@ -30,7 +31,7 @@ data Planned is Json { id: Int }
 fn plan(me: Relative, edit tx: Tx, new: NewBatch) -> Created<Planned> {
   Quota.batches.check_room(row.required(tx.one<Int>("select count(*) from {access.batches(me)}")))
 
-  ids = ingredients.find_or_add_all(edit tx, me, new.recipe)
+  ids = matching.find_or_add_all(edit tx, me, new.recipe.map(stated => stated.ingredient[..]))
   recipe = List.filled_by(ids.size, at => {
     Stated { quantity, unit, .. } = new.recipe[at]
     Entry { ingredient_id: ids[at], kind: unit.kind, thousandths: unit.thousandths(quantity) }

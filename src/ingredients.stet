@@ -2,13 +2,13 @@
 // what a pack of each is, and which names mean the same.
 import error
 import json { Json }
-import unicode
 import server/db { Tx }
 import server/http
 import server/verbs { Verbs }
 import ./access { Bearer, Host, Relative }
 import ./conversions { Ratio }
 import ./loading
+import ./matching
 import ./names { Name }
 import ./packs { Pack, UnitOrPack }
 import ./repair { Repaired }
@@ -31,55 +31,9 @@ pub fn Stated.measure(self) -> Measure { @unit.measure(@quantity) }
 pub data Shopped is Json { ingredient: Name, quantity: Quantity, unit: UnitOrPack }
   where unit is not :pack or packs.is_whole(quantity), "must be a whole number of packs"
 
-// Returns the id of the ingredient's main name. This is tried before a name's likeness, since older
-// builds saved names that are alike as separate ingredients.
-fn look_up(edit tx: Tx, me: Relative, name: Str) -> Int? {
-  tx.one<Int>("""
-    select coalesce(same_as, id) from {access.ingredients(me)} where key = {unicode.name_key(name)}
-    """)
-}
-
-fn likeness(name: Str) -> Text {
-  found = names.likeness(name)
-  if found.is_empty() {
-    fail error.bad_request("An ingredient's name can't be blank.")
-  }
-
-  found
-}
-
-// Returns the id of the main name for the oldest name of each likeness.
-fn oldest_by_likeness(edit tx: Tx, me: Relative) -> Map<Text, Int> {
-  var oldest = Map<Text, Int>()
-  for row in loading.names(edit tx, me).values().sorted_by(row => row.id) {
-    _ = oldest.get_or_insert(names.likeness(row.name), row.main_id)
-  }
-
-  oldest
-}
-
-pub fn find(edit tx: Tx, me: Relative, name: Str) -> Int {
-  if look_up(edit tx, me, name) is some(id) { return id }
-  wanted = likeness(name)
-  oldest_by_likeness(edit tx, me).get(wanted)
-    else fail error.new(422, "No recipe has that ingredient.", code: "unknown_ingredient")
-}
-
-// Returns the id of each entry's ingredient. It takes a whole recipe so as to read the names once.
-pub fn find_or_add_all(edit tx: Tx, me: Relative, recipe: [Stated]) -> List<Int> {
-  var oldest = oldest_by_likeness(edit tx, me)
-  recipe.map(stated => {
-    name = stated.ingredient
-    look_up(edit tx, me, name) else oldest.get_or_insert_by(
-      likeness(name),
-      () => access.add_ingredient(me, edit tx, unicode.name_key(name), unicode.trim(name)),
-    )
-  })
-}
-
 // Returns the ingredient's pack as it is now.
 pub fn find_pack(edit tx: Tx, me: Relative, name: Str) -> Pack {
-  id = find(edit tx, me, name)
+  id = matching.find(edit tx, me, name)
   loading.names(edit tx, me, id)[id].pack()
     else fail error.new(422, "The host hasn't said what a pack of that is.", code: "no_pack")
 }
@@ -99,7 +53,7 @@ fn supply_conversion(host: Host, edit tx: Tx, new: NewConversion) -> Repaired {
   }
 
   me = host.relative
-  id = find(edit tx, me, new.ingredient)
+  id = matching.find(edit tx, me, new.ingredient)
   save_conversion(edit tx, host, id, new.unit.kind, ratio)
 
   // A correction joins no lines, so this finds nothing to credit after one.
@@ -119,7 +73,11 @@ fn save_conversion(edit tx: Tx, host: Host, id: Int, kind: Kind, ratio: Ratio) {
 // It replaces the ingredient's last pack.
 fn supply_pack(host: Host, edit tx: Tx, stated: Stated) -> Repaired {
   Measure { kind, amount } = stated.unit.measure_bought(stated.quantity)
-  save_pack(edit tx, host, find(edit tx, host.relative, stated.ingredient), Pack { kind, amount })
+  save_pack(edit tx, host, matching.find(edit tx, host.relative, stated.ingredient), Pack {
+    kind,
+    amount,
+  })
+
   repair.not_needed()
 }
 
@@ -136,8 +94,8 @@ data Synonym is Json { name: Name, same_as: Name }
 // Each synonym points straight at the main name, which has the pack and all of the conversions.
 fn declare_same(host: Host, edit tx: Tx, synonym: Synonym) -> Repaired {
   me = host.relative
-  joining = loading.ingredient(edit tx, me, find(edit tx, me, synonym.name))
-  kept = loading.ingredient(edit tx, me, find(edit tx, me, synonym.same_as))
+  joining = loading.ingredient(edit tx, me, matching.find(edit tx, me, synonym.name))
+  kept = loading.ingredient(edit tx, me, matching.find(edit tx, me, synonym.same_as))
   if joining.id == kept.id { return repair.run(edit tx, me) }
 
   both = kept.conversions.join(joining.conversions) else fail error.conflict(

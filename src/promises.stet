@@ -11,6 +11,7 @@ import ./conversions { OnLine }
 import ./grains
 import ./ingredients { Shopped }
 import ./loading
+import ./matching
 import ./packs { Pack }
 import ./quotas { Quota }
 import ./units { Measure, Unit }
@@ -38,7 +39,7 @@ fn promise(me: Relative, edit tx: Tx, stated: Shopped) -> Created<Promised> {
   promises = access.promises(me)
   Quota.promises.check_room(row.required(tx.one<Int>("select count(*) from {promises}")))
 
-  id = ingredients.find(edit tx, me, stated.ingredient)
+  id = matching.find(edit tx, me, stated.ingredient)
   (asked, pack) = asked_for(edit tx, me, stated)
   ingredient = loading.ingredient(edit tx, me, id)
   (tally, wanted) = ingredient.place(asked)

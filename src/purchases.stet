@@ -11,6 +11,7 @@ import ./access { Bearer, Relative }
 import ./grains
 import ./ingredients { Shopped }
 import ./loading
+import ./matching
 import ./packs { Pack }
 import ./quotas { Quota }
 import ./repair { Repaired, Trim }
@@ -57,7 +58,7 @@ fn record(me: Relative, edit tx: Tx, new: NewPurchase) -> Created<Recorded> {
   (purchases, promises) = (access.purchases(me), access.promises(me))
   Quota.purchases.check_room(row.required(tx.one<Int>("select count(*) from {purchases}")))
 
-  id = ingredients.find(edit tx, me, stated.ingredient)
+  id = matching.find(edit tx, me, stated.ingredient)
   var ingredient = loading.ingredient(edit tx, me, id)
   if pack is some(present) and ingredient.has_other_packs(buyer_id, present) {
     fail error.conflict(
