@@ -7,7 +7,7 @@ import server/http { Created }
 import server/row
 import server/verbs { Verbs }
 import ./access { Bearer, Host, NewEntry, Relative }
-import ./ingredients { Stated }
+import ./amounts { Stated }
 import ./loading
 import ./matching
 import ./names { Name }

@@ -6,11 +6,12 @@ import server/db { Tx }
 import server/http
 import server/verbs { Verbs }
 import ./access { Bearer, Host, Relative }
+import ./amounts { Stated }
 import ./conversions { Ratio }
 import ./loading
 import ./matching
 import ./names { Name }
-import ./packs { Pack, UnitOrPack }
+import ./packs { Pack }
 import ./repair { Repaired }
 import ./units { Kind, Measure, Quantity, Unit }
 import ./wording { Sized, sized }
@@ -20,22 +21,6 @@ pub fn add_routes(edit router: http.Router<Bearer>) {
   router.change("POST /gatherings/:gathering/conversions", supply_conversion)
   router.change("POST /gatherings/:gathering/packs", supply_pack)
   router.change("POST /gatherings/:gathering/synonyms", declare_same)
-}
-
-// An amount of an ingredient, as a request states it.
-pub data Stated is Json { ingredient: Name, quantity: Quantity, unit: Unit }
-
-pub fn Stated.measure(self) -> Measure { @unit.measure(@quantity) }
-
-// The same, for a claim or a purchase.
-pub data Shopped is Json { ingredient: Name, quantity: Quantity, unit: UnitOrPack }
-  where unit is not :pack or packs.is_whole(quantity), "must be a whole number of packs"
-
-// Returns the ingredient's pack as it is now.
-pub fn find_pack(edit tx: Tx, me: Relative, name: Str) -> Pack {
-  id = matching.find(edit tx, me, name)
-  loading.names(edit tx, me, id)[id].pack()
-    else fail error.new(422, "The host hasn't said what a pack of that is.", code: "no_pack")
 }
 
 data Weight is Json { quantity: Quantity, unit: Unit }
@@ -94,8 +79,8 @@ data Synonym is Json { name: Name, same_as: Name }
 // Each synonym points straight at the main name, which has the pack and all of the conversions.
 fn declare_same(host: Host, edit tx: Tx, synonym: Synonym) -> Repaired {
   me = host.relative
-  joining = loading.ingredient(edit tx, me, matching.find(edit tx, me, synonym.name))
-  kept = loading.ingredient(edit tx, me, matching.find(edit tx, me, synonym.same_as))
+  joining = matching.load(edit tx, me, synonym.name)
+  kept = matching.load(edit tx, me, synonym.same_as)
   if joining.id == kept.id { return repair.run(edit tx, me) }
 
   both = kept.conversions.join(joining.conversions) else fail error.conflict(

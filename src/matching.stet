@@ -5,11 +5,16 @@ import server/db { Tx }
 import ./access { Relative }
 import ./loading
 import ./names
+import ./shopping { Ingredient }
 
 pub fn find(edit tx: Tx, me: Relative, name: Str) -> Int {
   var finder = Finder {}
   finder.find(edit tx, me, name)
     else fail error.new(422, "No recipe has that ingredient.", code: "unknown_ingredient")
+}
+
+pub fn load(edit tx: Tx, me: Relative, name: Str) -> Ingredient {
+  loading.ingredient(edit tx, me, find(edit tx, me, name))
 }
 
 // It takes all of a recipe's names, so as to read the saved ones just once.

@@ -1,7 +1,7 @@
 // What a shop sells an ingredient by, such as a bag of masa or a tub of lard.
 import ./conversions { Conversions, Left }
 import ./grains { PackGrains }
-import ./units { Amount, Kind, Measure, Quantity, Unit }
+import ./units { Amount, Kind, Measure, Quantity }
 
 pub type PackSize = Amount where it > 0
 
@@ -40,23 +40,4 @@ pub fn Pack.grains(self, known: Conversions) -> PackGrains {
   claim result.value() == @amount * conversions.exact_size(known, @kind)
 
   grains.of(@amount, known.size(@kind))
-}
-
-// A claim or a purchase may be in packs. All other amounts have a Unit, and so refuse them.
-pub type UnitOrPack = unit(Unit) | pack
-
-pub UnitOrPack is Shown {
-  fn text(self) -> Text {
-    match self {
-      :unit(unit) => unit.name
-      :pack => "pack"
-    }
-  }
-}
-
-pub UnitOrPack is FromText {
-  misfit = "must be a unit, such as g, lb, cup or piece, or else pack"
-  fn read(text: Str) -> UnitOrPack? {
-    if text == "pack" { :pack } else { :unit(try Unit.from_name(text)) }
-  }
 }

@@ -7,14 +7,12 @@ import server/row
 import server/row_ids
 import server/verbs { Verbs }
 import ./access { Bearer, Relative }
+import ./amounts { Shopped }
 import ./conversions { OnLine }
 import ./grains
-import ./ingredients { Shopped }
-import ./loading
 import ./matching
-import ./packs { Pack }
 import ./quotas { Quota }
-import ./units { Measure, Unit }
+import ./units { Unit }
 import ./wording { Sized, sized }
 
 pub fn add_routes(edit router: http.Router<Bearer>) {
@@ -28,20 +26,12 @@ data Promised is Json { id: Int, asked: Int, amount: Int, unit: Unit, packs: Int
 // A pack's text only words its amount, so a repeat of this reply shows no row's.
 Promised is row_ids.Searchable { skip pack }
 
-// Returns the pack too, if it's asked for by the pack.
-fn asked_for(edit tx: Tx, me: Relative, stated: Shopped) -> (Measure, Pack?) {
-  if stated.unit is :unit(unit) { return (unit.measure(stated.quantity), none) }
-  pack = ingredients.find_pack(edit tx, me, stated.ingredient)
-  (pack.contents(stated.quantity), pack)
-}
-
 fn promise(me: Relative, edit tx: Tx, stated: Shopped) -> Created<Promised> {
   promises = access.promises(me)
   Quota.promises.check_room(row.required(tx.one<Int>("select count(*) from {promises}")))
 
-  id = matching.find(edit tx, me, stated.ingredient)
-  (asked, pack) = asked_for(edit tx, me, stated)
-  ingredient = loading.ingredient(edit tx, me, id)
+  ingredient = matching.load(edit tx, me, stated.ingredient)
+  (asked, pack) = stated.as_claimed(ingredient)
   (tally, wanted) = ingredient.place(asked)
   granted = tally.grant(wanted, pack.map(each => each.grains(ingredient.conversions)))
   covered = tally.covered()
@@ -57,7 +47,7 @@ fn promise(me: Relative, edit tx: Tx, stated: Shopped) -> Created<Promised> {
   promise_id = row.required(tx.execute_one<Int>("""
     insert into {promises} (relative_id, ingredient_id, asked_kind, asked_amount, pack_amount,
       kind, amount, numerator, denominator, is_trimmed)
-    values ({me.id}, {id}, {asked.kind}, {asked.amount}, {pack?.amount},
+    values ({me.id}, {ingredient.id}, {asked.kind}, {asked.amount}, {pack?.amount},
       {left.kind}, {left.amount}, {left.rounding.numerator}, {left.rounding.denominator},
       {granted != wanted})
     returning id

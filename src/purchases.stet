@@ -8,14 +8,12 @@ import server/http { Created }
 import server/row
 import server/verbs { Verbs }
 import ./access { Bearer, Relative }
+import ./amounts { Shopped }
 import ./grains
-import ./ingredients { Shopped }
-import ./loading
 import ./matching
-import ./packs { Pack }
 import ./quotas { Quota }
 import ./repair { Repaired, Trim }
-import ./shopping { Purchase }
+import ./shopping { Ingredient, Purchase }
 import ./units { Measure, Unit }
 
 // Voiding a purchase that was recorded twice wouldn't restore the claims that it had trimmed, so
@@ -43,36 +41,46 @@ fn find_buyer(edit tx: Tx, me: Relative, named: Int?) -> Int {
   id
 }
 
-// Returns the pack too, if it's stated by the pack.
-fn what_was_bought(edit tx: Tx, me: Relative, stated: Shopped) -> (Measure, Pack?) {
-  if stated.unit is :unit(unit) { return (unit.measure_bought(stated.quantity), none) }
-  pack = ingredients.find_pack(edit tx, me, stated.ingredient)
-  (pack.contents(stated.quantity), pack)
+fn check_room(edit tx: Tx, me: Relative) {
+  count = row.required(tx.one<Int>("select count(*) from {access.purchases(me)}"))
+  Quota.purchases.check_room(count)
 }
 
-// It needs no claim and no need, since the menu may have changed while the buyer was in the store.
-fn record(me: Relative, edit tx: Tx, new: NewPurchase) -> Created<Recorded> {
-  buyer_id = find_buyer(edit tx, me, new.relative_id)
-  stated = new.stated.value
-  (bought, pack) = what_was_bought(edit tx, me, stated)
-  (purchases, promises) = (access.purchases(me), access.promises(me))
-  Quota.purchases.check_room(row.required(tx.one<Int>("select count(*) from {purchases}")))
+// Returns what was bought, unless it can't be recorded. A bad amount is refused before a full quota
+// is. One in a unit can be judged without its ingredient, so it's also refused before a bad name.
+fn accept(edit tx: Tx, me: Relative, buyer_id: Int, stated: Shopped) -> (Ingredient, Measure) {
+  if stated.unit is :unit(unit) {
+    bought = unit.measure_bought(stated.quantity)
+    check_room(edit tx, me)
+    return (matching.load(edit tx, me, stated.ingredient), bought)
+  }
 
-  id = matching.find(edit tx, me, stated.ingredient)
-  var ingredient = loading.ingredient(edit tx, me, id)
-  if pack is some(present) and ingredient.has_other_packs(buyer_id, present) {
+  ingredient = matching.load(edit tx, me, stated.ingredient)
+  (bought, pack) = stated.in_packs(ingredient)
+  check_room(edit tx, me)
+  if ingredient.has_other_packs(buyer_id, pack) {
     fail error.conflict(
       "The pack has changed since it was claimed. Give the amount itself instead.",
       code: "pack_changed",
     )
   }
 
+  (ingredient, bought)
+}
+
+// It needs no claim and no need, since the menu may have changed while the buyer was in the store.
+fn record(me: Relative, edit tx: Tx, new: NewPurchase) -> Created<Recorded> {
+  buyer_id = find_buyer(edit tx, me, new.relative_id)
+  var (ingredient, bought) = accept(edit tx, me, buyer_id, new.stated.value)
+  (purchases, promises) = (access.purchases(me), access.promises(me))
+
   // Ids only rise, so any promise that's made after this will have a higher one.
   last_promise_id = row.required(tx.one<Int>("select coalesce(max(id), 0) from {promises}"))
   purchase = row.required(tx.execute_one<Purchase>("""
     insert into {purchases}
       (relative_id, ingredient_id, kind, amount, last_promise_id, unspent_numerator)
-    values ({buyer_id}, {id}, {bought.kind}, {bought.amount}, {last_promise_id}, {bought.amount})
+    values ({buyer_id}, {ingredient.id}, {bought.kind}, {bought.amount},
+      {last_promise_id}, {bought.amount})
     returning *
     """))
 
