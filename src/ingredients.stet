@@ -14,7 +14,7 @@ import ./names { Name }
 import ./packs { Pack }
 import ./repair { Repaired }
 import ./units { Kind, Measure, Quantity, Unit }
-import ./wording { Sized, sized }
+import ./wording { Sized }
 
 pub fn add_routes(edit router: http.Router<Bearer>) {
   router.query("GET /gatherings/:gathering/ingredients", list)
@@ -63,7 +63,7 @@ fn supply_pack(host: Host, edit tx: Tx, stated: Stated) -> Repaired {
     amount,
   })
 
-  repair.not_needed()
+  repair.nothing_trimmed()
 }
 
 fn save_pack(edit tx: Tx, host: Host, id: Int, pack: Pack) {
@@ -131,7 +131,7 @@ fn list(me: Relative, edit tx: Tx) -> Pantry {
       conversions: Kind.all.filter_map(
         kind => conversion_view(kind, try ingredient.conversions.of(kind))
       ),
-      pack: ingredient.pack.map(pack => sized(pack.kind, pack.amount)),
+      pack: ingredient.pack?.sized(),
     }),
   }
 }

@@ -2,11 +2,14 @@
 import ./conversions { Conversions, Left }
 import ./grains { PackGrains }
 import ./units { Amount, Kind, Measure, Quantity }
+import ./wording { Sized }
 
 pub type PackSize = Amount where it > 0
 
 // It's in the kind of unit that the host gave, so a pack of pieces follows a conversion.
 pub data Pack { kind: Kind, amount: PackSize }
+
+pub fn Pack.sized(self) -> Sized { wording.sized(@kind, @amount) }
 
 pub fn is_whole(quantity: Quantity) -> Bool { quantity.units % 1000 == 0 }
 

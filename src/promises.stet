@@ -13,7 +13,7 @@ import ./grains
 import ./matching
 import ./quotas { Quota }
 import ./units { Unit }
-import ./wording { Sized, sized }
+import ./wording { Sized }
 
 pub fn add_routes(edit router: http.Router<Bearer>) {
   router.change("POST /gatherings/:gathering/claims", promise)
@@ -59,7 +59,7 @@ fn promise(me: Relative, edit tx: Tx, stated: Shopped) -> Created<Promised> {
     amount: shown,
     unit: tally.kind.base_unit,
     packs: pack?.count_in(left),
-    pack: pack.map(each => sized(each.kind, each.amount)),
+    pack: pack?.sized(),
   })
 }
 

@@ -17,7 +17,7 @@ pub type Repaired { pub readonly trimmed: List<Trim> }
 pub Repaired is Json
 
 // For a change that touches no need, promise or purchase.
-pub fn not_needed() -> Repaired { Repaired { trimmed: [] } }
+pub fn nothing_trimmed() -> Repaired { Repaired { trimmed: [] } }
 
 // Recalculates the whole list, and trims the promises that no longer fit. It fails if the change
 // has made an amount too large, so a list that was saved can always be read.

@@ -92,7 +92,7 @@ fn what_to_bring(me: Relative, edit tx: Tx) -> Bringers {
         asked: sized(promise.asked_kind, promise.asked_amount),
         is_trimmed: promise.is_trimmed,
         packs: pack?.count_in(promise.left),
-        pack: pack.map(each => sized(each.kind, each.amount)),
+        pack: pack?.sized(),
       })
     }
 
@@ -139,7 +139,7 @@ fn unclaimed(me: Relative, edit tx: Tx) -> Unclaimed {
       var view = UnclaimedLine { ingredient: ingredient.name, unclaimed: sized(tally.kind, amount) }
       if ingredient.pack is some(pack) and known.line_kind(pack.kind) == tally.kind {
         count = tally.unclaimed_packs(pack.grains(known))
-        view.pack = sized(pack.kind, pack.amount)
+        view.pack = pack.sized()
         view.packs = json.RawJson.read_json(count.decimal()) else panic("a number is JSON")
       }
 
