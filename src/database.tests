@@ -4,6 +4,7 @@ import sql
 import server/scenarios
 import server/test_db
 import ./main
+import ./retired_sql
 import ./scenes { Family, Person, run_sql, start_family, start_gathering, with_server }
 
 with scenarios, Keys, keys.KeyChecks = scenes.fake_keys()
@@ -387,7 +388,7 @@ pub fn resize_and_migrate(batch_id: Int, tamales: Int) {
   with db.Pool = db.new_pool(), db.Db = test_db.of_scene() {
     db.transaction(tx => {
       tx.execute("update batch set tamales = {tamales} where id = {batch_id} and status = 'live'")
-      tx.execute("{trim_to_the_scaled_need}")
+      tx.execute("{retired_sql.trim_to_the_scaled_need}")
     })
   }
 }
