@@ -1,5 +1,5 @@
-// The rules that the database keeps today, whichever route or program writes to it.
-// migrations.stet has the steps that lead to them.
+// The rules that the database keeps today, whichever route or program writes to it. tables.sql has
+// today's tables, and migrations.stet has the steps that lead to both.
 //
 // Each rule here is also one of those steps, so it can't be edited. To change one, move it to
 // migrations.stet, drop it in a new step, and add another here under a new name.

@@ -1,4 +1,4 @@
-// The database's history. To see what it comes to, read database.stet instead.
+// The database's history. To see what it comes to, read tables.sql and database.stet instead.
 import server/db
 import server/db_rules
 import server/idempotency_sql
