@@ -8,14 +8,23 @@ import ./scenes { Family, run_sql, start_family, start_gathering, with_server }
 
 with scenarios, Keys, keys.KeyChecks = scenes.fake_keys()
 
-// A mistyped statement would fail too, so this looks for the rule's name.
-fn expect_refused(statement: sql.Statement, rule: Str = "promises_fit") {
-  run_sql(statement) catch e {
-    expect "{e}".contains(rule)
-    return
-  }
-
+// A mistyped statement would fail too, so each test says just why the database should refuse it.
+fn refusal_of(statement: sql.Statement) -> Text {
+  run_sql(statement) catch e { return "{e.status}: {e}" }
   panic("the database accepted it")
+}
+
+fn expect_refused(statement: sql.Statement, rule: Str) {
+  expect refusal_of(statement) == "500: it broke the rule {rule}"
+}
+
+fn expect_too_much_claimed(statement: sql.Statement) {
+  expect_refused(statement, "promises_fit_the_scaled_need")
+}
+
+// For a table's `check`, whose failure doesn't give its name.
+fn expect_check_fails(statement: sql.Statement) {
+  expect refusal_of(statement) == "400: a value is invalid"
 }
 
 // The ingredients' ids are 1 to 4, in the order of the recipe. Every line is fully claimed, apart
@@ -34,11 +43,11 @@ fn claim_everything() {
 test "the database refuses any change that leaves too much claimed" {
   with_server(() => {
     claim_everything()
-    expect_refused("update batch set status = 'canceled'")
-    expect_refused("update batch set tamales = 17")
-    expect_refused("delete from recipe_entry where ingredient_id = 4")
-    expect_refused("update ingredient set same_as = 2 where id = 3")
-    expect_refused("""
+    expect_too_much_claimed("update batch set status = 'canceled'")
+    expect_too_much_claimed("update batch set tamales = 17")
+    expect_too_much_claimed("delete from recipe_entry where ingredient_id = 4")
+    expect_too_much_claimed("update ingredient set same_as = 2 where id = 3")
+    expect_too_much_claimed("""
       insert into purchase (gathering_id, relative_id, ingredient_id, kind, amount)
       values (1, 1, 4, 'count', 1)
       """)
@@ -58,16 +67,16 @@ test "the database lets a claim take the last base unit, and no more" {
     host = start_gathering()
     _ = host.plan("pork", 12, ["1 piece onion", "1 g onion", "1 g lard"])
     _ = start_gathering("Neighbor").plan("pork", 12, ["9 kg onion"])
-    expect_refused(add_promise(1, "weight", 1_001))
-    expect_refused(add_promise(1, "volume", 1))
-    expect_refused(add_promise(1, "count", 2))
+    expect_too_much_claimed(add_promise(1, "weight", 1_001))
+    expect_too_much_claimed(add_promise(1, "volume", 1))
+    expect_too_much_claimed(add_promise(1, "count", 2))
 
     // The onion weighs 33,333.3 mg, which is rounded up.
     _ = host.convert("3 piece onion", 100)
-    expect_refused(add_promise(1, "weight", 34_335))
+    expect_too_much_claimed(add_promise(1, "weight", 34_335))
     run_sql(add_promise(1, "weight", 1_000))
     run_sql(add_promise(1, "count", 1))
-    expect_refused(add_promise(1, "weight", 1))
+    expect_too_much_claimed(add_promise(1, "weight", 1))
   })
 }
 
@@ -77,8 +86,8 @@ test "the database refuses a conversion that leaves too much claimed" {
     _ = host.plan("pork", 12, ["300 g onion"])
     _ = host.convert("1 piece onion", 150)
     _ = host.promise("2 piece onion")
-    expect_refused("update conversion set weight = weight + 1")
-    expect_refused("delete from conversion")
+    expect_too_much_claimed("update conversion set weight = weight + 1")
+    expect_too_much_claimed("delete from conversion")
     run_sql("update conversion set weight = weight - 1")
   })
 }
@@ -110,6 +119,17 @@ test "the database refuses a chain of synonyms, or a conversion that's left on o
     _ = host.convert("1 piece totomoxtle", 2)
     expect_refused("update ingredient set same_as = 3 where id = 2", "synonym_is_of_main_name")
     expect_refused("update ingredient set same_as = 2 where id = 3", "conversion_is_of_main_name")
+  })
+}
+
+test "the database refuses to change or delete a purchase" {
+  with_server(() => {
+    host = start_gathering()
+    _ = host.plan("pork", 12, ["10 piece onion"])
+    _ = host.buy("4 piece onion")
+    expect_refused("update purchase set amount = 1", "purchase_stays_as_recorded")
+    expect_refused("delete from purchase", "purchase_is_never_erased")
+    expect host.column("bought") == ["onion 4 piece"]
   })
 }
 
@@ -151,16 +171,16 @@ test "the database lets only the newest claim pass the need, by less than one of
   with_server(() => {
     host = start_gathering()
     _ = host.plan("pork", 12, ["101 piece husk"])
-    expect_refused(add_packs("count", 4, 50))
-    expect_refused(add_packs("count", 2, 101))
-    expect_refused(add_packs("weight", 1, 50))
+    expect_too_much_claimed(add_packs("count", 4, 50))
+    expect_too_much_claimed(add_packs("count", 2, 101))
+    expect_too_much_claimed(add_packs("weight", 1, 50))
     run_sql(add_packs("count", 3, 50))
 
-    expect_refused(add_promise(1, "count", 1))
-    expect_refused(add_packs("count", 1, 50))
-    expect_refused("update promise set amount = 149")
-    expect_refused("update recipe_entry set thousandths = 100000")
-    expect_refused("update batch set status = 'canceled'")
+    expect_too_much_claimed(add_promise(1, "count", 1))
+    expect_too_much_claimed(add_packs("count", 1, 50))
+    expect_too_much_claimed("update promise set amount = 149")
+    expect_too_much_claimed("update recipe_entry set thousandths = 100000")
+    expect_too_much_claimed("update batch set status = 'canceled'")
   })
 }
 
@@ -172,7 +192,7 @@ test "the database weighs a pack by its conversion" {
     run_sql(add_packs("count", 4, 1))
 
     // Three onions would then be all that's needed.
-    expect_refused("update conversion set weight = 213333334")
+    expect_too_much_claimed("update conversion set weight = 213333334")
     run_sql("update conversion set weight = 213333333")
   })
 }
@@ -183,8 +203,7 @@ test "the database refuses a pack that's left on a synonym" {
     _ = host.plan("pork", 12, ["1 piece husk", "1 piece hoja"])
     _ = host.set_pack("50 piece husk")
 
-    // The failure of a check doesn't give its name.
-    expect_refused("update ingredient set same_as = 2 where id = 1", "a value is invalid")
+    expect_check_fails("update ingredient set same_as = 2 where id = 1")
     run_sql("update ingredient set same_as = 2, pack_kind = null, pack_amount = null where id = 1")
   })
 }
@@ -201,11 +220,8 @@ test "the database leaves a removed relative no token, no claim and no way back"
     expect_refused(mark_removed(beto.id), "removal_leaves_no_promise")
 
     run_sql("delete from promise")
-    expect_refused(mark_removed(host.id), "a value is invalid")
-    expect_refused(
-      "update relative set is_removed = true where id = {beto.id}",
-      "a value is invalid",
-    )
+    expect_check_fails(mark_removed(host.id))
+    expect_check_fails("update relative set is_removed = true where id = {beto.id}")
     run_sql(mark_removed(beto.id))
     expect beto.get("").status() == 401 and host.get("").int_at("relatives.size") == 3
 
@@ -226,7 +242,7 @@ test "the database adds up scaled weights under all of an ingredient's names" {
     _ = host.declare_same("harina", "masa")
 
     for (ingredient_id, need) in [(1, 1_000_000), (2, 2_363 + 7_088 * 2)] {
-      expect_refused(add_promise(ingredient_id, "weight", need + 1))
+      expect_too_much_claimed(add_promise(ingredient_id, "weight", need + 1))
       run_sql(add_promise(ingredient_id, "weight", need))
     }
   })

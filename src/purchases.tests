@@ -1,9 +1,6 @@
-import error
 import keys
 import tasks
-import server/db
 import server/scenarios { move_clock }
-import server/test_db
 import ./scenes { Family, amount_json, start_family, start_gathering, trims, with_server }
 
 with scenarios, Keys, keys.KeyChecks = scenes.fake_keys()
@@ -86,21 +83,6 @@ test "purchases, a claim and a resize at once all count, and leave just enough c
     expect host.column("bought") == ["onion 3 piece"]
     expect host.get("/list").json_at("lines.0.claims")
       == "[\{\"id\":{oldest},\"relative_id\":{ana.id},\"amount\":4}]"
-  })
-}
-
-test "the database refuses to change or delete a purchase" {
-  with_server(() => {
-    host = start_gathering()
-    _ = host.plan("pork", 12, ["10 piece onion"])
-    _ = host.buy("4 piece onion")
-
-    with db.Pool = db.new_pool(), db.Db = test_db.of_scene() {
-      expect db.execute("update purchase set amount = 1") fails error.Error { status: 500, .. }
-      expect db.execute("delete from purchase") fails error.Error { status: 500, .. }
-    }
-
-    expect host.column("bought") == ["onion 4 piece"]
   })
 }
 
