@@ -2,8 +2,6 @@
 import keys
 import sql
 import server/scenarios
-import server/test_db
-import ./retired_sql
 import ./scenes { Family, run_sql, start_family, start_gathering, with_server }
 
 with scenarios, Keys, keys.KeyChecks = scenes.fake_keys()
@@ -246,14 +244,4 @@ test "the database adds up scaled weights under all of an ingredient's names" {
       run_sql(add_promise(ingredient_id, "weight", need))
     }
   })
-}
-
-// Changes a need behind the server's back, and leaves the trimming to the migration.
-pub fn resize_and_migrate(batch_id: Int, tamales: Int) {
-  with db.Pool = db.new_pool(), db.Db = test_db.of_scene() {
-    db.transaction(tx => {
-      tx.execute("update batch set tamales = {tamales} where id = {batch_id} and status = 'live'")
-      tx.execute("{retired_sql.trim_to_the_scaled_need}")
-    })
-  }
 }
