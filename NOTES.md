@@ -34,7 +34,7 @@
 
 ### Claims
 - A claim for more than is left is the newest claim, so it's trimmed at once, and the reply says what it got. If nothing is left, it's refused.
-- A trimmed claim doesn't grow back when the need does. Nobody is signed up for more without asking, so the new need is unclaimed.
+- No claim grows back when the need does, whatever the cause, since nobody is signed up for more without asking.
 - A claim stays in the pieces or the volume that it was made in, so it follows a corrected conversion. If what's left of it isn't a whole number of those base units, it becomes a weight. A later trim puts it back if it can, but never as more than was asked for.
 - A claim that's trimmed to nothing is shown in `/bring` until it's released. One that's fully bought is replaced there by its purchase.
 
@@ -59,10 +59,10 @@
 - A gathering has one host. Relatives' names have to differ, but only as they're typed, so "Ana" and "ana" can be two people.
 - Once a token has been replaced, or its relative removed, a write that was already under way with it gets 401 `token_replaced`, and saves nothing.
 - A removed relative's name and place are free again. Someone who's added under that name is a new relative, and gets none of their claims or purchases.
-- A removed relative's purchases count until they're voided, and stay in the quota. `left_behind` lists them, voided or not, without the buyer's name.
+- A removed relative's purchases stay in the quota. `left_behind` lists them, voided or not, without the buyer's name.
 
 ### Limits
 - A gathering holds up to 500 relatives (not counting removed ones), 200 batches (counting canceled and combined ones), 5,000 claims and 5,000 purchases. A new recipe has up to 50 entries, a batch makes up to 100,000 tamales, and no single amount can pass 10^12 base units. A change that would pass one of these is refused whole. For a combine, that includes what the two batches take together before any new size.
-- Those quotas are shared, so one relative can use them up, and canceling frees no place. Nothing limits how often a relative writes.
-- Canceling, combining, joining names, voiding and removing a relative can't be undone.
+- All of a gathering's relatives share those quotas, and nothing limits how often a relative writes.
+- Canceling, combining and removing a relative can't be undone.
 - Ids come from counters that all gatherings share, so the gaps between them show how many batches, claims or purchases other families have added. They show nothing of what those were, or whose.

@@ -1,39 +1,71 @@
 # The Family Tamale List
 
-An HTTP service on Postgres that keeps one shopping list for a family's batches of tamales. Households plan batches, and relatives claim amounts to buy. When the host changes the menu, the list is recalculated and the newest unbought claims are trimmed. NOTES.md has the detailed rules.
+This is an HTTP service that keeps one shopping list for a family that gathers to make tamales. Each household plans its batches, the service adds up their ingredients, and relatives claim amounts to buy. When the host cancels, resizes or combines batches, the service works the list out again and trims the newest claims that nobody has bought yet. Everyone can see what to bring, what nobody has claimed, and which batches could use what's spare.
 
-## Running it
+It's written in Stet, and keeps its data in Postgres. NOTES.md has the finer rules, and AGENTS.md says how to work on the code.
 
-Build it with `stet build`, and start it on a database, where it makes its own tables:
+## Try it
 
-    export ADMIN_TOKEN=$(openssl rand -hex 16)
-    DATABASE_URL=postgres://localhost/tamales tmp/main
+You need Stet, Postgres 14 or later, bash, openssl and curl 7.82 or later. Postgres has to be installed, but needn't be running. From the top of this project, build the server and start it on a new, empty database:
 
-It listens on 127.0.0.1:8080, unless `HOST` and `PORT` say otherwise. `HOSTS` lists the public names that it answers to. Then, with the same `ADMIN_TOKEN`:
+```bash
+stet build
+export ADMIN_TOKEN=$(openssl rand -hex 16)
+DATA=$(mktemp -d) DATABASE_URL= kit/bin/with-database tmp/main 2> tmp/server.log &
+curl -s --retry 30 --retry-delay 1 --retry-connrefused 127.0.0.1:8080/healthz; echo
+```
 
-    api() { curl -s "127.0.0.1:8080/gatherings$2" -H "Authorization: Bearer $1" "${@:3}"; echo; }
-    token() { sed 's/.*"token":"\([^"]*\)".*/\1/'; }
+In the same shell, start a gathering whose host is Abuela, and add Ana. Ana plans 48 pork tamales, claims the masa and buys the lard. Then Abuela halves the batch.
 
-    ABUELA=$(api $ADMIN_TOKEN "" --json '{"name": "Nochebuena", "host": "Abuela"}' | token)
-    ANA=$(api $ABUELA /1/relatives --json '{"name": "Ana"}' | token)
+```bash
+api() { curl -s "127.0.0.1:8080/gatherings$2" -H "Authorization: Bearer $1" "${@:3}"; echo; }
+token() { sed 's/.*"token":"\([^"]*\)".*/\1/'; }
 
-    api $ANA /1/batches --json '{"household": "García", "filling": "pork", "tamales": 48, "recipe": [
-      {"ingredient": "masa", "quantity": 4, "unit": "lb"},
-      {"ingredient": "lard", "quantity": 16, "unit": "oz"},
-      {"ingredient": "onion", "quantity": 3, "unit": "piece"}]}'
-    api $ANA /1/claims --json '{"ingredient": "masa", "quantity": 4, "unit": "lb"}'
-    api $ANA /1/purchases -H "Idempotency-Key: receipt-1" --json '{"ingredient": "lard", "quantity": 1, "unit": "lb"}'
+ABUELA=$(api $ADMIN_TOKEN "" --json '{"name": "Nochebuena", "host": "Abuela"}' | token)
+ANA=$(api $ABUELA /1/relatives --json '{"name": "Ana"}' | token)
 
-    api $ABUELA /1/batches/1/resize --json '{"tamales": 24}'
-    api $ANA /1/bring       # Ana's claim is now 2 lb of masa.
-    api $ANA /1/unclaimed   # Nobody has claimed 2 onions.
-    api $ANA /1/surplus     # The spare 8 oz of lard would make 24 more pork tamales.
+api $ANA /1/batches --json '{"household": "García", "filling": "pork", "tamales": 48, "recipe": [
+  {"ingredient": "masa", "quantity": 4, "unit": "lb"},
+  {"ingredient": "lard", "quantity": 16, "unit": "oz"},
+  {"ingredient": "onion", "quantity": 3, "unit": "piece"}]}'
+api $ANA /1/claims --json '{"ingredient": "masa", "quantity": 4, "unit": "lb"}'
+api $ANA /1/purchases -H "Idempotency-Key: receipt-1" --json '{"ingredient": "lard", "quantity": 1, "unit": "lb"}'
 
-To upgrade from a build that rounds each scaled recipe entry by itself, stop it first. It can't start again afterward. The migrations trim whatever its rounding let relatives claim beyond the need, newest first.
+api $ABUELA /1/batches/1/resize --json '{"tamales": 24}'
+api $ANA /1/bring       # Ana's claim is now 2 lb of masa.
+api $ANA /1/unclaimed   # Nobody has claimed 2 onions.
+api $ANA /1/surplus     # The spare 8 oz of lard would make 24 more pork tamales.
+
+kill $!                 # This stops the server and its database.
+```
+
+## What's proved, in short
+
+Stet's prover has checked the calculations for every input on which they give an answer. A line is one ingredient's weight, volume or count on the list, and these are the main results:
+
+- A line's need is the sum from its live batches, in whole base units.
+- Weights, volumes and counts are added together only by that ingredient's conversion.
+- A trim shrinks the newest claims first, and leaves purchases alone. Afterward no more is claimed than the list has left to buy, apart from the rest of a pack, and a line that was trimmed shows nothing unclaimed.
+- A purchase goes only toward its own buyer's claims, and never for more than is unused of it.
+
+Reading and saving the rows, building the replies, matching names, signing in and keeping families apart are only tested. The database also checks every commit, and refuses one that would erase a purchase or leave too much claimed. [The last section](#whats-proved-checked-and-tested-in-detail) has the detail.
+
+## Running it for a family
+
+Start `tmp/main` with these settings in its environment. It makes its own tables, and any number of copies can share the database.
+
+| Setting | What it is |
+|-|-|
+| `DATABASE_URL` | A Postgres database that already exists, such as `postgres://localhost/tamales` |
+| `ADMIN_TOKEN` | A secret of 16 bytes or more. Whoever has it can start gatherings |
+| `HOST`, `PORT` | Where it listens, which is 127.0.0.1:8080 unless you set them |
+| `HOSTS` | The public names that it answers to |
+
+To upgrade, stop the old build first, since it may not be able to start again once the new one has changed the tables. If the old build rounded amounts more coarsely, the upgrade trims whatever that let relatives claim beyond the need, newest first.
 
 ## Routes
 
-The admin calls `POST /gatherings` with `name` and `host`, and gets the gathering's `id` and the host's `token`. The other routes are under `/gatherings/:id`.
+Every request has a token in its `Authorization: Bearer` header. The admin calls `POST /gatherings` with `name` and `host`, and gets the gathering's `id` and the host's `token`. The other routes are under `/gatherings/:id`, and the host counts as a relative too.
 
 | Route | Who | Body | What it does |
 |-|-|-|-|
@@ -60,23 +92,56 @@ The admin calls `POST /gatherings` with `name` and `host`, and gets the gatherin
 | `GET /unclaimed` | relative | | What nobody has claimed |
 | `GET /surplus` | relative | | What's spare, and which batches could use it. One that takes the ingredient on another line has `needs_conversion` true, and no `extra_tamales` |
 
-An amount is an `ingredient`, a `quantity` with up to three decimal places, and a `unit`: `mg`, `g`, `kg`, `oz`, `lb`, `ul`, `ml`, `l`, `tsp`, `tbsp`, `fl_oz`, `cup`, `pint`, `quart`, `gallon`, `piece` or `dozen`. Replies give amounts in whole base units, which are `mg`, `ul` (microliters) and `piece`. A scaled share may be rounded up or down to a base unit, and a converted share, claim or purchase to a milligram, so that they add up. Recording or voiding a purchase, and each of the host's changes to batches or ingredients, replies with the claims that it `trimmed`. An error is JSON, with an `error` and often a `code`.
+Recording or voiding a purchase, and each of the host's changes to batches or ingredients, replies with the claims that it `trimmed`. An error is JSON, with an `error` and often a `code`.
+
+### Amounts
+
+An amount is an `ingredient`, a `quantity` with up to three decimal places, and a `unit`: `mg`, `g`, `kg`, `oz`, `lb`, `ul`, `ml`, `l`, `tsp`, `tbsp`, `fl_oz`, `cup`, `pint`, `quart`, `gallon`, `piece` or `dozen`. Replies give amounts in whole base units, which are `mg`, `ul` (microliters) and `piece`. The parts of a line may each be rounded up or down, so that they add up to its totals.
+
+### Ingredient names
 
 Ingredient names match whatever their case and the spaces around them. Any run of spaces of any kind matches one space, a curly apostrophe (U+2018, U+2019) matches a straight one, and U+00AD, U+200B, U+2060 and U+FEFF are ignored. A name with nothing else gets 400. Accents matter, and the first spelling is shown. Ingredients that an older build saved apart stay so until the host joins them: a name finds the one that differs from it only in case and the spaces around it, or else the oldest that matches.
+
+### Packs
 
 A claim or a purchase may also have the unit `pack`, with a whole `quantity`. It gets 422 if the host hasn't said what that ingredient's pack is. A claim by the pack is cut only by whole packs, so it may pass the need by part of one, which counts as claimed and not as surplus. For such a claim, `/bring` and the reply to claiming add `packs`, how many are left, and `pack`, their size, with an `amount`, a `unit` and a `text`. On the line that an ingredient's pack goes on, `/unclaimed` adds that `pack`, and the fewest `packs` that cover what's unclaimed.
 
 A claim keeps the pack that it was made with, so "a pack" could mean two sizes. A purchase in `pack` therefore gets 409 `pack_changed` while `/bring` shows its buyer one or more packs of that ingredient whose amount or unit isn't the present pack's. The buyer has to give the amount itself, such as 8.8 lb.
 
+### Whose purchase it is
+
 A purchase with a `relative_id` is that relative's in every way, as if they had recorded it. The host may name anyone, and gets 404 for an id that's unknown, removed or in another gathering. Any other relative gets 403 for any id but their own.
 
 A removed relative's batches and purchases stay, and the host can void any purchase that won't arrive. If there are such purchases, `/bring` adds `left_behind`, which lists each as `bought` would, with its buyer's `relative_id`.
 
-## What's proved, and what isn't
+## What to watch out for
+
+### Mistakes that can't be taken back
+
+- **Voiding a mistyped purchase doesn't bring back the claims that it trimmed.** If Ana has claimed 10 lb, and Beto records 50 lb and voids it, Ana's claim stays at nothing until she claims again. So any relative can wipe out everyone's claims. A claim that its maker's own purchase had met doesn't come back to `/bring` either.
+- **Nor does undoing a mistyped resize.** If Ana has claimed all 10 lb for a batch of 12, and the host resizes it to 1 and straight back, Ana is left with 13.3 oz, and the rest is unclaimed.
+- **Correcting a conversion can leave the wrong person shopping.** Say that Ana and then Beto each claim 300 g of the 600 g of onion, and Ana buys 2 onions while the host has a piece at 15 g. When that's corrected to 150 g, Ana is still told to buy 270 g, and Beto is trimmed to 30 g.
+- **Joining two names is for good.** Once lard is declared the same as masa, even a new batch's lard is listed as masa. The only ways out are another name or a new gathering.
+- **A batch that's sent twice is planned twice,** unless both requests have the same `Idempotency-Key`. Only the host can cancel the second.
+
+### Relatives
+
+- **A removed relative's purchases still count.** If they never arrive, the family is short by that much. The reply to a removal doesn't mention them, so the host should look at `left_behind` in `/bring`, and void those that won't come.
+- **One relative can use up the menu.** A gathering holds 200 batches, counting canceled and combined ones. So removing that relative and canceling their batches doesn't make room, and a new batch still gets 409 `over_quota`. NOTES.md has the other quotas.
+
+### Packs and pieces
+
+- **Buying just the packs that you claimed can trim an older claim.** If 10 lb is needed, Ana claims 5 lb, and Beto claims and buys 2 packs of 4.4 lb, then Ana is trimmed to 1.2 lb.
+- **Recording a pack by the weight that's shown can end a claim by the pack,** because that weight is rounded up. If 10 lb is needed, and Ana claims 3 packs of 4.4 lb and records one as 1.996 kg, she's told to buy 5.6 lb more, and not 2 packs. Record it as 1 `pack` instead.
+- **A combined batch can need one piece too many.** It's rare, and takes several batches that were resized to odd sizes, or an amount near the limit. Five batches that take exactly 4 onions between them have been seen to need 5.
+
+## What's proved, checked and tested, in detail
+
+`stet prove --thorough` checks the proofs, and `stet test --thorough --scripts` runs the tests.
 
 ### Proved
 
-These are proved of the calculations, whenever they give an answer. Reading the rows, saving the results and building the replies are only tested. A line is one ingredient's weight, volume or count on the list.
+These are proved of the calculations, whenever they give an answer. That the handlers give them the right rows, and save and show their results, is only tested.
 
 - **Needs.** A line's need is the sum from its live batches. It has a share for each of their entries.
   - Pieces are rounded up in each entry, and so are the entries of a batch that isn't scaled.
@@ -98,25 +163,25 @@ These are proved of the calculations, whenever they give an answer. Reading the 
   - When it's made or trimmed, it keeps all of its packs or the fewest that cover the line, whichever is less.
   - A relative is found to have another pack to bring just if one of their claims has one or more whole packs left, of another amount or kind of unit. Refusing their purchase then is only tested.
   - The packs that are offered for what's unclaimed are the fewest that cover it.
-  - A fraction of a milligram that the list doesn't show counts as covered, unless the pack itself is under a milligram.
+  - A fraction of a milligram that the list doesn't show counts as covered, unless the pack itself is under a milligram. That a trim makes this exception is only tested.
 - **Buying.** A purchase by count is read as just the pieces that were stated, and refused if those aren't whole.
 - **Putting purchases toward claims.** Whatever comes off a relative's claims comes off the unused part of their own purchases on that line, and never off a voided one. Their oldest claim goes first, and a claim that's newer than all of those purchases is left alone. Afterward, no purchase has an unused part while a claim that its buyer made before it has anything left.
 - **Combining.**
   - The new batch has the size that the host gave, or else makes as many tamales as both did.
   - At the size of both, it takes what the two recipes took of each ingredient and kind, added before rounding and then rounded up once. So two half onions, which were listed as two onions, become one.
-  - It's exact at other sizes too, if three numbers multiply to 10^8 or less: the size of both, and the size that each recipe was written for. A recipe for that many also has to pass no limit.
-  - Past that, as can happen when a third batch is taken in, it's only tested, and it isn't always exact. The batch may then take a piece too many (see NOTES.md).
-- **Joining names.** An ingredient has every recipe entry, claim and purchase that's under any of its names, in order, and no others. Joining is refused when the two names' conversions disagree, and only then. The joined ingredient has the conversions of both and no others, and each gives the weight that it did.
+  - It's exact at other sizes too, if three numbers multiply to 10^8 or less: the size of both, and the size that each recipe was written for. A recipe for that many also has to pass no limit. Past that, as can happen when a third batch is taken in, it isn't always exact.
+  - The new recipe counts as scaled just if one of the two batches did.
+- **Joining names.** An ingredient has every recipe entry, claim and purchase that's under any of its names, in order, and no others. Two names' conversions can be joined unless they disagree. The result has the conversions of both and no others, and each gives the weight that it did.
 - **Limits.** Working out the lines or a combined recipe is refused only for an amount or a size that's past its limit.
 - **The host.** A route that asks for the host lets in only a relative whose saved role is host.
 
 ### Checked by the compiler
 
-A relative's handler gets a table's rows only from src/access.stet, and only for the caller's gathering. Those functions give batches, recipes, ingredients and conversions to write only to the host, and let other relatives add a new batch or ingredient. No statement can change a claim's id, maker, ingredient or pack.
+A relative's handler gets a table's rows only from src/access.stet, and only for the caller's gathering. Those functions give batches, recipes, ingredients and conversions to write only to the host, and let other relatives add a new batch or ingredient. No handler's statement can change a claim's id, maker, ingredient or pack.
 
 ### Checked at run time
 
-The database refuses any commit, from any route or program, that would:
+The database keeps the rules in src/database.stet and the checks in src/tables.sql. It refuses any commit, from any route or program, that would:
 - leave a line with more claimed than is still to be bought, unless the newest claim that has anything left is for whole packs, and passes the need by less than one. So a route that forgot to trim would fail with 500, and save nothing.
 - delete a purchase, or change who bought how much of what
 - change a purchase that's void, or give one back any part that has gone toward a claim
@@ -129,6 +194,24 @@ That a line's claims are in order of age is checked on every trim.
 
 ### Only tested
 
-The statements that read and write rows, and the handlers that pass those to the calculations and build the replies, are only tested. That includes which claims came before a purchase, that lines are credited when they join and before they're trimmed, and that what's saved is trimmed newest first and no more than it has to be. So are crediting the oldest purchase first, which way a claim is rounded for `/bring` and when it's shown as nothing, the migrations of older claims, whether a combined batch counts as scaled, which pack joined names have, which line a pack is offered on, that changing a pack changes no claim or purchase, the table of units, matching names, the wording of amounts, the suggestions for a surplus, signing in, ending a replaced token, refusing a removed relative's write that's under way, that a removal changes no need, purchase or other relative's claim, who may release a claim, void a purchase or record one for someone else, and keeping families apart.
+Every statement that reads or writes rows is only tested, and so is every handler that passes those to the calculations and builds a reply. That includes these jobs:
 
-The tests compare `/list`, `/bring`, `/unclaimed`, `/surplus`, the ingredients' packs and each reply's trims with a plain model, over generated steps that use weights, volumes, counts, fractions, conversions, packs, purchases for others, voids and removals. They split just what's needed among batches, claims and purchases in generated ways, and among resized and combined batches, and check that nothing is trimmed, short or spare. They type a name in generated ways on every route, record the packs that `/bring` shows after generated changes, and take each offer of extra tamales. They race relatives against each other and the host, replace a token or remove its relative in the middle of each kind of write, time one family's request while another's crowd the server, retry a purchase through crashes, and try to break each of the database's rules. They try each route as another family, and check that no reply to that family depends on what's on our list, apart from how many rows it has (see NOTES.md). A script fills a gathering to every quota on the built program, and checks that its requests take no more than several times as long as reading the list.
+- **Saving a trim.** What's saved is trimmed newest first, and by no more than it has to be. A claim is rounded the right way for `/bring`, or shown as nothing.
+- **Putting purchases toward claims.** The server knows which claims came before a purchase, and uses the oldest purchase first. It does so when lines join, and before it trims them.
+- **Packs.** Joined names have the right pack, and a pack is offered on the right line. Changing one changes no claim or purchase.
+- **Combining.** A combined batch is saved with its new recipe, and with whether that's scaled. How close it comes at other sizes, when it has no room to be exact, is only tested too.
+- **Words and units.** This covers the table of units, the matching of names and the wording of amounts.
+- **Surplus.** The right batches are suggested, each with the right number of extra tamales.
+- **Access.** Signing in works, a replaced token ends, and families are kept apart. Only the right people release a claim, void a purchase or record one for someone else.
+- **Removal.** A removed relative's write that's under way is refused. A removal changes no need, no purchase and nobody else's claim.
+- **Upgrades.** What older builds saved still opens, with their claims trimmed to today's need.
+
+The tests check those in several ways:
+
+- They take generated steps of every kind on both the server and a plain model. After each, they compare `/list`, `/bring`, `/unclaimed`, `/surplus`, the ingredients' packs and the reply's trims.
+- They split just what's needed among batches, claims and purchases in generated ways, and check that nothing is trimmed, short or spare.
+- They type a name in generated ways on every route, record the packs that `/bring` shows after generated changes, and take each offer of extra tamales.
+- They race relatives against each other and the host, and replace a token or remove its relative in the middle of each kind of write. They retry a purchase through crashes, and time one family's request while another's crowd the server.
+- They try to break each of the database's rules.
+- They try each route as another family, and check that no reply to that family depends on what's on our list, apart from how many rows it has (see NOTES.md).
+- A script fills a gathering to every quota on the built program, and checks that its requests take no more than several times as long as reading the list.
