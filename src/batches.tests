@@ -75,7 +75,9 @@ test "a size that makes an amount too large is refused" {
 test "a claim that races with a cancellation doesn't outlive it" {
   set_time_limit(5m)
   with_server(() => {
-    Family { host, ana, .. } = start_family()
+    // The set-up is short, which lets the simulation try more.
+    host = start_gathering()
+    ana = host.invite("Ana")
     pork = host.plan("pork", 12, ["5 piece onion"])
     _ = simulate(only: [:slow], () => tasks.map_index(2, at => {
       if at == 0 { ana.promise("5 piece onion") } else { host.cancel(pork) }

@@ -104,7 +104,9 @@ test "a voided purchase goes toward no claim" {
 test "a purchase and a conversion at once meet the buyer's claim once, in either order" {
   set_time_limit(5m)
   with_server(() => {
-    Family { host, ana, beto, .. } = start_family()
+    // The set-up is short, which lets the simulation try more.
+    host = start_gathering()
+    (ana, beto) = (host.invite("Ana"), host.invite("Beto"))
     _ = host.plan("pork", 12, ["900 g onion"])
     for person in [ana, beto] { _ = person.promise("450 g onion") }
 

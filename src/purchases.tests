@@ -170,8 +170,9 @@ test "a wild purchase that the host has voided doesn't stand in a conversion's w
 test "a purchase that the buyer and the host void at once is voided by one of them" {
   set_time_limit(5m)
   with_server(() => {
-    Family { host, ana, .. } = start_family()
-    family = [host, ana]
+    // The set-up is short, which lets the simulation try more.
+    host = start_gathering()
+    family = [host, host.invite("Ana")]
     _ = host.plan("pork", 12, ["10 piece onion"])
     id = family[1].buy("4 piece onion").int_at("id")
 
